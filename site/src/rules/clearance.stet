@@ -1,0 +1,79 @@
+// The clear space that a radio link needs round its sight line, which is its first Fresnel zone.
+// The page calls it the cigar.
+//
+// Distances are whole meters, and heights and altitudes are whole centimeters. Nothing here is a
+// float, so no rounding can turn a near miss into a pass.
+
+// That of 5 GHz, in centimeters. No channel in the band has a longer wave, or a fatter cigar.
+const wavelength = 6
+
+// A place along a link, given by the meters from the roof to it and from it to the relay.
+pub data Station { from_roof: Int, to_relay: Int } where from_roof >= 1 and to_relay >= 1
+
+fn Station.length(self) -> Int { @from_roof + @to_relay }
+
+// This is what "clear" means in every claim. The sight line, from the altitude `antenna` to the
+// altitude `relay`, passes above `top` by at least the cigar's radius, which is √(λ·d₁·d₂ / D).
+// Both sides are multiplied by D and squared, and λ is 6 cm with 100 cm to the meter.
+pub spec fn is_clear(at: Station, antenna: Int, relay: Int, top: Int) -> Bool {
+  opaque
+  (d1, d2) = (at.from_roof, at.to_relay)
+  gap = antenna * d2 + relay * d1 - top * (d1 + d2)
+  gap >= 0 and gap * gap >= 600 * d1 * d2 * (d1 + d2)
+}
+
+// The lowest altitude for the antenna at which the cigar passes over `top`.
+pub fn lowest_antenna(at: Station, relay: Int, top: Int) -> Int {
+  claim every antenna: Int { is_clear(at, antenna, relay, top) == (antenna >= result) }
+
+  needed = scaled_radius(at)
+  rest = relay * at.from_roof - top * at.length()
+  prove every antenna: Int {
+    is_clear(at, antenna, relay, top) == (antenna * at.to_relay + rest >= needed)
+  } by {
+    squares_in_order(antenna * at.to_relay + rest, needed)
+  }
+
+  share(needed - rest, at.to_relay)
+}
+
+// The least whole number that makes up `total` when it's taken `times` times.
+fn share(total: Int, times: Int) -> Int {
+  require times >= 1
+  claim every n: Int { (n * times >= total) == (n >= result) }
+
+  total.ceil_div(times)
+}
+
+// The room between `top` and the underside of the cigar, which is negative if it pokes in.
+pub fn room(at: Station, antenna: Int, relay: Int, top: Int) -> Int {
+  underside(at, antenna, relay) - top
+}
+
+// The altitude of the underside of the cigar, rounded down.
+pub fn underside(at: Station, antenna: Int, relay: Int) -> Int {
+  (antenna * at.to_relay + relay * at.from_roof - scaled_radius(at)).floor_div(at.length())
+}
+
+// The cigar's radius, rounded up.
+pub fn radius(at: Station) -> Int { scaled_radius(at).ceil_div(at.length()) }
+
+// The cigar's radius times the link's length, which puts off the one division until the end.
+fn scaled_radius(at: Station) -> Int {
+  root_rounded_up(wavelength * 100 * at.from_roof * at.to_relay * at.length())
+}
+
+fn root_rounded_up(square: Int) -> Int {
+  require square >= 0
+  claim result >= 0 and result * result >= square
+  claim result == 0 or (result - 1) * (result - 1) < square
+
+  root = square.isqrt()
+  if root * root == square { root } else { root + 1 }
+}
+
+proof fn squares_in_order(gap: Int, root: Int) {
+  require root >= 0
+  claim if gap >= root { gap * gap >= root * root }
+  claim if 0 <= gap < root { gap * gap <= (root - 1) * (root - 1) }
+}
