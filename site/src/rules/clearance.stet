@@ -13,23 +13,26 @@ pub data Station { from_roof: Int, to_relay: Int } where from_roof >= 1 and to_r
 fn Station.length(self) -> Int { @from_roof + @to_relay }
 
 // This is what "clear" means in every claim. The sight line, from the altitude `antenna` to the
-// altitude `relay`, passes above `top` by at least the cigar's radius, which is √(λ·d₁·d₂ / D).
-// Both sides are multiplied by D and squared, and λ is 6 cm with 100 cm to the meter.
-pub spec fn is_clear(at: Station, antenna: Int, relay: Int, top: Int) -> Bool {
+// altitude `relay`, passes above `top` by at least the cigar's radius. At d₁ meters from the roof
+// and d₂ from the relay, that's √(λ·d₁·d₂ / (d₁ + d₂)). Here both sides are multiplied by the
+// length and squared, and 600 is a λ of 6 cm with 100 cm to the meter.
+pub spec fn is_clear(d1: Int, d2: Int, antenna: Int, relay: Int, top: Int) -> Bool {
   opaque
-  (d1, d2) = (at.from_roof, at.to_relay)
   gap = antenna * d2 + relay * d1 - top * (d1 + d2)
   gap >= 0 and gap * gap >= 600 * d1 * d2 * (d1 + d2)
 }
 
 // The lowest altitude for the antenna at which the cigar passes over `top`.
 pub fn lowest_antenna(at: Station, relay: Int, top: Int) -> Int {
-  claim every antenna: Int { is_clear(at, antenna, relay, top) == (antenna >= result) }
+  claim every antenna: Int {
+    is_clear(at.from_roof, at.to_relay, antenna, relay, top) == (antenna >= result)
+  }
 
   needed = scaled_radius(at)
   rest = relay * at.from_roof - top * at.length()
   prove every antenna: Int {
-    is_clear(at, antenna, relay, top) == (antenna * at.to_relay + rest >= needed)
+    is_clear(at.from_roof, at.to_relay, antenna, relay, top)
+      == (antenna * at.to_relay + rest >= needed)
   } by {
     squares_in_order(antenna * at.to_relay + rest, needed)
   }

@@ -1,0 +1,77 @@
+// How many pole sections it takes to clear everything along one line.
+import ./clearance { Station, is_clear, lowest_antenna }
+import ./obstacle { Obstacle }
+
+// In centimeters.
+pub const section_length = 150
+
+// A taller mast than this isn't a job for neighbors with a ladder.
+pub const max_sections = 6
+
+// Centimeters above the sea, anywhere on Earth.
+pub type Altitude = Int where -50_000 <= it <= 900_000
+
+// The way from a roof to a relay. It has the altitudes of the roof, of the relay's antenna, and of
+// the ground at every meter from the house to the relay, all in centimeters.
+pub data Line { roof: Altitude, relay: Int, ground: List<Int> } where ground.size >= 3
+
+// In meters.
+pub fn Line.length(self) -> Int { @ground.size - 1 }
+
+pub fn Line.station(self, distance: Int) -> Station {
+  Station { from_roof: distance, to_relay: @length() - distance }
+}
+
+// The antenna's altitude. With no sections it's on a bracket, level with the roof.
+pub fn Line.antenna(self, sections: Int) -> Int { @roof + sections * section_length }
+
+// The altitude of an obstacle's top, at its tallest estimate.
+pub fn Line.top_of(self, obstacle: Obstacle) -> Int {
+  @ground[obstacle.distance] + obstacle.tallest * 100
+}
+
+// A mast of 1.5 m sections "will do" if the cigar clears the ground at every meter, and the tallest
+// estimate of every obstacle.
+pub spec fn will_do(line: Line, obstacles: [Obstacle], sections: Int) -> Bool {
+  every distance in 1..line.ground.size - 1 { passes_over(line, sections, distance, 0) }
+    and every it in obstacles { passes_over(line, sections, it.distance, it.tallest) }
+}
+
+// Whether the cigar clears something that's this many meters away, and this many meters tall.
+pub spec fn passes_over(line: Line, sections: Int, distance: Int, height: Int) -> Bool {
+  0 < distance < line.ground.size - 1
+    and is_clear(
+      distance,
+      line.ground.size - 1 - distance,
+      line.roof + 150 * sections,
+      line.relay,
+      line.ground[distance] + 100 * height,
+    )
+}
+
+// The fewest sections that will do, even if that's more than anyone could put up.
+pub fn Line.sections_needed(self, obstacles: [Obstacle]) -> Int {
+  require obstacles.all(it => it.distance < @length())
+  claim result >= 0
+  claim every sections: u32 { will_do(self, obstacles, sections) == (sections >= result) }
+
+  var needed = 0
+  for distance in 1..@length() { needed = max(needed, @sections_over(distance, 0)) }
+  for it in obstacles {
+    needed = max(needed, @sections_over(it.distance, it.tallest))
+  }
+
+  needed
+}
+
+// The fewest sections that clear one thing, whose distance and height are in meters.
+pub fn Line.sections_over(self, distance: Int, height: Int) -> Int {
+  require 0 < distance < @length()
+  claim result >= 0
+  claim every sections: u32 {
+    passes_over(self, sections, distance, height) == (sections >= result)
+  }
+
+  antenna = lowest_antenna(@station(distance), @relay, @ground[distance] + height * 100)
+  max(0, (antenna - @roof).ceil_div(section_length))
+}
