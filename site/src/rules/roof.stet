@@ -1,0 +1,41 @@
+// The villager's roof, and the line from it to a relay.
+import ./mast { Altitude, Line }
+import ./network { Relay }
+import ./plan { Spot }
+import ./terrain
+
+// In meters. Anything nearer to a relay than this is on the relay's own site.
+pub const site_radius = 25
+
+// In meters. The network's dishes don't hold a good link over more.
+pub const radio_range = 2000
+
+// Centimeters from the ground to where the mast would stand.
+pub type RoofHeight = Int where 200 <= it <= 2500
+
+pub fn is_free(spot: Spot) -> Bool {
+  Relay.all.all(relay => spot.distance_to(relay.spot()) >= site_radius)
+}
+
+pub data Roof { spot: Spot, height: RoofHeight } where is_free(spot)
+
+pub fn Roof.distance_to(self, relay: Relay) -> Int { @spot.distance_to(relay.spot()) }
+
+pub fn Roof.line_to(self, relay: Relay) -> Line {
+  claim result.length() == @distance_to(relay)
+  claim result.roof == result.ground[0] + @height
+
+  length = @distance_to(relay)
+  ground = List.filled_by(length + 1, meter => {
+    ground_between(@spot, relay.spot(), F64(meter) / F64(length))
+  })
+
+  Line { roof: ground[0] + @height, relay: ground[length] + relay.height * 100, ground }
+}
+
+// The ground's altitude in centimeters, this fraction of the way from one spot to another.
+fn ground_between(from: Spot, to: Spot, fraction: F64) -> Int {
+  x = F64(from.x) + F64(to.x - from.x) * fraction
+  y = F64(from.y) + F64(to.y - from.y) * fraction
+  (terrain.altitude(x, y) * 100.0).round().to_int() else panic("the ground has an altitude")
+}
