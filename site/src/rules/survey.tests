@@ -1,0 +1,45 @@
+// It's 500 m from the town hall.
+fn fresh() -> Survey {
+  Survey(Roof { spot: Spot { x: 1680, y: 1360 }, height: 700 })
+}
+
+fn pines(toward: Relay, distance: Int) -> Sighting {
+  Sighting { toward, obstacle: Obstacle { kind: :trees, distance, shortest: 9, tallest: 14 } }
+}
+
+test "each relay has its own obstacles, and adding one twice keeps one" {
+  var survey = fresh()
+  for it in [pines(:town_hall, 80), pines(:school, 90), pines(:town_hall, 80)] { survey.add(it) }
+  expect survey.obstacles_toward(:town_hall).map(it => it.distance) == [80]
+  survey.remove(pines(:town_hall, 80))
+  expect survey.sightings == [pines(:school, 90)]
+}
+
+test "an obstacle has to come before the relay" {
+  var survey = fresh()
+  survey.add(pines(:town_hall, 500))
+  survey.add(pines(:town_hall, 499))
+  expect survey.sightings == [pines(:town_hall, 499)]
+}
+
+test "the questions come in order, for each relay" {
+  var survey = fresh()
+  for kind in [Kind.trees, Kind.ridge, Kind.building] {
+    expect survey.next_question(:school) == kind
+    survey.finish(Question { toward: :school, kind })
+  }
+
+  expect survey.next_question(:school) is none
+  expect survey.next_question(:town_hall) == Kind.trees
+}
+
+test "only a real move clears the answers" {
+  var survey = fresh()
+  survey.add(pines(:town_hall, 80))
+  survey.move_roof(Spot { x: 1680, y: 1360 })
+  survey.move_roof(Relay.school.spot())
+  survey.set_roof_height(900)
+  expect survey.has_answers()
+  survey.move_roof(Spot { x: 1681, y: 1360 })
+  expect survey == Survey(Roof { spot: Spot { x: 1681, y: 1360 }, height: 900 })
+}
