@@ -1,0 +1,74 @@
+// Which relay to ask about, and which link to recommend.
+import ./network { Outages, Relay }
+import ./prospect { Prospect, assess, is_fully_surveyed, is_hopeless, is_sound }
+import ./survey { Survey }
+
+pub type Step = ask(Prospect) | recommend(Prospect) | give_up
+
+// `prospects` has every relay, nearest first.
+pub data Advice { prospects: List<Prospect>, step: Step }
+
+pub fn advise(survey: Survey, outages: Outages) -> Advice {
+  // Each prospect is judged along its own line from her roof.
+  claim every it in result.prospects { it.line == survey.roof.line_to(it.relay) }
+  claim every relay: Relay {
+    any it in result.prospects { it.relay == relay }
+  }
+
+  claim every it in result.prospects {
+    if it.is_offered() { is_sound(it, survey, outages) }
+  }
+
+  claim if result.step is :ask(it) { result.prospects.has(it) and is_sound(it, survey, outages) }
+  claim if result.step is :recommend(it) {
+    result.prospects.has(it) and is_sound(it, survey, outages)
+  }
+
+  // She's never sent to buy poles for a line that she hasn't looked along.
+  claim if result.step is :recommend(it) { is_fully_surveyed(it.relay, survey) }
+
+  // She's never turned away while any relay could still take her.
+  claim if result.step is :give_up {
+    every it in result.prospects { is_hopeless(it, survey, outages) }
+  }
+
+  prospects =
+    Relay.all.map(relay => assess(relay, survey, outages)).sorted_by(it => it.line.length())
+  step = next_step(prospects)
+  Advice { prospects, step }
+}
+
+// Of the links that work, the one with the shortest mast is recommended. Until there's one, the
+// most promising relay is the nearest that hasn't been ruled out.
+fn next_step(prospects: [Prospect]) -> Step {
+  claim match result {
+    :recommend(best) => prospects.has(best) and best.status == :works and every it in prospects {
+      if it.status == :works { best.sections <= it.sections }
+    }
+    :ask(next) => prospects.has(next) and next.status is :open(_)
+    :give_up => every it in prospects { not it.is_offered() }
+  }
+
+  if prospects.filter(it => it.status == :works).min_by(it => it.sections) is some(best) {
+    return :recommend(best)
+  }
+
+  :ask(prospects.first_where(it => it.is_offered()) else return :give_up)
+}
+
+pub fn Advice.prospect(self, relay: Relay) -> Prospect {
+  @prospects.first_where(it => it.relay == relay) else panic("every relay is assessed")
+}
+
+// The relay that the advice is about, unless none will do.
+pub fn Advice.relay(self) -> Relay? {
+  match @step {
+    :ask(it) | :recommend(it) => it.relay
+    :give_up => none
+  }
+}
+
+// The nearest relay that she hasn't finished with, and that could still take a shorter mast.
+pub fn Advice.might_beat(self, sections: Int) -> Relay? {
+  @prospects.first_where(it => it.status is :open(_) and it.sections < sections)?.relay
+}

@@ -1,0 +1,81 @@
+import ./obstacle { Height, Kind, Obstacle }
+import ./plan { Spot }
+import ./roof { Roof }
+import ./survey { Question, Sighting }
+
+// The water tower is 364 m from here, and the town hall is 500 m.
+fn survey_at(x: Int = 1680, y: Int = 1360) -> Survey {
+  Survey(Roof { spot: Spot { x, y }, height: 700 })
+}
+
+fn answer(edit survey: Survey, toward: Relay, pines: Height? = none) {
+  if pines is some(tallest) {
+    obstacle = Obstacle { kind: :trees, distance: 40, shortest: 1, tallest }
+    survey.add(Sighting { toward, obstacle })
+  }
+
+  for kind in Kind.all { survey.finish(Question { toward, kind }) }
+}
+
+fn outcome(survey: Survey, outages: Outages = Outages {}) -> Text {
+  match advise(survey, outages).step {
+    :ask(it) => "ask about {it.relay.name}"
+    :recommend(it) => "{it.relay.name} with {it.sections}"
+    :give_up => "give up"
+  }
+}
+
+test "it asks about the nearest relay, and recommends it only after the last answer" {
+  var survey = survey_at()
+  for kind in Kind.all {
+    expect outcome(survey) == "ask about water_tower"
+    survey.finish(Question { toward: :water_tower, kind })
+  }
+
+  expect outcome(survey) == "water_tower with 0"
+}
+
+// Worked out apart from this code, 14 m pines call for 5.42 sections, and 15 m ones for 6.17.
+test "six sections are allowed, and a seventh moves on to the next relay" {
+  var survey = survey_at()
+  answer(edit survey, :water_tower, pines: 14)
+  expect outcome(survey) == "water_tower with 6"
+  answer(edit survey, :water_tower, pines: 15)
+  expect outcome(survey) == "ask about town_hall"
+  expect advise(survey, Outages {}).prospect(:water_tower).status == :blocked
+}
+
+test "of two links that work, the shorter mast wins, and then the nearer relay" {
+  var survey = survey_at()
+  answer(edit survey, :town_hall)
+  answer(edit survey, :water_tower)
+  expect outcome(survey) == "water_tower with 0"
+  answer(edit survey, :water_tower, pines: 14)
+  expect outcome(survey) == "town_hall with 0"
+}
+
+test "a relay that loses its path loses its recommendation" {
+  var survey = survey_at()
+  answer(edit survey, :water_tower)
+  outages = Outages { links: [:town_hall_water_tower, :mill_farm] }
+  expect outcome(survey, outages) == "ask about town_hall"
+  expect advise(survey, outages).prospect(:water_tower).status == :cut_off
+  expect outcome(survey, Outages { relays: [:town_hall] }) == "give up"
+}
+
+test "behind the eastern hill, each relay is ruled out for its own reason" {
+  advice =
+    advise(survey_at(x: 2900, y: 1300), Outages { relays: [:mill], links: [:hermitage_castle] })
+  expect advice.step == :give_up
+  expect advice.prospect(:mill).status == :switched_off
+  expect advice.prospect(:farm).status == :cut_off
+  expect advice.prospect(:water_tower).status == :behind_ground
+  expect advice.prospect(:hermitage).status == :too_far
+}
+
+test "a relay that's still open might take a shorter mast" {
+  var survey = survey_at()
+  answer(edit survey, :water_tower, pines: 14)
+  advice = advise(survey, Outages {})
+  expect advice.might_beat(6) == Relay.town_hall and advice.might_beat(0) is none
+}

@@ -1,0 +1,75 @@
+// What the survey says about one relay.
+import ./mast { Line, max_sections, will_do }
+import ./network { Outages, Relay, is_working_path, path_to_gateway }
+import ./obstacle { Kind }
+import ./roof { radio_range }
+import ./survey { Question, Survey }
+
+pub type Status =
+  | switched_off
+  | cut_off  // It's on, but has no path to the gateway.
+  | too_far
+  | behind_ground  // The ground alone calls for too tall a mast.
+  | blocked        // One of her obstacles does.
+  | open(Kind)     // Nothing rules it out so far, and this is the next question.
+  | works
+
+// `path` leads to the gateway, and is empty if none does. `sections` is the mast that clears all
+// that's known so far.
+pub data Prospect { relay: Relay, line: Line, path: List<Relay>, sections: Int, status: Status }
+
+// Whether the page puts the relay forward, to ask about or to recommend.
+pub fn Prospect.is_offered(self) -> Bool { @status is :open(_) | :works }
+
+// Whether her answers have a say in what becomes of it.
+pub fn Prospect.can_be_surveyed(self) -> Bool { @status is :open(_) | :works | :blocked }
+
+// The brief's three rules: the relay has its own working path, the mast clears the tallest estimate
+// of every obstacle, and no shorter mast does. It can also be built, and is within radio range.
+pub spec fn is_sound(it: Prospect, survey: Survey, outages: Outages) -> Bool {
+  obstacles = survey.obstacles_toward(it.relay)
+  is_working_path(it.path, it.relay, outages)
+    and will_do(it.line, obstacles, it.sections)
+    and every fewer in 0..it.sections { not will_do(it.line, obstacles, fewer) }
+    and 0 <= it.sections <= 6
+    and it.line.length() <= 2000
+}
+
+// There's a real reason to pass the relay over.
+pub spec fn is_hopeless(it: Prospect, survey: Survey, outages: Outages) -> Bool {
+  (every path: List<Relay> { not is_working_path(path, it.relay, outages) })
+    or it.line.length() > 2000
+    or every sections in 0..=6 {
+      not will_do(it.line, survey.obstacles_toward(it.relay), sections)
+    }
+}
+
+pub spec fn is_fully_surveyed(relay: Relay, survey: Survey) -> Bool {
+  every kind: Kind { survey.answered.has(Question { toward: relay, kind }) }
+}
+
+pub fn assess(relay: Relay, survey: Survey, outages: Outages) -> Prospect {
+  claim result.relay == relay and result.line == survey.roof.line_to(relay)
+  claim if result.is_offered() { is_sound(result, survey, outages) }
+  claim if not result.is_offered() { is_hopeless(result, survey, outages) }
+  claim if result.is_offered() {
+    (result.status == :works) == is_fully_surveyed(relay, survey)
+  }
+
+  line = survey.roof.line_to(relay)
+  path = path_to_gateway(relay, outages)
+  sections = line.sections_needed(survey.obstacles_toward(relay))
+  status: Status = if path is none {
+    if outages.relays.has(relay) { :switched_off } else { :cut_off }
+  } else if line.length() > radio_range {
+    :too_far
+  } else if sections > max_sections {
+    if line.sections_needed([]) > max_sections { :behind_ground } else { :blocked }
+  } else if survey.next_question(relay) is some(kind) {
+    :open(kind)
+  } else {
+    :works
+  }
+
+  Prospect { relay, line, path: path else [], sections, status }
+}
