@@ -16,4 +16,31 @@
   --plan-text: 44px;
 }
 
-body { background: var(--paper) }
+html, body { background: var(--paper) }
+
+.page { max-width: 84rem; margin-inline: auto; padding: 1rem clamp(0.75rem, 2vw, 1.5rem) 3rem }
+
+.masthead { display: flex; align-items: center; gap: 1rem; margin-bottom: 0.9rem }
+.masthead hgroup { display: flex; flex: 1; flex-wrap: wrap; align-items: baseline; gap: 0 1rem }
+.masthead h1 { font-size: 2rem }
+.masthead p { margin: 0; color: var(--muted-foreground) }
+
+.desk {
+  display: grid;
+  grid-template: "plan guide" auto "side guide" auto "rest guide" 1fr / minmax(0, 1fr) 26rem;
+  align-items: start;
+  gap: 0.9rem;
+}
+
+.frame { border: 1px solid var(--border); border-radius: 12px; background: var(--card); overflow: hidden }
+.plan { grid-area: plan }
+.guide { grid-area: guide; padding: 1.25rem; --gap: 0.9rem }
+.guide h2 { font-size: 1.5rem; line-height: 1.2 }
+
+@media (max-width: 60rem) {
+  .desk { grid-template: "plan" "side" "guide" "rest" / minmax(0, 1fr) }
+}
+
+@media (max-width: 36rem) {
+  :root { --plan-text: 84px }
+}

@@ -1,11 +1,19 @@
-import ./rules/plan
-import ./views/land { Land }
+import ./views/placing { Placing }
+import ./views/plan_view { PlanView }
 
 view Page() {
-  <main>
-    <h1>"Can my roof join?"</h1>
-    <svg viewBox="0 0 {plan.width} {plan.height}" role="img" aria-label="Plan of the valley">
-      <Land/>
-    </svg>
-  </main>
+  <div class="page">
+    <header class="masthead">
+      <hgroup>
+        <h1>"Can my roof join?"</h1>
+        <p>
+          "A joining guide for the neighbors’ wireless network in Miralbosc, a made-up Catalan valley"
+        </p>
+      </hgroup>
+    </header>
+    <main class="desk">
+      <section class="frame plan" aria-label="Plan"><PlanView/></section>
+      <section class="frame guide stack" aria-label="Guide"><Placing/></section>
+    </main>
+  </div>
 }

@@ -16,7 +16,7 @@ pub table Landmark | label: Str | kind: Kind | x: F64 | y: F64 | across: F64 | d
   shepherds_ridge | "Shepherd's Ridge"  | :ridge    | 1010.0 | 1350.0 | 140.0 | 45.0  | 4  | 8
   wolf_ridge      | "Wolf Ridge"        | :ridge    | 2640.0 | 1230.0 | 140.0 | 45.0  | 6  | 10
   old_town        | "The old town"      | :building | 1190.0 | 1020.0 | 130.0 | 85.0  | 8  | 12
-  grain_store     | "The grain store"   | :building | 1570.0 | 1165.0 | 50.0  | 32.0  | 13 | 16
+  grain_store     | "The grain store"   | :building | 1570.0 | 1165.0 | 50.0  | 32.0  | 9  | 12
   new_flats       | "The new flats"     | :building | 850.0  | 1080.0 | 60.0  | 40.0  | 12 | 15
   dairy           | "The dairy"         | :building | 2270.0 | 1040.0 | 60.0  | 40.0  | 8  | 11
 }

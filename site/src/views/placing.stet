@@ -1,0 +1,49 @@
+// The first question: where the roof is, and how high.
+import ../rules/houses { House }
+import ../rules/roof { Roof }
+import ../visit
+import ../words
+
+pub view Placing() {
+  here = visit.survey.roof
+
+  <h2>"Where is your roof?"</h2>
+  <p>"Click the plan or drag the red house. Or borrow one of these."</p>
+  <div class="houses">
+    for house in House.all {
+      <button
+        aria-label={house.label}
+        aria-pressed={here.spot == house.roof().spot}
+        on.click={visit.set_roof(house.roof())}
+      >
+        <strong>{house.label}</strong>
+        <small>{house.hint}</small>
+      </button>
+    }
+  </div>
+  <label>
+    <span class="row">
+      "How high is it above the ground?"
+      <strong class="end" id="roof-height">{words.meters(here.height)}</strong>
+    </span>
+    <input
+      type="range"
+      min="200"
+      max="2500"
+      step="50"
+      aria-label="Roof height"
+      aria-valuetext={words.meters(here.height)}
+      value={here.height}
+      on.input={visit.try_roof(Roof { spot: here.spot, height: value })}
+      on.change={visit.keep_trial()}
+    />
+    <small>"Measure to where the mast would stand. A story is about 3 m."</small>
+  </label>
+  <p id="outlook" class="alert">
+    if visit.shown.is_offered() {
+      "The most promising relay is {visit.shown.relay.label}, {words.distance(visit.shown.line.length())} away."
+    } else {
+      "No relay can be reached from here."
+    }
+  </p>
+}

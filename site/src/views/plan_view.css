@@ -1,0 +1,9 @@
+#plan { display: block; width: 100%; cursor: crosshair; user-select: none }
+
+.sight { stroke: var(--roof); stroke-width: 11; stroke-dasharray: 24 14 }
+
+#pin { cursor: grab; touch-action: none; outline: none }
+#pin .halo { fill: var(--roof); fill-opacity: 0.18 }
+#pin:focus-visible .halo { stroke: var(--ink); stroke-width: 8 }
+#pin .disc { fill: var(--roof); stroke: var(--paper); stroke-width: 6 }
+#pin path { fill: var(--paper) }

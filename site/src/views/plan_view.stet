@@ -1,0 +1,91 @@
+// The plan, on which the villager puts her roof.
+import extra/zoomable { Zoomable }
+import ../rules/plan { Spot }
+import ../visit
+import ./land { Land }
+import ./relays_on_plan { Links, Relays }
+
+pub view PlanView() {
+  var is_dragging = false
+
+  fn cancel_drag() {
+    @is_dragging = false
+    visit.drop_trial()
+  }
+
+  <Zoomable label="Plan of the valley" most={4.0}>
+    <svg
+      id="plan"
+      viewBox="0 0 {plan.width} {plan.height}"
+      on.click={
+        visit.try_spot(spot_under(event))
+        visit.keep_trial()
+      }
+      on.pointermove={if @is_dragging { visit.try_spot(spot_under(event)) }}
+    >
+      <Land/>
+      <Links/>
+      <SightLine/>
+      <Relays/>
+      <Pin
+        on.pointerdown={
+          // Otherwise the frame would pan as well.
+          event.stop_propagation()
+          @is_dragging = event.button == 0
+        }
+        on.pointermove={}
+        on.pointerup={
+          @is_dragging = false
+          visit.keep_trial()
+        }
+        on.pointercancel={cancel_drag()}
+        on.click={event.stop_propagation()}
+        on.keydown={if event.key == "Escape" { cancel_drag() } else { nudge(event) }}
+      />
+    </svg>
+  </Zoomable>
+}
+
+fn spot_under(event: PointerEvent) -> Spot {
+  Spot.nearest(event.x / event.width * F64(plan.width), event.y / event.height * F64(plan.height))
+}
+
+fn nudge(event: KeyEvent) {
+  (east, south) = match event.key {
+    "ArrowLeft" => (-1, 0)
+    "ArrowRight" => (1, 0)
+    "ArrowUp" => (0, -1)
+    "ArrowDown" => (0, 1)
+    else => return
+  }
+
+  event.prevent_default()
+  event.stop_propagation()
+  (from, step) = (visit.survey.roof.spot, if event.shift { 100 } else { 10 })
+  visit.try_spot(Spot.nearest(F64(from.x + east * step), F64(from.y + south * step)))
+  visit.keep_trial()
+}
+
+view SightLine() {
+  (from, to) = (visit.survey.roof.spot, visit.shown.relay)
+
+  if visit.shown.is_offered() {
+    <line class="sight" x1={from.x} y1={from.y} x2={to.x} y2={to.y}/>
+  }
+}
+
+view Pin(...g) {
+  spot = visit.survey.roof.spot
+  <g
+    id="pin"
+    transform="translate({spot.x} {spot.y})"
+    tabindex="0"
+    role="application"
+    aria-label="Your roof, {spot.x} m east and {spot.y} m south. The arrow keys move it."
+    ...
+  >
+    <circle class="halo" r="80"/>
+    <circle class="disc" r="40"/>
+    <path d="M-24 0L0-23L24 0h-7v20h-11v-14h-12v14h-11v-20z"/>
+  </g>
+}

@@ -1,0 +1,48 @@
+// The page's state: the survey, the network's outages, and the advice that follows from them.
+import ./rules/advice { advise }
+import ./rules/houses { House }
+import ./rules/network { Outages }
+import ./rules/plan { Spot }
+import ./rules/roof { Roof }
+import ./rules/survey { Survey }
+
+// A storm has left the castle and the farmhouse running, but able to reach only each other.
+const after_the_storm = Outages { relays: [:mill], links: [:hermitage_castle] }
+
+data Notebook { survey: Survey = Survey(House.pujol.roof()), outages: Outages = after_the_storm }
+
+var notebook = Notebook {}
+
+// Where the roof is while it's being dragged. Nothing is lost until it's let go.
+var trial: Roof? = none
+
+pub live survey = if @trial is some(to) { moved(@notebook.survey, to) } else { @notebook.survey }
+pub live outages = @notebook.outages
+pub live advice = advise(@survey, @outages)
+
+// The relay that the drawings are about. If none will do, that's the nearest.
+pub live shown = @advice.prospect(@advice.relay() else @advice.prospects[0].relay)
+
+fn moved(take before: Survey, to: Roof) -> Survey {
+  before.move_roof(to.spot)
+  before.set_roof_height(to.height)
+  before
+}
+
+pub fn set_roof(to: Roof) {
+  @trial = none
+  @notebook.survey = moved(@notebook.survey, to)
+}
+
+// The roof stays where it was if the spot is a relay's own.
+pub fn try_spot(spot: Spot) {
+  if roof.is_free(spot) { try_roof(Roof { spot, height: @survey.roof.height }) }
+}
+
+pub fn try_roof(to: Roof) { @trial = to }
+
+pub fn keep_trial() {
+  if @trial is some(to) { set_roof(to) }
+}
+
+pub fn drop_trial() { @trial = none }

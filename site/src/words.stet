@@ -1,0 +1,21 @@
+// How the page puts figures and verdicts into words.
+import ./rules/prospect { Prospect }
+
+// A height in centimeters, shown in meters with no more digits than it has.
+pub fn meters(centimeters: Int) -> Text { "{F64(centimeters) / 100.0} m" }
+
+pub fn distance(length: Int) -> Text { "{length.with_commas()} m" }
+
+pub fn verdict(prospect: Prospect) -> Str {
+  match prospect.status {
+    :switched_off => "Switched off"
+    :cut_off => "No path to the gateway"
+    :too_far => "Out of range"
+    :behind_ground => "Behind the hill"
+    :blocked => "Blocked"
+    :open(_) => "Worth a look"
+    :works => "Works"
+  }
+}
+
+expect [meters(700), meters(450), meters(29)] == ["7 m", "4.5 m", "0.29 m"]
