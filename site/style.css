@@ -34,8 +34,9 @@ html, body { background: var(--paper) }
 
 .frame { border: 1px solid var(--border); border-radius: 12px; background: var(--card); overflow: hidden }
 .plan { grid-area: plan }
+.side { grid-area: side }
 .guide { grid-area: guide; padding: 1.25rem; --gap: 0.9rem }
-.guide h2 { font-size: 1.5rem; line-height: 1.2 }
+h2 { font-family: var(--font-heading); font-size: 1.6rem; line-height: 1.15 }
 
 @media (max-width: 60rem) {
   .desk { grid-template: "plan" "side" "guide" "rest" / minmax(0, 1fr) }

@@ -1,5 +1,7 @@
 import ./views/placing { Placing }
 import ./views/plan_view { PlanView }
+import ./views/side_view { SideView }
+import ./visit
 
 view Page() {
   <div class="page">
@@ -13,6 +15,12 @@ view Page() {
     </header>
     <main class="desk">
       <section class="frame plan" aria-label="Plan"><PlanView/></section>
+      <section class="frame side" aria-label="Side view">
+        <SideView
+          prospect={visit.shown}
+          obstacles={visit.survey.obstacles_toward(visit.shown.relay)}
+        />
+      </section>
       <section class="frame guide stack" aria-label="Guide"><Placing/></section>
     </main>
   </div>

@@ -17,3 +17,27 @@ pub fn is_roof_near(tab: BrowserTab, x: Int, y: Int) -> Bool {
     .filter_map(word => word.to_int())
   (numbers[0] - x).abs() <= 5 and (numbers[1] - y).abs() <= 5
 }
+
+pub fn number(tab: BrowserTab, selector: Str, attribute: Str) -> F64 {
+  tab.attribute(css(selector), attribute)?.to_float() else panic("{selector} has no {attribute}")
+}
+
+// Reads the side view as a person would, against the marks on its axes. The answer is in meters.
+pub fn altitude_at(tab: BrowserTab, y: F64) -> F64 {
+  marks = tab.texts(css(".altitude"))
+  (low, high) = (meters_in(marks[0]), meters_in(marks[1]))
+  low_y = number(tab, ".rule:nth-of-type(1)", "y1")
+  high_y = number(tab, ".rule:nth-of-type(2)", "y1")
+  low + (high - low) * (y - low_y) / (high_y - low_y)
+}
+
+fn meters_in(label: Str) -> F64 { label.replace(" m", "").to_float() else panic("no number") }
+
+// The corners of a path that's made of straight lines.
+pub fn corners(tab: BrowserTab, selector: Str) -> List<(F64, F64)> {
+  path = (tab.attribute(css(selector), "d") else "").replace("M", "").replace("Z", "")
+  path.split('L').list().filter_map(pair => {
+    (x, y) = pair.cut(' ')
+    (try x.to_float(), try (try y).to_float())
+  })
+}

@@ -20,8 +20,11 @@ pub live survey = if @trial is some(to) { moved(@notebook.survey, to) } else { @
 pub live outages = @notebook.outages
 pub live advice = advise(@survey, @outages)
 
-// The relay that the drawings are about. If none will do, that's the nearest.
-pub live shown = @advice.prospect(@advice.relay() else @advice.prospects[0].relay)
+// The relay that the drawings are about. If none will do, it's the nearest that's online.
+pub live shown = match @advice.step {
+  :ask(it) | :recommend(it) => it
+  :give_up => @advice.prospects.first_where(it => not it.path.is_empty()) else @advice.prospects[0]
+}
 
 fn moved(take before: Survey, to: Roof) -> Survey {
   before.move_roof(to.spot)

@@ -1,4 +1,5 @@
 // How the page puts figures and verdicts into words.
+import ./rules/mast { max_sections, section_length }
 import ./rules/prospect { Prospect }
 
 // A height in centimeters, shown in meters with no more digits than it has.
@@ -15,6 +16,21 @@ pub fn verdict(prospect: Prospect) -> Str {
     :blocked => "Blocked"
     :open(_) => "Worth a look"
     :works => "Works"
+  }
+}
+
+pub fn mast(sections: Int) -> Text {
+  if sections == 0 { return "no mast" }
+  "a {meters(sections * section_length)} mast"
+}
+
+// What the side view shows.
+pub fn caption(prospect: Prospect) -> Text {
+  match prospect.status {
+    :works => "Clear with {mast(prospect.sections)}"
+    :open(_) => "So far, clear with {mast(prospect.sections)}"
+    :blocked | :behind_ground => "Not clear, even with {mast(max_sections)}"
+    else => "{prospect.relay.label}: {verdict(prospect).lower_ascii()}"
   }
 }
 

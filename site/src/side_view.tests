@@ -1,0 +1,34 @@
+import test_tabs { css, open_tab }
+import ./helpers { altitude_at, corners, number, text_of }
+
+with test_tabs
+
+// The ground is at 434.9 m under Can Pujol's 7 m roof, and at 445.8 m under the 18 m water tower.
+test "the sight line joins the roof to the relay's antenna" {
+  tab = open_tab("/")
+  expect text_of(tab, "#caption") == "So far, clear with no mast"
+  expect text_of(tab, ".distance") == "0 m | 100 m | 200 m | 300 m"
+  expect altitude_at(tab, number(tab, ".sight-line", "y1")).is_near(441.92, 0.15)
+  expect altitude_at(tab, number(tab, ".sight-line", "y2")).is_near(463.83, 0.15)
+}
+
+// Halfway along 364 m, the radius is √(0.06 × 91) = 2.34 m.
+test "the cigar and the ground are drawn to scale" {
+  tab = open_tab("/")
+  middle = (number(tab, ".sight-line", "x1") + number(tab, ".sight-line", "x2")) / 2.0
+  edges =
+    corners(tab, ".cigar").filter(it => it.0.is_near(middle, 1.0)).map(it => altitude_at(tab, it.1))
+  expect edges.size == 2 and edges[0].is_near(450.54, 0.15) and edges[1].is_near(455.21, 0.15)
+  ground = corners(tab, ".ground").filter(it => it.0.is_near(middle, 1.0))
+  expect altitude_at(tab, ground[0].1).is_near(442.36, 0.15)
+}
+
+test "a line through a hill is drawn failing, with the tallest mast" {
+  tab = open_tab("/")
+  expect tab.count(css(".failing")) == 0
+  tab.click("L’Obaga")
+  expect tab.count(css(".failing")) == 1
+  expect text_of(tab, "#caption") == "Not clear, even with a 9 m mast"
+  foot = altitude_at(tab, number(tab, ".mast", "y1"))
+  expect (altitude_at(tab, number(tab, ".mast", "y2")) - foot).is_near(9.0, 0.15)
+}
