@@ -37,6 +37,7 @@ html, body { background: var(--paper) }
 .side { grid-area: side }
 .guide { grid-area: guide; padding: 1.25rem; --gap: 0.9rem }
 h2 { font-family: var(--font-heading); font-size: 1.6rem; line-height: 1.15 }
+h2:focus { outline: none }
 
 @media (max-width: 60rem) {
   .desk { grid-template: "plan" "side" "guide" "rest" / minmax(0, 1fr) }

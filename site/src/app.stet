@@ -1,4 +1,4 @@
-import ./views/placing { Placing }
+import ./views/guide { Guide }
 import ./views/plan_view { PlanView }
 import ./views/side_view { SideView }
 import ./visit
@@ -21,7 +21,7 @@ view Page() {
           obstacles={visit.survey.obstacles_toward(visit.shown.relay)}
         />
       </section>
-      <section class="frame guide stack" aria-label="Guide"><Placing/></section>
+      <section class="frame guide stack" aria-label="Guide"><Guide/></section>
     </main>
   </div>
 }

@@ -1,5 +1,5 @@
 // Steps that several files of page tests share.
-import test_tabs { BrowserTab, css }
+import test_tabs { BrowserTab, css, open_tab }
 
 pub fn text_of(tab: BrowserTab, selector: Str) -> Text { tab.texts(css(selector)).join(" | ") }
 
@@ -40,4 +40,17 @@ pub fn corners(tab: BrowserTab, selector: Str) -> List<(F64, F64)> {
     (x, y) = pair.cut(' ')
     (try x.to_float(), try (try y).to_float())
   })
+}
+
+pub fn start_at(house: Str) -> BrowserTab {
+  tab = open_tab("/")
+  tab.click(house)
+  tab.click("This is my roof")
+  tab
+}
+
+pub fn heading(tab: BrowserTab) -> Text { text_of(tab, ".guide h2") }
+
+pub fn click_each(tab: BrowserTab, labels: [Str]) {
+  for label in labels { tab.click(label) }
 }

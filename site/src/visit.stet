@@ -4,12 +4,16 @@ import ./rules/houses { House }
 import ./rules/network { Outages }
 import ./rules/plan { Spot }
 import ./rules/roof { Roof }
-import ./rules/survey { Survey }
+import ./rules/survey { Question, Survey }
 
 // A storm has left the castle and the farmhouse running, but able to reach only each other.
 const after_the_storm = Outages { relays: [:mill], links: [:hermitage_castle] }
 
-data Notebook { survey: Survey = Survey(House.pujol.roof()), outages: Outages = after_the_storm }
+data Notebook {
+  survey: Survey = Survey(House.pujol.roof()),
+  outages: Outages = after_the_storm,
+  is_placed: Bool = false,
+}
 
 var notebook = Notebook {}
 
@@ -17,6 +21,7 @@ var notebook = Notebook {}
 var trial: Roof? = none
 
 pub live survey = if @trial is some(to) { moved(@notebook.survey, to) } else { @notebook.survey }
+pub live is_placed = @notebook.is_placed
 pub live outages = @notebook.outages
 pub live advice = advise(@survey, @outages)
 
@@ -37,9 +42,9 @@ pub fn set_roof(to: Roof) {
   @notebook.survey = moved(@notebook.survey, to)
 }
 
-// The roof stays where it was if the spot is a relay's own.
+// The roof stays where it was once the questions have begun, or if the spot is a relay's own.
 pub fn try_spot(spot: Spot) {
-  if roof.is_free(spot) { try_roof(Roof { spot, height: @survey.roof.height }) }
+  if not @is_placed and roof.is_free(spot) { try_roof(Roof { spot, height: @survey.roof.height }) }
 }
 
 pub fn try_roof(to: Roof) { @trial = to }
@@ -49,3 +54,12 @@ pub fn keep_trial() {
 }
 
 pub fn drop_trial() { @trial = none }
+
+pub fn set_placed(is_done: Bool) {
+  keep_trial()
+  @notebook.is_placed = is_done
+}
+
+pub fn finish(question: Question) { @notebook.survey.finish(question) }
+
+pub fn reopen(question: Question) { @notebook.survey.reopen(question) }

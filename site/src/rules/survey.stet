@@ -72,3 +72,5 @@ pub fn Survey.remove(edit self, sighting: Sighting) {
 pub fn Survey.finish(edit self, question: Question) {
   if not @answered.has(question) { @answered.push(question) }
 }
+
+pub fn Survey.reopen(edit self, question: Question) { @answered.retain(it => it != question) }

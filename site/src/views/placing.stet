@@ -46,4 +46,8 @@ pub view Placing() {
       "No relay can be reached from here."
     }
   </p>
+  if visit.survey.has_answers() {
+    <p class="muted">"Your answers are about this spot, so moving the roof clears them."</p>
+  }
+  <button class="primary" on.click={visit.set_placed(true)}>"This is my roof"</button>
 }

@@ -1,8 +1,11 @@
-#plan { display: block; width: 100%; cursor: crosshair; user-select: none }
+#plan { display: block; width: 100%; user-select: none }
+
+#plan.placing { cursor: crosshair }
 
 .sight { stroke: var(--roof); stroke-width: 11; stroke-dasharray: 24 14 }
 
-#pin { cursor: grab; touch-action: none; outline: none }
+#pin { outline: none }
+.placing #pin { cursor: grab; touch-action: none }
 #pin .halo { fill: var(--roof); fill-opacity: 0.18 }
 #pin:focus-visible .halo { stroke: var(--ink); stroke-width: 8 }
 #pin .disc { fill: var(--roof); stroke: var(--paper); stroke-width: 6 }

@@ -16,6 +16,7 @@ pub view PlanView() {
   <Zoomable label="Plan of the valley" most={4.0}>
     <svg
       id="plan"
+      class.placing={not visit.is_placed}
       viewBox="0 0 {plan.width} {plan.height}"
       on.click={
         visit.try_spot(spot_under(event))
@@ -29,6 +30,8 @@ pub view PlanView() {
       <Relays/>
       <Pin
         on.pointerdown={
+          if visit.is_placed { return }
+
           // Otherwise the frame would pan as well.
           event.stop_propagation()
           @is_dragging = event.button == 0
@@ -79,7 +82,7 @@ view Pin(...g) {
   <g
     id="pin"
     transform="translate({spot.x} {spot.y})"
-    tabindex="0"
+    tabindex={if visit.is_placed { -1 } else { 0 }}
     role="application"
     aria-label="Your roof, {spot.x} m east and {spot.y} m south. The arrow keys move it."
     ...
