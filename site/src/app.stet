@@ -16,10 +16,7 @@ view Page() {
     <main class="desk">
       <section class="frame plan" aria-label="Plan"><PlanView/></section>
       <section class="frame side" aria-label="Side view">
-        <SideView
-          prospect={visit.shown}
-          obstacles={visit.survey.obstacles_toward(visit.shown.relay)}
-        />
+        <SideView prospect={visit.pictured} obstacles={visit.pictured_obstacles}/>
       </section>
       <section class="frame guide stack" aria-label="Guide"><Guide/></section>
     </main>

@@ -54,3 +54,16 @@ pub fn heading(tab: BrowserTab) -> Text { text_of(tab, ".guide h2") }
 pub fn click_each(tab: BrowserTab, labels: [Str]) {
   for label in labels { tab.click(label) }
 }
+
+pub fn fill_in(tab: BrowserTab, distance: Int, shortest: Int, tallest: Int) {
+  tab.type("Distance", "{distance}")
+  tab.type("Shortest estimate", "{shortest}")
+  tab.type("Tallest estimate", "{tallest}")
+  tab.press("tab")
+}
+
+pub fn add(tab: BrowserTab, what: Str, distance: Int, shortest: Int, tallest: Int) {
+  tab.click("Add {what}")
+  fill_in(tab, distance, shortest, tallest)
+  tab.click("Save")
+}

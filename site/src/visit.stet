@@ -1,10 +1,12 @@
 // The page's state: the survey, the network's outages, and the advice that follows from them.
 import ./rules/advice { advise }
 import ./rules/houses { House }
-import ./rules/network { Outages }
+import ./rules/network { Outages, Relay }
+import ./rules/obstacle { Kind, Obstacle }
 import ./rules/plan { Spot }
+import ./rules/prospect { assess }
 import ./rules/roof { Roof }
-import ./rules/survey { Question, Survey }
+import ./rules/survey { Question, Sighting, Survey }
 
 // A storm has left the castle and the farmhouse running, but able to reach only each other.
 const after_the_storm = Outages { relays: [:mill], links: [:hermitage_castle] }
@@ -15,7 +17,11 @@ data Notebook {
   is_placed: Bool = false,
 }
 
+// An obstacle that's in the form. `replaces` is the saved one that it started from, if any.
+pub data Draft { toward: Relay, obstacle: Obstacle, replaces: Obstacle? = none }
+
 var notebook = Notebook {}
+pub var draft: Draft? = none
 
 // Where the roof is while it's being dragged. Nothing is lost until it's let go.
 var trial: Roof? = none
@@ -29,6 +35,20 @@ pub live advice = advise(@survey, @outages)
 pub live shown = match @advice.step {
   :ask(it) | :recommend(it) => it
   :give_up => @advice.prospects.first_where(it => not it.path.is_empty()) else @advice.prospects[0]
+}
+
+// The side view shows how things would stand if the draft were saved.
+live pictured_survey = if @draft is some(it) { with_draft(@survey, it) } else { @survey }
+pub live pictured = assess(@shown.relay, @pictured_survey, @outages)
+pub live pictured_obstacles = @pictured_survey.obstacles_toward(@shown.relay)
+
+fn with_draft(take before: Survey, it: Draft) -> Survey {
+  if it.replaces is some(saved) {
+    before.remove(Sighting { toward: it.toward, obstacle: saved })
+  }
+
+  before.add(Sighting { toward: it.toward, obstacle: it.obstacle })
+  before
 }
 
 fn moved(take before: Survey, to: Roof) -> Survey {
@@ -57,9 +77,34 @@ pub fn drop_trial() { @trial = none }
 
 pub fn set_placed(is_done: Bool) {
   keep_trial()
+  drop_draft()
   @notebook.is_placed = is_done
 }
 
 pub fn finish(question: Question) { @notebook.survey.finish(question) }
 
 pub fn reopen(question: Question) { @notebook.survey.reopen(question) }
+
+pub fn remove(sighting: Sighting) { @notebook.survey.remove(sighting) }
+
+// Opens the form for a new obstacle, a third of the way along.
+pub fn describe(kind: Kind) {
+  start = Obstacle { kind, distance: @shown.line.length() / 3, shortest: 5, tallest: 8 }
+  @draft = Draft { toward: @shown.relay, obstacle: start }
+}
+
+pub fn change(saved: Obstacle) {
+  @draft = Draft { toward: @shown.relay, obstacle: saved, replaces: saved }
+}
+
+pub fn revise_draft(revised: Obstacle) {
+  if edit @draft is some(it) { it.obstacle = revised }
+}
+
+pub fn save_draft(final: Obstacle) {
+  it = @draft else return
+  @notebook.survey = with_draft(@notebook.survey, Draft { ..it, obstacle: final })
+  drop_draft()
+}
+
+pub fn drop_draft() { @draft = none }

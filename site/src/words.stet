@@ -1,5 +1,6 @@
 // How the page puts figures and verdicts into words.
 import ./rules/mast { max_sections, section_length }
+import ./rules/obstacle { Obstacle }
 import ./rules/prospect { Prospect }
 
 // A height in centimeters, shown in meters with no more digits than it has.
@@ -24,6 +25,22 @@ pub fn mast(sections: Int) -> Text {
   "a {meters(sections * section_length)} mast"
 }
 
+pub fn obstacle_name(it: Obstacle) -> Text { "{it.kind.label} at {distance(it.distance)}" }
+
+pub fn estimates(it: Obstacle) -> Text {
+  if it.shortest == it.tallest { "{it.tallest} m" } else { "{it.shortest}–{it.tallest} m" }
+}
+
+// It's rounded to a tenth of a meter, and never in the link's favor.
+pub fn room(centimeters: Int) -> Text {
+  rounded = centimeters.round_down(10)
+  if rounded < 0 {
+    return "{meters(-rounded)} too tall, even with {mast(max_sections)}"
+  }
+
+  if rounded == 0 { "Only just clear" } else { "Clear by {meters(rounded)}" }
+}
+
 // What the side view shows.
 pub fn caption(prospect: Prospect) -> Text {
   match prospect.status {
@@ -35,3 +52,5 @@ pub fn caption(prospect: Prospect) -> Text {
 }
 
 expect [meters(700), meters(450), meters(29)] == ["7 m", "4.5 m", "0.29 m"]
+expect [room(19), room(9), room(0)] == ["Clear by 0.1 m", "Only just clear", "Only just clear"]
+expect room(-1) == "0.1 m too tall, even with a 9 m mast"

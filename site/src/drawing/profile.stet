@@ -19,8 +19,10 @@ pub fn Scale.new(width: F64, line: Line, obstacles: [Obstacle], antenna: Int) ->
   heights = line.ground
     + obstacles.map(it => line.top_of(it))
     + [antenna, line.relay, (antenna + line.relay) / 2 + fattest]
-  lowest = (heights.min() else antenna) - 400
-  Scale { width, length: line.length(), lowest, highest: (heights.max() else antenna) + 200 }
+  (low, high) = (heights.min() else antenna, heights.max() else antenna)
+
+  // There's some earth under the lowest ground, for an obstacle's label.
+  Scale { width, length: line.length(), lowest: low - (high - low) / 8, highest: high + 200 }
 }
 
 pub fn Scale.x(self, distance: Int) -> F64 {

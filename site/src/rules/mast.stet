@@ -1,5 +1,5 @@
 // How many pole sections it takes to clear everything along one line.
-import ./clearance { Station, is_clear, lowest_antenna }
+import ./clearance { Station, is_clear, lowest_antenna, room }
 import ./obstacle { Obstacle }
 
 // In centimeters.
@@ -74,4 +74,9 @@ pub fn Line.sections_over(self, distance: Int, height: Int) -> Int {
 
   antenna = lowest_antenna(@station(distance), @relay, @ground[distance] + height * 100)
   max(0, (antenna - @roof).ceil_div(section_length))
+}
+
+// The centimeters between an obstacle's tallest estimate and the cigar, or how far it pokes in.
+pub fn Line.room_over(self, obstacle: Obstacle, sections: Int) -> Int {
+  room(@station(obstacle.distance), @antenna(sections), @relay, @top_of(obstacle))
 }

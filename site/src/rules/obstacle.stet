@@ -1,10 +1,10 @@
 // What the villager says stands between her roof and a relay.
 
 // The page asks about them in this order.
-pub table Kind | singular: Str | plural: Str {
-  trees        | "Trees"       | "trees"
-  ridge        | "Ridge"       | "ridges"
-  building     | "Building"    | "buildings"
+pub table Kind | label: Str | one: Str     | plural: Str {
+  trees        | "Trees"    | "trees"      | "trees"
+  ridge        | "Ridge"    | "a ridge"    | "ridges"
+  building     | "Building" | "a building" | "buildings"
 }
 
 // No tree, crag or tower in a valley like this comes near it.

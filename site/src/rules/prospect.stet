@@ -24,6 +24,9 @@ pub fn Prospect.is_offered(self) -> Bool { @status is :open(_) | :works }
 // Whether her answers have a say in what becomes of it.
 pub fn Prospect.can_be_surveyed(self) -> Bool { @status is :open(_) | :works | :blocked }
 
+// The mast to draw and to measure from. If none will do, that's the tallest there is.
+pub fn Prospect.buildable_sections(self) -> Int { min(@sections, max_sections) }
+
 // The brief's three rules: the relay has its own working path, the mast clears the tallest estimate
 // of every obstacle, and no shorter mast does. It can also be built, and is within radio range.
 pub spec fn is_sound(it: Prospect, survey: Survey, outages: Outages) -> Bool {

@@ -3,12 +3,18 @@ import icons { Icon }
 import ../rules/mast { max_sections }
 import ../visit
 import ../words
+import ./obstacle_form { ObstacleForm }
 import ./placing { Placing }
 import ./questions { Questions }
 
 pub view Guide() {
   if not visit.is_placed {
     <Placing/>
+    return
+  }
+
+  if visit.draft is some(draft) {
+    <ObstacleForm draft={draft}/>
     return
   }
 

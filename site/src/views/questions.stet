@@ -6,6 +6,7 @@ import ../rules/prospect { Prospect }
 import ../rules/survey { Question }
 import ../visit
 import ../words
+import ./obstacle_list { AddButton, ObstacleList }
 
 table advice_on(kind: Kind) -> Str {
   :trees    => "Leaves soak up the signal. Count any tree near the line, and allow for its growth."
@@ -34,6 +35,7 @@ pub view Questions(prospect: Prospect, kind: Kind) {
     "The relay is on {relay.site}, {words.distance(prospect.line.length())} away."
   </p>
   <p class="muted">{advice_on(kind)}</p>
+  <ObstacleList prospect={prospect}/>
   <div class="row">
     if Int(kind) > 0 {
       <button
@@ -44,6 +46,7 @@ pub view Questions(prospect: Prospect, kind: Kind) {
         "Back"
       </button>
     }
+    <AddButton kind={kind}/>
     // The second half of a double click would answer the next question unread.
     <button
       class="primary end"

@@ -1,10 +1,11 @@
 // The link seen from the side: the ground, the obstacles, the mast and the cigar.
 import ../drawing/profile { Scale, baseline, picture_height }
-import ../rules/mast { Line, max_sections }
+import ../rules/mast { Line }
 import ../rules/network { Relay }
 import ../rules/obstacle { Obstacle }
 import ../rules/prospect { Prospect }
 import ../words
+import ./obstacle_shape { ObstacleShape }
 
 // A phone gets a narrower picture, and not a smaller copy of the wide one.
 var width = 800.0
@@ -18,7 +19,7 @@ task follow_window {
 
 pub view SideView(prospect: Prospect, obstacles: [Obstacle]) {
   live line = prospect.line
-  live antenna = @line.antenna(min(prospect.sections, max_sections))
+  live antenna = @line.antenna(prospect.buildable_sections())
   live scale = Scale(@width, @line, obstacles, @antenna)
 
   <figure>
@@ -32,6 +33,7 @@ pub view SideView(prospect: Prospect, obstacles: [Obstacle]) {
       <rect class="sky" width={@width} height={picture_height}/>
       <path class="ground" d={@scale.ground(@line)}/>
       <Axes scale={@scale}/>
+      for i, it in obstacles key i { <ObstacleShape scale={@scale} line={@line} it={it}/> }
       // Where height isn't the trouble, a cigar would only suggest that the link could work.
       if prospect.status is not (:switched_off | :cut_off | :too_far) {
         <path class="cigar" d={@scale.cigar(@line, @antenna)}/>

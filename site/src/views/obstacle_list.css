@@ -1,0 +1,8 @@
+ul:focus { outline: none }
+li { gap: 0.5rem }
+li > div { flex: 1 }
+small.danger { color: var(--destructive) }
+
+.trees { color: var(--trees) }
+.ridge { color: var(--ridge) }
+.building { color: var(--building) }
