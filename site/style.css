@@ -46,3 +46,9 @@ h2:focus { outline: none }
 @media (max-width: 36rem) {
   :root { --plan-text: 84px }
 }
+
+@media print {
+  .screen-only, .guide button { display: none }
+  .page { padding: 0; print-color-adjust: exact }
+  .desk { grid-template: "guide plan" auto "guide side" 1fr / 19rem minmax(0, 1fr) }
+}

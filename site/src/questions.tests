@@ -11,7 +11,7 @@ test "three questions lead to a recommendation" {
     tab.click("No {kind}")
   }
 
-  expect heading(tab) == "Yes, through Dipòsit"
+  expect heading(tab) == "Yes! Join through Dipòsit"
 }
 
 test "a double click answers only one question" {

@@ -41,6 +41,12 @@ pub fn room(centimeters: Int) -> Text {
   if rounded == 0 { "Only just clear" } else { "Clear by {meters(rounded)}" }
 }
 
+pub fn tilt(degrees: F64) -> Text {
+  amount = degrees.abs().to_fixed(1)
+  if amount == "0.0" { return "Keep it level" }
+  "Tilt {amount}° {if degrees > 0.0 { "up" } else { "down" }}"
+}
+
 // What the side view shows.
 pub fn caption(prospect: Prospect) -> Text {
   match prospect.status {
@@ -54,3 +60,4 @@ pub fn caption(prospect: Prospect) -> Text {
 expect [meters(700), meters(450), meters(29)] == ["7 m", "4.5 m", "0.29 m"]
 expect [room(19), room(9), room(0)] == ["Clear by 0.1 m", "Only just clear", "Only just clear"]
 expect room(-1) == "0.1 m too tall, even with a 9 m mast"
+expect [tilt(-0.04), tilt(-1.26)] == ["Keep it level", "Tilt 1.3° down"]

@@ -6,6 +6,7 @@ import ../words
 import ./obstacle_form { ObstacleForm }
 import ./placing { Placing }
 import ./questions { Questions }
+import ./recommendation { Recommendation }
 
 pub view Guide() {
   if not visit.is_placed {
@@ -25,7 +26,7 @@ pub view Guide() {
   </div>
   match visit.shown.status {
     :open(kind) => <Questions prospect={visit.shown} kind={kind}/>
-    :works => <h2 tabindex="-1" autofocus>"Yes, through {visit.shown.relay.label}"</h2>
+    :works => <Recommendation prospect={visit.shown}/>
     else => <NoLink/>
   }
 }

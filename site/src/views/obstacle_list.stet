@@ -46,6 +46,6 @@ pub view ObstacleList(prospect: Prospect) {
   </ul>
 }
 
-pub view AddButton(kind: Kind) {
-  <button on.click={visit.describe(kind)}><Icon name={icons.plus}/>"Add {kind.one}"</button>
+pub view AddButton(kind: Kind, ...button) {
+  <button on.click={visit.describe(kind)} ...><Icon name={icons.plus}/>"Add {kind.one}"</button>
 }
