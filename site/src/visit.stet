@@ -23,6 +23,9 @@ pub data Draft { toward: Relay, obstacle: Obstacle, replaces: Obstacle? = none }
 var notebook = Notebook {}
 pub var draft: Draft? = none
 
+// A relay that she has chosen to look at, in place of the advised one.
+var opened: Relay? = none
+
 // Where the roof is while it's being dragged. Nothing is lost until it's let go.
 var trial: Roof? = none
 
@@ -31,11 +34,14 @@ pub live is_placed = @notebook.is_placed
 pub live outages = @notebook.outages
 pub live advice = advise(@survey, @outages)
 
-// The relay that the drawings are about. If none will do, it's the nearest that's online.
-pub live shown = match @advice.step {
-  :ask(it) | :recommend(it) => it
-  :give_up => @advice.prospects.first_where(it => not it.path.is_empty()) else @advice.prospects[0]
+// The relay that the page is about. If none will do, it's the nearest that's online.
+pub live shown = if (@opened else @advice.relay()) is some(relay) {
+  @advice.prospect(relay)
+} else {
+  @advice.prospects.first_where(it => not it.path.is_empty()) else @advice.prospects[0]
 }
+
+pub live is_following_advice = @opened is none or @opened == @advice.relay()
 
 // The side view shows how things would stand if the draft were saved.
 live pictured_survey = if @draft is some(it) { with_draft(@survey, it) } else { @survey }
@@ -77,8 +83,18 @@ pub fn drop_trial() { @trial = none }
 
 pub fn set_placed(is_done: Bool) {
   keep_trial()
-  drop_draft()
+  follow_advice()
   @notebook.is_placed = is_done
+}
+
+pub fn open(relay: Relay) {
+  if relay != @shown.relay { drop_draft() }
+  @opened = relay
+}
+
+pub fn follow_advice() {
+  drop_draft()
+  @opened = none
 }
 
 pub fn finish(question: Question) { @notebook.survey.finish(question) }
@@ -103,8 +119,12 @@ pub fn revise_draft(revised: Obstacle) {
 
 pub fn save_draft(final: Obstacle) {
   it = @draft else return
+  was_offered = @shown.is_offered()
   @notebook.survey = with_draft(@notebook.survey, Draft { ..it, obstacle: final })
   drop_draft()
+
+  // An obstacle that rules a relay out moves her on to the next.
+  if was_offered and not @shown.is_offered() { follow_advice() }
 }
 
 pub fn drop_draft() { @draft = none }

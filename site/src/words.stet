@@ -2,6 +2,7 @@
 import ./rules/mast { max_sections, section_length }
 import ./rules/obstacle { Obstacle }
 import ./rules/prospect { Prospect }
+import ./rules/roof { radio_range }
 
 // A height in centimeters, shown in meters with no more digits than it has.
 pub fn meters(centimeters: Int) -> Text { "{F64(centimeters) / 100.0} m" }
@@ -45,6 +46,22 @@ pub fn tilt(degrees: F64) -> Text {
   amount = degrees.abs().to_fixed(1)
   if amount == "0.0" { return "Keep it level" }
   "Tilt {amount}° {if degrees > 0.0 { "up" } else { "down" }}"
+}
+
+// Why a relay isn't offered.
+pub fn reason(prospect: Prospect, obstacles: [Obstacle]) -> Text {
+  match prospect.status {
+    :switched_off => "It’s switched off."
+    :cut_off => "It’s on, but has no working path to the gateway."
+    :too_far => "It’s beyond the {distance(radio_range)} that a dish reaches."
+    :behind_ground => "The ground itself is in the way."
+    :blocked => {
+      worst = prospect.line.worst_of(obstacles) else panic("only an obstacle blocks a link")
+      "Clearing the {obstacle_name(worst).lower_ascii()} would take {prospect.sections.with_commas()} pole sections, "
+        + "and the most is {max_sections}."
+    }
+    :open(_) | :works => ""
+  }
 }
 
 // What the side view shows.

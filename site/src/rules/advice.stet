@@ -72,3 +72,9 @@ pub fn Advice.relay(self) -> Relay? {
 pub fn Advice.might_beat(self, sections: Int) -> Relay? {
   @prospects.first_where(it => it.status is :open(_) and it.sections < sections)?.relay
 }
+
+// The ruled-out relays that are nearer than the advised one, or all of them if none will do.
+pub fn Advice.passed_over(self) -> List<Prospect> {
+  nearer = @prospects.find_where(it => it.relay == @relay()) else @prospects.size
+  @prospects[..nearer].filter(it => not it.is_offered())
+}

@@ -7,7 +7,7 @@ pub data Doubt { obstacle: Obstacle, sections: Int }
 
 // The obstacle to go and measure, if any one of them could shorten the mast or unblock the link.
 pub fn worth_measuring(line: Line, obstacles: [Obstacle]) -> Doubt? {
-  doubted = try obstacles.max_by(it => line.sections_over(it.distance, it.tallest))
+  doubted = try line.worst_of(obstacles)
   hoped =
     obstacles.map(it => if it == doubted { Obstacle { ..it, tallest: it.shortest } } else { it })
   sections = line.sections_needed(hoped)

@@ -76,6 +76,11 @@ pub fn Line.sections_over(self, distance: Int, height: Int) -> Int {
   max(0, (antenna - @roof).ceil_div(section_length))
 }
 
+// The obstacle that calls for the most sections.
+pub fn Line.worst_of(self, obstacles: [Obstacle]) -> Obstacle? {
+  try obstacles.max_by(it => @sections_over(it.distance, it.tallest))
+}
+
 // The centimeters between an obstacle's tallest estimate and the cigar, or how far it pokes in.
 pub fn Line.room_over(self, obstacle: Obstacle, sections: Int) -> Int {
   room(@station(obstacle.distance), @antenna(sections), @relay, @top_of(obstacle))

@@ -1,12 +1,12 @@
 // The panel that leads the villager from her roof to a recommendation.
 import icons { Icon }
-import ../rules/mast { max_sections }
 import ../visit
 import ../words
 import ./obstacle_form { ObstacleForm }
 import ./placing { Placing }
 import ./questions { Questions }
 import ./recommendation { Recommendation }
+import ./ruled_out { NoLink, PassedOver, RuledOut }
 
 pub view Guide() {
   if not visit.is_placed {
@@ -19,22 +19,31 @@ pub view Guide() {
     return
   }
 
-  <div class="row your-roof">
-    <Icon name={icons.house}/>
-    <span>"Your roof, {words.meters(visit.survey.roof.height)} high"</span>
-    <button class="ghost small end" on.click={visit.set_placed(false)}>"Change roof"</button>
-  </div>
+  <TopRow/>
   match visit.shown.status {
-    :open(kind) => <Questions prospect={visit.shown} kind={kind}/>
-    :works => <Recommendation prospect={visit.shown}/>
-    else => <NoLink/>
+    :open(kind) => {
+      if visit.is_following_advice { <PassedOver/> }
+      <Questions prospect={visit.shown} kind={kind}/>
+    }
+    :works => {
+      <Recommendation prospect={visit.shown}/>
+      if visit.is_following_advice { <PassedOver/> }
+    }
+    else => if visit.is_following_advice { <NoLink/> } else { <RuledOut prospect={visit.shown}/> }
   }
 }
 
-view NoLink() {
-  <h2 tabindex="-1" autofocus>"Not from this roof, for now"</h2>
-  <p>
-    "No relay that reaches the gateway can be cleared with {words.mast(max_sections)}. "
-    "Try a higher roof or another corner of your land, or ask again when the network has been mended."
-  </p>
+view TopRow() {
+  <div class="row your-roof">
+    if visit.is_following_advice {
+      <Icon name={icons.house}/>
+      <span>"Your roof, {words.meters(visit.survey.roof.height)} high"</span>
+    } else {
+      <button class="small" on.click={visit.follow_advice()}>
+        <Icon name={icons.arrow_left}/>
+        "Back to {visit.advice.relay()?.label else "the summary"}"
+      </button>
+    }
+    <button class="ghost small end" on.click={visit.set_placed(false)}>"Change roof"</button>
+  </div>
 }

@@ -3,6 +3,7 @@ import ../rules/houses { House }
 import ../rules/roof { Roof }
 import ../visit
 import ../words
+import ./ruled_out { PassedOver }
 
 pub view Placing() {
   here = visit.survey.roof
@@ -46,6 +47,7 @@ pub view Placing() {
       "No relay can be reached from here."
     }
   </p>
+  if visit.shown.is_offered() { <PassedOver/> }
   if visit.survey.has_answers() {
     <p class="muted">"Your answers are about this spot, so moving the roof clears them."</p>
   }

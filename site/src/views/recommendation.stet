@@ -1,27 +1,35 @@
 // A link that works: the mast to put up, and where to aim.
 import icons { Icon }
 import ../rules/aim
-import ../rules/doubt { worth_measuring }
 import ../rules/mast { section_length }
-import ../rules/obstacle { Kind }
 import ../rules/prospect { Prospect }
 import ../visit
 import ../words
+import ./answers { Answers }
 import ./instruments { Compass, MastPicture }
-import ./obstacle_list { AddButton, ObstacleList }
 
 pub view Recommendation(prospect: Prospect) {
-  <h2 tabindex="-1" key={prospect.relay} autofocus>"Yes! Join through {prospect.relay.label}"</h2>
+  label = prospect.relay.label
+
+  <h2 tabindex="-1" key={prospect.relay} autofocus>
+    if visit.is_following_advice { "Yes! Join through {label}" } else { "{label} would work too" }
+  </h2>
   <Fitting prospect={prospect}/>
   <p id="path">
     <span class="muted">"Your way to the internet: "</span>
     "your roof → {prospect.path.map(it => "{it.label}").join(" → ")}, the gateway"
   </p>
   <Answers prospect={prospect}/>
-  <button class="primary screen-only" on.click={Window.print()}>
-    <Icon name={icons.printer}/>
-    "Print this for the roof"
-  </button>
+  <div class="row screen-only">
+    if visit.is_following_advice and visit.advice.might_beat(prospect.sections) is some(other) {
+      <button class="link" on.click={visit.open(other)}>
+        "Try {other.label} for a shorter mast"
+      </button>
+    }
+    <button class="primary end" on.click={Window.print()}>
+      <Icon name={icons.printer}/>"Print"
+    </button>
+  </div>
 }
 
 view Fitting(prospect: Prospect) {
@@ -49,20 +57,5 @@ view Fitting(prospect: Prospect) {
       <span>"{wind.label}, to the {wind.direction}"</span>
       <span>{words.tilt(tilt)}</span>
     </div>
-  </div>
-}
-
-// What she said about this line, which she can still add to or change.
-pub view Answers(prospect: Prospect) {
-  <ObstacleList prospect={prospect}/>
-  if worth_measuring(prospect.line, visit.survey.obstacles_toward(prospect.relay)) is some(doubt) {
-    <p id="doubt" class="alert">
-      "Worth measuring: if the top of the {words.obstacle_name(doubt.obstacle).lower_ascii()} "
-      "is only {doubt.obstacle.shortest} m up, you would need {words.mast(doubt.sections)}."
-    </p>
-  }
-
-  <div class="row screen-only">
-    for kind in Kind.all { <AddButton kind={kind} class="small"/> }
   </div>
 }

@@ -4,6 +4,7 @@ line.dead { stroke: var(--ink); stroke-dasharray: 2 16; stroke-width: 6 }
 .break { stroke: var(--destructive); stroke-width: 10; stroke-linecap: round }
 
 .relay { color: var(--paper) }
+.relay.pickable { cursor: pointer }
 .relay circle { fill: var(--radio); stroke: var(--paper); stroke-width: 6 }
 .relay.offline circle { fill: var(--ridge) }
 .relay.chosen circle { stroke: var(--ink); stroke-width: 8 }

@@ -35,10 +35,12 @@ pub view Relays() {
   for relay in Relay.all {
     prospect = visit.advice.prospect(relay)
     <g
-      class="relay"
+      class="relay relay-{relay.name}"
       class.offline={prospect.path.is_empty()}
       class.chosen={relay == visit.shown.relay}
       transform="translate({relay.x} {relay.y})"
+      class.pickable={visit.is_placed}
+      on.click={if visit.is_placed { visit.open(relay) }}
       role="img"
       aria-label="{relay.label}: {words.verdict(prospect)}"
     >
