@@ -5,7 +5,7 @@ with test_tabs
 
 test "three questions lead to a recommendation" {
   tab = start_at("Can Pujol")
-  expect text_of(tab, "#look") == "Face east, at 69°. The relay is on the water tower, 364 m away."
+  expect text_of(tab, "#look") == "Face east, at 69°. The relay is 364 m away, on the water tower."
   for kind in ["trees", "ridges", "buildings"] {
     expect heading(tab) == "Any {kind} toward Dipòsit?" and tab.is_focused(css(".guide h2"))
     tab.click("No {kind}")

@@ -1,5 +1,6 @@
 // The page's state: the survey, the network's outages, and the advice that follows from them.
 import ./rules/advice { advise }
+import ./rules/hints { hints_toward }
 import ./rules/houses { House }
 import ./rules/network { Outages, Relay }
 import ./rules/obstacle { Kind, Obstacle }
@@ -41,6 +42,7 @@ pub live shown = if (@opened else @advice.relay()) is some(relay) {
   @advice.prospects.first_where(it => not it.path.is_empty()) else @advice.prospects[0]
 }
 
+pub live hints = hints_toward(@shown.relay, @survey, @shown.line)
 pub live is_following_advice = @opened is none or @opened == @advice.relay()
 
 // The side view shows how things would stand if the draft were saved.
@@ -105,9 +107,10 @@ pub fn remove(sighting: Sighting) { @notebook.survey.remove(sighting) }
 
 // Opens the form for a new obstacle, a third of the way along.
 pub fn describe(kind: Kind) {
-  start = Obstacle { kind, distance: @shown.line.length() / 3, shortest: 5, tallest: 8 }
-  @draft = Draft { toward: @shown.relay, obstacle: start }
+  describe_like(Obstacle { kind, distance: @shown.line.length() / 3, shortest: 5, tallest: 8 })
 }
+
+pub fn describe_like(start: Obstacle) { @draft = Draft { toward: @shown.relay, obstacle: start } }
 
 pub fn change(saved: Obstacle) {
   @draft = Draft { toward: @shown.relay, obstacle: saved, replaces: saved }

@@ -72,8 +72,12 @@ pub fn Line.sections_over(self, distance: Int, height: Int) -> Int {
     passes_over(self, sections, distance, height) == (sections >= result)
   }
 
-  antenna = lowest_antenna(@station(distance), @relay, @ground[distance] + height * 100)
-  max(0, (antenna - @roof).ceil_div(section_length))
+  max(0, (@antenna_over(distance, height) - @roof).ceil_div(section_length))
+}
+
+// The lowest altitude for the antenna that clears it.
+pub fn Line.antenna_over(self, distance: Int, height: Int) -> Int {
+  lowest_antenna(@station(distance), @relay, @ground[distance] + height * 100)
 }
 
 // The obstacle that calls for the most sections.

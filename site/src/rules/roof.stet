@@ -1,7 +1,7 @@
 // The villager's roof, and the line from it to a relay.
 import ./mast { Altitude, Line }
 import ./network { Relay }
-import ./plan { Spot }
+import ./plan { Course, Spot }
 import ./terrain
 
 // In meters. Anything nearer to a relay than this is on the relay's own site.
@@ -25,17 +25,14 @@ pub fn Roof.line_to(self, relay: Relay) -> Line {
   claim result.length() == @distance_to(relay)
   claim result.roof == result.ground[0] + @height
 
-  length = @distance_to(relay)
-  ground = List.filled_by(length + 1, meter => {
-    ground_between(@spot, relay.spot(), F64(meter) / F64(length))
-  })
-
-  Line { roof: ground[0] + @height, relay: ground[length] + relay.height * 100, ground }
+  ground = ground_along(Course(@spot, relay.spot()))
+  Line { roof: ground[0] + @height, relay: ground[ground.size - 1] + relay.height * 100, ground }
 }
 
-// The ground's altitude in centimeters, this fraction of the way from one spot to another.
-fn ground_between(from: Spot, to: Spot, fraction: F64) -> Int {
-  x = F64(from.x) + F64(to.x - from.x) * fraction
-  y = F64(from.y) + F64(to.y - from.y) * fraction
-  (terrain.altitude(x, y) * 100.0).round().to_int() else panic("the ground has an altitude")
+// The ground's altitude in centimeters, at every meter from one end to the other.
+fn ground_along(course: Course) -> List<Int> {
+  List.filled_by(course.length + 1, meter => {
+    (x, y) = course.point_at(meter)
+    (terrain.altitude(x, y) * 100.0).round().to_int() else panic("the ground has an altitude")
+  })
 }

@@ -15,9 +15,8 @@ test "a relay's own site can't be a roof" {
 
 test "the network's own links are in range, and clear the ground" {
   link = each(Link.all)
-  (from, to) = (link.one.spot(), link.other.spot())
-  length = from.distance_to(to)
-  ground = List.filled_by(length + 1, meter => ground_between(from, to, F64(meter) / F64(length)))
+  ground = ground_along(Course(link.one.spot(), link.other.spot()))
+  length = ground.size - 1
   roof = ground[0] + link.one.height * 100
   line = Line { roof, relay: ground[length] + link.other.height * 100, ground }
   expect length <= radio_range and line.sections_needed([]) == 0

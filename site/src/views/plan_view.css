@@ -3,6 +3,8 @@
 #plan.placing { cursor: crosshair }
 
 .sight { stroke: var(--roof); stroke-width: 11; stroke-dasharray: 24 14 }
+.sight.ruled-out { stroke: var(--ink); stroke-width: 7; opacity: 0.6 }
+.sighting { fill: var(--paper); stroke: var(--ink); stroke-width: 8 }
 
 #pin { outline: none }
 .placing #pin { cursor: grab; touch-action: none }

@@ -1,6 +1,6 @@
 // The plan, on which the villager puts her roof.
 import extra/zoomable { Zoomable }
-import ../rules/plan { Spot }
+import ../rules/plan { Course, Spot }
 import ../visit
 import ./land { Land }
 import ./relays_on_plan { Links, Relays }
@@ -72,8 +72,19 @@ fn nudge(event: KeyEvent) {
 view SightLine() {
   (from, to) = (visit.survey.roof.spot, visit.shown.relay)
 
-  if visit.shown.is_offered() {
-    <line class="sight" x1={from.x} y1={from.y} x2={to.x} y2={to.y}/>
+  if visit.shown.path.is_empty() or visit.shown.status == :too_far { return }
+
+  <line
+    class="sight"
+    class.ruled-out={not visit.pictured.is_offered()}
+    x1={from.x}
+    y1={from.y}
+    x2={to.x}
+    y2={to.y}
+  />
+  for i, it in visit.pictured_obstacles key i {
+    (x, y) = Course(from, to.spot()).point_at(it.distance)
+    <circle class="sighting" cx={x.round()} cy={y.round()} r="17"/>
   }
 }
 

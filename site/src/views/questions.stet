@@ -6,6 +6,7 @@ import ../rules/prospect { Prospect }
 import ../rules/survey { Question }
 import ../visit
 import ../words
+import ./hint_list { HintList }
 import ./obstacle_list { AddButton, ObstacleList }
 
 table advice_on(kind: Kind) -> Str {
@@ -17,6 +18,7 @@ table advice_on(kind: Kind) -> Str {
 pub view Questions(prospect: Prospect, kind: Kind) {
   relay = prospect.relay
   bearing = aim.bearing(visit.survey.roof.spot, relay.spot())
+  likely = visit.hints.filter(it => it.obstacle.kind == kind)
   has_some = visit.survey.obstacles_toward(relay).any(it => it.kind == kind)
 
   <ol class="progress" aria-label="Questions">
@@ -32,10 +34,11 @@ pub view Questions(prospect: Prospect, kind: Kind) {
   <h2 tabindex="-1" key={(relay, kind)} autofocus>"Any {kind.plural} toward {relay.label}?"</h2>
   <p id="look">
     "Face {aim.nearest_wind(bearing).direction}, at {bearing}°. "
-    "The relay is on {relay.site}, {words.distance(prospect.line.length())} away."
+    "The relay is {words.distance(prospect.line.length())} away, on {relay.site}."
   </p>
   <p class="muted">{advice_on(kind)}</p>
   <ObstacleList prospect={prospect}/>
+  <HintList title="Can you see this from your roof?" found={likely}/>
   <div class="row">
     if Int(kind) > 0 {
       <button
@@ -49,7 +52,8 @@ pub view Questions(prospect: Prospect, kind: Kind) {
     <AddButton kind={kind}/>
     // The second half of a double click would answer the next question unread.
     <button
-      class="primary end"
+      class="end"
+      class.primary={likely.is_empty()}
       on.click={if event.click_count <= 1 { visit.finish(Question { toward: relay, kind }) }}
     >
       if has_some { "No more {kind.plural}" } else { "No {kind.plural}" }

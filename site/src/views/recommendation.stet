@@ -6,6 +6,7 @@ import ../rules/prospect { Prospect }
 import ../visit
 import ../words
 import ./answers { Answers }
+import ./hint_list { HintList }
 import ./instruments { Compass, MastPicture }
 
 pub view Recommendation(prospect: Prospect) {
@@ -15,6 +16,7 @@ pub view Recommendation(prospect: Prospect) {
     if visit.is_following_advice { "Yes! Join through {label}" } else { "{label} would work too" }
   </h2>
   <Fitting prospect={prospect}/>
+  <HintList title="Check before you build. This mast doesn’t allow for:" found={visit.hints}/>
   <p id="path">
     <span class="muted">"Your way to the internet: "</span>
     "your roof → {prospect.path.map(it => "{it.label}").join(" → ")}, the gateway"

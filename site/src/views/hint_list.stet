@@ -1,0 +1,40 @@
+// Things that may be on the line. Picking one fills in the form, for her to check.
+import icons { Icon }
+import ../rules/hints { Hint, Source }
+import ../visit
+import ../words
+import ./obstacle_list { icon }
+
+pub view HintList(title: Str, found: [Hint]) {
+  if found.is_empty() { return }
+
+  <div id="hints">
+    <p>{title}</p>
+    for i, hint in found key i {
+      <button
+        aria-label="Count {name(hint)}"
+        on.click={if event.click_count <= 1 { visit.describe_like(hint.obstacle) }}
+      >
+        <Icon name={icon(hint.obstacle.kind)}/>
+        <span>
+          <strong>{name(hint)}</strong>
+          <small>
+            "{origin(hint.source)}: at {words.distance(hint.obstacle.distance)}, {words.estimates(hint.obstacle)} tall"
+          </small>
+        </span>
+        <Icon name={icons.plus}/>
+      </button>
+    }
+  </div>
+}
+
+fn name(hint: Hint) -> Text {
+  match hint.source {
+    :plan(landmark) => landmark.label
+    :seen_toward(relay) => "The {hint.obstacle.kind.name} toward {relay.label}"
+  }
+}
+
+fn origin(source: Source) -> Str {
+  if source is :plan(_) { "On the plan" } else { "From your answers" }
+}
