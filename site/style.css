@@ -35,11 +35,18 @@ html, body { background: var(--paper) }
 .frame { border: 1px solid var(--border); border-radius: 12px; background: var(--card); overflow: hidden }
 .plan { grid-area: plan }
 .side { grid-area: side }
-.guide { grid-area: guide; padding: 1.25rem; --gap: 0.9rem }
+.guide { grid-area: guide }
+.network { grid-area: rest }
+.guide, .network { padding: 1.25rem; --gap: 0.9rem }
 h2 { font-family: var(--font-heading); font-size: 1.6rem; line-height: 1.15 }
 h2:focus { outline: none }
 
-@media (max-width: 60rem) {
+/* The guide stays in sight while she tries the network's switches. */
+@media screen and (min-width: 60.01rem) {
+  .guide { position: sticky; top: 0.9rem; max-height: calc(100dvh - 1.8rem); overflow-y: auto }
+}
+
+@media screen and (max-width: 60rem) {
   .desk { grid-template: "plan" "side" "guide" "rest" / minmax(0, 1fr) }
 }
 

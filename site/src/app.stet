@@ -1,4 +1,5 @@
 import ./views/guide { Guide }
+import ./views/network_board { NetworkBoard }
 import ./views/plan_view { PlanView }
 import ./views/side_view { SideView }
 import ./visit
@@ -19,6 +20,9 @@ view Page() {
         <SideView prospect={visit.pictured} obstacles={visit.pictured_obstacles}/>
       </section>
       <section class="frame guide stack" aria-label="Guide"><Guide/></section>
+      <section class="frame network stack screen-only" aria-label="Network">
+        <NetworkBoard/>
+      </section>
     </main>
   </div>
 }

@@ -2,7 +2,7 @@
 import ./rules/advice { advise }
 import ./rules/hints { hints_toward }
 import ./rules/houses { House }
-import ./rules/network { Outages, Relay }
+import ./rules/network { Link, Outages, Relay }
 import ./rules/obstacle { Kind, Obstacle }
 import ./rules/plan { Spot }
 import ./rules/prospect { assess }
@@ -85,35 +85,63 @@ pub fn drop_trial() { @trial = none }
 
 pub fn set_placed(is_done: Bool) {
   keep_trial()
-  follow_advice()
   @notebook.is_placed = is_done
+  follow_advice()
 }
 
 pub fn open(relay: Relay) {
-  if relay != @shown.relay { drop_draft() }
+  if relay != @shown.relay { @draft = none }
   @opened = relay
+  focus_step()
 }
 
 pub fn follow_advice() {
-  drop_draft()
-  @opened = none
+  (@draft, @opened) = (none, none)
+  focus_step()
 }
 
-pub fn finish(question: Question) { @notebook.survey.finish(question) }
+// Each step replaces the guide's buttons, so the focus goes to its heading.
+fn focus_step() { Window.focus("step") }
 
-pub fn reopen(question: Question) { @notebook.survey.reopen(question) }
+pub fn set_power(relay: Relay, is_on: Bool) {
+  @notebook.outages.set_power(relay, is_on)
+  after_outage()
+}
 
-pub fn remove(sighting: Sighting) { @notebook.survey.remove(sighting) }
+pub fn set_link(link: Link, is_working: Bool) {
+  @notebook.outages.set_link(link, is_working)
+  after_outage()
+}
+
+// A half-filled form stays open for as long as its relay can be used.
+fn after_outage() {
+  @opened = @draft?.toward
+  if not @shown.can_be_surveyed() { (@draft, @opened) = (none, none) }
+}
+
+pub fn finish(question: Question) {
+  @notebook.survey.finish(question)
+  focus_step()
+}
+
+pub fn reopen(question: Question) {
+  @notebook.survey.reopen(question)
+  focus_step()
+}
+
+pub fn remove(sighting: Sighting) {
+  @notebook.survey.remove(sighting)
+  focus_step()
+}
 
 // Opens the form for a new obstacle, a third of the way along.
 pub fn describe(kind: Kind) {
   describe_like(Obstacle { kind, distance: @shown.line.length() / 3, shortest: 5, tallest: 8 })
 }
 
-pub fn describe_like(start: Obstacle) { @draft = Draft { toward: @shown.relay, obstacle: start } }
-
-pub fn change(saved: Obstacle) {
-  @draft = Draft { toward: @shown.relay, obstacle: saved, replaces: saved }
+pub fn describe_like(start: Obstacle, replaces: Obstacle? = none) {
+  @draft = Draft { toward: @shown.relay, obstacle: start, replaces }
+  focus_step()
 }
 
 pub fn revise_draft(revised: Obstacle) {
@@ -124,10 +152,13 @@ pub fn save_draft(final: Obstacle) {
   it = @draft else return
   was_offered = @shown.is_offered()
   @notebook.survey = with_draft(@notebook.survey, Draft { ..it, obstacle: final })
-  drop_draft()
+  close_draft()
 
   // An obstacle that rules a relay out moves her on to the next.
   if was_offered and not @shown.is_offered() { follow_advice() }
 }
 
-pub fn drop_draft() { @draft = none }
+pub fn close_draft() {
+  @draft = none
+  focus_step()
+}

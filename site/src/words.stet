@@ -1,5 +1,6 @@
 // How the page puts figures and verdicts into words.
 import ./rules/mast { max_sections, section_length }
+import ./rules/network { Relay }
 import ./rules/obstacle { Obstacle }
 import ./rules/prospect { Prospect }
 import ./rules/roof { radio_range }
@@ -9,7 +10,9 @@ pub fn meters(centimeters: Int) -> Text { "{F64(centimeters) / 100.0} m" }
 
 pub fn distance(length: Int) -> Text { "{length.with_commas()} m" }
 
-pub fn verdict(prospect: Prospect) -> Str {
+pub fn path(relays: [Relay]) -> Text { relays.map(it => "{it.label}").join(" → ") }
+
+pub fn verdict(prospect: Prospect) -> Text {
   match prospect.status {
     :switched_off => "Switched off"
     :cut_off => "No path to the gateway"
@@ -17,7 +20,7 @@ pub fn verdict(prospect: Prospect) -> Str {
     :behind_ground => "Behind the hill"
     :blocked => "Blocked"
     :open(_) => "Worth a look"
-    :works => "Works"
+    :works => "Works with {mast(prospect.sections)}"
   }
 }
 

@@ -34,6 +34,16 @@ pub table Link          | one: Relay   | other: Relay {
 // The relays that are switched off, and the links that are broken.
 pub data Outages { relays: List<Relay> = [], links: List<Link> = [] }
 
+pub fn Outages.set_power(edit self, relay: Relay, is_on: Bool) {
+  @relays.retain(it => it != relay)
+  if not is_on { @relays.push(relay) }
+}
+
+pub fn Outages.set_link(edit self, link: Link, is_working: Bool) {
+  @links.retain(it => it != link)
+  if not is_working { @links.push(link) }
+}
+
 // A working path starts at the relay and ends at the gateway. Every relay on it is switched on, and
 // each is joined to the next by a link that isn't broken.
 pub spec fn is_working_path(path: [Relay], from: Relay, outages: Outages) -> Bool {
@@ -126,7 +136,7 @@ fn has_link(a: Relay, b: Relay, outages: Outages) -> Bool {
   Link.all.any(link => link.joins(a, b) and not outages.links.has(link))
 }
 
-fn Link.joins(self, a: Relay, b: Relay) -> Bool {
+pub fn Link.joins(self, a: Relay, b: Relay) -> Bool {
   (@one, @other) == (a, b) or (@one, @other) == (b, a)
 }
 

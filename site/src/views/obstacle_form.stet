@@ -30,9 +30,9 @@ pub view ObstacleForm(draft: Draft) {
   <form
     class="stack"
     on.submit={if @stated is some(it) { visit.save_draft(it) }}
-    on.keydown.escape={visit.drop_draft()}
+    on.keydown.escape={visit.close_draft()}
   >
-    <h2 tabindex="-1" autofocus>"{draft.obstacle.kind.label} toward {draft.toward.label}"</h2>
+    <h2 id="step" tabindex="-1">"{draft.obstacle.kind.label} toward {draft.toward.label}"</h2>
     <DistanceFields distance={edit @distance} farthest={@farthest}/>
     <HeightFields shortest={edit @shortest} tallest={edit @tallest}/>
     <p
@@ -50,7 +50,7 @@ pub view ObstacleForm(draft: Draft) {
       }
     </p>
     <div class="row">
-      <button type="button" class="ghost" on.click={visit.drop_draft()}>"Cancel"</button>
+      <button type="button" class="ghost" on.click={visit.close_draft()}>"Cancel"</button>
       <button class="primary end" disabled={@stated is none}>"Save"</button>
     </div>
   </form>

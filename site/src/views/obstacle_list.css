@@ -1,4 +1,3 @@
-ul:focus { outline: none }
 li { gap: 0.5rem }
 li > div { flex: 1 }
 small.danger { color: var(--destructive) }

@@ -17,7 +17,7 @@ pub view ObstacleList(prospect: Prospect) {
 
   if stated.is_empty() { return }
 
-  <ul class="list" id="obstacles" aria-label="Obstacles" tabindex="-1">
+  <ul class="list" id="obstacles" aria-label="Obstacles">
     for it in stated key it {
       room = prospect.line.room_over(it, prospect.buildable_sections())
       name = words.obstacle_name(it)
@@ -27,7 +27,11 @@ pub view ObstacleList(prospect: Prospect) {
           <span>"{name}, {words.estimates(it)} tall"</span>
           <small class.danger={room < 0}>{words.room(room)}</small>
         </div>
-        <button class="ghost icon small" aria-label="Change {name}" on.click={visit.change(it)}>
+        <button
+          class="ghost icon small"
+          aria-label="Change {name}"
+          on.click={visit.describe_like(it, replaces: it)}
+        >
           <Icon name={icons.pencil}/>
         </button>
         <button

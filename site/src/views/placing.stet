@@ -8,7 +8,7 @@ import ./ruled_out { PassedOver }
 pub view Placing() {
   here = visit.survey.roof
 
-  <h2>"Where is your roof?"</h2>
+  <h2 id="step" tabindex="-1">"Where is your roof?"</h2>
   <p>"Click the plan or drag the red house. Or borrow one of these."</p>
   <div class="houses">
     for house in House.all {

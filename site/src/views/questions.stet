@@ -31,7 +31,7 @@ pub view Questions(prospect: Prospect, kind: Kind) {
       </li>
     }
   </ol>
-  <h2 tabindex="-1" key={(relay, kind)} autofocus>"Any {kind.plural} toward {relay.label}?"</h2>
+  <h2 id="step" tabindex="-1">"Any {kind.plural} toward {relay.label}?"</h2>
   <p id="look">
     "Face {aim.nearest_wind(bearing).direction}, at {bearing}°. "
     "The relay is {words.distance(prospect.line.length())} away, on {relay.site}."

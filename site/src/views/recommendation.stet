@@ -12,14 +12,14 @@ import ./instruments { Compass, MastPicture }
 pub view Recommendation(prospect: Prospect) {
   label = prospect.relay.label
 
-  <h2 tabindex="-1" key={prospect.relay} autofocus>
+  <h2 id="step" tabindex="-1">
     if visit.is_following_advice { "Yes! Join through {label}" } else { "{label} would work too" }
   </h2>
   <Fitting prospect={prospect}/>
   <HintList title="Check before you build. This mast doesn’t allow for:" found={visit.hints}/>
   <p id="path">
     <span class="muted">"Your way to the internet: "</span>
-    "your roof → {prospect.path.map(it => "{it.label}").join(" → ")}, the gateway"
+    "your roof → {words.path(prospect.path)}, the gateway"
   </p>
   <Answers prospect={prospect}/>
   <div class="row screen-only">

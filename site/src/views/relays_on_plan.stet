@@ -28,7 +28,8 @@ pub view Links() {
 }
 
 fn is_on_path(link: Link, prospect: Prospect) -> Bool {
-  prospect.can_be_surveyed() and prospect.path.has(link.one) and prospect.path.has(link.other)
+  path = prospect.path
+  prospect.can_be_surveyed() and any i in 1..path.size { link.joins(path[i - 1], path[i]) }
 }
 
 pub view Relays() {

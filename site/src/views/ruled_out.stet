@@ -35,13 +35,13 @@ pub view PassedOver() {
 }
 
 pub view RuledOut(prospect: Prospect) {
-  <h2 tabindex="-1" key={prospect.relay} autofocus>"{prospect.relay.label} won’t do"</h2>
+  <h2 id="step" tabindex="-1">"{prospect.relay.label} won’t do"</h2>
   <p id="reason">{reason(prospect)}</p>
   if prospect.can_be_surveyed() { <Answers prospect={prospect}/> }
 }
 
 pub view NoLink() {
-  <h2 tabindex="-1" autofocus>"Not from this roof, for now"</h2>
+  <h2 id="step" tabindex="-1">"Not from this roof, for now"</h2>
   <p>
     "No working relay can be reached, even with {words.mast(max_sections)}. "
     "A higher roof or another corner of your land might do better."

@@ -1,0 +1,59 @@
+import test_tabs { css, open_tab }
+import ./helpers { click_each, heading, start_at, text_of }
+
+with test_tabs
+
+test "the table lists every relay, nearest first" {
+  tab = open_tab("/")
+  cells = tab.texts(css("#relays tbody td")).filter(it => not it.is_blank())
+  expect cells.chunks(4).map(row => row.join("; ")) == [
+    "Dipòsit; 364 m; Ajuntament; Worth a look",
+    "Ajuntament; 500 m; It’s the gateway; Worth a look",
+    "Molí; 954 m; None; Switched off",
+    "Escola; 1,065 m; Ajuntament; Worth a look",
+    "Castell; 1,160 m; None; No path to the gateway",
+    "Ermita; 1,194 m; Ajuntament; Worth a look",
+    "Mas Roig; 1,401 m; None; No path to the gateway",
+    "Celler; 1,569 m; Escola → Ajuntament; Worth a look",
+  ]
+  expect tab.is_checked("Power at Castell") and not tab.is_checked("Power at Molí")
+}
+
+test "an outage takes a recommendation away, and a detour brings it back" {
+  tab = start_at("Can Pujol")
+  click_each(tab, ["No trees", "No ridges", "No buildings", "Ajuntament – Dipòsit"])
+  expect heading(tab) == "Any trees toward Ajuntament?"
+  click_each(tab, ["Power at Molí", "Ermita – Castell"])
+  expect heading(tab) == "Yes! Join through Dipòsit"
+  expect text_of(tab, "#path")
+    .ends_with("Dipòsit → Molí → Mas Roig → Castell → Ermita → Ajuntament, the gateway")
+  expect tab.count(css(".on-path")) == 5 and tab.count(css(".link-town_hall_water_tower.dead")) == 1
+}
+
+test "one repair lets in the house behind the hill" {
+  tab = start_at("L’Obaga")
+  tab.click("Ermita – Castell")
+  expect heading(tab) == "Any trees toward Mas Roig?" and tab.is_focused("Ermita – Castell")
+}
+
+test "with the gateway off, nothing is offered" {
+  tab = start_at("Can Pujol")
+  click_each(tab, ["Look at Escola", "Power at Ajuntament"])
+  expect heading(tab) == "Not from this roof, for now" and tab.count(css(".relay.offline")) == 8
+}
+
+test "a half-filled form outlasts an outage elsewhere, but not its own relay's" {
+  tab = start_at("Mas Nou")
+  tab.click("Add trees")
+  tab.type("Distance", "77")
+  tab.click("Power at Molí")
+  expect heading(tab) == "Trees toward Dipòsit" and tab.value("Distance") == "77"
+  tab.click("Power at Dipòsit")
+  expect heading(tab) == "Any trees toward Ajuntament?"
+}
+
+test "looking at another relay closes the form, so nothing is saved on the wrong line" {
+  tab = start_at("Can Pujol")
+  click_each(tab, ["Add trees", "Look at Escola"])
+  expect heading(tab) == "Any trees toward Escola?" and tab.count(css(".obstacle")) == 0
+}
