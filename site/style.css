@@ -20,8 +20,8 @@ html, body { background: var(--paper) }
 
 .page { max-width: 84rem; margin-inline: auto; padding: 1rem clamp(0.75rem, 2vw, 1.5rem) 3rem }
 
-.masthead { display: flex; align-items: center; gap: 1rem; margin-bottom: 0.9rem }
-.masthead hgroup { display: flex; flex: 1; flex-wrap: wrap; align-items: baseline; gap: 0 1rem }
+.masthead { display: flex; flex-wrap: wrap; align-items: center; gap: 0.25rem 1rem; margin-bottom: 0.9rem }
+.masthead hgroup { display: flex; flex: 1 20rem; flex-wrap: wrap; align-items: baseline; gap: 0 1rem }
 .masthead h1 { font-size: 2rem }
 .masthead p { margin: 0; color: var(--muted-foreground) }
 

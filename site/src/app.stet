@@ -1,3 +1,4 @@
+import icons { Icon }
 import ./views/guide { Guide }
 import ./views/network_board { NetworkBoard }
 import ./views/plan_view { PlanView }
@@ -13,6 +14,14 @@ view Page() {
           "A joining guide for the neighbors’ wireless network in Miralbosc, a made-up Catalan valley"
         </p>
       </hgroup>
+      <div class="row screen-only">
+        <button class="ghost" disabled={not visit.can_undo} on.click={visit.take_back()}>
+          <Icon name={icons.undo_2}/>"Undo"
+        </button>
+        <button class="ghost" disabled={visit.is_fresh} on.click={visit.start_over()}>
+          <Icon name={icons.rotate_ccw}/>"Start over"
+        </button>
+      </div>
     </header>
     <main class="desk">
       <section class="frame plan" aria-label="Plan"><PlanView/></section>

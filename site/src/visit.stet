@@ -1,27 +1,23 @@
 // The page's state: the survey, the network's outages, and the advice that follows from them.
+import storage
+import extra/undo
 import ./rules/advice { advise }
 import ./rules/hints { hints_toward }
-import ./rules/houses { House }
-import ./rules/network { Link, Outages, Relay }
+import ./rules/network { Link, Relay }
+import ./rules/notebook { Notebook }
 import ./rules/obstacle { Kind, Obstacle }
 import ./rules/plan { Spot }
 import ./rules/prospect { assess }
 import ./rules/roof { Roof }
 import ./rules/survey { Question, Sighting, Survey }
 
-// A storm has left the castle and the farmhouse running, but able to reach only each other.
-const after_the_storm = Outages { relays: [:mill], links: [:hermitage_castle] }
-
-data Notebook {
-  survey: Survey = Survey(House.pujol.roof()),
-  outages: Outages = after_the_storm,
-  is_placed: Bool = false,
-}
-
 // An obstacle that's in the form. `replaces` is the saved one that it started from, if any.
 pub data Draft { toward: Relay, obstacle: Obstacle, replaces: Obstacle? = none }
 
-var notebook = Notebook {}
+live saved = storage.slot("notebook", Notebook {}, on.outside_change: follow_other_tab())
+live notebook = @saved.value
+var history = undo.History<Notebook>.new()
+
 pub var draft: Draft? = none
 
 // A relay that she has chosen to look at, in place of the advised one.
@@ -32,6 +28,8 @@ var trial: Roof? = none
 
 pub live survey = if @trial is some(to) { moved(@notebook.survey, to) } else { @notebook.survey }
 pub live is_placed = @notebook.is_placed
+pub live can_undo = @history.can_undo()
+pub live is_fresh = @notebook == Notebook {}
 pub live outages = @notebook.outages
 pub live advice = advise(@survey, @outages)
 
@@ -65,9 +63,36 @@ fn moved(take before: Survey, to: Roof) -> Survey {
   before
 }
 
+// Every change goes through here, to be saved and to become a step for Undo.
+fn change(make_change: fn(edit Notebook)) {
+  var next = copy @notebook
+  @history.change(edit next, make_change)
+  @saved.set(next)
+}
+
+pub fn take_back() {
+  var earlier = copy @notebook
+  if @history.undo(edit earlier) { @saved.set(earlier) }
+  forget_unsaved()
+}
+
+pub fn start_over() {
+  change(it => it = Notebook {})
+  forget_unsaved()
+  focus_step()
+}
+
+// Undoing now would erase the other tab's work, and an open form may be about another roof.
+fn follow_other_tab() {
+  @history.clear()
+  forget_unsaved()
+}
+
+fn forget_unsaved() { (@draft, @opened, @trial) = (none, none, none) }
+
 pub fn set_roof(to: Roof) {
   @trial = none
-  @notebook.survey = moved(@notebook.survey, to)
+  change(it => it.survey = moved(it.survey, to))
 }
 
 // The roof stays where it was once the questions have begun, or if the spot is a relay's own.
@@ -85,7 +110,7 @@ pub fn drop_trial() { @trial = none }
 
 pub fn set_placed(is_done: Bool) {
   keep_trial()
-  @notebook.is_placed = is_done
+  change(it => it.is_placed = is_done)
   follow_advice()
 }
 
@@ -96,7 +121,7 @@ pub fn open(relay: Relay) {
 }
 
 pub fn follow_advice() {
-  (@draft, @opened) = (none, none)
+  forget_unsaved()
   focus_step()
 }
 
@@ -104,33 +129,33 @@ pub fn follow_advice() {
 fn focus_step() { Window.focus("step") }
 
 pub fn set_power(relay: Relay, is_on: Bool) {
-  @notebook.outages.set_power(relay, is_on)
+  change(it => it.outages.set_power(relay, is_on))
   after_outage()
 }
 
 pub fn set_link(link: Link, is_working: Bool) {
-  @notebook.outages.set_link(link, is_working)
+  change(it => it.outages.set_link(link, is_working))
   after_outage()
 }
 
 // A half-filled form stays open for as long as its relay can be used.
 fn after_outage() {
   @opened = @draft?.toward
-  if not @shown.can_be_surveyed() { (@draft, @opened) = (none, none) }
+  if not @shown.can_be_surveyed() { forget_unsaved() }
 }
 
 pub fn finish(question: Question) {
-  @notebook.survey.finish(question)
+  change(it => it.survey.finish(question))
   focus_step()
 }
 
 pub fn reopen(question: Question) {
-  @notebook.survey.reopen(question)
+  change(it => it.survey.reopen(question))
   focus_step()
 }
 
 pub fn remove(sighting: Sighting) {
-  @notebook.survey.remove(sighting)
+  change(it => it.survey.remove(sighting))
   focus_step()
 }
 
@@ -151,7 +176,7 @@ pub fn revise_draft(revised: Obstacle) {
 pub fn save_draft(final: Obstacle) {
   it = @draft else return
   was_offered = @shown.is_offered()
-  @notebook.survey = with_draft(@notebook.survey, Draft { ..it, obstacle: final })
+  change(book => book.survey = with_draft(book.survey, Draft { ..it, obstacle: final }))
   close_draft()
 
   // An obstacle that rules a relay out moves her on to the next.

@@ -1,4 +1,5 @@
 // The neighbors' relays, the links between them, and which of them can reach the gateway.
+import json { Json }
 import ./plan { Spot }
 
 // `height` is the meters from the ground to the relay's antenna.
@@ -32,7 +33,7 @@ pub table Link          | one: Relay   | other: Relay {
 }
 
 // The relays that are switched off, and the links that are broken.
-pub data Outages { relays: List<Relay> = [], links: List<Link> = [] }
+pub data Outages is Json { relays: List<Relay> = [], links: List<Link> = [] }
 
 pub fn Outages.set_power(edit self, relay: Relay, is_on: Bool) {
   @relays.retain(it => it != relay)

@@ -1,4 +1,5 @@
 // What the villager says stands between her roof and a relay.
+import json { Json }
 
 // The page asks about them in this order.
 pub table Kind | label: Str | one: Str     | plural: Str {
@@ -14,5 +15,5 @@ pub type Height = Int where 1 <= it <= max_height, "Give a height from 1 to 200 
 
 // All in meters. Nobody knows just how tall a far-off pine is, so the height is a pair of
 // estimates, both measured from the ground that it stands on.
-pub data Obstacle { kind: Kind, distance: Int, shortest: Height, tallest: Height }
+pub data Obstacle is Json { kind: Kind, distance: Int, shortest: Height, tallest: Height }
   where distance >= 1 and shortest <= tallest

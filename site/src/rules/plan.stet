@@ -1,11 +1,12 @@
 // Places on the plan of the valley, which has north at the top.
+import json { Json }
 
 // In meters.
 pub const width = 3000
 pub const height = 1600
 
 // Meters east and south of the plan's top left corner.
-pub data Spot { x: Int, y: Int } where 0 <= x <= width and 0 <= y <= height
+pub data Spot is Json { x: Int, y: Int } where 0 <= x <= width and 0 <= y <= height
 
 // The spot on the plan that's closest to a point, which may be off its edge.
 pub fn Spot.nearest(x: F64, y: F64) -> Spot {

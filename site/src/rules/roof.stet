@@ -1,4 +1,5 @@
 // The villager's roof, and the line from it to a relay.
+import json { Json }
 import ./mast { Altitude, Line }
 import ./network { Relay }
 import ./plan { Course, Spot }
@@ -17,7 +18,7 @@ pub fn is_free(spot: Spot) -> Bool {
   Relay.all.all(relay => spot.distance_to(relay.spot()) >= site_radius)
 }
 
-pub data Roof { spot: Spot, height: RoofHeight } where is_free(spot)
+pub data Roof is Json { spot: Spot, height: RoofHeight } where is_free(spot)
 
 pub fn Roof.distance_to(self, relay: Relay) -> Int { @spot.distance_to(relay.spot()) }
 

@@ -1,11 +1,12 @@
 // All that the villager has told the page: where her roof is, and what she sees from it.
+import json { Json }
 import ./network { Relay }
 import ./obstacle { Kind, Obstacle }
 import ./plan { Spot }
 import ./roof { Roof, RoofHeight, is_free }
 
-pub data Sighting { toward: Relay, obstacle: Obstacle }
-pub data Question { toward: Relay, kind: Kind }
+pub data Sighting is Json { toward: Relay, obstacle: Obstacle }
+pub data Question is Json { toward: Relay, kind: Kind }
 
 pub type Survey {
   pub readonly roof: Roof,
@@ -15,6 +16,8 @@ pub type Survey {
 }
   // Every obstacle is between the roof and its relay.
   claim every it in @sightings { it.obstacle.distance < @roof.distance_to(it.toward) }
+
+pub Survey is Json
 
 pub fn Survey.new(roof: Roof) -> Survey { Survey { roof, sightings: [], answered: [] } }
 

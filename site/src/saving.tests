@@ -1,0 +1,59 @@
+import test_tabs { css, open_tab }
+import ./helpers { add, click_each, heading, start_at, text_of }
+
+with test_tabs
+
+test "the roof, the answers and the outages are there after a reload" {
+  tab = start_at("Can Pujol")
+  add(tab, "trees", 40, 8, 11)
+  click_each(tab, ["No more trees", "Power at Escola"])
+  tab.reload()
+  expect heading(tab) == "Any ridges toward Dipòsit?" and not tab.is_checked("Power at Escola")
+  expect text_of(tab, "#obstacles span") == "Trees at 40 m, 8–11 m tall"
+}
+
+test "Undo brings back the answers that a move or a fresh start cleared" {
+  tab = start_at("Can Pujol")
+  add(tab, "trees", 40, 8, 11)
+  tab.click("Change roof")
+  tab.click(each("Mas Nou", "Start over"))
+  expect tab.count(css(".obstacle")) == 0
+  tab.click("Undo")
+  expect text_of(tab, "#caption") == "So far, clear with a 6 m mast"
+}
+
+test "Undo closes the form, and stops at the beginning" {
+  tab = start_at("Can Pujol")
+  click_each(tab, ["Add trees", "Undo"])
+  expect heading(tab) == "Where is your roof?" and tab.count(css(".obstacle")) == 0
+  expect tab.is_disabled("Undo") and tab.is_disabled("Start over")
+}
+
+test "moving the roof in another tab closes this one's form" {
+  tab = start_at("Can Pujol")
+  tab.click("Add trees")
+  click_each(open_tab("/"), ["Change roof", "Cal Forner", "This is my roof"])
+  expect heading(tab) == "Any trees toward Ajuntament?" and tab.is_disabled("Undo")
+}
+
+test "a saved obstacle that's off its line makes the page start afresh" {
+  tab = start_at("Can Pujol")
+  add(tab, "trees", 40, 8, 11)
+  saved = tab.stored(:local, "notebook") else ""
+  tab.store(:local, "notebook", saved.replace(`"distance":40`, `"distance":400`))
+  tab.reload()
+  expect heading(tab) == "Where is your roof?"
+}
+
+test "the page works though nothing can be saved" {
+  tab = open_tab("/")
+  tab.set_storage_full(true)
+  click_each(tab, ["This is my roof", "No trees"])
+  expect heading(tab) == "Any ridges toward Dipòsit?"
+}
+
+test "nothing that's clicked or typed at random makes it panic" {
+  set_time_limit(120s)
+  tab = start_at(each("Can Pujol", "Mas Nou"))
+  tab.run_random_steps(60)
+}
