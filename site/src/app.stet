@@ -2,6 +2,7 @@ import icons { Icon }
 import ./views/guide { Guide }
 import ./views/network_board { NetworkBoard }
 import ./views/plan_view { PlanView }
+import ./views/primer { Legend, Primer }
 import ./views/side_view { SideView }
 import ./visit
 
@@ -24,7 +25,7 @@ view Page() {
       </div>
     </header>
     <main class="desk">
-      <section class="frame plan" aria-label="Plan"><PlanView/></section>
+      <section class="frame plan" aria-label="Plan"><PlanView/><Legend/></section>
       <section class="frame side" aria-label="Side view">
         <SideView prospect={visit.pictured} obstacles={visit.pictured_obstacles}/>
       </section>
@@ -33,5 +34,6 @@ view Page() {
         <NetworkBoard/>
       </section>
     </main>
+    <footer class="screen-only"><Primer/></footer>
   </div>
 }

@@ -16,6 +16,7 @@ pub view PlanView() {
   <Zoomable label="Plan of the valley" most={4.0}>
     <svg
       id="plan"
+      role="presentation"
       class.placing={not visit.is_placed}
       viewBox="0 0 {plan.width} {plan.height}"
       on.click={
@@ -28,23 +29,25 @@ pub view PlanView() {
       <Links/>
       <SightLine/>
       <Relays/>
-      <Pin
-        on.pointerdown={
-          if visit.is_placed { return }
-
-          // Otherwise the frame would pan as well.
-          event.stop_propagation()
-          @is_dragging = event.button == 0
-        }
-        on.pointermove={}
-        on.pointerup={
-          @is_dragging = false
-          visit.keep_trial()
-        }
-        on.pointercancel={cancel_drag()}
-        on.click={event.stop_propagation()}
-        on.keydown={if event.key == "Escape" { cancel_drag() } else { nudge(event) }}
-      />
+      // The click that ends a drag isn't a click on the plan.
+      <g role="presentation" on.click={event.stop_propagation()}>
+        <Pin
+          on.pointerdown={
+            if visit.is_placed { return }
+  
+            // Otherwise the frame would pan as well.
+            event.stop_propagation()
+            @is_dragging = event.button == 0
+          }
+          on.pointermove={}
+          on.pointerup={
+            @is_dragging = false
+            visit.keep_trial()
+          }
+          on.pointercancel={cancel_drag()}
+          on.keydown={if event.key == "Escape" { cancel_drag() } else { nudge(event) }}
+        />
+      </g>
     </svg>
   </Zoomable>
 }

@@ -32,6 +32,7 @@ fn is_on_path(link: Link, prospect: Prospect) -> Bool {
   prospect.can_be_surveyed() and any i in 1..path.size { link.joins(path[i - 1], path[i]) }
 }
 
+// For the keyboard, the table of relays has a button for each.
 pub view Relays() {
   for relay in Relay.all {
     prospect = visit.advice.prospect(relay)
@@ -42,9 +43,9 @@ pub view Relays() {
       transform="translate({relay.x} {relay.y})"
       class.pickable={visit.is_placed}
       on.click={if visit.is_placed { visit.open(relay) }}
-      role="img"
-      aria-label="{relay.label}: {words.verdict(prospect)}"
+      role="presentation"
     >
+      <title>"{relay.label}, {relay.site}: {words.verdict(prospect).lower_ascii()}"</title>
       <circle r="38"/>
       <Icon name={icon(prospect)} x="-25" y="-25" width="50" height="50"/>
       <text y="-56">{relay.label}</text>

@@ -1,0 +1,20 @@
+.legend {
+  display: flex;
+  flex-wrap: wrap;
+  gap: 0.1rem 1rem;
+  margin: 0;
+  padding: 0.35rem 0.9rem;
+  color: var(--muted-foreground);
+  font-size: 0.8rem;
+}
+.legend li { display: flex; align-items: center; gap: 0.3rem; margin: 0 }
+.online { color: var(--radio) }
+
+.swatch { width: 0.7rem; height: 0.7rem }
+.wood { border-radius: 50%; background: var(--trees) }
+.crag { background: var(--ridge); clip-path: polygon(50% 0, 100% 100%, 0 100%) }
+.block { height: 0.55rem; background: var(--building) }
+
+.primer { display: grid; grid-template-columns: repeat(auto-fit, minmax(16rem, 1fr)); gap: 1rem 2.5rem; margin-top: 2rem }
+.primer h3 { font-family: var(--font-heading); font-size: 1.2rem }
+.primer p { margin: 0.3rem 0 0; color: var(--muted-foreground) }
