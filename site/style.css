@@ -27,7 +27,7 @@ html, body { background: var(--paper) }
 
 .desk {
   display: grid;
-  grid-template: "plan guide" auto "side guide" auto "rest guide" 1fr / minmax(0, 1fr) 26rem;
+  grid-template: "plan guide" auto "side guide" auto "rest guide" 1fr / minmax(0, 1fr) 27.5rem;
   align-items: start;
   gap: 0.9rem;
 }
@@ -36,7 +36,7 @@ html, body { background: var(--paper) }
 .plan { grid-area: plan }
 .side { grid-area: side }
 .guide { grid-area: guide }
-.network { grid-area: rest }
+.network { grid-area: rest; --background: var(--card) }
 .guide, .network { padding: 1.25rem; --gap: 0.9rem }
 h2 { font-family: var(--font-heading); font-size: 1.6rem; line-height: 1.15 }
 h2:focus { outline: none }
@@ -48,14 +48,19 @@ h2:focus { outline: none }
 
 @media screen and (max-width: 60rem) {
   .desk { grid-template: "plan" "side" "guide" "rest" / minmax(0, 1fr) }
+  .desk.placing { grid-template-areas: "plan" "guide" "side" "rest" }
 }
 
 @media (max-width: 36rem) {
-  :root { --plan-text: 84px }
+  :root { --plan-text: 84px; --pin-scale: 1.8 }
+
+  /* Here they'd hide a corner of the valley, so they go under it. */
+  .plan .zoomable-buttons { top: calc(100% + 0.6rem); bottom: auto }
 }
 
 @media print {
-  .screen-only, .guide button { display: none }
+  :root { --paper: white }
+  .screen-only, .guide button, .plan .zoomable-buttons { display: none }
   .page { padding: 0; print-color-adjust: exact }
-  .desk { grid-template: "guide plan" auto "guide side" 1fr / 19rem minmax(0, 1fr) }
+  .desk { grid-template: "side side" auto "guide plan" auto / 24rem minmax(0, 1fr) }
 }

@@ -24,7 +24,7 @@ view Page() {
         </button>
       </div>
     </header>
-    <main class="desk">
+    <main class="desk" class.placing={not visit.is_placed}>
       <section class="frame plan" aria-label="Plan"><PlanView/><Legend/></section>
       <section class="frame side" aria-label="Side view">
         <SideView prospect={visit.pictured} obstacles={visit.pictured_obstacles}/>

@@ -5,10 +5,13 @@ import ./rules/obstacle { Obstacle }
 import ./rules/prospect { Prospect }
 import ./rules/roof { radio_range }
 
-// A height in centimeters, shown in meters with no more digits than it has.
-pub fn meters(centimeters: Int) -> Text { "{F64(centimeters) / 100.0} m" }
+// A line never breaks between a figure and its unit.
+const unit = "\u{a0}m"
 
-pub fn distance(length: Int) -> Text { "{length.with_commas()} m" }
+// A height in centimeters, shown in meters with no more digits than it has.
+pub fn meters(centimeters: Int) -> Text { "{F64(centimeters) / 100.0}{unit}" }
+
+pub fn distance(length: Int) -> Text { "{length.with_commas()}{unit}" }
 
 pub fn path(relays: [Relay]) -> Text { relays.map(it => "{it.label}").join(" → ") }
 
@@ -77,7 +80,7 @@ pub fn caption(prospect: Prospect) -> Text {
   }
 }
 
-expect [meters(700), meters(450), meters(29)] == ["7 m", "4.5 m", "0.29 m"]
-expect [room(19), room(9), room(0)] == ["Clear by 0.1 m", "Only just clear", "Only just clear"]
-expect room(-1) == "0.1 m too tall, even with a 9 m mast"
+expect [meters(700), meters(450), meters(29)] == ["7{unit}", "4.5{unit}", "0.29{unit}"]
+expect [room(19), room(9), room(0)] == ["Clear by 0.1{unit}", "Only just clear", "Only just clear"]
+expect room(-1) == "0.1{unit} too tall, even with a 9{unit} mast"
 expect [tilt(-0.04), tilt(-1.26)] == ["Keep it level", "Tilt 1.3° down"]

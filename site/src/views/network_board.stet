@@ -28,10 +28,10 @@ pub view NetworkBoard() {
   live rows = visit.advice.prospects.map(row_for)
   live columns = [
     column("name", "Relay"),
-    column("distance", "How far"),
+    column("distance", "How far", cell_class: "card-top"),
     column("path", "Path to the gateway", sortable: false, cell_class: "wrap"),
     column("verdict", "For your roof"),
-    column("power", "Power", has_data: false),
+    column("power", "Power", cell_class: "card-top", has_data: false),
   ]
   live table =
     data_table.table(@rows, row => "{row.relay.name}", @columns, default_sort: "distance")

@@ -20,11 +20,11 @@ pub view ObstacleList(prospect: Prospect) {
   <ul class="list" id="obstacles" aria-label="Obstacles">
     for it in stated key it {
       room = prospect.line.room_over(it, prospect.buildable_sections())
-      name = words.obstacle_name(it)
+      name = "{it.kind.label} at {it.distance} m"
       <li>
         <Icon name={icon(it.kind)} class={it.kind.name}/>
         <div>
-          <span>"{name}, {words.estimates(it)} tall"</span>
+          <span>"{words.obstacle_name(it)}, {words.estimates(it)} tall"</span>
           <small class.danger={room < 0}>{words.room(room)}</small>
         </div>
         <button

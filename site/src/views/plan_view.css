@@ -8,6 +8,7 @@
 
 #pin { outline: none }
 .placing #pin { cursor: grab; touch-action: none }
+#pin > * { scale: var(--pin-scale, 1) }
 #pin .halo { fill: var(--roof); fill-opacity: 0.18 }
 #pin:focus-visible .halo { stroke: var(--ink); stroke-width: 8 }
 #pin .disc { fill: var(--roof); stroke: var(--paper); stroke-width: 6 }

@@ -34,7 +34,7 @@ pub view PlanView() {
         <Pin
           on.pointerdown={
             if visit.is_placed { return }
-  
+
             // Otherwise the frame would pan as well.
             event.stop_propagation()
             @is_dragging = event.button == 0

@@ -10,6 +10,11 @@
 .legend li { display: flex; align-items: center; gap: 0.3rem; margin: 0 }
 .online { color: var(--radio) }
 
+/* On a phone, the zoom buttons sit here. */
+@media (max-width: 36rem) {
+  .legend { padding-inline: 0.6rem 7.5rem; gap: 0 0.7rem; font-size: 0.75rem }
+}
+
 .swatch { width: 0.7rem; height: 0.7rem }
 .wood { border-radius: 50%; background: var(--trees) }
 .crag { background: var(--ridge); clip-path: polygon(50% 0, 100% 100%, 0 100%) }

@@ -12,7 +12,7 @@ pub view Legend() {
     <li><span class="swatch wood"></span>"Trees"</li>
     <li><span class="swatch crag"></span>"Ridge"</li>
     <li><span class="swatch block"></span>"Buildings"</li>
-    <li>"Darker ground is higher"</li>
+    <li>"Browner ground is higher"</li>
   </ul>
 }
 
