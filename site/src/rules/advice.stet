@@ -1,4 +1,5 @@
 // Which relay to ask about, and which link to recommend.
+import ./mast { passes_over }
 import ./network { Outages, Relay }
 import ./prospect { Prospect, assess, is_fully_surveyed, is_hopeless, is_sound }
 import ./survey { Survey }
@@ -26,6 +27,15 @@ pub fn advise(survey: Survey, outages: Outages) -> Advice {
 
   // She's never sent to buy poles for a line that she hasn't looked along.
   claim if result.step is :recommend(it) { is_fully_surveyed(it.relay, survey) }
+
+  // Nothing that she mentioned on that line is left standing in the cigar.
+  claim if result.step is :recommend(it) {
+    every seen in survey.sightings {
+      if seen.toward == it.relay {
+        passes_over(it.line, it.sections, seen.obstacle.distance, seen.obstacle.tallest)
+      }
+    }
+  }
 
   // She's never turned away while any relay could still take her.
   claim if result.step is :give_up {

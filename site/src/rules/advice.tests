@@ -79,3 +79,39 @@ test "a relay that's still open might take a shorter mast" {
   advice = advise(survey, Outages {})
   expect advice.might_beat(6) == Relay.town_hall and advice.might_beat(0) is none
 }
+
+type Meters = Int where 1 <= it <= 1500
+
+// The textbook's formula in floats, which shares nothing with the rules but the ground.
+fn least_room(prospect: Prospect, obstacles: [Obstacle], sections: Int) -> F64 {
+  line = prospect.line
+  (length, antenna) = (F64(line.ground.size - 1), F64(line.roof) / 100.0 + 1.5 * F64(sections))
+  var least = F64.infinity()
+  for meter in 1..line.ground.size - 1 {
+    height = obstacles.filter(it => it.distance == meter).map(it => Int(it.tallest)).max() else 0
+    at = F64(meter)
+    sight = antenna + (F64(line.relay) / 100.0 - antenna) * at / length
+    underside = sight - (0.06 * at * (length - at) / length).sqrt()
+    least = min(least, underside - F64(line.ground[meter]) / 100.0 - F64(height))
+  }
+
+  least
+}
+
+test "from any roof, each mast is just enough" (spot: Spot, pines: [(Relay, Meters, Height); 3]) {
+  set_time_limit(120s)
+  var survey = survey_at()
+  survey.move_roof(spot)
+  for (toward, distance, tallest) in pines {
+    survey.add(Sighting {
+      toward,
+      obstacle: Obstacle { kind: :trees, distance, shortest: 1, tallest },
+    })
+  }
+
+  for it in advise(survey, Outages {}).prospects {
+    obstacles = survey.obstacles_toward(it.relay)
+    expect least_room(it, obstacles, it.sections) > -0.000001
+    expect it.sections == 0 or least_room(it, obstacles, it.sections - 1) < 0.000001
+  }
+}
