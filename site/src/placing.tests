@@ -1,4 +1,4 @@
-import test_tabs { css, open_tab }
+import test_tabs { css, open_blank_tab, open_tab }
 import ./helpers { is_roof_near, point_on_plan, text_of }
 
 with test_tabs
@@ -83,4 +83,20 @@ test "the arrow keys move the roof, as far as the plan's edge" {
   tab = open_tab("/")
   for key in ["left", "shift+down", "shift+down", "shift+down"] { tab.press_in(css("#pin"), key) }
   expect tab.attribute(css("#pin"), "transform") == "translate(1670 1600)"
+}
+
+test "a finger drags the roof, and a drag that's interrupted moves nothing" {
+  tab = open_blank_tab()
+  tab.add_touch_screen()
+  tab.visit("/")
+  tab.finger_down(css("#plan"), 1680.0, 1360.0)
+  tab.finger_move(css("#plan"), 900.0, 500.0)
+  expect is_roof_near(tab, 900, 500)
+  if each(true, false) {
+    tab.finger_up()
+    expect is_roof_near(tab, 900, 500)
+  } else {
+    tab.cancel_touch()
+    expect is_roof_near(tab, 1680, 1360) and tab.is_disabled("Undo")
+  }
 }

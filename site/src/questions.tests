@@ -1,5 +1,5 @@
 import test_tabs { css }
-import ./helpers { click_each, heading, start_at, text_of }
+import ./helpers { click_each, heading, point_on_plan, start_at, text_of }
 
 with test_tabs
 
@@ -29,6 +29,10 @@ test "Back asks the last question again" {
 test "the roof can't be knocked out of place during the questions" {
   tab = start_at("Can Pujol")
   tab.press_in(css("#pin"), "left")
+  point_on_plan(tab, 1680.0, 1360.0)
+  tab.pointer_down()
+  point_on_plan(tab, 900.0, 500.0)
+  tab.pointer_up()
   expect tab.attribute(css("#pin"), "transform") == "translate(1680 1360)"
 }
 

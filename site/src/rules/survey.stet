@@ -24,7 +24,10 @@ pub fn Survey.new(roof: Roof) -> Survey { Survey { roof, sightings: [], answered
 pub fn Survey.has_answers(self) -> Bool { not @sightings.is_empty() or not @answered.is_empty() }
 
 pub fn Survey.obstacles_toward(self, relay: Relay) -> List<Obstacle> {
-  claim every it in @sightings { if it.toward == relay { result.has(it.obstacle) } }
+  claim every it in @sightings {
+    if it.toward == relay { result.has(it.obstacle) }
+  }
+
   claim every it in result { @sightings.has(Sighting { toward: relay, obstacle: it }) }
 
   @sightings.filter(it => it.toward == relay).map(it => it.obstacle)

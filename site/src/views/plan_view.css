@@ -1,13 +1,14 @@
 #plan { display: block; width: 100%; user-select: none }
 
-#plan.placing { cursor: crosshair }
+#plan.placing { cursor: crosshair; touch-action: none }
 
 .sight { stroke: var(--roof); stroke-width: 11; stroke-dasharray: 24 14 }
 .sight.ruled-out { stroke: var(--ink); stroke-width: 7; opacity: 0.6 }
 .sighting { fill: var(--paper); stroke: var(--ink); stroke-width: 8 }
 
-#pin { outline: none }
-.placing #pin { cursor: grab; touch-action: none }
+/* Once it's placed, it lets clicks through to any relay that's under it. */
+#pin { outline: none; pointer-events: none }
+.placing #pin { cursor: grab; pointer-events: auto }
 #pin > * { scale: var(--pin-scale, 1) }
 #pin .halo { fill: var(--roof); fill-opacity: 0.18 }
 #pin:focus-visible .halo { stroke: var(--ink); stroke-width: 8 }

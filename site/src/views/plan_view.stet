@@ -33,8 +33,6 @@ pub view PlanView() {
       <g role="presentation" on.click={event.stop_propagation()}>
         <Pin
           on.pointerdown={
-            if visit.is_placed { return }
-
             // Otherwise the frame would pan as well.
             event.stop_propagation()
             @is_dragging = event.button == 0
@@ -93,12 +91,14 @@ view SightLine() {
 
 view Pin(...g) {
   spot = visit.survey.roof.spot
+  keys = if visit.is_placed { "" } else { " The arrow keys move it." }
+
   <g
     id="pin"
     transform="translate({spot.x} {spot.y})"
     tabindex={if visit.is_placed { -1 } else { 0 }}
     role="application"
-    aria-label="Your roof, {spot.x} m east and {spot.y} m south. The arrow keys move it."
+    aria-label="Your roof, {spot.x} m east and {spot.y} m south.{keys}"
     ...
   >
     <circle class="halo" r="80"/>
