@@ -29,6 +29,8 @@ test "a higher roof sees over the hill" {
   tab.click("L’Obaga")
   expect text_of(tab, "#outlook") == "No relay can be reached from here."
   tab.type("Roof height", "2050")
+  tab.press("tab")
+  tab.reload()
   expect text_of(tab, "#roof-height") == "20.5 m"
   expect text_of(tab, "#outlook") == "The most promising relay is Dipòsit, 882 m away."
 }

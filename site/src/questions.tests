@@ -49,5 +49,9 @@ test "the answers outlast a change of height, but not a move" {
 }
 
 test "a roof that reaches nothing is told so" {
-  expect heading(start_at("L’Obaga")) == "Not from this roof, for now"
+  tab = start_at("L’Obaga")
+  expect heading(tab) == "Not from this roof, for now"
+  reasons = tab.texts(css("#passed-over span"))
+  expect reasons[1] == "Dipòsit. The ground itself is in the way."
+  expect reasons[5] == "Ermita. It’s beyond the 2,000 m that a dish reaches."
 }

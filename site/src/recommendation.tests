@@ -24,6 +24,7 @@ test "the recommendation gives the mast, the bearing and the tilt" {
     == "Aim at 323° | Mestral, to the northwest | Tilt 1.1° down"
   expect text_of(tab, "#obstacles small") == "Clear by 0.5 m"
   expect text_of(tab, "#caption") == "Clear with a 7.5 m mast"
+  expect tab.texts(css("#relays .badge"))[..2] == ["Blocked", "Works with a 7.5 m mast"]
 }
 
 test "the close-ups agree with the figures" {

@@ -1,5 +1,5 @@
 import test_tabs { css, open_tab }
-import ./helpers { altitude_at, corners, number, text_of }
+import ./helpers { add, altitude_at, corners, number, start_at, text_of }
 
 with test_tabs
 
@@ -31,4 +31,25 @@ test "a line through a hill is drawn failing, with the tallest mast" {
   expect text_of(tab, "#caption") == "Not clear, even with a 9 m mast"
   foot = altitude_at(tab, number(tab, ".mast", "y1"))
   expect (altitude_at(tab, number(tab, ".mast", "y2")) - foot).is_near(9.0, 0.15)
+}
+
+test "the marks along the bottom and the stated stretch are true" {
+  tab = open_tab("/")
+  (start, end) = (number(tab, ".sight-line", "x1"), number(tab, ".sight-line", "x2"))
+  across = (end - start) / 364.0
+  expect number(tab, ":nth-child(4 of .tick)", "x1").is_near(start + 300.0 * across, 0.2)
+  up = 100.0 / (altitude_at(tab, 0.0) - altitude_at(tab, 100.0))
+  expect tab.is_visible("Heights are stretched {(up / across).to_fixed(1)}×")
+}
+
+test "the cigar starts at the top of the mast, and a tree is solid to its shortest estimate" {
+  tab = start_at("Can Pujol")
+  add(tab, "trees", 40, 8, 11)
+  expect altitude_at(tab, corners(tab, ".cigar")[0].1).is_near(447.92, 0.15)
+  heights = [".obstacle path:not(.maybe)", ".obstacle .maybe"].map(shape => {
+    (_, pixels) = (tab.attribute(css(shape), "transform") else "").cut_text("scale(1 ")
+    altitude_at(tab, 0.0) - altitude_at(tab, pixels?.replace(")", "").to_float() else 0.0)
+  })
+
+  expect heights[0].is_near(8.0, 0.15) and heights[1].is_near(11.0, 0.15)
 }
