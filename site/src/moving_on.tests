@@ -30,7 +30,7 @@ test "nearer relays that are offline are listed, nearest first" {
 test "an offline relay can be looked at, but isn't asked about" {
   tab = start_at("Mas Nou")
   expect tab.count(css(".cigar")) == 1
-  tab.click(css(".relay-farm circle[r='38']"))
+  tab.click(css(".relay-farm text"))
   expect heading(tab) == "Mas Roig won’t do" and tab.count(css(".cigar")) == 0
   expect not tab.is_visible("Add trees")
   tab.click("Back to Dipòsit")

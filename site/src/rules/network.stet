@@ -91,6 +91,8 @@ fn working_paths(outages: Outages) -> Map<Relay, List<Relay>> {
   paths[gateway] = [gateway]
   while next_hop(paths, outages) is some((relay, through)) {
     invariant paths.has(gateway)
+
+    // Putting a working hop in front of a working path gives another.
     invariant every start, path in paths { is_working_path(path, start, outages) }
 
     onward = paths.get(through) else panic("a hop leads to a relay that has a path")
