@@ -27,7 +27,7 @@ html, body { background: var(--paper) }
 
 .desk {
   display: grid;
-  grid-template: "plan guide" auto "side guide" auto "rest guide" 1fr / minmax(0, 1fr) 27.5rem;
+  grid-template: "plan guide" auto "side guide" auto "rest guide" 1fr / minmax(0, 1fr) clamp(23rem, 34.5vw, 27.5rem);
   align-items: start;
   gap: 0.9rem;
 }
@@ -36,7 +36,8 @@ html, body { background: var(--paper) }
 .plan { grid-area: plan }
 .side { grid-area: side }
 .guide { grid-area: guide }
-.network { grid-area: rest; --background: var(--card) }
+.network { grid-area: rest }
+.network tr { --row-background: var(--card) }
 .guide, .network { padding: 1.25rem; --gap: 0.9rem }
 h2 { font-family: var(--font-heading); font-size: 1.6rem; line-height: 1.15 }
 h2:focus { outline: none }

@@ -41,7 +41,7 @@ pub view NetworkBoard() {
     "A relay is no use to you unless it can reach the gateway at the town hall. "
     "Flip a switch to see what an outage or a repair would mean for your roof."
   </p>
-  <data_table.Table table={@table} label="Relays" id="relays">
+  <data_table.Table table={@table} label="Relays" id="relays" class="in-pane">
     view cell(row, field) { <RelayCell row={row} field={field}/> }
   </data_table.Table>
   <fieldset>

@@ -16,7 +16,7 @@ pub view Recommendation(prospect: Prospect) {
     if visit.is_following_advice { "Yes! Join through {label}" } else { "{label} would work too" }
   </h2>
   <Fitting prospect={prospect}/>
-  <HintList title="Check before you build. This mast doesn’t allow for:" found={visit.hints}/>
+  <HintList title="Check before you build. This leaves out:" found={visit.hints}/>
   <p id="path">
     <span class="muted">"Your way to the internet: "</span>
     "your roof → {words.path(prospect.path)}, the gateway"
