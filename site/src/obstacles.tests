@@ -1,6 +1,6 @@
 // The figures here were worked out apart from the page, with the textbook's formula in floats.
 import test_tabs { css }
-import ./helpers { add, altitude_at, fill_in, heading, number, start_at, text_of }
+import ./helpers { add, altitude_at, click_each, fill_in, heading, number, start_at, text_of }
 
 with test_tabs
 
@@ -93,4 +93,31 @@ test "the sliders and the fields keep in step" {
   tab.type("Minimum", "6")
   tab.click("Save")
   expect text_of(tab, "#obstacles span") == "Trees at 55 m, 6–12 m tall"
+}
+
+test "the taller figure is kept though it was typed first" {
+  tab = start_at("Can Pujol")
+  tab.click("Add trees")
+  tab.type("Distance", "40")
+  tab.type("Shortest estimate", "12")
+  tab.press("tab")
+  tab.type("Tallest estimate", "8")
+  expect text_of(tab, "#effect") == "So far, clear with a 6 m mast."
+  if each(true, false) { tab.click("Save") } else { tab.press("enter") }
+  expect text_of(tab, "#obstacles span") == "Trees at 40 m, 8–12 m tall"
+  click_each(tab, ["No more trees", "No ridges", "No buildings"])
+  expect text_of(tab, "#mast > strong") == "6 m mast"
+  expect tab.is_visible("4 sections of 1.5 m")
+}
+
+test "a figure that's typed below the other leaves that one alone" {
+  tab = start_at("Can Pujol")
+  tab.click("Add trees")
+  tab.type("Distance", "40")
+  tab.type("Tallest estimate", "3")
+  tab.press("tab")
+  expect tab.value("Shortest estimate") == "5" and tab.value("Tallest estimate") == "3"
+  tab.click("Save")
+  expect text_of(tab, "#obstacles span") == "Trees at 40 m, 3–5 m tall"
+  expect text_of(tab, "#caption") == "So far, clear with no mast"
 }
