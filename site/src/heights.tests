@@ -1,0 +1,103 @@
+// Whatever she does to the height fields, what she sees is what's saved.
+import test_tabs { BrowserTab }
+import ./helpers { heading, start_at, text_of }
+
+with test_tabs
+
+table Field | label: Str {
+  first     | "Shortest estimate"
+  second    | "Tallest estimate"
+}
+
+table Entry | text: Str | meters: Int? {
+  low       | "3"       | 3
+  middling  | "8"       | 8
+  high      | "11"      | 11
+  blank     | ""        | none
+  too_tall  | "250"     | none
+  fraction  | "12.5"    | none
+}
+
+type Step = enter(Field, Entry) | enter_and_leave(Field, Entry) | slide_up
+type Steps = List<Step> where it.size <= 4
+
+test "the form shows and saves just the two figures that stand in its fields" (
+  steps: Steps,
+  by_enter: Bool,
+) {
+  set_time_limit(120s)
+  tab = start_at("Can Pujol")
+  tab.click("Add trees")
+  tab.type("Distance", "40")
+  var texts: List<Text> = ["5", "8"], figures: List<Int?> = [5, 8]
+  for step in steps {
+    match step {
+      :enter(field, entry) | :enter_and_leave(field, entry) => {
+        tab.type(field.label, entry.text)
+        if step is :enter_and_leave(_, _) { tab.press("tab") }
+        (texts[Int(field)], figures[Int(field)]) = (entry.text, entry.meters)
+      }
+      :slide_up => {
+        tab.focus("Maximum")
+        (low, high) = (thumb(tab, "Minimum"), thumb(tab, "Maximum"))
+        if in_order(figures) is some(range) { expect (low, high) == range }
+        tab.type("Maximum", "{high + 1}")
+        (texts, figures) = (["{low}", "{high + 1}"], [low, high + 1])
+      }
+    }
+
+    expect Field.all.map(it => tab.value(it.label)) == texts
+    expect_preview(tab, in_order(figures))
+  }
+
+  if by_enter {
+    tab.press_in(Field.second.label, "enter")
+  } else if tab.is_enabled("Save") {
+    tab.click("Save")
+  }
+
+  match in_order(figures) {
+    none => expect heading(tab) == "Trees toward Dipòsit"
+    some(range) => if range.1 < 15 {
+      expect text_of(tab, "#obstacles span") == "Trees at 40 m, {estimates(range)} tall"
+      expect text_of(tab, "#caption") == verdict(range.1)
+    } else {
+      expect heading(tab) == "Any trees toward Ajuntament?"
+    }
+  }
+}
+
+fn expect_preview(tab: BrowserTab, heights: (Int, Int)?) {
+  match heights {
+    some(range) => {
+      expect text_of(tab, ".obstacle text") == estimates(range)
+      expect text_of(tab, "#effect") == "{verdict(range.1)}."
+      expect text_of(tab, "#caption") == verdict(range.1)
+    }
+    // Nothing would be saved, so nothing is drawn.
+    none => expect tab.is_disabled("Save") and text_of(tab, ".obstacle text") == ""
+  }
+}
+
+fn thumb(tab: BrowserTab, label: Str) -> Int { tab.value(label).to_int() else panic("no number") }
+
+fn in_order(figures: [Int?]) -> (Int, Int)? {
+  (one, other) = (try figures[0], try figures[1])
+  if one <= other { (one, other) } else { (other, one) }
+}
+
+fn estimates(range: (Int, Int)) -> Text {
+  if range.0 == range.1 { "{range.0} m" } else { "{range.0}–{range.1} m" }
+}
+
+// Worked out apart from the page, 8 m trees there call for 0.93 sections, and each meter adds 0.75.
+table verdict(tallest: Int) -> Str {
+  1..=6   => "So far, clear with no mast"
+  7..=8   => "So far, clear with a 1.5 m mast"
+  9       => "So far, clear with a 3 m mast"
+  10      => "So far, clear with a 4.5 m mast"
+  11..=12 => "So far, clear with a 6 m mast"
+  13      => "So far, clear with a 7.5 m mast"
+  14      => "So far, clear with a 9 m mast"
+  else    => "Not clear, even with a 9 m mast"
+}
