@@ -29,6 +29,10 @@ The brief leaves the rest open, so these are this page's choices.
 - "Clear" means the whole first Fresnel zone at 5 GHz, measured straight down from the sight line.
   Installers often settle for 60% of it. The Earth's curve is left out, and is under 8 cm here.
 - The plan's own ground has to be cleared too. An obstacle stands on it, at one point on the line.
+- An obstacle's two heights can be typed in either order, and typing one never changes the other.
+  The smaller is saved as the shortest estimate, and the larger as the tallest. The form's verdict
+  and the side view are for just what would be saved, so while a figure is refused, the side view
+  shows the saved answers alone.
 - A section is 1.5 m, and a mast has at most six. It may have none, with the dish on a bracket.
 - A link is at most 2 km long, and a roof can't be within 25 m of a relay.
 - The most promising relay is the nearest one that isn't ruled out. If several have been surveyed

@@ -58,11 +58,9 @@ test "the form shows and saves just the two figures that stand in its fields" (
 
   match in_order(figures) {
     none => expect heading(tab) == "Trees toward Dipòsit"
-    some(range) => if range.1 < 15 {
+    some(range) => {
       expect text_of(tab, "#obstacles span") == "Trees at 40 m, {estimates(range)} tall"
       expect text_of(tab, "#caption") == verdict(range.1)
-    } else {
-      expect heading(tab) == "Any trees toward Ajuntament?"
     }
   }
 }

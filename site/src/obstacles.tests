@@ -56,15 +56,17 @@ test "a distance that's blank, or not between the roof and the relay, can't be s
     == "Give a distance from 1 to 363 m, which is just short of the relay."
 }
 
-test "an estimate that's typed past the other takes it along" {
+test "the slider spans the two figures, in either order and however tall" {
   tab = start_at("Can Pujol")
   tab.click("Add trees")
   tab.type("Shortest estimate", "60")
   tab.press("tab")
-  expect tab.value("Tallest estimate") == "60"
+  expect tab.value("Tallest estimate") == "8"
+  expect tab.value("Minimum") == "8" and tab.value("Maximum") == "60"
   tab.type("Tallest estimate", "3")
   tab.press("tab")
-  expect tab.value("Shortest estimate") == "3"
+  expect tab.value("Shortest estimate") == "60"
+  expect tab.value("Minimum") == "3" and tab.value("Maximum") == "60"
 }
 
 test "a height that's out of bounds is never saved as some other height" {
@@ -106,8 +108,8 @@ test "the taller figure is kept though it was typed first" {
   if each(true, false) { tab.click("Save") } else { tab.press("enter") }
   expect text_of(tab, "#obstacles span") == "Trees at 40 m, 8–12 m tall"
   click_each(tab, ["No more trees", "No ridges", "No buildings"])
-  expect text_of(tab, "#mast > strong") == "6 m mast"
-  expect tab.is_visible("4 sections of 1.5 m")
+  expect text_of(tab, "#mast > strong, #mast > span")
+    == "6 m mast | 4 sections of 1.5 m | Dish 13 m above ground"
 }
 
 test "a figure that's typed below the other leaves that one alone" {

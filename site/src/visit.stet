@@ -11,8 +11,9 @@ import ./rules/prospect { assess }
 import ./rules/roof { Roof }
 import ./rules/survey { Question, Sighting, Survey }
 
-// An obstacle that's in the form. `replaces` is the saved one that it started from, if any.
-pub data Draft { toward: Relay, obstacle: Obstacle, replaces: Obstacle? = none }
+// An obstacle that's in the form, which opened with `start`. `stated` is what would be saved, and is
+// none while a figure is refused. `replaces` is the saved one that it started from, if any.
+pub data Draft { toward: Relay, start: Obstacle, stated: Obstacle?, replaces: Obstacle? = none }
 
 live saved = storage.slot("notebook", Notebook {}, on.outside_change: follow_other_tab())
 live notebook = @saved.value
@@ -49,11 +50,12 @@ pub live pictured = assess(@shown.relay, @pictured_survey, @outages)
 pub live pictured_obstacles = @pictured_survey.obstacles_toward(@shown.relay)
 
 fn with_draft(take before: Survey, it: Draft) -> Survey {
+  obstacle = it.stated else return before
   if it.replaces is some(saved) {
     before.remove(Sighting { toward: it.toward, obstacle: saved })
   }
 
-  before.add(Sighting { toward: it.toward, obstacle: it.obstacle })
+  before.add(Sighting { toward: it.toward, obstacle })
   before
 }
 
@@ -165,18 +167,18 @@ pub fn describe(kind: Kind) {
 }
 
 pub fn describe_like(start: Obstacle, replaces: Obstacle? = none) {
-  @draft = Draft { toward: @shown.relay, obstacle: start, replaces }
+  @draft = Draft { toward: @shown.relay, start, stated: start, replaces }
   focus_step()
 }
 
-pub fn revise_draft(revised: Obstacle) {
-  if edit @draft is some(it) { it.obstacle = revised }
+pub fn revise_draft(revised: Obstacle?) {
+  if edit @draft is some(it) { it.stated = revised }
 }
 
 pub fn save_draft(final: Obstacle) {
   it = @draft else return
   was_offered = @shown.is_offered()
-  change(book => book.survey = with_draft(book.survey, Draft { ..it, obstacle: final }))
+  change(book => book.survey = with_draft(book.survey, Draft { ..it, stated: final }))
   close_draft()
 
   // An obstacle that rules a relay out moves her on to the next.

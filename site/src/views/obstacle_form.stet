@@ -8,9 +8,9 @@ import ../words
 const usual_max_height = 40
 
 pub view ObstacleForm(draft: Draft) {
-  var distance: Int? = draft.obstacle.distance
-  var shortest: Int? = draft.obstacle.shortest
-  var tallest: Int? = draft.obstacle.tallest
+  var distance: Int? = draft.start.distance
+  var first: Int? = draft.start.shortest
+  var second: Int? = draft.start.tallest
 
   live farthest = visit.survey.roof.distance_to(draft.toward) - 1
   live valid_distance = if @distance is some(it) and 1 <= it <= @farthest {
@@ -19,12 +19,12 @@ pub view ObstacleForm(draft: Draft) {
     none
   }
 
-  live stated = read(draft.obstacle.kind, @valid_distance, @shortest, @tallest)
+  live stated = read(draft.start.kind, @valid_distance, @first, @second)
 
   task preview {
     restart on @stated
 
-    if @stated is some(it) { visit.revise_draft(it) }
+    visit.revise_draft(@stated)
   }
 
   <form
@@ -32,9 +32,9 @@ pub view ObstacleForm(draft: Draft) {
     on.submit={if @stated is some(it) { visit.save_draft(it) }}
     on.keydown.escape={visit.close_draft()}
   >
-    <h2 id="step" tabindex="-1">"{draft.obstacle.kind.label} toward {draft.toward.label}"</h2>
+    <h2 id="step" tabindex="-1">"{draft.start.kind.label} toward {draft.toward.label}"</h2>
     <DistanceFields distance={edit @distance} farthest={@farthest}/>
-    <HeightFields shortest={edit @shortest} tallest={edit @tallest}/>
+    <HeightFields first={edit @first} second={edit @second}/>
     <p
       id="effect"
       class="alert"
@@ -56,10 +56,15 @@ pub view ObstacleForm(draft: Draft) {
   </form>
 }
 
-// The estimates may be the wrong way round while one of them is being typed.
-fn read(kind: Kind, distance: Int?, one: Int?, other: Int?) -> Obstacle? {
-  (a, b) = (try Height.of(try one), try Height.of(try other))
-  Obstacle { kind, distance: try distance, shortest: min(a, b), tallest: max(a, b) }
+fn read(kind: Kind, distance: Int?, first: Int?, second: Int?) -> Obstacle? {
+  (shortest, tallest) = try in_order(first, second)
+  Obstacle { kind, distance: try distance, shortest, tallest }
+}
+
+// The shortest and the tallest estimate, unless either figure is refused.
+fn in_order(first: Int?, second: Int?) -> (Height, Height)? {
+  (a, b) = (try Height.of(try first), try Height.of(try second))
+  (min(a, b), max(a, b))
 }
 
 view DistanceFields(edit distance: Int?, farthest: Int) {
@@ -80,16 +85,13 @@ view DistanceFields(edit distance: Int?, farthest: Int) {
   </fieldset>
 }
 
-view HeightFields(edit shortest: Int?, edit tallest: Int?) {
-  var slid = Range { low: @shortest else 1, high: @tallest else max_height }
+// Typing in one field never changes the other, so either may hold the taller figure.
+view HeightFields(edit first: Int?, edit second: Int?) {
+  var slid = Range { low: @first else 1, high: @second else max_height }
   var slider_max = max(usual_max_height, @slid.high)
 
-  // An estimate that's typed past the other one takes that along with it.
-  fn settle(typed: Int?) {
-    meters = Height.of(typed else return) else return
-    (low, high) = (min(meters, @shortest else meters), max(meters, @tallest else meters))
-    (@shortest, @tallest) = (low, high)
-    if low < 1 or high > max_height { return }
+  fn move_slider() {
+    (low, high) = in_order(@first, @second) else return
     @slid = Range { low, high }
     @slider_max = max(usual_max_height, high)
   }
@@ -103,8 +105,8 @@ view HeightFields(edit shortest: Int?, edit tallest: Int?) {
         aria-label="Shortest estimate"
         min="1"
         max={max_height}
-        value={edit @shortest}
-        on.change={settle(@shortest)}
+        value={edit @first}
+        on.change={move_slider()}
       />
       "and"
       <input
@@ -112,8 +114,8 @@ view HeightFields(edit shortest: Int?, edit tallest: Int?) {
         aria-label="Tallest estimate"
         min="1"
         max={max_height}
-        value={edit @tallest}
-        on.change={settle(@tallest)}
+        value={edit @second}
+        on.change={move_slider()}
       />
       "m"
     </div>
@@ -122,7 +124,7 @@ view HeightFields(edit shortest: Int?, edit tallest: Int?) {
       min={1}
       max={@slider_max}
       value={edit @slid}
-      on.input={(@shortest, @tallest) = (@slid.low, @slid.high)}
+      on.input={(@first, @second) = (@slid.low, @slid.high)}
     />
     <small class="muted">"A wide guess is fine. The mast is sized for the taller figure."</small>
   </fieldset>
