@@ -34,3 +34,22 @@ test "what she saw toward one relay is offered toward another that lies the same
   expect found(survey, :school).first() == (:seen_toward(:town_hall), 100)
   expect not found(survey, each(Relay.winery, Relay.mill)).any(it => it.0 is :seen_toward(_))
 }
+
+// From Cal Forner, the mill is straight behind the town hall, and the old town is on the way.
+test "a hint that only repeats another is held back, until that one goes" {
+  var survey = Survey(House.forner.roof())
+  house = Obstacle { kind: :building, distance: 100, shortest: 8, tallest: 12 }
+  survey.add(Sighting { toward: :mill, obstacle: house })
+  expect found(survey, :town_hall) == [(:plan(:old_town), 57)]
+  shed = Obstacle { kind: :building, distance: 57, shortest: 3, tallest: 3 }
+  survey.add(Sighting { toward: :town_hall, obstacle: shed })
+  expect found(survey, :town_hall) == [(:seen_toward(:mill), 100)]
+}
+
+// Toward the town hall, these call for 4 sections at 115 m, and for 5 at 100 m.
+test "a hint isn't held back by one as tall that needs a shorter mast" {
+  var survey = Survey(House.forner.roof())
+  survey.add(pines(:mill, 115))
+  survey.add(pines(:mill, 100))
+  expect found(survey, :town_hall).map(it => it.1) == [57, 100, 115]
+}
