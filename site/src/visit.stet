@@ -11,8 +11,8 @@ import ./rules/prospect { assess }
 import ./rules/roof { Roof }
 import ./rules/survey { Question, Sighting, Survey }
 
-// An obstacle that's in the form, which opened with `start`. `stated` is what would be saved, and is
-// none while a figure is refused. `replaces` is the saved one that it started from, if any.
+// An obstacle that's in the form, which opened with `start`. `stated` is what would be saved, and
+// is none while a figure is refused. `replaces` is the saved one that it started from, if any.
 pub data Draft { toward: Relay, start: Obstacle, stated: Obstacle?, replaces: Obstacle? = none }
 
 live saved = storage.slot("notebook", Notebook {}, on.outside_change: follow_other_tab())

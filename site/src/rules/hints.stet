@@ -1,6 +1,6 @@
 // What may be on a line that she hasn't mentioned. A hint never counts until she saves it.
 import ./landmarks { Landmark }
-import ./mast { Line }
+import ./mast { Line, passes_over, will_do }
 import ./network { Relay }
 import ./obstacle { Obstacle }
 import ./plan { Course }
@@ -16,18 +16,76 @@ pub type Source = plan(Landmark) | seen_toward(Relay)
 
 // It lies along the line from `near` to `far`, and `obstacle` is its most troublesome point.
 pub data Hint { source: Source, near: Int, far: Int, obstacle: Obstacle }
+  where near <= obstacle.distance <= far
 
 // Nearest first, and without those that she has already accounted for.
 pub fn hints_toward(relay: Relay, survey: Survey, line: Line) -> List<Hint> {
+  left_out(possible_hints(relay, survey, line), survey.obstacles_toward(relay), line)
+    .sorted_by(it => it.obstacle.distance)
+}
+
+// All that the plan, and then her answers toward other relays, put on the line.
+fn possible_hints(relay: Relay, survey: Survey, line: Line) -> List<Hint> {
   course = Course(survey.roof.spot, relay.spot())
-  var found = Landmark.all.filter_map(landmark => from_plan(landmark, course, line))
-  for sighting in survey.sightings.filter(it => it.toward != relay) {
-    hint = from_sighting(sighting, course) else continue
+  Landmark.all.filter_map(landmark => from_plan(landmark, course, line))
+    + survey.sightings.filter(it => it.toward != relay).filter_map(it => from_sighting(it, course))
+}
+
+fn left_out(possible: [Hint], stated: [Obstacle], line: Line) -> List<Hint> {
+  require possible.all(it => it.obstacle.distance < line.length())
+  require stated.all(it => it.distance < line.length())
+
+  // A hint goes only if she has corrected or matched it, or one that stays says as much.
+  claim every hint in possible {
+    is_corrected(hint, stated) or is_matched(hint, stated, line) or any listed in result {
+      listed.covers(hint.obstacle)
+        and listed.obstacle.tallest >= hint.obstacle.tallest
+        and line.sections_for(listed.obstacle) >= line.sections_for(hint.obstacle)
+    }
+  }
+
+  claim every hint in result {
+    possible.has(hint) and not is_corrected(hint, stated) and not is_matched(hint, stated, line)
+  }
+
+  // If a mast that clears her answers is too short for something that she hasn't corrected, she's
+  // warned of something of that kind for which it's too short.
+  claim every sections: u32 {
+    every hint in possible {
+      if will_do(line, stated, sections)
+          and not is_corrected(hint, stated)
+          and not clears(line, sections, hint) {
+        any listed in result {
+          listed.obstacle.kind == hint.obstacle.kind and not clears(line, sections, listed)
+        }
+      }
+    }
+  }
+
+  var found = List<Hint>()
+  for hint in possible {
     if not found.any(it => it.says_as_much(hint.obstacle)) { found.push(hint) }
   }
 
-  stated = survey.obstacles_toward(relay)
-  found.filter(hint => not stated.any(it => hint.covers(it))).sorted_by(it => it.obstacle.distance)
+  found.filter(hint => not stated.any(it => hint.covers(it)))
+}
+
+spec fn is_corrected(hint: Hint, stated: [Obstacle]) -> Bool {
+  any it in stated {
+    it.kind == hint.obstacle.kind and it.distance == hint.obstacle.distance
+  }
+}
+
+spec fn is_matched(hint: Hint, stated: [Obstacle], line: Line) -> Bool {
+  any it in stated {
+    it.kind == hint.obstacle.kind
+      and hint.near <= it.distance <= hint.far
+      and line.sections_for(it) >= line.sections_for(hint.obstacle)
+  }
+}
+
+spec fn clears(line: Line, sections: Int, hint: Hint) -> Bool {
+  passes_over(line, sections, hint.obstacle.distance, hint.obstacle.tallest)
 }
 
 fn Hint.covers(self, other: Obstacle) -> Bool {

@@ -80,9 +80,14 @@ pub fn Line.antenna_over(self, distance: Int, height: Int) -> Int {
   lowest_antenna(@station(distance), @relay, @ground[distance] + height * 100)
 }
 
+// The sections that an obstacle calls for, taken alone.
+pub fn Line.sections_for(self, obstacle: Obstacle) -> Int {
+  @sections_over(obstacle.distance, obstacle.tallest)
+}
+
 // The obstacle that calls for the most sections.
 pub fn Line.worst_of(self, obstacles: [Obstacle]) -> Obstacle? {
-  try obstacles.max_by(it => @sections_over(it.distance, it.tallest))
+  try obstacles.max_by(it => @sections_for(it))
 }
 
 // The centimeters between an obstacle's tallest estimate and the cigar, or how far it pokes in.
