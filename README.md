@@ -40,6 +40,19 @@ The brief leaves the rest open, so these are this page's choices.
 - An obstacle counts toward the relay that it was stated for. If it's near the line to another, it's
   suggested there. A suggestion never counts until it's saved, but a recommendation lists any that
   were left out.
+- A suggestion goes, from the questions and from the sheet, only while you have stated an obstacle
+  of the same kind toward that relay, and either:
+  - it's at exactly the suggestion's distance, whatever its heights, since that's a correction; or
+  - it's elsewhere in the same marked wood, ridge or buildings (for a suggestion from your answers,
+    within 15 m of it), and taken alone it calls for at least as many sections as the suggestion
+    would, taken alone.
+
+  Otherwise it stays, though it doesn't hold up a recommendation. "Taken alone" leaves aside both
+  your other answers and any mast that the bare ground calls for. The first 10 m from your roof are
+  taken to be open yard, and no part of anything that's marked.
+- The same thing isn't suggested twice. One of your answers toward another relay isn't listed apart
+  while an earlier suggestion that's still listed has the same kind and place, is at least as tall,
+  and calls for at least as many sections.
 - Moving the roof clears the answers, and changing its height keeps them.
 
 ## What's proved
@@ -55,15 +68,21 @@ For every roof, set of answers and outage, whenever the advice is worked out wit
   can't be cleared with six sections.
 - Every stated obstacle lies between the roof and its relay, and no answer outlives a move of the
   roof.
+- Of the suggestions that were found on a line, each one that you have neither corrected nor matched
+  is kept for listing, or else one is that says as much. None that you have corrected or matched is.
+  So if the mast is too short for one that you haven't corrected, some suggestion of that kind for
+  which it's too short is kept. Finding the suggestions and how far they extend is only tested.
 
 Those claims take each line's length and altitudes as given. Reading them off the plan is only
 tested. The main claims are on `advise` in site/src/rules/advice.stet, and "clear" is defined by
-`is_clear` in site/src/rules/clearance.stet.
+`is_clear` in site/src/rules/clearance.stet. Those about suggestions are on `left_out` in
+site/src/rules/hints.stet.
 
 ## What's only tested
 
 - The altitudes and distances, the bearing and the tilt, and the "clear by" figures.
-- Which of several usable relays comes first, the suggestions, and the tip on what to measure.
+- Which of several usable relays comes first, finding the suggestions and putting them on the page,
+  and the tip on what to measure.
 - All that the page shows and does: the words, the drawings, the form, dragging, saving and Undo.
   Its tests read the figures and drawings back, and compare them with answers worked out separately.
 

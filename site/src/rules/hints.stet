@@ -18,7 +18,7 @@ pub type Source = plan(Landmark) | seen_toward(Relay)
 pub data Hint { source: Source, near: Int, far: Int, obstacle: Obstacle }
   where near <= obstacle.distance <= far
 
-// Nearest first, and without those that she has already accounted for.
+// Nearest first, and without those that she has corrected or matched.
 pub fn hints_toward(relay: Relay, survey: Survey, line: Line) -> List<Hint> {
   left_out(possible_hints(relay, survey, line), survey.obstacles_toward(relay), line)
     .sorted_by(it => it.obstacle.distance)
@@ -64,10 +64,11 @@ fn left_out(possible: [Hint], stated: [Obstacle], line: Line) -> List<Hint> {
 
   var found = List<Hint>()
   for hint in possible {
-    if not found.any(it => it.says_as_much(hint.obstacle)) { found.push(hint) }
+    if stated.any(it => hint.is_answered_by(it, line)) { continue }
+    if not found.any(it => it.says_as_much(hint.obstacle, line)) { found.push(hint) }
   }
 
-  found.filter(hint => not stated.any(it => hint.covers(it)))
+  found
 }
 
 spec fn is_corrected(hint: Hint, stated: [Obstacle]) -> Bool {
@@ -92,8 +93,17 @@ fn Hint.covers(self, other: Obstacle) -> Bool {
   other.kind == @obstacle.kind and @near <= other.distance <= @far
 }
 
-fn Hint.says_as_much(self, other: Obstacle) -> Bool {
-  @covers(other) and @obstacle.tallest >= other.tallest
+// At the hint's own distance she's correcting it. Elsewhere she may mean some other, lower thing.
+fn Hint.is_answered_by(self, stated: Obstacle, line: Line) -> Bool {
+  @covers(stated)
+    and (stated.distance == @obstacle.distance
+      or line.sections_for(stated) >= line.sections_for(@obstacle))
+}
+
+fn Hint.says_as_much(self, other: Obstacle, line: Line) -> Bool {
+  @covers(other)
+    and @obstacle.tallest >= other.tallest
+    and line.sections_for(@obstacle) >= line.sections_for(other)
 }
 
 fn from_plan(landmark: Landmark, course: Course, line: Line) -> Hint? {

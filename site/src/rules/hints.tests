@@ -19,7 +19,7 @@ test "each landmark on the line is offered at its worst point, nearest first" {
   expect found(survey, :school).is_empty()
 }
 
-test "a hint goes once she has put the same kind of thing there" {
+test "a hint goes once she has put the same kind of thing there, needing as tall a mast" {
   var survey = Survey(House.pujol.roof())
   survey.add(pines(:town_hall, 206))
   expect found(survey, :town_hall).size == 2
@@ -52,4 +52,43 @@ test "a hint isn't held back by one as tall that needs a shorter mast" {
   survey.add(pines(:mill, 115))
   survey.add(pines(:mill, 100))
   expect found(survey, :town_hall).map(it => it.1) == [57, 100, 115]
+}
+
+fn is_suggested(survey: Survey, relay: Relay, source: Source) -> Bool {
+  found(survey, relay).any(it => it.0 == source)
+}
+
+// The line is in the Pujol pines from 92 m to 261 m.
+test "however tall they are, trees outside a wood don't answer for it" {
+  (distance, is_inside) = each((91, false), (92, true), (260, true), (262, false))
+  var survey = Survey(House.pujol.roof())
+  giants = Obstacle { kind: :trees, distance, shortest: 90, tallest: 90 }
+  survey.add(Sighting { toward: :water_tower, obstacle: giants })
+  expect is_suggested(survey, :water_tower, :plan(:pujol_pines)) == not is_inside
+}
+
+test "what she saw toward another relay is answered from at most 15 m away" {
+  (distance, is_near) = each((84, false), (85, true), (115, true), (116, false))
+  var survey = Survey(House.forner.roof())
+  survey.add(pines(:mill, 100))
+  giants = Obstacle { kind: :trees, distance, shortest: 90, tallest: 90 }
+  survey.add(Sighting { toward: :town_hall, obstacle: giants })
+  expect is_suggested(survey, :town_hall, :seen_toward(:mill)) == not is_near
+}
+
+test "a correction toward one relay leaves the hint toward another" {
+  var survey = Survey(House.forner.roof())
+  shed = Obstacle { kind: :building, distance: 57, shortest: 3, tallest: 3 }
+  survey.add(Sighting { toward: :mill, obstacle: shed })
+  expect is_suggested(survey, :town_hall, :plan(:old_town))
+}
+
+// From a 25 m roof, neither the old town nor a shed in it calls for a mast.
+test "a hint comes back if a lower roof makes it the worse of the two" {
+  var survey = Survey(Roof { ..House.forner.roof(), height: 2500 })
+  shed = Obstacle { kind: :building, distance: 250, shortest: 3, tallest: 3 }
+  survey.add(Sighting { toward: :town_hall, obstacle: shed })
+  expect not is_suggested(survey, :town_hall, :plan(:old_town))
+  survey.set_roof_height(800)
+  expect is_suggested(survey, :town_hall, :plan(:old_town))
 }
