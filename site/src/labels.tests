@@ -1,6 +1,14 @@
 // The height labels in the side view, as the browser lays them out.
-import test_tabs { BrowserTab, css }
+import json
+import random
+import test_tabs { BrowserTab, css, open_tab }
 import ./helpers { add, start_at }
+import ./rules/houses { House }
+import ./rules/network { Relay }
+import ./rules/notebook { Notebook }
+import ./rules/obstacle { Kind, Obstacle }
+import ./rules/survey { Sighting, Survey }
+import ./words
 
 with test_tabs
 
@@ -24,4 +32,42 @@ test "two obstacles that stand close together both have a label that can be read
   add(tab, "a building", 48, 6, 9)
   expect_readable(tab)
   expect tab.texts(css(".obstacle text")) == ["8–11 m", "6–9 m"]
+}
+
+// They stand at either end of the line or anywhere along it, and no two have the same label.
+fn crowd(seed: Int, size: Int, length: Int) -> List<Obstacle> {
+  var rng = random.new(seed)
+  spread = [1, 20, length / 4][rng.below(3)]
+  start = [1, length - spread, 1 + rng.below(length - spread)][rng.below(3)]
+  lowest = [1, 1, 10, 100][rng.below(4)]
+  List.filled_by(size, i => Obstacle {
+    kind: Kind.all[rng.below(3)],
+    distance: start + rng.below(spread),
+    shortest: lowest + i,
+    tallest: lowest + i + rng.below(20),
+  })
+}
+
+test "in any crowd the labels can be read, and the worst obstacle keeps its own" {
+  set_time_limit(120s)
+  tab = open_tab("/")
+  tab.resize(each(1280, 390), 800)
+  for seed in 0..32 {
+    (house, relay) = (House.all[seed % 4], Relay.all[seed / 4])
+    var survey = Survey(house.roof())
+    line = survey.roof.line_to(relay)
+    obstacles = crowd(seed, [2, 5, 12][seed % 3], line.length())
+    for obstacle in obstacles { survey.add(Sighting { toward: relay, obstacle }) }
+    tab.store(:local, "notebook", json.encode(Notebook { survey, is_placed: true }))
+    tab.click("Look at {relay.label}")
+
+    expect_readable(tab)
+    labels = tab.texts(css(".obstacle text"))
+    most = obstacles.map(it => line.sections_over(it.distance, it.tallest)).max()
+    expect obstacles.any(it => {
+      line.sections_over(it.distance, it.tallest) == most and labels.has(words.estimates(it))
+    })
+
+    expect tab.count(css(".obstacle")) == obstacles.size and labels.size >= 2
+  }
 }
