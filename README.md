@@ -53,6 +53,9 @@ The brief leaves the rest open, so these are this page's choices.
 - The same thing isn't suggested twice. One of your answers toward another relay isn't listed apart
   while an earlier suggestion that's still listed has the same kind and place, is at least as tall,
   and calls for at least as many sections.
+- In the side view, a height label that would overlap another goes lower. Where a crowd leaves no
+  room, those of the obstacles that call for the most sections are placed first, and the rest are
+  left out. The list has every height.
 - Moving the roof clears the answers, and changing its height keeps them.
 
 ## What's proved
@@ -85,6 +88,8 @@ site/src/rules/hints.stet.
   and the tip on what to measure.
 - All that the page shows and does: the words, the drawings, the form, dragging, saving and Undo.
   Its tests read the figures and drawings back, and compare them with answers worked out separately.
+  The form is tried with random runs of typing and sliding, and the side view's labels are measured
+  in Chromium with random crowds of obstacles.
 
 ## The code
 

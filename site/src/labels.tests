@@ -7,17 +7,21 @@ import ./rules/houses { House }
 import ./rules/network { Relay }
 import ./rules/notebook { Notebook }
 import ./rules/obstacle { Kind, Obstacle }
+import ./rules/plan { Spot }
+import ./rules/roof { Roof }
 import ./rules/survey { Sighting, Survey }
 import ./words
 
 with test_tabs
 
-// No height label touches any other writing in the picture, or runs off its edge.
+// No height label touches any other writing in the picture, hides behind the house, or runs off its
+// edge.
 fn expect_readable(tab: BrowserTab) {
   picture = tab.bounding_box(css("#side-view"))
   writing = tab.bounding_boxes(css("#side-view text"))
+  wall = tab.bounding_box(css(".wall"))
   for label in tab.bounding_boxes(css(".obstacle text")) {
-    expect writing.count(it => it.overlaps(label)) == 1
+    expect writing.count(it => it.overlaps(label)) == 1 and not wall.overlaps(label)
     expect picture.x <= label.x and label.x + label.width <= picture.x + picture.width
     expect picture.y <= label.y and label.y + label.height <= picture.y + picture.height
   }
@@ -32,6 +36,21 @@ test "two obstacles that stand close together both have a label that can be read
   add(tab, "a building", 48, 6, 9)
   expect_readable(tab)
   expect tab.texts(css(".obstacle text")) == ["8–11 m", "6–9 m"]
+}
+
+test "on a steep hillside, a label keeps clear of the house" {
+  tab = open_tab("/")
+  tab.resize(390, 800)
+  var survey = Survey(Roof { spot: Spot { x: 2900, y: 1300 }, height: 200 })
+  obstacle = Obstacle { kind: :trees, distance: each(20, 110), shortest: 10, tallest: 12 }
+  survey.add(Sighting { toward: :town_hall, obstacle })
+  look_along(tab, survey, :town_hall)
+  expect_readable(tab)
+}
+
+fn look_along(tab: BrowserTab, survey: Survey, relay: Relay) {
+  tab.store(:local, "notebook", json.encode(Notebook { survey, is_placed: true }))
+  tab.click("Look at {relay.label}")
 }
 
 // They stand at either end of the line or anywhere along it, and no two have the same label.
@@ -58,8 +77,7 @@ test "in any crowd the labels can be read, and the worst obstacle keeps its own"
     line = survey.roof.line_to(relay)
     obstacles = crowd(seed, [2, 5, 12][seed % 3], line.length())
     for obstacle in obstacles { survey.add(Sighting { toward: relay, obstacle }) }
-    tab.store(:local, "notebook", json.encode(Notebook { survey, is_placed: true }))
-    tab.click("Look at {relay.label}")
+    look_along(tab, survey, relay)
 
     expect_readable(tab)
     labels = tab.texts(css(".obstacle text"))

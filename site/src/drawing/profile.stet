@@ -4,8 +4,15 @@ import ../rules/mast { Line }
 import ../rules/obstacle { Obstacle }
 import ./shapes { Point, closed_path }
 
-pub const picture_height = 230.0
-pub const baseline = 205.0
+pub const picture_height = 245.0
+
+// The distance marks are below this, which leaves two rows for labels under the lowest ground.
+pub const axis = 220.0
+
+// The altitude marks are left of this.
+pub const marks_width = 42.0
+
+const baseline = 205.0
 const ceiling = 34.0
 const left_margin = 62.0
 const right_margin = 36.0

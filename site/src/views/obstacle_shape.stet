@@ -1,8 +1,8 @@
 // An obstacle in the side view. It's solid up to its shortest estimate, and pale up to its tallest.
+import ../drawing/labels { Label }
 import ../drawing/profile { Scale }
 import ../rules/mast { Line }
 import ../rules/obstacle { Kind, Obstacle }
-import ../words
 
 // Each outline is one unit tall, and stands on the origin.
 table outline(kind: Kind) -> Str {
@@ -11,7 +11,7 @@ table outline(kind: Kind) -> Str {
   :building => "M-12 0v-.82L0-1L12-.82V0z"
 }
 
-pub view ObstacleShape(scale: Scale, line: Line, it: Obstacle) {
+pub view ObstacleShape(scale: Scale, line: Line, it: Obstacle, label: Label?) {
   ground = line.ground[it.distance]
   (x, foot) = (scale.x(it.distance), scale.y(ground))
   (sure, top) = (scale.y(ground + it.shortest * 100), scale.y(line.top_of(it)))
@@ -24,6 +24,6 @@ pub view ObstacleShape(scale: Scale, line: Line, it: Obstacle) {
     />
     <path d={outline(it.kind)} transform="translate({x} {foot}) scale(1 {foot - sure})"/>
     <line class="top" x1={x - 7.0} x2={x + 7.0} y1={top} y2={top}/>
-    <text x={x} y={foot + 13.0}>{words.estimates(it)}</text>
+    if label is some(placed) { <text x={placed.x} y={placed.y}>{placed.text}</text> }
   </g>
 }

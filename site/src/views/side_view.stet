@@ -1,5 +1,6 @@
 // The link seen from the side: the ground, the obstacles, the mast and the cigar.
-import ../drawing/profile { Scale, baseline, picture_height }
+import ../drawing/labels { place_labels }
+import ../drawing/profile { Scale, axis, marks_width, picture_height }
 import ../rules/mast { Line }
 import ../rules/network { Relay }
 import ../rules/obstacle { Obstacle }
@@ -21,6 +22,7 @@ pub view SideView(prospect: Prospect, obstacles: [Obstacle]) {
   live line = prospect.line
   live antenna = @line.antenna(prospect.buildable_sections())
   live scale = Scale(@width, @line, obstacles, @antenna)
+  live labels = place_labels(@scale, @line, obstacles)
 
   <figure>
     <svg
@@ -33,7 +35,7 @@ pub view SideView(prospect: Prospect, obstacles: [Obstacle]) {
       <rect class="sky" width={@width} height={picture_height}/>
       <path class="ground" d={@scale.ground(@line)}/>
       <Axes scale={@scale}/>
-      for i, it in obstacles key i { <ObstacleShape scale={@scale} line={@line} it={it}/> }
+      for i, it in obstacles key i { <ObstacleShape scale={@scale} line={@line} it={it} label={@labels.get(it)}/> }
       // Where height isn't the trouble, a cigar would only suggest that the link could work.
       if prospect.status is not (:switched_off | :cut_off | :too_far) {
         <path class="cigar" d={@scale.cigar(@line, @antenna)}/>
@@ -58,14 +60,14 @@ pub view SideView(prospect: Prospect, obstacles: [Obstacle]) {
 view Axes(scale: Scale) {
   for altitude in scale.altitude_marks() {
     y = scale.y(altitude * 100)
-    <line class="rule" x1="42" x2={scale.width} y1={y} y2={y}/>
+    <line class="rule" x1={marks_width} x2={scale.width} y1={y} y2={y}/>
     <text class="mark altitude" x="4" y={y + 4.0}>"{altitude} m"</text>
   }
 
   for distance in scale.distance_marks() {
     x = scale.x(distance)
-    <line class="tick" x1={x} x2={x} y1={baseline + 2.0} y2={baseline + 8.0}/>
-    <text class="mark distance" x={x} y={baseline + 20.0}>{words.distance(distance)}</text>
+    <line class="tick" x1={x} x2={x} y1={axis + 2.0} y2={axis + 8.0}/>
+    <text class="mark distance" x={x} y={axis + 20.0}>{words.distance(distance)}</text>
   }
 }
 
