@@ -71,10 +71,10 @@ For every roof, set of answers and outage, whenever the advice is worked out wit
   can't be cleared with six sections.
 - Every stated obstacle lies between the roof and its relay, and no answer outlives a move of the
   roof.
-- Of the suggestions that were found on a line, each one that you have neither corrected nor matched
-  is kept for listing, or else one is that says as much. None that you have corrected or matched is.
-  So if the mast is too short for one that you haven't corrected, some suggestion of that kind for
-  which it's too short is kept. Finding the suggestions and how far they extend is only tested.
+- A suggestion that was found is dropped if you have corrected or matched it, and otherwise only if
+  it repeats one that's kept. So if the mast is too short for one that you haven't corrected, a
+  suggestion of that kind for which it's too short is kept. Finding the suggestions, and how far
+  along the line each extends, is only tested.
 
 Those claims take each line's length and altitudes as given. Reading them off the plan is only
 tested. The main claims are on `advise` in site/src/rules/advice.stet, and "clear" is defined by

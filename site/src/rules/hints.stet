@@ -38,7 +38,8 @@ fn left_out(possible: [Hint], stated: [Obstacle], line: Line) -> List<Hint> {
   // A hint goes only if she has corrected or matched it, or one that stays says as much.
   claim every hint in possible {
     is_corrected(hint, stated) or is_matched(hint, stated, line) or any listed in result {
-      listed.covers(hint.obstacle)
+      listed.obstacle.kind == hint.obstacle.kind
+        and listed.near <= hint.obstacle.distance <= listed.far
         and listed.obstacle.tallest >= hint.obstacle.tallest
         and line.sections_for(listed.obstacle) >= line.sections_for(hint.obstacle)
     }

@@ -35,7 +35,9 @@ pub view SideView(prospect: Prospect, obstacles: [Obstacle]) {
       <rect class="sky" width={@width} height={picture_height}/>
       <path class="ground" d={@scale.ground(@line)}/>
       <Axes scale={@scale}/>
-      for i, it in obstacles key i { <ObstacleShape scale={@scale} line={@line} it={it} label={@labels.get(it)}/> }
+      for i, it in obstacles key i {
+        <ObstacleShape scale={@scale} line={@line} it={it} label={@labels.get(it)}/>
+      }
       // Where height isn't the trouble, a cigar would only suggest that the link could work.
       if prospect.status is not (:switched_off | :cut_off | :too_far) {
         <path class="cigar" d={@scale.cigar(@line, @antenna)}/>
