@@ -27,7 +27,7 @@ var opened: Relay? = none
 // Where the roof is while it's being dragged. Nothing is lost until it's let go.
 var trial: Roof? = none
 
-pub live survey = if @trial is some(to) { moved(@notebook.survey, to) } else { @notebook.survey }
+pub live survey = if @trial is some(to) { @notebook.survey.with_roof(to) } else { @notebook.survey }
 pub live is_placed = @notebook.is_placed
 pub live can_undo = @history.can_undo()
 pub live is_fresh = @notebook == Notebook {}
@@ -56,12 +56,6 @@ fn with_draft(take before: Survey, it: Draft) -> Survey {
   }
 
   before.add(Sighting { toward: it.toward, obstacle })
-  before
-}
-
-fn moved(take before: Survey, to: Roof) -> Survey {
-  before.move_roof(to.spot)
-  before.set_roof_height(to.height)
   before
 }
 
@@ -94,7 +88,7 @@ fn forget_unsaved() { (@draft, @opened, @trial) = (none, none, none) }
 
 pub fn set_roof(to: Roof) {
   @trial = none
-  change(it => it.survey = moved(it.survey, to))
+  change(it => it.survey = it.survey.with_roof(to))
 }
 
 // The roof stays where it was once the questions have begun, or if the spot is a relay's own.

@@ -36,11 +36,23 @@ pub table Link          | one: Relay   | other: Relay {
 pub data Outages is Json { relays: List<Relay> = [], links: List<Link> = [] }
 
 pub fn Outages.set_power(edit self, relay: Relay, is_on: Bool) {
+  claim every it: Relay {
+    @relays.has(it) == if it == relay { not is_on } else { (old @relays).has(it) }
+  }
+
+  claim @links == old @links
+
   @relays.retain(it => it != relay)
   if not is_on { @relays.push(relay) }
 }
 
 pub fn Outages.set_link(edit self, link: Link, is_working: Bool) {
+  claim every it: Link {
+    @links.has(it) == if it == link { not is_working } else { (old @links).has(it) }
+  }
+
+  claim @relays == old @relays
+
   @links.retain(it => it != link)
   if not is_working { @links.push(link) }
 }

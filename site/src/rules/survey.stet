@@ -16,12 +16,24 @@ pub type Survey {
 }
   // Every obstacle is between the roof and its relay.
   claim every it in @sightings { it.obstacle.distance < @roof.distance_to(it.toward) }
+  // What was seen from one roof is never used for another, whichever method moves it.
+  claim every method {
+    @roof.spot == old @roof.spot or (@sightings.is_empty() and @answered.is_empty())
+  }
 
 pub Survey is Json
 
-pub fn Survey.new(roof: Roof) -> Survey { Survey { roof, sightings: [], answered: [] } }
+pub fn Survey.new(roof: Roof) -> Survey {
+  claim result.roof == roof and not result.has_answers()
 
-pub fn Survey.has_answers(self) -> Bool { not @sightings.is_empty() or not @answered.is_empty() }
+  Survey { roof, sightings: [], answered: [] }
+}
+
+pub fn Survey.has_answers(self) -> Bool {
+  claim result == (@sightings.size + @answered.size > 0)
+
+  not @sightings.is_empty() or not @answered.is_empty()
+}
 
 pub fn Survey.obstacles_toward(self, relay: Relay) -> List<Obstacle> {
   claim every it in @sightings {
@@ -36,6 +48,11 @@ pub fn Survey.obstacles_toward(self, relay: Relay) -> List<Obstacle> {
 // The first kind of obstacle that she hasn't finished telling about.
 pub fn Survey.next_question(self, relay: Relay) -> Kind? {
   claim (result is none) == every kind: Kind { @answered.has(Question { toward: relay, kind }) }
+  claim if result is some(next) {
+    not @answered.has(Question { toward: relay, kind: next }) and every kind: Kind {
+      if Int(kind) < Int(next) { @answered.has(Question { toward: relay, kind }) }
+    }
+  }
 
   Kind.all.first_where(kind => not @answered.has(Question { toward: relay, kind }))
 }
@@ -45,6 +62,8 @@ pub fn Survey.move_roof(edit self, spot: Spot) {
   // What was seen from one roof is never used for another.
   claim identical(self, old self) or (@roof.spot == spot and not @has_answers())
   claim if is_free(spot) { @roof.spot == spot }
+  claim if spot == old @roof.spot or not is_free(spot) { identical(self, old self) }
+  claim @roof.height == old @roof.height
 
   if spot == @roof.spot or not is_free(spot) { return }
 
@@ -55,18 +74,36 @@ pub fn Survey.move_roof(edit self, spot: Spot) {
 // Obstacles are measured from their own ground, so the answers still hold.
 pub fn Survey.set_roof_height(edit self, height: RoofHeight) {
   claim @sightings == old @sightings and @answered == old @answered
+  claim @roof.height == height and @roof.spot == old @roof.spot
 
   @roof.height = height  // allow(slow-guard): There are only eight relays.
+}
+
+// The survey once her roof has this place and this height.
+pub fn Survey.with_roof(take self, to: Roof) -> Survey {
+  claim result.roof == to
+  claim if to.spot == old @roof.spot {
+    result.sightings == old @sightings and result.answered == old @answered
+  } else {
+    not result.has_answers()
+  }
+
+  @move_roof(to.spot)
+  @set_roof_height(to.height)
+  self
 }
 
 // An obstacle that's at or beyond the relay is refused, and one that's there already isn't
 // repeated.
 pub fn Survey.add(edit self, sighting: Sighting) {
-  claim if sighting.obstacle.distance < @roof.distance_to(sighting.toward) {
-    @sightings.has(sighting)
+  spec fits = sighting.obstacle.distance < (old @roof).distance_to(sighting.toward)
+  claim if fits and not (old @sightings).has(sighting) {
+    @sightings == old @sightings + [sighting]
+  } else {
+    @sightings == old @sightings
   }
 
-  claim every it in old @sightings { @sightings.has(it) }
+  claim @roof == old @roof and @answered == old @answered
 
   if sighting.obstacle.distance >= @roof.distance_to(sighting.toward) { return }
   if not @sightings.has(sighting) { @sightings.push(sighting) }
@@ -74,12 +111,27 @@ pub fn Survey.add(edit self, sighting: Sighting) {
 
 pub fn Survey.remove(edit self, sighting: Sighting) {
   claim @sightings == (old @sightings).filter(it => it != sighting)
+  claim @roof == old @roof and @answered == old @answered
 
   @sightings.retain(it => it != sighting)
 }
 
 pub fn Survey.finish(edit self, question: Question) {
+  claim every it: Question {
+    @answered.has(it) == (it == question or (old @answered).has(it))
+  }
+
+  claim @roof == old @roof and @sightings == old @sightings
+
   if not @answered.has(question) { @answered.push(question) }
 }
 
-pub fn Survey.reopen(edit self, question: Question) { @answered.retain(it => it != question) }
+pub fn Survey.reopen(edit self, question: Question) {
+  claim every it: Question {
+    @answered.has(it) == (it != question and (old @answered).has(it))
+  }
+
+  claim @roof == old @roof and @sightings == old @sightings
+
+  @answered.retain(it => it != question)
+}

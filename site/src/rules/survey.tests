@@ -43,3 +43,15 @@ test "only a real move clears the answers" {
   survey.move_roof(Spot { x: 1681, y: 1360 })
   expect survey == Survey(Roof { spot: Spot { x: 1681, y: 1360 }, height: 900 })
 }
+
+test "finishing or reopening a question leaves the others as they were" {
+  var survey = fresh()
+  for toward in [Relay.school, Relay.mill] {
+    for kind in Kind.all { survey.finish(Question { toward, kind }) }
+  }
+
+  survey.reopen(Question { toward: :school, kind: :ridge })
+  expect survey.next_question(:school) == Kind.ridge and survey.next_question(:mill) is none
+  survey.finish(Question { toward: :school, kind: :ridge })
+  expect survey.next_question(:school) is none
+}
