@@ -2,6 +2,7 @@
 import storage
 import extra/undo
 import ./rules/advice { advise }
+import ./rules/draft { Draft, with_draft }
 import ./rules/hints { hints_toward }
 import ./rules/network { Link, Relay }
 import ./rules/notebook { Notebook }
@@ -9,11 +10,7 @@ import ./rules/obstacle { Kind, Obstacle }
 import ./rules/plan { Spot }
 import ./rules/prospect { assess }
 import ./rules/roof { Roof }
-import ./rules/survey { Question, Sighting, Survey }
-
-// An obstacle that's in the form, which opened with `start`. `stated` is what would be saved, and
-// is none while a figure is refused. `replaces` is the saved one that it started from, if any.
-pub data Draft { toward: Relay, start: Obstacle, stated: Obstacle?, replaces: Obstacle? = none }
+import ./rules/survey { Question, Sighting }
 
 live saved = storage.slot("notebook", Notebook {}, on.outside_change: follow_other_tab())
 live notebook = @saved.value
@@ -48,16 +45,6 @@ pub live is_following_advice = @opened is none or @opened == @advice.relay()
 live pictured_survey = if @draft is some(it) { with_draft(@survey, it) } else { @survey }
 pub live pictured = assess(@shown.relay, @pictured_survey, @outages)
 pub live pictured_obstacles = @pictured_survey.obstacles_toward(@shown.relay)
-
-fn with_draft(take before: Survey, it: Draft) -> Survey {
-  obstacle = it.stated else return before
-  if it.replaces is some(saved) {
-    before.remove(Sighting { toward: it.toward, obstacle: saved })
-  }
-
-  before.add(Sighting { toward: it.toward, obstacle })
-  before
-}
 
 // Every change goes through here, to be saved and to become a step for Undo.
 fn change(make_change: fn(edit Notebook)) {

@@ -1,7 +1,8 @@
 // The form for one obstacle. The side view follows it while it's being filled in.
 import widgets/range_slider { Range }
-import ../rules/obstacle { Height, Kind, Obstacle, max_height }
-import ../visit { Draft }
+import ../rules/draft { Draft, in_order }
+import ../rules/obstacle { max_height }
+import ../visit
 import ../words
 
 // The slider covers the usual heights, and grows if a taller one is typed.
@@ -12,14 +13,8 @@ pub view ObstacleForm(draft: Draft) {
   var first: Int? = draft.start.shortest
   var second: Int? = draft.start.tallest
 
-  live farthest = visit.survey.roof.distance_to(draft.toward) - 1
-  live valid_distance = if @distance is some(it) and 1 <= it <= @farthest {
-    @distance
-  } else {
-    none
-  }
-
-  live stated = read(draft.start.kind, @valid_distance, @first, @second)
+  live farthest = draft.farthest(visit.survey.roof)
+  live stated = draft.read(visit.survey.roof, @distance, @first, @second)
 
   task preview {
     restart on @stated
@@ -41,7 +36,7 @@ pub view ObstacleForm(draft: Draft) {
       class.danger={@stated is none or not visit.pictured.is_offered()}
       role="status"
     >
-      if @valid_distance is none {
+      if draft.on_line(visit.survey.roof, @distance) is none {
         "Give a distance from 1 to {words.distance(@farthest)}, which is just short of the relay."
       } else if @stated is none {
         "Give both heights in whole meters, from 1 to {max_height}. If in doubt, round up."
@@ -54,17 +49,6 @@ pub view ObstacleForm(draft: Draft) {
       <button class="primary end" disabled={@stated is none}>"Save"</button>
     </div>
   </form>
-}
-
-fn read(kind: Kind, distance: Int?, first: Int?, second: Int?) -> Obstacle? {
-  (shortest, tallest) = try in_order(first, second)
-  Obstacle { kind, distance: try distance, shortest, tallest }
-}
-
-// The shortest and the tallest estimate, unless either figure is refused.
-fn in_order(first: Int?, second: Int?) -> (Height, Height)? {
-  (a, b) = (try Height.of(try first), try Height.of(try second))
-  (min(a, b), max(a, b))
 }
 
 view DistanceFields(edit distance: Int?, farthest: Int) {

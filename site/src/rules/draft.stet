@@ -1,0 +1,76 @@
+// From the figures in the form to the obstacle in the survey.
+import ./network { Relay }
+import ./obstacle { Height, Obstacle }
+import ./roof { Roof }
+import ./survey { Sighting, Survey }
+
+// An obstacle that's in the form, which opened with `start`. `stated` is what would be saved, and
+// is none while a figure is refused. `replaces` is the saved one that it started from, if any.
+pub data Draft { toward: Relay, start: Obstacle, stated: Obstacle?, replaces: Obstacle? = none }
+
+// The obstacle that the form's three figures describe, unless one is missing or refused.
+pub fn Draft.read(self, roof: Roof, distance: Int?, first: Int?, second: Int?) -> Obstacle? {
+  claim (result is not none)
+    == (is_within(distance, 1, roof.distance_to(@toward) - 1)
+      and is_within(first, 1, 200)
+      and is_within(second, 1, 200))
+  claim if result is some(it) {
+    it.kind == @start.kind and distance == it.distance and are_heights(first, second, it)
+  }
+
+  (shortest, tallest) = try in_order(first, second)
+  Obstacle { kind: @start.kind, distance: try @on_line(roof, distance), shortest, tallest }
+}
+
+spec fn is_within(figure: Int?, low: Int, high: Int) -> Bool {
+  figure is some(it) and low <= it <= high
+}
+
+spec fn are_heights(first: Int?, second: Int?, it: Obstacle) -> Bool {
+  (first == Int(it.shortest) and second == Int(it.tallest))
+    or (first == Int(it.tallest) and second == Int(it.shortest))
+}
+
+// The greatest distance that the form takes, which is just short of the relay.
+pub fn Draft.farthest(self, roof: Roof) -> Int { roof.distance_to(@toward) - 1 }
+
+// The distance, unless it's refused.
+pub fn Draft.on_line(self, roof: Roof, distance: Int?) -> Int? {
+  meters = try distance
+  if 1 <= meters <= @farthest(roof) { meters } else { none }
+}
+
+// The shortest and the tallest estimate, unless either figure is refused.
+pub fn in_order(first: Int?, second: Int?) -> (Height, Height)? {
+  (a, b) = (try Height.of(try first), try Height.of(try second))
+  (min(a, b), max(a, b))
+}
+
+// The survey as it would be if the draft were saved. One that's refused changes nothing.
+pub fn with_draft(take survey: Survey, draft: Draft) -> Survey {
+  claim result.roof == old survey.roof and result.answered == old survey.answered
+
+  // It counts toward the draft's relay, and only the one that she was changing makes way for it.
+  claim if draft.stated is some(new) and new.distance < result.roof.distance_to(draft.toward) {
+    every it: Sighting {
+      result.sightings.has(it)
+        == (it == Sighting { toward: draft.toward, obstacle: new }
+          or ((old survey.sightings).has(it) and not is_replaced(it, draft)))
+    }
+  } else {
+    result.sightings == old survey.sightings
+  }
+
+  obstacle = draft.stated else return survey
+  if obstacle.distance > draft.farthest(survey.roof) { return survey }
+  if draft.replaces is some(saved) {
+    survey.remove(Sighting { toward: draft.toward, obstacle: saved })
+  }
+
+  survey.add(Sighting { toward: draft.toward, obstacle })
+  survey
+}
+
+spec fn is_replaced(it: Sighting, draft: Draft) -> Bool {
+  it.toward == draft.toward and draft.replaces == it.obstacle
+}
