@@ -35,6 +35,13 @@ test "bearings go clockwise from north, and never reach 360" {
     == [0, 45, 90, 180, 217, 270, 0]
 }
 
+test "walking on the bearing leads to the other spot" (from: Spot, to: Spot) {
+  (east, north) = (F64(to.x - from.x), F64(from.y - to.y))
+  (length, angle) = (east.hypot(north), F64(bearing(from, to)).to_radians())
+  miss = (length * angle.sin() - east).hypot(length * angle.cos() - north)
+  expect miss <= length * 0.501.to_radians()
+}
+
 test "each wind covers an eighth of the rose" {
   expect nearest_wind(22) == :tramuntana and nearest_wind(23) == :gregal
   expect nearest_wind(337) == :mestral and nearest_wind(338) == :tramuntana

@@ -15,6 +15,9 @@ pub fn Spot.nearest(x: F64, y: F64) -> Spot {
 
 // In whole meters, rounded down.
 pub fn Spot.distance_to(self, other: Spot) -> Int {
+  spec squared = (other.x - @x) * (other.x - @x) + (other.y - @y) * (other.y - @y)
+  claim result >= 0 and result * result <= squared < (result + 1) * (result + 1)
+
   (east, south) = (other.x - @x, other.y - @y)
   (east * east + south * south).isqrt()
 }
@@ -23,11 +26,20 @@ pub fn Spot.distance_to(self, other: Spot) -> Int {
 pub data Course { from: Spot, to: Spot, length: Int } where length >= 1
 
 pub fn Course.new(from: Spot, to: Spot) -> Course {
+  claim result.from == from and result.to == to and result.length == from.distance_to(to)
+
   Course { from, to, length: from.distance_to(to) }
 }
 
 // The point that's this many meters along it.
 pub fn Course.point_at(self, distance: Int) -> (F64, F64) {
+  // Rounding never takes it as much as a millimeter from its place.
+  claim if 0 <= distance <= @length {
+    part = F64(distance) / F64(@length)
+    (result.0 - (F64(@from.x) + F64(@to.x - @from.x) * part)).abs() < 0.0001
+      and (result.1 - (F64(@from.y) + F64(@to.y - @from.y) * part)).abs() < 0.0001
+  }
+
   (east, south) = @heading()
   (F64(@from.x) + east * F64(distance), F64(@from.y) + south * F64(distance))
 }

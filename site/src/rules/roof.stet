@@ -20,11 +20,19 @@ pub fn is_free(spot: Spot) -> Bool {
 
 pub data Roof is Json { spot: Spot, height: RoofHeight } where is_free(spot)
 
-pub fn Roof.distance_to(self, relay: Relay) -> Int { @spot.distance_to(relay.spot()) }
+pub fn Roof.distance_to(self, relay: Relay) -> Int {
+  claim result == @spot.distance_to(Spot { x: relay.x, y: relay.y })
+
+  @spot.distance_to(relay.spot())
+}
 
 pub fn Roof.line_to(self, relay: Relay) -> Line {
   claim result.length() == @distance_to(relay)
   claim result.roof == result.ground[0] + @height
+  claim result.relay == result.ground[result.ground.size - 1] + 100 * relay.height
+  claim every meter, altitude in result.ground {
+    altitude == ground_at(Course(@spot, relay.spot()), meter)
+  }
 
   ground = ground_along(Course(@spot, relay.spot()))
   Line { roof: ground[0] + @height, relay: ground[ground.size - 1] + relay.height * 100, ground }
@@ -32,8 +40,10 @@ pub fn Roof.line_to(self, relay: Relay) -> Line {
 
 // The ground's altitude in centimeters, at every meter from one end to the other.
 fn ground_along(course: Course) -> List<Int> {
-  List.filled_by(course.length + 1, meter => {
-    (x, y) = course.point_at(meter)
-    (terrain.altitude(x, y) * 100.0).round().to_int() else panic("the ground has an altitude")
-  })
+  List.filled_by(course.length + 1, meter => ground_at(course, meter))
+}
+
+fn ground_at(course: Course, meter: Int) -> Int {
+  (x, y) = course.point_at(meter)
+  (terrain.altitude(x, y) * 100.0).round().to_int() else panic("the ground has an altitude")
 }

@@ -21,3 +21,32 @@ test "the network's own links are in range, and clear the ground" {
   line = Line { roof, relay: ground[length] + link.other.height * 100, ground }
   expect length <= radio_range and line.sections_needed([]) == 0
 }
+
+// In centimeters, worked out from the valley's formula apart from this code.
+table antenna_altitude(relay: Relay) -> Int {
+  :town_hall   => 43_986
+  :school      => 43_600
+  :winery      => 44_316
+  :hermitage   => 46_795
+  :water_tower => 46_383
+  :mill        => 42_751
+  :farm        => 43_539
+  :castle      => 46_784
+}
+
+test "from any roof, a line follows the plan's ground to the relay's antenna" (
+  spot: Spot,
+  height: RoofHeight,
+) {
+  if not is_free(spot) { return }
+  for relay in Relay.all {
+    line = Roof { spot, height }.line_to(relay)
+    expect line.relay == antenna_altitude(relay)
+    for meter in [0, line.length() / 3, line.length()] {
+      part = F64(meter) / F64(line.length())
+      x = F64(spot.x) * (1.0 - part) + F64(relay.x) * part
+      y = F64(spot.y) * (1.0 - part) + F64(relay.y) * part
+      expect F64(line.ground[meter]).is_near(terrain.altitude(x, y) * 100.0, 0.501)
+    }
+  }
+}
