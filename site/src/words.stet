@@ -84,3 +84,13 @@ expect [meters(700), meters(450), meters(29)] == ["7{unit}", "4.5{unit}", "0.29{
 expect [room(19), room(9), room(0)] == ["Clear by 0.1{unit}", "Only just clear", "Only just clear"]
 expect room(-1) == "0.1{unit} too tall, even with a 9{unit} mast"
 expect [tilt(-0.04), tilt(-1.26)] == ["Keep it level", "Tilt 1.3° down"]
+
+test "a clearance is shown to a tenth of a meter, and never in the link's favor" (
+  centimeters: i16,
+) {
+  text = room(centimeters)
+  figure = text.strip_prefix("Clear by ") else text
+  size = (figure.cut_text(unit).0.to_float() else 0.0) * 100.0
+  shown = if text.contains("too tall") { -size.round() } else { size.round() }
+  expect shown <= F64(centimeters) < shown + 10.0
+}

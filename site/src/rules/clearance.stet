@@ -50,12 +50,31 @@ fn share(total: Int, times: Int) -> Int {
 
 // The room between `top` and the underside of the cigar, which is negative if it pokes in.
 pub fn room(at: Station, antenna: Int, relay: Int, top: Int) -> Int {
+  claim (result >= 0) == is_clear(at.from_roof, at.to_relay, antenna, relay, top)
+
+  // It could grow by just that much, and still be clear.
+  claim is_clear(at.from_roof, at.to_relay, antenna, relay, top + result)
+  claim not is_clear(at.from_roof, at.to_relay, antenna, relay, top + result + 1)
+
   underside(at, antenna, relay) - top
 }
 
 // The altitude of the underside of the cigar, rounded down.
 pub fn underside(at: Station, antenna: Int, relay: Int) -> Int {
-  (antenna * at.to_relay + relay * at.from_roof - scaled_radius(at)).floor_div(at.length())
+  claim every top: Int {
+    is_clear(at.from_roof, at.to_relay, antenna, relay, top) == (top <= result)
+  }
+
+  needed = scaled_radius(at)
+  sight = antenna * at.to_relay + relay * at.from_roof
+  prove every top: Int {
+    is_clear(at.from_roof, at.to_relay, antenna, relay, top)
+      == (sight - top * at.length() >= needed)
+  } by {
+    squares_in_order(sight - top * at.length(), needed)
+  }
+
+  (sight - needed).floor_div(at.length())
 }
 
 // The cigar's radius, rounded up.

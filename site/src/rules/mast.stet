@@ -39,13 +39,18 @@ pub spec fn will_do(line: Line, obstacles: [Obstacle], sections: Int) -> Bool {
 
 // Whether the cigar clears something that's this many meters away, and this many meters tall.
 pub spec fn passes_over(line: Line, sections: Int, distance: Int, height: Int) -> Bool {
+  is_clear_at(line, sections, distance, 100 * height)
+}
+
+// The same, for a height in centimeters.
+spec fn is_clear_at(line: Line, sections: Int, distance: Int, centimeters: Int) -> Bool {
   0 < distance < line.ground.size - 1
     and is_clear(
       distance,
       line.ground.size - 1 - distance,
       line.roof + 150 * sections,
       line.relay,
-      line.ground[distance] + 100 * height,
+      line.ground[distance] + centimeters,
     )
 }
 
@@ -82,15 +87,31 @@ pub fn Line.antenna_over(self, distance: Int, height: Int) -> Int {
 
 // The sections that an obstacle calls for, taken alone.
 pub fn Line.sections_for(self, obstacle: Obstacle) -> Int {
+  claim result >= 0
+  claim every sections: u32 {
+    passes_over(self, sections, obstacle.distance, obstacle.tallest) == (sections >= result)
+  }
+
   @sections_over(obstacle.distance, obstacle.tallest)
 }
 
 // The obstacle that calls for the most sections.
 pub fn Line.worst_of(self, obstacles: [Obstacle]) -> Obstacle? {
+  claim (result is none) == obstacles.is_empty()
+  claim if result is some(worst) {
+    obstacles.has(worst) and every it in obstacles { @sections_for(it) <= @sections_for(worst) }
+  }
+
   try obstacles.max_by(it => @sections_for(it))
 }
 
 // The centimeters between an obstacle's tallest estimate and the cigar, or how far it pokes in.
 pub fn Line.room_over(self, obstacle: Obstacle, sections: Int) -> Int {
+  claim (result >= 0) == passes_over(self, sections, obstacle.distance, obstacle.tallest)
+
+  // It could grow by just that much, and still be clear.
+  claim is_clear_at(self, sections, obstacle.distance, 100 * obstacle.tallest + result)
+  claim not is_clear_at(self, sections, obstacle.distance, 100 * obstacle.tallest + result + 1)
+
   room(@station(obstacle.distance), @antenna(sections), @relay, @top_of(obstacle))
 }
