@@ -1,7 +1,7 @@
 // Which relay to ask about, and which link to recommend.
 import ./mast { passes_over }
 import ./network { Outages, Relay }
-import ./prospect { Prospect, assess, is_fully_surveyed, is_hopeless, is_sound }
+import ./prospect { Prospect, assess, has_true_status, is_fully_surveyed, is_hopeless, is_sound }
 import ./survey { Survey }
 
 pub type Step = ask(Prospect) | recommend(Prospect) | give_up
@@ -19,6 +19,10 @@ pub fn advise(survey: Survey, outages: Outages) -> Advice {
   claim every it in result.prospects {
     if it.is_offered() { is_sound(it, survey, outages) }
   }
+
+  // So a sheet that says "would work too" is as sound as the recommended one, and as fully
+  // surveyed.
+  claim every it in result.prospects { has_true_status(it, survey, outages) }
 
   claim if result.step is :ask(it) { result.prospects.has(it) and is_sound(it, survey, outages) }
   claim if result.step is :recommend(it) {
@@ -42,15 +46,42 @@ pub fn advise(survey: Survey, outages: Outages) -> Advice {
     every it in result.prospects { is_hopeless(it, survey, outages) }
   }
 
+  claim is_nearest_first(result.prospects) and is_right_step(result.step, result.prospects)
+
   prospects =
     Relay.all.map(relay => assess(relay, survey, outages)).sorted_by(it => it.line.length())
   step = next_step(prospects)
   Advice { prospects, step }
 }
 
-// Of the links that work, the one with the shortest mast is recommended. Until there's one, the
-// most promising relay is the nearest that hasn't been ruled out.
+spec fn is_nearest_first(prospects: [Prospect]) -> Bool {
+  every later in 0..prospects.size {
+    every earlier in 0..later {
+      prospects[earlier].line.length() <= prospects[later].line.length()
+    }
+  }
+}
+
+// Of the links that work, the one with the shortest mast is recommended, and the nearer one wins a
+// tie. Until there's one, the most promising relay is the nearest that hasn't been ruled out.
+spec fn is_right_step(step: Step, prospects: [Prospect]) -> Bool {
+  match step {
+    :recommend(best) => best.status == :works and every it in prospects {
+      if it.status == :works {
+        best.sections < it.sections
+          or (best.sections == it.sections and best.line.length() <= it.line.length())
+      }
+    }
+    :ask(next) => next.status is :open(_) and every it in prospects {
+      it.status != :works and if it.status is :open(_) { next.line.length() <= it.line.length() }
+    }
+    :give_up => every it in prospects { it.status is not (:open(_) | :works) }
+  }
+}
+
 fn next_step(prospects: [Prospect]) -> Step {
+  proved require is_nearest_first(prospects)
+  claim is_right_step(result, prospects)
   claim match result {
     :recommend(best) => prospects.has(best) and best.status == :works and every it in prospects {
       if it.status == :works { best.sections <= it.sections }
@@ -67,6 +98,8 @@ fn next_step(prospects: [Prospect]) -> Step {
 }
 
 pub fn Advice.prospect(self, relay: Relay) -> Prospect {
+  claim result.relay == relay and @prospects.has(result)
+
   @prospects.first_where(it => it.relay == relay) else panic("every relay is assessed")
 }
 
@@ -80,6 +113,16 @@ pub fn Advice.relay(self) -> Relay? {
 
 // The nearest relay that she hasn't finished with, and that could still take a shorter mast.
 pub fn Advice.might_beat(self, sections: Int) -> Relay? {
+  claim if result is some(relay) {
+    any it in @prospects {
+      it.relay == relay and it.status is :open(_) and it.sections < sections
+    }
+  } else {
+    every it in @prospects {
+      if it.status is :open(_) { it.sections >= sections }
+    }
+  }
+
   @prospects.first_where(it => it.status is :open(_) and it.sections < sections)?.relay
 }
 

@@ -54,6 +54,15 @@ test "of two links that work, the shorter mast wins, and then the nearer relay" 
   expect outcome(survey) == "town_hall with 0"
 }
 
+test "beside a recommendation, another relay works only after its own last answer" {
+  var survey = survey_at()
+  answer(edit survey, :water_tower)
+  for kind in [Kind.building, Kind.trees] { survey.finish(Question { toward: :school, kind }) }
+  expect advise(survey, Outages {}).prospect(:school).status == :open(:ridge)
+  survey.finish(Question { toward: :school, kind: :ridge })
+  expect advise(survey, Outages {}).prospect(:school).status == :works
+}
+
 test "a relay that loses its path loses its recommendation" {
   var survey = survey_at()
   answer(edit survey, :water_tower)

@@ -1,7 +1,7 @@
 // What the survey says about one relay.
 import ./mast { Line, max_sections, will_do }
 import ./network { Outages, Relay, is_working_path, path_to_gateway }
-import ./obstacle { Kind }
+import ./obstacle { Kind, Obstacle }
 import ./roof { radio_range }
 import ./survey { Question, Survey }
 
@@ -40,15 +40,36 @@ pub spec fn is_sound(it: Prospect, survey: Survey, outages: Outages) -> Bool {
 
 // There's a real reason to pass the relay over.
 pub spec fn is_hopeless(it: Prospect, survey: Survey, outages: Outages) -> Bool {
-  (every path: List<Relay> { not is_working_path(path, it.relay, outages) })
+  has_no_path(it.relay, outages)
     or it.line.length() > 2000
-    or every sections in 0..=6 {
-      not will_do(it.line, survey.obstacles_toward(it.relay), sections)
-    }
+    or no_mast_will_do(it.line, survey.obstacles_toward(it.relay))
+}
+
+spec fn has_no_path(relay: Relay, outages: Outages) -> Bool {
+  every path: List<Relay> { not is_working_path(path, relay, outages) }
+}
+
+spec fn no_mast_will_do(line: Line, obstacles: [Obstacle]) -> Bool {
+  every sections in 0..=6 { not will_do(line, obstacles, sections) }
 }
 
 pub spec fn is_fully_surveyed(relay: Relay, survey: Survey) -> Bool {
   every kind: Kind { survey.answered.has(Question { toward: relay, kind }) }
+}
+
+// What the page says about a relay is so, whether it's advised or she has only chosen to look at
+// it.
+pub spec fn has_true_status(it: Prospect, survey: Survey, outages: Outages) -> Bool {
+  match it.status {
+    :switched_off => outages.relays.has(it.relay)
+    :cut_off => not outages.relays.has(it.relay) and has_no_path(it.relay, outages)
+    :too_far => it.line.length() > 2000
+    :behind_ground => no_mast_will_do(it.line, [])
+    :blocked =>
+      will_do(it.line, [], 6) and no_mast_will_do(it.line, survey.obstacles_toward(it.relay))
+    :open(kind) => is_sound(it, survey, outages) and survey.next_question(it.relay) == kind
+    :works => is_sound(it, survey, outages) and is_fully_surveyed(it.relay, survey)
+  }
 }
 
 pub fn assess(relay: Relay, survey: Survey, outages: Outages) -> Prospect {
@@ -57,6 +78,19 @@ pub fn assess(relay: Relay, survey: Survey, outages: Outages) -> Prospect {
   claim if not result.is_offered() { is_hopeless(result, survey, outages) }
   claim if result.is_offered() {
     (result.status == :works) == is_fully_surveyed(relay, survey)
+  }
+
+  claim has_true_status(result, survey, outages)
+
+  // These are shown for a relay that's ruled out too.
+  claim result.sections >= 0 and every sections: u32 {
+    will_do(result.line, survey.obstacles_toward(relay), sections) == (sections >= result.sections)
+  }
+
+  claim if result.path.is_empty() {
+    has_no_path(relay, outages)
+  } else {
+    is_working_path(result.path, relay, outages)
   }
 
   line = survey.roof.line_to(relay)
