@@ -32,10 +32,10 @@ pub fn advise(survey: Survey, outages: Outages) -> Advice {
   // She's never sent to buy poles for a line that she hasn't looked along.
   claim if result.step is :recommend(it) { is_fully_surveyed(it.relay, survey) }
 
-  // Nothing that she mentioned on that line is left standing in the cigar.
-  claim if result.step is :recommend(it) {
+  // Nothing that she mentioned is left standing in the cigar of a link that's put forward.
+  claim every it in result.prospects {
     every seen in survey.sightings {
-      if seen.toward == it.relay {
+      if seen.toward == it.relay and it.status is :open(_) | :works {
         passes_over(it.line, it.sections, seen.obstacle.distance, seen.obstacle.tallest)
       }
     }

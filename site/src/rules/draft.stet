@@ -1,5 +1,7 @@
 // From the figures in the form to the obstacle in the survey.
-import ./network { Relay }
+import ./advice { advise }
+import ./mast { passes_over }
+import ./network { Outages, Relay }
 import ./obstacle { Height, Obstacle }
 import ./roof { Roof }
 import ./survey { Sighting, Survey }
@@ -73,4 +75,31 @@ pub fn with_draft(take survey: Survey, draft: Draft) -> Survey {
 
 spec fn is_replaced(it: Sighting, draft: Draft) -> Bool {
   it.toward == draft.toward and draft.replaces == it.obstacle
+}
+
+// Once she has saved, no mast is put forward for that relay that's too short for either height that
+// she typed, whichever field it stood in.
+pub proof fn no_typed_height_is_lost(
+  survey: Survey,
+  draft: Draft,
+  outages: Outages,
+  distance: Int,
+  first: Int,
+  second: Int,
+) {
+  claim if draft.read(survey.roof, distance, first, second) is some(stated)
+      and with_draft(survey, Draft { ..draft, stated }) returns saved
+      and advise(saved, outages) returns advice {
+    every it in advice.prospects {
+      if it.relay == draft.toward and it.status is :open(_) | :works {
+        passes_over(it.line, it.sections, distance, max(first, second))
+      }
+    }
+  }
+
+  stated = draft.read(survey.roof, distance, first, second) else return
+  prove stated.distance == distance and stated.tallest == max(first, second)
+  prove if with_draft(survey, Draft { ..draft, stated }) returns saved {
+    saved.sightings.has(Sighting { toward: draft.toward, obstacle: stated })
+  }
 }
