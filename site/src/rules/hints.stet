@@ -20,6 +20,17 @@ pub data Hint { source: Source, near: Int, far: Int, obstacle: Obstacle }
 
 // Nearest first, and without those that she has corrected or matched.
 pub fn hints_toward(relay: Relay, survey: Survey, line: Line) -> List<Hint> {
+  spec possible = possible_hints(relay, survey, line)
+  spec stated = survey.obstacles_toward(relay)
+  claim is_fair_choice(result, possible, stated, line)
+  claim loses_no_warning(result, possible, stated, line)
+  claim every later in 0..result.size {
+    every earlier in 0..later {
+      result[earlier].obstacle.distance <= result[later].obstacle.distance
+        and result[earlier].obstacle != result[later].obstacle
+    }
+  }
+
   left_out(possible_hints(relay, survey, line), survey.obstacles_toward(relay), line)
     .sorted_by(it => it.obstacle.distance)
 }
@@ -35,32 +46,10 @@ fn left_out(possible: [Hint], stated: [Obstacle], line: Line) -> List<Hint> {
   require possible.all(it => it.obstacle.distance < line.length())
   require stated.all(it => it.distance < line.length())
 
-  // A hint goes only if she has corrected or matched it, or one that stays says as much.
-  claim every hint in possible {
-    is_corrected(hint, stated) or is_matched(hint, stated, line) or any listed in result {
-      listed.obstacle.kind == hint.obstacle.kind
-        and listed.near <= hint.obstacle.distance <= listed.far
-        and listed.obstacle.tallest >= hint.obstacle.tallest
-        and line.sections_for(listed.obstacle) >= line.sections_for(hint.obstacle)
-    }
-  }
-
-  claim every hint in result {
-    possible.has(hint) and not is_corrected(hint, stated) and not is_matched(hint, stated, line)
-  }
-
-  // If a mast that clears her answers is too short for something that she hasn't corrected, she's
-  // warned of something of that kind for which it's too short.
-  claim every sections: u32 {
-    every hint in possible {
-      if will_do(line, stated, sections)
-          and not is_corrected(hint, stated)
-          and not clears(line, sections, hint) {
-        any listed in result {
-          listed.obstacle.kind == hint.obstacle.kind and not clears(line, sections, listed)
-        }
-      }
-    }
+  claim is_fair_choice(result, possible, stated, line)
+  claim loses_no_warning(result, possible, stated, line)
+  claim every later in 0..result.size {
+    every earlier in 0..later { not repeats(result[later], result[earlier], line) }
   }
 
   var found = List<Hint>()
@@ -70,6 +59,43 @@ fn left_out(possible: [Hint], stated: [Obstacle], line: Line) -> List<Hint> {
   }
 
   found
+}
+
+// A hint goes if she has corrected or matched it, and otherwise only if it repeats one that stays.
+spec fn is_fair_choice(listed: [Hint], possible: [Hint], stated: [Obstacle], line: Line) -> Bool {
+  is_none_lost = every hint in possible {
+    listed.has(hint)
+      or is_corrected(hint, stated)
+      or is_matched(hint, stated, line)
+      or any it in listed { repeats(hint, it, line) }
+  }
+
+  is_none_lost and every hint in listed {
+    possible.has(hint) and not is_corrected(hint, stated) and not is_matched(hint, stated, line)
+  }
+}
+
+// If a mast that clears her answers is too short for something that she hasn't corrected, she's
+// warned of something of that kind for which it's too short.
+spec fn loses_no_warning(listed: [Hint], possible: [Hint], stated: [Obstacle], line: Line) -> Bool {
+  every sections: u32 {
+    every hint in possible {
+      if will_do(line, stated, sections)
+          and not is_corrected(hint, stated)
+          and not clears(line, sections, hint) {
+        any it in listed {
+          it.obstacle.kind == hint.obstacle.kind and not clears(line, sections, it)
+        }
+      }
+    }
+  }
+}
+
+spec fn repeats(hint: Hint, other: Hint, line: Line) -> Bool {
+  other.obstacle.kind == hint.obstacle.kind
+    and other.near <= hint.obstacle.distance <= other.far
+    and other.obstacle.tallest >= hint.obstacle.tallest
+    and line.sections_for(other.obstacle) >= line.sections_for(hint.obstacle)
 }
 
 spec fn is_corrected(hint: Hint, stated: [Obstacle]) -> Bool {
