@@ -1,16 +1,11 @@
 // What may be on a line that she hasn't mentioned. A hint never counts until she saves it.
+import ./finding { covers_the_plan, is_worst_point, possible_hints, runs_into }
 import ./landmarks { Landmark }
 import ./mast { Line, passes_over, will_do }
 import ./network { Relay }
 import ./obstacle { Obstacle }
 import ./plan { Course }
-import ./survey { Sighting, Survey }
-
-// In meters. A house in a wood is taken to have this much open yard round it.
-const yard = 10
-
-// In meters. Something that she saw toward one relay is taken to spread this far each way.
-const spread = 15
+import ./survey { Survey }
 
 pub type Source = plan(Landmark) | seen_toward(Relay)
 
@@ -24,6 +19,7 @@ pub fn hints_toward(relay: Relay, survey: Survey, line: Line) -> List<Hint> {
   spec stated = survey.obstacles_toward(relay)
   claim is_fair_choice(result, possible, stated, line)
   claim loses_no_warning(result, possible, stated, line)
+  claim warns_of_the_plan(result, stated, Course(survey.roof.spot, relay.spot()), line)
   claim every later in 0..result.size {
     every earlier in 0..later {
       result[earlier].obstacle.distance <= result[later].obstacle.distance
@@ -31,15 +27,11 @@ pub fn hints_toward(relay: Relay, survey: Survey, line: Line) -> List<Hint> {
     }
   }
 
-  left_out(possible_hints(relay, survey, line), survey.obstacles_toward(relay), line)
-    .sorted_by(it => it.obstacle.distance)
-}
-
-// All that the plan, and then her answers toward other relays, put on the line.
-fn possible_hints(relay: Relay, survey: Survey, line: Line) -> List<Hint> {
-  course = Course(survey.roof.spot, relay.spot())
-  Landmark.all.filter_map(landmark => from_plan(landmark, course, line))
-    + survey.sightings.filter(it => it.toward != relay).filter_map(it => from_sighting(it, course))
+  found = possible_hints(relay, survey, line)
+  obstacles = survey.obstacles_toward(relay)
+  listed = left_out(found, obstacles, line).sorted_by(it => it.obstacle.distance)
+  proof plan_is_warned_of(listed, found, obstacles, Course(survey.roof.spot, relay.spot()), line)
+  listed
 }
 
 fn left_out(possible: [Hint], stated: [Obstacle], line: Line) -> List<Hint> {
@@ -91,6 +83,24 @@ spec fn loses_no_warning(listed: [Hint], possible: [Hint], stated: [Obstacle], l
   }
 }
 
+// No mast that clears her answers runs into anything on the plan without a warning, unless she has
+// given her own heights for its worst point.
+spec fn warns_of_the_plan(listed: [Hint], stated: [Obstacle], course: Course, line: Line) -> Bool {
+  every landmark: Landmark, sections: u32 {
+    is_warned = any it in listed {
+      it.obstacle.kind == landmark.kind and not clears(line, sections, it)
+    }
+
+    has_corrected = any it in stated {
+      it.kind == landmark.kind and is_worst_point(landmark, course, line, it.distance)
+    }
+
+    if will_do(line, stated, sections) and runs_into(landmark, course, line, sections) {
+      is_warned or has_corrected
+    }
+  }
+}
+
 spec fn repeats(hint: Hint, other: Hint, line: Line) -> Bool {
   other.obstacle.kind == hint.obstacle.kind
     and other.near <= hint.obstacle.distance <= other.far
@@ -133,34 +143,13 @@ fn Hint.says_as_much(self, other: Obstacle, line: Line) -> Bool {
     and line.sections_for(@obstacle) >= line.sections_for(other)
 }
 
-fn from_plan(landmark: Landmark, course: Course, line: Line) -> Hint? {
-  inside = List.filled_by(line.length(), meter => meter).filter(meter => {
-    (x, y) = course.point_at(meter)
-    meter >= yard and landmark.covers(x, y)
-  })
-
-  distance = try inside.max_by(meter => line.antenna_over(meter, landmark.tallest))
-  Hint {
-    source: :plan(landmark),
-    near: try inside.first(),
-    far: try inside.last(),
-    obstacle: Obstacle {
-      kind: landmark.kind,
-      distance,
-      shortest: landmark.shortest,
-      tallest: landmark.tallest,
-    },
-  }
-}
-
-fn from_sighting(sighting: Sighting, course: Course) -> Hint? {
-  (x, y) = Course(course.from, sighting.toward.spot()).point_at(sighting.obstacle.distance)
-  (distance, aside) = course.locate(x, y)
-  if aside > F64(spread) or not (0 < distance < course.length) { return none }
-  Hint {
-    source: :seen_toward(sighting.toward),
-    near: distance - spread,
-    far: distance + spread,
-    obstacle: Obstacle { ..sighting.obstacle, distance },
-  }
+proof fn plan_is_warned_of(
+  listed: [Hint],
+  found: [Hint],
+  stated: [Obstacle],
+  course: Course,
+  line: Line,
+) {
+  require covers_the_plan(found, course, line) and loses_no_warning(listed, found, stated, line)
+  claim warns_of_the_plan(listed, stated, course, line)
 }

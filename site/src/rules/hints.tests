@@ -1,6 +1,7 @@
 import ./houses { House }
 import ./plan { Spot }
 import ./roof { Roof }
+import ./survey { Sighting }
 
 fn found(survey: Survey, relay: Relay) -> List<(Source, Int)> {
   hints_toward(relay, survey, survey.roof.line_to(relay))

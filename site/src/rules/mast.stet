@@ -82,6 +82,10 @@ pub fn Line.sections_over(self, distance: Int, height: Int) -> Int {
 
 // The lowest altitude for the antenna that clears it.
 pub fn Line.antenna_over(self, distance: Int, height: Int) -> Int {
+  claim every sections: u32 {
+    passes_over(self, sections, distance, height) == (@roof + 150 * sections >= result)
+  }
+
   lowest_antenna(@station(distance), @relay, @ground[distance] + height * 100)
 }
 

@@ -57,3 +57,22 @@ fn Course.heading(self) -> (F64, F64) {
 
 expect Spot { x: 100, y: 500 }.distance_to(Spot { x: 400, y: 100 }) == 500
 expect Spot.nearest(-3.0, 99999.0) == Spot { x: 0, y: 1600 }
+
+test "a point beside a course is located by how far along and how far aside it is" (
+  from: Spot,
+  to: Spot,
+  along: i16,
+  aside: i8,
+) {
+  if from == to { return }
+  course = Course(from, to)
+  angle = F64(to.y - from.y).atan2(F64(to.x - from.x))
+  x = F64(from.x) + F64(along) * angle.cos() - F64(aside) * angle.sin()
+  y = F64(from.y) + F64(along) * angle.sin() + F64(aside) * angle.cos()
+
+  // The length is rounded down, which stretches both figures by up to a meter in that length.
+  stretch = F64(to.x - from.x).hypot(F64(to.y - from.y)) / F64(course.length)
+  (found_along, found_aside) = course.locate(x, y)
+  expect F64(found_along).is_near(F64(along) * stretch, 0.501)
+  expect found_aside.is_near(F64(aside).abs() * stretch, 0.001)
+}
