@@ -1,5 +1,5 @@
 import test_tabs { css, open_tab }
-import ./helpers { click_each, heading, start_at, text_of }
+import ./helpers { click_each, fill_in, heading, start_at, text_of }
 
 with test_tabs
 
@@ -56,4 +56,15 @@ test "looking at another relay closes the form, so nothing is saved on the wrong
   tab = start_at("Can Pujol")
   click_each(tab, ["Add trees", "Look at Escola"])
   expect heading(tab) == "Any trees toward Escola?" and tab.count(css(".obstacle")) == 0
+}
+
+test "an obstacle counts toward the relay that she was asked about, though the advice has moved on" {
+  tab = start_at("Mas Nou")
+  tab.click("Add trees")
+  fill_in(tab, 77, 3, 4)
+  click_each(tab, ["Power at Molí", "Save"])
+  expect heading(tab) == "Any trees toward Dipòsit?"
+  expect text_of(tab, "#obstacles span") == "Trees at 77 m, 3–4 m tall"
+  tab.click("Back to Mas Roig")
+  expect heading(tab) == "Any trees toward Mas Roig?" and tab.count(css("#obstacles")) == 0
 }

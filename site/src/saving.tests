@@ -57,3 +57,14 @@ test "nothing that's clicked or typed at random makes it panic" {
   tab = start_at(each("Can Pujol", "Mas Nou"))
   tab.run_random_steps(60)
 }
+
+test "answers given in two tabs by turns are all kept" {
+  (one, other) = (start_at("Can Pujol"), open_tab("/"))
+  add(one, "trees", 40, 8, 11)
+  add(other, "trees", 200, 9, 9)
+  one.click("No more trees")
+  for tab in [one, other] {
+    expect heading(tab) == "Any ridges toward Dipòsit?"
+    expect text_of(tab, "#obstacles span") == "Trees at 40 m, 8–11 m tall | Trees at 200 m, 9 m tall"
+  }
+}

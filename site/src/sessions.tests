@@ -1,0 +1,202 @@
+// Long sessions of random steps, against a plain list of what she has said.
+import json
+import random
+import test_tabs { BrowserTab, css }
+import ./helpers { fill_in, heading, start_at, text_of }
+import ./rules/hints { hints_toward }
+import ./rules/mast { Line }
+import ./rules/network { Relay }
+import ./rules/notebook { Notebook }
+import ./rules/obstacle { Kind }
+
+with test_tabs
+
+data Seen { toward: Relay, kind: Kind, distance: Int, low: Int, high: Int }
+data Said { seen: Set<Seen> = Set(), answered: Set<(Relay, Kind)> = Set() }
+
+type Step = look | add | change | remove | answer | back | outage | undo | reload
+
+// Answers come most often, since a sheet takes three.
+const steps: List<Step> = Step.all + [:look, :add, :add, :change] + List.filled(6, Step.answer)
+
+// There are few relays and few figures, so that the same obstacle turns up toward two relays. Most
+// of the heights call for a mast, and only the last is likely to block a relay.
+const relays: List<Relay> = [:water_tower, :town_hall]
+const distances = [12, 40]
+const heights = [3, 8, 8, 8, 9, 9, 11, 11, 16]
+
+test "whatever she does, the page keeps just what she said, and each sheet clears it" {
+  set_time_limit(120s)
+  var rng = random.new(each(0..8))
+  tab = start_at("Can Pujol")
+  var said = Said {}, earlier = List<(Said, Notebook)>(), sheets = 0
+  for _ in 0..60 {
+    (before, saved_before) = (copy said, saved(tab))
+    step = steps[rng.below(steps.size)]
+    match step {
+      :undo => if earlier.pop() is some((was, notebook)) {
+        tab.click("Undo")
+        said = was
+        expect saved(tab) == notebook
+      }
+      :reload => {
+        tab.reload()
+        earlier.clear()
+      }
+      else => {
+        take_step(tab, step, edit said, edit rng)
+        if saved(tab) != saved_before { earlier.push((before, saved_before)) }
+      }
+    }
+
+    expect_saved(tab, said)
+    if relay_shown(tab) is some(relay) {
+      expect_listed(tab, said, relay)
+      if tab.count(css("#mast")) > 0 {
+        expect_sheet(tab, said, relay)
+        sheets += 1
+      }
+    }
+  }
+
+  expect sheets >= 5
+}
+
+// A step that the page doesn't offer just now is skipped.
+fn take_step(tab: BrowserTab, step: Step, edit said: Said, edit rng: random.Rng) {
+  other = relays[rng.below(relays.size)]
+  if step == :look { return tab.click("Look at {other.label}") }
+  if step == :outage {
+    return tab.click("Power at {[Relay.water_tower, Relay.mill][rng.below(2)].label}")
+  }
+
+  toward = relay_shown(tab) else return
+  asked = Kind.all.first_where(it => heading(tab).starts_with("Any {it.plural}"))
+  match step {
+    :add => {
+      kind = asked else Kind.all[rng.below(3)]
+      if not tab.is_visible("Add {kind.one}") { return }
+      tab.click("Add {kind.one}")
+      said.seen.add(describe(tab, toward, kind, edit rng))
+    }
+    :change | :remove => {
+      rows = tab.texts(css("#obstacles span"))
+      if rows.is_empty() { return }
+      row = rng.below(rows.size)
+      chosen = seen_toward(said, toward).first_where(it => name(it) == rows[row])
+        else panic("she never said that")
+      said.seen.swap_remove(chosen)
+      button = if step == :change { "first" } else { "last" }
+      tab.click(css("#obstacles li:nth-child({row + 1}) button:{button}-of-type"))
+      if step == :change { said.seen.add(describe(tab, toward, chosen.kind, edit rng)) }
+    }
+    :answer => if asked is some(kind) {
+      has_some = seen_toward(said, toward).any(it => it.kind == kind)
+      tab.click(if has_some { "No more {kind.plural}" } else { "No {kind.plural}" })
+      said.answered.add((toward, kind))
+    }
+    :back => if asked is some(kind) and kind != :trees {
+      tab.click("Back")
+      said.answered.swap_remove((toward, if kind == :ridge { Kind.trees } else { Kind.ridge }))
+    }
+    else => {}
+  }
+}
+
+// Fills in the open form, with the heights in either order, and saves it.
+fn describe(tab: BrowserTab, toward: Relay, kind: Kind, edit rng: random.Rng) -> Seen {
+  distance = distances[rng.below(distances.size)]
+  (first, second) = (heights[rng.below(heights.size)], heights[rng.below(heights.size)])
+  expect heading(tab) == "{kind.label} toward {toward.label}"
+  fill_in(tab, distance, first, second)
+  tab.click("Save")
+  Seen { toward, kind, distance, low: min(first, second), high: max(first, second) }
+}
+
+fn saved(tab: BrowserTab) -> Notebook {
+  json.try_decode<Notebook>(tab.stored(:local, "notebook") else "") else panic("nothing is saved")
+}
+
+fn relay_shown(tab: BrowserTab) -> Relay? {
+  title = heading(tab)
+  Relay.all.first_where(it => title.contains(it.label))
+}
+
+fn seen_toward(said: Said, relay: Relay) -> List<Seen> {
+  var found = List<Seen>()
+  for it in said.seen {
+    if it.toward == relay { found.push(it) }
+  }
+
+  found
+}
+
+fn name(it: Seen) -> Text {
+  range = if it.low == it.high { "{it.low}" } else { "{it.low}–{it.high}" }
+  "{it.kind.label} at {it.distance} m, {range} m tall"
+}
+
+fn expect_saved(tab: BrowserTab, said: Said) {
+  survey = saved(tab).survey
+  seen = survey.sightings.map(it => Seen {
+    toward: it.toward,
+    kind: it.obstacle.kind,
+    distance: it.obstacle.distance,
+    low: it.obstacle.shortest,
+    high: it.obstacle.tallest,
+  })
+
+  expect seen.size == said.seen.size and Set.of(seen) == said.seen
+  expect Set.of(survey.answered.map(it => (it.toward, it.kind))) == said.answered
+}
+
+// The questions and the sheet list her obstacles toward that relay, and the suggestions for it.
+fn expect_listed(tab: BrowserTab, said: Said, relay: Relay) {
+  if heading(tab).ends_with("won’t do") { return }
+  expect tab.texts(css("#obstacles span")).sorted() == seen_toward(said, relay).map(name).sorted()
+
+  asked = Kind.all.first_where(kind => not said.answered.has((relay, kind)))
+  if asked is some(kind) {
+    expect heading(tab) == "Any {kind.plural} toward {relay.label}?"
+  }
+
+  survey = saved(tab).survey
+  likely = hints_toward(relay, survey, survey.roof.line_to(relay))
+    .filter(it => asked is none or it.obstacle.kind == asked)
+  shown = tab.texts(css("#hints small"))
+  expect shown.size == likely.size
+  for i, hint in likely {
+    expect shown[i].contains("at {hint.obstacle.distance.with_commas()} m,")
+  }
+}
+
+// The textbook's formula in floats, which shares nothing with the rules but the line's altitudes.
+fn expect_sheet(tab: BrowserTab, said: Said, relay: Relay) {
+  expect Kind.all.all(kind => said.answered.has((relay, kind)))
+  line = saved(tab).survey.roof.line_to(relay)
+  seen = seen_toward(said, relay)
+  sections = [0, 1, 2, 3, 4, 5, 6].first_where(count => {
+    seen.all(it => room(line, count, it.distance, it.high) >= 0.0)
+      and every meter in 1..line.length() { room(line, count, meter, 0) >= 0.0 }
+  }) else panic("no mast will do")
+
+  mast = if sections == 0 { "No mast" } else { "{1.5 * F64(sections)} m mast" }
+  expect text_of(tab, "#mast > strong") == mast
+  (rows, rooms) = (tab.texts(css("#obstacles span")), tab.texts(css("#obstacles small")))
+  for it in seen {
+    tenths = (room(line, sections, it.distance, it.high) * 10.0).floor()
+    expected = if tenths == 0.0 { "Only just clear" } else { "Clear by {tenths / 10.0} m" }
+    expect rooms[rows.find(name(it)) else panic("it isn't listed")] == expected
+  }
+}
+
+// In meters.
+fn room(line: Line, sections: Int, distance: Int, height: Int) -> F64 {
+  (at, length) = (F64(distance), F64(line.length()))
+  antenna = F64(line.roof) / 100.0 + 1.5 * F64(sections)
+  sight = antenna + (F64(line.relay) / 100.0 - antenna) * at / length
+  sight
+    - (0.06 * at * (length - at) / length).sqrt()
+    - F64(line.ground[distance]) / 100.0
+    - F64(height)
+}
