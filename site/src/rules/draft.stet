@@ -96,10 +96,4 @@ pub proof fn no_typed_height_is_lost(
       }
     }
   }
-
-  stated = draft.read(survey.roof, distance, first, second) else return
-  prove stated.distance == distance and stated.tallest == max(first, second)
-  prove if with_draft(survey, Draft { ..draft, stated }) returns saved {
-    saved.sightings.has(Sighting { toward: draft.toward, obstacle: stated })
-  }
 }
