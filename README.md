@@ -34,7 +34,8 @@ The brief leaves the rest open, so these are this page's choices.
   and the side view are for just what would be saved, so while a figure is refused, the side view
   shows the saved answers alone.
 - A section is 1.5 m, and a mast has at most six. It may have none, with the dish on a bracket.
-- A link is at most 2 km long, and a roof can't be within 25 m of a relay.
+- A link is at most 2 km long, and a roof can't be within 25 m of a relay. Distances are rounded
+  down to whole meters, for these limits and for which relay is nearer.
 - The most promising relay is the nearest one that isn't ruled out. If several have been surveyed
   and work, the one with the shortest mast is recommended, and the nearer one wins a tie.
 - An obstacle counts toward the relay that it was stated for. If it's near the line to another, it's
@@ -60,36 +61,83 @@ The brief leaves the rest open, so these are this page's choices.
 
 ## What's proved
 
-For every roof, set of answers and outage, whenever the advice is worked out without a panic:
+These hold for every roof, set of answers and outage, whenever the answer is worked out without a
+panic. The files are in site/src/rules.
 
-- The recommended mast keeps the clear space above the tallest estimate of everything stated on that
-  line, and above the ground at every meter. No smaller number of sections does.
-- A relay that's asked about or recommended has a path to the gateway on which every relay is on and
-  no link is broken. It's also in range, and needs at most six sections.
-- Nothing is recommended until all three questions about it have been answered.
-- The page says that a roof can't join only if every relay has no working path, is out of range, or
-  can't be cleared with six sections.
-- Every stated obstacle lies between the roof and its relay, and no answer outlives a move of the
-  roof.
-- A suggestion that was found is dropped if you have corrected or matched it, and otherwise only if
-  it repeats one that's kept. So if the mast is too short for one that you haven't corrected, a
-  suggestion of that kind for which it's too short is kept. Finding the suggestions, and how far
-  along the line each extends, is only tested.
+**From the form to the survey** (draft.stet, survey.stet)
 
-Those claims take each line's length and altitudes as given. Reading them off the plan is only
-tested. The main claims are on `advise` in site/src/rules/advice.stet, and "clear" is defined by
-`is_clear` in site/src/rules/clearance.stet. Those about suggestions are on `left_out` in
-site/src/rules/hints.stet.
+- The form's figures are accepted just when the distance is short of the relay and both heights are
+  from 1 to 200 m. The obstacle then has that distance and both heights, whichever came first.
+- Saving adds it toward the form's relay, takes out only the one that was being changed, and leaves
+  the rest of the survey alone. One that's refused changes nothing. Afterward, no mast offered for
+  that relay is too short for either height.
+- Adding or removing an obstacle, and finishing or reopening a question, changes just that one. So
+  does switching a relay or a link (network.stet).
+- Every stated obstacle lies between the roof and its relay. Moving the roof clears the answers and
+  keeps its height, and changing its height keeps the answers.
+
+These stop at the views. That the page passes on what's in the fields, the relay that it asked about
+and the row that you chose is only tested.
+
+**The line and the clearance** (roof.stet, plan.stet, mast.stet, clearance.stet)
+
+- A line's length is the distance on the plan, rounded down to a meter. Its ground is read off the
+  plan at even steps, one for each meter, to within a millimeter of the right place. The roof and
+  the relay's antenna each stand their own height above the ground at their end.
+- "Clear" is defined once, by `is_clear`. The room behind a "Clear by" figure is just how many whole
+  centimeters the obstacle could grow and still be clear, and is negative just when it isn't clear.
+  The underside that the side view is drawn from is the highest top that's clear.
+
+These take the plan's formula for the ground as given, and stop before a figure is rounded or drawn.
+
+**The advice** (advice.stet, prospect.stet, network.stet, doubt.stet)
+
+- For every relay that's offered, recommended or not, the mast keeps the clear space above the
+  tallest estimate of everything stated on that line, and above the ground at every meter. No
+  smaller number of sections does.
+- Such a relay has a path to the gateway on which every relay is on and no link is broken. It's also
+  in range, and needs at most six sections.
+- No relay counts as working, for "Yes!" or for "would work too", until all three questions about it
+  have been answered. Until then, its next question is the first that hasn't been.
+- If any relay works, the one with the shortest mast is recommended, and the nearer one wins a tie.
+  Otherwise the nearest that's still open is asked about.
+- A relay is ruled out only for a reason that's true: it's off, has no working path, is out of
+  range, or can't be cleared with six sections. The advice is that a roof can't join only if every
+  relay is ruled out.
+- The mast in a tip on what to measure is too short now, and would do if that obstacle were only as
+  tall as its shortest estimate.
+
+**The suggestions** (`hints_toward` in hints.stet, and finding.stet)
+
+- Each marked wood, ridge or group of buildings that the line crosses beyond your yard is found,
+  with its heights, its extent and a point where it calls for the most sections. So is each of your
+  answers toward another relay that's measured as within 15 m of the line. Nothing else is.
+- One that was found is dropped if you have corrected or matched it, and otherwise only if it repeats
+  one that's kept. The rest come nearest first, and no obstacle comes twice.
+- So if a mast that clears your answers is too short for one that you haven't corrected, a
+  suggestion of that kind for which it's too short is kept. For something marked, that goes for
+  every meter of it that's on the line.
+
+Whether a point is inside something marked, and how far a point is from the line, are only tested.
 
 ## What's only tested
 
-- The altitudes and distances, the bearing and the tilt, and the "clear by" figures.
-- Which of several usable relays comes first, finding the suggestions and putting them on the page,
-  and the tip on what to measure.
+- The plan's formula for the ground, the 25 m round each relay, the bearing and the tilt, the
+  cigar's upper edge, and the rounding of the "Clear by" figures.
+- That a path has the fewest hops, which relays are listed as passed over, and that the tip on what
+  to measure is given whenever one could help, with the shortest mast that it could promise.
 - All that the page shows and does: the words, the drawings, the form, dragging, saving and Undo.
   Its tests read the figures and drawings back, and compare them with answers worked out separately.
   The form is tried with random runs of typing and sliding, and the side view's labels are measured
   in Chromium with random crowds of obstacles.
+- That the views hand the rules the right things. Long random sessions are compared after each step
+  with a plain list of what was said: what's saved and listed, the suggestions, and each sheet's
+  mast and clearances. After every event in every page test, a `tested claim` checks that an open
+  form is about the relay on show.
+
+As the page runs, it checks a saved survey when it's read back, and starts afresh if a figure is out
+of bounds or an obstacle is off its line. Any index or sum that wasn't proved safe is checked too,
+and panics if it fails.
 
 ## The code
 
