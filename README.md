@@ -66,8 +66,8 @@ panic. The files are in site/src/rules.
 
 **From the form to the survey** (draft.stet, survey.stet)
 
-- The form's figures are accepted just when the distance is short of the relay and both heights are
-  from 1 to 200 m. The obstacle then has that distance and both heights, whichever came first.
+- The form's figures are accepted just when the distance is between the roof and the relay, and both
+  heights are from 1 to 200 m. The obstacle then has that distance and both heights, in order.
 - Saving adds it toward the form's relay, takes out only the one that was being changed, and leaves
   the rest of the survey alone. One that's refused changes nothing. Afterward, no mast offered for
   that relay is too short for either height.
@@ -88,7 +88,8 @@ and the row that you chose is only tested.
   centimeters the obstacle could grow and still be clear, and is negative just when it isn't clear.
   The underside that the side view is drawn from is the highest top that's clear.
 
-These take the plan's formula for the ground as given, and stop before a figure is rounded or drawn.
+These take the ground's altitude at a point (`ground_at`) as given, and stop before a figure is
+rounded or drawn.
 
 **The advice** (advice.stet, prospect.stet, network.stet, doubt.stet)
 
@@ -111,7 +112,7 @@ These take the plan's formula for the ground as given, and stop before a figure 
 
 - Each marked wood, ridge or group of buildings that the line crosses beyond your yard is found,
   with its heights, its extent and a point where it calls for the most sections. So is each of your
-  answers toward another relay that's measured as within 15 m of the line. Nothing else is.
+  answers toward another relay that's measured as alongside the line, within 15 m. Nothing else is.
 - One that was found is dropped if you have corrected or matched it, and otherwise only if it repeats
   one that's kept. The rest come nearest first, and no obstacle comes twice.
 - So if a mast that clears your answers is too short for one that you haven't corrected, a
@@ -122,7 +123,7 @@ Whether a point is inside something marked, and how far a point is from the line
 
 ## What's only tested
 
-- The plan's formula for the ground, the 25 m round each relay, the bearing and the tilt, the
+- The ground's altitude at a point, the 25 m round each relay, the bearing and the tilt, the
   cigar's upper edge, and the rounding of the "Clear by" figures.
 - That a path has the fewest hops, which relays are listed as passed over, and that the tip on what
   to measure is given whenever one could help, with the shortest mast that it could promise.
