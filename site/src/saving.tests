@@ -65,6 +65,7 @@ test "answers given in two tabs by turns are all kept" {
   one.click("No more trees")
   for tab in [one, other] {
     expect heading(tab) == "Any ridges toward Dipòsit?"
-    expect text_of(tab, "#obstacles span") == "Trees at 40 m, 8–11 m tall | Trees at 200 m, 9 m tall"
+    expect text_of(tab, "#obstacles span")
+      == "Trees at 40 m, 8–11 m tall | Trees at 200 m, 9 m tall"
   }
 }

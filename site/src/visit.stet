@@ -48,9 +48,10 @@ pub live pictured_obstacles = @pictured_survey.obstacles_toward(@shown.relay)
 
 // An open form is about the relay on show, and whatever it replaces is still in the survey.
 tested claim if @draft is some(it) {
-  it.toward == @shown.relay and if it.replaces is some(obstacle) {
-    @survey.sightings.has(Sighting { toward: it.toward, obstacle })
-  }
+  it.toward == @shown.relay
+    and if it.replaces is some(obstacle) {
+      @survey.sightings.has(Sighting { toward: it.toward, obstacle })
+    }
 }
 
 // Every change goes through here, to be saved and to become a step for Undo.
