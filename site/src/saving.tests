@@ -69,3 +69,13 @@ test "answers given in two tabs by turns are all kept" {
       == "Trees at 40 m, 8–11 m tall | Trees at 200 m, 9 m tall"
   }
 }
+
+test "a tab that slept through another's answers doesn't save over them" {
+  (tab, other) = (start_at("Can Pujol"), open_tab("/", browser: "other"))
+  other.click("This is my roof")
+  add(other, "trees", 40, 8, 11)
+  tab.store(:local, "notebook", other.stored(:local, "notebook"), is_heard: false)
+  tab.click("No trees")
+  tab.reload()
+  expect text_of(tab, "#obstacles span") == "Trees at 40 m, 8–11 m tall"
+}
