@@ -58,6 +58,8 @@ The brief leaves the rest open, so these are this page's choices.
   room, those of the obstacles that call for the most sections are placed first, and the rest are
   left out. The list has every height.
 - Moving the roof clears the answers, and changing its height keeps them.
+- All tabs show the same answers. If one has missed another's change, its next press saves nothing,
+  and brings it up to date.
 
 ## What's proved
 

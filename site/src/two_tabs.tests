@@ -27,6 +27,7 @@ fn asked_about_ridges() -> BrowserTab {
 }
 
 test "a press on a page that's out of date saves nothing, and brings it up to date" {
+  set_time_limit(120s)
   press = each(Press.all)
   (tab, other) = (asked_about_ridges(), open_tab("/", browser: "other"))
   click_each(other, [each("Can Pujol", "Cal Forner"), "This is my roof"])

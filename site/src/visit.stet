@@ -58,12 +58,25 @@ tested claim if @draft is some(it) {
 fn change(make_change: fn(edit Notebook)) {
   var next = copy @notebook
   @history.change(edit next, make_change)
-  @saved.set(next)
+  save(next)
+}
+
+// If another tab has saved since this one last heard, she was answering an old page, which may be
+// about another roof. So nothing is saved, and the page catches up.
+fn save(next: Notebook) {
+  seen = copy @notebook
+  was_up_to_date = @saved.change(newest => {
+    if newest != seen { return false }
+    newest = copy next
+    true
+  })
+
+  if not was_up_to_date { follow_other_tab() }
 }
 
 pub fn take_back() {
   var earlier = copy @notebook
-  if @history.undo(edit earlier) { @saved.set(earlier) }
+  if @history.undo(edit earlier) { save(earlier) }
   forget_unsaved()
 }
 
