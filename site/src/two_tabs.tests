@@ -1,6 +1,6 @@
 // Whatever another tab does, nothing that she has said or typed is lost.
 import test_tabs { BrowserTab, open_tab }
-import ./helpers { add, click_each, start_at, text_of }
+import ./helpers { add, click_each, fill_in, heading, start_at, text_of }
 
 with test_tabs
 
@@ -40,4 +40,12 @@ test "a press on a page that's out of date saves nothing, and brings it up to da
   expect tab.stored(:local, "notebook") == newest and tab.is_disabled("Undo")
   if tab.is_visible("Cancel") { tab.click("Cancel") }
   expect text_of(tab, ".guide") == text_of(other, ".guide")
+}
+
+test "a switch that's flipped in another tab leaves a half-filled form alone" {
+  tab = start_at("Can Pujol")
+  tab.click("Add trees")
+  fill_in(tab, 40, 8, 11)
+  open_tab("/").click("Power at Celler")
+  expect heading(tab) == "Trees toward Dipòsit" and tab.value("Tallest estimate") == "11"
 }
