@@ -1,5 +1,5 @@
 // Whatever another tab does, nothing that she has said or typed is lost.
-import test_tabs { BrowserTab, open_tab }
+import test_tabs { BrowserTab, css, open_tab }
 import ./helpers { add, click_each, fill_in, heading, start_at, text_of }
 
 with test_tabs
@@ -48,4 +48,51 @@ test "a switch that's flipped in another tab leaves a half-filled form alone" {
   fill_in(tab, 40, 8, 11)
   open_tab("/").click("Power at Celler")
   expect heading(tab) == "Trees toward Dipòsit" and tab.value("Tallest estimate") == "11"
+}
+
+// What's done in another tab while she's changing the trees at 40 m toward Dipòsit.
+type Elsewhere =
+  | answer
+  | add_blocker
+  | remove_those_trees
+  | far_outage
+  | own_outage
+  | change_roof
+  | move_roof
+  | start_over
+
+fn act(tab: BrowserTab, what: Elsewhere) {
+  match what {
+    :answer => tab.click("No ridges")
+    :add_blocker => add(tab, "a ridge", 20, 30, 30)
+    :remove_those_trees => tab.click("Remove Trees at 40 m")
+    :far_outage => tab.click("Escola – Celler")
+    :own_outage => tab.click("Ajuntament – Dipòsit")
+    :change_roof => tab.click("Change roof")
+    // From Mas Nou too, the relay to ask about is Dipòsit.
+    :move_roof => click_each(tab, ["Change roof", "Mas Nou", "This is my roof"])
+    :start_over => tab.click("Start over")
+  }
+}
+
+test "a form outlasts another tab's change just if its roof is still placed and its relay online" {
+  set_time_limit(120s)
+  (what, is_heard) = (each(Elsewhere.all), each(true, false))
+  (tab, other) = (asked_about_ridges(), open_tab("/", browser: "other"))
+  other.store(:local, "notebook", tab.stored(:local, "notebook"))
+  tab.click("Change Trees at 40 m")
+  fill_in(tab, 45, 9, 12)
+  act(other, what)
+  tab.store(:local, "notebook", other.stored(:local, "notebook"), is_heard: is_heard)
+  if not is_heard { tab.click("Save") }
+
+  if what is :own_outage | :change_roof | :move_roof | :start_over {
+    expect text_of(tab, ".guide") == text_of(other, ".guide")
+    return
+  }
+
+  expect heading(tab) == "Trees toward Dipòsit"
+  tab.click("Save")
+  expect tab.texts(css("#obstacles span")).filter(it => it.starts_with("Trees"))
+    == ["Trees at 45 m, 9–12 m tall"]
 }
