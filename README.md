@@ -60,6 +60,8 @@ The brief leaves the rest open, so these are this page's choices.
 - Moving the roof clears the answers, and changing its height keeps them.
 - All tabs show the same answers. If one has missed another's change, its next press saves nothing,
   and brings it up to date.
+- A half-filled form outlasts an outage, or a change in another tab, as long as the roof stays put
+  and the form's relay can be used. Looking at another relay, starting over or reloading drops it.
 
 ## What's proved
 
@@ -136,7 +138,7 @@ Whether a point is inside something marked, and how far a point is from the line
 - That the views hand the rules the right things. Long random sessions are compared after each step
   with a plain list of what was said: what's saved and listed, the suggestions, and each sheet's
   mast and clearances. After every event in every page test, a `tested claim` checks that an open
-  form is about the relay on show.
+  form is about the roof and the relay on show.
 
 As the page runs, it checks a saved survey when it's read back, and starts afresh if a figure is out
 of bounds or an obstacle is off its line. Any index or sum that wasn't proved safe is checked too,

@@ -46,24 +46,25 @@ live pictured_survey = if @draft is some(it) { with_draft(@survey, it) } else { 
 pub live pictured = assess(@shown.relay, @pictured_survey, @outages)
 pub live pictured_obstacles = @pictured_survey.obstacles_toward(@shown.relay)
 
-// An open form is about the relay on show, and whatever it replaces is still in the survey.
+// An open form is about the line on show, and whatever it replaces is still in the survey.
 tested claim if @draft is some(it) {
-  it.toward == @shown.relay
+  it.from == @survey.roof.spot
+    and it.toward == @shown.relay
     and if it.replaces is some(obstacle) {
       @survey.sightings.has(Sighting { toward: it.toward, obstacle })
     }
 }
 
 // Every change goes through here, to be saved and to become a step for Undo.
-fn change(make_change: fn(edit Notebook)) {
+fn change(make_change: fn(edit Notebook)) -> ignorable Bool {
   var next = copy @notebook
   @history.change(edit next, make_change)
   save(next)
 }
 
 // If another tab has saved since this one last heard, she was answering an old page, which may be
-// about another roof. So nothing is saved, and the page catches up.
-fn save(next: Notebook) {
+// about another roof. So nothing is saved, the page catches up, and this returns false.
+fn save(next: Notebook) -> ignorable Bool {
   seen = copy @notebook
   was_up_to_date = @saved.change(newest => {
     if newest != seen { return false }
@@ -72,6 +73,7 @@ fn save(next: Notebook) {
   })
 
   if not was_up_to_date { follow_other_tab() }
+  was_up_to_date
 }
 
 pub fn take_back() {
@@ -86,10 +88,26 @@ pub fn start_over() {
   focus_step()
 }
 
-// Undoing now would erase the other tab's work, and an open form may be about another roof.
 fn follow_other_tab() {
+  // Undoing now would erase the other tab's work.
   @history.clear()
-  forget_unsaved()
+  drop_trial()
+  keep_form_if_usable()
+}
+
+// A half-filled form stays open for as long as its roof stays put and its relay can be used.
+// Otherwise the page goes back to the advice.
+fn keep_form_if_usable() {
+  form = @draft else return forget_unsaved()
+  @opened = form.toward
+  if not (@is_placed and form.from == @survey.roof.spot and @shown.can_be_surveyed()) {
+    return forget_unsaved()
+  }
+
+  // If the one that she's changing has gone, she's now describing a new one.
+  if form.replaces is some(was) and not @survey.obstacles_toward(form.toward).has(was) {
+    @draft = Draft { ..form, replaces: none }
+  }
 }
 
 fn forget_unsaved() { (@draft, @opened, @trial) = (none, none, none) }
@@ -134,18 +152,12 @@ fn focus_step() { Window.focus("step") }
 
 pub fn set_power(relay: Relay, is_on: Bool) {
   change(it => it.outages.set_power(relay, is_on))
-  after_outage()
+  keep_form_if_usable()
 }
 
 pub fn set_link(link: Link, is_working: Bool) {
   change(it => it.outages.set_link(link, is_working))
-  after_outage()
-}
-
-// A half-filled form stays open for as long as its relay can be used.
-fn after_outage() {
-  @opened = @draft?.toward
-  if not @shown.can_be_surveyed() { forget_unsaved() }
+  keep_form_if_usable()
 }
 
 pub fn finish(question: Question) {
@@ -169,7 +181,7 @@ pub fn describe(kind: Kind) {
 }
 
 pub fn describe_like(start: Obstacle, replaces: Obstacle? = none) {
-  @draft = Draft { toward: @shown.relay, start, stated: start, replaces }
+  @draft = Draft { from: @survey.roof.spot, toward: @shown.relay, start, stated: start, replaces }
   focus_step()
 }
 
@@ -180,7 +192,8 @@ pub fn revise_draft(revised: Obstacle?) {
 pub fn save_draft(final: Obstacle) {
   it = @draft else return
   was_offered = @shown.is_offered()
-  change(book => book.survey = with_draft(book.survey, Draft { ..it, stated: final }))
+  is_saved = change(book => book.survey = with_draft(book.survey, Draft { ..it, stated: final }))
+  if not is_saved { return }
   close_draft()
 
   // An obstacle that rules a relay out moves her on to the next.

@@ -3,12 +3,20 @@ import ./advice { advise }
 import ./mast { passes_over }
 import ./network { Outages, Relay }
 import ./obstacle { Height, Obstacle }
+import ./plan { Spot }
 import ./roof { Roof }
 import ./survey { Sighting, Survey }
 
-// An obstacle that's in the form, which opened with `start`. `stated` is what would be saved, and
-// is none while a figure is refused. `replaces` is the saved one that it started from, if any.
-pub data Draft { toward: Relay, start: Obstacle, stated: Obstacle?, replaces: Obstacle? = none }
+// An obstacle that's in the form, which opened with `start` while her roof was at `from`. `stated`
+// is what would be saved, and is none while a figure is refused. `replaces` is the saved one that
+// it started from, if any.
+pub data Draft {
+  from: Spot,
+  toward: Relay,
+  start: Obstacle,
+  stated: Obstacle?,
+  replaces: Obstacle? = none,
+}
 
 // The obstacle that the form's three figures describe, unless one is missing or refused.
 pub fn Draft.read(self, roof: Roof, distance: Int?, first: Int?, second: Int?) -> Obstacle? {

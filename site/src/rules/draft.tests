@@ -3,7 +3,14 @@ import ./plan { Spot }
 // It's 500 m from the town hall.
 const home = Roof { spot: Spot { x: 1680, y: 1360 }, height: 700 }
 const pines = Obstacle { kind: :trees, distance: 80, shortest: 9, tallest: 14 }
-const changing_pines = Draft { toward: :town_hall, start: pines, stated: pines, replaces: pines }
+
+const changing_pines = Draft {
+  from: home.spot,
+  toward: :town_hall,
+  start: pines,
+  stated: pines,
+  replaces: pines,
+}
 
 fn surveyed() -> Survey {
   var survey = Survey(home)
