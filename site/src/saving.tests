@@ -79,3 +79,13 @@ test "a tab that slept through another's answers doesn't save over them" {
   tab.reload()
   expect text_of(tab, "#obstacles span") == "Trees at 40 m, 8–11 m tall"
 }
+
+test "Undo, pressed over a typing mistake, doesn't take away the trees that she saved before" {
+  tab = start_at("Can Pujol")
+  add(tab, "trees", 40, 8, 11)
+  tab.click("Add trees")
+  tab.type("Distance", "500")
+  if tab.is_enabled("Undo") { tab.click("Undo") }
+  if tab.is_visible("Cancel") { tab.click("Cancel") }
+  expect text_of(tab, "#obstacles span") == "Trees at 40 m, 8–11 m tall"
+}
