@@ -89,3 +89,16 @@ test "Undo, pressed over a typing mistake, doesn't take away the trees that she 
   if tab.is_visible("Cancel") { tab.click("Cancel") }
   expect text_of(tab, "#obstacles span") == "Trees at 40 m, 8–11 m tall"
 }
+
+test "while a form hides her answers, no press loses one beyond the reach of Undo" {
+  set_time_limit(120s)
+  tab = start_at("Can Pujol")
+  add(tab, "trees", 40, 8, 11)
+  tab.click(each("Add trees", "Change Trees at 40 m", "Count The Pujol pines"))
+  control = each("Undo", "Start over", "Look at Escola", "Power at Dipòsit", "Escola – Celler")
+  before = tab.stored(:local, "notebook")
+  if tab.is_enabled(control) { tab.click(control) }
+  if tab.is_visible("Cancel") { tab.click("Cancel") }
+  if tab.stored(:local, "notebook") != before { tab.click("Undo") }
+  expect tab.stored(:local, "notebook") == before
+}
