@@ -11,7 +11,8 @@ been tried in Chromium.
 3. **Get a side view, a mast height and a direction to aim,** on a sheet that prints.
 
 Under the plan, you can switch relays and links off and on to see what an outage or a repair would
-mean. Your answers stay in the browser, and every change to them can be undone until you reload.
+mean. Your answers stay in the browser. Undo takes back the last 1,000 changes, until you reload or
+another tab changes something. It's off while an obstacle's form is open.
 
     stet run --watch    # serves it at http://127.0.0.1:8080, with Node 22.15 or later
     stet test

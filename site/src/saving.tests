@@ -22,9 +22,11 @@ test "Undo brings back the answers that a move or a fresh start cleared" {
   expect text_of(tab, "#caption") == "So far, clear with a 6 m mast"
 }
 
-test "Undo closes the form, and stops at the beginning" {
+test "Undo waits for the form to close, and stops at the beginning" {
   tab = start_at("Can Pujol")
-  click_each(tab, ["Add trees", "Undo"])
+  tab.click("Add trees")
+  expect tab.is_disabled("Undo")
+  click_each(tab, ["Cancel", "Undo"])
   expect heading(tab) == "Where is your roof?" and tab.count(css(".obstacle")) == 0
   expect tab.is_disabled("Undo") and tab.is_disabled("Start over")
 }

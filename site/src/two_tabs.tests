@@ -37,8 +37,8 @@ test "a press on a page that's out of date saves nothing, and brings it up to da
   tab.store(:local, "notebook", newest, is_heard: false)
 
   tab.click(press.label)
-  expect tab.stored(:local, "notebook") == newest and tab.is_disabled("Undo")
   if tab.is_visible("Cancel") { tab.click("Cancel") }
+  expect tab.stored(:local, "notebook") == newest and tab.is_disabled("Undo")
   expect text_of(tab, ".guide") == text_of(other, ".guide")
 }
 

@@ -26,7 +26,9 @@ var trial: Roof? = none
 
 pub live survey = if @trial is some(to) { @notebook.survey.with_roof(to) } else { @notebook.survey }
 pub live is_placed = @notebook.is_placed
-pub live can_undo = @history.can_undo()
+
+// The form hides her answers, so she wouldn't see one go, and nothing would bring it back.
+pub live can_undo = @history.can_undo() and @draft is none
 pub live is_fresh = @notebook == Notebook {}
 pub live outages = @notebook.outages
 pub live advice = advise(@survey, @outages)
