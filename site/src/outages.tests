@@ -68,3 +68,10 @@ test "an obstacle counts toward the relay that she was asked about, though the a
   tab.click("Back to Mas Roig")
   expect heading(tab) == "Any trees toward Mas Roig?" and tab.count(css("#obstacles")) == 0
 }
+
+test "with the gateway off, she isn't sent to try a higher roof" {
+  tab = start_at("Can Pujol")
+  tab.click("Power at Ajuntament")
+  expect text_of(tab, ".guide > p")
+    == "The gateway at the town hall is switched off, so no roof can join until it’s back on."
+}
