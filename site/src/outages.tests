@@ -1,5 +1,6 @@
 import test_tabs { css, open_tab }
 import ./helpers { click_each, fill_in, heading, start_at, text_of }
+import ./rules/network { Relay }
 
 with test_tabs
 
@@ -74,4 +75,17 @@ test "with the gateway off, she isn't sent to try a higher roof" {
   tab.click("Power at Ajuntament")
   expect text_of(tab, ".guide > p")
     == "The gateway at the town hall is switched off, so no roof can join until it’s back on."
+}
+
+// From L’Obaga the ground hides every relay that's online, and no outage changes that.
+test "the roof is blamed just when some relay is online, before it's placed and after" {
+  set_time_limit(120s)
+  tab = open_tab("/")
+  click_each(tab, ["L’Obaga", "Power at {each(Relay.all.filter(it => it != :mill)).label}"])
+  is_any_online = tab.count(css(".relay.offline")) < Relay.all.size
+  expect tab.has_text(css("#outlook"), "from here") == is_any_online
+  expect tab.has_text(css("#outlook"), "no roof can join") != is_any_online
+  tab.click("This is my roof")
+  expect tab.has_text(css(".guide"), "A higher roof") == is_any_online
+  expect tab.has_text(css(".guide"), "no roof can join") != is_any_online
 }
