@@ -4,7 +4,7 @@ import extra/undo
 import ./rules/advice { advise }
 import ./rules/draft { Draft, with_draft }
 import ./rules/hints { hints_toward }
-import ./rules/network { Link, Relay }
+import ./rules/network { Link, Relay, gateway }
 import ./rules/notebook { Notebook }
 import ./rules/obstacle { Kind, Obstacle }
 import ./rules/plan { Spot }
@@ -31,6 +31,7 @@ pub live is_placed = @notebook.is_placed
 pub live can_undo = @history.can_undo() and @draft is none
 pub live is_fresh = @notebook == Notebook {}
 pub live outages = @notebook.outages
+pub live is_gateway_off = @outages.relays.has(gateway)
 pub live advice = advise(@survey, @outages)
 
 // The relay that the page is about. If none will do, it's the nearest that's online.

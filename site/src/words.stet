@@ -8,6 +8,8 @@ import ./rules/roof { radio_range }
 // A line never breaks between a figure and its unit.
 const unit = "\u{a0}m"
 
+pub const gateway_off = "The gateway at the town hall is switched off, so no roof can join until it’s back on."
+
 // A height in centimeters, shown in meters with no more digits than it has.
 pub fn meters(centimeters: Int) -> Text { "{F64(centimeters) / 100.0}{unit}" }
 

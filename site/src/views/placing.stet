@@ -43,6 +43,8 @@ pub view Placing() {
   <p id="outlook" class="alert">
     if visit.shown.is_offered() {
       "The most promising relay is {visit.shown.relay.label}, {words.distance(visit.shown.line.length())} away."
+    } else if visit.is_gateway_off {
+      {words.gateway_off}
     } else {
       "No relay can be reached from here."
     }

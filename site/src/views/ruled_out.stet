@@ -43,8 +43,12 @@ pub view RuledOut(prospect: Prospect) {
 pub view NoLink() {
   <h2 id="step" tabindex="-1">"Not from this roof, for now"</h2>
   <p>
-    "No working relay can be reached, even with {words.mast(max_sections)}. "
-    "A higher roof or another corner of your land might do better."
+    if visit.is_gateway_off {
+      {words.gateway_off}
+    } else {
+      "No working relay can be reached, even with {words.mast(max_sections)}. "
+      "A higher roof or another corner of your land might do better."
+    }
   </p>
   <PassedOver/>
 }
