@@ -6,8 +6,7 @@ pub fn text_of(tab: BrowserTab, selector: Str) -> Text { tab.texts(css(selector)
 // Moves the pointer to a place on the plan, which is given in meters.
 pub fn point_on_plan(tab: BrowserTab, x: F64, y: F64) { tab.point_at(css("#plan"), x, y) }
 
-// A pixel is a few meters, so this allows for that.
-pub fn is_roof_near(tab: BrowserTab, x: Int, y: Int) -> Bool {
+pub fn roof_spot(tab: BrowserTab) -> (Int, Int) {
   transform = tab.attribute(css("#pin"), "transform") else ""
   numbers = transform
     .replace("translate(", "")
@@ -15,7 +14,13 @@ pub fn is_roof_near(tab: BrowserTab, x: Int, y: Int) -> Bool {
     .words()
     .list()
     .filter_map(word => word.to_int())
-  (numbers[0] - x).abs() <= 5 and (numbers[1] - y).abs() <= 5
+  (numbers[0], numbers[1])
+}
+
+// A pixel is a few meters, so this allows for that.
+pub fn is_roof_near(tab: BrowserTab, x: Int, y: Int) -> Bool {
+  (east, south) = roof_spot(tab)
+  (east - x).abs() <= 5 and (south - y).abs() <= 5
 }
 
 pub fn number(tab: BrowserTab, selector: Str, attribute: Str) -> F64 {
