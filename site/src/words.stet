@@ -8,6 +8,7 @@ import ./rules/roof { radio_range }
 // A line never breaks between a figure and its unit.
 const unit = "\u{a0}m"
 
+pub const arrow_keys = "The arrow keys move it 10{unit}, or 100{unit} with Shift and 1{unit} with Alt."
 pub const gateway_off = "The gateway at the town hall is switched off, so no roof can join until it’s back on."
 
 // A height in centimeters, shown in meters with no more digits than it has.
@@ -54,6 +55,10 @@ pub fn tilt(degrees: F64) -> Text {
   amount = degrees.abs().to_fixed(1)
   if amount == "0.0" { return "Keep it level" }
   "Tilt {amount}° {if degrees > 0.0 { "up" } else { "down" }}"
+}
+
+pub fn whereabouts(prospect: Prospect) -> Text {
+  "The relay is {distance(prospect.line.length())} away, on {prospect.relay.site}."
 }
 
 // Why a relay isn't offered.

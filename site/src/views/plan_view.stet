@@ -2,6 +2,7 @@
 import extra/zoomable { Zoomable }
 import ../rules/plan { Course, Spot }
 import ../visit
+import ../words
 import ./land { Land }
 import ./relays_on_plan { Links, Relays }
 
@@ -65,7 +66,8 @@ fn nudge(event: KeyEvent) {
 
   event.prevent_default()
   event.stop_propagation()
-  (from, step) = (visit.survey.roof.spot, if event.shift { 100 } else { 10 })
+  from = visit.survey.roof.spot
+  step = if event.shift { 100 } else if event.alt { 1 } else { 10 }
   visit.try_spot(Spot.nearest(F64(from.x + east * step), F64(from.y + south * step)))
   visit.keep_trial()
 }
@@ -91,7 +93,7 @@ view SightLine() {
 
 view Pin(...g) {
   spot = visit.survey.roof.spot
-  keys = if visit.is_placed { "" } else { " The arrow keys move it." }
+  keys = if visit.is_placed { "" } else { " {words.arrow_keys}" }
 
   <g
     id="pin"

@@ -34,7 +34,7 @@ pub view Questions(prospect: Prospect, kind: Kind) {
   <h2 id="step" tabindex="-1">"Any {kind.plural} toward {relay.label}?"</h2>
   <p id="look">
     "Face {aim.nearest_wind(bearing).direction}, at {bearing}°. "
-    "The relay is {words.distance(prospect.line.length())} away, on {relay.site}."
+    {words.whereabouts(prospect)}
   </p>
   <p class="muted">{advice_on(kind)}</p>
   <ObstacleList prospect={prospect}/>

@@ -36,6 +36,7 @@ pub view PassedOver() {
 
 pub view RuledOut(prospect: Prospect) {
   <h2 id="step" tabindex="-1">"{prospect.relay.label} won’t do"</h2>
+  <p class="muted">{words.whereabouts(prospect)}</p>
   <p id="reason">{reason(prospect)}</p>
   if prospect.can_be_surveyed() { <Answers prospect={prospect}/> }
 }
