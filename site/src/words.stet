@@ -8,8 +8,11 @@ import ./rules/roof { radio_range }
 // A line never breaks between a figure and its unit.
 const unit = "\u{a0}m"
 
-pub const arrow_keys = "The arrow keys move it 10{unit}, or 100{unit} with Shift and 1{unit} with Alt."
-pub const gateway_off = "The gateway at the town hall is switched off, so no roof can join until it’s back on."
+pub const arrow_keys =
+  "The arrow keys move it 10{unit}, or 100{unit} with Shift and 1{unit} with Alt."
+
+pub const gateway_off =
+  "The gateway at the town hall is switched off, so no roof can join until it’s back on."
 
 // A height in centimeters, shown in meters with no more digits than it has.
 pub fn meters(centimeters: Int) -> Text { "{F64(centimeters) / 100.0}{unit}" }

@@ -9,7 +9,9 @@ pub view Placing() {
   here = visit.survey.roof
 
   <h2 id="step" tabindex="-1">"Where is your roof?"</h2>
-  <p>"Click the plan, drag the red house, or tab to it. {words.arrow_keys} Or borrow one of these."</p>
+  <p>
+    "Click the plan, drag the red house, or tab to it. {words.arrow_keys} Or borrow one of these."
+  </p>
   <div class="houses">
     for house in House.all {
       <button
