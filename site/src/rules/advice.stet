@@ -105,6 +105,9 @@ pub fn Advice.prospect(self, relay: Relay) -> Prospect {
 
 // The relay that the advice is about, unless none will do.
 pub fn Advice.relay(self) -> Relay? {
+  claim (result is none) == (@step == :give_up)
+  claim if @step is :ask(it) | :recommend(it) { result == it.relay }
+
   match @step {
     :ask(it) | :recommend(it) => it.relay
     :give_up => none

@@ -31,7 +31,7 @@ pub fn Roof.line_to(self, relay: Relay) -> Line {
   claim result.roof == result.ground[0] + @height
   claim result.relay == result.ground[result.ground.size - 1] + 100 * relay.height
   claim every meter, altitude in result.ground {
-    altitude == ground_at(Course(@spot, relay.spot()), meter)
+    altitude == ground_at(Course(@spot, relay.spot()).point_at(meter))
   }
 
   ground = ground_along(Course(@spot, relay.spot()))
@@ -40,10 +40,10 @@ pub fn Roof.line_to(self, relay: Relay) -> Line {
 
 // The ground's altitude in centimeters, at every meter from one end to the other.
 fn ground_along(course: Course) -> List<Int> {
-  List.filled_by(course.length + 1, meter => ground_at(course, meter))
+  List.filled_by(course.length + 1, meter => ground_at(course.point_at(meter)))
 }
 
-fn ground_at(course: Course, meter: Int) -> Int {
-  (x, y) = course.point_at(meter)
+fn ground_at(point: (F64, F64)) -> Int {
+  (x, y) = point
   (terrain.altitude(x, y) * 100.0).round().to_int() else panic("the ground has an altitude")
 }
