@@ -4,7 +4,8 @@ A joining guide for the rooftop wireless network of Miralbosc, a made-up valley 
 one web page with no server, written in Stet. Stet's pages are experimental, and this one has only
 been tried in Chromium.
 
-1. **Put your roof on the plan,** by a click, a drag or the arrow keys, and say how high it is.
+1. **Put your roof on the plan,** by a click, a drag or the arrow keys, and say how high it is. A
+   key moves it 10 m, or 100 m with Shift and 1 m with Alt.
 2. **Say what stands toward the most promising relay:** trees, then ridges, then buildings. Give each
    a distance and a range of heights. The page suggests what the plan shows on that line, and moves
    to the next relay if yours is blocked.
@@ -19,6 +20,25 @@ another tab changes something. It's off while an obstacle's form is open.
     stet prove
     stet release        # writes the site to site/dist
 
+## Open questions for the owner
+
+In each of these the page keeps its rules, and can still say "Yes!" to a link that won't work.
+
+1. **Should a correction speak for a whole wood?** At Can Pujol, pick the Pujol pines and change them
+   to 8–10 m. The sheet says "No mast", with no warning. But they're only counted at 261 m, the worst
+   point for 20 m pines. At 10 m, the nearer part of the wood calls for 3 sections. The page could
+   suggest the wood again, with her heights, wherever those call for a taller mast.
+2. **Should one answer correct two suggestions?** At Cal Forner, with Molí on, state trees toward it
+   at 100 m, 2–3 m tall, and others there, 25–30 m tall. Both are suggested toward Ajuntament. Count
+   the low ones, and the tall ones go too. A correction could apply only to the one that she picked.
+3. **Should an obstacle count on every line that it stands on?** From Cal Forner, 30 m trees stated
+   at 100 m toward Ajuntament are 7 cm from the line to Molí, and 24 m into its clear space. With
+   Molí on, it's recommended with no mast, and the trees are only listed as left out. They could
+   count, or hold up the recommendation until she has said whether they're in the way.
+4. **Should a sheet say that it depends on a repair that she only tried out?** At L’Obaga, switch on
+   Ermita – Castell. That's kept after a reload, as "The network today", and the printed sheet says
+   "Yes! Join through Mas Roig" without mentioning it. The sheet could name such switches.
+
 ## The rules
 
 - A recommended link clears the tallest stated estimate of every obstacle.
@@ -28,7 +48,8 @@ another tab changes something. It's off while an obstacle's form is open.
 The brief leaves the rest open, so these are this page's choices.
 
 - "Clear" means the whole first Fresnel zone at 5 GHz, measured straight down from the sight line.
-  Installers often settle for 60% of it. The Earth's curve is left out, and is under 8 cm here.
+  Installers often settle for 60% of it. The Earth's curve is left out, and is under 8 cm here. On a
+  steep line the true zone hangs a little lower: about 20 cm on a 25 m link, and 3 cm on a 100 m one.
 - The plan's own ground has to be cleared too. An obstacle stands on it, at one point on the line.
 - An obstacle's two heights can be typed in either order, and typing one never changes the other.
   The smaller is saved as the shortest estimate, and the larger as the tallest. The form's verdict
@@ -135,7 +156,8 @@ Whether a point is inside something marked, and how far a point is from the line
 - All that the page shows and does: the words, the drawings, the form, dragging, saving and Undo.
   Its tests read the figures and drawings back, and compare them with answers worked out separately.
   The form is tried with random runs of typing and sliding, and the side view's labels are measured
-  in Chromium with random crowds of obstacles.
+  in Chromium with random crowds of obstacles. Each control that saves is tried on a tab that has
+  missed another's change.
 - That the views hand the rules the right things. Long random sessions are compared after each step
   with a plain list of what was said: what's saved and listed, the suggestions, and each sheet's
   mast and clearances. After every event in every page test, a `tested claim` checks that an open
