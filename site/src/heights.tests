@@ -5,8 +5,8 @@ import ./helpers { heading, start_at, text_of }
 with test_tabs
 
 table Field | label: Str {
-  first     | "Shortest estimate"
-  second    | "Tallest estimate"
+  first     | "One estimate"
+  second    | "Other estimate"
 }
 
 table Entry | text: Str | meters: Int? {

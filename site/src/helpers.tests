@@ -62,8 +62,8 @@ pub fn click_each(tab: BrowserTab, labels: [Str]) {
 
 pub fn fill_in(tab: BrowserTab, distance: Int, shortest: Int, tallest: Int) {
   tab.type("Distance", "{distance}")
-  tab.type("Shortest estimate", "{shortest}")
-  tab.type("Tallest estimate", "{tallest}")
+  tab.type("One estimate", "{shortest}")
+  tab.type("Other estimate", "{tallest}")
   tab.press("tab")
 }
 

@@ -8,7 +8,7 @@ test "a hint fills in the form, and counts only once it's saved" {
   expect text_of(tab, "#hints small") == "On the plan: at 261 m, 14–20 m tall"
   expect text_of(tab, "#caption") == "So far, clear with no mast"
   tab.click("Count The Pujol pines")
-  expect tab.value("Distance") == "261" and tab.value("Tallest estimate") == "20"
+  expect tab.value("Distance") == "261" and tab.value("Other estimate") == "20"
   expect text_of(tab, "#effect") == "Not clear, even with a 9 m mast."
   expect (number(tab, ".sighting", "cx"), number(tab, ".sighting", "cy")) == (1924.0, 1267.0)
   tab.click("Save")
@@ -56,8 +56,8 @@ test "something else in the same place removes a warning only if it needs as tal
 test "a hint that she has corrected goes, for as long as the correction stands" {
   tab = start_at("Can Pujol")
   tab.click("Count The Pujol pines")
-  tab.type("Shortest estimate", "8")
-  tab.type("Tallest estimate", "10")
+  tab.type("One estimate", "8")
+  tab.type("Other estimate", "10")
   click_each(tab, ["Save", "No more trees", "No ridges", "No buildings"])
   expect heading(tab) == "Yes! Join through Dipòsit" and tab.count(css("#hints")) == 0
   tab.click("Remove Trees at 261 m")

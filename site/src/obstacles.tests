@@ -39,7 +39,7 @@ test "changing an obstacle replaces it, and removing it lowers the mast" {
   tab = start_at("Can Pujol")
   add(tab, "trees", 40, 8, 11)
   tab.click("Change Trees at 40 m")
-  tab.type("Tallest estimate", "8")
+  tab.type("Other estimate", "8")
   tab.press("enter")
   expect text_of(tab, "#obstacles span") == "Trees at 40 m, 8 m tall"
   expect text_of(tab, "#caption") == "So far, clear with a 1.5 m mast"
@@ -59,20 +59,20 @@ test "a distance that's blank, or not between the roof and the relay, can't be s
 test "the slider spans the two figures, in either order and however tall" {
   tab = start_at("Can Pujol")
   tab.click("Add trees")
-  tab.type("Shortest estimate", "60")
+  tab.type("One estimate", "60")
   tab.press("tab")
-  expect tab.value("Tallest estimate") == "8"
+  expect tab.value("Other estimate") == "8"
   expect tab.value("Minimum") == "8" and tab.value("Maximum") == "60"
-  tab.type("Tallest estimate", "3")
+  tab.type("Other estimate", "3")
   tab.press("tab")
-  expect tab.value("Shortest estimate") == "60"
+  expect tab.value("One estimate") == "60"
   expect tab.value("Minimum") == "3" and tab.value("Maximum") == "60"
 }
 
 test "a height that's out of bounds is never saved as some other height" {
   tab = start_at("Can Pujol")
   tab.click("Add trees")
-  tab.type("Tallest estimate", each("250", "0", "", "12.5"))
+  tab.type("Other estimate", each("250", "0", "", "12.5"))
   if each(true, false) { tab.press("enter") } else if tab.is_enabled("Save") { tab.click("Save") }
   expect heading(tab) == "Trees toward Dipòsit"
 }
@@ -101,9 +101,9 @@ test "the taller figure is kept though it was typed first" {
   tab = start_at("Can Pujol")
   tab.click("Add trees")
   tab.type("Distance", "40")
-  tab.type("Shortest estimate", "12")
+  tab.type("One estimate", "12")
   tab.press("tab")
-  tab.type("Tallest estimate", "8")
+  tab.type("Other estimate", "8")
   expect text_of(tab, "#effect") == "So far, clear with a 6 m mast."
   if each(true, false) { tab.click("Save") } else { tab.press("enter") }
   expect text_of(tab, "#obstacles span") == "Trees at 40 m, 8–12 m tall"
@@ -116,9 +116,9 @@ test "a figure that's typed below the other leaves that one alone" {
   tab = start_at("Can Pujol")
   tab.click("Add trees")
   tab.type("Distance", "40")
-  tab.type("Tallest estimate", "3")
+  tab.type("Other estimate", "3")
   tab.press("tab")
-  expect tab.value("Shortest estimate") == "5" and tab.value("Tallest estimate") == "3"
+  expect tab.value("One estimate") == "5" and tab.value("Other estimate") == "3"
   tab.click("Save")
   expect text_of(tab, "#obstacles span") == "Trees at 40 m, 3–5 m tall"
   expect text_of(tab, "#caption") == "So far, clear with no mast"

@@ -39,7 +39,7 @@ test "measuring a doubtful obstacle gives the mast that was promised" {
   expect text_of(tab, "#doubt")
     == "Worth measuring: if the top of the building at 219 m is only 9 m up, you would need a 1.5 m mast."
   tab.click("Change Building at 219 m")
-  tab.type("Tallest estimate", "9")
+  tab.type("Other estimate", "9")
   tab.click("Save")
   expect text_of(tab, "#mast > strong") == "1.5 m mast" and tab.count(css("#doubt")) == 0
 }

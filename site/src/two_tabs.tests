@@ -47,7 +47,7 @@ test "a switch that's flipped in another tab leaves a half-filled form alone" {
   tab.click("Add trees")
   fill_in(tab, 40, 8, 11)
   open_tab("/").click("Power at Celler")
-  expect heading(tab) == "Trees toward Dipòsit" and tab.value("Tallest estimate") == "11"
+  expect heading(tab) == "Trees toward Dipòsit" and tab.value("Other estimate") == "11"
 }
 
 // What's done in another tab while she's changing the trees at 40 m toward Dipòsit.

@@ -86,7 +86,7 @@ view HeightFields(edit first: Int?, edit second: Int?) {
       "Between"
       <input
         type="number"
-        aria-label="Shortest estimate"
+        aria-label="One estimate"
         min="1"
         max={max_height}
         value={edit @first}
@@ -95,7 +95,7 @@ view HeightFields(edit first: Int?, edit second: Int?) {
       "and"
       <input
         type="number"
-        aria-label="Tallest estimate"
+        aria-label="Other estimate"
         min="1"
         max={max_height}
         value={edit @second}
