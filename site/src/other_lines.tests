@@ -1,0 +1,66 @@
+// An obstacle counts on every line that passes within 2 m of it.
+import test_tabs { BrowserTab, css }
+import ./helpers { add, click_each, heading, start_at, text_of }
+
+with test_tabs
+
+// From Cal Forner, the trees are 7 cm from the line to Molí.
+fn with_trees_toward_the_town_hall(shortest: Int, tallest: Int) -> BrowserTab {
+  tab = start_at("Cal Forner")
+  tab.click("Power at Molí")
+  add(tab, "trees", 100, shortest, tallest)
+  tab
+}
+
+test "trees that she stated toward one relay count toward another behind it" {
+  tab = with_trees_toward_the_town_hall(10, 12)
+  tab.click("Look at Molí")
+  expect heading(tab) == "Any trees toward Molí?"
+  expect text_of(tab, "#obstacles span") == "Trees at 100 m, 10–12 m tall"
+  expect text_of(tab, "#obstacles .origin") == "Stated toward Ajuntament"
+  expect text_of(tab, ".obstacle text") == "10–12 m" and tab.count(css(".sighting")) == 1
+  expect not tab.has_text(css(".guide"), "From your answers")
+  click_each(tab, ["No more trees", "No ridges", "No buildings"])
+  expect heading(tab) == "Yes! Join through Molí"
+  expect text_of(tab, "#mast > strong") == "7.5 m mast"
+  expect text_of(tab, "#obstacles small") == "Clear by 0.7 m"
+  expect text_of(tab, "#hints strong, #hints small")
+    == "The old town | On the plan: at 285 m, 8–12 m tall"
+}
+
+// Those of Ajuntament and Molí, which are the nearest relay and the seventh.
+fn verdicts(tab: BrowserTab) -> List<Text> {
+  badges = tab.texts(css("#relays .badge"))
+  [badges[0], badges[6]]
+}
+
+test "one answer blocks both relays, and removing it from the other's list frees both" {
+  tab = with_trees_toward_the_town_hall(30, 30)
+  expect verdicts(tab) == ["Blocked", "Blocked"] and heading(tab) == "Any trees toward Escola?"
+  click_each(tab, ["Look at Molí", "Remove Trees at 100 m"])
+  expect verdicts(tab) == ["Worth a look", "Worth a look"]
+  for relay in ["Molí", "Ajuntament"] {
+    tab.click("Look at {relay}")
+    expect heading(tab) == "Any trees toward {relay}?" and tab.count(css("#obstacles")) == 0
+  }
+
+  tab.click("Undo")
+  expect verdicts(tab) == ["Blocked", "Blocked"]
+}
+
+// At 3 m they're 1.95 m from the line to Escola, and at 4 m they're 2.61 m from it.
+test "trees count up to 2 m from a line, and are only suggested once they're moved beyond that" {
+  tab = start_at("Can Pujol")
+  tab.click("Look at Ajuntament")
+  add(tab, "trees", 3, 12, 15)
+  click_each(tab, ["Look at Escola", "No more trees", "No ridges", "No buildings"])
+  expect heading(tab) == "Yes! Join through Escola"
+  expect text_of(tab, "#mast > strong") == "9 m mast"
+  expect text_of(tab, "#obstacles span") == "Trees at 2 m, 12–15 m tall"
+  click_each(tab, ["Look at Ajuntament", "Change Trees at 3 m"])
+  tab.type("Distance", "4")
+  click_each(tab, ["Save", "Look at Escola"])
+  expect text_of(tab, "#mast > strong") == "7.5 m mast" and tab.count(css("#obstacles")) == 0
+  expect text_of(tab, "#hints strong, #hints small")
+    == "The trees toward Ajuntament | From your answers: at 3 m, 12–15 m tall"
+}
