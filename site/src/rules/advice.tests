@@ -1,6 +1,7 @@
+import random
 import ./obstacle { Height, Kind, Obstacle }
 import ./plan { Spot }
-import ./roof { Roof }
+import ./roof { Roof, is_free }
 import ./survey { Question, Sighting }
 
 // The water tower is 364 m from here, and the town hall is 500 m.
@@ -120,6 +121,59 @@ test "from any roof, each mast is just enough" (spot: Spot, pines: [(Relay, Mete
 
   for it in advise(survey, Outages {}).prospects {
     obstacles = survey.obstacles_toward(it.relay)
+    expect least_room(it, obstacles, it.sections) > -0.000001
+    expect it.sections == 0 or least_room(it, obstacles, it.sections - 1) < 0.000001
+  }
+}
+
+// Where an answer stands on the line to a relay, if it's beside that line and within 2 m of it.
+// It's worked out in whole numbers, and shares no geometry with the rules.
+fn standing_on(relay: Relay, from: Spot, seen: Sighting) -> Obstacle? {
+  if seen.toward == relay { return seen.obstacle }
+  (own_east, own_south) = (seen.toward.x - from.x, seen.toward.y - from.y)
+  (east, south) = (relay.x - from.x, relay.y - from.y)
+  (own_length, squared) =
+    ((own_east * own_east + own_south * own_south).isqrt(), east * east + south * south)
+  along = (own_east * east + own_south * south) * seen.obstacle.distance
+  aside = (own_east * south - own_south * east).abs() * seen.obstacle.distance
+  if not (0 <= along <= own_length * squared)
+      or aside > (4 * own_length * own_length * squared).isqrt() {
+    return none
+  }
+
+  length = squared.isqrt()
+  nearest_meter = (2 * along + own_length * length) / (2 * own_length * length)
+  Obstacle { ..seen.obstacle, distance: nearest_meter.clamp(1, length - 1) }
+}
+
+// The roof is about in line with two relays, and there are obstacles beside it, beside the nearer
+// relay and in between.
+fn survey_in_line(seed: Int) -> Survey? {
+  var rng = random.new(seed)
+  (near, far) = (Relay.all[rng.below(8)], Relay.all[rng.below(8)])
+  beyond = 0.03 + rng.float() / 2.0
+  spot = Spot.nearest(
+    F64(near.x + rng.below(7) - 3) + F64(near.x - far.x) * beyond,
+    F64(near.y + rng.below(7) - 3) + F64(near.y - far.y) * beyond,
+  )
+  if not is_free(spot) { return none }
+  var survey = survey_at(x: spot.x, y: spot.y)
+  length = survey.roof.distance_to(near)
+  for distance in [1 + rng.below(5), 1 + rng.below(length), length - 3 + rng.below(7)] {
+    survey.add(Sighting {
+      toward: [near, far, far][rng.below(3)],
+      obstacle: Obstacle { kind: :trees, distance, shortest: 1, tallest: 5 + rng.below(25) },
+    })
+  }
+
+  survey
+}
+
+test "each mast is just enough for all that she stated within 2 m of its line" {
+  set_time_limit(120s)
+  survey = survey_in_line(each(0..300)) else return
+  for it in advise(survey, Outages { relays: [:mill] }).prospects {
+    obstacles = survey.sightings.filter_map(seen => standing_on(it.relay, survey.roof.spot, seen))
     expect least_room(it, obstacles, it.sections) > -0.000001
     expect it.sections == 0 or least_room(it, obstacles, it.sections - 1) < 0.000001
   }
