@@ -31,17 +31,14 @@ In each of these the page keeps its rules, and can still say "Yes!" to a link th
 2. **Should one answer correct two suggestions?** At Cal Forner, with Molí on, state trees toward it
    at 100 m, 2–3 m tall, and others there, 25–30 m tall. Both are suggested toward Ajuntament. Count
    the low ones, and the tall ones go too. A correction could apply only to the one that she picked.
-3. **Should an obstacle count on every line that it stands on?** From Cal Forner, 30 m trees stated
-   at 100 m toward Ajuntament are 7 cm from the line to Molí, and 24 m into its clear space. With
-   Molí on, it's recommended with no mast, and the trees are only listed as left out. They could
-   count, or hold up the recommendation until she has said whether they're in the way.
-4. **Should a sheet say that it depends on a repair that she only tried out?** At L’Obaga, switch on
+3. **Should a sheet say that it depends on a repair that she only tried out?** At L’Obaga, switch on
    Ermita – Castell. That's kept after a reload, as "The network today", and the printed sheet says
    "Yes! Join through Mas Roig" without mentioning it. The sheet could name such switches.
 
 ## The rules
 
-- A recommended link clears the tallest stated estimate of every obstacle.
+- A recommended link clears the tallest estimate of everything that you stated within 2 m of its
+  line.
 - The mast is the fewest whole pole sections that will do.
 - A relay is offered only if it has its own working path to the gateway.
 
@@ -60,11 +57,16 @@ The brief leaves the rest open, so these are this page's choices.
   down to whole meters, for these limits and for which relay is nearer.
 - The most promising relay is the nearest one that isn't ruled out. If several have been surveyed
   and work, the one with the shortest mast is recommended, and the nearer one wins a tie.
-- An obstacle counts toward the relay that it was stated for. If it's near the line to another, it's
-  suggested there. A suggestion never counts until it's saved, but a recommendation lists any that
-  were left out.
-- A suggestion goes, from the questions and from the sheet, only while you have stated an obstacle
-  of the same kind toward that relay, and either:
+- An obstacle counts toward the relay that it was stated for, and toward any other whose line comes
+  within 2 m of it, even if its own relay can't be used. There it counts as if you had stated it, at
+  the nearest meter between the roof and that relay, but it finishes no question. A line includes
+  its ends, so something that's 1 or 2 m from the roof counts toward every relay.
+- It stays one answer. Each list names the relay that it was stated toward, if that's another. You
+  can remove it from any of them, and change it in its own relay's.
+- One that's more than 2 m from a line, and within 15 m, is suggested there. A suggestion never
+  counts until it's saved, but a recommendation lists any that were left out.
+- A suggestion goes, from the questions and from the sheet, only while an obstacle of the same kind
+  counts toward that relay, and either:
   - it's at exactly the suggestion's distance, whatever its heights, since that's a correction; or
   - it's elsewhere in the same marked wood, ridge or buildings (for a suggestion from your answers,
     within 15 m of it), and taken alone it calls for at least as many sections as the suggestion
@@ -120,8 +122,9 @@ rounded or drawn.
 **The advice** (advice.stet, prospect.stet, network.stet, doubt.stet)
 
 - For every relay that's offered, recommended or not, the mast keeps the clear space above the
-  tallest estimate of everything stated on that line, and above the ground at every meter. No
-  smaller number of sections does.
+  ground at every meter, and above the tallest estimate of everything that's stated toward it or
+  measured as within 2 m of its line. No smaller number of sections does. How far an obstacle is
+  from another relay's line, and how far along it, are only tested.
 - Such a relay has a path to the gateway on which every relay is on and no link is broken. It's also
   in range, and needs at most six sections.
 - No relay counts as working, for "Yes!" or for "would work too", until all three questions about it

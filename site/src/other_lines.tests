@@ -1,5 +1,5 @@
 // An obstacle counts on every line that passes within 2 m of it.
-import test_tabs { BrowserTab, css }
+import test_tabs { BrowserTab, css, open_tab }
 import ./helpers { add, click_each, heading, start_at, text_of }
 
 with test_tabs
@@ -63,4 +63,32 @@ test "trees count up to 2 m from a line, and are only suggested once they're mov
   expect text_of(tab, "#mast > strong") == "7.5 m mast" and tab.count(css("#obstacles")) == 0
   expect text_of(tab, "#hints strong, #hints small")
     == "The trees toward Ajuntament | From your answers: at 3 m, 12–15 m tall"
+}
+
+test "an obstacle still counts, and can be removed, while its own relay is off" {
+  tab = start_at("Cal Forner")
+  click_each(tab, ["Power at Molí", "Look at Molí"])
+  add(tab, "trees", 100, 10, 12)
+  click_each(tab, ["Power at Molí", "No more trees", "No ridges", "No buildings"])
+  expect heading(tab) == "Yes! Join through Ajuntament"
+  expect text_of(tab, "#mast > strong, #obstacles .origin") == "4.5 m mast | Stated toward Molí"
+  tab.click("Remove Trees at 100 m")
+  expect text_of(tab, "#mast > strong") == "No mast"
+}
+
+test "the same trees, stated toward both relays, are two answers and are drawn once" {
+  tab = with_trees_toward_the_town_hall(10, 12)
+  tab.click("Look at Molí")
+  add(tab, "trees", 100, 10, 12)
+  expect tab.count(css("#obstacles li")) == 2 and tab.count(css(".obstacle")) == 1
+
+  // She's changing Molí's when another tab removes it, which leaves Ajuntament's on this line.
+  tab.click("Change Trees at 100 m")
+  other = open_tab("/")
+  other.click("Look at Molí")
+  other.click(css("#obstacles li:last-child button:last-of-type"))
+  tab.type("Distance", "120")
+  tab.click("Save")
+  expect text_of(tab, "#obstacles span, #obstacles .origin")
+    == "Trees at 100 m, 10–12 m tall | Stated toward Ajuntament | Trees at 120 m, 10–12 m tall"
 }

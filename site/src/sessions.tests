@@ -4,6 +4,7 @@ import random
 import test_tabs { BrowserTab, css }
 import ./helpers { fill_in, heading, start_at, text_of }
 import ./rules/hints { hints_toward }
+import ./rules/houses { House }
 import ./rules/mast { Line }
 import ./rules/network { Relay }
 import ./rules/notebook { Notebook }
@@ -12,7 +13,7 @@ import ./rules/obstacle { Kind }
 with test_tabs
 
 data Seen { toward: Relay, kind: Kind, distance: Int, low: Int, high: Int }
-data Said { seen: Set<Seen> = Set(), answered: Set<(Relay, Kind)> = Set() }
+data Said { house: House, seen: Set<Seen> = Set(), answered: Set<(Relay, Kind)> = Set() }
 
 type Step = look | add | change | remove | answer | back | outage | undo | reload
 
@@ -21,15 +22,31 @@ const steps: List<Step> = Step.all + [:look, :add, :add, :change] + List.filled(
 
 // There are few relays and few figures, so that the same obstacle turns up toward two relays. Most
 // of the heights call for a mast, and only the last is likely to block a relay.
-const relays: List<Relay> = [:water_tower, :town_hall]
 const distances = [12, 40]
 const heights = [3, 8, 8, 8, 9, 9, 11, 11, 16]
 
+fn relays_from(house: House) -> List<Relay> {
+  if house == :forner { [:mill, :town_hall] } else { [:water_tower, :town_hall] }
+}
+
+// From Cal Forner, Molí is straight behind Ajuntament. At these distances, no other two lines are
+// within 2 m of each other.
+fn are_in_line(house: House, one: Relay, other: Relay) -> Bool {
+  one == other or (house == :forner and [one, other].all(it => it is :mill | :town_hall))
+}
+
 test "whatever she does, the page keeps just what she said, and each sheet clears it" {
   set_time_limit(120s)
-  var rng = random.new(each(0..8))
-  tab = start_at("Can Pujol")
-  var said = Said {}, earlier = List<(Said, Notebook)>(), sheets = 0
+  seed = each(0..11)
+  house = if seed < 8 { House.pujol } else { House.forner }
+  tab = start_at(house.label)
+  if house == :forner {
+    tab.click("Power at Molí")
+    tab.reload()
+  }
+
+  var rng = random.new(seed)
+  var said = Said { house }, earlier = List<(Said, Notebook)>(), sheets = 0
   for _ in 0..60 {
     (before, saved_before) = (copy said, saved(tab))
     step = steps[rng.below(steps.size)]
@@ -64,7 +81,7 @@ test "whatever she does, the page keeps just what she said, and each sheet clear
 
 // A step that the page doesn't offer just now is skipped.
 fn take_step(tab: BrowserTab, step: Step, edit said: Said, edit rng: random.Rng) {
-  other = relays[rng.below(relays.size)]
+  other = relays_from(said.house)[rng.below(2)]
   if step == :look { return tab.click("Look at {other.label}") }
   if step == :outage {
     return tab.click("Power at {[Relay.water_tower, Relay.mill][rng.below(2)].label}")
@@ -83,7 +100,10 @@ fn take_step(tab: BrowserTab, step: Step, edit said: Said, edit rng: random.Rng)
       rows = tab.texts(css("#obstacles span"))
       if rows.is_empty() { return }
       row = rng.below(rows.size)
-      chosen = seen_toward(said, toward).first_where(it => name(it) == rows[row])
+      is_own = tab.count(css("#obstacles li:nth-child({row + 1}) .origin")) == 0
+      if step == :change and not is_own { return }
+      chosen = seen_toward(said, toward)
+          .first_where(it => name(it) == rows[row] and (it.toward == toward) == is_own)
         else panic("she never said that")
       said.seen.swap_remove(chosen)
       button = if step == :change { "first" } else { "last" }
@@ -125,7 +145,7 @@ fn relay_shown(tab: BrowserTab) -> Relay? {
 fn seen_toward(said: Said, relay: Relay) -> List<Seen> {
   var found = List<Seen>()
   for it in said.seen {
-    if it.toward == relay { found.push(it) }
+    if are_in_line(said.house, it.toward, relay) { found.push(it) }
   }
 
   found
@@ -150,10 +170,14 @@ fn expect_saved(tab: BrowserTab, said: Said) {
   expect Set.of(survey.answered.map(it => (it.toward, it.kind))) == said.answered
 }
 
-// The questions and the sheet list her obstacles toward that relay, and the suggestions for it.
+// The questions and the sheet list her obstacles on that line, and the suggestions for it.
 fn expect_listed(tab: BrowserTab, said: Said, relay: Relay) {
   if heading(tab).ends_with("won’t do") { return }
   expect tab.texts(css("#obstacles span")).sorted() == seen_toward(said, relay).map(name).sorted()
+  expect tab.texts(css("#obstacles .origin"))
+    == seen_toward(said, relay)
+      .filter(it => it.toward != relay)
+      .map(it => "Stated toward {it.toward.label}")
 
   asked = Kind.all.first_where(kind => not said.answered.has((relay, kind)))
   if asked is some(kind) {

@@ -108,7 +108,8 @@ fn keep_form_if_usable() {
   }
 
   // If the one that she's changing has gone, she's now describing a new one.
-  if form.replaces is some(was) and not @survey.obstacles_toward(form.toward).has(was) {
+  if form.replaces is some(obstacle)
+      and not @survey.sightings.has(Sighting { toward: form.toward, obstacle }) {
     @draft = Draft { ..form, replaces: none }
   }
 }

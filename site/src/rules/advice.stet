@@ -1,7 +1,8 @@
 // Which relay to ask about, and which link to recommend.
-import ./mast { passes_over }
 import ./network { Outages, Relay }
-import ./prospect { Prospect, assess, has_true_status, is_fully_surveyed, is_hopeless, is_sound }
+import ./prospect {
+  Prospect, assess, clears_all_stated, has_true_status, is_fully_surveyed, is_hopeless, is_sound,
+}
 import ./survey { Survey }
 
 pub type Step = ask(Prospect) | recommend(Prospect) | give_up
@@ -34,11 +35,7 @@ pub fn advise(survey: Survey, outages: Outages) -> Advice {
 
   // Nothing that she mentioned is left standing in the cigar of a link that's put forward.
   claim every it in result.prospects {
-    every seen in survey.sightings {
-      if seen.toward == it.relay and it.status is :open(_) | :works {
-        passes_over(it.line, it.sections, seen.obstacle.distance, seen.obstacle.tallest)
-      }
-    }
+    if it.status is :open(_) | :works { clears_all_stated(it, survey) }
   }
 
   // She's never turned away while any relay could still take her.

@@ -126,22 +126,20 @@ test "from any roof, each mast is just enough" (spot: Spot, pines: [(Relay, Mete
   }
 }
 
-// Where an answer stands on the line to a relay, if it's beside that line and within 2 m of it.
-// It's worked out in whole numbers, and shares no geometry with the rules.
+// Where an answer stands on the line to a relay, if it's within 2 m of any part of that line. It's
+// worked out in whole numbers, scaled by `own_length`, and shares no geometry with the rules.
 fn standing_on(relay: Relay, from: Spot, seen: Sighting) -> Obstacle? {
   if seen.toward == relay { return seen.obstacle }
-  (own_east, own_south) = (seen.toward.x - from.x, seen.toward.y - from.y)
+  (own_length, length) = (from.distance_to(seen.toward.spot()), from.distance_to(relay.spot()))
+  x = (seen.toward.x - from.x) * seen.obstacle.distance
+  y = (seen.toward.y - from.y) * seen.obstacle.distance
   (east, south) = (relay.x - from.x, relay.y - from.y)
-  (own_length, squared) =
-    ((own_east * own_east + own_south * own_south).isqrt(), east * east + south * south)
-  along = (own_east * east + own_south * south) * seen.obstacle.distance
-  aside = (own_east * south - own_south * east).abs() * seen.obstacle.distance
-  if not (0 <= along <= own_length * squared)
-      or aside > (4 * own_length * own_length * squared).isqrt() {
-    return none
-  }
-
-  length = squared.isqrt()
+  (along, squared) = (x * east + y * south, east * east + south * south)
+  limit = (2 * own_length).pow(2)
+  is_beside =
+    0 <= along <= own_length * squared and (x * south - y * east).abs() <= (limit * squared).isqrt()
+  is_at_relay = (x - east * own_length).pow(2) + (y - south * own_length).pow(2) <= limit
+  if not (is_beside or is_at_relay or seen.obstacle.distance <= 2) { return none }
   nearest_meter = (2 * along + own_length * length) / (2 * own_length * length)
   Obstacle { ..seen.obstacle, distance: nearest_meter.clamp(1, length - 1) }
 }
@@ -174,6 +172,7 @@ test "each mast is just enough for all that she stated within 2 m of its line" {
   survey = survey_in_line(each(0..300)) else return
   for it in advise(survey, Outages { relays: [:mill] }).prospects {
     obstacles = survey.sightings.filter_map(seen => standing_on(it.relay, survey.roof.spot, seen))
+    expect Set.of(survey.obstacles_toward(it.relay)) == Set.of(obstacles)
     expect least_room(it, obstacles, it.sections) > -0.000001
     expect it.sections == 0 or least_room(it, obstacles, it.sections - 1) < 0.000001
   }

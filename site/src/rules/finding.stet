@@ -75,7 +75,7 @@ fn from_sighting(sighting: Sighting, course: Course) -> Hint? {
       and (hint.near, hint.far) == (located.0 - 15, located.0 + 15)
   }
 
-  (x, y) = Course(course.from, sighting.toward.spot()).point_at(sighting.obstacle.distance)
+  (x, y) = sighting.place(course.from)
   (distance, aside) = course.locate(x, y)
   if aside > F64(spread) or not (0 < distance < course.length) { return none }
   Hint {

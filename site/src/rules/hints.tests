@@ -36,23 +36,26 @@ test "what she saw toward one relay is offered toward another that lies the same
   expect not found(survey, each(Relay.winery, Relay.mill)).any(it => it.0 is :seen_toward(_))
 }
 
-// From Cal Forner, the mill is straight behind the town hall, and the old town is on the way.
+// From here, the mill is 2° from the town hall, and the old town is on the way. So from 50 m on,
+// what's stated toward one is suggested toward the other, and doesn't count there.
+const north_of_forner = Roof { spot: Spot { x: 1010, y: 980 }, height: 800 }
+
 test "a hint that only repeats another is held back, until that one goes" {
-  var survey = Survey(House.forner.roof())
+  var survey = Survey(north_of_forner)
   house = Obstacle { kind: :building, distance: 100, shortest: 8, tallest: 12 }
   survey.add(Sighting { toward: :mill, obstacle: house })
-  expect found(survey, :town_hall) == [(:plan(:old_town), 57)]
-  shed = Obstacle { kind: :building, distance: 57, shortest: 3, tallest: 3 }
+  expect found(survey, :town_hall) == [(:plan(:old_town), 69)]
+  shed = Obstacle { kind: :building, distance: 69, shortest: 3, tallest: 3 }
   survey.add(Sighting { toward: :town_hall, obstacle: shed })
   expect found(survey, :town_hall) == [(:seen_toward(:mill), 100)]
 }
 
 // Toward the town hall, these call for 4 sections at 115 m, and for 5 at 100 m.
 test "a hint isn't held back by one as tall that needs a shorter mast" {
-  var survey = Survey(House.forner.roof())
+  var survey = Survey(north_of_forner)
   survey.add(pines(:mill, 115))
   survey.add(pines(:mill, 100))
-  expect found(survey, :town_hall).map(it => it.1) == [57, 100, 115]
+  expect found(survey, :town_hall).map(it => it.1) == [69, 100, 115]
 }
 
 fn is_suggested(survey: Survey, relay: Relay, source: Source) -> Bool {
@@ -70,7 +73,7 @@ test "however tall they are, trees outside a wood don't answer for it" {
 
 test "what she saw toward another relay is answered from at most 15 m away" {
   (distance, is_near) = each((84, false), (85, true), (115, true), (116, false))
-  var survey = Survey(House.forner.roof())
+  var survey = Survey(north_of_forner)
   survey.add(pines(:mill, 100))
   giants = Obstacle { kind: :trees, distance, shortest: 90, tallest: 90 }
   survey.add(Sighting { toward: :town_hall, obstacle: giants })
@@ -78,10 +81,18 @@ test "what she saw toward another relay is answered from at most 15 m away" {
 }
 
 test "a correction toward one relay leaves the hint toward another" {
-  var survey = Survey(House.forner.roof())
-  shed = Obstacle { kind: :building, distance: 57, shortest: 3, tallest: 3 }
+  var survey = Survey(north_of_forner)
+  shed = Obstacle { kind: :building, distance: 69, shortest: 3, tallest: 3 }
   survey.add(Sighting { toward: :mill, obstacle: shed })
   expect is_suggested(survey, :town_hall, :plan(:old_town))
+}
+
+// From Cal Forner, the mill is straight behind the town hall.
+test "an answer that counts on a line isn't suggested there, and can match what is" {
+  var survey = Survey(House.forner.roof())
+  house = Obstacle { kind: :building, distance: 100, shortest: 8, tallest: 12 }
+  survey.add(Sighting { toward: :mill, obstacle: house })
+  expect found(survey, :town_hall).is_empty()
 }
 
 // From a 25 m roof, neither the old town nor a shed in it calls for a mast.

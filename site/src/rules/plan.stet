@@ -51,6 +51,15 @@ pub fn Course.locate(self, x: F64, y: F64) -> (Int, F64) {
   ((dx * east + dy * south).round().to_int_clamped(), (dx * south - dy * east).abs())
 }
 
+// The meters from a point to the nearest part of it, which may be either end. Unlike `locate`, this
+// isn't stretched by the rounding of its length.
+pub fn Course.gap_to(self, x: F64, y: F64) -> F64 {
+  (east, south) = (F64(@to.x - @from.x), F64(@to.y - @from.y))
+  (dx, dy) = (x - F64(@from.x), y - F64(@from.y))
+  part = ((dx * east + dy * south) / (east * east + south * south)).clamp(0.0, 1.0)
+  (dx - east * part).hypot(dy - south * part)
+}
+
 fn Course.heading(self) -> (F64, F64) {
   (F64(@to.x - @from.x) / F64(@length), F64(@to.y - @from.y) / F64(@length))
 }

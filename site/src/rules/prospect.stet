@@ -1,5 +1,5 @@
 // What the survey says about one relay.
-import ./mast { Line, max_sections, will_do }
+import ./mast { Line, max_sections, passes_over, will_do }
 import ./network { Outages, Relay, is_working_path, path_to_gateway }
 import ./obstacle { Kind, Obstacle }
 import ./roof { radio_range }
@@ -36,6 +36,18 @@ pub spec fn is_sound(it: Prospect, survey: Survey, outages: Outages) -> Bool {
     and every fewer in 0..it.sections { not will_do(it.line, obstacles, fewer) }
     and 0 <= it.sections <= 6
     and it.line.length() <= 2000
+}
+
+// The mast clears the tallest estimate of all that she stated toward the relay, and of all that she
+// stated toward any other that stands within 2 m of the line.
+pub spec fn clears_all_stated(it: Prospect, survey: Survey) -> Bool {
+  every seen in survey.sightings {
+    if seen.toward == it.relay {
+      passes_over(it.line, it.sections, seen.obstacle.distance, seen.obstacle.tallest)
+    } else if seen.on_line_to(it.relay, survey.roof) is some(here) {
+      passes_over(it.line, it.sections, here.distance, seen.obstacle.tallest)
+    }
+  }
 }
 
 // There's a real reason to pass the relay over.
@@ -75,6 +87,7 @@ pub spec fn has_true_status(it: Prospect, survey: Survey, outages: Outages) -> B
 pub fn assess(relay: Relay, survey: Survey, outages: Outages) -> Prospect {
   claim result.relay == relay and result.line == survey.roof.line_to(relay)
   claim if result.is_offered() { is_sound(result, survey, outages) }
+  claim if result.is_offered() { clears_all_stated(result, survey) }
   claim if not result.is_offered() { is_hopeless(result, survey, outages) }
   claim if result.is_offered() {
     (result.status == :works) == is_fully_surveyed(relay, survey)

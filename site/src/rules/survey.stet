@@ -2,11 +2,42 @@
 import json { Json }
 import ./network { Relay }
 import ./obstacle { Kind, Obstacle }
-import ./plan { Spot }
+import ./plan { Course, Spot }
 import ./roof { Roof, RoofHeight, is_free }
 
 pub data Sighting is Json { toward: Relay, obstacle: Obstacle }
 pub data Question is Json { toward: Relay, kind: Kind }
+
+// In meters. An obstacle counts on every line that comes this near to it.
+const reach = 2
+
+// Where it stands on the plan, when it's seen from this spot.
+pub fn Sighting.place(self, from: Spot) -> (F64, F64) {
+  Course(from, @toward.spot()).point_at(@obstacle.distance)
+}
+
+// The obstacle as it stands on the line from the roof to a relay, if it counts there.
+pub fn Sighting.on_line_to(self, relay: Relay, roof: Roof) -> Obstacle? {
+  spec way = Course(roof.spot, relay.spot())
+  spec place = @place(roof.spot)
+  claim (result is not none)
+    == (@toward == relay or @obstacle.distance <= 2 or way.gap_to(place.0, place.1) <= 2.0)
+  claim if @toward == relay { result == @obstacle }
+  claim if @toward != relay and result is some(it) {
+    it == Obstacle { ..@obstacle, distance: it.distance }
+      and it.distance == max(1, min(way.locate(place.0, place.1).0, way.length - 1))
+  }
+
+  if @toward == relay { return @obstacle }
+  course = Course(roof.spot, relay.spot())
+  (x, y) = @place(roof.spot)
+
+  // Every line starts at the roof, and her own figure for how far that is has no rounding in it.
+  if not (@obstacle.distance <= reach or course.gap_to(x, y) <= F64(reach)) { return none }
+
+  // One that's beside or just past an end counts at the nearest meter that's between the two.
+  Obstacle { ..@obstacle, distance: course.locate(x, y).0.clamp(1, course.length - 1) }
+}
 
 pub type Survey {
   pub readonly roof: Roof,
@@ -35,14 +66,23 @@ pub fn Survey.has_answers(self) -> Bool {
   not @sightings.is_empty() or not @answered.is_empty()
 }
 
+// All that counts on the line to a relay, whichever relay it was stated toward. If two answers come
+// to the same thing there, it's given once.
 pub fn Survey.obstacles_toward(self, relay: Relay) -> List<Obstacle> {
-  claim every it in @sightings {
-    if it.toward == relay { result.has(it.obstacle) }
+  claim every seen in @sightings {
+    if seen.on_line_to(relay, @roof) is some(it) { result.has(it) }
   }
 
-  claim every it in result { @sightings.has(Sighting { toward: relay, obstacle: it }) }
+  claim every it in result {
+    any seen in @sightings { seen.on_line_to(relay, @roof) == it }
+  }
 
-  @sightings.filter(it => it.toward == relay).map(it => it.obstacle)
+  var found = List<Obstacle>()
+  for seen in @sightings {
+    if seen.on_line_to(relay, @roof) is some(it) { found.push_unique(it) }
+  }
+
+  found
 }
 
 // The first kind of obstacle that she hasn't finished telling about.

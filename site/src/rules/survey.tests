@@ -55,3 +55,24 @@ test "finishing or reopening a question leaves the others as they were" {
   survey.finish(Question { toward: :school, kind: :ridge })
   expect survey.next_question(:school) is none
 }
+
+fn distances(survey: Survey, relay: Relay) -> List<Int> {
+  survey.obstacles_toward(relay).map(it => Int(it.distance))
+}
+
+test "an obstacle that's within 2 m of the roof counts on every line, even one that leads away" {
+  var survey = fresh()
+  survey.add(pines(:water_tower, 3))
+  expect distances(survey, :town_hall).is_empty() and distances(survey, :school).is_empty()
+  survey.add(pines(:water_tower, each(1, 2)))
+  expect distances(survey, :town_hall) == [1] and distances(survey, :school) == [1]
+}
+
+// From Cal Forner, the town hall is 372.2 m away, and the mill is straight behind it.
+test "an obstacle counts up to 2 m beyond a relay" {
+  var survey = Survey(Roof { spot: Spot { x: 1010, y: 1000 }, height: 800 })
+  survey.add(pines(:mill, 375))
+  expect distances(survey, :town_hall).is_empty()
+  survey.add(pines(:mill, each(371, 372, 373)))
+  expect distances(survey, :town_hall) == [371]
+}

@@ -1,8 +1,7 @@
-// What she has said stands toward one relay, with the clearance at each.
+// What she has said stands on the line to one relay, with the clearance at each.
 import icons { Icon }
 import ../rules/obstacle { Kind }
 import ../rules/prospect { Prospect }
-import ../rules/survey { Sighting }
 import ../visit
 import ../words
 
@@ -13,35 +12,39 @@ pub table icon(kind: Kind) -> icons.Drawing {
 }
 
 pub view ObstacleList(prospect: Prospect) {
-  stated = visit.survey.obstacles_toward(prospect.relay).sorted_by(it => it.distance)
+  stated = visit.survey.sightings
+    .filter_map(seen => (seen, try seen.on_line_to(prospect.relay, visit.survey.roof)))
+    .sorted_by(((_, it)) => it.distance)
 
   if stated.is_empty() { return }
 
   <ul class="list" id="obstacles" aria-label="Obstacles">
-    for it in stated key it {
+    for (seen, it) in stated key seen {
       room = prospect.line.room_over(it, prospect.buildable_sections())
       name = "{it.kind.label} at {it.distance} m"
       <li>
         <Icon name={icon(it.kind)} class={it.kind.name}/>
         <div>
           <span>"{words.obstacle_name(it)}, {words.estimates(it)} tall"</span>
+          if seen.toward != prospect.relay {
+            <div class="origin muted">"Stated toward {seen.toward.label}"</div>
+          }
           <small class.danger={room < 0}>{words.room(room)}</small>
         </div>
-        <button
-          class="ghost icon small"
-          aria-label="Change {name}"
-          on.click={visit.describe_like(it, replaces: it)}
-        >
-          <Icon name={icons.pencil}/>
-        </button>
+        // Its figures are along its own line, so that's where it's changed.
+        if seen.toward == prospect.relay {
+          <button
+            class="ghost icon small"
+            aria-label="Change {name}"
+            on.click={visit.describe_like(it, replaces: it)}
+          >
+            <Icon name={icons.pencil}/>
+          </button>
+        }
         <button
           class="ghost icon small"
           aria-label="Remove {name}"
-          on.click={
-            if event.click_count <= 1 {
-              visit.remove(Sighting { toward: prospect.relay, obstacle: it })
-            }
-          }
+          on.click={if event.click_count <= 1 { visit.remove(seen) }}
         >
           <Icon name={icons.trash_2}/>
         </button>
