@@ -75,3 +75,14 @@ test "a low tree doesn't silence what she saw toward another relay" {
   expect text_of(tab, "#hints strong, #hints small")
     == "The trees toward Ajuntament | From your answers: at 15 m, 30 m tall"
 }
+
+test "of two lots of trees at one distance, only the taller is suggested" {
+  tab = start_at("Can Pujol")
+  for (shortest, tallest) in each([(2, 3), (25, 30)], [(25, 30), (2, 3)]) {
+    tab.click("Look at Ajuntament")
+    add(tab, "trees", 20, shortest, tallest)
+  }
+
+  tab.click("Look at Escola")
+  expect text_of(tab, "#hints small") == "From your answers: at 15 m, 25–30 m tall"
+}
