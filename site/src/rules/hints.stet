@@ -19,11 +19,12 @@ pub fn hints_toward(relay: Relay, survey: Survey, line: Line) -> List<Hint> {
   spec stated = survey.obstacles_toward(relay)
   claim is_fair_choice(result, possible, stated, line)
   claim loses_no_warning(result, possible, stated, line)
+  claim hides_nothing_taller(result, possible, stated, line)
   claim warns_of_the_plan(result, stated, Course(survey.roof.spot, relay.spot()), line)
   claim every later in 0..result.size {
     every earlier in 0..later {
-      result[earlier].obstacle.distance <= result[later].obstacle.distance
-        and result[earlier].obstacle != result[later].obstacle
+      (one, other) = (result[earlier].obstacle, result[later].obstacle)
+      one.distance <= other.distance and (one.kind != other.kind or one.distance != other.distance)
     }
   }
 
@@ -78,6 +79,23 @@ spec fn loses_no_warning(listed: [Hint], possible: [Hint], stated: [Obstacle], l
         any it in listed {
           it.obstacle.kind == hint.obstacle.kind and not clears(line, sections, it)
         }
+      }
+    }
+  }
+}
+
+// Saving a listed hint as it stands corrects every hint of that kind at that distance. So none of
+// those that she hasn't dealt with may be taller.
+spec fn hides_nothing_taller(
+  listed: [Hint],
+  possible: [Hint],
+  stated: [Obstacle],
+  line: Line,
+) -> Bool {
+  every it in listed {
+    every hint in possible {
+      if is_corrected(hint, [it.obstacle]) and not is_matched(hint, stated, line) {
+        hint.obstacle.tallest <= it.obstacle.tallest
       }
     }
   }
