@@ -28,10 +28,7 @@ In each of these the page keeps its rules, and can still say "Yes!" to a link th
    to 8–10 m. The sheet says "No mast", with no warning. But they're only counted at 261 m, the worst
    point for 20 m pines. At 10 m, the nearer part of the wood calls for 3 sections. The page could
    suggest the wood again, with her heights, wherever those call for a taller mast.
-2. **Should one answer correct two suggestions?** At Cal Forner, with Molí on, state trees toward it
-   at 100 m, 2–3 m tall, and others there, 25–30 m tall. Both are suggested toward Ajuntament. Count
-   the low ones, and the tall ones go too. A correction could apply only to the one that she picked.
-3. **Should a sheet say that it depends on a repair that she only tried out?** At L’Obaga, switch on
+2. **Should a sheet say that it depends on a repair that she only tried out?** At L’Obaga, switch on
    Ermita – Castell. That's kept after a reload, as "The network today", and the printed sheet says
    "Yes! Join through Mas Roig" without mentioning it. The sheet could name such switches.
 
@@ -75,6 +72,7 @@ The brief leaves the rest open, so these are this page's choices.
   Otherwise it stays, though it doesn't hold up a recommendation. "Taken alone" leaves aside both
   your other answers and any mast that the bare ground calls for. The first 10 m from your roof are
   taken to be open yard, and no part of anything that's marked.
+- Where suggestions of one kind have the same distance, only the tallest is listed.
 - The same thing isn't suggested twice. One of your answers toward another relay isn't listed apart
   while an earlier suggestion that's still listed has the same kind and place, is at least as tall,
   and calls for at least as many sections.
@@ -143,7 +141,9 @@ rounded or drawn.
   with its heights, its extent and a point where it calls for the most sections. So is each of your
   answers toward another relay that's measured as alongside the line, within 15 m. Nothing else is.
 - One that was found is dropped if you have corrected or matched it, and otherwise only if it repeats
-  one that's kept. The rest come nearest first, and no obstacle comes twice.
+  one that's kept. The rest come nearest first, and no two have the same kind and distance.
+- None is lower than another of its kind at its distance that you haven't matched, so counting it
+  never removes the warning about a taller one there.
 - So if a mast that clears your answers is too short for one that you haven't corrected, a
   suggestion of that kind for which it's too short is kept. For something marked, that goes for
   every meter of it that's on the line.

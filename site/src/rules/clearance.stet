@@ -24,13 +24,13 @@ pub spec fn is_clear(d1: Int, d2: Int, antenna: Int, relay: Int, top: Int) -> Bo
 
 // The lowest altitude for the antenna at which the cigar passes over `top`.
 pub fn lowest_antenna(at: Station, relay: Int, top: Int) -> Int {
-  claim every antenna: Int {
+  claim every antenna: i128 {
     is_clear(at.from_roof, at.to_relay, antenna, relay, top) == (antenna >= result)
   }
 
   needed = scaled_radius(at)
   rest = relay * at.from_roof - top * at.length()
-  prove every antenna: Int {
+  prove every antenna: i128 {
     is_clear(at.from_roof, at.to_relay, antenna, relay, top)
       == (antenna * at.to_relay + rest >= needed)
   } by {
@@ -43,7 +43,7 @@ pub fn lowest_antenna(at: Station, relay: Int, top: Int) -> Int {
 // The least whole number that makes up `total` when it's taken `times` times.
 fn share(total: Int, times: Int) -> Int {
   require times >= 1
-  claim every n: Int { (n * times >= total) == (n >= result) }
+  claim every n: i128 { (n * times >= total) == (n >= result) }
 
   total.ceil_div(times)
 }
@@ -98,4 +98,15 @@ proof fn squares_in_order(gap: Int, root: Int) {
   require root >= 0
   claim if gap >= root { gap * gap >= root * root }
   claim if 0 <= gap < root { gap * gap <= (root - 1) * (root - 1) }
+}
+
+pub proof fn lower_is_clear(d1: Int, d2: Int, antenna: Int, relay: Int, top: Int, lower: Int) {
+  require d1 + d2 >= 0 and lower <= top
+  claim if is_clear(d1, d2, antenna, relay, top) { is_clear(d1, d2, antenna, relay, lower) }
+
+  sight = antenna * d2 + relay * d1
+  prove sight - lower * (d1 + d2) >= sight - top * (d1 + d2)
+  if sight - top * (d1 + d2) >= 0 {
+    squares_in_order(sight - lower * (d1 + d2), sight - top * (d1 + d2))
+  }
 }

@@ -1,7 +1,7 @@
 // What may be on a line that she hasn't mentioned. A hint never counts until she saves it.
 import ./finding { covers_the_plan, is_worst_point, possible_hints, runs_into }
 import ./landmarks { Landmark }
-import ./mast { Line, passes_over, will_do }
+import ./mast { Line, is_as_hard, passes_over, taller_is_as_hard, will_do }
 import ./network { Relay }
 import ./obstacle { Obstacle }
 import ./plan { Course }
@@ -41,13 +41,69 @@ fn left_out(possible: [Hint], stated: [Obstacle], line: Line) -> List<Hint> {
 
   claim is_fair_choice(result, possible, stated, line)
   claim loses_no_warning(result, possible, stated, line)
+  claim hides_nothing_taller(result, possible, stated, line)
+  claim every later in 0..result.size {
+    every earlier in 0..later { not repeats(result[later], result[earlier], line) }
+  }
+
+  unanswered = possible.filter(hint => not stated.any(it => hint.is_answered_by(it, line)))
+  prove every hint in possible {
+    unanswered.has(hint) == not (is_corrected(hint, stated) or is_matched(hint, stated, line))
+  }
+
+  tallest = tallest_at_each_point(unanswered)
+  listed = without_repeats(tallest, line)
+  prove every hint in unanswered {
+    any it in listed { repeats(hint, it, line) }
+  } by {
+    if tallest.first_where(it => stands_over(it, hint)) is some(top) {
+      taller_is_as_hard(line, top.obstacle, hint.obstacle)
+    }
+  }
+
+  listed
+}
+
+// One answer corrects all the hints of its kind at its distance, so she's shown only the tallest.
+fn tallest_at_each_point(hints: [Hint]) -> List<Hint> {
+  claim every it in result {
+    hints.has(it) and every hint in hints {
+      if it.shares_point(hint) { it.obstacle.tallest >= hint.obstacle.tallest }
+    }
+  }
+
+  claim every hint in hints {
+    any it in result { stands_over(it, hint) }
+  }
+
+  kept = hints.filter(hint => {
+    not hints.any(it => it.shares_point(hint) and it.obstacle.tallest > hint.obstacle.tallest)
+  })
+
+  prove every hint in hints {
+    any it in kept { stands_over(it, hint) }
+  } by {
+    top = hints.filter(it => it.shares_point(hint)).max_by(it => it.obstacle.tallest)
+    prove top is some(it) and kept.has(it)
+  }
+
+  kept
+}
+
+fn without_repeats(hints: [Hint], line: Line) -> List<Hint> {
+  require hints.all(it => it.obstacle.distance < line.length())
+
+  claim every it in result { hints.has(it) }
+  claim every hint in hints {
+    any it in result { repeats(hint, it, line) }
+  }
+
   claim every later in 0..result.size {
     every earlier in 0..later { not repeats(result[later], result[earlier], line) }
   }
 
   var found = List<Hint>()
-  for hint in possible {
-    if stated.any(it => hint.is_answered_by(it, line)) { continue }
+  for hint in hints {
     if not found.any(it => it.says_as_much(hint.obstacle, line)) { found.push(hint) }
   }
 
@@ -123,7 +179,11 @@ spec fn repeats(hint: Hint, other: Hint, line: Line) -> Bool {
   other.obstacle.kind == hint.obstacle.kind
     and other.near <= hint.obstacle.distance <= other.far
     and other.obstacle.tallest >= hint.obstacle.tallest
-    and line.sections_for(other.obstacle) >= line.sections_for(hint.obstacle)
+    and is_as_hard(line, other.obstacle, hint.obstacle)
+}
+
+spec fn stands_over(hint: Hint, other: Hint) -> Bool {
+  hint.shares_point(other) and hint.obstacle.tallest >= other.obstacle.tallest
 }
 
 spec fn is_corrected(hint: Hint, stated: [Obstacle]) -> Bool {
@@ -136,12 +196,16 @@ spec fn is_matched(hint: Hint, stated: [Obstacle], line: Line) -> Bool {
   any it in stated {
     it.kind == hint.obstacle.kind
       and hint.near <= it.distance <= hint.far
-      and line.sections_for(it) >= line.sections_for(hint.obstacle)
+      and is_as_hard(line, it, hint.obstacle)
   }
 }
 
 spec fn clears(line: Line, sections: Int, hint: Hint) -> Bool {
   passes_over(line, sections, hint.obstacle.distance, hint.obstacle.tallest)
+}
+
+fn Hint.shares_point(self, other: Hint) -> Bool {
+  @obstacle.kind == other.obstacle.kind and @obstacle.distance == other.obstacle.distance
 }
 
 fn Hint.covers(self, other: Obstacle) -> Bool {
@@ -151,14 +215,11 @@ fn Hint.covers(self, other: Obstacle) -> Bool {
 // At the hint's own distance she's correcting it. Elsewhere she may mean some other, lower thing.
 fn Hint.is_answered_by(self, stated: Obstacle, line: Line) -> Bool {
   @covers(stated)
-    and (stated.distance == @obstacle.distance
-      or line.sections_for(stated) >= line.sections_for(@obstacle))
+    and (stated.distance == @obstacle.distance or line.needs_as_many(stated, @obstacle))
 }
 
 fn Hint.says_as_much(self, other: Obstacle, line: Line) -> Bool {
-  @covers(other)
-    and @obstacle.tallest >= other.tallest
-    and line.sections_for(@obstacle) >= line.sections_for(other)
+  @covers(other) and @obstacle.tallest >= other.tallest and line.needs_as_many(@obstacle, other)
 }
 
 proof fn plan_is_warned_of(

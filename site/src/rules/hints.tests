@@ -104,3 +104,26 @@ test "a hint comes back if a lower roof makes it the worse of the two" {
   survey.set_roof_height(800)
   expect is_suggested(survey, :town_hall, :plan(:old_town))
 }
+
+// Her 10 m building is lower than the old town, and her 14 m one is taller.
+test "of a marked thing and an answer at one distance, the taller is listed" {
+  (tallest, source) = each((10, Source.plan(:old_town)), (14, Source.seen_toward(:mill)))
+  var survey = Survey(north_of_forner)
+  house = Obstacle { kind: :building, distance: 69, shortest: 9, tallest }
+  survey.add(Sighting { toward: :mill, obstacle: house })
+  survey.add(pines(:mill, 69))
+  expect found(survey, :town_hall) == [(source, 69), (:seen_toward(:mill), 69)]
+}
+
+// The building at 100 m matches the old town, but is too far from her low one to match that.
+test "a lower hint is listed once the taller one at its distance has been matched" {
+  var survey = Survey(north_of_forner)
+  house = Obstacle { kind: :building, distance: 69, shortest: 9, tallest: 10 }
+  survey.add(Sighting { toward: :mill, obstacle: house })
+  survey.add(Sighting {
+    toward: :town_hall,
+    obstacle: Obstacle { ..house, distance: 100, tallest: 14 },
+  })
+
+  expect found(survey, :town_hall) == [(:seen_toward(:mill), 69)]
+}

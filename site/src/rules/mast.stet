@@ -1,5 +1,5 @@
 // How many pole sections it takes to clear everything along one line.
-import ./clearance { Station, is_clear, lowest_antenna, room }
+import ./clearance { Station, is_clear, lower_is_clear, lowest_antenna, room }
 import ./obstacle { Obstacle }
 
 // In centimeters.
@@ -73,8 +73,8 @@ pub fn Line.sections_needed(self, obstacles: [Obstacle]) -> Int {
 pub fn Line.sections_over(self, distance: Int, height: Int) -> Int {
   require 0 < distance < @length()
   claim result >= 0
-  claim every sections: u32 {
-    passes_over(self, sections, distance, height) == (sections >= result)
+  claim every sections: Int {
+    (sections >= 0 and passes_over(self, sections, distance, height)) == (sections >= result)
   }
 
   max(0, (@antenna_over(distance, height) - @roof).ceil_div(section_length))
@@ -82,7 +82,7 @@ pub fn Line.sections_over(self, distance: Int, height: Int) -> Int {
 
 // The lowest altitude for the antenna that clears it.
 pub fn Line.antenna_over(self, distance: Int, height: Int) -> Int {
-  claim every sections: u32 {
+  claim every sections: Int {
     passes_over(self, sections, distance, height) == (@roof + 150 * sections >= result)
   }
 
@@ -97,6 +97,12 @@ pub fn Line.sections_for(self, obstacle: Obstacle) -> Int {
   }
 
   @sections_over(obstacle.distance, obstacle.tallest)
+}
+
+pub fn Line.needs_as_many(self, one: Obstacle, other: Obstacle) -> Bool {
+  claim result == is_as_hard(self, one, other)
+
+  @sections_over(one.distance, one.tallest) >= @sections_over(other.distance, other.tallest)
 }
 
 // The obstacle that calls for the most sections.
@@ -118,4 +124,26 @@ pub fn Line.room_over(self, obstacle: Obstacle, sections: Int) -> Int {
   claim not is_clear_at(self, sections, obstacle.distance, 100 * obstacle.tallest + result + 1)
 
   room(@station(obstacle.distance), @antenna(sections), @relay, @top_of(obstacle))
+}
+
+// No mast clears `one` that doesn't clear `other`, so it calls for at least as many sections.
+pub spec fn is_as_hard(line: Line, one: Obstacle, other: Obstacle) -> Bool {
+  every sections: Int {
+    if sections >= 0 and passes_over(line, sections, one.distance, one.tallest) {
+      passes_over(line, sections, other.distance, other.tallest)
+    }
+  }
+}
+
+pub proof fn taller_is_as_hard(line: Line, high: Obstacle, low: Obstacle) {
+  require low.distance == high.distance < line.length() and low.tallest <= high.tallest
+  claim is_as_hard(line, high, low)
+
+  (d1, d2, ground) = (low.distance, line.length() - low.distance, line.ground[low.distance])
+  (top, lower) = (ground + 100 * high.tallest, ground + 100 * low.tallest)
+  prove every antenna: i128 {
+    if is_clear(d1, d2, antenna, line.relay, top) { is_clear(d1, d2, antenna, line.relay, lower) }
+  } by {
+    lower_is_clear(d1, d2, antenna, line.relay, top, lower)
+  }
 }
