@@ -127,3 +127,38 @@ test "a lower hint is listed once the taller one at its distance has been matche
 
   expect found(survey, :town_hall) == [(:seen_toward(:mill), 69)]
 }
+
+// The most sections that any meter of the landmark calls for, if it's this tall.
+fn sections_through(landmark: Landmark, height: Int, roof: Roof, relay: Relay, line: Line) -> Int {
+  var most = 0
+  for meter in 10..line.length() {
+    (x, y) = Course(roof.spot, relay.spot()).point_at(meter)
+    if landmark.covers(x, y) { most = max(most, line.sections_over(meter, height)) }
+  }
+
+  most
+}
+
+test "however she corrects something marked, every line warns of a part that its mast won't clear" {
+  set_time_limit(120s)
+  (house, toward) = (each(House.all), each(Relay.all))
+  roof = Roof { ..house.roof(), height: each(house.height, 1500) }
+  lines = Relay.all.map(it => roof.line_to(it))
+  for hint in hints_toward(toward, Survey(roof), lines[Int(toward)]) {
+    :plan(landmark) = hint.source else panic("she has said nothing")
+    for tallest in [4, 9, landmark.tallest + 3] {
+      var survey = Survey(roof)
+      survey.add(Sighting { toward, obstacle: Obstacle { ..hint.obstacle, shortest: 2, tallest } })
+      for i, relay in Relay.all {
+        needed = sections_through(landmark, tallest, roof, relay, lines[i])
+        if needed == 0 or needed <= lines[i].sections_needed(survey.obstacles_toward(relay)) {
+          continue
+        }
+
+        expect hints_toward(relay, survey, lines[i]).any(it => {
+          it.obstacle.kind == landmark.kind and lines[i].sections_for(it.obstacle) >= needed
+        })
+      }
+    }
+  }
+}
