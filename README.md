@@ -24,11 +24,7 @@ another tab changes something. It's off while an obstacle's form is open.
 
 In each of these the page keeps its rules, and can still say "Yes!" to a link that won't work.
 
-1. **Should a correction speak for a whole wood?** At Can Pujol, pick the Pujol pines and change them
-   to 8–10 m. The sheet says "No mast", with no warning. But they're only counted at 261 m, the worst
-   point for 20 m pines. At 10 m, the nearer part of the wood calls for 3 sections. The page could
-   suggest the wood again, with her heights, wherever those call for a taller mast.
-2. **Should a sheet say that it depends on a repair that she only tried out?** At L’Obaga, switch on
+1. **Should a sheet say that it depends on a repair that she only tried out?** At L’Obaga, switch on
    Ermita – Castell. That's kept after a reload, as "The network today", and the printed sheet says
    "Yes! Join through Mas Roig" without mentioning it. The sheet could name such switches.
 
@@ -38,6 +34,8 @@ In each of these the page keeps its rules, and can still say "Yes!" to a link th
   line.
 - The mast is the fewest whole pole sections that will do.
 - A relay is offered only if it has its own working path to the gateway.
+- If the mast is too short for part of something marked, at the heights that you corrected it to,
+  the sheet warns you, unless you have corrected that warning too.
 
 The brief leaves the rest open, so these are this page's choices.
 
@@ -72,6 +70,14 @@ The brief leaves the rest open, so these are this page's choices.
   Otherwise it stays, though it doesn't hold up a recommendation. "Taken alone" leaves aside both
   your other answers and any mast that the bare ground calls for. The first 10 m from your roof are
   taken to be open yard, and no part of anything that's marked.
+- A correction of a marked wood, ridge or buildings gives all of it your two heights. It's suggested
+  once more, "With your heights", at its worst point for the taller, and that suggestion stays or
+  goes by the rule above. Of several corrections, the tallest is used.
+- **Correcting that second suggestion brings no third.** Those heights count at that one point, so
+  another part of the wood may then be in the way with no warning.
+- On another line through the same wood, a taller correction is suggested in place of the plan's
+  heights. A lower one never takes a warning away there. Once you have answered the taller, that
+  line's own suggestion is listed if it still applies.
 - Where suggestions of one kind have the same distance, only the tallest is listed.
 - The same thing isn't suggested twice. One of your answers toward another relay isn't listed apart
   while an earlier suggestion that's still listed has the same kind and place, is at least as tall,
@@ -138,15 +144,18 @@ rounded or drawn.
 **The suggestions** (`hints_toward` in hints.stet, and finding.stet)
 
 - Each marked wood, ridge or group of buildings that the line crosses beyond your yard is found,
-  with its heights, its extent and a point where it calls for the most sections. So is each of your
-  answers toward another relay that's measured as alongside the line, within 15 m. Nothing else is.
+  with its heights, its extent and a point where it calls for the most sections. It's found again
+  with the heights of your tallest correction on that line, and of your tallest toward any relay. So
+  is each of your answers toward another relay that's measured as alongside the line, within 15 m.
+  Nothing else is.
 - One that was found is dropped if you have corrected or matched it, and otherwise only if it repeats
   one that's kept. The rest come nearest first, and no two have the same kind and distance.
 - None is lower than another of its kind at its distance that you haven't matched, so counting it
   never removes the warning about a taller one there.
 - So if a mast that clears your answers is too short for one that you haven't corrected, a
   suggestion of that kind for which it's too short is kept. For something marked, that goes for
-  every meter of it that's on the line.
+  every meter of it that's on the line, at the plan's heights and at those of your tallest
+  corrections, unless you have an answer of that kind at the worst point for those heights.
 
 Whether a point is inside something marked, and how far a point is from the line, are only tested.
 

@@ -1,6 +1,6 @@
 // A correction gives all of a marked wood, ridge or group of buildings her heights.
 import test_tabs { BrowserTab, css }
-import ./helpers { click_each, heading, start_at, text_of }
+import ./helpers { add, click_each, heading, start_at, text_of }
 
 with test_tabs
 
@@ -55,4 +55,20 @@ test "buildings that she made taller toward one relay are as tall on the line to
     == "The old town | With your heights: at 52 m, 13–15 m tall"
   click_each(tab, ["Count The old town", "Save"])
   expect text_of(tab, "#mast > strong") == "9 m mast" and tab.count(css("#hints")) == 0
+}
+
+test "correcting the second suggestion brings no third" {
+  tab = start_at("Can Pujol")
+  correct(tab, "The Pujol pines", 8, 10)
+  correct(tab, "The Pujol pines", 2, each(3, 12))
+  expect heading(tab) == "Any trees toward Dipòsit?" and tab.count(css("#hints")) == 0
+}
+
+test "of several corrections, the one with the tallest estimate gives both heights" {
+  tab = start_at("Can Pujol")
+  for (shortest, tallest) in each([(9, 9), (4, 10)], [(4, 10), (9, 9)]) {
+    add(tab, "trees", 261, shortest, tallest)
+  }
+
+  expect 100 <= pines_distance(tab, "4–10") <= 120
 }

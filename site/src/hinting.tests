@@ -59,9 +59,11 @@ test "a hint that she has corrected goes, for as long as the correction stands" 
   tab.type("One estimate", "8")
   tab.type("Other estimate", "10")
   click_each(tab, ["Save", "No more trees", "No ridges", "No buildings"])
-  expect heading(tab) == "Yes! Join through Dipòsit" and tab.count(css("#hints")) == 0
+  expect heading(tab) == "Yes! Join through Dipòsit"
+  expect tab.texts(css("#hints small")).map(it => it.starts_with("With your heights")) == [true]
   tab.click("Remove Trees at 261 m")
-  expect text_of(tab, "#hints strong") == "The Pujol pines"
+  expect text_of(tab, "#hints strong, #hints small")
+    == "The Pujol pines | On the plan: at 261 m, 14–20 m tall"
 }
 
 test "a low tree doesn't silence what she saw toward another relay" {

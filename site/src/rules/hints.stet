@@ -1,5 +1,5 @@
 // What may be on a line that she hasn't mentioned. A hint never counts until she saves it.
-import ./finding { covers_the_plan, is_worst_point, possible_hints, runs_into }
+import ./finding { is_found, is_worst_point, possible_hints, runs_into, tallest_corrections }
 import ./landmarks { Landmark }
 import ./mast { Line, is_as_hard, passes_over, taller_is_as_hard, will_do }
 import ./network { Relay }
@@ -7,7 +7,8 @@ import ./obstacle { Obstacle }
 import ./plan { Course }
 import ./survey { Survey }
 
-pub type Source = plan(Landmark) | seen_toward(Relay)
+// A landmark has the plan's heights, or those that she corrected it to.
+pub type Source = plan(Landmark) | corrected(Landmark) | seen_toward(Relay)
 
 // It lies along the line from `near` to `far`, and `obstacle` is its most troublesome point.
 pub data Hint { source: Source, near: Int, far: Int, obstacle: Obstacle }
@@ -17,10 +18,20 @@ pub data Hint { source: Source, near: Int, far: Int, obstacle: Obstacle }
 pub fn hints_toward(relay: Relay, survey: Survey, line: Line) -> List<Hint> {
   spec possible = possible_hints(relay, survey, line)
   spec stated = survey.obstacles_toward(relay)
+  spec way = Course(survey.roof.spot, relay.spot())
   claim is_fair_choice(result, possible, stated, line)
   claim loses_no_warning(result, possible, stated, line)
   claim hides_nothing_taller(result, possible, stated, line)
-  claim warns_of_the_plan(result, stated, Course(survey.roof.spot, relay.spot()), line)
+  claim every landmark: Landmark {
+    warns_of(result, stated, landmark, landmark.tallest, way, line)
+  }
+
+  claim every landmark: Landmark {
+    every it in tallest_corrections(landmark, relay, survey, line) {
+      warns_of(result, stated, landmark, it.tallest, way, line)
+    }
+  }
+
   claim every later in 0..result.size {
     every earlier in 0..later {
       (one, other) = (result[earlier].obstacle, result[later].obstacle)
@@ -31,7 +42,7 @@ pub fn hints_toward(relay: Relay, survey: Survey, line: Line) -> List<Hint> {
   found = possible_hints(relay, survey, line)
   obstacles = survey.obstacles_toward(relay)
   listed = left_out(found, obstacles, line).sorted_by(it => it.obstacle.distance)
-  proof plan_is_warned_of(listed, found, obstacles, Course(survey.roof.spot, relay.spot()), line)
+  proof plan_is_warned_of(listed, found, obstacles, way, line)
   listed
 }
 
@@ -157,19 +168,26 @@ spec fn hides_nothing_taller(
   }
 }
 
-// No mast that clears her answers runs into anything on the plan without a warning, unless she has
-// given her own heights for its worst point.
-spec fn warns_of_the_plan(listed: [Hint], stated: [Obstacle], course: Course, line: Line) -> Bool {
-  every landmark: Landmark, sections: u32 {
+// If the landmark is this tall, no mast that clears her answers runs into it without a warning,
+// unless she has given her own heights for the point that's then the worst.
+spec fn warns_of(
+  listed: [Hint],
+  stated: [Obstacle],
+  landmark: Landmark,
+  height: Int,
+  course: Course,
+  line: Line,
+) -> Bool {
+  every sections: u32 {
     is_warned = any it in listed {
       it.obstacle.kind == landmark.kind and not clears(line, sections, it)
     }
 
     has_corrected = any it in stated {
-      it.kind == landmark.kind and is_worst_point(landmark, course, line, it.distance)
+      it.kind == landmark.kind and is_worst_point(landmark, height, course, line, it.distance)
     }
 
-    if will_do(line, stated, sections) and runs_into(landmark, course, line, sections) {
+    if will_do(line, stated, sections) and runs_into(landmark, height, course, line, sections) {
       is_warned or has_corrected
     }
   }
@@ -229,6 +247,10 @@ proof fn plan_is_warned_of(
   course: Course,
   line: Line,
 ) {
-  require covers_the_plan(found, course, line) and loses_no_warning(listed, found, stated, line)
-  claim warns_of_the_plan(listed, stated, course, line)
+  require loses_no_warning(listed, found, stated, line)
+  claim every landmark: Landmark, height: Int {
+    if is_found(found, landmark, height, course, line) {
+      warns_of(listed, stated, landmark, height, course, line)
+    }
+  }
 }

@@ -128,6 +128,31 @@ test "a lower hint is listed once the taller one at its distance has been matche
   expect found(survey, :town_hall) == [(:seen_toward(:mill), 69)]
 }
 
+fn correct_pines(edit survey: Survey, toward: Relay, tallest: Int) {
+  marked = hints_toward(toward, Survey(survey.roof), survey.roof.line_to(toward))[0]
+  expect marked.source == :plan(:pujol_pines)
+  survey.add(Sighting { toward, obstacle: Obstacle { ..marked.obstacle, shortest: 2, tallest } })
+}
+
+fn heights(survey: Survey, relay: Relay) -> List<(Source, Int)> {
+  hints_toward(relay, survey, survey.roof.line_to(relay))
+    .map(it => (it.source, Int(it.obstacle.tallest)))
+}
+
+test "a correction toward one relay never lowers a warning toward another" {
+  var survey = Survey(House.pujol.roof())
+  correct_pines(edit survey, :mill, each(10, 20))
+  expect heights(survey, :water_tower) == [(:plan(:pujol_pines), 20)]
+}
+
+// At 25 m, the pines' worst point is the plan's own, where she has said that they're 10 m.
+test "a taller correction toward another relay doesn't silence the one on this line" {
+  var survey = Survey(House.pujol.roof())
+  correct_pines(edit survey, :water_tower, 10)
+  correct_pines(edit survey, :mill, 25)
+  expect heights(survey, :water_tower) == [(:corrected(:pujol_pines), 10)]
+}
+
 // The most sections that any meter of the landmark calls for, if it's this tall.
 fn sections_through(landmark: Landmark, height: Int, roof: Roof, relay: Relay, line: Line) -> Int {
   var most = 0

@@ -30,11 +30,13 @@ pub view HintList(title: Str, found: [Hint]) {
 
 fn name(hint: Hint) -> Text {
   match hint.source {
-    :plan(landmark) => landmark.label
+    :plan(landmark) | :corrected(landmark) => landmark.label
     :seen_toward(relay) => "The {hint.obstacle.kind.name} toward {relay.label}"
   }
 }
 
-fn origin(source: Source) -> Str {
-  if source is :plan(_) { "On the plan" } else { "From your answers" }
+table origin(source: Source) -> Str {
+  :plan(_)        => "On the plan"
+  :corrected(_)   => "With your heights"
+  :seen_toward(_) => "From your answers"
 }
