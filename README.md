@@ -22,11 +22,12 @@ another tab changes something. It's off while an obstacle's form is open.
 
 ## Open questions for the owner
 
-In each of these the page keeps its rules, and can still say "Yes!" to a link that won't work.
-
-1. **Should a sheet say that it depends on a repair that she only tried out?** At L’Obaga, switch on
-   Ermita – Castell. That's kept after a reload, as "The network today", and the printed sheet says
-   "Yes! Join through Mas Roig" without mentioning it. The sheet could name such switches.
+1. **Should something just behind the roof count?** It does now, since the rule covers everything
+   within 2 m of a line, and every line starts at the roof. So a 30 m tree at 2 m blocks every relay,
+   even one that lies the other way. At 3 m it only counts on the lines that pass it.
+2. **Should a correction reach other lines through the same wood?** It does now, but only to warn of
+   more. At Cal Forner, make the old town 13–15 m toward Ajuntament, and it's suggested at those
+   heights toward Dipòsit. Make it 3–4 m, and Dipòsit still has the plan's 8–12 m.
 
 ## The rules
 
@@ -36,6 +37,7 @@ In each of these the page keeps its rules, and can still say "Yes!" to a link th
 - A relay is offered only if it has its own working path to the gateway.
 - If the mast is too short for part of something marked, at the heights that you corrected it to,
   the sheet warns you, unless you have corrected that warning too.
+- No sheet depends on a switch that you flipped without saying so.
 
 The brief leaves the rest open, so these are this page's choices.
 
@@ -85,6 +87,9 @@ The brief leaves the rest open, so these are this page's choices.
 - In the side view, a height label that would overlap another goes lower. Where a crowd leaves no
   room, those of the obstacles that call for the most sections are placed first, and the rest are
   left out. The list has every height.
+- Today's network is the one on a fresh page. While any switch differs from it, every sheet, and the
+  page that says a roof can't join, names each such switch, relays before links, on screen and in
+  print. The heading over the switches then reads "The network as you have set it".
 - Moving the roof clears the answers, and changing its height keeps them.
 - All tabs show the same answers. If one has missed another's change, its next press saves nothing,
   and brings it up to date.
@@ -123,7 +128,7 @@ and the row that you chose is only tested.
 These take the ground's altitude at a point (`ground_at`) as given, and stop before a figure is
 rounded or drawn.
 
-**The advice** (advice.stet, prospect.stet, network.stet, doubt.stet)
+**The advice** (advice.stet, prospect.stet, network.stet, notebook.stet, doubt.stet)
 
 - For every relay that's offered, recommended or not, the mast keeps the clear space above the
   ground at every meter, and above the tallest estimate of everything that's stated toward it or
@@ -138,6 +143,9 @@ rounded or drawn.
 - A relay is ruled out only for a reason that's true: it's off, has no working path, is out of
   range, or can't be cleared with six sections. The advice is that a roof can't join only if every
   relay is ruled out.
+- The changes that you tried are just the switches that differ from a fresh page's, each as you set
+  it. If there are none, any path that's offered works today. Their order, and that the sheet shows
+  them, are only tested.
 - The mast in a tip on what to measure is too short now, and would do if that obstacle were only as
   tall as its shortest estimate.
 

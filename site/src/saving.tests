@@ -104,3 +104,26 @@ test "while a form hides her answers, no press loses one beyond the reach of Und
   if tab.stored(:local, "notebook") != before { tab.click("Undo") }
   expect tab.stored(:local, "notebook") == before
 }
+
+// As the page saved it before an obstacle counted on other lines, or a switch was named.
+test "answers that an earlier version saved still load" {
+  trees = `{"kind":"trees","distance":100,"shortest":10,"tallest":12}`
+  answered = ["trees", "ridge", "building"].map(it => "\{\"toward\":\"mill\",\"kind\":\"{it}\"}")
+  tab = open_tab("/")
+  tab.store(
+    :local,
+    "notebook",
+    `{"survey":{"roof":{"spot":{"x":1010,"y":1000},"height":800},`
+      + `"sightings":[{"toward":"town_hall","obstacle":`
+      + trees
+      + `}],`
+      + `"answered":[`
+      + answered.join(",")
+      + `]},`
+      + `"outages":{"relays":[],"links":["hermitage_castle"]},"is_placed":true}`,
+  )
+  tab.reload()
+  expect heading(tab) == "Yes! Join through Molí"
+  expect text_of(tab, "#tried, #mast > strong")
+    == "Worked out with changes that you tried: Molí on. | 7.5 m mast"
+}

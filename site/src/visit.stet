@@ -31,6 +31,7 @@ pub live is_placed = @notebook.is_placed
 pub live can_undo = @history.can_undo() and @draft is none
 pub live is_fresh = @notebook == Notebook {}
 pub live outages = @notebook.outages
+pub live flips = @notebook.flips()
 pub live is_gateway_off = @outages.relays.has(gateway)
 pub live advice = advise(@survey, @outages)
 

@@ -1,6 +1,7 @@
 // How the page puts figures and verdicts into words.
 import ./rules/mast { max_sections, section_length }
-import ./rules/network { Relay }
+import ./rules/network { Link, Relay }
+import ./rules/notebook { Flip }
 import ./rules/obstacle { Obstacle }
 import ./rules/prospect { Prospect }
 import ./rules/roof { radio_range }
@@ -20,6 +21,17 @@ pub fn meters(centimeters: Int) -> Text { "{F64(centimeters) / 100.0}{unit}" }
 pub fn distance(length: Int) -> Text { "{length.with_commas()}{unit}" }
 
 pub fn path(relays: [Relay]) -> Text { relays.map(it => "{it.label}").join(" → ") }
+
+pub fn link_name(link: Link) -> Text { "{link.one.label} – {link.other.label}" }
+
+pub fn flip(it: Flip) -> Text {
+  match it {
+    :relay(relay, is_on) => "{relay.label} {on_or_off(is_on)}"
+    :link(link, is_on) => "{link_name(link)} {on_or_off(is_on)}"
+  }
+}
+
+fn on_or_off(is_on: Bool) -> Str { if is_on { "on" } else { "off" } }
 
 pub fn verdict(prospect: Prospect) -> Text {
   match prospect.status {

@@ -36,7 +36,7 @@ pub view NetworkBoard() {
   live table =
     data_table.table(@rows, row => "{row.relay.name}", @columns, default_sort: "distance")
 
-  <h2>"The network today"</h2>
+  <h2>if visit.flips.is_empty() { "The network today" } else { "The network as you have set it" }</h2>
   <p class="muted">
     "A relay is no use to you unless it can reach the gateway at the town hall. "
     "Flip a switch to see what an outage or a repair would mean for your roof."
@@ -54,10 +54,19 @@ pub view NetworkBoard() {
           checked={not visit.outages.links.has(link)}
           on.change={visit.set_link(link, checked)}
         />
-        "{link.one.label} – {link.other.label}"
+        {words.link_name(link)}
       </label>
     }
   </fieldset>
+}
+
+// The switches aren't printed, so a verdict that may depend on them carries this.
+pub view TriedChanges() {
+  if visit.flips.is_empty() { return }
+
+  <div id="tried" class="alert warning">
+    "Worked out with changes that you tried: {visit.flips.map(words.flip).join(", ")}."
+  </div>
 }
 
 view RelayCell(row: RelayRow, field: Str) {

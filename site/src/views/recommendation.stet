@@ -8,6 +8,7 @@ import ../words
 import ./answers { Answers }
 import ./hint_list { HintList }
 import ./instruments { Compass, MastPicture }
+import ./network_board { TriedChanges }
 
 pub view Recommendation(prospect: Prospect) {
   label = prospect.relay.label
@@ -15,6 +16,7 @@ pub view Recommendation(prospect: Prospect) {
   <h2 id="step" tabindex="-1">
     if visit.is_following_advice { "Yes! Join through {label}" } else { "{label} would work too" }
   </h2>
+  <TriedChanges/>
   <Fitting prospect={prospect}/>
   <HintList title="Check before you build. This leaves out:" found={visit.hints}/>
   <p id="path">

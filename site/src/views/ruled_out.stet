@@ -5,6 +5,7 @@ import ../rules/prospect { Prospect }
 import ../visit
 import ../words
 import ./answers { Answers }
+import ./network_board { TriedChanges }
 
 fn reason(prospect: Prospect) -> Text {
   words.reason(prospect, visit.survey.obstacles_toward(prospect.relay))
@@ -43,6 +44,7 @@ pub view RuledOut(prospect: Prospect) {
 
 pub view NoLink() {
   <h2 id="step" tabindex="-1">"Not from this roof, for now"</h2>
+  <TriedChanges/>
   <p>
     if visit.is_gateway_off {
       {words.gateway_off}
