@@ -31,7 +31,9 @@ pub fn flip(it: Flip) -> Text {
   }
 }
 
-fn on_or_off(is_on: Bool) -> Str { if is_on { "on" } else { "off" } }
+fn on_or_off(is_on: Bool) -> Str {
+  if is_on { "on" } else { "off" }
+}
 
 pub fn verdict(prospect: Prospect) -> Text {
   match prospect.status {

@@ -12,7 +12,10 @@ pub data Advice { prospects: List<Prospect>, step: Step }
 
 pub fn advise(survey: Survey, outages: Outages) -> Advice {
   // Each prospect is judged along its own line from her roof.
-  claim every it in result.prospects { it.line == survey.roof.line_to(it.relay) }
+  claim every it in result.prospects {
+    if survey.roof.line_to(it.relay) returns line { it.line == line }
+  }
+
   claim every relay: Relay {
     any it in result.prospects { it.relay == relay }
   }

@@ -36,7 +36,9 @@ pub view NetworkBoard() {
   live table =
     data_table.table(@rows, row => "{row.relay.name}", @columns, default_sort: "distance")
 
-  <h2>if visit.flips.is_empty() { "The network today" } else { "The network as you have set it" }</h2>
+  <h2>
+    if visit.flips.is_empty() { "The network today" } else { "The network as you have set it" }
+  </h2>
   <p class="muted">
     "A relay is no use to you unless it can reach the gateway at the town hall. "
     "Flip a switch to see what an outage or a repair would mean for your roof."
