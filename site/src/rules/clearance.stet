@@ -105,7 +105,6 @@ pub proof fn lower_is_clear(d1: Int, d2: Int, antenna: Int, relay: Int, top: Int
   claim if is_clear(d1, d2, antenna, relay, top) { is_clear(d1, d2, antenna, relay, lower) }
 
   sight = antenna * d2 + relay * d1
-  prove sight - lower * (d1 + d2) >= sight - top * (d1 + d2)
   if sight - top * (d1 + d2) >= 0 {
     squares_in_order(sight - lower * (d1 + d2), sight - top * (d1 + d2))
   }

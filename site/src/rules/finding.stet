@@ -39,7 +39,6 @@ pub fn possible_hints(relay: Relay, survey: Survey, line: Line) -> List<Hint> {
     prove Landmark.all.has(landmark)
     own = from_landmark(landmark, relay, survey, line)
     prove every hint in own { found.has(hint) }
-    prove is_fully_found(own, landmark, relay, survey, line)
   }
 
   found

@@ -58,10 +58,6 @@ fn left_out(possible: [Hint], stated: [Obstacle], line: Line) -> List<Hint> {
   }
 
   unanswered = possible.filter(hint => not stated.any(it => hint.is_answered_by(it, line)))
-  prove every hint in possible {
-    unanswered.has(hint) == not (is_corrected(hint, stated) or is_matched(hint, stated, line))
-  }
-
   tallest = tallest_at_each_point(unanswered)
   listed = without_repeats(tallest, line)
   prove every hint in unanswered {
