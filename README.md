@@ -78,8 +78,8 @@ The brief leaves the rest open, so these are this page's choices.
 - **Correcting that second suggestion brings no third.** Those heights count at that one point, so
   another part of the wood may then be in the way with no warning.
 - On another line through the same wood, a taller correction is suggested in place of the plan's
-  heights. A lower one never takes a warning away there. Once you have answered the taller, that
-  line's own suggestion is listed if it still applies.
+  heights. Once you have answered it, that line's own suggestion is listed if it still applies. A
+  lower correction takes no warning away there, unless it stands on that line too.
 - Where suggestions of one kind have the same distance, only the tallest is listed.
 - The same thing isn't suggested twice. One of your answers toward another relay isn't listed apart
   while an earlier suggestion that's still listed has the same kind and place, is at least as tall,
@@ -153,14 +153,14 @@ rounded or drawn.
 
 - Each marked wood, ridge or group of buildings that the line crosses beyond your yard is found,
   with its heights, its extent and a point where it calls for the most sections. It's found again
-  with the heights of your tallest correction on that line, and of your tallest toward any relay. So
-  is each of your answers toward another relay that's measured as alongside the line, within 15 m.
-  Nothing else is.
+  with the heights of your tallest correction on that line, and of your tallest toward any relay.
+  Each of your answers toward another relay that's measured as alongside the line, within 15 m, is
+  found too. Nothing else is.
 - One that was found is dropped if you have corrected or matched it, and otherwise only if it repeats
   one that's kept. The rest come nearest first, and no two have the same kind and distance.
-- None is lower than another of its kind at its distance that you haven't matched, so counting it
-  never removes the warning about a taller one there.
-- So if a mast that clears your answers is too short for one that you haven't corrected, a
+- One that's kept is the tallest of its kind at its distance, apart from any that you have matched.
+  So counting it never removes the warning about a taller one there.
+- If a mast that clears your answers is too short for one that you haven't corrected, a
   suggestion of that kind for which it's too short is kept. For something marked, that goes for
   every meter of it that's on the line, at the plan's heights and at those of your tallest
   corrections, unless you have an answer of that kind at the worst point for those heights.
@@ -171,6 +171,8 @@ Whether a point is inside something marked, and how far a point is from the line
 
 - The ground's altitude at a point, the 25 m round each relay, the bearing and the tilt, the
   cigar's upper edge, and the rounding of the "Clear by" figures.
+- Where an obstacle stands on another relay's line. That's compared with a model in whole numbers,
+  from random roofs that are about in line with two relays.
 - That a path has the fewest hops, which relays are listed as passed over, and that the tip on what
   to measure is given whenever one could help, with the shortest mast that it could promise.
 - All that the page shows and does: the words, the drawings, the form, dragging, saving and Undo.
