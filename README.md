@@ -7,8 +7,8 @@ been tried in Chromium.
 1. **Put your roof on the plan,** by a click, a drag or the arrow keys, and say how high it is. A
    key moves it 10 m, or 100 m with Shift and 1 m with Alt.
 2. **Say what stands toward the most promising relay:** trees, then ridges, then buildings. Give each
-   a distance and a range of heights. The page suggests what the plan shows on that line, and moves
-   to the next relay if yours is blocked.
+   a distance, or its two edges, and a range of heights. The page suggests what the plan shows on
+   that line, and moves to the next relay if yours is blocked.
 3. **Get a side view, a mast height and a direction to aim,** on a sheet that prints.
 
 Under the plan, you can switch relays and links off and on to see what an outage or a repair would
@@ -20,23 +20,15 @@ another tab changes something. It's off while an obstacle's form is open.
     stet prove
     stet release        # writes the site to site/dist
 
-## Open questions for the owner
-
-1. **Should something just behind the roof count?** It does now, since the rule covers everything
-   within 2 m of a line, and every line starts at the roof. So a 30 m tree at 2 m blocks every relay,
-   even one that lies the other way. At 3 m it only counts on the lines that pass it.
-2. **Should a correction reach other lines through the same wood?** It does now, but only to warn of
-   more. At Cal Forner, make the old town 13–15 m toward Ajuntament, and it's suggested at those
-   heights toward Dipòsit. Make it 3–4 m, and Dipòsit still has the plan's 8–12 m.
-
 ## The rules
 
-- A recommended link clears the tallest estimate of everything that you stated within 2 m of its
+- A recommended link clears the tallest estimate at every meter of everything that counts on its
   line.
 - The mast is the fewest whole pole sections that will do.
+- Lengthening an obstacle never shortens the mast toward any relay.
 - A relay is offered only if it has its own working path to the gateway.
-- If the mast is too short for part of something marked, at the heights that you corrected it to,
-  the sheet warns you, unless you have corrected that warning too.
+- If the mast is too short for any meter of something marked, at the plan's heights or your tallest
+  correction's, the sheet warns you, unless you have corrected it on that line.
 - No sheet depends on a switch that you flipped without saying so.
 
 The brief leaves the rest open, so these are this page's choices.
@@ -44,7 +36,15 @@ The brief leaves the rest open, so these are this page's choices.
 - "Clear" means the whole first Fresnel zone at 5 GHz, measured straight down from the sight line.
   Installers often settle for 60% of it. The Earth's curve is left out, and is under 8 cm here. On a
   steep line the true zone hangs a little lower: about 20 cm on a 25 m link, and 3 cm on a 100 m one.
-- The plan's own ground has to be cleared too. An obstacle stands on it, at one point on the line.
+- The plan's own ground has to be cleared too. An obstacle stands on it, at one point or along a
+  stretch of the line.
+- If "Other edge" is empty or the same as "Distance", the obstacle is a point. Otherwise it's a
+  stretch between the two, which can be typed in either order. Typing or sliding one never changes
+  the other.
+- A stretch stands at every whole meter from edge to edge, with its heights measured from the ground
+  at each. It calls for as many sections as its worst meter, "Clear by" is its least room, and the
+  tip on what to measure lowers all of it. Answers that were saved before there were stretches load
+  as points.
 - An obstacle's two heights can be typed in either order, and typing one never changes the other.
   The smaller is saved as the shortest estimate, and the larger as the tallest. The form's verdict
   and the side view are for just what would be saved, so while a figure is refused, the side view
@@ -54,36 +54,39 @@ The brief leaves the rest open, so these are this page's choices.
   down to whole meters, for these limits and for which relay is nearer.
 - The most promising relay is the nearest one that isn't ruled out. If several have been surveyed
   and work, the one with the shortest mast is recommended, and the nearer one wins a tie.
-- An obstacle counts toward the relay that it was stated for, and toward any other whose line comes
-  within 2 m of it, even if its own relay can't be used. There it counts as if you had stated it, at
-  the nearest meter between the roof and that relay, but it finishes no question. A line includes
-  its ends, so something that's 1 or 2 m from the roof counts toward every relay.
+- An obstacle counts toward the relay that it was stated for, even if that relay can't be used. Each
+  of its meters that's within 2 m of another relay's line is placed at the nearest meter between the
+  roof and that relay. They count there as one obstacle, from the first to the last, as if you had
+  stated it, but it finishes no question.
+- It never counts toward a relay whose direction is more than 90° from its own relay's. Otherwise a
+  line includes its ends, so something that's 1 or 2 m from the roof counts on every line up to 90°
+  away.
 - It stays one answer. Each list names the relay that it was stated toward, if that's another. You
   can remove it from any of them, and change it in its own relay's.
-- One that's more than 2 m from a line, and within 15 m, is suggested there. A suggestion never
-  counts until it's saved, but a recommendation lists any that were left out.
+- The rest of its meters that are within 15 m of a line make one suggestion there. Something marked
+  is suggested from its first meter on the line to its last. The first 10 m from your roof are taken
+  to be open yard, and no part of anything that's marked.
+- Picking a suggestion fills in both edges. It never counts until it's saved, but a recommendation
+  lists any that were left out.
 - A suggestion goes, from the questions and from the sheet, only while an obstacle of the same kind
   counts toward that relay, and either:
-  - it's at exactly the suggestion's distance, whatever its heights, since that's a correction; or
-  - it's elsewhere in the same marked wood, ridge or buildings (for a suggestion from your answers,
-    within 15 m of it), and taken alone it calls for at least as many sections as the suggestion
-    would, taken alone.
+  - it has exactly the suggestion's two edges, whatever its heights, since that's a correction; or
+  - at least one of its meters is in the same marked wood, ridge or buildings (for a suggestion from
+    your answers, within 15 m of it), and taken alone it calls for at least as many sections as the
+    suggestion would, taken alone. That's a match.
 
   Otherwise it stays, though it doesn't hold up a recommendation. "Taken alone" leaves aside both
-  your other answers and any mast that the bare ground calls for. The first 10 m from your roof are
-  taken to be open yard, and no part of anything that's marked.
-- A correction of a marked wood, ridge or buildings gives all of it your two heights. It's suggested
-  once more, "With your heights", at its worst point for the taller, and that suggestion stays or
-  goes by the rule above. Of several corrections, the tallest is used.
-- **Correcting that second suggestion brings no third.** Those heights count at that one point, so
-  another part of the wood may then be in the way with no warning.
-- On another line through the same wood, a taller correction is suggested in place of the plan's
-  heights. Once you have answered it, that line's own suggestion is listed if it still applies. A
-  lower correction takes no warning away there, unless it stands on that line too.
-- Where suggestions of one kind have the same distance, only the tallest is listed.
+  your other answers and any mast that the bare ground calls for.
+- **Trimming a wood and lowering it leaves the warning.** With other edges your answer isn't a
+  correction, and if it calls for fewer sections it isn't a match. To be rid of the warning, keep
+  both of the suggestion's edges, and change only its heights.
+- If your tallest correction of something marked is taller than the plan, it's suggested "With your
+  heights" on other lines through the same landmark, in place of the plan's. A lower one leaves the
+  plan's warning there, unless it counts on that line too, with exactly that line's two edges.
+- Of suggestions of one kind with the same two edges, only the tallest is listed.
 - The same thing isn't suggested twice. One of your answers toward another relay isn't listed apart
-  while an earlier suggestion that's still listed has the same kind and place, is at least as tall,
-  and calls for at least as many sections.
+  while an earlier suggestion that's still listed has the same kind, is at least as tall, and calls
+  for at least as many sections, if they're in the same place. As for a match, one meter is enough.
 - In the side view, a height label that would overlap another goes lower. Where a crowd leaves no
   room, those of the obstacles that call for the most sections are placed first, and the rest are
   left out. The list has every height.
