@@ -92,3 +92,12 @@ test "the same trees, stated toward both relays, are two answers and are drawn o
   expect text_of(tab, "#obstacles span, #obstacles .origin")
     == "Trees at 100 m, 10–12 m tall | Stated toward Ajuntament | Trees at 120 m, 10–12 m tall"
 }
+
+test "a tree by the roof costs nothing toward a relay that lies the other way" {
+  tab = start_at("Can Pujol")
+  add(tab, "trees", 2, 10, 12)
+  expect text_of(tab, "#caption") == "So far, clear with a 6 m mast"
+  tab.click("Look at Ajuntament")
+  expect text_of(tab, "#caption") == "So far, clear with no mast"
+  expect tab.count(css("#obstacles")) == 0 and text_of(tab, "#hints strong") == "The almond trees"
+}

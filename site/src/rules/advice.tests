@@ -126,8 +126,9 @@ test "from any roof, each mast is just enough" (spot: Spot, pines: [(Relay, Mete
   }
 }
 
-// Where an answer stands on the line to a relay, if it's within 2 m of any part of that line. It's
-// worked out in whole numbers, scaled by `own_length`, and shares no geometry with the rules.
+// Where an answer stands on the line to a relay, if it's within 2 m of any part of that line and
+// isn't behind the roof. It's worked out in whole numbers, scaled by `own_length`, and shares no
+// geometry with the rules.
 fn standing_on(relay: Relay, from: Spot, seen: Sighting) -> Obstacle? {
   if seen.toward == relay { return seen.obstacle }
   (own_length, length) = (from.distance_to(seen.toward.spot()), from.distance_to(relay.spot()))
@@ -135,9 +136,10 @@ fn standing_on(relay: Relay, from: Spot, seen: Sighting) -> Obstacle? {
   y = (seen.toward.y - from.y) * seen.obstacle.distance
   (east, south) = (relay.x - from.x, relay.y - from.y)
   (along, squared) = (x * east + y * south, east * east + south * south)
+  if along < 0 { return none }
   limit = (2 * own_length).pow(2)
   is_beside =
-    0 <= along <= own_length * squared and (x * south - y * east).abs() <= (limit * squared).isqrt()
+    along <= own_length * squared and (x * south - y * east).abs() <= (limit * squared).isqrt()
   is_at_relay = (x - east * own_length).pow(2) + (y - south * own_length).pow(2) <= limit
   if not (is_beside or is_at_relay or seen.obstacle.distance <= 2) { return none }
   nearest_meter = (2 * along + own_length * length) / (2 * own_length * length)

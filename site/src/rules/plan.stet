@@ -60,6 +60,11 @@ pub fn Course.gap_to(self, x: F64, y: F64) -> F64 {
   (dx - east * part).hypot(dy - south * part)
 }
 
+// Whether the two directions are more than 90° apart.
+pub fn Course.faces_away_from(self, other: Course) -> Bool {
+  (@to.x - @from.x) * (other.to.x - other.from.x) + (@to.y - @from.y) * (other.to.y - other.from.y) < 0
+}
+
 fn Course.heading(self) -> (F64, F64) {
   (F64(@to.x - @from.x) / F64(@length), F64(@to.y - @from.y) / F64(@length))
 }

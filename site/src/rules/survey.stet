@@ -21,7 +21,9 @@ pub fn Sighting.on_line_to(self, relay: Relay, roof: Roof) -> Obstacle? {
   spec way = Course(roof.spot, relay.spot())
   spec place = @place(roof.spot)
   claim (result is not none)
-    == (@toward == relay or @obstacle.distance <= 2 or way.gap_to(place.0, place.1) <= 2.0)
+    == (@toward == relay
+      or (not Course(roof.spot, @toward.spot()).faces_away_from(way)
+        and (@obstacle.distance <= 2 or way.gap_to(place.0, place.1) <= 2.0)))
   claim if @toward == relay { result == @obstacle }
   claim if @toward != relay and result is some(it) {
     it == Obstacle { ..@obstacle, distance: it.distance }
@@ -30,6 +32,7 @@ pub fn Sighting.on_line_to(self, relay: Relay, roof: Roof) -> Obstacle? {
 
   if @toward == relay { return @obstacle }
   course = Course(roof.spot, relay.spot())
+  if Course(roof.spot, @toward.spot()).faces_away_from(course) { return none }
   (x, y) = @place(roof.spot)
 
   // Every line starts at the roof, and her own figure for how far that is has no rounding in it.

@@ -60,12 +60,22 @@ fn distances(survey: Survey, relay: Relay) -> List<Int> {
   survey.obstacles_toward(relay).map(it => Int(it.distance))
 }
 
-test "an obstacle that's within 2 m of the roof counts on every line, even one that leads away" {
+// From the water tower's direction, the castle's is 50° away and the town hall's is 106°.
+test "an obstacle that's within 2 m of the roof counts on every line but those that lead away" {
   var survey = fresh()
   survey.add(pines(:water_tower, 3))
-  expect distances(survey, :town_hall).is_empty() and distances(survey, :school).is_empty()
+  expect distances(survey, :castle).is_empty()
   survey.add(pines(:water_tower, each(1, 2)))
-  expect distances(survey, :town_hall) == [1] and distances(survey, :school) == [1]
+  expect distances(survey, :castle) == [1]
+  expect distances(survey, :town_hall).is_empty() and distances(survey, :school).is_empty()
+}
+
+// From 1380, 1230 the town hall is due north and the water tower due east.
+test "an obstacle counts toward a relay that's just 90° away, and not toward one that's more" {
+  (x, expected) = each((1379, 1), (1380, 1), (1381, 0))
+  var survey = Survey(Roof { spot: Spot { x, y: 1230 }, height: 700 })
+  survey.add(pines(:water_tower, 2))
+  expect survey.obstacles_toward(:town_hall).size == expected
 }
 
 // From Cal Forner, the town hall is 372.2 m away, and the mill is straight behind it.
