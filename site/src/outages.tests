@@ -89,3 +89,11 @@ test "the roof is blamed just when some relay is online, before it's placed and 
   expect tab.has_text(css(".guide"), "A higher roof") == is_any_online
   expect tab.has_text(css(".guide"), "no roof can join") != is_any_online
 }
+
+// Molí is off, and Ermita – Castell is broken, which leaves four links out of use.
+test "the key explains the red cross and the dotted links" {
+  tab = open_tab("/")
+  expect tab.count(css("#plan .break")) == 1 and tab.count(css("#plan .dead")) == 4
+  expect text_of(tab, ".legend li:has(.cross)") == "Broken link"
+  expect text_of(tab, ".legend li:has(.dots)") == "Link out of use"
+}

@@ -9,6 +9,8 @@
 }
 .legend li { display: flex; align-items: center; gap: 0.3rem; margin: 0 }
 .online { color: var(--radio) }
+.cross { color: var(--destructive); stroke-width: 3.5 }
+.dots { flex: none; width: 1.3rem; border-top: 3px dotted var(--ink); opacity: 0.55 }
 
 /* On a phone, the zoom buttons sit here. */
 @media (max-width: 36rem) {

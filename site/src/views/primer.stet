@@ -9,6 +9,8 @@ pub view Legend() {
     <li><Icon name={icons.radio_tower} class="online"/>"Relay"</li>
     <li><Icon name={icons.unplug}/>"Cut off"</li>
     <li><Icon name={icons.power_off}/>"Switched off"</li>
+    <li><Icon name={icons.x} class="cross"/>"Broken link"</li>
+    <li><span class="dots"></span>"Link out of use"</li>
     <li><span class="swatch wood"></span>"Trees"</li>
     <li><span class="swatch crag"></span>"Ridge"</li>
     <li><span class="swatch block"></span>"Buildings"</li>
