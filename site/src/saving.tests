@@ -42,7 +42,13 @@ test "a saved obstacle that's off its line makes the page start afresh" {
   tab = start_at("Can Pujol")
   add(tab, "trees", 40, 8, 11)
   saved = tab.stored(:local, "notebook") else ""
-  tab.store(:local, "notebook", saved.replace(`"distance":40`, `"distance":400`))
+  (good, bad) = each(
+    (`"distance":40`, `"distance":400`),
+    (`"depth":0`, `"depth":324`),
+    (`"depth":0`, `"depth":-1`),
+    (`"depth":0`, `"depth":9223372036854775807`),
+  )
+  tab.store(:local, "notebook", saved.replace(good, bad))
   tab.reload()
   expect heading(tab) == "Where is your roof?"
 }

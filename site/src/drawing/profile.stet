@@ -24,7 +24,7 @@ pub data Scale { width: F64, length: Int, lowest: Int, highest: Int }
 pub fn Scale.new(width: F64, line: Line, obstacles: [Obstacle], antenna: Int) -> Scale {
   fattest = clearance.radius(line.station(line.length() / 2))
   heights = line.ground
-    + obstacles.map(it => line.top_of(it))
+    + obstacles.flat_map(it => it.meters().map(meter => line.top_of(it, meter)))
     + [antenna, line.relay, (antenna + line.relay) / 2 + fattest]
   (low, high) = (heights.min() else antenna, heights.max() else antenna)
 

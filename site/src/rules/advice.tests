@@ -98,7 +98,11 @@ fn least_room(prospect: Prospect, obstacles: [Obstacle], sections: Int) -> F64 {
   (length, antenna) = (F64(line.ground.size - 1), F64(line.roof) / 100.0 + 1.5 * F64(sections))
   var least = F64.infinity()
   for meter in 1..line.ground.size - 1 {
-    height = obstacles.filter(it => it.distance == meter).map(it => Int(it.tallest)).max() else 0
+    height = obstacles
+        .filter(it => 0 <= meter - it.distance <= it.depth)
+        .map(it => Int(it.tallest))
+        .max()
+      else 0
     at = F64(meter)
     sight = antenna + (F64(line.relay) / 100.0 - antenna) * at / length
     underside = sight - (0.06 * at * (length - at) / length).sqrt()
@@ -108,14 +112,17 @@ fn least_room(prospect: Prospect, obstacles: [Obstacle], sections: Int) -> F64 {
   least
 }
 
-test "from any roof, each mast is just enough" (spot: Spot, pines: [(Relay, Meters, Height); 3]) {
+test "from any roof, each mast is just enough" (
+  spot: Spot,
+  pines: [(Relay, Meters, u8, Height); 3],
+) {
   set_time_limit(120s)
   var survey = survey_at()
   survey.move_roof(spot)
-  for (toward, distance, tallest) in pines {
+  for (toward, distance, depth, tallest) in pines {
     survey.add(Sighting {
       toward,
-      obstacle: Obstacle { kind: :trees, distance, shortest: 1, tallest },
+      obstacle: Obstacle { kind: :trees, distance, depth, shortest: 1, tallest },
     })
   }
 
@@ -126,14 +133,14 @@ test "from any roof, each mast is just enough" (spot: Spot, pines: [(Relay, Mete
   }
 }
 
-// Where an answer stands on the line to a relay, if it's within 2 m of any part of that line and
-// isn't behind the roof. It's worked out in whole numbers, scaled by `own_length`, and shares no
-// geometry with the rules.
-fn standing_on(relay: Relay, from: Spot, seen: Sighting) -> Obstacle? {
-  if seen.toward == relay { return seen.obstacle }
+// Where one meter of an answer stands on the line to a relay, if it's within 2 m of any part of
+// that line and isn't behind the roof. It's worked out in whole numbers, scaled by `own_length`,
+// and shares no geometry with the rules.
+fn meter_on(relay: Relay, from: Spot, seen: Sighting, meter: Int) -> Int? {
+  if seen.toward == relay { return meter }
   (own_length, length) = (from.distance_to(seen.toward.spot()), from.distance_to(relay.spot()))
-  x = (seen.toward.x - from.x) * seen.obstacle.distance
-  y = (seen.toward.y - from.y) * seen.obstacle.distance
+  x = (seen.toward.x - from.x) * meter
+  y = (seen.toward.y - from.y) * meter
   (east, south) = (relay.x - from.x, relay.y - from.y)
   (along, squared) = (x * east + y * south, east * east + south * south)
   if along < 0 { return none }
@@ -141,13 +148,21 @@ fn standing_on(relay: Relay, from: Spot, seen: Sighting) -> Obstacle? {
   is_beside =
     along <= own_length * squared and (x * south - y * east).abs() <= (limit * squared).isqrt()
   is_at_relay = (x - east * own_length).pow(2) + (y - south * own_length).pow(2) <= limit
-  if not (is_beside or is_at_relay or seen.obstacle.distance <= 2) { return none }
+  if not (is_beside or is_at_relay or meter <= 2) { return none }
   nearest_meter = (2 * along + own_length * length) / (2 * own_length * length)
-  Obstacle { ..seen.obstacle, distance: nearest_meter.clamp(1, length - 1) }
+  nearest_meter.clamp(1, length - 1)
+}
+
+fn standing_on(relay: Relay, from: Spot, seen: Sighting) -> Obstacle? {
+  placed = List
+    .filled_by(seen.obstacle.depth + 1, step => seen.obstacle.distance + step)
+    .filter_map(meter => meter_on(relay, from, seen, meter))
+  (first, last) = (try placed.first(), try placed.last())
+  Obstacle { ..seen.obstacle, distance: first, depth: last - first }
 }
 
 // The roof is about in line with two relays, and there are obstacles beside it, beside the nearer
-// relay and in between.
+// relay and in between. Each is a point, and starts a stretch too if there's room for that.
 fn survey_in_line(seed: Int) -> Survey? {
   var rng = random.new(seed)
   (near, far) = (Relay.all[rng.below(8)], Relay.all[rng.below(8)])
@@ -160,10 +175,15 @@ fn survey_in_line(seed: Int) -> Survey? {
   var survey = survey_at(x: spot.x, y: spot.y)
   length = survey.roof.distance_to(near)
   for distance in [1 + rng.below(5), 1 + rng.below(length), length - 3 + rng.below(7)] {
-    survey.add(Sighting {
-      toward: [near, far, far][rng.below(3)],
-      obstacle: Obstacle { kind: :trees, distance, shortest: 1, tallest: 5 + rng.below(25) },
-    })
+    toward = [near, far, far][rng.below(3)]
+    point = Obstacle { kind: :trees, distance, shortest: 1, tallest: 5 + rng.below(25) }
+    stretch = Obstacle {
+      ..point,
+      depth: 1 + rng.below([10, length][rng.below(2)]),
+      tallest: 5 + rng.below(25),
+    }
+
+    for obstacle in [point, stretch] { survey.add(Sighting { toward, obstacle }) }
   }
 
   survey
@@ -177,5 +197,26 @@ test "each mast is just enough for all that she stated within 2 m of its line" {
     expect Set.of(survey.obstacles_toward(it.relay)) == Set.of(obstacles)
     expect least_room(it, obstacles, it.sections) > -0.000001
     expect it.sections == 0 or least_room(it, obstacles, it.sections - 1) < 0.000001
+  }
+}
+
+test "lengthening an obstacle never shortens the mast toward any relay" {
+  set_time_limit(120s)
+  seed = each(0..60)
+  before = survey_in_line(seed) else return
+  var rng = random.new(seed), after = copy before
+  seen = before.sightings[rng.below(before.sightings.size)]
+  near = 1 + rng.below(seen.obstacle.distance)
+  far = seen.obstacle.far_edge()
+    + rng.below(before.roof.distance_to(seen.toward) - seen.obstacle.far_edge())
+  after.remove(seen)
+  after.add(Sighting {
+    ..seen,
+    obstacle: Obstacle { ..seen.obstacle, distance: near, depth: far - near },
+  })
+
+  (old_advice, new_advice) = (advise(before, Outages {}), advise(after, Outages {}))
+  for relay in Relay.all {
+    expect new_advice.prospect(relay).sections >= old_advice.prospect(relay).sections
   }
 }

@@ -13,7 +13,9 @@ pub fn worth_measuring(line: Line, obstacles: [Obstacle]) -> Doubt? {
       and 0 <= doubt.sections <= 6
       and not will_do(line, obstacles, doubt.sections)
       and will_do(line, obstacles.filter(it => it != doubt.obstacle), doubt.sections)
-      and passes_over(line, doubt.sections, doubt.obstacle.distance, doubt.obstacle.shortest)
+      and every meter in doubt.obstacle.distance..=doubt.obstacle.far_edge() {
+        passes_over(line, doubt.sections, meter, doubt.obstacle.shortest)
+      }
   }
 
   doubted = try line.worst_of(obstacles)
@@ -40,11 +42,12 @@ type Meters = Int where 1 <= it <= 599
 type Low = Int where 1 <= it <= 14
 
 test "the tip is the best that measuring any one obstacle could do" (
-  guesses: [(Meters, Low, Low); 3],
+  guesses: [(Meters, u8, Low, Low); 3],
 ) {
   line = Line { roof: 1000, relay: 1000, ground: List.filled(601, 0) }
-  obstacles = guesses.map(((distance, a, b)) => {
-    Obstacle { kind: :trees, distance, shortest: min(a, b), tallest: max(a, b) }
+  obstacles = guesses.map(((distance, deep, a, b)) => {
+    depth = min(Int(deep), 599 - distance)
+    Obstacle { kind: :trees, distance, depth, shortest: min(a, b), tallest: max(a, b) }
   })
 
   var best = line.sections_needed(obstacles)

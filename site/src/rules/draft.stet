@@ -61,7 +61,7 @@ pub fn with_draft(take survey: Survey, draft: Draft) -> Survey {
   claim result.roof == old survey.roof and result.answered == old survey.answered
 
   // It counts toward the draft's relay, and only the one that she was changing makes way for it.
-  claim if draft.stated is some(new) and new.distance < result.roof.distance_to(draft.toward) {
+  claim if draft.stated is some(new) and new.far_edge() < result.roof.distance_to(draft.toward) {
     every it: Sighting {
       result.sightings.has(it)
         == (it == Sighting { toward: draft.toward, obstacle: new }
@@ -72,7 +72,7 @@ pub fn with_draft(take survey: Survey, draft: Draft) -> Survey {
   }
 
   obstacle = draft.stated else return survey
-  if obstacle.distance > draft.farthest(survey.roof) { return survey }
+  if obstacle.far_edge() > draft.farthest(survey.roof) { return survey }
   if draft.replaces is some(saved) {
     survey.remove(Sighting { toward: draft.toward, obstacle: saved })
   }

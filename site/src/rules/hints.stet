@@ -1,7 +1,7 @@
 // What may be on a line that she hasn't mentioned. A hint never counts until she saves it.
 import ./finding { is_found, is_worst_point, possible_hints, runs_into, tallest_corrections }
 import ./landmarks { Landmark }
-import ./mast { Line, is_as_hard, passes_over, taller_is_as_hard, will_do }
+import ./mast { Line, clears, is_as_hard, taller_is_as_hard, will_do }
 import ./network { Relay }
 import ./obstacle { Obstacle }
 import ./plan { Course }
@@ -138,9 +138,9 @@ spec fn loses_no_warning(listed: [Hint], possible: [Hint], stated: [Obstacle], l
     every hint in possible {
       if will_do(line, stated, sections)
           and not is_corrected(hint, stated)
-          and not clears(line, sections, hint) {
+          and not clears(line, sections, hint.obstacle) {
         any it in listed {
-          it.obstacle.kind == hint.obstacle.kind and not clears(line, sections, it)
+          it.obstacle.kind == hint.obstacle.kind and not clears(line, sections, it.obstacle)
         }
       }
     }
@@ -176,7 +176,7 @@ spec fn warns_of(
 ) -> Bool {
   every sections: u32 {
     is_warned = any it in listed {
-      it.obstacle.kind == landmark.kind and not clears(line, sections, it)
+      it.obstacle.kind == landmark.kind and not clears(line, sections, it.obstacle)
     }
 
     has_corrected = any it in stated {
@@ -212,10 +212,6 @@ spec fn is_matched(hint: Hint, stated: [Obstacle], line: Line) -> Bool {
       and hint.near <= it.distance <= hint.far
       and is_as_hard(line, it, hint.obstacle)
   }
-}
-
-spec fn clears(line: Line, sections: Int, hint: Hint) -> Bool {
-  passes_over(line, sections, hint.obstacle.distance, hint.obstacle.tallest)
 }
 
 fn Hint.shares_point(self, other: Hint) -> Bool {

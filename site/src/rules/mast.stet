@@ -25,16 +25,23 @@ pub fn Line.station(self, distance: Int) -> Station {
 // The antenna's altitude. With no sections it's on a bracket, level with the roof.
 pub fn Line.antenna(self, sections: Int) -> Int { @roof + sections * section_length }
 
-// The altitude of an obstacle's top, at its tallest estimate.
-pub fn Line.top_of(self, obstacle: Obstacle) -> Int {
-  @ground[obstacle.distance] + obstacle.tallest * 100
+// The altitude of an obstacle's top at one of its meters, at its tallest estimate.
+pub fn Line.top_of(self, obstacle: Obstacle, meter: Int) -> Int {
+  @ground[meter] + obstacle.tallest * 100
 }
 
 // A mast of 1.5 m sections "will do" if the cigar clears the ground at every meter, and the tallest
 // estimate of every obstacle.
 pub spec fn will_do(line: Line, obstacles: [Obstacle], sections: Int) -> Bool {
   every distance in 1..line.ground.size - 1 { passes_over(line, sections, distance, 0) }
-    and every it in obstacles { passes_over(line, sections, it.distance, it.tallest) }
+    and every it in obstacles { clears(line, sections, it) }
+}
+
+// Whether the cigar clears an obstacle's tallest estimate, at every meter from edge to edge.
+pub spec fn clears(line: Line, sections: Int, it: Obstacle) -> Bool {
+  every meter in it.distance..=it.distance + it.depth {
+    passes_over(line, sections, meter, it.tallest)
+  }
 }
 
 // Whether the cigar clears something that's this many meters away, and this many meters tall.
@@ -56,15 +63,13 @@ spec fn is_clear_at(line: Line, sections: Int, distance: Int, centimeters: Int) 
 
 // The fewest sections that will do, even if that's more than anyone could put up.
 pub fn Line.sections_needed(self, obstacles: [Obstacle]) -> Int {
-  require obstacles.all(it => it.distance < @length())
+  require obstacles.all(it => it.far_edge() < @length())
   claim result >= 0
   claim every sections: u32 { will_do(self, obstacles, sections) == (sections >= result) }
 
   var needed = 0
   for distance in 1..@length() { needed = max(needed, @sections_over(distance, 0)) }
-  for it in obstacles {
-    needed = max(needed, @sections_over(it.distance, it.tallest))
-  }
+  for it in obstacles { needed = max(needed, @sections_for(it)) }
 
   needed
 }
@@ -89,20 +94,25 @@ pub fn Line.antenna_over(self, distance: Int, height: Int) -> Int {
   lowest_antenna(@station(distance), @relay, @ground[distance] + height * 100)
 }
 
-// The sections that an obstacle calls for, taken alone.
+// The sections that an obstacle calls for, taken alone, which is as many as its worst meter does.
 pub fn Line.sections_for(self, obstacle: Obstacle) -> Int {
   claim result >= 0
-  claim every sections: u32 {
-    passes_over(self, sections, obstacle.distance, obstacle.tallest) == (sections >= result)
+  claim every sections: Int {
+    (sections >= 0 and clears(self, sections, obstacle)) == (sections >= result)
   }
 
-  @sections_over(obstacle.distance, obstacle.tallest)
+  var needed = 0
+  for meter in obstacle.distance..=obstacle.far_edge() {
+    needed = max(needed, @sections_over(meter, obstacle.tallest))
+  }
+
+  needed
 }
 
 pub fn Line.needs_as_many(self, one: Obstacle, other: Obstacle) -> Bool {
   claim result == is_as_hard(self, one, other)
 
-  @sections_over(one.distance, one.tallest) >= @sections_over(other.distance, other.tallest)
+  @sections_for(one) >= @sections_for(other)
 }
 
 // The obstacle that calls for the most sections.
@@ -115,35 +125,47 @@ pub fn Line.worst_of(self, obstacles: [Obstacle]) -> Obstacle? {
   try obstacles.max_by(it => @sections_for(it))
 }
 
-// The centimeters between an obstacle's tallest estimate and the cigar, or how far it pokes in.
+// The least centimeters between an obstacle's tallest estimate and the cigar, or the most that it
+// pokes in.
 pub fn Line.room_over(self, obstacle: Obstacle, sections: Int) -> Int {
-  claim (result >= 0) == passes_over(self, sections, obstacle.distance, obstacle.tallest)
+  claim (result >= 0) == clears(self, sections, obstacle)
 
   // It could grow by just that much, and still be clear.
-  claim is_clear_at(self, sections, obstacle.distance, 100 * obstacle.tallest + result)
-  claim not is_clear_at(self, sections, obstacle.distance, 100 * obstacle.tallest + result + 1)
+  claim every meter in obstacle.distance..=obstacle.far_edge() {
+    is_clear_at(self, sections, meter, 100 * obstacle.tallest + result)
+  }
 
-  room(@station(obstacle.distance), @antenna(sections), @relay, @top_of(obstacle))
+  claim any meter in obstacle.distance..=obstacle.far_edge() {
+    not is_clear_at(self, sections, meter, 100 * obstacle.tallest + result + 1)
+  }
+
+  rooms = obstacle.meters().map(meter => {
+    room(@station(meter), @antenna(sections), @relay, @top_of(obstacle, meter))
+  })
+
+  rooms.min() else panic("an obstacle stands somewhere")
 }
 
 // No mast clears `one` that doesn't clear `other`, so it calls for at least as many sections.
 pub spec fn is_as_hard(line: Line, one: Obstacle, other: Obstacle) -> Bool {
   every sections: Int {
-    if sections >= 0 and passes_over(line, sections, one.distance, one.tallest) {
-      passes_over(line, sections, other.distance, other.tallest)
-    }
+    if sections >= 0 and clears(line, sections, one) { clears(line, sections, other) }
   }
 }
 
 pub proof fn taller_is_as_hard(line: Line, high: Obstacle, low: Obstacle) {
-  require low.distance == high.distance < line.length() and low.tallest <= high.tallest
+  require low.distance == high.distance and low.depth == high.depth and low.tallest <= high.tallest
   claim is_as_hard(line, high, low)
 
-  (d1, d2, ground) = (low.distance, line.length() - low.distance, line.ground[low.distance])
-  (top, lower) = (ground + 100 * high.tallest, ground + 100 * low.tallest)
-  prove every antenna: i128 {
-    if is_clear(d1, d2, antenna, line.relay, top) { is_clear(d1, d2, antenna, line.relay, lower) }
+  prove every sections: Int, meter: Int {
+    if passes_over(line, sections, meter, high.tallest) {
+      passes_over(line, sections, meter, low.tallest)
+    }
   } by {
-    lower_is_clear(d1, d2, antenna, line.relay, top, lower)
+    if 0 < meter < line.length() {
+      (antenna, ground) = (line.roof + 150 * sections, line.ground[meter])
+      (top, lower) = (ground + 100 * high.tallest, ground + 100 * low.tallest)
+      lower_is_clear(meter, line.length() - meter, antenna, line.relay, top, lower)
+    }
   }
 }

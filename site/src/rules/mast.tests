@@ -45,3 +45,13 @@ test "something at either very end counts" {
   expect level_line().sections_needed([trees(1, 11, 11)]) == 1
   expect level_line().sections_needed([trees(599, 10, 10)]) == 98
 }
+
+test "a stretch is as hard as its worst meter, on the ground there, and stops at its edges" {
+  (bump, sections, room) =
+    each((279, 0, 0), (280, 4, -300), (300, 4, -300), (320, 5, -300), (321, 0, 0))
+  var line = level_line()
+  line.ground[bump] = 300
+  wood = Obstacle { ..trees(280, 5, 7), depth: 40 }
+  expect line.sections_needed([wood]) == sections and line.sections_for(wood) == sections
+  expect line.room_over(wood, 0) == room
+}

@@ -13,7 +13,40 @@ pub const max_height = 200
 
 pub type Height = Int where 1 <= it <= max_height, "Give a height from 1 to 200 meters."
 
-// All in meters. Nobody knows just how tall a far-off pine is, so the height is a pair of
-// estimates, both measured from the ground that it stands on.
-pub data Obstacle is Json { kind: Kind, distance: Int, shortest: Height, tallest: Height }
-  where distance >= 1 and shortest <= tallest
+// All in meters. It stands at every whole meter from `distance` to `depth` beyond that, so a point
+// has no depth. Nobody knows just how tall a far-off pine is, so the height is a pair of estimates,
+// both measured from the ground at each of its meters.
+pub data Obstacle is Json {
+  kind: Kind,
+  distance: Int,
+  depth: Int = 0,
+  shortest: Height,
+  tallest: Height,
+} where distance >= 1 and depth >= 0 and shortest <= tallest
+
+pub fn Obstacle.far_edge(self) -> Int {
+  claim result == @distance + @depth
+
+  @distance + @depth
+}
+
+// Every meter at which it stands, nearest first.
+pub fn Obstacle.meters(self) -> List<Int> { List.filled_by(@depth + 1, step => @distance + step) }
+
+// Something of the same kind and heights, from the least of these meters to the greatest.
+pub fn Obstacle.moved_to(self, meters: [Int]) -> Obstacle? {
+  claim (result is none) == meters.is_empty()
+  claim if result is some(it) {
+    it.is_like(self)
+      and meters.has(it.distance)
+      and meters.has(it.far_edge())
+      and every meter in meters { it.distance <= meter <= it.far_edge() }
+  }
+
+  (near, far) = (try meters.min(), try meters.max())
+  Obstacle { ..self, distance: near, depth: far - near }
+}
+
+pub spec fn Obstacle.is_like(self, other: Obstacle) -> Bool {
+  @kind == other.kind and @shortest == other.shortest and @tallest == other.tallest
+}

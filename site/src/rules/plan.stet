@@ -62,7 +62,8 @@ pub fn Course.gap_to(self, x: F64, y: F64) -> F64 {
 
 // Whether the two directions are more than 90° apart.
 pub fn Course.faces_away_from(self, other: Course) -> Bool {
-  (@to.x - @from.x) * (other.to.x - other.from.x) + (@to.y - @from.y) * (other.to.y - other.from.y) < 0
+  (@to.x - @from.x) * (other.to.x - other.from.x) + (@to.y - @from.y) * (other.to.y - other.from.y)
+    < 0
 }
 
 fn Course.heading(self) -> (F64, F64) {

@@ -2,8 +2,9 @@
 import ./mast { Line, max_sections, passes_over, will_do }
 import ./network { Outages, Relay, is_working_path, path_to_gateway }
 import ./obstacle { Kind, Obstacle }
+import ./plan { Course }
 import ./roof { radio_range }
-import ./survey { Question, Survey }
+import ./survey { Question, Survey, counted_at }
 
 pub type Status =
   | switched_off
@@ -38,14 +39,17 @@ pub spec fn is_sound(it: Prospect, survey: Survey, outages: Outages) -> Bool {
     and it.line.length() <= 2000
 }
 
-// The mast clears the tallest estimate of all that she stated toward the relay, and of all that she
-// stated toward any other that stands within 2 m of the line.
+// The mast clears the tallest estimate at every meter of all that she stated toward the relay, and
+// at every meter that counts on its line of all that she stated toward any other.
 pub spec fn clears_all_stated(it: Prospect, survey: Survey) -> Bool {
+  way = Course(survey.roof.spot, it.relay.spot())
   every seen in survey.sightings {
-    if seen.toward == it.relay {
-      passes_over(it.line, it.sections, seen.obstacle.distance, seen.obstacle.tallest)
-    } else if seen.on_line_to(it.relay, survey.roof) is some(here) {
-      passes_over(it.line, it.sections, here.distance, seen.obstacle.tallest)
+    every meter in seen.obstacle.distance..=seen.obstacle.far_edge() {
+      if seen.toward == it.relay {
+        passes_over(it.line, it.sections, meter, seen.obstacle.tallest)
+      } else if counted_at(meter, Course(survey.roof.spot, seen.toward.spot()), way) is some(at) {
+        passes_over(it.line, it.sections, at, seen.obstacle.tallest)
+      }
     }
   }
 }

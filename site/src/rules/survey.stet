@@ -16,30 +16,54 @@ pub fn Sighting.place(self, from: Spot) -> (F64, F64) {
   Course(from, @toward.spot()).point_at(@obstacle.distance)
 }
 
-// The obstacle as it stands on the line from the roof to a relay, if it counts there.
+// The obstacle as it stands on the line from the roof to a relay, if any of it counts there.
 pub fn Sighting.on_line_to(self, relay: Relay, roof: Roof) -> Obstacle? {
+  spec own_way = Course(roof.spot, @toward.spot())
   spec way = Course(roof.spot, relay.spot())
-  spec place = @place(roof.spot)
-  claim (result is not none)
-    == (@toward == relay
-      or (not Course(roof.spot, @toward.spot()).faces_away_from(way)
-        and (@obstacle.distance <= 2 or way.gap_to(place.0, place.1) <= 2.0)))
   claim if @toward == relay { result == @obstacle }
+
+  // It runs from the first of its meters that count there to the last.
+  claim if @toward != relay {
+    every meter in @obstacle.distance..=@obstacle.far_edge() {
+      if counted_at(meter, own_way, way) is some(at) {
+        result is some(it) and it.distance <= at <= it.far_edge()
+      }
+    }
+  }
+
   claim if @toward != relay and result is some(it) {
-    it == Obstacle { ..@obstacle, distance: it.distance }
-      and it.distance == max(1, min(way.locate(place.0, place.1).0, way.length - 1))
+    it.is_like(@obstacle)
+      and (any meter in @obstacle.distance..=@obstacle.far_edge() {
+        counted_at(meter, own_way, way) == it.distance
+      })
+      and (any meter in @obstacle.distance..=@obstacle.far_edge() {
+        counted_at(meter, own_way, way) == it.far_edge()
+      })
   }
 
   if @toward == relay { return @obstacle }
-  course = Course(roof.spot, relay.spot())
-  if Course(roof.spot, @toward.spot()).faces_away_from(course) { return none }
-  (x, y) = @place(roof.spot)
+  (own, course) = (Course(roof.spot, @toward.spot()), Course(roof.spot, relay.spot()))
+  @obstacle.moved_to(@obstacle.meters().filter_map(meter => counted_at(meter, own, course)))
+}
+
+// Where something that's this many meters along its `own` line stands on another from the same
+// roof, if it counts there.
+pub fn counted_at(meter: Int, own: Course, other: Course) -> Int? {
+  spec place = own.point_at(meter)
+  claim (result is not none)
+    == (not own.faces_away_from(other) and (meter <= 2 or other.gap_to(place.0, place.1) <= 2.0))
+  claim if result is some(at) {
+    at == max(1, min(other.locate(place.0, place.1).0, other.length - 1))
+  }
+
+  if own.faces_away_from(other) { return none }
+  (x, y) = own.point_at(meter)
 
   // Every line starts at the roof, and her own figure for how far that is has no rounding in it.
-  if not (@obstacle.distance <= reach or course.gap_to(x, y) <= F64(reach)) { return none }
+  if not (meter <= reach or other.gap_to(x, y) <= F64(reach)) { return none }
 
   // One that's beside or just past an end counts at the nearest meter that's between the two.
-  Obstacle { ..@obstacle, distance: course.locate(x, y).0.clamp(1, course.length - 1) }
+  other.locate(x, y).0.clamp(1, other.length - 1)
 }
 
 pub type Survey {
@@ -49,7 +73,9 @@ pub type Survey {
   pub readonly answered: List<Question>,
 }
   // Every obstacle is between the roof and its relay.
-  claim every it in @sightings { it.obstacle.distance < @roof.distance_to(it.toward) }
+  claim every it in @sightings {
+    it.obstacle.distance + it.obstacle.depth < @roof.distance_to(it.toward)
+  }
   // What was seen from one roof is never used for another, whichever method moves it.
   claim every method {
     @roof.spot == old @roof.spot or (@sightings.is_empty() and @answered.is_empty())
@@ -136,10 +162,10 @@ pub fn Survey.with_roof(take self, to: Roof) -> Survey {
   self
 }
 
-// An obstacle that's at or beyond the relay is refused, and one that's there already isn't
+// An obstacle that reaches the relay is refused, and one that's there already isn't
 // repeated.
 pub fn Survey.add(edit self, sighting: Sighting) {
-  spec fits = sighting.obstacle.distance < (old @roof).distance_to(sighting.toward)
+  spec fits = sighting.obstacle.far_edge() < (old @roof).distance_to(sighting.toward)
   claim if fits and not (old @sightings).has(sighting) {
     @sightings == old @sightings + [sighting]
   } else {
@@ -148,7 +174,7 @@ pub fn Survey.add(edit self, sighting: Sighting) {
 
   claim @roof == old @roof and @answered == old @answered
 
-  if sighting.obstacle.distance >= @roof.distance_to(sighting.toward) { return }
+  if sighting.obstacle.far_edge() >= @roof.distance_to(sighting.toward) { return }
   if not @sightings.has(sighting) { @sightings.push(sighting) }
 }
 

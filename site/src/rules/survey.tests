@@ -7,6 +7,10 @@ fn pines(toward: Relay, distance: Int) -> Sighting {
   Sighting { toward, obstacle: Obstacle { kind: :trees, distance, shortest: 9, tallest: 14 } }
 }
 
+fn stretched(seen: Sighting, depth: Int) -> Sighting {
+  Sighting { ..seen, obstacle: Obstacle { ..seen.obstacle, depth } }
+}
+
 test "each relay has its own obstacles, and adding one twice keeps one" {
   var survey = fresh()
   for it in [pines(:town_hall, 80), pines(:school, 90), pines(:town_hall, 80)] { survey.add(it) }
@@ -20,6 +24,12 @@ test "an obstacle has to come before the relay" {
   survey.add(pines(:town_hall, 500))
   survey.add(pines(:town_hall, 499))
   expect survey.sightings == [pines(:town_hall, 499)]
+}
+
+test "so does a stretch's far edge" {
+  var survey = fresh()
+  for depth in [420, 419] { survey.add(stretched(pines(:town_hall, 80), depth)) }
+  expect survey.sightings.map(it => it.obstacle.far_edge()) == [499]
 }
 
 test "the questions come in order, for each relay" {
@@ -85,4 +95,14 @@ test "an obstacle counts up to 2 m beyond a relay" {
   expect distances(survey, :town_hall).is_empty()
   survey.add(pines(:mill, each(371, 372, 373)))
   expect distances(survey, :town_hall) == [371]
+}
+
+test "a stretch counts on another line from the first of its meters within 2 m to the last" {
+  var survey = Survey(Roof { spot: Spot { x: 1010, y: 1000 }, height: 800 })
+  survey.add(stretched(pines(:mill, 3), 997))
+  edges = [Relay.town_hall, :water_tower, :school].map(relay => {
+    survey.obstacles_toward(relay).map(it => (Int(it.distance), it.far_edge()))
+  })
+
+  expect edges == [[(3, 371)], [(3, 6)], []]
 }

@@ -14,7 +14,7 @@ table outline(kind: Kind) -> Str {
 pub view ObstacleShape(scale: Scale, line: Line, it: Obstacle, label: Label?) {
   ground = line.ground[it.distance]
   (x, foot) = (scale.x(it.distance), scale.y(ground))
-  (sure, top) = (scale.y(ground + it.shortest * 100), scale.y(line.top_of(it)))
+  (sure, top) = (scale.y(ground + it.shortest * 100), scale.y(line.top_of(it, it.distance)))
 
   <g class="obstacle {it.kind.name}">
     <path
