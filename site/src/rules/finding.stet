@@ -6,7 +6,7 @@ import ./network { Relay }
 import ./obstacle { Height, Obstacle }
 import ./plan { Course }
 import ./roof { Roof }
-import ./survey { Sighting, Survey }
+import ./survey { Sighting, Survey, counted_at }
 
 // In meters. A house in a wood is taken to have this much open yard round it.
 const yard = 10
@@ -129,12 +129,12 @@ fn corrections_in(
   }
 
   marked = from_plan(landmark, course, line) else return []
-  stated.filter(it => it.kind == landmark.kind and it.distance == marked.obstacle.distance)
+  stated.filter(it => it.coincides_with(marked.obstacle))
 }
 
 // Only an answer to the plan's own hint corrects a landmark, so one to the second brings no third.
 spec fn is_correction(it: Obstacle, landmark: Landmark, course: Course, line: Line) -> Bool {
-  it.kind == landmark.kind and from_plan(landmark, course, line)?.obstacle.distance == it.distance
+  from_plan(landmark, course, line) is some(marked) and it.coincides_with(marked.obstacle)
 }
 
 spec fn corrects(seen: Sighting, landmark: Landmark, roof: Roof) -> Bool {
@@ -190,25 +190,47 @@ fn at_worst_point(
   }
 }
 
+// The meters of an answer that are alongside the line make one hint, from the first to the last.
 fn from_sighting(sighting: Sighting, course: Course) -> Hint? {
-  spec place = Course(course.from, sighting.toward.spot()).point_at(sighting.obstacle.distance)
-  spec located = course.locate(place.0, place.1)
-  claim (result is none) == (located.1 > 15.0 or located.0 <= 0 or located.0 >= course.length)
-  claim if result is some(hint) {
-    hint.source == :seen_toward(sighting.toward)
-      and hint.obstacle == Obstacle { ..sighting.obstacle, distance: located.0 }
-      and (hint.near, hint.far) == (located.0 - 15, located.0 + 15)
+  spec way = Course(course.from, sighting.toward.spot())
+  spec seen = sighting.obstacle
+  claim every meter in seen.distance..=seen.far_edge() {
+    if alongside_at(meter, way, course) is some(at) {
+      result is some(hint) and hint.obstacle.distance <= at <= hint.obstacle.far_edge()
+    }
   }
 
-  (x, y) = sighting.place(course.from)
-  (distance, aside) = course.locate(x, y)
-  if aside > F64(spread) or not (0 < distance < course.length) { return none }
+  claim if result is some(hint) {
+    hint.source == :seen_toward(sighting.toward)
+      and hint.obstacle.is_like(seen)
+      and (hint.near, hint.far) == (hint.obstacle.distance - 15, hint.obstacle.far_edge() + 15)
+      and (any meter in seen.distance..=seen.far_edge() { alongside_at(meter, way, course) == hint.obstacle.distance })
+      and (any meter in seen.distance..=seen.far_edge() { alongside_at(meter, way, course) == hint.obstacle.far_edge() })
+  }
+
+  own = Course(course.from, sighting.toward.spot())
+  placed = sighting.obstacle.meters().filter_map(meter => alongside_at(meter, own, course))
+  obstacle = try sighting.obstacle.moved_to(placed)
   Hint {
     source: :seen_toward(sighting.toward),
-    near: distance - spread,
-    far: distance + spread,
-    obstacle: Obstacle { ..sighting.obstacle, distance },
+    near: obstacle.distance - spread,
+    far: obstacle.far_edge() + spread,
+    obstacle,
   }
+}
+
+// Where something that's this many meters along its `own` line is suggested on another, if it's near
+// that line but doesn't count there.
+fn alongside_at(meter: Int, own: Course, other: Course) -> Int? {
+  spec located = other.locate(own.point_at(meter).0, own.point_at(meter).1)
+  claim (result is none)
+    == (counted_at(meter, own, other) is not none or located.1 > 15.0 or located.0 <= 0 or located.0 >= other.length)
+  claim if result is some(at) { at == located.0 }
+
+  (x, y) = own.point_at(meter)
+  (distance, aside) = other.locate(x, y)
+  if aside > F64(spread) or not (0 < distance < other.length) { return none }
+  if counted_at(meter, own, other) is none { distance } else { none }
 }
 
 // The landmark is found with the plan's heights, and with those of her tallest corrections.

@@ -10,9 +10,9 @@ import ./survey { Survey }
 // A landmark has the plan's heights, or those that she corrected it to.
 pub type Source = plan(Landmark) | corrected(Landmark) | seen_toward(Relay)
 
-// It lies along the line from `near` to `far`, and `obstacle` is its most troublesome point.
+// Something of its kind is in the same place if any meter of that is from `near` to `far`.
 pub data Hint { source: Source, near: Int, far: Int, obstacle: Obstacle }
-  where near <= obstacle.distance <= far
+  where near <= obstacle.distance and obstacle.distance + obstacle.depth <= far
 
 // Nearest first, and without those that she has corrected or matched.
 pub fn hints_toward(relay: Relay, survey: Survey, line: Line) -> List<Hint> {
@@ -35,7 +35,7 @@ pub fn hints_toward(relay: Relay, survey: Survey, line: Line) -> List<Hint> {
   claim every later in 0..result.size {
     every earlier in 0..later {
       (one, other) = (result[earlier].obstacle, result[later].obstacle)
-      one.distance <= other.distance and (one.kind != other.kind or one.distance != other.distance)
+      one.distance <= other.distance and not one.coincides_with(other)
     }
   }
 
@@ -47,8 +47,8 @@ pub fn hints_toward(relay: Relay, survey: Survey, line: Line) -> List<Hint> {
 }
 
 fn left_out(possible: [Hint], stated: [Obstacle], line: Line) -> List<Hint> {
-  require possible.all(it => it.obstacle.distance < line.length())
-  require stated.all(it => it.distance < line.length())
+  require possible.all(it => it.obstacle.far_edge() < line.length())
+  require stated.all(it => it.far_edge() < line.length())
 
   claim is_fair_choice(result, possible, stated, line)
   claim loses_no_warning(result, possible, stated, line)
@@ -58,7 +58,7 @@ fn left_out(possible: [Hint], stated: [Obstacle], line: Line) -> List<Hint> {
   }
 
   unanswered = possible.filter(hint => not stated.any(it => hint.is_answered_by(it, line)))
-  tallest = tallest_at_each_point(unanswered)
+  tallest = tallest_with_same_edges(unanswered)
   listed = without_repeats(tallest, line)
   prove every hint in unanswered {
     any it in listed { repeats(hint, it, line) }
@@ -71,11 +71,12 @@ fn left_out(possible: [Hint], stated: [Obstacle], line: Line) -> List<Hint> {
   listed
 }
 
-// One answer corrects all the hints of its kind at its distance, so she's shown only the tallest.
-fn tallest_at_each_point(hints: [Hint]) -> List<Hint> {
+// One answer corrects all the hints of its kind with its two edges, so she's shown only the
+// tallest.
+fn tallest_with_same_edges(hints: [Hint]) -> List<Hint> {
   claim every it in result {
     hints.has(it) and every hint in hints {
-      if it.shares_point(hint) { it.obstacle.tallest >= hint.obstacle.tallest }
+      if it.shares_edges(hint) { it.obstacle.tallest >= hint.obstacle.tallest }
     }
   }
 
@@ -84,13 +85,13 @@ fn tallest_at_each_point(hints: [Hint]) -> List<Hint> {
   }
 
   kept = hints.filter(hint => {
-    not hints.any(it => it.shares_point(hint) and it.obstacle.tallest > hint.obstacle.tallest)
+    not hints.any(it => it.shares_edges(hint) and it.obstacle.tallest > hint.obstacle.tallest)
   })
 
   prove every hint in hints {
     any it in kept { stands_over(it, hint) }
   } by {
-    top = hints.filter(it => it.shares_point(hint)).max_by(it => it.obstacle.tallest)
+    top = hints.filter(it => it.shares_edges(hint)).max_by(it => it.obstacle.tallest)
     prove top is some(it) and kept.has(it)
   }
 
@@ -98,7 +99,7 @@ fn tallest_at_each_point(hints: [Hint]) -> List<Hint> {
 }
 
 fn without_repeats(hints: [Hint], line: Line) -> List<Hint> {
-  require hints.all(it => it.obstacle.distance < line.length())
+  require hints.all(it => it.obstacle.far_edge() < line.length())
 
   claim every it in result { hints.has(it) }
   claim every hint in hints {
@@ -147,7 +148,7 @@ spec fn loses_no_warning(listed: [Hint], possible: [Hint], stated: [Obstacle], l
   }
 }
 
-// Saving a listed hint as it stands corrects every hint of that kind at that distance. So none of
+// Saving a listed hint as it stands corrects every hint of that kind with those edges. So none of
 // those that she hasn't dealt with may be taller.
 spec fn hides_nothing_taller(
   listed: [Hint],
@@ -191,45 +192,49 @@ spec fn warns_of(
 
 spec fn repeats(hint: Hint, other: Hint, line: Line) -> Bool {
   other.obstacle.kind == hint.obstacle.kind
-    and other.near <= hint.obstacle.distance <= other.far
+    and is_in_place(hint.obstacle, other)
     and other.obstacle.tallest >= hint.obstacle.tallest
     and is_as_hard(line, other.obstacle, hint.obstacle)
 }
 
 spec fn stands_over(hint: Hint, other: Hint) -> Bool {
-  hint.shares_point(other) and hint.obstacle.tallest >= other.obstacle.tallest
+  hint.shares_edges(other) and hint.obstacle.tallest >= other.obstacle.tallest
 }
 
 spec fn is_corrected(hint: Hint, stated: [Obstacle]) -> Bool {
   any it in stated {
-    it.kind == hint.obstacle.kind and it.distance == hint.obstacle.distance
+    it.kind == hint.obstacle.kind
+      and it.distance == hint.obstacle.distance
+      and it.far_edge() == hint.obstacle.far_edge()
   }
 }
 
 spec fn is_matched(hint: Hint, stated: [Obstacle], line: Line) -> Bool {
   any it in stated {
-    it.kind == hint.obstacle.kind
-      and hint.near <= it.distance <= hint.far
-      and is_as_hard(line, it, hint.obstacle)
+    it.kind == hint.obstacle.kind and is_in_place(it, hint) and is_as_hard(line, it, hint.obstacle)
   }
 }
 
-fn Hint.shares_point(self, other: Hint) -> Bool {
-  @obstacle.kind == other.obstacle.kind and @obstacle.distance == other.obstacle.distance
+// One meter in the right place is enough.
+spec fn is_in_place(it: Obstacle, hint: Hint) -> Bool {
+  any meter in it.distance..=it.far_edge() { hint.near <= meter <= hint.far }
 }
 
-fn Hint.covers(self, other: Obstacle) -> Bool {
-  other.kind == @obstacle.kind and @near <= other.distance <= @far
+fn Hint.shares_edges(self, other: Hint) -> Bool { @obstacle.coincides_with(other.obstacle) }
+
+fn Hint.meets(self, other: Obstacle) -> Bool {
+  claim result == (other.kind == @obstacle.kind and is_in_place(other, self))
+
+  other.kind == @obstacle.kind and other.distance <= @far and @near <= other.far_edge()
 }
 
-// At the hint's own distance she's correcting it. Elsewhere she may mean some other, lower thing.
+// With the hint's own edges she's correcting it. Otherwise she may mean some other, lower thing.
 fn Hint.is_answered_by(self, stated: Obstacle, line: Line) -> Bool {
-  @covers(stated)
-    and (stated.distance == @obstacle.distance or line.needs_as_many(stated, @obstacle))
+  stated.coincides_with(@obstacle) or (@meets(stated) and line.needs_as_many(stated, @obstacle))
 }
 
 fn Hint.says_as_much(self, other: Obstacle, line: Line) -> Bool {
-  @covers(other) and @obstacle.tallest >= other.tallest and line.needs_as_many(@obstacle, other)
+  @meets(other) and @obstacle.tallest >= other.tallest and line.needs_as_many(@obstacle, other)
 }
 
 proof fn plan_is_warned_of(

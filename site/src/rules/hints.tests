@@ -187,3 +187,49 @@ test "however she corrects something marked, every line warns of a part that its
     }
   }
 }
+
+fn trees(toward: Relay, near: Int, far: Int, tallest: Int) -> Sighting {
+  obstacle = Obstacle { kind: :trees, distance: near, depth: far - near, shortest: 1, tallest }
+  Sighting { toward, obstacle }
+}
+
+// The edges and the tallest estimate of each hint that comes from her answers.
+fn from_answers(roof: Roof, answers: [Sighting], relay: Relay) -> List<(Int, Int, Int)> {
+  var survey = Survey(roof)
+  for it in answers { survey.add(it) }
+  hints_toward(relay, survey, roof.line_to(relay))
+    .filter(it => it.source is :seen_toward(_))
+    .map(it => (Int(it.obstacle.distance), it.obstacle.far_edge(), Int(it.obstacle.tallest)))
+}
+
+// From Cal Forner, the water tower is 19° from the town hall. So the line to it is within 2 m of
+// the other's first 6 m, and within 15 m of its first 46.
+test "the meters of a stretch that are within 15 m of a line, and don't count there, are one hint" {
+  roof = House.forner.roof()
+  expect from_answers(roof, [trees(:town_hall, 3, 40, 12)], :water_tower) == [(7, 38, 12)]
+  expect from_answers(roof, [trees(:town_hall, 20, 300, 12)], :water_tower) == [(19, 44, 12)]
+  expect from_answers(roof, [trees(:town_hall, 47, 300, 12)], :water_tower).is_empty()
+  expect from_answers(roof, [trees(:town_hall, 3, 40, 12)], :mill).is_empty()
+}
+
+test "a stretch from her answers is matched by anything with one meter within 15 m of it" {
+  (near, far, is_near) =
+    each((50, 84, false), (50, 85, true), (135, 200, true), (136, 200, false), (50, 200, true))
+  answers = [trees(:mill, 100, 120, 14), trees(:town_hall, near, far, 90)]
+  expect from_answers(north_of_forner, answers, :town_hall).is_empty() == is_near
+}
+
+test "a lower answer corrects a stretch only with exactly its two edges" {
+  (near, far) = (each(99, 100, 101), each(100, 119, 120, 121))
+  if far < near { return }
+  answers = [trees(:mill, 100, 120, 14), trees(:town_hall, near, far, 2)]
+  expect from_answers(north_of_forner, answers, :town_hall).is_empty()
+    == ((near, far) == (100, 120))
+}
+
+test "only the tallest is listed of hints with the same two edges, but not of those that share one" {
+  (far, expected) = each((120, 1), (121, 2))
+  answers = [trees(:mill, 100, 120, 10), trees(:mill, 100, far, 14)]
+  listed = from_answers(north_of_forner, answers, :town_hall)
+  expect listed.size == expected and listed.last() == (100, far, 14)
+}

@@ -47,6 +47,13 @@ pub fn Obstacle.moved_to(self, meters: [Int]) -> Obstacle? {
   Obstacle { ..self, distance: near, depth: far - near }
 }
 
+// Whether the two are of one kind and have the same two edges, whatever their heights.
+pub fn Obstacle.coincides_with(self, other: Obstacle) -> Bool {
+  claim result == (@kind == other.kind and @distance == other.distance and @far_edge() == other.far_edge())
+
+  @kind == other.kind and @distance == other.distance and @depth == other.depth
+}
+
 pub spec fn Obstacle.is_like(self, other: Obstacle) -> Bool {
   @kind == other.kind and @shortest == other.shortest and @tallest == other.tallest
 }

@@ -11,11 +11,6 @@ pub data Question is Json { toward: Relay, kind: Kind }
 // In meters. An obstacle counts on every line that comes this near to it.
 const reach = 2
 
-// Where it stands on the plan, when it's seen from this spot.
-pub fn Sighting.place(self, from: Spot) -> (F64, F64) {
-  Course(from, @toward.spot()).point_at(@obstacle.distance)
-}
-
 // The obstacle as it stands on the line from the roof to a relay, if any of it counts there.
 pub fn Sighting.on_line_to(self, relay: Relay, roof: Roof) -> Obstacle? {
   spec own_way = Course(roof.spot, @toward.spot())
