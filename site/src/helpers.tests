@@ -72,3 +72,10 @@ pub fn add(tab: BrowserTab, what: Str, distance: Int, shortest: Int, tallest: In
   fill_in(tab, distance, shortest, tallest)
   tab.click("Save")
 }
+
+pub fn add_stretch(tab: BrowserTab, what: Str, edges: (Int, Int), shortest: Int, tallest: Int) {
+  tab.click("Add {what}")
+  tab.type("Other edge", "{edges.1}")
+  fill_in(tab, edges.0, shortest, tallest)
+  tab.click("Save")
+}

@@ -76,6 +76,8 @@ test "a low tree doesn't silence what she saw toward another relay" {
   expect text_of(tab, "#mast > strong") == "7.5 m mast"
   expect text_of(tab, "#hints strong, #hints small")
     == "The trees toward Ajuntament | From your answers: at 15 m, 30 m tall"
+  tab.click("Count The trees toward Ajuntament")
+  expect tab.value("Distance") == "15" and tab.value("Other edge") == "15"
 }
 
 test "of two lots of trees at one distance, only the taller is suggested" {

@@ -1,6 +1,6 @@
 // An obstacle counts on every line that passes within 2 m of it.
 import test_tabs { BrowserTab, css, open_tab }
-import ./helpers { add, click_each, heading, start_at, text_of }
+import ./helpers { add, add_stretch, click_each, heading, start_at, text_of }
 
 with test_tabs
 
@@ -100,4 +100,36 @@ test "a tree by the roof costs nothing toward a relay that lies the other way" {
   tab.click("Look at Ajuntament")
   expect text_of(tab, "#caption") == "So far, clear with no mast"
   expect tab.count(css("#obstacles")) == 0 and text_of(tab, "#hints strong") == "The almond trees"
+}
+
+test "a stretch counts on another line as far as it's within 2 m, and the rest is suggested" {
+  tab = start_at("Cal Forner")
+  tab.click("Power at Molí")
+  add_stretch(tab, "trees", (3, 40), 10, 12)
+  tab.click("Look at Molí")
+  expect text_of(tab, "#obstacles span, #obstacles .origin")
+    == "Trees from 3 to 40 m, 10–12 m tall | Stated toward Ajuntament"
+  expect not tab.has_text(css(".guide"), "From your answers")
+  tab.click("Look at Dipòsit")
+  expect text_of(tab, "#obstacles span") == "Trees from 3 to 6 m, 10–12 m tall"
+  expect text_of(tab, "#caption") == "So far, clear with a 4.5 m mast"
+  expect text_of(tab, "#hints small") == "From your answers: from 7 to 38 m, 10–12 m tall"
+  tab.click("Count The trees toward Ajuntament")
+  expect tab.value("Distance") == "7" and tab.value("Other edge") == "38"
+  tab.click("Save")
+  expect text_of(tab, "#caption") == "So far, clear with a 6 m mast"
+    and tab.count(css("#hints")) == 0
+}
+
+test "a house next door counts toward a relay 50° away, and not toward one 106° away" {
+  tab = start_at("Can Pujol")
+  click_each(tab, ["No trees", "No ridges"])
+  add_stretch(tab, "a building", (1, 10), 10, 12)
+  expect text_of(tab, "#caption") == "So far, clear with a 6 m mast"
+  click_each(tab, ["Look at Ajuntament", "No trees", "No ridges"])
+  expect tab.count(css("#obstacles")) == 0 and text_of(tab, "#hints strong") == "The grain store"
+  expect text_of(tab, "#caption") == "So far, clear with no mast"
+  click_each(tab, ["Ermita – Castell", "Look at Castell"])
+  expect text_of(tab, "#obstacles span") == "Building at 1 m, 10–12 m tall"
+  expect text_of(tab, "#caption") == "So far, clear with a 6 m mast"
 }

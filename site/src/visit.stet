@@ -3,7 +3,7 @@ import storage
 import extra/undo
 import ./rules/advice { advise }
 import ./rules/draft { Draft, with_draft }
-import ./rules/hints { hints_toward }
+import ./rules/hints { Hint, hints_toward }
 import ./rules/network { Link, Relay, gateway }
 import ./rules/notebook { Notebook }
 import ./rules/obstacle { Kind, Obstacle }
@@ -182,11 +182,18 @@ pub fn remove(sighting: Sighting) {
 
 // Opens the form for a new obstacle, a third of the way along.
 pub fn describe(kind: Kind) {
-  describe_like(Obstacle { kind, distance: @shown.line.length() / 3, shortest: 5, tallest: 8 })
+  open_form(Obstacle { kind, distance: @shown.line.length() / 3, shortest: 5, tallest: 8 })
 }
 
-pub fn describe_like(start: Obstacle, replaces: Obstacle? = none) {
-  @draft = Draft { from: @survey.roof.spot, toward: @shown.relay, start, stated: start, replaces }
+pub fn pick(hint: Hint) { open_form(hint.obstacle, with_both_edges: true) }
+
+// A point's other edge is left empty, so that a new distance moves it.
+pub fn change_answer(answer: Obstacle) {
+  open_form(answer, replaces: answer, with_both_edges: answer.depth > 0)
+}
+
+fn open_form(start: Obstacle, replaces: Obstacle? = none, with_both_edges: Bool = false) {
+  @draft = Draft { from: @survey.roof.spot, toward: @shown.relay, start, stated: start, replaces, opens_with_both_edges: with_both_edges }
   focus_step()
 }
 

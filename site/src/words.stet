@@ -52,7 +52,12 @@ pub fn mast(sections: Int) -> Text {
   "a {meters(sections * section_length)} mast"
 }
 
-pub fn obstacle_name(it: Obstacle) -> Text { "{it.kind.label} at {distance(it.distance)}" }
+pub fn obstacle_name(it: Obstacle) -> Text { "{it.kind.label} {position(it)}" }
+
+pub fn position(it: Obstacle) -> Text {
+  if it.depth == 0 { return "at {distance(it.distance)}" }
+  "from {it.distance.with_commas()} to {distance(it.far_edge())}"
+}
 
 pub fn estimates(it: Obstacle) -> Text {
   if it.shortest == it.tallest { "{it.tallest} m" } else { "{it.shortest}–{it.tallest} m" }

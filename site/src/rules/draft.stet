@@ -9,36 +9,54 @@ import ./survey { Sighting, Survey }
 
 // An obstacle that's in the form, which opened with `start` while her roof was at `from`. `stated`
 // is what would be saved, and is none while a figure is refused. `replaces` is the saved one that
-// it started from, if any.
+// it started from, if any. Unless it `opens_with_both_edges`, the second field starts empty.
 pub data Draft {
   from: Spot,
   toward: Relay,
   start: Obstacle,
   stated: Obstacle?,
   replaces: Obstacle? = none,
+  opens_with_both_edges: Bool = false,
 }
 
-// The obstacle that the form's three figures describe, unless one is missing or refused.
-pub fn Draft.read(self, roof: Roof, distance: Int?, first: Int?, second: Int?) -> Obstacle? {
+// The obstacle that the form's four figures describe, unless one is missing or refused. For a
+// point, the two edges are the same.
+pub fn Draft.read(
+  self,
+  roof: Roof,
+  edge: Int?,
+  other_edge: Int?,
+  first: Int?,
+  second: Int?,
+) -> Obstacle? {
   claim (result is not none)
-    == (is_within(distance, 1, roof.distance_to(@toward) - 1)
+    == (is_within(edge, 1, roof.distance_to(@toward) - 1)
+      and is_within(other_edge, 1, roof.distance_to(@toward) - 1)
       and is_within(first, 1, 200)
       and is_within(second, 1, 200))
   claim if result is some(it) {
-    it.kind == @start.kind and distance == it.distance and are_heights(first, second, it)
+    it.kind == @start.kind
+      and are_in_either_order(edge, other_edge, it.distance, it.far_edge())
+      and are_in_either_order(first, second, it.shortest, it.tallest)
   }
 
   (shortest, tallest) = try in_order(first, second)
-  Obstacle { kind: @start.kind, distance: try @on_line(roof, distance), shortest, tallest }
+  (one, other) = (try @on_line(roof, edge), try @on_line(roof, other_edge))
+  Obstacle {
+    kind: @start.kind,
+    distance: min(one, other),
+    depth: (one - other).abs(),
+    shortest,
+    tallest,
+  }
 }
 
 spec fn is_within(figure: Int?, low: Int, high: Int) -> Bool {
   figure is some(it) and low <= it <= high
 }
 
-spec fn are_heights(first: Int?, second: Int?, it: Obstacle) -> Bool {
-  (first == Int(it.shortest) and second == Int(it.tallest))
-    or (first == Int(it.tallest) and second == Int(it.shortest))
+spec fn are_in_either_order(first: Int?, second: Int?, low: Int, high: Int) -> Bool {
+  (first == low and second == high) or (first == high and second == low)
 }
 
 // The greatest distance that the form takes, which is just short of the relay.
@@ -86,21 +104,24 @@ spec fn is_replaced(it: Sighting, draft: Draft) -> Bool {
 }
 
 // Once she has saved, no mast is put forward for that relay that's too short for either height that
-// she typed, whichever field it stood in.
+// she typed, at any meter between the edges that she typed, whichever field each stood in.
 pub proof fn no_typed_height_is_lost(
   survey: Survey,
   draft: Draft,
   outages: Outages,
-  distance: Int,
+  edge: Int,
+  other_edge: Int,
   first: Int,
   second: Int,
 ) {
-  claim if draft.read(survey.roof, distance, first, second) is some(stated)
+  claim if draft.read(survey.roof, edge, other_edge, first, second) is some(stated)
       and with_draft(survey, Draft { ..draft, stated }) returns saved
       and advise(saved, outages) returns advice {
     every it in advice.prospects {
       if it.relay == draft.toward and it.status is :open(_) | :works {
-        passes_over(it.line, it.sections, distance, max(first, second))
+        every meter in min(edge, other_edge)..=max(edge, other_edge) {
+          passes_over(it.line, it.sections, meter, max(first, second))
+        }
       }
     }
   }

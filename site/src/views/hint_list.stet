@@ -13,13 +13,13 @@ pub view HintList(title: Str, found: [Hint]) {
     for i, hint in found key i {
       <button
         aria-label="Count {name(hint)}"
-        on.click={if event.click_count <= 1 { visit.describe_like(hint.obstacle) }}
+        on.click={if event.click_count <= 1 { visit.pick(hint) }}
       >
         <Icon name={icon(hint.obstacle.kind)}/>
         <span>
           <strong>{name(hint)}</strong>
           <small>
-            "{origin(hint.source)}: at {words.distance(hint.obstacle.distance)}, {words.estimates(hint.obstacle)} tall"
+            "{origin(hint.source)}: {words.position(hint.obstacle)}, {words.estimates(hint.obstacle)} tall"
           </small>
         </span>
         <Icon name={icons.plus}/>

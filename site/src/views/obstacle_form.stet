@@ -1,4 +1,5 @@
 // The form for one obstacle. The side view follows it while it's being filled in.
+import browser
 import widgets/range_slider { Range }
 import ../rules/draft { Draft, in_order }
 import ../rules/obstacle { max_height }
@@ -8,13 +9,21 @@ import ../words
 // The slider covers the usual heights, and grows if a taller one is typed.
 const usual_max_height = 40
 
+// What stands in "Other edge". A mistake there mustn't pass for an empty field, which makes a point.
+// If it's no number at all, the browser gives no text, and only says that it's garbled.
+data EdgeEntry { text: Text, is_garbled: Bool = false }
+
+fn EdgeEntry.is_empty(self) -> Bool { @text.is_empty() and not @is_garbled }
+
 pub view ObstacleForm(draft: Draft) {
   var distance: Int? = draft.start.distance
+  var edge = EdgeEntry { text: if draft.opens_with_both_edges { "{draft.start.far_edge()}" } else { "" } }
   var first: Int? = draft.start.shortest
   var second: Int? = draft.start.tallest
 
   live farthest = draft.farthest(visit.survey.roof)
-  live stated = draft.read(visit.survey.roof, @distance, @first, @second)
+  live other_edge = if @edge.is_empty() { @distance } else { @edge.text.to_int() }
+  live stated = draft.read(visit.survey.roof, @distance, @other_edge, @first, @second)
 
   task preview {
     restart on @stated
@@ -28,7 +37,7 @@ pub view ObstacleForm(draft: Draft) {
     on.keydown.escape={visit.close_draft()}
   >
     <h2 id="step" tabindex="-1">"{draft.start.kind.label} toward {draft.toward.label}"</h2>
-    <DistanceFields distance={edit @distance} farthest={@farthest}/>
+    <DistanceFields distance={edit @distance} edge={edit @edge} farthest={@farthest}/>
     <HeightFields first={edit @first} second={edit @second}/>
     <p
       id="effect"
@@ -38,6 +47,8 @@ pub view ObstacleForm(draft: Draft) {
     >
       if draft.on_line(visit.survey.roof, @distance) is none {
         "Give a distance from 1 to {words.distance(@farthest)}, which is just short of the relay."
+      } else if draft.on_line(visit.survey.roof, @other_edge) is none {
+        "Give the other edge in whole meters, from 1 to {words.distance(@farthest)}, or leave it empty."
       } else if @stated is none {
         "Give both heights in whole meters, from 1 to {max_height}. If in doubt, round up."
       } else {
@@ -51,21 +62,49 @@ pub view ObstacleForm(draft: Draft) {
   </form>
 }
 
-view DistanceFields(edit distance: Int?, farthest: Int) {
+// Typing or sliding one never changes the other, so either may hold the nearer edge.
+view DistanceFields(edit distance: Int?, edit edge: EdgeEntry, farthest: Int) {
   <fieldset>
     <legend>"How far from your roof?"</legend>
-    <div class="entry">
-      <input type="number" aria-label="Distance" min="1" max={farthest} value={edit @distance}/>
-      "m"
+    <div class="edges">
+      <label for="distance">"Distance"</label>
+      <div class="entry">
+        <input id="distance" type="number" min="1" max={farthest} value={edit @distance}/>
+        "m"
+      </div>
+      <input
+        type="range"
+        aria-label="Distance along the line"
+        min="1"
+        max={farthest}
+        value={@distance else 1}
+        on.input={@distance = value}
+      />
+      <label for="other-edge">"Other edge"</label>
+      <div class="entry">
+        <input
+          id="other-edge"
+          type="number"
+          min="1"
+          max={farthest}
+          value={edit @edge.text}
+          on.input={
+            field = browser.event_of(event.handle)?.target?.as<HTMLInputElement>() else panic("a field sent this")
+            @edge.is_garbled = field.validity.bad_input
+          }
+        />
+        "m"
+      </div>
+      <input
+        type="range"
+        aria-label="Other edge along the line"
+        min="1"
+        max={farthest}
+        value={@edge.text.to_int() else @distance else 1}
+        on.input={@edge = EdgeEntry { text: "{value}" }}
+      />
     </div>
-    <input
-      type="range"
-      aria-label="Distance along the line"
-      min="1"
-      max={farthest}
-      value={@distance else 1}
-      on.input={@distance = value}
-    />
+    <small class="muted">"For a wood, a long ridge or a street, give both edges. For one thing, a distance will do."</small>
   </fieldset>
 }
 

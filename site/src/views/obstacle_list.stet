@@ -1,6 +1,6 @@
 // What she has said stands on the line to one relay, with the clearance at each.
 import icons { Icon }
-import ../rules/obstacle { Kind }
+import ../rules/obstacle { Kind, Obstacle }
 import ../rules/prospect { Prospect }
 import ../visit
 import ../words
@@ -21,7 +21,7 @@ pub view ObstacleList(prospect: Prospect) {
   <ul class="list" id="obstacles" aria-label="Obstacles">
     for (seen, it) in stated key seen {
       room = prospect.line.room_over(it, prospect.buildable_sections())
-      name = "{it.kind.label} at {it.distance} m"
+      name = spoken_name(it)
       <li>
         <Icon name={icon(it.kind)} class={it.kind.name}/>
         <div>
@@ -36,7 +36,7 @@ pub view ObstacleList(prospect: Prospect) {
           <button
             class="ghost icon small"
             aria-label="Change {name}"
-            on.click={visit.describe_like(it, replaces: it)}
+            on.click={visit.change_answer(it)}
           >
             <Icon name={icons.pencil}/>
           </button>
@@ -51,6 +51,11 @@ pub view ObstacleList(prospect: Prospect) {
       </li>
     }
   </ul>
+}
+
+fn spoken_name(it: Obstacle) -> Text {
+  if it.depth == 0 { return "{it.kind.label} at {it.distance} m" }
+  "{it.kind.label} from {it.distance} to {it.far_edge()} m"
 }
 
 pub view AddButton(kind: Kind, ...button) {
