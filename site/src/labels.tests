@@ -54,16 +54,21 @@ fn look_along(tab: BrowserTab, survey: Survey, relay: Relay) {
 }
 
 // They stand at either end of the line or anywhere along it, and no two have the same label.
-fn crowd(seed: Int, size: Int, length: Int) -> List<Obstacle> {
+fn crowd(seed: Int, size: Int, length: Int, has_depth: Bool) -> List<Obstacle> {
   var rng = random.new(seed)
   spread = [1, 20, length / 4][rng.below(3)]
   start = [1, length - spread, 1 + rng.below(length - spread)][rng.below(3)]
   lowest = [1, 1, 10, 100][rng.below(4)]
-  List.filled_by(size, i => Obstacle {
+  points = List.filled_by(size, i => Obstacle {
     kind: Kind.all[rng.below(3)],
     distance: start + rng.below(spread),
     shortest: lowest + i,
     tallest: lowest + i + rng.below(20),
+  })
+
+  points.map(it => Obstacle {
+    ..it,
+    depth: if has_depth { rng.below(length - it.distance) } else { 0 },
   })
 }
 
@@ -71,19 +76,20 @@ test "in any crowd the labels can be read, and the worst obstacle keeps its own"
   set_time_limit(120s)
   tab = open_tab("/")
   tab.resize(each(1280, 390), 800)
+  has_depth = each(false, true)
   for seed in 0..32 {
     (house, relay) = (House.all[seed % 4], Relay.all[seed / 4])
     var survey = Survey(house.roof())
     line = survey.roof.line_to(relay)
-    obstacles = crowd(seed, [2, 5, 12][seed % 3], line.length())
+    obstacles = crowd(seed, [2, 5, 12][seed % 3], line.length(), has_depth)
     for obstacle in obstacles { survey.add(Sighting { toward: relay, obstacle }) }
     look_along(tab, survey, relay)
 
     expect_readable(tab)
     labels = tab.texts(css(".obstacle text"))
-    most = obstacles.map(it => line.sections_over(it.distance, it.tallest)).max()
+    most = obstacles.map(it => line.sections_for(it)).max()
     expect obstacles.any(it => {
-      line.sections_over(it.distance, it.tallest) == most and labels.has(words.estimates(it))
+      line.sections_for(it) == most and labels.has(words.estimates(it))
     })
 
     expect tab.count(css(".obstacle")) == obstacles.size and labels.size >= 2

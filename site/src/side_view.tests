@@ -1,5 +1,5 @@
 import test_tabs { css, open_tab }
-import ./helpers { add, altitude_at, corners, number, start_at, text_of }
+import ./helpers { add, add_stretch, altitude_at, corners, number, start_at, text_of }
 
 with test_tabs
 
@@ -52,4 +52,49 @@ test "the cigar starts at the top of the mast, and a tree is solid to its shorte
   })
 
   expect heights[0].is_near(8.0, 0.15) and heights[1].is_near(11.0, 0.15)
+}
+
+// The wood stands on a rise.
+test "a stretch is drawn from edge to edge, following the ground, with one label" {
+  tab = start_at("Mas Nou")
+  tab.resize(each(1280, 390), 800)
+  tab.click("Look at Ermita")
+  add_stretch(tab, "trees", (900, 560), 12, 14)
+  (start, end) = (number(tab, ".sight-line", "x1"), number(tab, ".sight-line", "x2"))
+  (near, far) = (start + (end - start) * 560.0 / 1661.0, start + (end - start) * 900.0 / 1661.0)
+  top = corners(tab, ".obstacle .top")
+  expect top[0].0.is_near(near, 0.1) and top[top.size - 1].0.is_near(far, 0.1)
+  ground = corners(tab, ".ground").filter(it => near < it.0 < far)
+  band = corners(tab, ".obstacle .band")
+  expect ground.size >= 10 and top.all(it => band.has(it)) and ground.all(it => band.has(it))
+  for (x, y) in ground {
+    above = top.first_where(it => it.0 == x) else panic("the top has the ground's corners")
+    expect (altitude_at(tab, above.1) - altitude_at(tab, y)).is_near(14.0, 0.15)
+  }
+
+  expect tab.texts(css(".obstacle text")) == ["12–14 m"]
+  expect number(tab, ".obstacle text", "x").is_near((near + far) / 2.0, 0.1)
+}
+
+test "trees fill a stretch, on a wide screen, on a phone and in print" {
+  tab = start_at("Mas Nou")
+  (width, is_printing) = each((1280, false), (390, false), (1280, true))
+  tab.resize(width, 800)
+  tab.click("Look at Ermita")
+  add_stretch(tab, "trees", (900, 560), 12, 14)
+  tab.set_printing(is_printing)
+  band = tab.bounding_box(css(".obstacle .band"))
+  trees = tab.bounding_boxes(css(".obstacle path[transform]"))
+  (first, last) = (trees[0], trees[trees.size - 1])
+  expect first.x.is_near(band.x, 2.0) and (last.x + last.width).is_near(band.x + band.width, 2.0)
+  expect every i in 1..trees.size { trees[i].x < trees[i - 1].x + trees[i - 1].width }
+  expect tab.texts(css(".obstacle text")) == ["12–14 m"]
+}
+
+// The line runs from 2760, 620 to 1130, 300.
+test "the plan shows a stretch's length" {
+  tab = start_at("Mas Nou")
+  tab.click("Look at Ermita")
+  add_stretch(tab, "trees", (900, 560), 12, 14)
+  expect corners(tab, ".sighting") == [(2210.0, 512.0), (1877.0, 447.0)]
 }

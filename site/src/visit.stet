@@ -193,7 +193,15 @@ pub fn change_answer(answer: Obstacle) {
 }
 
 fn open_form(start: Obstacle, replaces: Obstacle? = none, with_both_edges: Bool = false) {
-  @draft = Draft { from: @survey.roof.spot, toward: @shown.relay, start, stated: start, replaces, opens_with_both_edges: with_both_edges }
+  @draft = Draft {
+    from: @survey.roof.spot,
+    toward: @shown.relay,
+    start,
+    stated: start,
+    replaces,
+    opens_with_both_edges: with_both_edges,
+  }
+
   focus_step()
 }
 

@@ -14,8 +14,9 @@ const house_reach = 15.0
 // `x` is its middle, and `y` is the line that it's written on.
 pub data Label { text: Text, x: F64, y: F64 }
 
-// Each obstacle's label is under its foot, or as much lower as it takes to clear the others. Those
-// that call for the most sections choose first, and one that finds no room above the axis has none.
+// Each obstacle's label is centered under its lowest foot, or as much lower as it takes to clear
+// the others. Those that call for the most sections choose first, and one that finds no room above
+// the axis has none.
 pub fn place_labels(scale: Scale, line: Line, obstacles: [Obstacle]) -> Map<Obstacle, Label> {
   var placed = Map<Obstacle, Label>()
   for it in obstacles.sorted_by(it => -line.sections_for(it)) {
@@ -33,9 +34,9 @@ pub fn place_labels(scale: Scale, line: Line, obstacles: [Obstacle]) -> Map<Obst
 // Beside the house, it keeps right of the altitude marks, and below the house and its name.
 fn under_foot(scale: Scale, line: Line, it: Obstacle) -> Label {
   text = words.estimates(it)
-  x = max(scale.x(it.distance), marks_width + half_width(text))
+  x = max(scale.x(it.middle()), marks_width + half_width(text))
   is_at_house = x - half_width(text) < scale.x(0) + house_reach
-  foot = line.ground[it.distance]
+  foot = line.ground[it.distance..=it.far_edge()].min() else panic("an obstacle stands somewhere")
   Label { text, x, y: scale.y(if is_at_house { min(foot, line.ground[0]) } else { foot }) + 13.0 }
 }
 

@@ -74,6 +74,26 @@ pub fn Scale.ground(self, line: Line) -> Text {
   closed_path(points)
 }
 
+// From one edge of a stretch to the other, this many meters above the ground. Its corners are the
+// drawn ground's own, so that the two agree.
+pub fn Scale.along(self, line: Line, it: Obstacle, height: Int) -> List<Point> {
+  between = samples(@length).filter(meter => it.distance < meter < it.far_edge())
+  ([it.distance] + between + [it.far_edge()]).map(
+    meter => @point(meter, line.ground[meter] + height * 100)
+  )
+}
+
+// The meters at which to draw shapes that reach this far to each side, so that they fill an
+// obstacle from edge to edge. One that's too short for two gets one, in its middle.
+pub fn Scale.row(self, it: Obstacle, reach: F64) -> List<Int> {
+  step = (reach * F64(@length) / (@x(@length) - @x(0))).ceil().to_int()
+    else panic("the picture has a width")
+  room = it.depth - 2 * step
+  if room <= 0 { return [it.middle()] }
+  gaps = room.ceil_div(step + step / 2)
+  List.filled_by(gaps + 1, i => it.distance + step + room * i / gaps)
+}
+
 // Its underside comes from the code that decides, so the picture can't be more hopeful than that.
 pub fn Scale.cigar(self, line: Line, antenna: Int) -> Text {
   var lower = List<Point>(), upper = List<Point>()

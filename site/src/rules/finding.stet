@@ -204,8 +204,12 @@ fn from_sighting(sighting: Sighting, course: Course) -> Hint? {
     hint.source == :seen_toward(sighting.toward)
       and hint.obstacle.is_like(seen)
       and (hint.near, hint.far) == (hint.obstacle.distance - 15, hint.obstacle.far_edge() + 15)
-      and (any meter in seen.distance..=seen.far_edge() { alongside_at(meter, way, course) == hint.obstacle.distance })
-      and (any meter in seen.distance..=seen.far_edge() { alongside_at(meter, way, course) == hint.obstacle.far_edge() })
+      and (any meter in seen.distance..=seen.far_edge() {
+        alongside_at(meter, way, course) == hint.obstacle.distance
+      })
+      and (any meter in seen.distance..=seen.far_edge() {
+        alongside_at(meter, way, course) == hint.obstacle.far_edge()
+      })
   }
 
   own = Course(course.from, sighting.toward.spot())
@@ -219,12 +223,15 @@ fn from_sighting(sighting: Sighting, course: Course) -> Hint? {
   }
 }
 
-// Where something that's this many meters along its `own` line is suggested on another, if it's near
-// that line but doesn't count there.
+// Where something that's this many meters along its `own` line is suggested on another, if it's
+// near that line but doesn't count there.
 fn alongside_at(meter: Int, own: Course, other: Course) -> Int? {
   spec located = other.locate(own.point_at(meter).0, own.point_at(meter).1)
   claim (result is none)
-    == (counted_at(meter, own, other) is not none or located.1 > 15.0 or located.0 <= 0 or located.0 >= other.length)
+    == (counted_at(meter, own, other) is not none
+      or located.1 > 15.0
+      or located.0 <= 0
+      or located.0 >= other.length)
   claim if result is some(at) { at == located.0 }
 
   (x, y) = own.point_at(meter)

@@ -30,6 +30,8 @@ pub fn Obstacle.far_edge(self) -> Int {
   @distance + @depth
 }
 
+pub fn Obstacle.middle(self) -> Int { @distance + @depth / 2 }
+
 // Every meter at which it stands, nearest first.
 pub fn Obstacle.meters(self) -> List<Int> { List.filled_by(@depth + 1, step => @distance + step) }
 
@@ -49,7 +51,8 @@ pub fn Obstacle.moved_to(self, meters: [Int]) -> Obstacle? {
 
 // Whether the two are of one kind and have the same two edges, whatever their heights.
 pub fn Obstacle.coincides_with(self, other: Obstacle) -> Bool {
-  claim result == (@kind == other.kind and @distance == other.distance and @far_edge() == other.far_edge())
+  claim result
+    == (@kind == other.kind and @distance == other.distance and @far_edge() == other.far_edge())
 
   @kind == other.kind and @distance == other.distance and @depth == other.depth
 }

@@ -9,15 +9,18 @@ import ../words
 // The slider covers the usual heights, and grows if a taller one is typed.
 const usual_max_height = 40
 
-// What stands in "Other edge". A mistake there mustn't pass for an empty field, which makes a point.
-// If it's no number at all, the browser gives no text, and only says that it's garbled.
+// What stands in "Other edge". A mistake there mustn't pass for an empty field, which makes a
+// point. If it's no number at all, the browser gives no text, and only says that it's garbled.
 data EdgeEntry { text: Text, is_garbled: Bool = false }
 
 fn EdgeEntry.is_empty(self) -> Bool { @text.is_empty() and not @is_garbled }
 
 pub view ObstacleForm(draft: Draft) {
   var distance: Int? = draft.start.distance
-  var edge = EdgeEntry { text: if draft.opens_with_both_edges { "{draft.start.far_edge()}" } else { "" } }
+  var edge = EdgeEntry {
+    text: if draft.opens_with_both_edges { "{draft.start.far_edge()}" } else { "" },
+  }
+
   var first: Int? = draft.start.shortest
   var second: Int? = draft.start.tallest
 
@@ -72,14 +75,6 @@ view DistanceFields(edit distance: Int?, edit edge: EdgeEntry, farthest: Int) {
         <input id="distance" type="number" min="1" max={farthest} value={edit @distance}/>
         "m"
       </div>
-      <input
-        type="range"
-        aria-label="Distance along the line"
-        min="1"
-        max={farthest}
-        value={@distance else 1}
-        on.input={@distance = value}
-      />
       <label for="other-edge">"Other edge"</label>
       <div class="entry">
         <input
@@ -89,22 +84,33 @@ view DistanceFields(edit distance: Int?, edit edge: EdgeEntry, farthest: Int) {
           max={farthest}
           value={edit @edge.text}
           on.input={
-            field = browser.event_of(event.handle)?.target?.as<HTMLInputElement>() else panic("a field sent this")
+            field = browser.event_of(event.handle)?.target?.as<HTMLInputElement>()
+              else panic("a field sent this")
             @edge.is_garbled = field.validity.bad_input
           }
         />
         "m"
       </div>
-      <input
-        type="range"
-        aria-label="Other edge along the line"
-        min="1"
-        max={farthest}
-        value={@edge.text.to_int() else @distance else 1}
-        on.input={@edge = EdgeEntry { text: "{value}" }}
-      />
     </div>
-    <small class="muted">"For a wood, a long ridge or a street, give both edges. For one thing, a distance will do."</small>
+    <input
+      type="range"
+      aria-label="Distance along the line"
+      min="1"
+      max={farthest}
+      value={@distance else 1}
+      on.input={@distance = value}
+    />
+    <input
+      type="range"
+      aria-label="Other edge along the line"
+      min="1"
+      max={farthest}
+      value={@edge.text.to_int() else @distance else 1}
+      on.input={@edge = EdgeEntry { text: "{value}" }}
+    />
+    <small class="muted">
+      "For a wood, a long ridge or a street, give both edges. For one thing, a distance will do."
+    </small>
   </fieldset>
 }
 

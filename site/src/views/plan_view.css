@@ -6,6 +6,10 @@
 .sight.ruled-out { stroke: var(--ink); stroke-width: 7; opacity: 0.6 }
 .sighting { fill: var(--paper); stroke: var(--ink); stroke-width: 8 }
 
+/* A stretch is a point's ring, drawn out from one edge to the other. */
+path.sighting { stroke-width: 42; stroke-linecap: round }
+.inside { stroke: var(--paper); stroke-width: 26; stroke-linecap: round }
+
 /* Once it's placed, it lets clicks through to any relay that's under it. */
 #pin { outline: none; pointer-events: none }
 .placing #pin { cursor: grab; pointer-events: auto }

@@ -85,9 +85,18 @@ view SightLine() {
     x2={to.x}
     y2={to.y}
   />
-  for i, it in visit.pictured_obstacles key i {
-    (x, y) = Course(from, to.spot()).point_at(it.distance)
-    <circle class="sighting" cx={x.round()} cy={y.round()} r="17"/>
+
+  // The longest go first, so that none hides a shorter one.
+  for i, it in visit.pictured_obstacles.sorted_by(it => -it.depth) key i {
+    course = Course(from, to.spot())
+    (x, y) = course.point_at(it.distance)
+    if it.depth == 0 {
+      <circle class="sighting" cx={x.round()} cy={y.round()} r="17"/>
+    } else {
+      (far_x, far_y) = course.point_at(it.far_edge())
+      <path class="sighting" d="M{x.round()} {y.round()}L{far_x.round()} {far_y.round()}"/>
+      <path class="inside" d="M{x.round()} {y.round()}L{far_x.round()} {far_y.round()}"/>
+    }
   }
 }
 
