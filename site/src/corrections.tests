@@ -1,74 +1,98 @@
 // A correction gives all of a marked wood, ridge or group of buildings her heights.
-import test_tabs { BrowserTab, css }
-import ./helpers { add, click_each, heading, start_at, text_of }
+import test_tabs { BrowserTab }
+import ./helpers { add_stretch, click_each, heading, start_at, text_of }
 
 with test_tabs
 
 const finish = ["No more trees", "No ridges", "No buildings"]
 
-fn correct(tab: BrowserTab, what: Str, one: Int, other: Int) {
-  tab.click("Count {what}")
+fn set_heights(tab: BrowserTab, one: Int, other: Int) {
   tab.type("One estimate", "{one}")
   tab.type("Other estimate", "{other}")
   tab.click("Save")
 }
 
-// The distance of the only suggestion, which has to be the Pujol pines with these heights of hers.
-fn pines_distance(tab: BrowserTab, heights: Str) -> Int {
-  expect text_of(tab, "#hints strong") == "The Pujol pines"
-  (start, rest) = text_of(tab, "#hints small").cut_text(" m, ")
-  expect rest == "{heights} m tall"
-  start.strip_prefix("With your heights: at ")?.to_int() else panic("it says {start}")
-}
+fn suggested(tab: BrowserTab) -> Text { text_of(tab, "#hints strong, #hints small") }
 
-test "a wood that she has corrected is suggested again, where it's worst at her heights" {
+const the_pines = "The Pujol pines | On the plan: from 92 to 261 m, 14–20 m tall"
+
+test "a wood that she has corrected counts from edge to edge, and isn't suggested again" {
   tab = start_at("Can Pujol")
-  correct(tab, "The Pujol pines", 8, 10)
-  expect text_of(tab, "#obstacles span") == "Trees at 261 m, 8–10 m tall"
-  distance = pines_distance(tab, "8–10")
-  expect 100 <= distance <= 120
-  click_each(tab, finish)
-  expect text_of(tab, "#mast > strong") == "No mast" and pines_distance(tab, "8–10") == distance
+  expect suggested(tab) == the_pines
   click_each(tab, ["Count The Pujol pines", "Save"])
-  expect text_of(tab, "#mast > strong") == "4.5 m mast" and tab.count(css("#hints")) == 0
+  expect text_of(tab, "#passed-over span")
+    == "Dipòsit. Clearing the trees from 92 to 261 m would take 23 pole sections, and the most is 6."
+  click_each(tab, ["Review Dipòsit", "Change Trees from 92 to 261 m"])
+  set_heights(tab, 8, 10)
+  click_each(tab, finish)
+  expect text_of(tab, "#mast > strong, #obstacles span, #obstacles small")
+    == "4.5 m mast | Trees from 92 to 261 m, 8–10 m tall | Clear by 0.1 m"
+  expect suggested(tab) == ""
 }
 
-test "it's suggested again only if some part of it needs a taller mast than her correction" {
+test "trimming or widening a wood, and lowering it, leaves the warning" {
   tab = start_at("Can Pujol")
-  correct(tab, "The Pujol pines", 3, 6)
+  tab.click("Count The Pujol pines")
+  tab.type("Other edge", "200")
+  set_heights(tab, 8, 10)
   click_each(tab, finish)
-  expect text_of(tab, "#mast > strong") == "No mast" and tab.count(css("#hints")) == 0
-  tab.click("Change Trees at 261 m")
-  tab.type("Other estimate", "7")
+  expect text_of(tab, "#mast > strong") == "4.5 m mast" and suggested(tab) == the_pines
+  tab.click("Change Trees from 92 to 200 m")
+  tab.type("Distance", "50")
+  tab.type("Other edge", "300")
+  set_heights(tab, 2, 3)
+  expect text_of(tab, "#mast > strong") == "No mast" and suggested(tab) == the_pines
+}
+
+test "one meter in the old town is enough for a match" {
+  tab = start_at("Cal Forner")
+  click_each(tab, ["No trees", "No ridges"])
+  add_stretch(tab, "a building", (40, 56), 8, 13)
+  expect suggested(tab) == "The old town | On the plan: from 57 to 285 m, 8–12 m tall"
+  tab.click("Change Building from 40 to 56 m")
+  tab.type("Other edge", "57")
   tab.click("Save")
-  expect text_of(tab, "#mast > strong") == "No mast" and 92 <= pines_distance(tab, "3–7") <= 100
+  expect heading(tab) == "Any buildings toward Ajuntament?" and suggested(tab) == ""
+}
+
+fn with_a_taller_old_town() -> BrowserTab {
+  tab = start_at("Cal Forner")
+  click_each(tab, ["No trees", "No ridges", "Count The old town"])
+  set_heights(tab, 13, 15)
+  tab.click("No more buildings")
+  expect text_of(tab, "#mast > strong") == "9 m mast" and suggested(tab) == ""
+  click_each(tab, ["Look at Dipòsit", "No trees", "No ridges", "No buildings"])
+  tab
 }
 
 // Toward Dipòsit, the old town calls for 3 sections as the plan has it, and for 6 at 15 m.
 test "buildings that she made taller toward one relay are as tall on the line to another" {
-  tab = start_at("Cal Forner")
-  click_each(tab, ["No trees", "No ridges"])
-  correct(tab, "The old town", 13, 15)
-  click_each(tab, ["Look at Dipòsit", "No trees", "No ridges", "No buildings"])
+  tab = with_a_taller_old_town()
   expect heading(tab) == "Yes! Join through Dipòsit"
-  expect text_of(tab, "#hints strong, #hints small")
-    == "The old town | With your heights: at 52 m, 13–15 m tall"
+  expect suggested(tab) == "The old town | With your heights: from 52 to 296 m, 13–15 m tall"
   click_each(tab, ["Count The old town", "Save"])
-  expect text_of(tab, "#mast > strong") == "9 m mast" and tab.count(css("#hints")) == 0
+  expect text_of(tab, "#mast > strong") == "9 m mast" and suggested(tab) == ""
 }
 
-test "correcting the second suggestion brings no third" {
-  tab = start_at("Can Pujol")
-  correct(tab, "The Pujol pines", 8, 10)
-  correct(tab, "The Pujol pines", 2, each(3, 12))
-  expect heading(tab) == "Any trees toward Dipòsit?" and tab.count(css("#hints")) == 0
+// Molí is straight behind Ajuntament, so her correction stands on that line too, edge for edge.
+test "a lower correction leaves the plan's warning on other lines, unless it stands on them" {
+  tab = with_a_taller_old_town()
+  click_each(tab, ["Look at Ajuntament", "Change Building from 57 to 285 m"])
+  set_heights(tab, 3, 4)
+  tab.click("Look at Dipòsit")
+  expect suggested(tab) == "The old town | On the plan: from 52 to 296 m, 8–12 m tall"
+  click_each(tab, ["Power at Molí", "Look at Molí", "No trees", "No ridges"])
+  expect text_of(tab, "#obstacles span") == "Building from 57 to 285 m, 3–4 m tall"
+  expect suggested(tab) == ""
 }
 
 test "of several corrections, the one with the tallest estimate gives both heights" {
-  tab = start_at("Can Pujol")
-  for (shortest, tallest) in each([(9, 9), (4, 10)], [(4, 10), (9, 9)]) {
-    add(tab, "trees", 261, shortest, tallest)
+  tab = start_at("Cal Forner")
+  click_each(tab, ["No trees", "No ridges"])
+  for (shortest, tallest) in each([(13, 13), (4, 14)], [(4, 14), (13, 13)]) {
+    add_stretch(tab, "a building", (57, 285), shortest, tallest)
   }
 
-  expect 100 <= pines_distance(tab, "4–10") <= 120
+  click_each(tab, ["Look at Dipòsit", "No trees", "No ridges"])
+  expect suggested(tab) == "The old town | With your heights: from 52 to 296 m, 4–14 m tall"
 }

@@ -1,16 +1,17 @@
 import test_tabs { css }
-import ./helpers { add, click_each, heading, number, start_at, text_of }
+import ./helpers { add, click_each, corners, heading, start_at, text_of }
 
 with test_tabs
 
 test "a hint fills in the form, and counts only once it's saved" {
   tab = start_at("Can Pujol")
-  expect text_of(tab, "#hints small") == "On the plan: at 261 m, 14–20 m tall"
+  expect text_of(tab, "#hints small") == "On the plan: from 92 to 261 m, 14–20 m tall"
   expect text_of(tab, "#caption") == "So far, clear with no mast"
   tab.click("Count The Pujol pines")
-  expect tab.value("Distance") == "261" and tab.value("Other estimate") == "20"
+  expect tab.value("Distance") == "92" and tab.value("Other edge") == "261"
+  expect tab.value("Other estimate") == "20"
   expect text_of(tab, "#effect") == "Not clear, even with a 9 m mast."
-  expect (number(tab, ".sighting", "cx"), number(tab, ".sighting", "cy")) == (1924.0, 1267.0)
+  expect corners(tab, ".sighting") == [(1766.0, 1327.0), (1924.0, 1267.0)]
   tab.click("Save")
   expect heading(tab) == "Any trees toward Ajuntament?"
   expect text_of(tab, "#hints strong") == "The almond trees"
@@ -34,7 +35,7 @@ test "one low tree doesn't silence the warning about a whole wood" {
   expect heading(tab) == "Yes! Join through Dipòsit"
   expect text_of(tab, "#mast > strong") == "1.5 m mast"
   expect text_of(tab, "#hints strong, #hints small")
-    == "The Pujol pines | On the plan: at 261 m, 14–20 m tall"
+    == "The Pujol pines | On the plan: from 92 to 261 m, 14–20 m tall"
 }
 
 // The old town calls for 3 sections. Her building calls for none at 250 m, and for 3 at 100 m.
@@ -46,7 +47,7 @@ test "something else in the same place removes a warning only if it needs as tal
   expect heading(tab) == "Yes! Join through Ajuntament"
   expect text_of(tab, "#mast > strong") == "No mast"
   expect text_of(tab, "#hints strong, #hints small")
-    == "The old town | On the plan: at 57 m, 8–12 m tall"
+    == "The old town | On the plan: from 57 to 285 m, 8–12 m tall"
   tab.click("Change Building at 250 m")
   tab.type("Distance", "100")
   tab.click("Save")
@@ -60,10 +61,10 @@ test "a hint that she has corrected goes, for as long as the correction stands" 
   tab.type("Other estimate", "10")
   click_each(tab, ["Save", "No more trees", "No ridges", "No buildings"])
   expect heading(tab) == "Yes! Join through Dipòsit"
-  expect tab.texts(css("#hints small")).map(it => it.starts_with("With your heights")) == [true]
-  tab.click("Remove Trees at 261 m")
+  expect tab.count(css("#hints")) == 0
+  tab.click("Remove Trees from 92 to 261 m")
   expect text_of(tab, "#hints strong, #hints small")
-    == "The Pujol pines | On the plan: at 261 m, 14–20 m tall"
+    == "The Pujol pines | On the plan: from 92 to 261 m, 14–20 m tall"
 }
 
 test "a low tree doesn't silence what she saw toward another relay" {

@@ -25,7 +25,7 @@ test "trees that she stated toward one relay count toward another behind it" {
   expect text_of(tab, "#mast > strong") == "7.5 m mast"
   expect text_of(tab, "#obstacles small") == "Clear by 0.7 m"
   expect text_of(tab, "#hints strong, #hints small")
-    == "The old town | On the plan: at 285 m, 8–12 m tall"
+    == "The old town | On the plan: from 57 to 285 m, 8–12 m tall"
 }
 
 // Those of Ajuntament and Molí, which are the nearest relay and the seventh.

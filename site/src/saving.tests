@@ -133,3 +133,22 @@ test "answers that an earlier version saved still load" {
   expect text_of(tab, "#tried, #mast > strong")
     == "Worked out with changes that you tried: Molí on. | 7.5 m mast"
 }
+
+// As the page saved it before there were stretches, when this corrected the pines.
+test "an answer that was saved before there were stretches loads as a point" {
+  tab = open_tab("/")
+  tab.store(
+    :local,
+    "notebook",
+    `{"survey":{"roof":{"spot":{"x":1680,"y":1360},"height":700},`
+      + `"sightings":[{"toward":"water_tower",`
+      + `"obstacle":{"kind":"trees","distance":261,"shortest":8,"tallest":10}}],`
+      + `"answered":[{"toward":"water_tower","kind":"trees"},`
+      + `{"toward":"water_tower","kind":"ridge"},{"toward":"water_tower","kind":"building"}]},`
+      + `"outages":{"relays":["mill"],"links":["hermitage_castle"]},"is_placed":true}`,
+  )
+  tab.reload()
+  expect text_of(tab, "#mast > strong, #obstacles span") == "No mast | Trees at 261 m, 8–10 m tall"
+  expect text_of(tab, "#hints strong, #hints small")
+    == "The Pujol pines | On the plan: from 92 to 261 m, 14–20 m tall"
+}

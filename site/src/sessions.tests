@@ -151,6 +151,11 @@ fn seen_toward(said: Said, relay: Relay) -> List<Seen> {
   found
 }
 
+fn position(near: Int, far: Int) -> Text {
+  if near == far { return "at {near.with_commas()} m" }
+  "from {near.with_commas()} to {far.with_commas()} m"
+}
+
 fn name(it: Seen) -> Text {
   range = if it.low == it.high { "{it.low}" } else { "{it.low}–{it.high}" }
   "{it.kind.label} at {it.distance} m, {range} m tall"
@@ -190,7 +195,7 @@ fn expect_listed(tab: BrowserTab, said: Said, relay: Relay) {
   shown = tab.texts(css("#hints small"))
   expect shown.size == likely.size
   for i, hint in likely {
-    expect shown[i].contains("at {hint.obstacle.distance.with_commas()} m,")
+    expect shown[i].contains(": {position(hint.obstacle.distance, hint.obstacle.far_edge())},")
   }
 }
 

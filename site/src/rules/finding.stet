@@ -1,11 +1,10 @@
 // Finding what the plan and her other answers put on a line. hints.stet chooses which to list.
-import ./hints { Hint, Source }
+import ./hints { Hint }
 import ./landmarks { Landmark }
 import ./mast { Line, passes_over }
 import ./network { Relay }
-import ./obstacle { Height, Obstacle }
+import ./obstacle { Obstacle }
 import ./plan { Course }
-import ./roof { Roof }
 import ./survey { Sighting, Survey, counted_at }
 
 // In meters. A house in a wood is taken to have this much open yard round it.
@@ -15,179 +14,90 @@ const yard = 10
 const spread = 15
 
 // All that the plan, and then her answers toward other relays, put on the line.
-pub fn possible_hints(relay: Relay, survey: Survey, line: Line) -> List<Hint> {
+pub fn possible_hints(relay: Relay, survey: Survey) -> List<Hint> {
   spec way = Course(survey.roof.spot, relay.spot())
-  claim every landmark: Landmark { is_fully_found(result, landmark, relay, survey, line) }
+  claim every landmark: Landmark { is_found(result, landmark, way, survey) }
   claim every seen in survey.sightings {
     if seen.toward != relay and from_sighting(seen, way) is some(hint) { result.has(hint) }
   }
 
   claim every hint in result {
-    (any landmark: Landmark { stands_for(hint, landmark, relay, survey, line) })
+    (any landmark: Landmark { stands_for(hint, landmark, way, survey) })
       or any seen in survey.sightings { seen.toward != relay and from_sighting(seen, way) == hint }
   }
 
-  marked = Landmark.all.flat_map(landmark => from_landmark(landmark, relay, survey, line))
-  prove every hint in marked {
-    any landmark: Landmark { stands_for(hint, landmark, relay, survey, line) }
-  }
-
   course = Course(survey.roof.spot, relay.spot())
-  found = marked
+  Landmark.all.filter_map(landmark => from_landmark(landmark, course, survey))
     + survey.sightings.filter(it => it.toward != relay).filter_map(it => from_sighting(it, course))
-  prove every landmark: Landmark { is_fully_found(found, landmark, relay, survey, line) } by {
-    prove Landmark.all.has(landmark)
-    own = from_landmark(landmark, relay, survey, line)
-    prove every hint in own { found.has(hint) }
-  }
-
-  found
 }
 
-// The landmark with the plan's heights, and again with hers. The tallest comes first, so the others
-// only repeat it for as long as it's listed.
-fn from_landmark(landmark: Landmark, relay: Relay, survey: Survey, line: Line) -> List<Hint> {
-  claim is_fully_found(result, landmark, relay, survey, line)
-  claim every hint in result { stands_for(hint, landmark, relay, survey, line) }
+fn from_landmark(landmark: Landmark, course: Course, survey: Survey) -> Hint? {
+  claim (result is not none) == crosses(landmark, course)
+  claim if result is some(hint) { stands_for(hint, landmark, course, survey) }
 
-  course = Course(survey.roof.spot, relay.spot())
-  marked = from_plan(landmark, course, line) else return []
-  corrected = tallest_corrections(landmark, relay, survey, line).filter_map(it => {
-    at_worst_point(landmark, :corrected(landmark), it.shortest, it.tallest, course, line)
-  })
-
-  ([marked] + corrected).sorted_by(it => -it.obstacle.tallest)
-}
-
-// Her tallest correction of the landmark on this line, and her tallest toward any relay. The first
-// is still needed, since her answer on this line may stand at the second's worst point.
-pub fn tallest_corrections(
-  landmark: Landmark,
-  relay: Relay,
-  survey: Survey,
-  line: Line,
-) -> List<Obstacle> {
-  spec way = Course(survey.roof.spot, relay.spot())
-  claim every it in survey.obstacles_toward(relay) {
-    if is_correction(it, landmark, way, line) {
-      any top in result { top.tallest >= it.tallest }
-    }
+  marked = try crossing(landmark, course)
+  hint = Hint {
+    source: :plan(landmark),
+    near: marked.distance,
+    far: marked.far_edge(),
+    obstacle: marked,
   }
 
-  claim every seen in survey.sightings {
-    if corrects(seen, landmark, survey.roof) {
-      any top in result { top.tallest >= seen.obstacle.tallest }
-    }
-  }
-
-  claim every top in result {
-    (survey.obstacles_toward(relay).has(top) and is_correction(top, landmark, way, line))
-      or any seen in survey.sightings {
-        seen.obstacle == top and corrects(seen, landmark, survey.roof)
-      }
-  }
-
-  course = Course(survey.roof.spot, relay.spot())
-  here = corrections_in(survey.obstacles_toward(relay), landmark, course, line)
-  anywhere = Relay.all.flat_map(other => corrections_toward(other, landmark, survey))
-  [here, anywhere].filter_map(all => try all.max_by(it => (it.tallest, it.shortest)))
+  hers = taller_correction(landmark, survey) else return hint
+  obstacle = Obstacle { ..marked, shortest: hers.shortest, tallest: hers.tallest }
+  Hint { ..hint, source: :corrected(landmark), obstacle }
 }
 
-fn corrections_toward(relay: Relay, landmark: Landmark, survey: Survey) -> List<Obstacle> {
-  claim every seen in survey.sightings {
-    if seen.toward == relay and corrects(seen, landmark, survey.roof) { result.has(seen.obstacle) }
+// The landmark as the plan has it, from its first meter on the line to its last.
+fn crossing(landmark: Landmark, course: Course) -> Obstacle? {
+  claim (result is not none) == crosses(landmark, course)
+  claim if result is some(it) {
+    spans(it, landmark, course)
+      and (it.shortest, it.tallest) == (landmark.shortest, landmark.tallest)
   }
 
-  claim every it in result {
-    any seen in survey.sightings {
-      seen.obstacle == it and corrects(seen, landmark, survey.roof)
-    }
-  }
-
-  stated = survey.sightings
-    .filter(it => it.toward == relay and it.obstacle.kind == landmark.kind)
-    .map(it => it.obstacle)
-
-  // Working out a line is slow, and most relays have no answers.
-  if stated.is_empty() { return [] }
-  corrections_in(
-    stated,
-    landmark,
-    Course(survey.roof.spot, relay.spot()),
-    survey.roof.line_to(relay),
-  )
-}
-
-fn corrections_in(
-  stated: [Obstacle],
-  landmark: Landmark,
-  course: Course,
-  line: Line,
-) -> List<Obstacle> {
-  claim every it: Obstacle {
-    result.has(it) == (stated.has(it) and is_correction(it, landmark, course, line))
-  }
-
-  marked = from_plan(landmark, course, line) else return []
-  stated.filter(it => it.coincides_with(marked.obstacle))
-}
-
-// Only an answer to the plan's own hint corrects a landmark, so one to the second brings no third.
-spec fn is_correction(it: Obstacle, landmark: Landmark, course: Course, line: Line) -> Bool {
-  from_plan(landmark, course, line) is some(marked) and it.coincides_with(marked.obstacle)
-}
-
-spec fn corrects(seen: Sighting, landmark: Landmark, roof: Roof) -> Bool {
-  seen.obstacle.kind == landmark.kind
-    and is_correction(
-      seen.obstacle,
-      landmark,
-      Course(roof.spot, seen.toward.spot()),
-      roof.line_to(seen.toward),
-    )
-}
-
-fn from_plan(landmark: Landmark, course: Course, line: Line) -> Hint? {
-  at_worst_point(landmark, :plan(landmark), landmark.shortest, landmark.tallest, course, line)
-}
-
-fn at_worst_point(
-  landmark: Landmark,
-  source: Source,
-  shortest: Height,
-  tallest: Height,
-  course: Course,
-  line: Line,
-) -> Hint? {
-  claim (result is not none) == crosses(landmark, course, line)
-  claim if result is some(hint) {
-    (hint.source, hint.obstacle.shortest, hint.obstacle.tallest) == (source, shortest, tallest)
-      and spans(hint, landmark, course, line)
-  }
-
-  inside = List.filled_by(line.length(), meter => meter).filter(meter => {
+  inside = List.filled_by(course.length, meter => meter).filter(meter => {
     (x, y) = course.point_at(meter)
     meter >= yard and landmark.covers(x, y)
   })
 
-  prove every meter in inside { is_in(landmark, course, meter) and meter < line.length() }
-  prove every meter in 0..line.length() {
-    if is_in(landmark, course, meter) { inside.has(meter) }
+  Obstacle {
+    kind: landmark.kind,
+    distance: yard,
+    shortest: landmark.shortest,
+    tallest: landmark.tallest,
+  }.moved_to(inside)
+}
+
+// Her tallest correction of the landmark on any line, if that's taller than the plan.
+fn taller_correction(landmark: Landmark, survey: Survey) -> Obstacle? {
+  claim if result is some(top) {
+    top.tallest > landmark.tallest
+      and corrects(top, landmark, survey)
+      and is_tall_enough(top.tallest, landmark, survey)
+  } else {
+    is_tall_enough(landmark.tallest, landmark, survey)
   }
 
-  prove every meter in inside { inside[0] <= meter <= inside[inside.size - 1] }
-  distance = try inside.max_by(meter => line.antenna_over(meter, tallest))
-  prove every meter in inside {
-    line.antenna_over(meter, tallest) <= line.antenna_over(distance, tallest)
+  // Going along every line is slow, and most of the time she has said nothing taller.
+  if not survey.sightings.any(
+    it => it.obstacle.kind == landmark.kind and it.obstacle.tallest > landmark.tallest
+  ) {
+    return none
   }
 
-  prove is_worst_point(landmark, tallest, course, line, distance)
-  Hint {
-    source,
-    near: try inside.first(),
-    far: try inside.last(),
-    obstacle: Obstacle { kind: landmark.kind, distance, shortest, tallest },
+  corrections = Relay.all.flat_map(relay => corrections_toward(relay, landmark, survey))
+  top = try corrections.max_by(it => (it.tallest, it.shortest))
+  if top.tallest > landmark.tallest { top } else { none }
+}
+
+fn corrections_toward(relay: Relay, landmark: Landmark, survey: Survey) -> List<Obstacle> {
+  claim every it: Obstacle {
+    result.has(it) == corrects_toward(relay, it, landmark, survey)
   }
+
+  marked = crossing(landmark, Course(survey.roof.spot, relay.spot())) else return []
+  survey.obstacles_toward(relay).filter(it => it.coincides_with(marked))
 }
 
 // The meters of an answer that are alongside the line make one hint, from the first to the last.
@@ -240,79 +150,50 @@ fn alongside_at(meter: Int, own: Course, other: Course) -> Int? {
   if counted_at(meter, own, other) is none { distance } else { none }
 }
 
-// The landmark is found with the plan's heights, and with those of her tallest corrections.
-pub spec fn is_fully_found(
-  found: [Hint],
-  landmark: Landmark,
-  relay: Relay,
-  survey: Survey,
-  line: Line,
-) -> Bool {
-  course = Course(survey.roof.spot, relay.spot())
-  is_found(found, landmark, landmark.tallest, course, line)
-    and every it in tallest_corrections(landmark, relay, survey, line) {
-      is_found(found, landmark, it.tallest, course, line)
-    }
+pub spec fn is_found(found: [Hint], landmark: Landmark, course: Course, survey: Survey) -> Bool {
+  not crosses(landmark, course) or any hint in found { stands_for(hint, landmark, course, survey) }
 }
 
-pub spec fn is_found(
-  found: [Hint],
-  landmark: Landmark,
-  height: Int,
-  course: Course,
-  line: Line,
-) -> Bool {
-  not crosses(landmark, course, line) or any hint in found {
-    hint.obstacle.tallest == height and spans(hint, landmark, course, line)
-  }
-}
-
-// The hint is the landmark, and says truly whose heights it has.
-spec fn stands_for(
-  hint: Hint,
-  landmark: Landmark,
-  relay: Relay,
-  survey: Survey,
-  line: Line,
-) -> Bool {
-  heights = (hint.obstacle.shortest, hint.obstacle.tallest)
-  is_the_plans = hint.source == :plan(landmark) and heights == (landmark.shortest, landmark.tallest)
+// The hint is all of the landmark that's on the line. It's as tall as the plan and all her
+// corrections make it, and says truly whose heights it has.
+spec fn stands_for(hint: Hint, landmark: Landmark, course: Course, survey: Survey) -> Bool {
+  it = hint.obstacle
+  is_the_plans = hint.source == :plan(landmark)
+    and (it.shortest, it.tallest) == (landmark.shortest, landmark.tallest)
   is_hers = hint.source == :corrected(landmark)
-    and any it in tallest_corrections(landmark, relay, survey, line) {
-      heights == (it.shortest, it.tallest)
-    }
+    and it.tallest > landmark.tallest
+    and any hers: Obstacle { corrects(hers, landmark, survey) and hers.is_like(it) }
 
-  (is_the_plans or is_hers) and spans(hint, landmark, Course(survey.roof.spot, relay.spot()), line)
+  (is_the_plans or is_hers)
+    and is_tall_enough(it.tallest, landmark, survey)
+    and spans(it, landmark, course)
+    and (hint.near, hint.far) == (it.distance, it.far_edge())
 }
 
-// The hint is at the landmark's worst point for its height, and reaches from its first meter to its
-// last.
-spec fn spans(hint: Hint, landmark: Landmark, course: Course, line: Line) -> Bool {
-  opaque
-  hint.obstacle.kind == landmark.kind
-    and is_worst_point(landmark, hint.obstacle.tallest, course, line, hint.obstacle.distance)
-    and is_in(landmark, course, hint.near)
-    and is_in(landmark, course, hint.far)
-    and every meter in 0..line.length() {
-      if is_in(landmark, course, meter) { hint.near <= meter <= hint.far }
-    }
-}
-
-// If the landmark is this tall, a mast that clears it there clears it all the way along.
-pub spec fn is_worst_point(
-  landmark: Landmark,
-  height: Int,
-  course: Course,
-  line: Line,
-  distance: Int,
-) -> Bool {
-  is_in(landmark, course, distance) and every sections: u32 {
-    every meter in 0..line.length() {
-      if is_in(landmark, course, meter) and passes_over(line, sections, distance, height) {
-        passes_over(line, sections, meter, height)
-      }
-    }
+// None of her corrections of the landmark is taller than this.
+spec fn is_tall_enough(height: Int, landmark: Landmark, survey: Survey) -> Bool {
+  every it: Obstacle {
+    if corrects(it, landmark, survey) { it.tallest <= height }
   }
+}
+
+pub spec fn corrects(it: Obstacle, landmark: Landmark, survey: Survey) -> Bool {
+  any relay: Relay { corrects_toward(relay, it, landmark, survey) }
+}
+
+spec fn corrects_toward(relay: Relay, it: Obstacle, landmark: Landmark, survey: Survey) -> Bool {
+  survey.obstacles_toward(relay).has(it)
+    and spans(it, landmark, Course(survey.roof.spot, relay.spot()))
+}
+
+// It has the landmark's kind, and its edges are the landmark's first and last meters on the line.
+pub spec fn spans(it: Obstacle, landmark: Landmark, course: Course) -> Bool {
+  it.kind == landmark.kind
+    and is_in(landmark, course, it.distance)
+    and is_in(landmark, course, it.far_edge())
+    and every meter in 0..course.length {
+      if is_in(landmark, course, meter) { it.distance <= meter <= it.far_edge() }
+    }
 }
 
 pub spec fn runs_into(
@@ -322,16 +203,17 @@ pub spec fn runs_into(
   line: Line,
   sections: Int,
 ) -> Bool {
-  any meter in 0..line.length() {
+  any meter in 0..course.length {
     is_in(landmark, course, meter) and not passes_over(line, sections, meter, height)
   }
 }
 
-spec fn crosses(landmark: Landmark, course: Course, line: Line) -> Bool {
-  any meter in 0..line.length() { is_in(landmark, course, meter) }
+spec fn crosses(landmark: Landmark, course: Course) -> Bool {
+  any meter in 0..course.length { is_in(landmark, course, meter) }
 }
 
 // The first 10 m are her yard, and no part of anything that's marked.
 spec fn is_in(landmark: Landmark, course: Course, meter: Int) -> Bool {
-  meter >= 10 and landmark.covers(course.point_at(meter).0, course.point_at(meter).1)
+  10 <= meter < course.length
+    and landmark.covers(course.point_at(meter).0, course.point_at(meter).1)
 }

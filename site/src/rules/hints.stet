@@ -1,13 +1,13 @@
 // What may be on a line that she hasn't mentioned. A hint never counts until she saves it.
-import ./finding { is_found, is_worst_point, possible_hints, runs_into, tallest_corrections }
+import ./finding { corrects, is_found, possible_hints, runs_into, spans }
 import ./landmarks { Landmark }
-import ./mast { Line, clears, is_as_hard, taller_is_as_hard, will_do }
+import ./mast { Line, clears, is_as_hard, lower_is_passed, taller_is_as_hard, will_do }
 import ./network { Relay }
 import ./obstacle { Obstacle }
 import ./plan { Course }
 import ./survey { Survey }
 
-// A landmark has the plan's heights, or those that she corrected it to.
+// A landmark has the plan's heights, or the taller ones that she corrected it to on another line.
 pub type Source = plan(Landmark) | corrected(Landmark) | seen_toward(Relay)
 
 // Something of its kind is in the same place if any meter of that is from `near` to `far`.
@@ -16,7 +16,7 @@ pub data Hint { source: Source, near: Int, far: Int, obstacle: Obstacle }
 
 // Nearest first, and without those that she has corrected or matched.
 pub fn hints_toward(relay: Relay, survey: Survey, line: Line) -> List<Hint> {
-  spec possible = possible_hints(relay, survey, line)
+  spec possible = possible_hints(relay, survey)
   spec stated = survey.obstacles_toward(relay)
   spec way = Course(survey.roof.spot, relay.spot())
   claim is_fair_choice(result, possible, stated, line)
@@ -26,10 +26,8 @@ pub fn hints_toward(relay: Relay, survey: Survey, line: Line) -> List<Hint> {
     warns_of(result, stated, landmark, landmark.tallest, way, line)
   }
 
-  claim every landmark: Landmark {
-    every it in tallest_corrections(landmark, relay, survey, line) {
-      warns_of(result, stated, landmark, it.tallest, way, line)
-    }
+  claim every landmark: Landmark, it: Obstacle {
+    if corrects(it, landmark, survey) { warns_of(result, stated, landmark, it.tallest, way, line) }
   }
 
   claim every later in 0..result.size {
@@ -39,10 +37,10 @@ pub fn hints_toward(relay: Relay, survey: Survey, line: Line) -> List<Hint> {
     }
   }
 
-  found = possible_hints(relay, survey, line)
+  found = possible_hints(relay, survey)
   obstacles = survey.obstacles_toward(relay)
   listed = left_out(found, obstacles, line).sorted_by(it => it.obstacle.distance)
-  proof plan_is_warned_of(listed, found, obstacles, way, line)
+  proof plan_is_warned_of(listed, found, obstacles, way, survey, line)
   listed
 }
 
@@ -166,7 +164,7 @@ spec fn hides_nothing_taller(
 }
 
 // If the landmark is this tall, no mast that clears her answers runs into it without a warning,
-// unless she has given her own heights for the point that's then the worst.
+// unless she has given her own heights for just the part of it that's on this line.
 spec fn warns_of(
   listed: [Hint],
   stated: [Obstacle],
@@ -180,10 +178,7 @@ spec fn warns_of(
       it.obstacle.kind == landmark.kind and not clears(line, sections, it.obstacle)
     }
 
-    has_corrected = any it in stated {
-      it.kind == landmark.kind and is_worst_point(landmark, height, course, line, it.distance)
-    }
-
+    has_corrected = any it in stated { spans(it, landmark, course) }
     if will_do(line, stated, sections) and runs_into(landmark, height, course, line, sections) {
       is_warned or has_corrected
     }
@@ -242,12 +237,20 @@ proof fn plan_is_warned_of(
   found: [Hint],
   stated: [Obstacle],
   course: Course,
+  survey: Survey,
   line: Line,
 ) {
   require loses_no_warning(listed, found, stated, line)
-  claim every landmark: Landmark, height: Int {
-    if is_found(found, landmark, height, course, line) {
-      warns_of(listed, stated, landmark, height, course, line)
+  require every landmark: Landmark { is_found(found, landmark, course, survey) }
+  claim every landmark: Landmark {
+    warns_of(listed, stated, landmark, landmark.tallest, course, line)
+  }
+
+  claim every landmark: Landmark, it: Obstacle {
+    if corrects(it, landmark, survey) {
+      warns_of(listed, stated, landmark, it.tallest, course, line)
     }
   }
+
+  lower_is_passed(line)
 }

@@ -12,12 +12,23 @@ fn pines(toward: Relay, distance: Int) -> Sighting {
   Sighting { toward, obstacle: Obstacle { kind: :trees, distance, shortest: 9, tallest: 14 } }
 }
 
+fn edges(survey: Survey, relay: Relay) -> List<(Source, Int, Int)> {
+  hints_toward(relay, survey, survey.roof.line_to(relay))
+    .map(it => (it.source, Int(it.obstacle.distance), it.obstacle.far_edge()))
+}
+
 // The distances come from trying every meter of each landmark in floats, apart from this code.
-test "each landmark on the line is offered at its worst point, nearest first" {
+test "each landmark on the line is offered from its first meter to its last, nearest first" {
   survey = Survey(House.pujol.roof())
-  expect found(survey, :water_tower) == [(:plan(:pujol_pines), 261)]
-  expect found(survey, :town_hall) == [(:plan(:almond_trees), 60), (:plan(:grain_store), 206)]
-  expect found(survey, :school).is_empty()
+  expect edges(survey, :water_tower) == [(:plan(:pujol_pines), 92, 261)]
+  expect edges(survey, :town_hall)
+    == [(:plan(:almond_trees), 60, 160), (:plan(:grain_store), 206, 259)]
+  expect edges(survey, :school).is_empty()
+}
+
+test "a landmark that her house stands in starts beyond her yard" {
+  survey = Survey(Roof { spot: Spot { x: 1850, y: 1230 }, height: 700 })
+  expect edges(survey, :water_tower) == [(:plan(:pujol_pines), 10, 54)]
 }
 
 test "a hint goes once she has put the same kind of thing there, needing as tall a mast" {
@@ -45,7 +56,7 @@ test "a hint that only repeats another is held back, until that one goes" {
   house = Obstacle { kind: :building, distance: 100, shortest: 8, tallest: 12 }
   survey.add(Sighting { toward: :mill, obstacle: house })
   expect found(survey, :town_hall) == [(:plan(:old_town), 69)]
-  shed = Obstacle { kind: :building, distance: 69, shortest: 3, tallest: 3 }
+  shed = Obstacle { kind: :building, distance: 69, depth: 210, shortest: 3, tallest: 3 }
   survey.add(Sighting { toward: :town_hall, obstacle: shed })
   expect found(survey, :town_hall) == [(:seen_toward(:mill), 100)]
 }
@@ -64,7 +75,7 @@ fn is_suggested(survey: Survey, relay: Relay, source: Source) -> Bool {
 
 // The line is in the Pujol pines from 92 m to 261 m.
 test "however tall they are, trees outside a wood don't answer for it" {
-  (distance, is_inside) = each((91, false), (92, true), (260, true), (262, false))
+  (distance, is_inside) = each((91, false), (92, true), (261, true), (262, false))
   var survey = Survey(House.pujol.roof())
   giants = Obstacle { kind: :trees, distance, shortest: 90, tallest: 90 }
   survey.add(Sighting { toward: :water_tower, obstacle: giants })
@@ -82,7 +93,7 @@ test "what she saw toward another relay is answered from at most 15 m away" {
 
 test "a correction toward one relay leaves the hint toward another" {
   var survey = Survey(north_of_forner)
-  shed = Obstacle { kind: :building, distance: 69, shortest: 3, tallest: 3 }
+  shed = Obstacle { kind: :building, distance: 69, depth: 210, shortest: 3, tallest: 3 }
   survey.add(Sighting { toward: :mill, obstacle: shed })
   expect is_suggested(survey, :town_hall, :plan(:old_town))
 }
@@ -106,17 +117,17 @@ test "a hint comes back if a lower roof makes it the worse of the two" {
 }
 
 // Her 10 m building is lower than the old town, and her 14 m one is taller.
-test "of a marked thing and an answer at one distance, the taller is listed" {
+test "of a marked thing and an answer with the same edges, the taller is listed" {
   (tallest, source) = each((10, Source.plan(:old_town)), (14, Source.seen_toward(:mill)))
   var survey = Survey(north_of_forner)
-  house = Obstacle { kind: :building, distance: 69, shortest: 9, tallest }
+  house = Obstacle { kind: :building, distance: 69, depth: 210, shortest: 9, tallest }
   survey.add(Sighting { toward: :mill, obstacle: house })
-  survey.add(pines(:mill, 69))
-  expect found(survey, :town_hall) == [(source, 69), (:seen_toward(:mill), 69)]
+  survey.add(Sighting { toward: :mill, obstacle: Obstacle { ..house, kind: :trees } })
+  expect edges(survey, :town_hall) == [(source, 69, 279), (:seen_toward(:mill), 69, 279)]
 }
 
 // The building at 100 m matches the old town, but is too far from her low one to match that.
-test "a lower hint is listed once the taller one at its distance has been matched" {
+test "a lower hint is listed once the taller one in its place has been matched" {
   var survey = Survey(north_of_forner)
   house = Obstacle { kind: :building, distance: 69, shortest: 9, tallest: 10 }
   survey.add(Sighting { toward: :mill, obstacle: house })
@@ -145,12 +156,12 @@ test "a correction toward one relay never lowers a warning toward another" {
   expect heights(survey, :water_tower) == [(:plan(:pujol_pines), 20)]
 }
 
-// At 25 m, the pines' worst point is the plan's own, where she has said that they're 10 m.
-test "a taller correction toward another relay doesn't silence the one on this line" {
+test "a taller correction toward another relay is no warning on a line that she has corrected" {
   var survey = Survey(House.pujol.roof())
-  correct_pines(edit survey, :water_tower, 10)
   correct_pines(edit survey, :mill, 25)
-  expect heights(survey, :water_tower) == [(:corrected(:pujol_pines), 10)]
+  expect heights(survey, :water_tower) == [(:corrected(:pujol_pines), 25)]
+  survey.add(trees(:water_tower, 92, 261, 10))
+  expect heights(survey, :water_tower).is_empty()
 }
 
 // The most sections that any meter of the landmark calls for, if it's this tall.

@@ -157,15 +157,32 @@ pub proof fn taller_is_as_hard(line: Line, high: Obstacle, low: Obstacle) {
   require low.distance == high.distance and low.depth == high.depth and low.tallest <= high.tallest
   claim is_as_hard(line, high, low)
 
-  prove every sections: Int, meter: Int {
-    if passes_over(line, sections, meter, high.tallest) {
-      passes_over(line, sections, meter, low.tallest)
+  lower_is_passed(line)
+}
+
+// A mast that clears something also clears anything lower in its place.
+pub proof fn lower_is_passed(line: Line) {
+  claim every sections: Int, meter: Int, high: Int, low: Int {
+    if low <= high and passes_over(line, sections, meter, high) {
+      passes_over(line, sections, meter, low)
+    }
+  }
+
+  prove every sections: Int, meter: Int, high: Int, low: Int {
+    if low <= high and passes_over(line, sections, meter, high) {
+      passes_over(line, sections, meter, low)
     }
   } by {
-    if 0 < meter < line.length() {
+    if low <= high and 0 < meter < line.length() {
       (antenna, ground) = (line.roof + 150 * sections, line.ground[meter])
-      (top, lower) = (ground + 100 * high.tallest, ground + 100 * low.tallest)
-      lower_is_clear(meter, line.length() - meter, antenna, line.relay, top, lower)
+      lower_is_clear(
+        meter,
+        line.length() - meter,
+        antenna,
+        line.relay,
+        ground + 100 * high,
+        ground + 100 * low,
+      )
     }
   }
 }
