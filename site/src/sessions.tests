@@ -12,7 +12,7 @@ import ./rules/obstacle { Kind }
 
 with test_tabs
 
-data Seen { toward: Relay, kind: Kind, distance: Int, low: Int, high: Int }
+data Seen { toward: Relay, kind: Kind, near: Int, far: Int, low: Int, high: Int }
 data Said { house: House, seen: Set<Seen> = Set(), answered: Set<(Relay, Kind)> = Set() }
 
 type Step = look | add | change | remove | answer | back | outage | undo | reload
@@ -123,14 +123,26 @@ fn take_step(tab: BrowserTab, step: Step, edit said: Said, edit rng: random.Rng)
   }
 }
 
-// Fills in the open form, with the heights in either order, and saves it.
+// Fills in the open form, with the edges and the heights in either order, and saves it.
 fn describe(tab: BrowserTab, toward: Relay, kind: Kind, edit rng: random.Rng) -> Seen {
-  distance = distances[rng.below(distances.size)]
+  edge = distances[rng.below(distances.size)]
   (first, second) = (heights[rng.below(heights.size)], heights[rng.below(heights.size)])
   expect heading(tab) == "{kind.label} toward {toward.label}"
-  fill_in(tab, distance, first, second)
+
+  // The other edge is left empty, or is either distance. The heights are random enough to choose.
+  typed = distances.get((first + second) % 3)
+  other_edge = typed else edge
+  tab.type("Other edge", if typed is none { "" } else { "{other_edge}" })
+  fill_in(tab, edge, first, second)
   tab.click("Save")
-  Seen { toward, kind, distance, low: min(first, second), high: max(first, second) }
+  Seen {
+    toward,
+    kind,
+    near: min(edge, other_edge),
+    far: max(edge, other_edge),
+    low: min(first, second),
+    high: max(first, second),
+  }
 }
 
 fn saved(tab: BrowserTab) -> Notebook {
@@ -158,7 +170,7 @@ fn position(near: Int, far: Int) -> Text {
 
 fn name(it: Seen) -> Text {
   range = if it.low == it.high { "{it.low}" } else { "{it.low}–{it.high}" }
-  "{it.kind.label} at {it.distance} m, {range} m tall"
+  "{it.kind.label} {position(it.near, it.far)}, {range} m tall"
 }
 
 fn expect_saved(tab: BrowserTab, said: Said) {
@@ -166,7 +178,8 @@ fn expect_saved(tab: BrowserTab, said: Said) {
   seen = survey.sightings.map(it => Seen {
     toward: it.toward,
     kind: it.obstacle.kind,
-    distance: it.obstacle.distance,
+    near: it.obstacle.distance,
+    far: it.obstacle.distance + it.obstacle.depth,
     low: it.obstacle.shortest,
     high: it.obstacle.tallest,
   })
@@ -205,7 +218,7 @@ fn expect_sheet(tab: BrowserTab, said: Said, relay: Relay) {
   line = saved(tab).survey.roof.line_to(relay)
   seen = seen_toward(said, relay)
   sections = [0, 1, 2, 3, 4, 5, 6].first_where(count => {
-    seen.all(it => room(line, count, it.distance, it.high) >= 0.0)
+    seen.all(it => least_room(line, count, it) >= 0.0)
       and every meter in 1..line.length() { room(line, count, meter, 0) >= 0.0 }
   }) else panic("no mast will do")
 
@@ -213,10 +226,16 @@ fn expect_sheet(tab: BrowserTab, said: Said, relay: Relay) {
   expect text_of(tab, "#mast > strong") == mast
   (rows, rooms) = (tab.texts(css("#obstacles span")), tab.texts(css("#obstacles small")))
   for it in seen {
-    tenths = (room(line, sections, it.distance, it.high) * 10.0).floor()
+    tenths = (least_room(line, sections, it) * 10.0).floor()
     expected = if tenths == 0.0 { "Only just clear" } else { "Clear by {tenths / 10.0} m" }
     expect rooms[rows.find(name(it)) else panic("it isn't listed")] == expected
   }
+}
+
+fn least_room(line: Line, sections: Int, it: Seen) -> F64 {
+  var least = F64.infinity()
+  for meter in it.near..=it.far { least = min(least, room(line, sections, meter, it.high)) }
+  least
 }
 
 // In meters.

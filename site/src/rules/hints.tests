@@ -1,6 +1,7 @@
+import random
 import ./houses { House }
 import ./plan { Spot }
-import ./roof { Roof }
+import ./roof { Roof, is_free }
 import ./survey { Sighting }
 
 fn found(survey: Survey, relay: Relay) -> List<(Source, Int)> {
@@ -139,6 +140,19 @@ test "a lower hint is listed once the taller one in its place has been matched" 
   expect found(survey, :town_hall) == [(:seen_toward(:mill), 69)]
 }
 
+// The building at 60 m is near enough to match her own, but is outside the old town.
+test "of two hints with the same edges, the lower is listed once the taller has been matched" {
+  var survey = Survey(north_of_forner)
+  street = Obstacle { kind: :building, distance: 69, depth: 210, shortest: 9, tallest: 14 }
+  survey.add(Sighting { toward: :mill, obstacle: street })
+  survey.add(Sighting {
+    toward: :town_hall,
+    obstacle: Obstacle { ..street, distance: 60, depth: 0, tallest: 20 },
+  })
+
+  expect edges(survey, :town_hall) == [(:plan(:old_town), 69, 279)]
+}
+
 fn correct_pines(edit survey: Survey, toward: Relay, tallest: Int) {
   marked = hints_toward(toward, Survey(survey.roof), survey.roof.line_to(toward))[0]
   expect marked.source == :plan(:pujol_pines)
@@ -164,15 +178,18 @@ test "a taller correction toward another relay is no warning on a line that she 
   expect heights(survey, :water_tower).is_empty()
 }
 
+// The meters of the line that are in the landmark, beyond her yard.
+fn meters_in(landmark: Landmark, roof: Roof, relay: Relay) -> List<Int> {
+  course = Course(roof.spot, relay.spot())
+  List.filled_by(course.length - 10, i => i + 10).filter(meter => {
+    (x, y) = course.point_at(meter)
+    landmark.covers(x, y)
+  })
+}
+
 // The most sections that any meter of the landmark calls for, if it's this tall.
 fn sections_through(landmark: Landmark, height: Int, roof: Roof, relay: Relay, line: Line) -> Int {
-  var most = 0
-  for meter in 10..line.length() {
-    (x, y) = Course(roof.spot, relay.spot()).point_at(meter)
-    if landmark.covers(x, y) { most = max(most, line.sections_over(meter, height)) }
-  }
-
-  most
+  meters_in(landmark, roof, relay).map(meter => line.sections_over(meter, height)).max() else 0
 }
 
 test "however she corrects something marked, every line warns of a part that its mast won't clear" {
@@ -243,4 +260,68 @@ test "only the tallest is listed of hints with the same two edges, but not of th
   answers = [trees(:mill, 100, 120, 10), trees(:mill, 100, far, 14)]
   listed = from_answers(north_of_forner, answers, :town_hall)
   expect listed.size == expected and listed.last() == (100, far, 14)
+}
+
+// The roof is in or near something marked. She picks what's suggested toward any relay, and saves
+// it as it is, with other heights or with an edge moved.
+fn survey_of_picks(seed: Int) -> Survey? {
+  var rng = random.new(seed)
+  home = Landmark.all[rng.below(Landmark.all.size)]
+  spot = Spot.nearest(home.x + F64(rng.below(600) - 300), home.y + F64(rng.below(400) - 200))
+  if not is_free(spot) { return none }
+  var survey = Survey(Roof { spot, height: 200 + rng.below(1500) })
+  for _ in 0..10 {
+    toward = Relay.all[rng.below(8)]
+    listed = hints_toward(toward, survey, survey.roof.line_to(toward))
+    if listed.is_empty() { continue }
+    var obstacle = listed[rng.below(listed.size)].obstacle
+    if rng.below(4) > 0 {
+      obstacle = Obstacle { ..obstacle, shortest: 1, tallest: 1 + rng.below(30) }
+    }
+
+    if rng.below(3) == 0 { obstacle.depth = rng.below(obstacle.depth + 20) }
+    survey.add(Sighting { toward, obstacle })
+  }
+
+  survey
+}
+
+// The heights of the answers on this line that have the landmark's kind and just its two edges.
+fn corrected_heights(landmark: Landmark, survey: Survey, relay: Relay) -> List<Int> {
+  inside = meters_in(landmark, survey.roof, relay)
+  survey.obstacles_toward(relay)
+    .filter(
+      it => it.kind == landmark.kind
+        and inside.first() == Int(it.distance)
+        and inside.last() == it.distance + it.depth
+    )
+    .map(it => Int(it.tallest))
+}
+
+test "whatever she picks and changes, a mast that's too short for something marked is warned of" {
+  set_time_limit(120s)
+  survey = survey_of_picks(each(0..40)) else return
+  lines = Relay.all.map(it => survey.roof.line_to(it))
+  listed = Relay.all.map(it => hints_toward(it, survey, lines[Int(it)]))
+  for landmark in Landmark.all {
+    corrections = Relay.all.map(it => corrected_heights(landmark, survey, it))
+    height = max(landmark.tallest, corrections.filter_map(it => try it.max()).max() else 0)
+    for i, relay in Relay.all {
+      own = listed[i].filter(
+        it => it.source is :plan(marked) | :corrected(marked) and marked == landmark
+      )
+      expect own.size <= 1 and own.all(it => it.obstacle.tallest == height)
+      if not corrections[i].is_empty() {
+        expect own.is_empty()
+        continue
+      }
+
+      needed = sections_through(landmark, height, survey.roof, relay, lines[i])
+      if needed > lines[i].sections_needed(survey.obstacles_toward(relay)) {
+        expect listed[i].any(
+          it => it.obstacle.kind == landmark.kind and lines[i].sections_for(it.obstacle) >= needed
+        )
+      }
+    }
+  }
 }
