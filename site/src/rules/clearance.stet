@@ -53,8 +53,9 @@ pub fn room(at: Station, antenna: Int, relay: Int, top: Int) -> Int {
   claim (result >= 0) == is_clear(at.from_roof, at.to_relay, antenna, relay, top)
 
   // It could grow by just that much, and still be clear.
-  claim is_clear(at.from_roof, at.to_relay, antenna, relay, top + result)
-  claim not is_clear(at.from_roof, at.to_relay, antenna, relay, top + result + 1)
+  claim every growth: Int {
+    is_clear(at.from_roof, at.to_relay, antenna, relay, top + growth) == (growth <= result)
+  }
 
   underside(at, antenna, relay) - top
 }

@@ -16,7 +16,11 @@ const spread = 15
 // All that the plan, and then her answers toward other relays, put on the line.
 pub fn possible_hints(relay: Relay, survey: Survey) -> List<Hint> {
   spec way = Course(survey.roof.spot, relay.spot())
-  claim every landmark: Landmark { is_found(result, landmark, way, survey) }
+  claim every landmark: Landmark { is_found(result, landmark, landmark.tallest, way) }
+  claim every landmark: Landmark, it: Obstacle {
+    if corrects(it, landmark, survey) { is_found(result, landmark, it.tallest, way) }
+  }
+
   claim every seen in survey.sightings {
     if seen.toward != relay and from_sighting(seen, way) is some(hint) { result.has(hint) }
   }
@@ -27,8 +31,39 @@ pub fn possible_hints(relay: Relay, survey: Survey) -> List<Hint> {
   }
 
   course = Course(survey.roof.spot, relay.spot())
-  Landmark.all.filter_map(landmark => from_landmark(landmark, course, survey))
+  from_plan(course, survey)
     + survey.sightings.filter(it => it.toward != relay).filter_map(it => from_sighting(it, course))
+}
+
+fn from_plan(course: Course, survey: Survey) -> List<Hint> {
+  claim every landmark: Landmark { is_found(result, landmark, landmark.tallest, course) }
+  claim every landmark: Landmark, it: Obstacle {
+    if corrects(it, landmark, survey) { is_found(result, landmark, it.tallest, course) }
+  }
+
+  claim every hint in result {
+    any landmark: Landmark { stands_for(hint, landmark, course, survey) }
+  }
+
+  found = Landmark.all.filter_map(landmark => from_landmark(landmark, course, survey))
+  prove every landmark: Landmark, it: Obstacle {
+    if corrects(it, landmark, survey) { is_found(found, landmark, it.tallest, course) }
+  } by {
+    prove Landmark.all.has(landmark)
+    if from_landmark(landmark, course, survey) is some(hint) {
+      prove found.has(hint) and spans(hint.obstacle, landmark, course)
+      prove is_tall_enough(hint.obstacle.tallest, landmark, survey)
+    }
+  }
+
+  prove every landmark: Landmark { is_found(found, landmark, landmark.tallest, course) } by {
+    prove Landmark.all.has(landmark)
+    if from_landmark(landmark, course, survey) is some(hint) {
+      prove found.has(hint) and spans(hint.obstacle, landmark, course)
+    }
+  }
+
+  found
 }
 
 fn from_landmark(landmark: Landmark, course: Course, survey: Survey) -> Hint? {
@@ -61,6 +96,11 @@ fn crossing(landmark: Landmark, course: Course) -> Obstacle? {
     meter >= yard and landmark.covers(x, y)
   })
 
+  prove every meter in inside { is_in(landmark, course, meter) }
+  prove every meter in 0..course.length {
+    if is_in(landmark, course, meter) { inside.has(meter) }
+  }
+
   Obstacle {
     kind: landmark.kind,
     distance: yard,
@@ -87,6 +127,14 @@ fn taller_correction(landmark: Landmark, survey: Survey) -> Obstacle? {
   }
 
   corrections = Relay.all.flat_map(relay => corrections_toward(relay, landmark, survey))
+  prove every relay: Relay, it: Obstacle {
+    if corrects_toward(relay, it, landmark, survey) { corrections.has(it) }
+  } by {
+    prove Relay.all.has(relay)
+    own = corrections_toward(relay, landmark, survey)
+    prove every one in own { corrections.has(one) }
+  }
+
   top = try corrections.max_by(it => (it.tallest, it.shortest))
   if top.tallest > landmark.tallest { top } else { none }
 }
@@ -150,13 +198,17 @@ fn alongside_at(meter: Int, own: Course, other: Course) -> Int? {
   if counted_at(meter, own, other) is none { distance } else { none }
 }
 
-pub spec fn is_found(found: [Hint], landmark: Landmark, course: Course, survey: Survey) -> Bool {
-  not crosses(landmark, course) or any hint in found { stands_for(hint, landmark, course, survey) }
+// If the line crosses the landmark, that's found from edge to edge, and at least this tall.
+pub spec fn is_found(found: [Hint], landmark: Landmark, height: Int, course: Course) -> Bool {
+  not crosses(landmark, course) or any hint in found {
+    hint.obstacle.tallest >= height and spans(hint.obstacle, landmark, course)
+  }
 }
 
 // The hint is all of the landmark that's on the line. It's as tall as the plan and all her
 // corrections make it, and says truly whose heights it has.
 spec fn stands_for(hint: Hint, landmark: Landmark, course: Course, survey: Survey) -> Bool {
+  opaque
   it = hint.obstacle
   is_the_plans = hint.source == :plan(landmark)
     and (it.shortest, it.tallest) == (landmark.shortest, landmark.tallest)

@@ -40,7 +40,7 @@ pub fn hints_toward(relay: Relay, survey: Survey, line: Line) -> List<Hint> {
   found = possible_hints(relay, survey)
   obstacles = survey.obstacles_toward(relay)
   listed = left_out(found, obstacles, line).sorted_by(it => it.obstacle.distance)
-  proof plan_is_warned_of(listed, found, obstacles, way, survey, line)
+  proof plan_is_warned_of(listed, found, obstacles, way, line)
   listed
 }
 
@@ -237,20 +237,33 @@ proof fn plan_is_warned_of(
   found: [Hint],
   stated: [Obstacle],
   course: Course,
-  survey: Survey,
   line: Line,
 ) {
   require loses_no_warning(listed, found, stated, line)
-  require every landmark: Landmark { is_found(found, landmark, course, survey) }
-  claim every landmark: Landmark {
-    warns_of(listed, stated, landmark, landmark.tallest, course, line)
-  }
-
-  claim every landmark: Landmark, it: Obstacle {
-    if corrects(it, landmark, survey) {
-      warns_of(listed, stated, landmark, it.tallest, course, line)
+  claim every landmark: Landmark, height: Int {
+    if is_found(found, landmark, height, course) {
+      warns_of(listed, stated, landmark, height, course, line)
     }
   }
 
   lower_is_passed(line)
+  prove every landmark: Landmark, height: Int {
+    if is_found(found, landmark, height, course) {
+      warns_of(listed, stated, landmark, height, course, line)
+    }
+  } by {
+    if found.first_where(
+      it => it.obstacle.tallest >= height and spans(it.obstacle, landmark, course)
+    ) is some(hint) {
+      prove every sections: u32 {
+        if runs_into(landmark, height, course, line, sections) {
+          not clears(line, sections, hint.obstacle)
+        }
+      }
+
+      prove if is_corrected(hint, stated) {
+        any it in stated { spans(it, landmark, course) }
+      }
+    }
+  }
 }

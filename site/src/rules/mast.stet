@@ -65,7 +65,9 @@ spec fn is_clear_at(line: Line, sections: Int, distance: Int, centimeters: Int) 
 pub fn Line.sections_needed(self, obstacles: [Obstacle]) -> Int {
   require obstacles.all(it => it.far_edge() < @length())
   claim result >= 0
-  claim every sections: u32 { will_do(self, obstacles, sections) == (sections >= result) }
+  claim every sections: Int {
+    (sections >= 0 and will_do(self, obstacles, sections)) == (sections >= result)
+  }
 
   var needed = 0
   for distance in 1..@length() { needed = max(needed, @sections_over(distance, 0)) }
@@ -139,11 +141,22 @@ pub fn Line.room_over(self, obstacle: Obstacle, sections: Int) -> Int {
     not is_clear_at(self, sections, meter, 100 * obstacle.tallest + result + 1)
   }
 
-  rooms = obstacle.meters().map(meter => {
-    room(@station(meter), @antenna(sections), @relay, @top_of(obstacle, meter))
-  })
+  tightest = obstacle.meters().min_by(meter => @room_at(obstacle, sections, meter))
+    else panic("an obstacle stands somewhere")
+  least = @room_at(obstacle, sections, tightest)
+  prove every meter in obstacle.distance..=obstacle.far_edge() {
+    @room_at(obstacle, sections, meter) >= least
+  }
 
-  rooms.min() else panic("an obstacle stands somewhere")
+  least
+}
+
+fn Line.room_at(self, obstacle: Obstacle, sections: Int, meter: Int) -> Int {
+  claim every growth: Int {
+    is_clear_at(self, sections, meter, 100 * obstacle.tallest + growth) == (growth <= result)
+  }
+
+  room(@station(meter), @antenna(sections), @relay, @top_of(obstacle, meter))
 }
 
 // No mast clears `one` that doesn't clear `other`, so it calls for at least as many sections.

@@ -24,16 +24,19 @@ pub data Obstacle is Json {
   tallest: Height,
 } where distance >= 1 and depth >= 0 and shortest <= tallest
 
-pub fn Obstacle.far_edge(self) -> Int {
-  claim result == @distance + @depth
-
-  @distance + @depth
-}
+pub fn Obstacle.far_edge(self) -> Int { @distance + @depth }
 
 pub fn Obstacle.middle(self) -> Int { @distance + @depth / 2 }
 
 // Every meter at which it stands, nearest first.
-pub fn Obstacle.meters(self) -> List<Int> { List.filled_by(@depth + 1, step => @distance + step) }
+pub fn Obstacle.meters(self) -> List<Int> {
+  claim every meter in result { @distance <= meter <= @distance + @depth }
+  claim every meter in @distance..=@distance + @depth { result.has(meter) }
+
+  all = List.filled_by(@depth + 1, step => @distance + step)
+  prove every meter in @distance..=@distance + @depth { all[meter - @distance] == meter }
+  all
+}
 
 // Something of the same kind and heights, from the least of these meters to the greatest.
 pub fn Obstacle.moved_to(self, meters: [Int]) -> Obstacle? {
@@ -59,4 +62,10 @@ pub fn Obstacle.coincides_with(self, other: Obstacle) -> Bool {
 
 pub spec fn Obstacle.is_like(self, other: Obstacle) -> Bool {
   @kind == other.kind and @shortest == other.shortest and @tallest == other.tallest
+}
+
+pub spec fn Obstacle.takes_in(self, other: Obstacle) -> Bool {
+  @is_like(other)
+    and @distance <= other.distance
+    and other.distance + other.depth <= @distance + @depth
 }

@@ -1,10 +1,9 @@
 // What the survey says about one relay.
-import ./mast { Line, max_sections, passes_over, will_do }
+import ./mast { Line, clears, max_sections, passes_over, will_do }
 import ./network { Outages, Relay, is_working_path, path_to_gateway }
 import ./obstacle { Kind, Obstacle }
-import ./plan { Course }
 import ./roof { radio_range }
-import ./survey { Question, Survey, counted_at }
+import ./survey { Question, Survey, longer_on_every_line }
 
 pub type Status =
   | switched_off
@@ -42,13 +41,12 @@ pub spec fn is_sound(it: Prospect, survey: Survey, outages: Outages) -> Bool {
 // The mast clears the tallest estimate at every meter of all that she stated toward the relay, and
 // at every meter that counts on its line of all that she stated toward any other.
 pub spec fn clears_all_stated(it: Prospect, survey: Survey) -> Bool {
-  way = Course(survey.roof.spot, it.relay.spot())
   every seen in survey.sightings {
-    every meter in seen.obstacle.distance..=seen.obstacle.far_edge() {
-      if seen.toward == it.relay {
+    if seen.toward == it.relay {
+      clears(it.line, it.sections, seen.obstacle)
+    } else if seen.on_line_to(it.relay, survey.roof) is some(here) {
+      every meter in here.distance..=here.distance + here.depth {
         passes_over(it.line, it.sections, meter, seen.obstacle.tallest)
-      } else if counted_at(meter, Course(survey.roof.spot, seen.toward.spot()), way) is some(at) {
-        passes_over(it.line, it.sections, at, seen.obstacle.tallest)
       }
     }
   }
@@ -100,8 +98,9 @@ pub fn assess(relay: Relay, survey: Survey, outages: Outages) -> Prospect {
   claim has_true_status(result, survey, outages)
 
   // These are shown for a relay that's ruled out too.
-  claim result.sections >= 0 and every sections: u32 {
-    will_do(result.line, survey.obstacles_toward(relay), sections) == (sections >= result.sections)
+  claim result.sections >= 0 and every sections: Int {
+    (sections >= 0 and will_do(result.line, survey.obstacles_toward(relay), sections))
+      == (sections >= result.sections)
   }
 
   claim if result.path.is_empty() {
@@ -113,6 +112,10 @@ pub fn assess(relay: Relay, survey: Survey, outages: Outages) -> Prospect {
   line = survey.roof.line_to(relay)
   path = path_to_gateway(relay, outages)
   sections = line.sections_needed(survey.obstacles_toward(relay))
+  prove every seen in survey.sightings {
+    if seen.on_line_to(relay, survey.roof) is some(here) { clears(line, sections, here) }
+  }
+
   status: Status = if path is none {
     if outages.relays.has(relay) { :switched_off } else { :cut_off }
   } else if line.length() > radio_range {
@@ -126,4 +129,42 @@ pub fn assess(relay: Relay, survey: Survey, outages: Outages) -> Prospect {
   }
 
   Prospect { relay, line, path: path else [], sections, status }
+}
+
+// However she lengthens her answers, or adds to them, no relay gets a shorter mast.
+pub proof fn lengthening_never_shortens_a_mast(
+  before: Survey,
+  after: Survey,
+  relay: Relay,
+  outages: Outages,
+) {
+  require after.roof == before.roof
+  require every seen in before.sightings {
+    any longer in after.sightings { longer.takes_in(seen) }
+  }
+
+  claim if assess(relay, before, outages) returns was
+      and assess(relay, after, outages) returns now {
+    now.sections >= was.sections
+  }
+
+  (was, now) = (assess(relay, before, outages), assess(relay, after, outages))
+  (parts, wholes) = (before.obstacles_toward(relay), after.obstacles_toward(relay))
+  prove every seen in before.sightings {
+    every longer in after.sightings {
+      if longer.takes_in(seen) and seen.on_line_to(relay, before.roof) is some(part) {
+        longer.on_line_to(relay, after.roof) is some(whole) and whole.takes_in(part)
+      }
+    }
+  } by {
+    if longer.takes_in(seen) { longer_on_every_line(longer, seen, relay, before.roof) }
+  }
+
+  prove every part in parts {
+    any whole in wholes { whole.takes_in(part) }
+  }
+
+  prove will_do(now.line, wholes, now.sections)
+  prove every part in parts { clears(now.line, now.sections, part) }
+  prove will_do(was.line, parts, now.sections)
 }

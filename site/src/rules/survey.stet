@@ -61,6 +61,19 @@ pub fn counted_at(meter: Int, own: Course, other: Course) -> Int? {
   other.locate(x, y).0.clamp(1, other.length - 1)
 }
 
+// It's the same answer as `other`, or that answer lengthened at either edge.
+pub spec fn Sighting.takes_in(self, other: Sighting) -> Bool {
+  @toward == other.toward and @obstacle.takes_in(other.obstacle)
+}
+
+pub proof fn longer_on_every_line(longer: Sighting, seen: Sighting, relay: Relay, roof: Roof) {
+  require longer.takes_in(seen)
+  claim if seen.on_line_to(relay, roof) returns some(part)
+      and longer.on_line_to(relay, roof) returns counted {
+    counted is some(whole) and whole.takes_in(part)
+  }
+}
+
 pub type Survey {
   pub readonly roof: Roof,
   pub readonly sightings: List<Sighting>,
@@ -93,6 +106,7 @@ pub fn Survey.has_answers(self) -> Bool {
 // All that counts on the line to a relay, whichever relay it was stated toward. If two answers come
 // to the same thing there, it's given once.
 pub fn Survey.obstacles_toward(self, relay: Relay) -> List<Obstacle> {
+  claim every seen in @sightings { seen.on_line_to(relay, @roof) returns _ }
   claim every seen in @sightings {
     if seen.on_line_to(relay, @roof) is some(it) { result.has(it) }
   }
