@@ -143,12 +143,7 @@ pub fn Line.room_over(self, obstacle: Obstacle, sections: Int) -> Int {
 
   tightest = obstacle.meters().min_by(meter => @room_at(obstacle, sections, meter))
     else panic("an obstacle stands somewhere")
-  least = @room_at(obstacle, sections, tightest)
-  prove every meter in obstacle.distance..=obstacle.far_edge() {
-    @room_at(obstacle, sections, meter) >= least
-  }
-
-  least
+  @room_at(obstacle, sections, tightest)
 }
 
 fn Line.room_at(self, obstacle: Obstacle, sections: Int, meter: Int) -> Int {

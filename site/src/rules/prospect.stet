@@ -3,7 +3,7 @@ import ./mast { Line, clears, max_sections, passes_over, will_do }
 import ./network { Outages, Relay, is_working_path, path_to_gateway }
 import ./obstacle { Kind, Obstacle }
 import ./roof { radio_range }
-import ./survey { Question, Survey, longer_on_every_line }
+import ./survey { Question, Survey }
 
 pub type Status =
   | switched_off
@@ -150,21 +150,20 @@ pub proof fn lengthening_never_shortens_a_mast(
 
   (was, now) = (assess(relay, before, outages), assess(relay, after, outages))
   (parts, wholes) = (before.obstacles_toward(relay), after.obstacles_toward(relay))
+
+  // What counted on this line before is part of something that counts there now.
   prove every seen in before.sightings {
     every longer in after.sightings {
       if longer.takes_in(seen) and seen.on_line_to(relay, before.roof) is some(part) {
         longer.on_line_to(relay, after.roof) is some(whole) and whole.takes_in(part)
       }
     }
-  } by {
-    if longer.takes_in(seen) { longer_on_every_line(longer, seen, relay, before.roof) }
   }
 
   prove every part in parts {
     any whole in wholes { whole.takes_in(part) }
   }
 
-  prove will_do(now.line, wholes, now.sections)
   prove every part in parts { clears(now.line, now.sections, part) }
   prove will_do(was.line, parts, now.sections)
 }

@@ -66,14 +66,6 @@ pub spec fn Sighting.takes_in(self, other: Sighting) -> Bool {
   @toward == other.toward and @obstacle.takes_in(other.obstacle)
 }
 
-pub proof fn longer_on_every_line(longer: Sighting, seen: Sighting, relay: Relay, roof: Roof) {
-  require longer.takes_in(seen)
-  claim if seen.on_line_to(relay, roof) returns some(part)
-      and longer.on_line_to(relay, roof) returns counted {
-    counted is some(whole) and whole.takes_in(part)
-  }
-}
-
 pub type Survey {
   pub readonly roof: Roof,
   pub readonly sightings: List<Sighting>,
