@@ -20,6 +20,16 @@ another tab changes something. It's off while an obstacle's form is open.
     stet prove
     stet release        # writes the site to site/dist
 
+## Open questions for the owner
+
+1. **Should a lower correction also count as one on a line that it stands on?** It does, as before,
+   but now that's easier to meet. At Cal Forner, Molí is straight behind Ajuntament, and both lines
+   cross the old town from 57 to 285 m. Make it 3–4 m toward Ajuntament, and Molí lists that answer
+   and no warning. Dipòsit keeps the plan's.
+2. **May a stretch match its own suggestion?** It may. If the part that counts on another line calls
+   for as many sections as the rest, the rest isn't suggested there, since it couldn't make the mast
+   taller.
+
 ## The rules
 
 - A recommended link clears the tallest estimate at every meter of everything that counts on its
@@ -106,18 +116,21 @@ panic. The files are in site/src/rules.
 
 **From the form to the survey** (draft.stet, survey.stet)
 
-- The form's figures are accepted just when the distance is between the roof and the relay, and both
-  heights are from 1 to 200 m. The obstacle then has that distance and both heights, in order.
+- The form's figures are accepted just when both edges are between the roof and the relay, and both
+  heights are from 1 to 200 m. The obstacle then has both edges and both heights, in order.
 - Saving adds it toward the form's relay, takes out only the one that was being changed, and leaves
   the rest of the survey alone. One that's refused changes nothing. Afterward, no mast offered for
-  that relay is too short for either height.
+  that relay is too short for either height, at any meter between the edges.
 - Adding or removing an obstacle, and finishing or reopening a question, changes just that one. So
   does switching a relay or a link (network.stet).
-- Every stated obstacle lies between the roof and its relay. Moving the roof clears the answers and
-  keeps its height, and changing its height keeps the answers.
+- All of every stated obstacle lies between the roof and its relay. Moving the roof clears the
+  answers and keeps its height, and changing its height keeps the answers.
+- On another relay's line, an answer keeps its kind and heights, and runs from the first to the last
+  of its meters that are measured as within 2 m. None counts if the two directions are measured as
+  more than 90° apart.
 
 These stop at the views. That the page passes on what's in the fields, the relay that it asked about
-and the row that you chose is only tested.
+and the row that you chose is only tested, and so is taking an empty "Other edge" for a point.
 
 **The line and the clearance** (roof.stet, plan.stet, mast.stet, clearance.stet)
 
@@ -125,8 +138,8 @@ and the row that you chose is only tested.
   plan at even steps, one for each meter, to within a millimeter of the right place. The roof and
   the relay's antenna each stand their own height above the ground at their end.
 - "Clear" is defined once, by `is_clear`. The room behind a "Clear by" figure is just how many whole
-  centimeters the obstacle could grow and still be clear, and is negative just when it isn't clear.
-  The underside that the side view is drawn from is the highest top that's clear.
+  centimeters the obstacle could grow and still be clear at every meter, and is negative just when
+  it isn't clear. The underside that the side view is drawn from is the highest top that's clear.
 
 These take the ground's altitude at a point (`ground_at`) as given, and stop before a figure is
 rounded or drawn.
@@ -134,9 +147,10 @@ rounded or drawn.
 **The advice** (advice.stet, prospect.stet, network.stet, notebook.stet, doubt.stet)
 
 - For every relay that's offered, recommended or not, the mast keeps the clear space above the
-  ground at every meter, and above the tallest estimate of everything that's stated toward it or
-  measured as within 2 m of its line. No smaller number of sections does. How far an obstacle is
-  from another relay's line, and how far along it, are only tested.
+  ground at every meter, and above the tallest estimate at every meter of everything that counts on
+  its line. No smaller number of sections does. How far a meter is from another relay's line, how
+  far along it, and the angle between two lines are only tested.
+- Lengthening any of your answers, at either edge, never shortens the mast toward any relay.
 - Such a relay has a path to the gateway on which every relay is on and no link is broken. It's also
   in range, and needs at most six sections.
 - No relay counts as working, for "Yes!" or for "would work too", until all three questions about it
@@ -149,24 +163,24 @@ rounded or drawn.
 - The changes that you tried are just the switches that differ from a fresh page's, each as you set
   it. If there are none, any path that's offered works today. Their order, and that the sheet shows
   them, are only tested.
-- The mast in a tip on what to measure is too short now, and would do if that obstacle were only as
-  tall as its shortest estimate.
+- The mast in a tip on what to measure is too short now, and would do if all of that obstacle were
+  only as tall as its shortest estimate.
 
 **The suggestions** (`hints_toward` in hints.stet, and finding.stet)
 
 - Each marked wood, ridge or group of buildings that the line crosses beyond your yard is found,
-  with its heights, its extent and a point where it calls for the most sections. It's found again
-  with the heights of your tallest correction on that line, and of your tallest toward any relay.
-  Each of your answers toward another relay that's measured as alongside the line, within 15 m, is
-  found too. Nothing else is.
+  from its first meter to its last. It has the heights of your tallest correction on any line if
+  that's taller than the plan, and otherwise the plan's. Each of your answers toward another relay is
+  found too, from the first to the last of its meters that are measured as within 15 m of the line
+  and don't count there. Nothing else is.
 - One that was found is dropped if you have corrected or matched it, and otherwise only if it repeats
-  one that's kept. The rest come nearest first, and no two have the same kind and distance.
-- One that's kept is the tallest of its kind at its distance, apart from any that you have matched.
-  So counting it never removes the warning about a taller one there.
+  one that's kept. The rest come nearest first, and no two have the same kind and edges.
+- One that's kept is the tallest of its kind with its two edges, apart from any that you have
+  matched. So counting it never corrects away the warning about a taller one.
 - If a mast that clears your answers is too short for one that you haven't corrected, a
   suggestion of that kind for which it's too short is kept. For something marked, that goes for
-  every meter of it that's on the line, at the plan's heights and at those of your tallest
-  corrections, unless you have an answer of that kind at the worst point for those heights.
+  every meter of it that's on the line, at the plan's heights and at those of each of your
+  corrections, unless an answer of that kind counts on the line with just its two edges.
 
 Whether a point is inside something marked, and how far a point is from the line, are only tested.
 
@@ -175,14 +189,14 @@ Whether a point is inside something marked, and how far a point is from the line
 - The ground's altitude at a point, the 25 m round each relay, the bearing and the tilt, the
   cigar's upper edge, and the rounding of the "Clear by" figures.
 - Where an obstacle stands on another relay's line. That's compared with a model in whole numbers,
-  from random roofs that are about in line with two relays.
+  for points and stretches, from random roofs that are about in line with two relays.
 - That a path has the fewest hops, which relays are listed as passed over, and that the tip on what
   to measure is given whenever one could help, with the shortest mast that it could promise.
 - All that the page shows and does: the words, the drawings, the form, dragging, saving and Undo.
   Its tests read the figures and drawings back, and compare them with answers worked out separately.
-  The form is tried with random runs of typing and sliding, and the side view's labels are measured
-  in Chromium with random crowds of obstacles. Each control that saves is tried on a tab that has
-  missed another's change.
+  The form's heights are tried with random runs of typing and sliding, and the side view's labels
+  are measured in Chromium with random crowds of obstacles. Each control that saves is tried on a
+  tab that has missed another's change.
 - That the views hand the rules the right things. Long random sessions are compared after each step
   with a plain list of what was said: what's saved and listed, the suggestions, and each sheet's
   mast and clearances. After every event in every page test, a `tested claim` checks that an open
@@ -201,4 +215,5 @@ It uses Stet's look, icons, extra/zoomable, extra/data_table, extra/undo and wid
 It leaves out dialogs and toasts, since the form has to sit beside the side view that follows it,
 and Undo takes the place of "Are you sure?". It has no tabs, since the questions come in a fixed
 order, and no tooltips, since each explanation is on the page. extra/tree_view doesn't suit a
-network that has loops.
+network that has loops. The two edges have plain sliders, since widgets/range_slider keeps its thumbs
+in order, and has no way to leave one empty.
