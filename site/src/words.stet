@@ -63,6 +63,9 @@ pub fn estimates(it: Obstacle) -> Text {
   if it.shortest == it.tallest { "{it.tallest} m" } else { "{it.shortest}–{it.tallest} m" }
 }
 
+// Beside a stretch's two edges, this often comes at the end of a line.
+pub fn how_tall(it: Obstacle) -> Text { "{estimates(it).replace(" m", unit)} tall" }
+
 // It's rounded to a tenth of a meter, and never in the link's favor.
 pub fn room(centimeters: Int) -> Text {
   rounded = centimeters.round_down(10)

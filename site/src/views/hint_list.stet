@@ -19,7 +19,7 @@ pub view HintList(title: Str, found: [Hint]) {
         <span>
           <strong>{name(hint)}</strong>
           <small>
-            "{origin(hint.source)}: {words.position(hint.obstacle)}, {words.estimates(hint.obstacle)} tall"
+            "{origin(hint.source)}: {words.position(hint.obstacle)}, {words.how_tall(hint.obstacle)}"
           </small>
         </span>
         <Icon name={icons.plus}/>

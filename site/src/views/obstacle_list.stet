@@ -25,7 +25,7 @@ pub view ObstacleList(prospect: Prospect) {
       <li>
         <Icon name={icon(it.kind)} class={it.kind.name}/>
         <div>
-          <span>"{words.obstacle_name(it)}, {words.estimates(it)} tall"</span>
+          <span>"{words.obstacle_name(it)}, {words.how_tall(it)}"</span>
           if seen.toward != prospect.relay {
             <div class="origin muted">"Stated toward {seen.toward.label}"</div>
           }
