@@ -9,7 +9,8 @@ been tried in Chromium.
 2. **Say what stands toward the most promising relay:** trees, then ridges, then buildings. Give each
    a distance, or its two edges, and a range of heights. The page suggests what the plan shows on
    that line, and moves to the next relay if yours is blocked.
-3. **Get a side view, a mast height and a direction to aim,** on a sheet that prints.
+3. **Get a side view, a mast height and a direction to aim,** on a sheet that prints. It names a
+   standby, for when your relay goes down.
 
 Under the plan, you can switch relays and links off and on to see what an outage or a repair would
 mean. Your answers stay in the browser. Undo takes back the last 1,000 changes, until you reload or
@@ -19,16 +20,6 @@ another tab changes something. It's off while an obstacle's form is open.
     stet test
     stet prove
     stet release        # writes the site to site/dist
-
-## Open questions for the owner
-
-1. **Should a lower correction also count as one on a line that it stands on?** It does, as before,
-   but now that's easier to meet. At Cal Forner, Molí is straight behind Ajuntament, and both lines
-   cross the old town from 57 to 285 m. Make it 3–4 m toward Ajuntament, and Molí lists that answer
-   and no warning. Dipòsit keeps the plan's.
-2. **May a stretch match its own suggestion?** It may. If the part that counts on another line calls
-   for as many sections as the rest, the rest isn't suggested there, since it couldn't make the mast
-   taller.
 
 ## The rules
 
@@ -40,6 +31,8 @@ another tab changes something. It's off while an obstacle's form is open.
 - If the mast is too short for any meter of something marked, at the plan's heights or your tallest
   correction's, the sheet warns you, unless you have corrected it on that line.
 - No sheet depends on a switch that you flipped without saying so.
+- The standby is never the sheet's own relay, nor one with a question unanswered.
+- Naming a standby never changes the recommended relay, its mast or its aim.
 
 The brief leaves the rest open, so these are this page's choices.
 
@@ -64,6 +57,16 @@ The brief leaves the rest open, so these are this page's choices.
   down to whole meters, for these limits and for which relay is nearer.
 - The most promising relay is the nearest one that isn't ruled out. If several have been surveyed
   and work, the one with the shortest mast is recommended, and the nearer one wins a tie.
+- Every sheet names a standby, on screen and in print. It's the best other relay that you could turn
+  to, of those whose three questions you have finished: the shortest mast wins, and the nearer relay
+  wins a tie. Its mast and aim are those on its own sheet. It follows your answers, the switches and
+  Undo, and isn't saved.
+- A standby needs a working path to the gateway that doesn't pass through the sheet's relay. So
+  Ajuntament, which is the gateway, never has one.
+- If there's no standby, the sheet says so. On screen, a button then opens the next question about
+  the nearest relay that could still become one, if there is any.
+- If the standby's own sheet lists suggestions that were left out, they're listed under the standby
+  too, since its mast may be too short for them.
 - An obstacle counts toward the relay that it was stated for, even if that relay can't be used. Each
   of its meters that's within 2 m of another relay's line is placed at the nearest meter between the
   roof and that relay. They count there as one obstacle, from the first to the last, as if you had
@@ -87,12 +90,18 @@ The brief leaves the rest open, so these are this page's choices.
 
   Otherwise it stays, though it doesn't hold up a recommendation. "Taken alone" leaves aside both
   your other answers and any mast that the bare ground calls for.
+- A stretch may match its own suggestion. If the part that counts on another line calls for as many
+  sections as the rest, the rest isn't suggested there, since it couldn't make the mast taller.
 - **Trimming a wood and lowering it leaves the warning.** With other edges your answer isn't a
   correction, and if it calls for fewer sections it isn't a match. To be rid of the warning, keep
   both of the suggestion's edges, and change only its heights.
 - If your tallest correction of something marked is taller than the plan, it's suggested "With your
   heights" on other lines through the same landmark, in place of the plan's. A lower one leaves the
   plan's warning there, unless it counts on that line too, with exactly that line's two edges.
+- So a lower correction also counts as one on a second line where it has exactly the landmark's
+  edges. At Cal Forner, Molí is straight behind Ajuntament, and both lines cross the old town from
+  57 to 285 m. Make it 3–4 m toward Ajuntament, and Molí lists that answer and no warning. Dipòsit
+  keeps the plan's.
 - Of suggestions of one kind with the same two edges, only the tallest is listed.
 - The same thing isn't suggested twice. One of your answers toward another relay isn't listed apart
   while an earlier suggestion that's still listed has the same kind, is at least as tall, and calls
