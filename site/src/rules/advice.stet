@@ -1,5 +1,5 @@
-// Which relay to ask about, and which link to recommend.
-import ./network { Outages, Relay }
+// Which relay to ask about, which link to recommend, and which to fall back on.
+import ./network { Outages, Relay, path_to_gateway }
 import ./prospect {
   Prospect, assess, clears_all_stated, has_true_status, is_fully_surveyed, is_hopeless, is_sound,
 }
@@ -8,7 +8,8 @@ import ./survey { Survey }
 pub type Step = ask(Prospect) | recommend(Prospect) | give_up
 
 // `prospects` has every relay, nearest first.
-pub data Advice { prospects: List<Prospect>, step: Step }
+pub type Advice { pub readonly prospects: List<Prospect>, pub readonly step: Step }
+  claim is_nearest_first(@prospects)
 
 pub fn advise(survey: Survey, outages: Outages) -> Advice {
   // Each prospect is judged along its own line from her roof.
@@ -127,6 +128,15 @@ pub fn Advice.might_beat(self, sections: Int) -> Relay? {
   }
 
   @prospects.first_where(it => it.status is :open(_) and it.sections < sections)?.relay
+}
+
+// The advice among the relays that would still reach the gateway if `down` went down. The one that
+// it recommends is the standby, and one that it asks about could still become that. Either is given
+// as on its own sheet, so its `path` may lead through `down`.
+pub fn Advice.standby(self, down: Relay, outages: Outages) -> Step {
+  var after = copy outages
+  after.set_power(down, false)
+  next_step(@prospects.filter(it => path_to_gateway(it.relay, after) is not none))
 }
 
 // The ruled-out relays that are nearer than the advised one, or all of them if none will do.

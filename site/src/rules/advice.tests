@@ -1,4 +1,5 @@
 import random
+import ./network { Link }
 import ./obstacle { Height, Kind, Obstacle }
 import ./plan { Spot }
 import ./roof { Roof, is_free }
@@ -19,7 +20,15 @@ fn answer(edit survey: Survey, toward: Relay, pines: Height? = none) {
 }
 
 fn outcome(survey: Survey, outages: Outages = Outages {}) -> Text {
-  match advise(survey, outages).step {
+  in_words(advise(survey, outages).step)
+}
+
+fn standby(survey: Survey, down: Relay, outages: Outages = Outages {}) -> Text {
+  in_words(advise(survey, outages).standby(down, outages))
+}
+
+fn in_words(step: Step) -> Text {
+  match step {
     :ask(it) => "ask about {it.relay.name}"
     :recommend(it) => "{it.relay.name} with {it.sections}"
     :give_up => "give up"
@@ -88,6 +97,83 @@ test "a relay that's still open might take a shorter mast" {
   answer(edit survey, :water_tower, pines: 14)
   advice = advise(survey, Outages {})
   expect advice.might_beat(6) == Relay.town_hall and advice.might_beat(0) is none
+}
+
+test "another relay is the standby only after its last answer" {
+  var survey = survey_at()
+  answer(edit survey, :water_tower)
+  for kind in Kind.all {
+    expect standby(survey, :water_tower) == "ask about town_hall"
+    survey.finish(Question { toward: :town_hall, kind })
+  }
+
+  expect standby(survey, :water_tower) == "town_hall with 0"
+}
+
+// From Cal Forner, the town hall is the nearest relay.
+test "a standby can't reach the gateway through the relay that's down, but can go round it" {
+  var survey = survey_at(x: 1010, y: 1000)
+  for relay in [Relay.water_tower, Relay.mill] { answer(edit survey, relay) }
+  expect advise(survey, Outages {}).prospect(:mill).path == [:mill, :water_tower, :town_hall]
+  expect standby(survey, :water_tower).starts_with("mill with")
+  expect standby(survey, :water_tower, Outages { links: [:farm_castle] }) == "ask about town_hall"
+}
+
+test "nothing stands by for the gateway" {
+  var survey = survey_at()
+  for relay in Relay.all { answer(edit survey, relay) }
+  expect standby(survey, :town_hall) == "give up"
+}
+
+// It spreads out over the links, and shares nothing with the rules' paths.
+fn online_without(down: Relay, outages: Outages) -> Set<Relay> {
+  var online = Set<Relay>()
+  for _ in Relay.all {
+    for relay in Relay.all.filter(it => it != down and not outages.relays.has(it)) {
+      has_neighbor = Link.all.any(it => {
+        not outages.links.has(it)
+          and ((it.one == relay and online.has(it.other))
+            or (it.other == relay and online.has(it.one)))
+      })
+
+      if relay == :town_hall or has_neighbor { online.add(relay) }
+    }
+  }
+
+  online
+}
+
+test "whatever the roof, the answers and the outages, the standby is the best that's left" {
+  set_time_limit(120s)
+  var rng = random.new(each(0..100))
+  var survey = survey_at()
+  survey.move_roof(Spot { x: rng.below(3000), y: rng.below(1500) })
+  for relay in Relay.all {
+    if rng.below(2) == 0 { answer(edit survey, relay, pines: 1 + rng.below(16)) }
+  }
+
+  outages = Outages {
+    relays: Relay.all.filter(_ => rng.below(10) == 0),
+    links: Link.all.filter(_ => rng.below(6) == 0),
+  }
+
+  advice = advise(survey, outages)
+  for down in Relay.all {
+    online = online_without(down, outages)
+    usable = Relay.all
+      .map(it => advice.prospect(it))
+      .filter(it => online.has(it.relay) and it.sections <= 6 and it.line.length() <= 2000)
+    finished = usable.filter(it => survey.answered.count(said => said.toward == it.relay) == 3)
+    expected: Step = if finished.min_by(it => (it.sections, it.line.length())) is some(best) {
+      :recommend(best)
+    } else if usable.min_by(it => it.line.length()) is some(nearest) {
+      :ask(nearest)
+    } else {
+      :give_up
+    }
+
+    expect advice.standby(down, outages) == expected
+  }
 }
 
 type Meters = Int where 1 <= it <= 1500
