@@ -43,6 +43,7 @@ pub live shown = if (@opened else @advice.relay()) is some(relay) {
 }
 
 pub live hints = hints_toward(@shown.relay, @survey, @shown.line)
+pub live standby = @advice.standby(@shown.relay, @outages)
 pub live is_following_advice = @opened is none or @opened == @advice.relay()
 
 // The side view shows how things would stand if the draft were saved.

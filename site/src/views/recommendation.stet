@@ -23,6 +23,7 @@ pub view Recommendation(prospect: Prospect) {
     <span class="muted">"Your way to the internet: "</span>
     "your roof → {words.path(prospect.path)}, the gateway"
   </p>
+  <Standby label={label}/>
   <Answers prospect={prospect}/>
   <div class="row screen-only">
     if visit.is_following_advice and visit.advice.might_beat(prospect.sections) is some(other) {
@@ -34,6 +35,27 @@ pub view Recommendation(prospect: Prospect) {
       <Icon name={icons.printer}/>"Print"
     </button>
   </div>
+}
+
+// What to do if the relay with this label goes down.
+view Standby(label: Str) {
+  match visit.standby {
+    :recommend(it) => {
+      bearing = aim.bearing(visit.survey.roof.spot, it.relay.spot())
+      <p id="standby">
+        "If {label} goes down: join through {it.relay.label}, "
+        "with {words.mast(it.sections)}, aiming at {bearing}°."
+      </p>
+    }
+    else => <div class="row">
+      <p id="standby">"No standby if {label} goes down."</p>
+      if visit.standby is :ask(it) {
+        <button class="link screen-only" on.click={visit.open(it.relay)}>
+          "Try {it.relay.label} as a standby"
+        </button>
+      }
+    </div>
+  }
 }
 
 view Fitting(prospect: Prospect) {
