@@ -128,3 +128,24 @@ test "the standby follows what she says in another tab" {
   click_each(open_tab("/"), ["Look at Escola"] + finish)
   expect_sheet(tab, [school])
 }
+
+// With no mast, the link to Ajuntament would run into the grain store.
+test "the standby comes with the warnings of its own sheet, on paper too, until they're counted" {
+  tab = with_one_relay()
+  click_each(tab, ["Try Ajuntament as a standby"] + finish + ["Look at Dipòsit"])
+  expect_sheet(tab, [town_hall.replace("a 7.5 m mast", "no mast")])
+  for is_printing in [true, false] {
+    tab.set_printing(is_printing)
+    expect tab.texts(css("#standby-hints > *")) == [
+      "Check before you turn to Ajuntament. That leaves out:",
+      "The almond trees On the plan: from 60 to 160 m, 5–7 m tall",
+      "The grain store On the plan: from 206 to 259 m, 9–12 m tall",
+    ]
+    expect tab.count(css("#hints")) == 0
+  }
+
+  click_each(tab, ["Look at Ajuntament", "Count The almond trees", "Save"])
+  click_each(tab, ["Count The grain store", "Save", "Back to Dipòsit"])
+  expect_sheet(tab, [town_hall])
+  expect tab.count(css("#standby-hints")) == 0
+}

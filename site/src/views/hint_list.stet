@@ -1,6 +1,7 @@
 // Things that may be on the line. Picking one fills in the form, for her to check.
 import icons { Icon }
 import ../rules/hints { Hint, Source }
+import ../rules/network { Relay }
 import ../visit
 import ../words
 import ./obstacle_list { icon }
@@ -18,14 +19,32 @@ pub view HintList(title: Str, found: [Hint]) {
         <Icon name={icon(hint.obstacle.kind)}/>
         <span>
           <strong>{name(hint)}</strong>
-          <small>
-            "{origin(hint.source)}: {words.position(hint.obstacle)}, {words.how_tall(hint.obstacle)}"
-          </small>
+          <small>{details(hint)}</small>
         </span>
         <Icon name={icons.plus}/>
       </button>
     }
   </div>
+}
+
+// The standby's own sheet may not have been printed, so its warnings go with its mast. They can't be
+// picked here, since a form is about the line on show.
+pub view StandbyHints(relay: Relay, found: [Hint]) {
+  if found.is_empty() { return }
+
+  <div id="standby-hints" class="alert warning">
+    <p>"Check before you turn to {relay.label}. That leaves out:"</p>
+    for i, hint in found key i {
+      <span>
+        {name(hint)}
+        <small>{details(hint)}</small>
+      </span>
+    }
+  </div>
+}
+
+fn details(hint: Hint) -> Text {
+  "{origin(hint.source)}: {words.position(hint.obstacle)}, {words.how_tall(hint.obstacle)}"
 }
 
 fn name(hint: Hint) -> Text {

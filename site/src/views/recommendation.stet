@@ -1,12 +1,13 @@
 // A link that works: the mast to put up, and where to aim.
 import icons { Icon }
 import ../rules/aim
+import ../rules/hints { hints_toward }
 import ../rules/mast { section_length }
 import ../rules/prospect { Prospect }
 import ../visit
 import ../words
 import ./answers { Answers }
-import ./hint_list { HintList }
+import ./hint_list { HintList, StandbyHints }
 import ./instruments { Compass, MastPicture }
 import ./network_board { TriedChanges }
 
@@ -46,6 +47,7 @@ view Standby(label: Str) {
         "If {label} goes down: join through {it.relay.label}, "
         "with {words.mast(it.sections)}, aiming at {bearing}°."
       </p>
+      <StandbyHints relay={it.relay} found={hints_toward(it.relay, visit.survey, it.line)}/>
     }
     else => <div class="row">
       <p id="standby">"No standby if {label} goes down."</p>
