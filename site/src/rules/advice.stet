@@ -1,5 +1,5 @@
 // Which relay to ask about, which link to recommend, and which to fall back on.
-import ./network { Outages, Relay, path_to_gateway }
+import ./network { Outages, Relay, is_working_path, path_to_gateway }
 import ./prospect {
   Prospect, assess, clears_all_stated, has_true_status, is_fully_surveyed, is_hopeless, is_sound,
 }
@@ -134,9 +134,38 @@ pub fn Advice.might_beat(self, sections: Int) -> Relay? {
 // it recommends is the standby, and one that it asks about could still become that. Either is given
 // as on its own sheet, so its `path` may lead through `down`.
 pub fn Advice.standby(self, down: Relay, outages: Outages) -> Step {
+  claim if result is :ask(it) | :recommend(it) {
+    @prospects.has(it) and outlasts(it.relay, down, outages)
+  }
+
+  claim is_right_step(result, @prospects.filter(it => outlasts(it.relay, down, outages)))
+
   var after = copy outages
   after.set_power(down, false)
   next_step(@prospects.filter(it => path_to_gateway(it.relay, after) is not none))
+}
+
+// The relay has a working path to the gateway that `down` is no part of.
+spec fn outlasts(relay: Relay, down: Relay, outages: Outages) -> Bool {
+  any path: List<Relay> { is_working_path(path, relay, outages) and not path.has(down) }
+}
+
+// When her relay goes down, the sheet doesn't send her back to it, or along a line that she hasn't
+// looked at, or with a mast that's too short for what she saw.
+pub proof fn a_standby_is_safe_to_turn_to(survey: Survey, outages: Outages, down: Relay) {
+  claim if advise(survey, outages) returns advice
+      and advice.standby(down, outages) returns :recommend(it) {
+    it.relay != down
+      and is_fully_surveyed(it.relay, survey)
+      and is_sound(it, survey, outages)
+      and clears_all_stated(it, survey)
+  }
+
+  // If the gateway is down, no relay is any use.
+  claim if advise(survey, outages) returns advice
+      and advice.standby(:town_hall, outages) returns step {
+    step == :give_up
+  }
 }
 
 // The ruled-out relays that are nearer than the advised one, or all of them if none will do.

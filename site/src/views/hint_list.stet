@@ -27,8 +27,8 @@ pub view HintList(title: Str, found: [Hint]) {
   </div>
 }
 
-// The standby's own sheet may not have been printed, so its warnings go with its mast. They can't be
-// picked here, since a form is about the line on show.
+// The standby's own sheet may not have been printed, so its warnings go with its mast. They can't
+// be picked here, since a form is about the line on show.
 pub view StandbyHints(relay: Relay, found: [Hint]) {
   if found.is_empty() { return }
 
