@@ -71,6 +71,7 @@ test "whatever she does, the page keeps just what she said, and each sheet clear
       expect_listed(tab, said, relay)
       if tab.count(css("#mast")) > 0 {
         expect_sheet(tab, said, relay)
+        expect_standby(tab, said, relay)
         sheets += 1
       }
     }
@@ -217,10 +218,7 @@ fn expect_sheet(tab: BrowserTab, said: Said, relay: Relay) {
   expect Kind.all.all(kind => said.answered.has((relay, kind)))
   line = saved(tab).survey.roof.line_to(relay)
   seen = seen_toward(said, relay)
-  sections = [0, 1, 2, 3, 4, 5, 6].first_where(count => {
-    seen.all(it => least_room(line, count, it) >= 0.0)
-      and every meter in 1..line.length() { room(line, count, meter, 0) >= 0.0 }
-  }) else panic("no mast will do")
+  sections = fewest_sections(line, seen) else panic("no mast will do")
 
   mast = if sections == 0 { "No mast" } else { "{1.5 * F64(sections)} m mast" }
   expect text_of(tab, "#mast > strong") == mast
@@ -230,6 +228,37 @@ fn expect_sheet(tab: BrowserTab, said: Said, relay: Relay) {
     expected = if tenths == 0.0 { "Only just clear" } else { "Clear by {tenths / 10.0} m" }
     expect rooms[rows.find(name(it)) else panic("it isn't listed")] == expected
   }
+}
+
+// No relay here has its path through another, but for the gateway and Molí's through Dipòsit.
+fn expect_standby(tab: BrowserTab, said: Said, down: Relay) {
+  notebook = saved(tab)
+  off = notebook.outages.relays + [down]
+  best = Relay.all
+    .filter(it => Kind.all.all(kind => said.answered.has((it, kind))))
+    .filter(
+      it => not (off.has(it) or down == :town_hall or (it == :mill and off.has(:water_tower)))
+    )
+    .filter_map(it => {
+      line = notebook.survey.roof.line_to(it)
+      (try fewest_sections(line, seen_toward(said, it)), line.length(), it)
+    })
+    .min_by(it => (it.0, it.1))
+
+  shown = text_of(tab, "#standby")
+  if best is some((sections, _, relay)) {
+    mast: Text = if sections == 0 { "no mast" } else { "a {1.5 * F64(sections)} m mast" }
+    expect shown.starts_with("If {down.label} goes down: join through {relay.label}, with {mast},")
+  } else {
+    expect shown == "No standby if {down.label} goes down."
+  }
+}
+
+fn fewest_sections(line: Line, seen: [Seen]) -> Int? {
+  [0, 1, 2, 3, 4, 5, 6].first_where(count => {
+    seen.all(it => least_room(line, count, it) >= 0.0)
+      and every meter in 1..line.length() { room(line, count, meter, 0) >= 0.0 }
+  })
 }
 
 fn least_room(line: Line, sections: Int, it: Seen) -> F64 {

@@ -240,6 +240,13 @@ test "the meters of a stretch that are within 15 m of a line, and don't count th
   expect from_answers(roof, [trees(:town_hall, 3, 40, 12)], :mill).is_empty()
 }
 
+// From an 8 m roof, neither the part that counts nor the rest calls for a mast at 2 m.
+test "a stretch may match its own suggestion" {
+  roof = House.forner.roof()
+  expect from_answers(roof, [trees(:town_hall, 3, 40, 2)], :water_tower).is_empty()
+  expect from_answers(roof, [trees(:town_hall, 7, 40, 2)], :water_tower) == [(7, 38, 2)]
+}
+
 test "a stretch from her answers is matched by anything with one meter within 15 m of it" {
   (near, far, is_near) =
     each((50, 84, false), (50, 85, true), (135, 200, true), (136, 200, false), (50, 200, true))
