@@ -175,6 +175,18 @@ rounded or drawn.
 - The mast in a tip on what to measure is too short now, and would do if all of that obstacle were
   only as tall as its shortest estimate.
 
+**The standby** (advice.stet)
+
+- It's never the sheet's own relay, and all three questions about it have been answered. It has a
+  working path to the gateway that avoids the sheet's relay, so the gateway never has one. Its mast
+  is the one on its own sheet, and is as sound as any that's offered.
+- Of the relays that work and have such a path, it has the shortest mast, and the nearer one wins a
+  tie. There's no standby only if there's no such relay. The nearest that's still open and has such
+  a path is then offered, if there is any.
+
+Working it out only reads the advice, so it can't change it. That the sheet asks about its own relay,
+and shows the standby's mast, aim and warnings beside an unchanged recommendation, is only tested.
+
 **The suggestions** (`hints_toward` in hints.stet, and finding.stet)
 
 - Each marked wood, ridge or group of buildings that the line crosses beyond your yard is found,
@@ -208,8 +220,8 @@ Whether a point is inside something marked, and how far a point is from the line
   tab that has missed another's change.
 - That the views hand the rules the right things. Long random sessions are compared after each step
   with a plain list of what was said: what's saved and listed, the suggestions, and each sheet's
-  mast and clearances. After every event in every page test, a `tested claim` checks that an open
-  form is about the roof and the relay on show.
+  mast, clearances and standby. After every event in every page test, a `tested claim` checks that
+  an open form is about the roof and the relay on show.
 
 As the page runs, it checks a saved survey when it's read back, and starts afresh if a figure is out
 of bounds or an obstacle is off its line. Any index or sum that wasn't proved safe is checked too,
