@@ -29,7 +29,8 @@ another tab changes something. It's off while an obstacle's form is open.
 - Lengthening an obstacle never shortens the mast toward any relay.
 - A relay is offered only if it has its own working path to the gateway.
 - If the mast is too short for any meter of something marked, at the plan's heights or your tallest
-  correction's, the sheet warns you, unless you have corrected it on that line.
+  correction's, the sheet warns you, unless you have corrected it on that line. That's proved only
+  for the meters that the sight line itself crosses, beyond the first 10 m.
 - No sheet depends on a switch that you flipped without saying so.
 - The standby is never the sheet's own relay, nor one with a question unanswered.
 - Naming a standby never changes the recommended relay, its mast or its aim.
@@ -120,90 +121,89 @@ The brief leaves the rest open, so these are this page's choices.
 
 ## What's proved
 
-These hold for every roof, set of answers and outage, whenever the answer is worked out without a
-panic. The files are in site/src/rules.
+These hold for every roof, set of answers and outage, unless the page panics while working them out.
+The files are in site/src/rules. All of them share three limits.
 
-**From the form to the survey** (draft.stet, survey.stet)
+- **They're about the calculation, and not the screen.** That the page passes on the figures that
+  you gave, and shows and prints the answers, is only tested. REVIEWS.md has two cases where it
+  changes a height that you gave.
+- **They take some of the plan's geometry on trust.** The ground's altitude at a point, whether a
+  point is inside something marked, how far it is from a line and along it, and the angle between
+  two lines are only tested. So is the direction to aim.
+- **A mast is sized only for the ground and your saved answers.** A suggestion that you leave out
+  may still block the link.
+
+**Your answers** (draft.stet, survey.stet)
 
 - The form's figures are accepted just when both edges are between the roof and the relay, and both
-  heights are from 1 to 200 m. The obstacle then has both edges and both heights, in order.
-- Saving adds it toward the form's relay, takes out only the one that was being changed, and leaves
-  the rest of the survey alone. One that's refused changes nothing. Afterward, no mast offered for
-  that relay is too short for either height, at any meter between the edges.
-- Adding or removing an obstacle, and finishing or reopening a question, changes just that one. So
+  heights are from 1 to 200 m. The obstacle then has those edges and heights, in order.
+- Saving adds it toward the form's relay, and replaces only the one that you were changing. Any mast
+  that's then offered for that relay clears both heights, from edge to edge. A refused obstacle
+  changes nothing.
+- Adding or removing an answer, and finishing or reopening a question, changes just that one. So
   does switching a relay or a link (network.stet).
-- All of every stated obstacle lies between the roof and its relay. Moving the roof clears the
-  answers and keeps its height, and changing its height keeps the answers.
-- On another relay's line, an answer keeps its kind and heights, and runs from the first to the last
-  of its meters that are measured as within 2 m. None counts if the two directions are measured as
-  more than 90° apart.
-
-These stop at the views. That the page passes on what's in the fields, the relay that it asked about
-and the row that you chose is only tested, and so is taking an empty "Other edge" for a point.
+- Every answer lies wholly between the roof and its relay. Moving the roof clears the answers, and
+  changing its height keeps them.
+- An answer also counts on another relay's line, with the same kind and heights, from the first to
+  the last of its meters that are within 2 m of it. It doesn't if the lines are over 90° apart.
 
 **The line and the clearance** (roof.stet, plan.stet, mast.stet, clearance.stet)
 
-- A line's length is the distance on the plan, rounded down to a meter. Its ground is read off the
-  plan at even steps, one for each meter, to within a millimeter of the right place. The roof and
-  the relay's antenna each stand their own height above the ground at their end.
-- "Clear" is defined once, by `is_clear`. The room behind a "Clear by" figure is just how many whole
-  centimeters the obstacle could grow and still be clear at every meter, and is negative just when
-  it isn't clear. The underside that the side view is drawn from is the highest top that's clear.
-
-These take the ground's altitude at a point (`ground_at`) as given, and stop before a figure is
-rounded or drawn.
+- A line's length is the distance on the plan, rounded down to a meter, and its ground is read off
+  the plan at each meter. The roof and the relay's antenna each stand their own height above the
+  ground at their end.
+- "Clear" always means that the first Fresnel zone passes above something, measured straight down
+  from the sight line (`is_clear`).
+- Before it's rounded, a "Clear by" figure is just how many whole centimeters the obstacle could grow
+  and still be clear. It's negative just when the obstacle isn't clear. The figures for the zone's
+  underside in the side view are as exact.
 
 **The advice** (advice.stet, prospect.stet, network.stet, notebook.stet, doubt.stet)
 
-- For every relay that's offered, recommended or not, the mast keeps the clear space above the
-  ground at every meter, and above the tallest estimate at every meter of everything that counts on
-  its line. No smaller number of sections does. How far a meter is from another relay's line, how
-  far along it, and the angle between two lines are only tested.
-- Lengthening any of your answers, at either edge, never shortens the mast toward any relay.
+- For every relay that's offered, recommended or not, the link clears the ground and the tallest
+  estimate of every answer that counts on its line, at every meter. With fewer sections it wouldn't.
 - Such a relay has a path to the gateway on which every relay is on and no link is broken. It's also
   in range, and needs at most six sections.
-- No relay counts as working, for "Yes!" or for "would work too", until all three questions about it
-  have been answered. Until then, its next question is the first that hasn't been.
+- Lengthening any of your answers, at either edge, never shortens the mast toward any relay.
+- No relay gets "Yes!" or "would work too" until you have answered all three questions about it.
+  Until then, its next question is the first that you haven't.
 - If any relay works, the one with the shortest mast is recommended, and the nearer one wins a tie.
-  Otherwise the nearest that's still open is asked about.
+  Otherwise you're asked about the nearest that isn't ruled out.
 - A relay is ruled out only for a reason that's true: it's off, has no working path, is out of
-  range, or can't be cleared with six sections. The advice is that a roof can't join only if every
+  range, or can't be cleared with six sections. You're told that a roof can't join only if every
   relay is ruled out.
-- The changes that you tried are just the switches that differ from a fresh page's, each as you set
-  it. If there are none, any path that's offered works today. Their order, and that the sheet shows
-  them, are only tested.
-- The mast in a tip on what to measure is too short now, and would do if all of that obstacle were
+- The "changes that you tried" are just the switches that differ from a fresh page's, each as you
+  set it. If there are none, any path that's offered works today.
+- The mast in a "Worth measuring" tip is too short now, and would do if all of that obstacle were
   only as tall as its shortest estimate.
 
 **The standby** (advice.stet)
 
-- It's never the sheet's own relay, and all three questions about it have been answered. It has a
-  working path to the gateway that avoids the sheet's relay, so the gateway never has one. Its mast
-  is the one on its own sheet, and is as sound as any that's offered.
+- It's never the sheet's own relay, and you have answered all three questions about it. It has a
+  working path to the gateway that avoids the sheet's relay, so the gateway never has a standby.
+- Its mast is the one on its own sheet, so the rules above hold for it too.
 - Of the relays that work and have such a path, it has the shortest mast, and the nearer one wins a
-  tie. There's no standby only if there's no such relay. The nearest that's still open and has such
-  a path is then offered, if there is any.
+  tie. There's no standby only if there's no such relay. You're then offered the nearest that has
+  such a path and isn't ruled out, if there is any.
+- Working it out can't change the recommendation.
 
-Working it out only reads the advice, so it can't change it. That the sheet asks about its own relay,
-and shows the standby's mast, aim and warnings beside an unchanged recommendation, is only tested.
+**The suggestions** (hints.stet, finding.stet)
 
-**The suggestions** (`hints_toward` in hints.stet, and finding.stet)
-
-- Each marked wood, ridge or group of buildings that the line crosses beyond your yard is found,
-  from its first meter to its last. It has the heights of your tallest correction on any line if
-  that's taller than the plan, and otherwise the plan's. Each of your answers toward another relay is
-  found too, from the first to the last of its meters that are measured as within 15 m of the line
-  and don't count there. Nothing else is.
-- One that was found is dropped if you have corrected or matched it, and otherwise only if it repeats
-  one that's kept. The rest come nearest first, and no two have the same kind and edges.
-- One that's kept is the tallest of its kind with its two edges, apart from any that you have
-  matched. So counting it never corrects away the warning about a taller one.
-- If a mast that clears your answers is too short for one that you haven't corrected, a
-  suggestion of that kind for which it's too short is kept. For something marked, that goes for
-  every meter of it that's on the line, at the plan's heights and at those of each of your
-  corrections, unless an answer of that kind counts on the line with just its two edges.
-
-Whether a point is inside something marked, and how far a point is from the line, are only tested.
+- Each marked wood, ridge or group of buildings that the sight line crosses is found, from its first
+  meter on the line to its last. It has the plan's heights, or your tallest correction's if that's
+  taller.
+- Each of your answers toward another relay is found too, from the first to the last of its meters
+  that are within 15 m of the line and don't count there.
+- Nothing else is found. So there's no warning of something marked that's just beside the sight line
+  or only in the first 10 m, nor of another relay's building, even if it would block the link.
+- What's found is suggested, nearest first, unless you have corrected or matched it, or it repeats
+  another suggestion. Of those with the same kind and edges, only the tallest that you haven't
+  matched is listed.
+- If the mast is too short for something that's found, you're warned of it, or of something else of
+  its kind that the mast is too short for.
+- **A correction ends that warning on its line.** Any answer that counts there with the suggestion's
+  kind and two edges is a correction, even one that you saved unchanged. Making the same wood taller
+  on another line doesn't bring the warning back.
 
 ## What's only tested
 
@@ -211,8 +211,9 @@ Whether a point is inside something marked, and how far a point is from the line
   cigar's upper edge, and the rounding of the "Clear by" figures.
 - Where an obstacle stands on another relay's line. That's compared with a model in whole numbers,
   for points and stretches, from random roofs that are about in line with two relays.
-- That a path has the fewest hops, which relays are listed as passed over, and that the tip on what
-  to measure is given whenever one could help, with the shortest mast that it could promise.
+- That a path has the fewest hops, which relays are listed as passed over, the order of the changes
+  that you tried, and that the tip on what to measure is given whenever one could help, with the
+  shortest mast that it could promise.
 - All that the page shows and does: the words, the drawings, the form, dragging, saving and Undo.
   Its tests read the figures and drawings back, and compare them with answers worked out separately.
   The form's heights are tried with random runs of typing and sliding, and the side view's labels
