@@ -70,3 +70,69 @@ meters east and south, and is 7 m high unless it's one of the four houses.
 
 Two smaller ones: a save that's cut short starts afresh with no message. And on a steep 25 m link,
 "Only just clear" can be inside the true zone, by README.md's own figure of 20 cm.
+
+## 2027-01-09, second review, of commit 771ce16
+
+I found three bugs. The first two change a figure that she gave, and can leave her with too short a
+mast. The code is the same as at the review above, so its two bugs are still open.
+
+**What I tried.** I looked where that review didn't, on the built page in Chromium, in English.
+Touch was emulated, and not tried on a real phone.
+
+- Scrolling by touch and by the wheel, pinching, phones held sideways, decimal commas and other
+  local ways to write a figure, and Undo while looking at a second relay.
+- These held: Back to a page that another tab had changed, a frozen tab, storage cleared from another
+  tab, sorting the relays, and printing from dark mode, on A5 and in landscape.
+- 3,000 random presses and entries, with figures at their limits, gave no panic. Undo then retraced
+  each of the 25 sessions exactly, back to its first change.
+
+### Bugs, worst first
+
+**1. On a phone, a swipe to scroll changes a figure if it happens to start on a slider.**
+
+- *Input:* At 390 × 844, on a fresh page, press "This is my roof" and "Add trees". Type 40 in
+  "Distance" and 12 in the second height field, for "a 6 m mast". "Save" is cut off by the foot of the
+  screen, so swipe straight up, starting on the first slider's track, four fifths of the way across
+  and far from its thumb. Save, and finish the questions.
+- *Right answer:* Trees at 40 m, and a 6 m mast. She only scrolled, and SPEC.md says that the link
+  clears every obstacle that she stated.
+- *What it did:* The page scrolled, and the 40 became 296. The sheet says **"No mast"**, with "Trees
+  at 296 m". It was the same at 360 × 740 and 412 × 915. The new figure is on show, but nothing says
+  that it changed.
+- *The other sliders do it too.* A swipe from the height slider turned 5–12 m into 5–8 m, and the
+  mast into 1.5 m. One from "Other edge" turned the point into a stretch. On the very first screen,
+  the roof's slider is at the foot, and "This is my roof" is below it. A swipe from there turned a
+  7 m roof into a 21 m one.
+- A bare slider in Chromium does the same. Unlike bug 2 above, this takes no double tap.
+
+**2. "Other edge" takes a figure with a decimal comma as ten times as far.**
+
+- *Input:* In a browser that's set to English, take Can Pujol and add trees. Type 250 in "Distance",
+  `30,5` in "Other edge", as it's written in Catalonia, and 10 in the second height field. Save, and
+  finish the questions.
+- *Right answer:* It's refused, as `30,5` is in "Distance", `7,5` is in a height, and `8.5` is in
+  this same field. With 30 or 31 there, the mast is 4.5 m.
+- *What it did:* The comma vanished, and the field read 305, with no message. The sheet has "Trees
+  from 250 to 305 m", and a **1.5 m mast**. I had no browser in Catalan or Spanish to try.
+
+**3. A small one: "Change roof" in another tab drops a half-filled form, though the roof stays put.**
+
+- *Input:* Take Can Pujol, press "Add trees", and type a distance. In a second tab, press "Change
+  roof" and then "This is my roof", changing nothing.
+- *Right answer:* The form is still there. README.md says that it outlasts a change in another tab
+  "as long as the roof stays put and the form's relay can be used".
+- *What it did:* The form and its figures were gone. two_tabs.tests expects that, so it may be
+  README.md that's wrong.
+
+### For the owner to decide
+
+1. **Should Undo show what it took back?** At Can Pujol, finish Dipòsit, and press "Try Ajuntament as
+   a standby". Save the almond trees, finish trees and ridges, and save the grain store. Undo leaves
+   Ajuntament for Dipòsit's sheet. Three more presses leave that sheet's mast and standby as they
+   were, while they take back both finished questions and the almond trees. There's no Redo.
+2. **Should a swipe on the plan scroll, before the roof is placed?** On a phone held sideways
+   (844 × 390, 667 × 375 or 915 × 412), the plan takes up most of the first screen, and swiping on it
+   does nothing. "Where is your roof?" and its button are below. She can reach them only by a swipe
+   that starts off the plan, as in the margin of under 20 px.
+3. **Should a pinch to zoom move the roof?** After "Change roof", pinch with the first finger on the
+   red house. Mine moved it 380 m, and cleared every answer. It's like question 6 above.
