@@ -1,5 +1,5 @@
 // Steps that several files of page tests share.
-import test_tabs { BrowserTab, css, open_tab }
+import test_tabs { BrowserTab, css, open_blank_tab, open_tab }
 
 pub fn text_of(tab: BrowserTab, selector: Str) -> Text { tab.texts(css(selector)).join(" | ") }
 
@@ -78,4 +78,43 @@ pub fn add_stretch(tab: BrowserTab, what: Str, edges: (Int, Int), shortest: Int,
   tab.type("Other edge", "{edges.1}")
   fill_in(tab, edges.0, shortest, tallest)
   tab.click("Save")
+}
+
+pub fn open_phone(width: Int = 390, height: Int = 844) -> BrowserTab {
+  tab = open_blank_tab()
+  tab.add_touch_screen()
+  tab.resize(width, height)
+  tab.visit("/")
+  tab
+}
+
+// What stands in the form's four fields.
+pub fn figures(tab: BrowserTab) -> List<Text> {
+  ["Distance", "Other edge", "One estimate", "Other estimate"].map(it => tab.value(it))
+}
+
+// Saves the trees that are in the form, and says that there's nothing more.
+pub fn finish(tab: BrowserTab) {
+  click_each(tab, ["Save", "No more trees", "No ridges", "No buildings"])
+}
+
+// The sheet's answers, and then its mast.
+pub fn sheet(tab: BrowserTab) -> Text {
+  "{text_of(tab, "#obstacles span")} | {text_of(tab, "#mast > strong")}"
+}
+
+// How many pixels from a slider's left end the middle of its thumb is, or would be at `value`.
+pub fn thumb_x(tab: BrowserTab, slider: Str, value: Int? = none) -> F64 {
+  (low, high) = (tab.attribute(slider, "min")?.to_int(), tab.attribute(slider, "max")?.to_int())
+  (some(least), some(most), some(at)) = (low, high, value else tab.value(slider).to_int())
+    else panic("{slider} isn't a slider")
+  8.0 + (tab.bounding_box(slider).width - 16.0) * F64(at - least) / F64(max(most - least, 1))
+}
+
+// Puts a finger on a slider, `x` pixels from its left end, moves it by so much, and lifts it.
+pub fn swipe(tab: BrowserTab, slider: Str, x: F64, across: F64, down: F64) {
+  y = tab.bounding_box(slider).height / 2.0
+  tab.finger_down(slider, x, y)
+  if across != 0.0 or down != 0.0 { tab.finger_move(slider, x + across, y + down) }
+  tab.finger_up()
 }
