@@ -1,5 +1,5 @@
 // Steps that several files of page tests share.
-import test_tabs { BrowserTab, css, open_blank_tab, open_tab }
+import test_tabs { BrowserTab, css, open_blank_tab, open_tab, wait }
 
 pub fn text_of(tab: BrowserTab, selector: Str) -> Text { tab.texts(css(selector)).join(" | ") }
 
@@ -111,10 +111,29 @@ pub fn thumb_x(tab: BrowserTab, slider: Str, value: Int? = none) -> F64 {
   8.0 + (tab.bounding_box(slider).width - 16.0) * F64(at - least) / F64(max(most - least, 1))
 }
 
-// Puts a finger on a slider, `x` pixels from its left end, moves it by so much, and lifts it.
-pub fn swipe(tab: BrowserTab, slider: Str, x: F64, across: F64, down: F64) {
-  y = tab.bounding_box(slider).height / 2.0
-  tab.finger_down(slider, x, y)
-  if across != 0.0 or down != 0.0 { tab.finger_move(slider, x + across, y + down) }
-  tab.finger_up()
+pub type Screen = placing | question | form | refused_form | sheet
+
+// From a fresh page. On each of them, she has given trees at 40 m, 5–12 m tall.
+pub fn go_to(tab: BrowserTab, screen: Screen) {
+  tab.click("This is my roof")
+  add(tab, "trees", 40, 5, 12)
+  match screen {
+    :placing => tab.click("Change roof")
+    :question => {}
+    :form => tab.click("Change Trees at 40 m")
+    :refused_form => {
+      tab.click("Change Trees at 40 m")
+      tab.type("Distance", "30,5")
+      tab.type("Other estimate", "12.5")
+    }
+    :sheet => click_each(tab, ["No more trees", "No ridges", "No buildings"])
+  }
+
+  // Whatever comes next is a separate press.
+  wait(1s)
+}
+
+// What's saved, and all that the page shows, with each field's and slider's value.
+pub fn all_she_gave(tab: BrowserTab) -> (Text?, Text) {
+  (tab.stored(:local, "notebook"), tab.screen())
 }

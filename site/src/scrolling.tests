@@ -1,6 +1,9 @@
 // Scrolling changes no figure, and a finger can still work a slider.
-import test_tabs { BrowserTab, css }
-import ./helpers { click_each, figures, finish, open_phone, sheet, swipe, text_of, thumb_x }
+import random
+import test_tabs { BrowserTab, css, wait }
+import ./helpers {
+  Screen, all_she_gave, click_each, figures, finish, go_to, open_phone, sheet, text_of, thumb_x,
+}
 
 with test_tabs
 
@@ -48,4 +51,75 @@ test "a swipe up from the roof's slider leaves its height, and a drag sideways i
   expect text_of(tab, "#roof-height") == "15 m"
   tab.click("Undo")
   expect text_of(tab, "#roof-height") == "7 m" and tab.is_disabled("Undo")
+}
+
+// The controls are found on the page, so one that's added later is tried too.
+test "no swipe or wheel that scrolls changes anything, whichever control it starts on" {
+  set_time_limit(120s)
+  screen = each(Screen.all)
+  tab = open_phone()
+  go_to(tab, screen)
+  before = all_she_gave(tab)
+  var rng = random.new(Int(screen))
+  (guide, controls) = (css(".guide"), css(".guide :is(input, button)"))
+  for i in 0..tab.count(controls) {
+    for _ in 0..2 {
+      (frame, it) = (tab.bounding_box(guide), tab.bounding_boxes(controls)[i])
+      x = it.x - frame.x + 2.0 + (it.width - 4.0) * rng.float()
+      y = it.y - frame.y + it.height / 2.0
+
+      // It goes up or down, and leans by up to 44°.
+      down = (40.0 + 100.0 * rng.float()) * if rng.below(2) == 0 { 1.0 } else { -1.0 }
+      tab.finger_down(guide, x, y)
+      tab.finger_move(guide, x + down * 0.96 * (2.0 * rng.float() - 1.0), y + down)
+      tab.finger_up()
+      expect all_she_gave(tab) == before
+    }
+  }
+
+  if screen is :form | :refused_form {
+    for field in [
+      "Distance",
+      "Other edge",
+      "One estimate",
+      "Other estimate",
+      "Other edge along the line",
+    ] {
+      tab.focus(field)
+      tab.scroll_by(field, 0.0, 100.0)
+      expect all_she_gave(tab) == before
+    }
+  }
+}
+
+test "a finger that taps a slider, or drags more across than down, sets its figure alone" {
+  set_time_limit(120s)
+  (across, down) = each((0.0, 0.0), (-60.0, 0.0), (-60.0, 45.0))
+  tab = open_phone()
+  slide_to(tab, "Roof height", 1500, across, down)
+  expect text_of(tab, "#roof-height") == "15 m"
+  tab.reload()
+  expect text_of(tab, "#roof-height") == "15 m"
+
+  click_each(tab, ["This is my roof", "Add trees"])
+  wait(1s)
+  for (slider, value, expected) in [
+    ("Distance along the line", 182, "182, , 5, 8"),
+    ("Other edge along the line", 250, "182, 250, 5, 8"),
+    ("Maximum", 20, "182, 250, 5, 20"),
+  ] {
+    slide_to(tab, slider, value, across, down)
+    expect figures(tab).join(", ") == expected and tab.value(slider) == "{value}"
+  }
+}
+
+// The finger moves by so much, and ends at `value`. It's placed against the guide, since the two
+// halves of the height slider change their sizes as it goes.
+fn slide_to(tab: BrowserTab, slider: Str, value: Int, across: F64, down: F64) {
+  (frame, it) = (tab.bounding_box(css(".guide")), tab.bounding_box(slider))
+  x = it.x - frame.x + thumb_x(tab, slider, value: value)
+  y = it.y - frame.y + it.height / 2.0
+  tab.finger_down(css(".guide"), x - across, y)
+  if across != 0.0 { tab.finger_move(css(".guide"), x, y + down) }
+  tab.finger_up()
 }
