@@ -113,6 +113,8 @@ The brief leaves the rest open, so these are this page's choices.
 - Today's network is the one on a fresh page. While any switch differs from it, every sheet, and the
   page that says a roof can't join, names each such switch, relays before links, on screen and in
   print. The heading over the switches then reads "The network as you have set it".
+- A swipe that scrolls changes nothing, wherever it starts, and nor does a touch that stops the
+  page gliding. A slider follows a finger that drags it sideways, and takes a tap as the finger lifts.
 - Moving the roof clears the answers, and changing its height keeps them.
 - All tabs show the same answers. If one has missed another's change, its next press saves nothing,
   and brings it up to date.

@@ -1,13 +1,15 @@
+import browser
 import icons { Icon }
 import ./views/guide { Guide }
 import ./views/network_board { NetworkBoard }
 import ./views/plan_view { PlanView }
 import ./views/primer { Legend, Primer }
 import ./views/side_view { SideView }
+import ./views/sliders { guard_sliders }
 import ./visit
 
 view Page() {
-  <div class="page">
+  <div class="page" on.mount={guard_sliders(element)}>
     <header class="masthead">
       <hgroup>
         <h1>"Can my roof join?"</h1>

@@ -88,6 +88,13 @@ pub fn open_phone(width: Int = 390, height: Int = 844) -> BrowserTab {
   tab
 }
 
+// Scrolls the page until the target is in the middle of a window that's this high.
+pub fn bring_to_middle(tab: BrowserTab, target: Str, height: Int = 844) {
+  tab.hover(target)
+  box = tab.bounding_box(target)
+  tab.scroll_by(target, 0.0, (box.y + (box.height - F64(height)) / 2.0).round())
+}
+
 // What stands in the form's four fields.
 pub fn figures(tab: BrowserTab) -> List<Text> {
   ["Distance", "Other edge", "One estimate", "Other estimate"].map(it => tab.value(it))
@@ -106,8 +113,8 @@ pub fn sheet(tab: BrowserTab) -> Text {
 // How many pixels from a slider's left end the middle of its thumb is, or would be at `value`.
 pub fn thumb_x(tab: BrowserTab, slider: Str, value: Int? = none) -> F64 {
   (low, high) = (tab.attribute(slider, "min")?.to_int(), tab.attribute(slider, "max")?.to_int())
-  (some(least), some(most), some(at)) = (low, high, value else tab.value(slider).to_int())
-    else panic("{slider} isn't a slider")
+  (some(least), some(most), some(at)) =
+    (low, high, value else tab.value(slider).to_int()) else panic("{slider} isn't a slider")
   8.0 + (tab.bounding_box(slider).width - 16.0) * F64(at - least) / F64(max(most - least, 1))
 }
 

@@ -2,7 +2,8 @@
 import random
 import test_tabs { BrowserTab, css, wait }
 import ./helpers {
-  Screen, all_she_gave, click_each, figures, finish, go_to, open_phone, sheet, text_of, thumb_x,
+  Screen, all_she_gave, bring_to_middle, click_each, figures, finish, go_to, open_phone, sheet,
+  text_of, thumb_x,
 }
 
 with test_tabs
@@ -12,6 +13,7 @@ fn scrolled(tab: BrowserTab) -> F64 { -tab.bounding_box(css(".page")).y }
 // It swipes 200 px straight up, and expects the page to follow.
 fn scroll_from(tab: BrowserTab, slider: Str, x: F64) {
   y = tab.bounding_box(slider).height / 2.0
+  bring_to_middle(tab, slider)
   tab.finger_down(slider, x, y)
   before = scrolled(tab)
   tab.finger_move(slider, x, y - 200.0)
@@ -67,11 +69,13 @@ test "no swipe or wheel that scrolls changes anything, whichever control it star
       (frame, it) = (tab.bounding_box(guide), tab.bounding_boxes(controls)[i])
       x = it.x - frame.x + 2.0 + (it.width - 4.0) * rng.float()
       y = it.y - frame.y + it.height / 2.0
-
-      // It goes up or down, and leans by up to 44°.
-      down = (40.0 + 100.0 * rng.float()) * if rng.below(2) == 0 { 1.0 } else { -1.0 }
       tab.finger_down(guide, x, y)
-      tab.finger_move(guide, x + down * 0.96 * (2.0 * rng.float() - 1.0), y + down)
+
+      // It goes up or down, whichever has more room, and leans by up to 44°.
+      is_high = tab.bounding_box(guide).y + y < 422.0
+      down = (40.0 + 100.0 * rng.float()) * if is_high { 1.0 } else { -1.0 }
+      across = down * 0.96 * (2.0 * rng.float() - 1.0)
+      tab.finger_move(guide, (x + across).clamp(0.0, frame.width), y + down)
       tab.finger_up()
       expect all_she_gave(tab) == before
     }
@@ -90,6 +94,17 @@ test "no swipe or wheel that scrolls changes anything, whichever control it star
       expect all_she_gave(tab) == before
     }
   }
+}
+
+test "a swipe with two fingers, each on a slider, changes nothing" {
+  tab = open_phone()
+  go_to(tab, :form)
+  sliders = ["Distance along the line", "Other edge along the line"]
+  bring_to_middle(tab, sliders[0])
+  for i, it in sliders { tab.finger_down(it, 200.0, 12.0, finger: i + 1) }
+  for i, it in sliders { tab.finger_move(it, 200.0, -100.0, finger: i + 1) }
+  for finger in [1, 2] { tab.finger_up(finger: finger) }
+  expect figures(tab) == ["40", "", "5", "12"]
 }
 
 test "a finger that taps a slider, or drags more across than down, sets its figure alone" {

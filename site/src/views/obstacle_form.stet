@@ -8,6 +8,11 @@ import ../words
 
 // The slider covers the usual heights, and grows if a taller one is typed.
 const usual_max_height = 40
+const low_thumb = "Minimum"
+
+fn sender(event: EventHandle) -> HTMLInputElement {
+  browser.event_of(event)?.target?.as<HTMLInputElement>() else panic("a field sent this")
+}
 
 // What stands in "Other edge". A mistake there mustn't pass for an empty field, which makes a
 // point. If it's no number at all, the browser gives no text, and only says that it's garbled.
@@ -83,11 +88,7 @@ view DistanceFields(edit distance: Int?, edit edge: EdgeEntry, farthest: Int) {
           min="1"
           max={farthest}
           value={edit @edge.text}
-          on.input={
-            field = browser.event_of(event.handle)?.target?.as<HTMLInputElement>()
-              else panic("a field sent this")
-            @edge.is_garbled = field.validity.bad_input
-          }
+          on.input={@edge.is_garbled = sender(event.handle).validity.bad_input}
         />
         "m"
       </div>
@@ -99,6 +100,7 @@ view DistanceFields(edit distance: Int?, edit edge: EdgeEntry, farthest: Int) {
       max={farthest}
       value={@distance else 1}
       on.input={@distance = value}
+      on.change={@distance = value}
     />
     <input
       type="range"
@@ -107,6 +109,7 @@ view DistanceFields(edit distance: Int?, edit edge: EdgeEntry, farthest: Int) {
       max={farthest}
       value={@edge.text.to_int() else @distance else 1}
       on.input={@edge = EdgeEntry { text: "{value}" }}
+      on.change={@edge = EdgeEntry { text: "{value}" }}
     />
     <small class="muted">
       "For a wood, a long ridge or a street, give both edges. For one thing, a distance will do."
@@ -123,6 +126,13 @@ view HeightFields(edit first: Int?, edit second: Int?) {
     (low, high) = in_order(@first, @second) else return
     @slid = Range { low, high }
     @slider_max = max(usual_max_height, high)
+  }
+
+  // The widget itself hears only `input`.
+  fn hear_tap(thumb: HTMLInputElement) {
+    meters = thumb.value.to_int() else panic("a thumb stands at a whole meter")
+    if thumb.aria_label == low_thumb { @slid.low = meters } else { @slid.high = meters }
+    (@first, @second) = (@slid.low, @slid.high)
   }
 
   <fieldset>
@@ -152,8 +162,10 @@ view HeightFields(edit first: Int?, edit second: Int?) {
       aria-label="Height"
       min={1}
       max={@slider_max}
+      low_label={low_thumb}
       value={edit @slid}
       on.input={(@first, @second) = (@slid.low, @slid.high)}
+      on.change={hear_tap(sender(event.handle))}
     />
     <small class="muted">"A wide guess is fine. The mast is sized for the taller figure."</small>
   </fieldset>

@@ -38,7 +38,7 @@ pub view Placing() {
       aria-valuetext={words.meters(here.height)}
       value={here.height}
       on.input={visit.try_roof(Roof { spot: here.spot, height: value })}
-      on.change={visit.keep_trial()}
+      on.change={visit.set_roof(Roof { spot: here.spot, height: value })}
     />
     <small>"Measure to where the mast would stand. A story is about 3 m."</small>
   </label>
