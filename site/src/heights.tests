@@ -1,8 +1,48 @@
 // Whatever she does to the height fields, what she sees is what's saved.
-import test_tabs { BrowserTab }
-import ./helpers { heading, start_at, text_of }
+import test_tabs { BrowserTab, css, wait }
+import ./helpers {
+  click_each, finish, form_figures, heading, open_phone, sheet, start_at, text_of, thumb_x,
+}
 
 with test_tabs
+
+test "the low thumb leaves a tallest estimate that she has only just typed" {
+  set_time_limit(120s)
+  tab = open_phone()
+  click_each(tab, ["This is my roof", "Add trees"])
+  wait(1s)
+  tab.type("Distance", "40")
+  tab.type("Other estimate", "12")
+
+  // The thumbs' halves change their sizes, so the pointer is placed against the whole slider.
+  whole = css(".range-slider")
+  (from, to) = (thumb_x(tab, "Minimum"), thumb_x(tab, "Minimum", value: 3))
+  if each(true, false) {
+    tab.finger_down(whole, from + 2.0, 12.0)
+    tab.finger_move(whole, to - 2.0, 12.0)
+    tab.finger_up()
+  } else {
+    tab.point_at(whole, to, 12.0)
+    tab.pointer_down()
+    tab.pointer_up()
+  }
+
+  finish(tab)
+  expect sheet(tab) == "Trees at 40 m, 3–12 m tall | 6 m mast"
+}
+
+test "the keys change neither a height that's refused, nor the one beside it" {
+  tab = start_at("Can Pujol")
+  tab.click("Add trees")
+  tab.type("Distance", "40")
+  tab.type("Other estimate", "12.5")
+  for key in ["tab", "left"] { tab.press(key) }
+  expect form_figures(tab) == ["40", "", "5", "12.5"] and tab.is_disabled("Save")
+  tab.type("One estimate", "6.5")
+  tab.type("Other estimate", "12")
+  for key in ["tab", "right", "right"] { tab.press(key) }
+  expect form_figures(tab) == ["40", "", "6.5", "12"]
+}
 
 table Field | label: Str {
   first     | "One estimate"

@@ -96,7 +96,7 @@ pub fn bring_to_middle(tab: BrowserTab, target: Str, height: Int = 844) {
 }
 
 // What stands in the form's four fields.
-pub fn figures(tab: BrowserTab) -> List<Text> {
+pub fn form_figures(tab: BrowserTab) -> List<Text> {
   ["Distance", "Other edge", "One estimate", "Other estimate"].map(it => tab.value(it))
 }
 

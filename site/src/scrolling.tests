@@ -2,7 +2,7 @@
 import random
 import test_tabs { BrowserTab, css, wait }
 import ./helpers {
-  Screen, all_she_gave, bring_to_middle, click_each, figures, finish, go_to, open_phone, sheet,
+  Screen, all_she_gave, bring_to_middle, click_each, finish, form_figures, go_to, open_phone, sheet,
   text_of, thumb_x,
 }
 
@@ -29,9 +29,9 @@ test "a swipe up from any of the form's sliders scrolls, and leaves the figures 
   tab.type("Other estimate", "12")
   for slider in ["Distance along the line", "Other edge along the line", "Maximum"] {
     scroll_from(tab, slider, 0.8 * tab.bounding_box(slider).width)
-    expect figures(tab) == ["40", "", "5", "12"]
+    expect form_figures(tab) == ["40", "", "5", "12"]
     scroll_from(tab, slider, thumb_x(tab, slider))
-    expect figures(tab) == ["40", "", "5", "12"]
+    expect form_figures(tab) == ["40", "", "5", "12"]
   }
 
   finish(tab)
@@ -104,7 +104,7 @@ test "a swipe with two fingers, each on a slider, changes nothing" {
   for i, it in sliders { tab.finger_down(it, 200.0, 12.0, finger: i + 1) }
   for i, it in sliders { tab.finger_move(it, 200.0, -100.0, finger: i + 1) }
   for finger in [1, 2] { tab.finger_up(finger: finger) }
-  expect figures(tab) == ["40", "", "5", "12"]
+  expect form_figures(tab) == ["40", "", "5", "12"]
 }
 
 test "a finger that taps a slider, or drags more across than down, sets its figure alone" {
@@ -124,7 +124,7 @@ test "a finger that taps a slider, or drags more across than down, sets its figu
     ("Maximum", 20, "182, 250, 5, 20"),
   ] {
     slide_to(tab, slider, value, across, down)
-    expect figures(tab).join(", ") == expected and tab.value(slider) == "{value}"
+    expect form_figures(tab).join(", ") == expected and tab.value(slider) == "{value}"
   }
 }
 

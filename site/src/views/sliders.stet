@@ -46,7 +46,8 @@ fn land(event: TouchEvent) {
 // A slant between the two is left to the browser, which has its own idea of what's a scroll.
 fn move(event: TouchEvent) {
   for touch in event.changed_touches {
-    i = @holds.find_where(it => it.finger == touch.identifier and it.intent != :neither) else continue
+    i = @holds.find_where(it => it.finger == touch.identifier and it.intent != :neither)
+      else continue
     (across, down) = ((touch.client_x - @holds[i].x).abs(), (touch.client_y - @holds[i].y).abs())
     if max(across, down) < least_drag { continue }
     if down > across { @holds[i].refuse() } else if across > 2.0 * down { @holds.remove(i) }
