@@ -58,7 +58,12 @@ table Entry | text: Str | meters: Int? {
   fraction  | "12.5"    | none
 }
 
-type Step = enter(Field, Entry) | enter_and_leave(Field, Entry) | slide_up
+table Thumb | label: Str {
+  low       | "Minimum"
+  high      | "Maximum"
+}
+
+type Step = enter(Field, Entry) | enter_and_leave(Field, Entry) | slide(Thumb, is_up: Bool)
 type Steps = List<Step> where it.size <= 4
 
 test "the form shows and saves just the two figures that stand in its fields" (
@@ -77,16 +82,23 @@ test "the form shows and saves just the two figures that stand in its fields" (
         if step is :enter_and_leave(_, _) { tab.press("tab") }
         (texts[Int(field)], figures[Int(field)]) = (entry.text, entry.meters)
       }
-      :slide_up => {
-        tab.focus("Maximum")
-        (low, high) = (thumb(tab, "Minimum"), thumb(tab, "Maximum"))
-        if in_order(figures) is some(range) { expect (low, high) == range }
-        tab.type("Maximum", "{high + 1}")
-        (texts, figures) = (["{low}", "{high + 1}"], [low, high + 1])
+      // Only the field that has that thumb's estimate changes.
+      :slide(moved, is_up) => if in_order(figures) is some((low, high)) {
+        (from, least, most) = if moved == :low { (low, 1, high) } else { (high, low, 40) }
+        to = (from + if is_up { 1 } else { -1 }).clamp(least, most)
+        tab.type(moved.label, "{to}")
+        field = if low == high { Int(moved) } else if figures[0] == from { 0 } else { 1 }
+        (texts[field], figures[field]) = ("{to}", to)
       }
     }
 
-    expect Field.all.map(it => tab.value(it.label)) == texts
+    // A finger doesn't move the focus, so the thumbs can't wait for her to leave a field.
+    expect form_figures(tab) == ["40", ""] + texts
+    match in_order(figures) {
+      some(range) => expect (thumb(tab, :low), thumb(tab, :high)) == range
+      none => expect Thumb.all.all(it => tab.is_disabled(it.label))
+    }
+
     expect_preview(tab, in_order(figures))
   }
 
@@ -117,7 +129,9 @@ fn expect_preview(tab: BrowserTab, heights: (Int, Int)?) {
   }
 }
 
-fn thumb(tab: BrowserTab, label: Str) -> Int { tab.value(label).to_int() else panic("no number") }
+fn thumb(tab: BrowserTab, which: Thumb) -> Int {
+  tab.value(which.label).to_int() else panic("no number")
+}
 
 fn in_order(figures: [Int?]) -> (Int, Int)? {
   (one, other) = (try figures[0], try figures[1])
