@@ -49,10 +49,10 @@ The brief leaves the rest open, so these are this page's choices.
   at each. It calls for as many sections as its worst meter, "Clear by" is its least room, and the
   tip on what to measure lowers all of it. Answers that were saved before there were stretches load
   as points.
-- An obstacle's two heights can be typed in either order, and typing one never changes the other.
-  The smaller is saved as the shortest estimate, and the larger as the tallest. The form's verdict
-  and the side view are for just what would be saved, so while a figure is refused, the side view
-  shows the saved answers alone.
+- An obstacle's two heights can be typed in either order, and typing or sliding one never changes
+  the other. The smaller is saved as the shortest estimate, and the larger as the tallest. Their
+  slider is off while either is refused. The form's verdict and the side view are for just what
+  would be saved, so while a figure is refused, the side view shows the saved answers alone.
 - A section is 1.5 m, and a mast has at most six. It may have none, with the dish on a bracket.
 - A link is at most 2 km long, and a roof can't be within 25 m of a relay. Distances are rounded
   down to whole meters, for these limits and for which relay is nearer.

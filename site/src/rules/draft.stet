@@ -74,6 +74,28 @@ pub fn in_order(first: Int?, second: Int?) -> (Height, Height)? {
   (min(a, b), max(a, b))
 }
 
+pub type Thumb = low | high
+
+// The two height fields once a thumb has been slid to `meters`. While either figure is refused, the
+// thumbs stand for nothing.
+pub fn with_thumb(first: Int?, second: Int?, thumb: Thumb, meters: Int) -> (Int?, Int?) {
+  claim result.0 == first or result.1 == second
+  claim if first is some(a) and second is some(b) and 1 <= a <= 200 and 1 <= b <= 200 {
+    are_in_either_order(
+      result.0,
+      result.1,
+      meters,
+      if thumb == :low { max(a, b) } else { min(a, b) },
+    )
+  } else {
+    result == (first, second)
+  }
+
+  (shortest, _) = in_order(first, second) else return (first, second)
+  first_thumb = if first == shortest { Thumb.low } else { Thumb.high }
+  if thumb == first_thumb { (meters, second) } else { (first, meters) }
+}
+
 // The survey as it would be if the draft were saved. One that's refused changes nothing.
 pub fn with_draft(take survey: Survey, draft: Draft) -> Survey {
   claim result.roof == old survey.roof and result.answered == old survey.answered

@@ -1,7 +1,7 @@
 // The form for one obstacle. The side view follows it while it's being filled in.
 import browser
 import widgets/range_slider { Range }
-import ../rules/draft { Draft, in_order }
+import ../rules/draft { Draft, Thumb, in_order, with_thumb }
 import ../rules/obstacle { max_height }
 import ../visit
 import ../words
@@ -117,22 +117,27 @@ view DistanceFields(edit distance: Int?, edit edge: EdgeEntry, farthest: Int) {
   </fieldset>
 }
 
-// Typing in one field never changes the other, so either may hold the taller figure.
+// Typing or sliding one never changes the other, so either field may hold the taller figure.
 view HeightFields(edit first: Int?, edit second: Int?) {
   var slid = Range { low: @first else 1, high: @second else max_height }
   var slider_max = max(usual_max_height, @slid.high)
 
-  fn move_slider() {
-    (low, high) = in_order(@first, @second) else return
-    @slid = Range { low, high }
-    @slider_max = max(usual_max_height, high)
+  fn place_thumbs() {
+    if in_order(@first, @second) is some((low, high)) { @slid = Range { low, high } }
   }
 
-  // The widget itself hears only `input`.
-  fn hear_tap(thumb: HTMLInputElement) {
-    meters = thumb.value.to_int() else panic("a thumb stands at a whole meter")
-    if thumb.aria_label == low_thumb { @slid.low = meters } else { @slid.high = meters }
-    (@first, @second) = (@slid.low, @slid.high)
+  // It's at each key, since a finger can reach a thumb without leaving the field.
+  fn follow_typing() {
+    place_thumbs()
+    @slider_max = max(usual_max_height, @slid.high)
+  }
+
+  // This reads the thumb itself, since the widget doesn't hear a tap's `change`.
+  fn slide(moved: HTMLInputElement) {
+    thumb = if moved.get_attribute("aria-label") == low_thumb { Thumb.low } else { Thumb.high }
+    meters = moved.value.to_int() else panic("a thumb stands at a whole meter")
+    (@first, @second) = with_thumb(@first, @second, thumb, meters)
+    place_thumbs()
   }
 
   <fieldset>
@@ -145,7 +150,7 @@ view HeightFields(edit first: Int?, edit second: Int?) {
         min="1"
         max={max_height}
         value={edit @first}
-        on.change={move_slider()}
+        on.input={follow_typing()}
       />
       "and"
       <input
@@ -154,19 +159,21 @@ view HeightFields(edit first: Int?, edit second: Int?) {
         min="1"
         max={max_height}
         value={edit @second}
-        on.change={move_slider()}
+        on.input={follow_typing()}
       />
       "m"
     </div>
-    <range_slider.Slider
-      aria-label="Height"
-      min={1}
-      max={@slider_max}
-      low_label={low_thumb}
-      value={edit @slid}
-      on.input={(@first, @second) = (@slid.low, @slid.high)}
-      on.change={hear_tap(sender(event.handle))}
-    />
+    <fieldset role="presentation" disabled={in_order(@first, @second) is none}>
+      <range_slider.Slider
+        aria-label="Height"
+        min={1}
+        max={@slider_max}
+        low_label={low_thumb}
+        value={edit @slid}
+        on.input={slide(sender(event.handle))}
+        on.change={slide(sender(event.handle))}
+      />
+    </fieldset>
     <small class="muted">"A wide guess is fine. The mast is sized for the taller figure."</small>
   </fieldset>
 }
