@@ -115,6 +115,8 @@ The brief leaves the rest open, so these are this page's choices.
   print. The heading over the switches then reads "The network as you have set it".
 - A swipe that scrolls changes nothing, wherever it starts, and nor does a touch that stops the
   page gliding. A slider follows a finger that drags it sideways, and takes a tap as the finger lifts.
+- The second half of a double tap or click does nothing to a control that the first half brought
+  under your finger. A press that's over half a second later, or somewhere else, is a separate one.
 - Moving the roof clears the answers, and changing its height keeps them.
 - All tabs show the same answers. If one has missed another's change, its next press saves nothing,
   and brings it up to date.

@@ -1,15 +1,19 @@
 import browser
 import icons { Icon }
+import ./views/double_press
 import ./views/guide { Guide }
 import ./views/network_board { NetworkBoard }
 import ./views/plan_view { PlanView }
 import ./views/primer { Legend, Primer }
 import ./views/side_view { SideView }
-import ./views/sliders { guard_sliders }
+import ./views/sliders
 import ./visit
 
 view Page() {
-  <div class="page" on.mount={guard_sliders(element)}>
+  <div class="page" on.mount={
+    double_press.guard(element)
+    sliders.guard(element)
+  }>
     <header class="masthead">
       <hgroup>
         <h1>"Can my roof join?"</h1>

@@ -47,14 +47,14 @@ test "a double tap or click on Change roof leaves the roof as it was" {
   expect sheet(tab) == "Trees at 40 m, 5–12 m tall | 6 m mast"
 }
 
-// `x` is where the button is pressed. 103 is in line with the arrows of "Distance", and 343 with
+// `x` is where the button is pressed. 103 is in line with the arrows of "Distance", and 353 with
 // the red house at L’Obaga.
 table FirstHalf | screen: Screen | button: Str             | x: F64 {
   change_roof   | :sheet         | "Change roof"           | 300.0
   add           | :question      | "Add trees"             | 103.0
   change        | :question      | "Change Trees at 40 m"  | 295.0
   suggestion    | :question      | "Count The Pujol pines" | 235.0
-  house         | :placing       | "L’Obaga"               | 343.0
+  house         | :placing       | "L’Obaga"               | 353.0
 }
 
 // What lands under her finger depends on the screen and the scroll. So between the two halves, the
@@ -68,7 +68,7 @@ test "whatever a button brings under the pointer, the second half does nothing t
   press(tab, pointer, first.x, 150.0)
   before = all_she_gave(tab)
 
-  (guide, controls) = (css(".guide"), css("input:not([type=checkbox]), select, #pin .disc"))
+  (guide, controls) = (css(".guide"), css("input:not([type=checkbox]), select, #pin .halo"))
   var tried = 0
   for i, it in tab.bounding_boxes(controls) {
     if not (it.x < first.x < it.x + it.width) { continue }

@@ -2,6 +2,7 @@
 // the page hears nothing from that slider until she drags it sideways or lifts her finger. A tap
 // then comes as a `change` with no `input`, so each slider has to heed both.
 import browser
+import ./double_press
 
 // In pixels. Less than this may be a wobble.
 const least_drag = 10.0
@@ -20,7 +21,7 @@ fn Hold.refuse(edit self) {
 var holds: List<Hold> = []
 
 // Covers every slider inside `page`.
-pub fn guard_sliders(page: HTMLElement) {
+pub fn guard(page: HTMLElement) {
   page.on_touchstart(event => land(event), capture: true, passive: false)
   page.on_touchmove(event => move(event), capture: true, passive: true)
   page.on_touchend(event => lift(event), capture: true, passive: true)
@@ -32,8 +33,13 @@ pub fn guard_sliders(page: HTMLElement) {
 }
 
 fn land(event: TouchEvent) {
-  // A touch can't be canceled if it stops a page that's still gliding.
-  intent = if event.cancelable { Intent.tap_or_drag } else { Intent.drag_only }
+  intent: Intent = if double_press.is_dropped {
+    :neither
+  } else if event.cancelable {
+    :tap_or_drag
+  } else {
+    :drag_only  // A touch can't be canceled if it stops a page that's still gliding.
+  }
 
   for touch in event.changed_touches {
     slider = touch.target.as<HTMLInputElement>() else continue
