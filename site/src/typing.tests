@@ -1,6 +1,6 @@
 // A figure is saved as the number that she typed, or refused.
-import test_tabs
-import ./helpers { finish, sheet, start_at, text_of }
+import test_tabs { BrowserTab, open_blank_tab }
+import ./helpers { click_each, finish, sheet, start_at, text_of }
 
 with test_tabs
 
@@ -28,4 +28,47 @@ test "a comma may still mark the thousands of either edge" {
   tab.click("Save")
   tab.click("Look at Ermita")
   expect text_of(tab, "#obstacles span") == "Trees from 900 to 1,100 m, 5–8 m tall"
+}
+
+test "however a figure is written, both edges take it alike, and no field takes it for another" {
+  set_time_limit(120s)
+  (language, mark) = (each("en-US", "ca-ES"), each("", ",", ".", " ", "'", "e", "-"))
+  tab = open_blank_tab()
+  tab.set_language(language)
+  tab.visit("/")
+  click_each(tab, ["This is my roof", "Look at Ermita", "Add trees"])
+  for field in ["One estimate", "Other estimate"] { tab.type(field, "1") }
+
+  for (head, tail) in [("1", "0"), ("1", "5"), ("30", "5"), ("1", "50"), ("1", "100"), ("", "5")] {
+    typed = "{head}{mark}{tail}"
+    digits = "{head}{tail}".to_int()
+    edge = taken(tab, "Distance", "Distance along the line", typed)
+    expect taken(tab, "Other edge", "Other edge along the line", typed) == edge
+    if mark == "" { expect edge == digits }
+
+    // A mark can leave it a whole number only by setting off the thousands, or as a leading space.
+    is_whole = mark == "" or tail.size == 3 or typed.starts_with(" ")
+    heights = ["One estimate", "Other estimate"].map(it => taken(tab, it, "Maximum", typed))
+    for figure in heights + [edge] { expect figure is none or (is_whole and figure == digits) }
+  }
+}
+
+// The figure that the form would save, which its slider shows. The field is then put back to 1.
+fn taken(tab: BrowserTab, field: Str, slider: Str, typed: Str) -> Int? {
+  tab.type(field, typed)
+  figure = if tab.is_enabled("Save") { tab.value(slider).to_int() } else { none }
+  tab.type(field, "1")
+  figure
+}
+
+test "Other edge is empty, or is refused, for as long as she leaves it so" {
+  tab = start_at("Can Pujol")
+  tab.click("Add trees")
+  tab.type("Other edge", each("30,5", "30.5", "-"))
+  tab.type("Distance", "40")
+  tab.click("Power at Celler")
+  expect tab.is_disabled("Save")
+  tab.type("Other edge", "")
+  finish(tab)
+  expect sheet(tab) == "Trees at 40 m, 5–8 m tall | 1.5 m mast"
 }
