@@ -45,6 +45,8 @@ The brief leaves the rest open, so these are this page's choices.
 - If "Other edge" is empty or the same as "Distance", the obstacle is a point. Otherwise it's a
   stretch between the two, which can be typed in either order. Typing or sliding one never changes
   the other.
+- Each figure is in whole meters. A comma may set off the thousands, as in 1,100, but 30,5 is
+  refused. "Other edge" takes just what "Distance" does, except that it may be empty.
 - A stretch stands at every whole meter from edge to edge, with its heights measured from the ground
   at each. It calls for as many sections as its worst meter, "Clear by" is its least room, and the
   tip on what to measure lowers all of it. Answers that were saved before there were stretches load

@@ -14,23 +14,27 @@ fn sender(event: EventHandle) -> HTMLInputElement {
   browser.event_of(event)?.target?.as<HTMLInputElement>() else panic("a field sent this")
 }
 
-// What stands in "Other edge". A mistake there mustn't pass for an empty field, which makes a
-// point. If it's no number at all, the browser gives no text, and only says that it's garbled.
-data EdgeEntry { text: Text, is_garbled: Bool = false }
+// What stands in "Other edge". It's tied to a number, as the other fields are, so that Stet reads
+// the keys that she typed and not just those that the browser kept. A mistake there mustn't pass for
+// an empty field, which makes a point.
+data EdgeEntry { meters: Int?, is_empty: Bool = false }
 
-fn EdgeEntry.is_empty(self) -> Bool { @text.is_empty() and not @is_garbled }
+// If it's no number at all, the browser gives no text, and only says that it's garbled.
+fn is_empty(field: HTMLInputElement) -> Bool { field.value == "" and not field.validity.bad_input }
 
 pub view ObstacleForm(draft: Draft) {
   var distance: Int? = draft.start.distance
-  var edge = EdgeEntry {
-    text: if draft.opens_with_both_edges { "{draft.start.far_edge()}" } else { "" },
+  var edge = if draft.opens_with_both_edges {
+    EdgeEntry { meters: draft.start.far_edge() }
+  } else {
+    EdgeEntry { meters: none, is_empty: true }
   }
 
   var first: Int? = draft.start.shortest
   var second: Int? = draft.start.tallest
 
   live farthest = draft.farthest(visit.survey.roof)
-  live other_edge = if @edge.is_empty() { @distance } else { @edge.text.to_int() }
+  live other_edge = if @edge.is_empty { @distance } else { @edge.meters }
   live stated = draft.read(visit.survey.roof, @distance, @other_edge, @first, @second)
 
   task preview {
@@ -87,8 +91,8 @@ view DistanceFields(edit distance: Int?, edit edge: EdgeEntry, farthest: Int) {
           type="number"
           min="1"
           max={farthest}
-          value={edit @edge.text}
-          on.input={@edge.is_garbled = sender(event.handle).validity.bad_input}
+          value={edit @edge.meters}
+          on.input={@edge.is_empty = is_empty(sender(event.handle))}
         />
         "m"
       </div>
@@ -107,9 +111,9 @@ view DistanceFields(edit distance: Int?, edit edge: EdgeEntry, farthest: Int) {
       aria-label="Other edge along the line"
       min="1"
       max={farthest}
-      value={@edge.text.to_int() else @distance else 1}
-      on.input={@edge = EdgeEntry { text: "{value}" }}
-      on.change={@edge = EdgeEntry { text: "{value}" }}
+      value={@edge.meters else @distance else 1}
+      on.input={@edge = EdgeEntry { meters: value }}
+      on.change={@edge = EdgeEntry { meters: value }}
     />
     <small class="muted">
       "For a wood, a long ridge or a street, give both edges. For one thing, a distance will do."
