@@ -72,3 +72,31 @@ test "Other edge is empty, or is refused, for as long as she leaves it so" {
   finish(tab)
   expect sheet(tab) == "Trees at 40 m, 5–8 m tall | 1.5 m mast"
 }
+
+test "a decimal comma is refused though it comes first, or she corrects the digit after it" {
+  field = each("Distance", "Other edge", "One estimate", "Other estimate")
+  tab = start_at("Can Pujol")
+  tab.click("Add trees")
+  tab.type(field, "1,4")
+  tab.press("backspace")
+  expect tab.is_enabled("Save") and tab.value(field) == "1"
+  tab.press("5")
+  expect tab.is_disabled("Save")
+  tab.type(field, ",5")
+  expect tab.is_disabled("Save")
+  tab.type(field, "15")
+  tab.press("up")
+  expect tab.is_enabled("Save") and tab.value(field) == "16"
+}
+
+// Stet says what it has cleared, and the form waits for her to go back to the field.
+test "a refused edge that a click elsewhere has cleared can be left empty" {
+  tab = start_at("Can Pujol")
+  tab.click("Add trees")
+  tab.type("Other edge", "30,5")
+  tab.click("Zoom in")
+  expect tab.value("Other edge") == "" and tab.is_disabled("Save")
+  tab.focus("Other edge")
+  tab.click("Save")
+  expect text_of(tab, "#obstacles span") == "Trees at 121 m, 5–8 m tall"
+}
