@@ -5,37 +5,23 @@ import ../rules/draft { Draft, Thumb, in_order, with_thumb }
 import ../rules/obstacle { max_height }
 import ../visit
 import ../words
+import ./meters_field { Entry, MetersField, sender }
 
 // The slider covers the usual heights, and grows if a taller one is typed.
 const usual_max_height = 40
 const low_thumb = "Minimum"
 
-fn sender(event: EventHandle) -> HTMLInputElement {
-  browser.event_of(event)?.target?.as<HTMLInputElement>() else panic("a field sent this")
-}
-
-// What stands in "Other edge". It's tied to a number, as the other fields are, so that Stet reads
-// the keys that she typed and not just those that the browser kept. A mistake there mustn't pass for
-// an empty field, which makes a point.
-data EdgeEntry { meters: Int?, is_empty: Bool = false }
-
-// If it's no number at all, the browser gives no text, and only says that it's garbled.
-fn is_empty(field: HTMLInputElement) -> Bool { field.value == "" and not field.validity.bad_input }
-
 pub view ObstacleForm(draft: Draft) {
-  var distance: Int? = draft.start.distance
-  var edge = if draft.opens_with_both_edges {
-    EdgeEntry { meters: draft.start.far_edge() }
-  } else {
-    EdgeEntry { meters: none, is_empty: true }
-  }
-
-  var first: Int? = draft.start.shortest
-  var second: Int? = draft.start.tallest
+  var distance = Entry.of(draft.start.distance)
+  var edge = Entry.of(if draft.opens_with_both_edges { draft.start.far_edge() } else { none })
+  var first = Entry.of(draft.start.shortest)
+  var second = Entry.of(draft.start.tallest)
 
   live farthest = draft.farthest(visit.survey.roof)
-  live other_edge = if @edge.is_empty { @distance } else { @edge.meters }
-  live stated = draft.read(visit.survey.roof, @distance, @other_edge, @first, @second)
+
+  // Only an empty field makes a point, and not a mistake in it.
+  live other_edge = if @edge.is_empty { @distance.meters() } else { @edge.meters() }
+  live stated = draft.read(visit.survey.roof, @distance.meters(), @other_edge, @first.meters(), @second.meters())
 
   task preview {
     restart on @stated
@@ -57,7 +43,7 @@ pub view ObstacleForm(draft: Draft) {
       class.danger={@stated is none or not visit.pictured.is_offered()}
       role="status"
     >
-      if draft.on_line(visit.survey.roof, @distance) is none {
+      if draft.on_line(visit.survey.roof, @distance.meters()) is none {
         "Give a distance from 1 to {words.distance(@farthest)}, which is just short of the relay."
       } else if draft.on_line(visit.survey.roof, @other_edge) is none {
         "Give the other edge in whole meters, from 1 to {words.distance(@farthest)}, or leave it empty."
@@ -75,25 +61,18 @@ pub view ObstacleForm(draft: Draft) {
 }
 
 // Typing or sliding one never changes the other, so either may hold the nearer edge.
-view DistanceFields(edit distance: Int?, edit edge: EdgeEntry, farthest: Int) {
+view DistanceFields(edit distance: Entry, edit edge: Entry, farthest: Int) {
   <fieldset>
     <legend>"How far from your roof?"</legend>
     <div class="edges">
       <label for="distance">"Distance"</label>
       <div class="entry">
-        <input id="distance" type="number" min="1" max={farthest} value={edit @distance}/>
+        <MetersField id="distance" max={farthest} entry={edit @distance}/>
         "m"
       </div>
       <label for="other-edge">"Other edge"</label>
       <div class="entry">
-        <input
-          id="other-edge"
-          type="number"
-          min="1"
-          max={farthest}
-          value={edit @edge.meters}
-          on.input={@edge.is_empty = is_empty(sender(event.handle))}
-        />
+        <MetersField id="other-edge" max={farthest} entry={edit @edge}/>
         "m"
       </div>
     </div>
@@ -102,18 +81,18 @@ view DistanceFields(edit distance: Int?, edit edge: EdgeEntry, farthest: Int) {
       aria-label="Distance along the line"
       min="1"
       max={farthest}
-      value={@distance else 1}
-      on.input={@distance = value}
-      on.change={@distance = value}
+      value={@distance.meters() else 1}
+      on.input={@distance = Entry.of(value)}
+      on.change={@distance = Entry.of(value)}
     />
     <input
       type="range"
       aria-label="Other edge along the line"
       min="1"
       max={farthest}
-      value={@edge.meters else @distance else 1}
-      on.input={@edge = EdgeEntry { meters: value }}
-      on.change={@edge = EdgeEntry { meters: value }}
+      value={@edge.meters() else @distance.meters() else 1}
+      on.input={@edge = Entry.of(value)}
+      on.change={@edge = Entry.of(value)}
     />
     <small class="muted">
       "For a wood, a long ridge or a street, give both edges. For one thing, a distance will do."
@@ -122,12 +101,13 @@ view DistanceFields(edit distance: Int?, edit edge: EdgeEntry, farthest: Int) {
 }
 
 // Typing or sliding one never changes the other, so either field may hold the taller figure.
-view HeightFields(edit first: Int?, edit second: Int?) {
-  var slid = Range { low: @first else 1, high: @second else max_height }
+view HeightFields(edit first: Entry, edit second: Entry) {
+  var slid = Range { low: @first.meters() else 1, high: @second.meters() else max_height }
   var slider_max = max(usual_max_height, @slid.high)
+  live heights = in_order(@first.meters(), @second.meters())
 
   fn place_thumbs() {
-    if in_order(@first, @second) is some((low, high)) { @slid = Range { low, high } }
+    if @heights is some((low, high)) { @slid = Range { low, high } }
   }
 
   // It's at each key, since a finger can reach a thumb without leaving the field.
@@ -140,7 +120,8 @@ view HeightFields(edit first: Int?, edit second: Int?) {
   fn slide(moved: HTMLInputElement) {
     thumb = if moved.get_attribute("aria-label") == low_thumb { Thumb.low } else { Thumb.high }
     meters = moved.value.to_int() else panic("a thumb stands at a whole meter")
-    (@first, @second) = with_thumb(@first, @second, thumb, meters)
+    (one, other) = with_thumb(@first.meters(), @second.meters(), thumb, meters)
+    (@first, @second) = (Entry.of(one), Entry.of(other))
     place_thumbs()
   }
 
@@ -148,26 +129,12 @@ view HeightFields(edit first: Int?, edit second: Int?) {
     <legend>"How tall, from the ground there?"</legend>
     <div class="entry">
       "Between"
-      <input
-        type="number"
-        aria-label="One estimate"
-        min="1"
-        max={max_height}
-        value={edit @first}
-        on.input={follow_typing()}
-      />
+      <MetersField aria-label="One estimate" max={max_height} entry={edit @first} on.typed={follow_typing()}/>
       "and"
-      <input
-        type="number"
-        aria-label="Other estimate"
-        min="1"
-        max={max_height}
-        value={edit @second}
-        on.input={follow_typing()}
-      />
+      <MetersField aria-label="Other estimate" max={max_height} entry={edit @second} on.typed={follow_typing()}/>
       "m"
     </div>
-    <fieldset role="presentation" disabled={in_order(@first, @second) is none}>
+    <fieldset role="presentation" disabled={@heights is none}>
       <range_slider.Slider
         aria-label="Height"
         min={1}

@@ -1,0 +1,1 @@
+input { width: 5.5rem }
