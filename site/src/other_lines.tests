@@ -133,3 +133,43 @@ test "a house next door counts toward a relay 50° away, and not toward one 106�
   expect text_of(tab, "#obstacles span") == "Building at 1 m, 10–12 m tall"
   expect text_of(tab, "#caption") == "So far, clear with a 6 m mast"
 }
+
+const removes_all = "Removing it here removes all of it there too."
+
+test "a row on another relay's list says all that removing it takes away" {
+  set_time_limit(120s)
+  tab = start_at("Cal Forner")
+  add_stretch(tab, "trees", (1, 50), 10, 12)
+  click_each(tab, ["No more trees", "No ridges", "No buildings"])
+  expect text_of(tab, "#mast > strong") == "6 m mast"
+  expect text_of(tab, "#obstacles span") == "Trees from 1 to 50 m, 10–12 m tall"
+  expect not tab.has_text(css("#obstacles"), "Stated toward") and not tab.is_visible(removes_all)
+  expect tab.attribute("Remove Trees from 1 to 50 m", "aria-describedby") is none
+
+  tab.click("Look at Ermita")
+  expect text_of(tab, "#obstacles span") == "Trees at 1 m, 10–12 m tall"
+  expect tab.is_visible("Stated toward Ajuntament, from 1 to 50 m") and tab.is_visible(removes_all)
+  expect description(tab, "Remove Trees at 1 m")
+    == "Stated toward Ajuntament, from 1 to 50 m {removes_all}"
+
+  click_each(tab, ["Remove Trees at 1 m", "Look at Ajuntament"])
+  expect text_of(tab, "#mast > strong") == "No mast" and tab.count(css("#obstacles")) == 0
+  tab.click("Undo")
+  expect text_of(tab, "#mast > strong") == "6 m mast"
+}
+
+// What a screen reader says after a button's name.
+fn description(tab: BrowserTab, button: Str) -> Text {
+  ids = tab.attribute(button, "aria-describedby") else ""
+  ids.words().list().map(id => text_of(tab, "#{id}")).join(" ")
+}
+
+test "a point's row gives its own place too, and only the screen speaks of removing it" {
+  tab = start_at("Cal Forner")
+  add(tab, "trees", 100, 5, 8)
+  click_each(tab, ["Power at Molí", "Look at Molí"])
+  expect text_of(tab, "#obstacles span") == "Trees at 100 m, 5–8 m tall"
+  expect tab.is_visible("Stated toward Ajuntament, at 100 m") and tab.is_visible(removes_all)
+  tab.set_printing(true)
+  expect tab.is_visible("Stated toward Ajuntament, at 100 m") and not tab.is_visible(removes_all)
+}
