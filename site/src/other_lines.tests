@@ -1,6 +1,10 @@
 // An obstacle counts on every line that passes within 2 m of it.
+import json
+import random
 import test_tabs { BrowserTab, css, open_tab }
 import ./helpers { add, add_stretch, click_each, heading, start_at, text_of }
+import ./rules/notebook { Notebook }
+import ./rules/survey { Sighting }
 
 with test_tabs
 
@@ -172,4 +176,45 @@ test "a point's row gives its own place too, and only the screen speaks of remov
   expect tab.is_visible("Stated toward Ajuntament, at 100 m") and tab.is_visible(removes_all)
   tab.set_printing(true)
   expect tab.is_visible("Stated toward Ajuntament, at 100 m") and not tab.is_visible(removes_all)
+}
+
+// Answers that start by the roof count on several lines, and mostly with other edges there.
+test "whichever row she removes, on whichever list, she could read there all that went" {
+  set_time_limit(120s)
+  var rng = random.new(each(0..4)), cut_short = 0
+  relays = ["Ajuntament", "Dipòsit", "Escola", "Ermita"]
+  tab = start_at("Cal Forner")
+  for relay in relays {
+    near = 1 + rng.below(3)
+    tab.click("Look at {relay}")
+    add_stretch(tab, "trees", (near, near + 20 * rng.below(3)), 1, 1 + rng.below(5))
+  }
+
+  given = saved_answers(tab)
+  for relay in relays {
+    tab.click("Look at {relay}")
+    for i, row in tab.texts(css("#obstacles li")) {
+      tab.click(css("#obstacles li:nth-child({i + 1}) button:last-of-type"))
+      left = saved_answers(tab)
+      [gone] = given.filter(it => not left.has(it)) else panic("just one answer should go")
+      (near, far) = (gone.obstacle.distance, gone.obstacle.far_edge())
+      place: Text = if near == far { "at {near} m" } else { "from {near} to {far} m" }
+      if gone.toward.label == relay {
+        expect row.starts_with("Trees {place},") and not row.contains(removes_all)
+      } else {
+        expect row.contains("Stated toward {gone.toward.label}, {place} {removes_all}")
+        if not row.starts_with("Trees {place},") { cut_short += 1 }
+      }
+
+      click_each(tab, ["Undo", "Look at {relay}"])
+    }
+  }
+
+  expect cut_short > 0
+}
+
+fn saved_answers(tab: BrowserTab) -> List<Sighting> {
+  saved =
+    json.try_decode<Notebook>(tab.stored(:local, "notebook") else "") else panic("nothing is saved")
+  saved.survey.sightings
 }
