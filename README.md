@@ -77,8 +77,9 @@ The brief leaves the rest open, so these are this page's choices.
 - It never counts toward a relay whose direction is more than 90° from its own relay's. Otherwise a
   line includes its ends, so something that's 1 or 2 m from the roof counts on every line up to 90°
   away.
-- It stays one answer. Each list names the relay that it was stated toward, if that's another. You
-  can remove it from any of them, and change it in its own relay's.
+- It stays one answer. You can remove it from any list, and change it in its own relay's. On
+  another's, its row gives its own relay and its place there. On screen it adds that removing it here
+  removes all of it, and a screen reader hears both with the button.
 - The rest of its meters that are within 15 m of a line make one suggestion there. Something marked
   is suggested from its first meter on the line to its last. The first 10 m from your roof are taken
   to be open yard, and no part of anything that's marked.

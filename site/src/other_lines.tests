@@ -21,7 +21,7 @@ test "trees that she stated toward one relay count toward another behind it" {
   tab.click("Look at Molí")
   expect heading(tab) == "Any trees toward Molí?"
   expect text_of(tab, "#obstacles span") == "Trees at 100 m, 10–12 m tall"
-  expect text_of(tab, "#obstacles .origin") == "Stated toward Ajuntament"
+  expect text_of(tab, "#obstacles .origin") == "Stated toward Ajuntament, at 100 m"
   expect text_of(tab, ".obstacle text") == "10–12 m" and tab.count(css(".sighting")) == 1
   expect not tab.has_text(css(".guide"), "From your answers")
   click_each(tab, ["No more trees", "No ridges", "No buildings"])
@@ -75,7 +75,8 @@ test "an obstacle still counts, and can be removed, while its own relay is off" 
   add(tab, "trees", 100, 10, 12)
   click_each(tab, ["Power at Molí", "No more trees", "No ridges", "No buildings"])
   expect heading(tab) == "Yes! Join through Ajuntament"
-  expect text_of(tab, "#mast > strong, #obstacles .origin") == "4.5 m mast | Stated toward Molí"
+  expect text_of(tab, "#mast > strong, #obstacles .origin")
+    == "4.5 m mast | Stated toward Molí, at 100 m"
   tab.click("Remove Trees at 100 m")
   expect text_of(tab, "#mast > strong") == "No mast"
 }
@@ -94,7 +95,7 @@ test "the same trees, stated toward both relays, are two answers and are drawn o
   tab.type("Distance", "120")
   tab.click("Save")
   expect text_of(tab, "#obstacles span, #obstacles .origin")
-    == "Trees at 100 m, 10–12 m tall | Stated toward Ajuntament | Trees at 120 m, 10–12 m tall"
+    == "Trees at 100 m, 10–12 m tall | Stated toward Ajuntament, at 100 m | Trees at 120 m, 10–12 m tall"
 }
 
 test "a tree by the roof costs nothing toward a relay that lies the other way" {
@@ -112,7 +113,7 @@ test "a stretch counts on another line as far as it's within 2 m, and the rest i
   add_stretch(tab, "trees", (3, 40), 10, 12)
   tab.click("Look at Molí")
   expect text_of(tab, "#obstacles span, #obstacles .origin")
-    == "Trees from 3 to 40 m, 10–12 m tall | Stated toward Ajuntament"
+    == "Trees from 3 to 40 m, 10–12 m tall | Stated toward Ajuntament, from 3 to 40 m"
   expect not tab.has_text(css(".guide"), "From your answers")
   tab.click("Look at Dipòsit")
   expect text_of(tab, "#obstacles span") == "Trees from 3 to 6 m, 10–12 m tall"
@@ -152,7 +153,8 @@ test "a row on another relay's list says all that removing it takes away" {
 
   tab.click("Look at Ermita")
   expect text_of(tab, "#obstacles span") == "Trees at 1 m, 10–12 m tall"
-  expect tab.is_visible("Stated toward Ajuntament, from 1 to 50 m") and tab.is_visible(removes_all)
+  expect text_of(tab, ".origin") == "Stated toward Ajuntament, from 1 to 50 m"
+    and tab.is_visible(removes_all)
   expect description(tab, "Remove Trees at 1 m")
     == "Stated toward Ajuntament, from 1 to 50 m {removes_all}"
 
@@ -173,9 +175,11 @@ test "a point's row gives its own place too, and only the screen speaks of remov
   add(tab, "trees", 100, 5, 8)
   click_each(tab, ["Power at Molí", "Look at Molí"])
   expect text_of(tab, "#obstacles span") == "Trees at 100 m, 5–8 m tall"
-  expect tab.is_visible("Stated toward Ajuntament, at 100 m") and tab.is_visible(removes_all)
+  expect text_of(tab, ".origin") == "Stated toward Ajuntament, at 100 m"
+    and tab.is_visible(removes_all)
   tab.set_printing(true)
-  expect tab.is_visible("Stated toward Ajuntament, at 100 m") and not tab.is_visible(removes_all)
+  expect text_of(tab, ".origin") == "Stated toward Ajuntament, at 100 m"
+    and not tab.is_visible(removes_all)
 }
 
 // Answers that start by the roof count on several lines, and mostly with other edges there.

@@ -193,10 +193,11 @@ fn expect_saved(tab: BrowserTab, said: Said) {
 fn expect_listed(tab: BrowserTab, said: Said, relay: Relay) {
   if heading(tab).ends_with("won’t do") { return }
   expect tab.texts(css("#obstacles span")).sorted() == seen_toward(said, relay).map(name).sorted()
-  expect tab.texts(css("#obstacles .origin"))
+  expect tab.texts(css("#obstacles .origin")).sorted()
     == seen_toward(said, relay)
       .filter(it => it.toward != relay)
-      .map(it => "Stated toward {it.toward.label}")
+      .map(it => "Stated toward {it.toward.label}, {position(it.near, it.far)}")
+      .sorted()
 
   asked = Kind.all.first_where(kind => not said.answered.has((relay, kind)))
   if asked is some(kind) {

@@ -1,6 +1,6 @@
 li { gap: 0.5rem }
 li > div { flex: 1 }
-.origin { font-size: 0.85rem }
+.origin, .removal { font-size: 0.85rem }
 small.danger { color: var(--destructive) }
 
 .trees { color: var(--trees) }

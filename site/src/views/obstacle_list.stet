@@ -19,20 +19,27 @@ pub view ObstacleList(prospect: Prospect) {
   if stated.is_empty() { return }
 
   <ul class="list" id="obstacles" aria-label="Obstacles">
-    for (seen, it) in stated key seen {
+    for i, (seen, it) in stated key seen {
       room = prospect.line.room_over(it, prospect.buildable_sections())
       name = spoken_name(it)
+      is_own = seen.toward == prospect.relay
       <li>
         <Icon name={icon(it.kind)} class={it.kind.name}/>
         <div>
           <span>"{words.obstacle_name(it)}, {words.how_tall(it)}"</span>
-          if seen.toward != prospect.relay {
-            <div class="origin muted">"Stated toward {seen.toward.label}"</div>
+          // Only a part of it may count here, and Remove takes the whole answer.
+          if not is_own {
+            <div id="origin-{i}" class="origin muted">
+              "Stated toward {seen.toward.label}, {words.position(seen.obstacle)}"
+            </div>
+            <div id="removal-{i}" class="removal muted screen-only">
+              "Removing it here removes all of it there too."
+            </div>
           }
           <small class.danger={room < 0}>{words.room(room)}</small>
         </div>
         // Its figures are along its own line, so that's where it's changed.
-        if seen.toward == prospect.relay {
+        if is_own {
           <button
             class="ghost icon small"
             aria-label="Change {name}"
@@ -44,6 +51,7 @@ pub view ObstacleList(prospect: Prospect) {
         <button
           class="ghost icon small"
           aria-label="Remove {name}"
+          aria-describedby={if is_own { none } else { "origin-{i} removal-{i}" }}
           on.click={if event.click_count <= 1 { visit.remove(seen) }}
         >
           <Icon name={icons.trash_2}/>
