@@ -10,10 +10,13 @@ import ./views/sliders
 import ./visit
 
 view Page() {
-  <div class="page" on.mount={
-    double_press.guard(element)
-    sliders.guard(element)
-  }>
+  <div
+    class="page"
+    on.mount={
+      double_press.guard(element)
+      sliders.guard(element)
+    }
+  >
     <header class="masthead">
       <hgroup>
         <h1>"Can my roof join?"</h1>

@@ -21,7 +21,13 @@ pub view ObstacleForm(draft: Draft) {
 
   // Only an empty field makes a point, and not a mistake in it.
   live other_edge = if @edge.is_empty { @distance.meters() } else { @edge.meters() }
-  live stated = draft.read(visit.survey.roof, @distance.meters(), @other_edge, @first.meters(), @second.meters())
+  live stated = draft.read(
+    visit.survey.roof,
+    @distance.meters(),
+    @other_edge,
+    @first.meters(),
+    @second.meters(),
+  )
 
   task preview {
     restart on @stated
@@ -129,9 +135,19 @@ view HeightFields(edit first: Entry, edit second: Entry) {
     <legend>"How tall, from the ground there?"</legend>
     <div class="entry">
       "Between"
-      <MetersField aria-label="One estimate" max={max_height} entry={edit @first} on.typed={follow_typing()}/>
+      <MetersField
+        aria-label="One estimate"
+        max={max_height}
+        entry={edit @first}
+        on.typed={follow_typing()}
+      />
       "and"
-      <MetersField aria-label="Other estimate" max={max_height} entry={edit @second} on.typed={follow_typing()}/>
+      <MetersField
+        aria-label="Other estimate"
+        max={max_height}
+        entry={edit @second}
+        on.typed={follow_typing()}
+      />
       "m"
     </div>
     <fieldset role="presentation" disabled={@heights is none}>
