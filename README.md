@@ -34,6 +34,9 @@ another tab changes something. It's off while an obstacle's form is open.
 - No sheet depends on a switch that you flipped without saying so.
 - The standby is never the sheet's own relay, nor one with a question unanswered.
 - Naming a standby never changes the recommended relay, its mast or its aim.
+- Scrolling, a double tap on a button, or changing one figure never changes another that you gave.
+- A figure is saved as the number that you typed, or refused.
+- Before you remove an answer, you can see all that will go.
 
 The brief leaves the rest open, so these are this page's choices.
 
@@ -78,8 +81,8 @@ The brief leaves the rest open, so these are this page's choices.
   line includes its ends, so something that's 1 or 2 m from the roof counts on every line up to 90°
   away.
 - It stays one answer. You can remove it from any list, and change it in its own relay's. On
-  another's, its row gives its own relay and its place there. On screen it adds that removing it here
-  removes all of it, and a screen reader hears both with the button.
+  another's, its row gives its own relay and its place there. On screen it adds that removing it
+  here removes all of it, and a screen reader hears both with the button.
 - The rest of its meters that are within 15 m of a line make one suggestion there. Something marked
   is suggested from its first meter on the line to its last. The first 10 m from your roof are taken
   to be open yard, and no part of anything that's marked.
@@ -116,8 +119,8 @@ The brief leaves the rest open, so these are this page's choices.
 - Today's network is the one on a fresh page. While any switch differs from it, every sheet, and the
   page that says a roof can't join, names each such switch, relays before links, on screen and in
   print. The heading over the switches then reads "The network as you have set it".
-- A swipe that scrolls changes nothing, wherever it starts, and nor does a touch that stops the
-  page gliding. A slider follows a finger that drags it sideways, and takes a tap as the finger lifts.
+- A swipe that scrolls changes nothing, wherever it starts, and nor does a touch that stops the page
+  gliding. A slider follows a finger that drags it sideways, and takes a tap as the finger lifts.
 - The second half of a double tap or click does nothing to a control that the first half brought
   under your finger. A press that's over half a second later, or somewhere else, is a separate one.
 - Moving the roof clears the answers, and changing its height keeps them.
@@ -125,6 +128,34 @@ The brief leaves the rest open, so these are this page's choices.
   and brings it up to date.
 - A half-filled form outlasts an outage, or a change in another tab, as long as the roof stays put
   and the form's relay can be used. Looking at another relay, starting over or reloading drops it.
+  So does "Change roof" in another tab, even if the roof then stays where it was.
+
+## Limits
+
+**A sheet may give too short a mast, with no warning, in these cases.**
+
+- Another relay's building is never suggested, even if your line goes through it, as Cal Forner's
+  line to Molí goes through the town hall.
+- Something marked is suggested only if the sight line itself crosses it. A wood that's just beside
+  the line isn't, though it may be inside the cigar.
+- Nothing in the first 10 m is suggested. So a roof that's inside a marked wood isn't warned of it,
+  if its line leaves the wood by then.
+- A suggestion that you save unchanged counts as corrected. If you then make the same wood or
+  buildings taller toward another relay, the first line isn't warned.
+- On a steep, short link, "Only just clear" can be inside the true zone, by about 20 cm at 25 m.
+
+**These can cost you answers, or get in your way.**
+
+- After "Change roof", a click or a double click on the plan moves the roof, and clears your
+  answers. So does a pinch that starts on the red house. Undo brings them back, until you reload or
+  another tab changes something.
+- Undo doesn't show what it took back, which may be about another relay than the one on show.
+  There's no Redo.
+- A save that was cut short starts afresh, with no message.
+- Until the roof is placed, a swipe on the plan doesn't scroll. On a phone that's held sideways, the
+  plan fills most of the first screen, so start the swipe beside it.
+- A browser that's set to English never shows a comma in a field, so a refused 30,5 reads 305. A
+  comma that you put into the middle of a figure that's already there is ignored.
 
 ## What's proved
 
@@ -132,8 +163,7 @@ These hold for every roof, set of answers and outage, unless the page panics whi
 The files are in site/src/rules. All of them share three limits.
 
 - **They're about the calculation, and not the screen.** That the page passes on the figures that
-  you gave, and shows and prints the answers, is only tested. REVIEWS.md has two cases where it
-  changes a height that you gave.
+  you gave, and shows and prints the answers, is only tested.
 - **They take some of the plan's geometry on trust.** The ground's altitude at a point, whether a
   point is inside something marked, how far it is from a line and along it, and the angle between
   two lines are only tested. So is the direction to aim.
@@ -144,6 +174,8 @@ The files are in site/src/rules. All of them share three limits.
 
 - The form's figures are accepted just when both edges are between the roof and the relay, and both
   heights are from 1 to 200 m. The obstacle then has those edges and heights, in order.
+- Sliding a height to a new figure changes one field at most, and keeps the other estimate. While
+  either is refused, it changes nothing. Telling which thumb you moved is only tested.
 - Saving adds it toward the form's relay, and replaces only the one that you were changing. Any mast
   that's then offered for that relay clears both heights, from edge to edge. A refused obstacle
   changes nothing.
@@ -226,6 +258,11 @@ The files are in site/src/rules. All of them share three limits.
   The form's heights are tried with random runs of typing and sliding, and the side view's labels
   are measured in Chromium with random crowds of obstacles. Each control that saves is tried on a
   tab that has missed another's change.
+- That your figures stay as you gave them. In Chromium, a finger swipes from each of the guide's
+  controls, and fields, sliders and the red house are brought under the second half of a double
+  press. Figures are typed with commas and other marks, in English and in Catalan. Each row of
+  random lists is removed, and its words are compared with what went. Touch is emulated, and hasn't
+  been tried on a real phone. The touch that stops a gliding page was only tried by hand.
 - That the views hand the rules the right things. Long random sessions are compared after each step
   with a plain list of what was said: what's saved and listed, the suggestions, and each sheet's
   mast, clearances and standby. After every event in every page test, a `tested claim` checks that
@@ -238,7 +275,8 @@ and panics if it fails.
 ## The code
 
 In site/src, rules/ has the rules and the made-up valley, drawing/ has the pictures' geometry,
-visit.stet has the state, and views/ has the markup.
+visit.stet has the state, and views/ has the markup. There, sliders.stet and double_press.stet guard
+every control on the page against a swipe or a double press.
 
 It uses Stet's look, icons, extra/zoomable, extra/data_table, extra/undo and widgets/range_slider.
 It leaves out dialogs and toasts, since the form has to sit beside the side view that follows it,

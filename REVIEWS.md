@@ -1,5 +1,8 @@
 # Reviews
 
+Nothing below is still open. The five bugs and the question on "Remove" are dealt with, and
+README.md gives the other questions as limits.
+
 ## 2027-01-09, of commit 852f364
 
 I found two bugs. Each changes a figure that she gave, and can leave her with too short a mast.
