@@ -156,6 +156,9 @@ The brief leaves the rest open, so these are this page's choices.
   plan fills most of the first screen, so start the swipe beside it.
 - A browser that's set to English never shows a comma in a field, so a refused 30,5 reads 305. A
   comma that you put into the middle of a figure that's already there is ignored.
+- Two taps 0.4 s apart can answer two questions, since the browser doesn't count them as a double tap.
+- A click outside the form, such as on "Zoom in", can clear a refused figure. The page says so, and
+  "Save" stays off until you go back to that field.
 
 ## What's proved
 
