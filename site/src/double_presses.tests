@@ -1,8 +1,8 @@
 // The second half of a double tap or click does nothing to a control that the first half brought.
 import test_tabs { BrowserTab, css, wait }
 import ./helpers {
-  Screen, all_she_gave, bring_to_middle, form_figures, go_to, heading, open_phone, roof_spot, sheet,
-  text_of, thumb_x,
+  Screen, add, all_she_gave, bring_to_middle, form_figures, go_to, heading, open_phone, roof_spot,
+  sheet, start_at, text_of, thumb_x,
 }
 
 with test_tabs
@@ -104,4 +104,16 @@ test "quick presses on one field's arrow all count" {
   tab.point_at("Distance", 70.0, 17.0)
   tab.double_click("Distance")
   expect form_figures(tab) == ["42", "", "5", "12"]
+}
+
+test "a double click on Remove takes one answer, and one Undo brings it back" {
+  tab = start_at("Can Pujol")
+  add(tab, "trees", 40, 8, 11)
+  add(tab, "trees", 200, 9, 9)
+  tab.double_click("Remove Trees at 40 m")
+  expect text_of(tab, "#obstacles span") == "Trees at 200 m, 9 m tall"
+  expect text_of(tab, "#caption") == "So far, clear with a 1.5 m mast"
+  tab.click("Undo")
+  expect text_of(tab, "#obstacles span") == "Trees at 40 m, 8–11 m tall | Trees at 200 m, 9 m tall"
+  expect text_of(tab, "#caption") == "So far, clear with a 6 m mast"
 }

@@ -44,6 +44,18 @@ test "the keys change neither a height that's refused, nor the one beside it" {
   expect form_figures(tab) == ["40", "", "6.5", "12"]
 }
 
+test "the slider's end follows what she types, and stays put while she slides" {
+  tab = start_at("Can Pujol")
+  tab.click("Add trees")
+  expect tab.attribute("Maximum", "max") == "40"
+  tab.type("Other estimate", "60")
+  expect tab.attribute("Maximum", "max") == "60"
+  tab.type("Maximum", "30")
+  expect form_figures(tab)[2..] == ["5", "30"] and tab.attribute("Maximum", "max") == "60"
+  tab.type("Other estimate", "12")
+  expect tab.attribute("Maximum", "max") == "40"
+}
+
 table Field | label: Str {
   first     | "One estimate"
   second    | "Other estimate"

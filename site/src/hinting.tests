@@ -1,5 +1,5 @@
 import test_tabs { css }
-import ./helpers { add, click_each, corners, heading, start_at, text_of }
+import ./helpers { add, click_each, corners, form_figures, fill_in, heading, start_at, text_of }
 
 with test_tabs
 
@@ -89,5 +89,17 @@ test "of two lots of trees at one distance, only the taller is suggested" {
   }
 
   tab.click("Look at Escola")
+  expect text_of(tab, "#hints small") == "From your answers: at 15 m, 25–30 m tall"
+}
+
+test "a suggested point opens with both edges, so a new distance makes it a stretch" {
+  tab = start_at("Can Pujol")
+  tab.click("Look at Ajuntament")
+  add(tab, "trees", 20, 25, 30)
+  click_each(tab, ["Look at Escola", "Count The trees toward Ajuntament"])
+  expect form_figures(tab) == ["15", "15", "25", "30"]
+  fill_in(tab, 10, 2, 3)
+  tab.click("Save")
+  expect text_of(tab, "#obstacles span") == "Trees from 10 to 15 m, 2–3 m tall"
   expect text_of(tab, "#hints small") == "From your answers: at 15 m, 25–30 m tall"
 }

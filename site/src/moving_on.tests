@@ -68,3 +68,13 @@ test "walled in on every side, she's asked about each relay and then told no" {
 
   expect heading(tab) == "Not from this roof, for now" and tab.count(css("#passed-over li")) == 8
 }
+
+test "a relay that's only just blocked says by how much, and what to measure" {
+  tab = start_at("Can Pujol")
+  add(tab, "trees", 40, 10, 15)
+  tab.click("Review Dipòsit")
+  expect heading(tab) == "Dipòsit won’t do"
+  expect text_of(tab, "#obstacles small") == "0.3 m too tall, even with a 9 m mast"
+  expect text_of(tab, "#doubt")
+    == "Worth measuring: if the top of the trees at 40 m is only 10 m up, you would need a 4.5 m mast."
+}

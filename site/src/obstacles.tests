@@ -123,3 +123,25 @@ test "a figure that's typed below the other leaves that one alone" {
   expect text_of(tab, "#obstacles span") == "Trees at 40 m, 3–5 m tall"
   expect text_of(tab, "#caption") == "So far, clear with no mast"
 }
+
+test "the form asks for the first figure that's refused, and saves one that blocks the link" {
+  tab = start_at("Can Pujol")
+  tab.click("Add trees")
+  tab.type("Distance", "364")
+  tab.type("Other edge", "0")
+  tab.type("Other estimate", "201")
+  for (field, figure, request) in [
+    ("Distance", "40", "Give a distance from 1 to 363 m, which is just short of the relay."),
+    ("Other edge", "", "Give the other edge in whole meters, from 1 to 363 m, or leave it empty."),
+    (
+      "Other estimate",
+      "200",
+      "Give both heights in whole meters, from 1 to 200. If in doubt, round up.",
+    ),
+  ] {
+    expect text_of(tab, "#effect") == request and tab.is_disabled("Save")
+    tab.type(field, figure)
+  }
+
+  expect text_of(tab, "#effect") == "Not clear, even with a 9 m mast." and tab.is_enabled("Save")
+}

@@ -54,3 +54,18 @@ test "a clear line needs only a bracket, until she remembers a tree" {
   add(tab, "trees", 40, 8, 11)
   expect text_of(tab, "#mast > strong") == "6 m mast"
 }
+
+// This is README.md's example.
+test "a fresh page leads to a sheet, with a tip on what to measure" {
+  tab = start_at("Can Pujol")
+  tab.click("Count The Pujol pines")
+  tab.type("One estimate", "8")
+  tab.type("Other estimate", "10")
+  click_each(tab, ["Save", "No more trees", "No ridges", "No buildings"])
+  expect heading(tab) == "Yes! Join through Dipòsit"
+  expect text_of(tab, "#mast > strong, #mast > span")
+    == "4.5 m mast | 3 sections of 1.5 m | Dish 11.5 m above ground"
+  expect text_of(tab, "#aim > strong") == "Aim at 69°" and tab.is_visible("Tilt 2.7° up")
+  expect text_of(tab, "#doubt")
+    == "Worth measuring: if the top of the trees from 92 to 261 m is only 8 m up, you would need a 1.5 m mast."
+}

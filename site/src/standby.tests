@@ -149,3 +149,15 @@ test "the standby comes with the warnings of its own sheet, on paper too, until 
   expect_sheet(tab, [town_hall])
   expect tab.count(css("#standby-hints")) == 0
 }
+
+test "the standby's warnings have the heights that she gave toward a third relay" {
+  tab = start_at("Cal Forner")
+  click_each(tab, ["No trees", "No ridges", "Count The old town"])
+  set_heights(tab, 13, 15)
+  click_each(tab, ["No more buildings", "Look at Escola"] + finish + ["Look at Dipòsit"] + finish)
+  tab.click("Look at Escola")
+  expect standby(tab)
+    == ["If Escola goes down: join through Dipòsit, with no mast, aiming at 103°."]
+  expect text_of(tab, "#standby-hints > span")
+    == "The old town With your heights: from 52 to 296 m, 13–15 m tall"
+}

@@ -75,9 +75,12 @@ test "both edges can be typed or slid past each other, and neither changes the o
   expect text_of(tab, "#obstacles span") == "Trees from 40 to 200 m, 5–8 m tall"
 }
 
-test "both edges of a far-off stretch have their commas" {
+test "both edges of a far-off stretch have their commas, but not in its buttons' names" {
   tab = start_at("Mas Nou")
   tab.click("Look at Ermita")
   add_stretch(tab, "trees", (1000, 1200), 1, 2)
   expect text_of(tab, "#obstacles span") == "Trees from 1,000 to 1,200 m, 1–2 m tall"
+  expect ["first", "last"].map(
+    it => tab.attribute(css("#obstacles button:{it}-of-type"), "aria-label")
+  ) == [some("Change Trees from 1000 to 1200 m"), some("Remove Trees from 1000 to 1200 m")]
 }
