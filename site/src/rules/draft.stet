@@ -4,7 +4,6 @@ import ./mast { passes_over }
 import ./network { Outages, Relay }
 import ./obstacle { Height, Obstacle }
 import ./plan { Spot }
-import ./roof { Roof }
 import ./survey { Sighting, Survey }
 
 // An obstacle that's in the form, which opened with `start` while her roof was at `from`. `stated`
@@ -19,36 +18,38 @@ pub data Draft {
   opens_with_both_edges: Bool = false,
 }
 
-// The obstacle that the form's four figures describe, unless one is missing or refused. For a
-// point, the two edges are the same.
-pub fn Draft.read(
-  self,
-  roof: Roof,
-  edge: Int?,
-  other_edge: Int?,
-  first: Int?,
-  second: Int?,
-) -> Obstacle? {
-  claim (result is not none)
-    == (is_within(edge, 1, roof.distance_to(@toward) - 1)
-      and is_within(other_edge, 1, roof.distance_to(@toward) - 1)
-      and is_within(first, 1, 200)
-      and is_within(second, 1, 200))
-  claim if result is some(it) {
+// What the form's four figures come to. If several are refused, it's the first in the form.
+pub type Reading = accepted(Obstacle) | bad_distance | bad_other_edge | bad_heights
+
+// A figure is none if it's missing or no whole number. For a point, the two edges are the same.
+pub fn Draft.read(self, distance: Int?, other_edge: Int?, first: Int?, second: Int?) -> Reading {
+  spec length = @from.distance_to(@toward.spot())
+  spec has_distance = is_within(distance, 1, length - 1)
+  spec has_edges = has_distance and is_within(other_edge, 1, length - 1)
+  spec has_heights = is_within(first, 1, 200) and is_within(second, 1, 200)
+  claim match result {
+    :bad_distance => not has_distance
+    :bad_other_edge => has_distance and not has_edges
+    :bad_heights => has_edges and not has_heights
+    :accepted(_) => has_edges and has_heights
+  }
+
+  claim if result is :accepted(it) {
     it.kind == @start.kind
-      and are_in_either_order(edge, other_edge, it.distance, it.far_edge())
+      and are_in_either_order(distance, other_edge, it.distance, it.far_edge())
       and are_in_either_order(first, second, it.shortest, it.tallest)
   }
 
-  (shortest, tallest) = try in_order(first, second)
-  (one, other) = (try @on_line(roof, edge), try @on_line(roof, other_edge))
-  Obstacle {
+  one = @edge_at(distance) else return :bad_distance
+  other = @edge_at(other_edge) else return :bad_other_edge
+  (shortest, tallest) = in_order(first, second) else return :bad_heights
+  :accepted(Obstacle {
     kind: @start.kind,
     distance: min(one, other),
     depth: (one - other).abs(),
     shortest,
     tallest,
-  }
+  })
 }
 
 spec fn is_within(figure: Int?, low: Int, high: Int) -> Bool {
@@ -60,12 +61,11 @@ spec fn are_in_either_order(first: Int?, second: Int?, low: Int, high: Int) -> B
 }
 
 // The greatest distance that the form takes, which is just short of the relay.
-pub fn Draft.farthest(self, roof: Roof) -> Int { roof.distance_to(@toward) - 1 }
+pub fn Draft.farthest(self) -> Int { @from.distance_to(@toward.spot()) - 1 }
 
-// The distance, unless it's refused.
-pub fn Draft.on_line(self, roof: Roof, distance: Int?) -> Int? {
-  meters = try distance
-  if 1 <= meters <= @farthest(roof) { meters } else { none }
+fn Draft.edge_at(self, figure: Int?) -> Int? {
+  meters = try figure
+  if 1 <= meters <= @farthest() { meters } else { none }
 }
 
 // The shortest and the tallest estimate, unless either figure is refused.
@@ -112,7 +112,7 @@ pub fn with_draft(take survey: Survey, draft: Draft) -> Survey {
   }
 
   obstacle = draft.stated else return survey
-  if obstacle.far_edge() > draft.farthest(survey.roof) { return survey }
+  if obstacle.far_edge() >= survey.roof.distance_to(draft.toward) { return survey }
   if draft.replaces is some(saved) {
     survey.remove(Sighting { toward: draft.toward, obstacle: saved })
   }
@@ -136,7 +136,8 @@ pub proof fn no_typed_height_is_lost(
   first: Int,
   second: Int,
 ) {
-  claim if draft.read(survey.roof, edge, other_edge, first, second) is some(stated)
+  require draft.from == survey.roof.spot
+  claim if draft.read(edge, other_edge, first, second) is :accepted(stated)
       and with_draft(survey, Draft { ..draft, stated }) returns saved
       and advise(saved, outages) returns advice {
     every it in advice.prospects {

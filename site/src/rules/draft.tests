@@ -1,4 +1,4 @@
-import ./plan { Spot }
+import ./roof { Roof }
 
 // It's 500 m from the town hall.
 const home = Roof { spot: Spot { x: 1680, y: 1360 }, height: 700 }
@@ -19,19 +19,24 @@ fn surveyed() -> Survey {
 }
 
 test "the figures are read up to their limits, and the heights in either order" {
-  expect changing_pines.read(home, 499, 499, 200, 1)
-    == Obstacle { kind: :trees, distance: 499, shortest: 1, tallest: 200 }
-  (distance, first, second) = each((0, 5, 8), (500, 5, 8), (80, 0, 8), (80, 5, 201))
-  expect changing_pines.read(home, distance, distance, first, second) is none
+  expect changing_pines.read(499, 499, 200, 1)
+    == :accepted(Obstacle { kind: :trees, distance: 499, shortest: 1, tallest: 200 })
+  (distance, first, second, refusal) = each(
+    (0, 5, 8, Reading.bad_distance),
+    (500, 5, 8, Reading.bad_distance),
+    (80, 0, 8, Reading.bad_heights),
+    (80, 5, 201, Reading.bad_heights),
+  )
+  expect changing_pines.read(distance, distance, first, second) == refusal
 }
 
 test "the edges are read in either order, and each has the limits of a distance" {
   (edge, other_edge) = each((1, 499), (499, 1))
-  expect changing_pines.read(home, edge, other_edge, 9, 14)
-    == Obstacle { ..pines, distance: 1, depth: 498 }
+  expect changing_pines.read(edge, other_edge, 9, 14)
+    == :accepted(Obstacle { ..pines, distance: 1, depth: 498 })
   refused = each(some(0), some(500), none)
-  expect changing_pines.read(home, edge, refused, 9, 14) is none
-  expect changing_pines.read(home, refused, other_edge, 9, 14) is none
+  expect changing_pines.read(edge, refused, 9, 14) == :bad_other_edge
+  expect changing_pines.read(refused, other_edge, 9, 14) == :bad_distance
 }
 
 test "changing an obstacle leaves its twin toward another relay" {

@@ -2,7 +2,7 @@
 import browser
 import widgets/range_slider { Range }
 import ../rules/draft { Draft, Thumb, in_order, with_thumb }
-import ../rules/obstacle { max_height }
+import ../rules/obstacle { Obstacle, max_height }
 import ../visit
 import ../words
 import ./meters_field { Entry, MetersField, sender }
@@ -17,17 +17,12 @@ pub view ObstacleForm(draft: Draft) {
   var first = Entry.of(draft.start.shortest)
   var second = Entry.of(draft.start.tallest)
 
-  live farthest = draft.farthest(visit.survey.roof)
+  live farthest = draft.farthest()
 
   // Only an empty field makes a point, and not a mistake in it.
   live other_edge = if @edge.is_empty { @distance.meters() } else { @edge.meters() }
-  live stated = draft.read(
-    visit.survey.roof,
-    @distance.meters(),
-    @other_edge,
-    @first.meters(),
-    @second.meters(),
-  )
+  live reading = draft.read(@distance.meters(), @other_edge, @first.meters(), @second.meters())
+  live stated: Obstacle? = if @reading is :accepted(it) { it } else { none }
 
   task preview {
     restart on @stated
@@ -49,14 +44,11 @@ pub view ObstacleForm(draft: Draft) {
       class.danger={@stated is none or not visit.pictured.is_offered()}
       role="status"
     >
-      if draft.on_line(visit.survey.roof, @distance.meters()) is none {
-        "Give a distance from 1 to {words.distance(@farthest)}, which is just short of the relay."
-      } else if draft.on_line(visit.survey.roof, @other_edge) is none {
-        "Give the other edge in whole meters, from 1 to {words.distance(@farthest)}, or leave it empty."
-      } else if @stated is none {
-        "Give both heights in whole meters, from 1 to {max_height}. If in doubt, round up."
-      } else {
-        "{words.caption(visit.pictured)}."
+      match @reading {
+        :bad_distance => "Give a distance from 1 to {words.distance(@farthest)}, which is just short of the relay."
+        :bad_other_edge => "Give the other edge in whole meters, from 1 to {words.distance(@farthest)}, or leave it empty."
+        :bad_heights => "Give both heights in whole meters, from 1 to {max_height}. If in doubt, round up."
+        :accepted(_) => "{words.caption(visit.pictured)}."
       }
     </p>
     <div class="row">
