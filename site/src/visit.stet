@@ -1,12 +1,13 @@
-// The page's state: the survey, the network's outages, and the advice that follows from them.
+// The page's state: the notebook, the advice that follows from it, and the relay that's on show.
+// form/form.stet has the form's.
 import storage
 import extra/undo
+import ./focus
+import ./form/form
 import ./rules/advice { advise }
-import ./rules/draft { Draft, with_draft }
-import ./rules/hints { Hint, hints_toward }
+import ./rules/hints { hints_toward }
 import ./rules/network { Link, Relay, gateway }
 import ./rules/notebook { Notebook }
-import ./rules/obstacle { Kind, Obstacle }
 import ./rules/plan { Spot }
 import ./rules/prospect { assess }
 import ./rules/roof { Roof }
@@ -15,8 +16,6 @@ import ./rules/survey { Question, Sighting }
 live saved = storage.slot("notebook", Notebook {}, on.outside_change: follow_other_tab())
 live notebook = @saved.value
 var history = undo.History<Notebook>.new()
-
-pub var draft: Draft? = none
 
 // A relay that she has chosen to look at, in place of the advised one.
 var opened: Relay? = none
@@ -28,7 +27,7 @@ pub live survey = if @trial is some(to) { @notebook.survey.with_roof(to) } else 
 pub live is_placed = @notebook.is_placed
 
 // The form hides her answers, so she wouldn't see one go, and nothing would bring it back.
-pub live can_undo = @history.can_undo() and @draft is none
+pub live can_undo = @history.can_undo() and form.draft is none
 pub live is_fresh = @notebook == Notebook {}
 pub live outages = @notebook.outages
 pub live flips = @notebook.flips()
@@ -46,13 +45,13 @@ pub live hints = hints_toward(@shown.relay, @survey, @shown.line)
 pub live standby = @advice.standby(@shown.relay, @outages)
 pub live is_following_advice = @opened is none or @opened == @advice.relay()
 
-// The side view shows how things would stand if the draft were saved.
-live pictured_survey = if @draft is some(it) { with_draft(@survey, it) } else { @survey }
+// The side view shows how things would stand if the form were saved.
+live pictured_survey = form.applied_to(@survey)
 pub live pictured = assess(@shown.relay, @pictured_survey, @outages)
 pub live pictured_obstacles = @pictured_survey.obstacles_toward(@shown.relay)
 
 // An open form is about the line on show, and whatever it replaces is still in the survey.
-tested claim if @draft is some(it) {
+tested claim if form.draft is some(it) {
   it.from == @survey.roof.spot
     and it.toward == @shown.relay
     and if it.replaces is some(obstacle) {
@@ -90,33 +89,27 @@ pub fn take_back() {
 pub fn start_over() {
   change(it => it = Notebook {})
   forget_unsaved()
-  focus_step()
+  focus.on_step()
 }
 
 fn follow_other_tab() {
   // Undoing now would erase the other tab's work.
   @history.clear()
+  catch_up()
+}
+
+// After an outage or another tab's change, the page goes back to the advice, unless a form stays
+// open.
+fn catch_up() {
   drop_trial()
-  keep_form_if_usable()
+  form.keep_if_usable(@notebook, @advice)
+  @opened = form.draft?.toward
 }
 
-// A half-filled form stays open for as long as its roof stays put and its relay can be used.
-// Otherwise the page goes back to the advice.
-fn keep_form_if_usable() {
-  form = @draft else return forget_unsaved()
-  @opened = form.toward
-  if not (@is_placed and form.from == @survey.roof.spot and @shown.can_be_surveyed()) {
-    return forget_unsaved()
-  }
-
-  // If the one that she's changing has gone, she's now describing a new one.
-  if form.replaces is some(obstacle)
-      and not @survey.sightings.has(Sighting { toward: form.toward, obstacle }) {
-    @draft = Draft { ..form, replaces: none }
-  }
+fn forget_unsaved() {
+  form.drop()
+  (@opened, @trial) = (none, none)
 }
-
-fn forget_unsaved() { (@draft, @opened, @trial) = (none, none, none) }
 
 pub fn set_roof(to: Roof) {
   @trial = none
@@ -143,85 +136,47 @@ pub fn set_placed(is_done: Bool) {
 }
 
 pub fn open(relay: Relay) {
-  if relay != @shown.relay { @draft = none }
+  if relay != @shown.relay { form.drop() }
   @opened = relay
-  focus_step()
+  focus.on_step()
 }
 
 pub fn follow_advice() {
   forget_unsaved()
-  focus_step()
+  focus.on_step()
 }
-
-// Each step replaces the guide's buttons, so the focus goes to its heading.
-fn focus_step() { Window.focus("step") }
 
 pub fn set_power(relay: Relay, is_on: Bool) {
   change(it => it.outages.set_power(relay, is_on))
-  keep_form_if_usable()
+  catch_up()
 }
 
 pub fn set_link(link: Link, is_working: Bool) {
   change(it => it.outages.set_link(link, is_working))
-  keep_form_if_usable()
+  catch_up()
 }
 
 pub fn finish(question: Question) {
   change(it => it.survey.finish(question))
-  focus_step()
+  focus.on_step()
 }
 
 pub fn reopen(question: Question) {
   change(it => it.survey.reopen(question))
-  focus_step()
+  focus.on_step()
 }
 
 pub fn remove(sighting: Sighting) {
   change(it => it.survey.remove(sighting))
-  focus_step()
+  focus.on_step()
 }
 
-// Opens the form for a new obstacle, a third of the way along.
-pub fn describe(kind: Kind) {
-  open_form(Obstacle { kind, distance: @shown.line.length() / 3, shortest: 5, tallest: 8 })
-}
-
-pub fn pick(hint: Hint) { open_form(hint.obstacle, with_both_edges: true) }
-
-// A point's other edge is left empty, so that a new distance moves it.
-pub fn change_answer(answer: Obstacle) {
-  open_form(answer, replaces: answer, with_both_edges: answer.depth > 0)
-}
-
-fn open_form(start: Obstacle, replaces: Obstacle? = none, with_both_edges: Bool = false) {
-  @draft = Draft {
-    from: @survey.roof.spot,
-    toward: @shown.relay,
-    start,
-    stated: start,
-    replaces,
-    opens_with_both_edges: with_both_edges,
-  }
-
-  focus_step()
-}
-
-pub fn revise_draft(revised: Obstacle?) {
-  if edit @draft is some(it) { it.stated = revised }
-}
-
-pub fn save_draft(final: Obstacle) {
-  it = @draft else return
+pub fn save_form() {
   was_offered = @shown.is_offered()
-  is_saved = change(book => book.survey = with_draft(book.survey, Draft { ..it, stated: final }))
+  is_saved = change(it => it.survey = form.applied_to(it.survey))
   if not is_saved { return }
-  close_draft()
+  form.close()
 
   // An obstacle that rules a relay out moves her on to the next.
   if was_offered and not @shown.is_offered() { follow_advice() }
-}
-
-pub fn close_draft() {
-  @draft = none
-  focus_step()
 }

@@ -2,21 +2,13 @@
 import ./advice { advise }
 import ./mast { passes_over }
 import ./network { Outages, Relay }
-import ./obstacle { Height, Obstacle }
+import ./obstacle { Height, Kind, Obstacle }
 import ./plan { Spot }
 import ./survey { Sighting, Survey }
 
-// An obstacle that's in the form, which opened with `start` while her roof was at `from`. `stated`
-// is what would be saved, and is none while a figure is refused. `replaces` is the saved one that
-// it started from, if any. Unless it `opens_with_both_edges`, the second field starts empty.
-pub data Draft {
-  from: Spot,
-  toward: Relay,
-  start: Obstacle,
-  stated: Obstacle?,
-  replaces: Obstacle? = none,
-  opens_with_both_edges: Bool = false,
-}
+// What an open form is about: one kind of obstacle, on the line from her roof's spot to a relay.
+// `replaces` is the saved one that she's changing, if any.
+pub data Draft { from: Spot, toward: Relay, kind: Kind, replaces: Obstacle? = none }
 
 // What the form's four figures come to. If several are refused, it's the first in the form.
 pub type Reading = accepted(Obstacle) | bad_distance | bad_other_edge | bad_heights
@@ -35,7 +27,7 @@ pub fn Draft.read(self, distance: Int?, other_edge: Int?, first: Int?, second: I
   }
 
   claim if result is :accepted(it) {
-    it.kind == @start.kind
+    it.kind == @kind
       and are_in_either_order(distance, other_edge, it.distance, it.far_edge())
       and are_in_either_order(first, second, it.shortest, it.tallest)
   }
@@ -44,7 +36,7 @@ pub fn Draft.read(self, distance: Int?, other_edge: Int?, first: Int?, second: I
   other = @edge_at(other_edge) else return :bad_other_edge
   (shortest, tallest) = in_order(first, second) else return :bad_heights
   :accepted(Obstacle {
-    kind: @start.kind,
+    kind: @kind,
     distance: min(one, other),
     depth: (one - other).abs(),
     shortest,
@@ -96,12 +88,13 @@ pub fn with_thumb(first: Int?, second: Int?, thumb: Thumb, meters: Int) -> (Int?
   if thumb == first_thumb { (meters, second) } else { (first, meters) }
 }
 
-// The survey as it would be if the draft were saved. One that's refused changes nothing.
-pub fn with_draft(take survey: Survey, draft: Draft) -> Survey {
+// The survey once the form is saved. `stated` is none if a figure is refused, which changes
+// nothing.
+pub fn with_draft(take survey: Survey, draft: Draft, stated: Obstacle?) -> Survey {
   claim result.roof == old survey.roof and result.answered == old survey.answered
 
   // It counts toward the draft's relay, and only the one that she was changing makes way for it.
-  claim if draft.stated is some(new) and new.far_edge() < result.roof.distance_to(draft.toward) {
+  claim if stated is some(new) and new.far_edge() < result.roof.distance_to(draft.toward) {
     every it: Sighting {
       result.sightings.has(it)
         == (it == Sighting { toward: draft.toward, obstacle: new }
@@ -111,7 +104,7 @@ pub fn with_draft(take survey: Survey, draft: Draft) -> Survey {
     result.sightings == old survey.sightings
   }
 
-  obstacle = draft.stated else return survey
+  obstacle = stated else return survey
   if obstacle.far_edge() >= survey.roof.distance_to(draft.toward) { return survey }
   if draft.replaces is some(saved) {
     survey.remove(Sighting { toward: draft.toward, obstacle: saved })
@@ -138,7 +131,7 @@ pub proof fn no_typed_height_is_lost(
 ) {
   require draft.from == survey.roof.spot
   claim if draft.read(edge, other_edge, first, second) is :accepted(stated)
-      and with_draft(survey, Draft { ..draft, stated }) returns saved
+      and with_draft(survey, draft, stated) returns saved
       and advise(saved, outages) returns advice {
     every it in advice.prospects {
       if it.relay == draft.toward and it.status is :open(_) | :works {

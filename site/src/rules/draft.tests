@@ -4,13 +4,7 @@ import ./roof { Roof }
 const home = Roof { spot: Spot { x: 1680, y: 1360 }, height: 700 }
 const pines = Obstacle { kind: :trees, distance: 80, shortest: 9, tallest: 14 }
 
-const changing_pines = Draft {
-  from: home.spot,
-  toward: :town_hall,
-  start: pines,
-  stated: pines,
-  replaces: pines,
-}
+const changing_pines = Draft { from: home.spot, toward: :town_hall, kind: :trees, replaces: pines }
 
 fn surveyed() -> Survey {
   var survey = Survey(home)
@@ -41,13 +35,13 @@ test "the edges are read in either order, and each has the limits of a distance"
 
 test "changing an obstacle leaves its twin toward another relay" {
   taller = Obstacle { ..pines, tallest: 16 }
-  after = with_draft(surveyed(), Draft { ..changing_pines, stated: taller })
+  after = with_draft(surveyed(), changing_pines, taller)
   expect after.obstacles_toward(:town_hall) == [taller]
   expect after.obstacles_toward(:school) == [pines]
 }
 
 test "a change that's refused doesn't cost her the obstacle that she was changing" {
   beyond = each(Obstacle { ..pines, distance: 500 }, Obstacle { ..pines, depth: 420 })
-  expect with_draft(surveyed(), Draft { ..changing_pines, stated: beyond }) == surveyed()
-  expect with_draft(surveyed(), Draft { ..changing_pines, stated: none }) == surveyed()
+  expect with_draft(surveyed(), changing_pines, beyond) == surveyed()
+  expect with_draft(surveyed(), changing_pines, none) == surveyed()
 }

@@ -1,8 +1,8 @@
 // The panel that leads the villager from her roof to a recommendation.
 import icons { Icon }
+import ../form/form { ObstacleForm }
 import ../visit
 import ../words
-import ./obstacle_form { ObstacleForm }
 import ./placing { Placing }
 import ./questions { Questions }
 import ./recommendation { Recommendation }
@@ -14,8 +14,8 @@ pub view Guide() {
     return
   }
 
-  if visit.draft is some(draft) {
-    <ObstacleForm draft={draft}/>
+  if form.draft is not none {
+    <ObstacleForm outcome={visit.pictured} on.save={visit.save_form()}/>
     return
   }
 

@@ -1,5 +1,6 @@
 // Things that may be on the line. Picking one fills in the form, for her to check.
 import icons { Icon }
+import ../form/form
 import ../rules/hints { Hint, Source }
 import ../rules/network { Relay }
 import ../visit
@@ -14,7 +15,11 @@ pub view HintList(title: Str, found: [Hint]) {
     for i, hint in found key i {
       <button
         aria-label="Count {name(hint)}"
-        on.click={if event.click_count <= 1 { visit.pick(hint) }}
+        on.click={
+          if event.click_count <= 1 {
+            form.open_suggested(visit.survey.roof, visit.shown.relay, hint.obstacle)
+          }
+        }
       >
         <Icon name={icon(hint.obstacle.kind)}/>
         <span>

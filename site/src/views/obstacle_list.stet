@@ -1,5 +1,6 @@
 // What she has said stands on the line to one relay, with the clearance at each.
 import icons { Icon }
+import ../form/form
 import ../rules/obstacle { Kind, Obstacle }
 import ../rules/prospect { Prospect }
 import ../visit
@@ -43,7 +44,7 @@ pub view ObstacleList(prospect: Prospect) {
           <button
             class="ghost icon small"
             aria-label="Change {name}"
-            on.click={visit.change_answer(it)}
+            on.click={form.open_saved(visit.survey.roof, seen)}
           >
             <Icon name={icons.pencil}/>
           </button>
@@ -67,5 +68,7 @@ fn spoken_name(it: Obstacle) -> Text {
 }
 
 pub view AddButton(kind: Kind, ...button) {
-  <button on.click={visit.describe(kind)} ...><Icon name={icons.plus}/>"Add {kind.one}"</button>
+  <button on.click={form.open_new(visit.survey.roof, visit.shown.relay, kind)} ...>
+    <Icon name={icons.plus}/>"Add {kind.one}"
+  </button>
 }

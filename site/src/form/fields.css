@@ -1,4 +1,3 @@
-form { --gap: 1rem; max-width: none }
 fieldset { display: grid; gap: 0.5rem; margin: 0; padding: 0; border: 0 }
 legend { margin-bottom: 0.4rem; padding: 0; font-weight: 600 }
 .entry { display: flex; align-items: center; gap: 0.5rem }

@@ -1,0 +1,1 @@
+form { --gap: 1rem; max-width: none }
