@@ -3,14 +3,15 @@ import browser
 import widgets/range_slider { Range }
 import ../rules/draft { Thumb, in_order, with_thumb }
 import ../rules/obstacle { max_height }
-import ./meters_field { Entry, MetersField, sender }
+import ./meters_field { Entry, MetersField }
+import ./sender { sender }
 
 // The slider covers the usual heights, and grows if a taller one is typed.
 const usual_max_height = 40
 const low_thumb = "Minimum"
 
 // Typing or sliding one never changes the other, so either may hold the nearer edge.
-pub view DistanceFields(edit distance: Entry, edit edge: Entry, farthest: Int) {
+pub view EdgeFields(edit distance: Entry, edit edge: Entry, farthest: Int) {
   <fieldset>
     <legend>"How far from your roof?"</legend>
     <div class="edges">
@@ -25,28 +26,30 @@ pub view DistanceFields(edit distance: Entry, edit edge: Entry, farthest: Int) {
         "m"
       </div>
     </div>
-    <input
-      type="range"
-      aria-label="Distance along the line"
-      min="1"
-      max={farthest}
-      value={@distance.meters() else 1}
-      on.input={@distance = Entry.of(value)}
-      on.change={@distance = Entry.of(value)}
-    />
-    <input
-      type="range"
-      aria-label="Other edge along the line"
-      min="1"
-      max={farthest}
-      value={@edge.meters() else @distance.meters() else 1}
-      on.input={@edge = Entry.of(value)}
-      on.change={@edge = Entry.of(value)}
+    <EdgeSlider label="Distance" entry={edit @distance} farthest={farthest}/>
+    <EdgeSlider
+      label="Other edge"
+      entry={edit @edge}
+      farthest={farthest}
+      resting={@distance.meters()}
     />
     <small class="muted">
       "For a wood, a long ridge or a street, give both edges. For one thing, a distance will do."
     </small>
   </fieldset>
+}
+
+// While its field has no figure, the thumb is at `resting`, or else at the roof.
+view EdgeSlider(label: Str, edit entry: Entry, farthest: Int, resting: Int? = none) {
+  <input
+    type="range"
+    aria-label="{label} along the line"
+    min="1"
+    max={farthest}
+    value={@entry.meters() else resting else 1}
+    on.input={@entry = Entry.of(value)}
+    on.change={@entry = Entry.of(value)}
+  />
 }
 
 // Typing or sliding one never changes the other, so either field may hold the taller figure.

@@ -11,7 +11,7 @@ import ../rules/prospect { Prospect }
 import ../rules/roof { Roof }
 import ../rules/survey { Sighting, Survey }
 import ../words
-import ./fields { DistanceFields, HeightFields }
+import ./fields { EdgeFields, HeightFields }
 import ./meters_field { Entry }
 
 // What the form is about, while it's open.
@@ -97,7 +97,7 @@ pub view ObstacleForm(outcome: Prospect, on.save) {
     on.keydown.escape={close()}
   >
     <h2 id="step" tabindex="-1">"{about.kind.label} toward {about.toward.label}"</h2>
-    <DistanceFields distance={edit @distance} edge={edit @other_edge} farthest={farthest}/>
+    <EdgeFields distance={edit @distance} edge={edit @other_edge} farthest={farthest}/>
     <HeightFields first={edit @first_height} second={edit @second_height}/>
     <p
       id="effect"

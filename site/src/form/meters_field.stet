@@ -1,5 +1,6 @@
 // A field for a figure in whole meters.
 import browser
+import ./sender { sender }
 
 // A browser drops a comma, so 30,5 would pass for 305. Stet reads `number` from the keys instead,
 // but forgets a comma that she types over a selection, or that she deletes a digit after. So
@@ -24,10 +25,6 @@ fn retyped(typed: Str, key: Str?, text: Str) -> Text {
   if key == "," { return "{text}," }
   guess: Text = if key is some(it) { typed + it } else { typed.first_bytes(max(typed.size - 1, 0)) }
   if text != "" and guess.replace(",", "") == text { guess } else { text }
-}
-
-pub fn sender(event: EventHandle) -> HTMLInputElement {
-  browser.event_of(event)?.target?.as<HTMLInputElement>() else panic("a field sent this")
 }
 
 pub view MetersField(edit entry: Entry, on.typed, ...input) {
