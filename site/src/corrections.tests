@@ -1,18 +1,11 @@
 // A correction gives all of a marked wood, ridge or group of buildings her heights.
 import test_tabs { BrowserTab }
-import ./helpers { add_stretch, click_each, heading, start_at, text_of }
-
-with test_tabs
-
-const finish = ["No more trees", "No ridges", "No buildings"]
-
-fn set_heights(tab: BrowserTab, one: Int, other: Int) {
-  tab.type("One estimate", "{one}")
-  tab.type("Other estimate", "{other}")
-  tab.click("Save")
+import ./helpers {
+  add_stretch, click_each, finish_questions, heading, save_heights, skip_to_buildings, start_at,
+  suggested, text_of,
 }
 
-fn suggested(tab: BrowserTab) -> Text { text_of(tab, "#hints strong, #hints small") }
+with test_tabs
 
 const the_pines = "The Pujol pines | On the plan: from 92 to 261 m, 14–20 m tall"
 
@@ -23,8 +16,8 @@ test "a wood that she has corrected counts from edge to edge, and isn't suggeste
   expect text_of(tab, "#passed-over span")
     == "Dipòsit. Clearing the trees from 92 to 261 m would take 23 pole sections, and the most is 6."
   click_each(tab, ["Review Dipòsit", "Change Trees from 92 to 261 m"])
-  set_heights(tab, 8, 10)
-  click_each(tab, finish)
+  save_heights(tab, 8, 10)
+  finish_questions(tab, has_trees: true)
   expect text_of(tab, "#mast > strong, #obstacles span, #obstacles small")
     == "4.5 m mast | Trees from 92 to 261 m, 8–10 m tall | Clear by 0.1 m"
   expect suggested(tab) == ""
@@ -34,19 +27,19 @@ test "trimming or widening a wood, and lowering it, leaves the warning" {
   tab = start_at("Can Pujol")
   tab.click("Count The Pujol pines")
   tab.type("Other edge", "200")
-  set_heights(tab, 8, 10)
-  click_each(tab, finish)
+  save_heights(tab, 8, 10)
+  finish_questions(tab, has_trees: true)
   expect text_of(tab, "#mast > strong") == "4.5 m mast" and suggested(tab) == the_pines
   tab.click("Change Trees from 92 to 200 m")
   tab.type("Distance", "50")
   tab.type("Other edge", "300")
-  set_heights(tab, 2, 3)
+  save_heights(tab, 2, 3)
   expect text_of(tab, "#mast > strong") == "No mast" and suggested(tab) == the_pines
 }
 
 test "one meter in the old town is enough for a match" {
   tab = start_at("Cal Forner")
-  click_each(tab, ["No trees", "No ridges"])
+  skip_to_buildings(tab)
   add_stretch(tab, "a building", (40, 56), 8, 13)
   expect suggested(tab) == "The old town | On the plan: from 57 to 285 m, 8–12 m tall"
   tab.click("Change Building from 40 to 56 m")
@@ -57,11 +50,13 @@ test "one meter in the old town is enough for a match" {
 
 fn with_a_taller_old_town() -> BrowserTab {
   tab = start_at("Cal Forner")
-  click_each(tab, ["No trees", "No ridges", "Count The old town"])
-  set_heights(tab, 13, 15)
+  skip_to_buildings(tab)
+  tab.click("Count The old town")
+  save_heights(tab, 13, 15)
   tab.click("No more buildings")
   expect text_of(tab, "#mast > strong") == "9 m mast" and suggested(tab) == ""
-  click_each(tab, ["Look at Dipòsit", "No trees", "No ridges", "No buildings"])
+  tab.click("Look at Dipòsit")
+  finish_questions(tab)
   tab
 }
 
@@ -78,21 +73,23 @@ test "buildings that she made taller toward one relay are as tall on the line to
 test "a lower correction leaves the plan's warning on other lines, unless it stands on them" {
   tab = with_a_taller_old_town()
   click_each(tab, ["Look at Ajuntament", "Change Building from 57 to 285 m"])
-  set_heights(tab, 3, 4)
+  save_heights(tab, 3, 4)
   tab.click("Look at Dipòsit")
   expect suggested(tab) == "The old town | On the plan: from 52 to 296 m, 8–12 m tall"
-  click_each(tab, ["Power at Molí", "Look at Molí", "No trees", "No ridges"])
+  click_each(tab, ["Power at Molí", "Look at Molí"])
+  skip_to_buildings(tab)
   expect text_of(tab, "#obstacles span") == "Building from 57 to 285 m, 3–4 m tall"
   expect suggested(tab) == ""
 }
 
 test "of several corrections, the one with the tallest estimate gives both heights" {
   tab = start_at("Cal Forner")
-  click_each(tab, ["No trees", "No ridges"])
+  skip_to_buildings(tab)
   for (shortest, tallest) in each([(13, 13), (4, 14)], [(4, 14), (13, 13)]) {
     add_stretch(tab, "a building", (57, 285), shortest, tallest)
   }
 
-  click_each(tab, ["Look at Dipòsit", "No trees", "No ridges"])
+  tab.click("Look at Dipòsit")
+  skip_to_buildings(tab)
   expect suggested(tab) == "The old town | With your heights: from 52 to 296 m, 4–14 m tall"
 }

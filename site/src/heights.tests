@@ -1,7 +1,8 @@
 // Whatever she does to the height fields, what she sees is what's saved.
 import test_tabs { BrowserTab, css, wait }
 import ./helpers {
-  click_each, finish, form_figures, heading, open_phone, sheet, start_at, text_of, thumb_x,
+  click_each, finish_questions, form_figures, heading, open_phone, sheet, start_at, text_of,
+  thumb_x,
 }
 
 with test_tabs
@@ -27,7 +28,8 @@ test "the low thumb leaves a tallest estimate that she has only just typed" {
     tab.pointer_up()
   }
 
-  finish(tab)
+  tab.click("Save")
+  finish_questions(tab, has_trees: true)
   expect sheet(tab) == "Trees at 40 m, 3–12 m tall | 6 m mast"
 }
 

@@ -1,5 +1,7 @@
 // Steps that several files of page tests share.
+import json
 import test_tabs { BrowserTab, css, open_blank_tab, open_tab, wait }
+import ./rules/notebook { Notebook }
 
 pub fn text_of(tab: BrowserTab, selector: Str) -> Text { tab.texts(css(selector)).join(" | ") }
 
@@ -60,10 +62,30 @@ pub fn click_each(tab: BrowserTab, labels: [Str]) {
   for label in labels { tab.click(label) }
 }
 
+// From the question on trees. Its button reads differently if any count on the line.
+pub fn skip_to_buildings(tab: BrowserTab, has_trees: Bool = false) {
+  click_each(tab, [if has_trees { "No more trees" } else { "No trees" }, "No ridges"])
+}
+
+// Says that there's nothing more, to all three questions.
+pub fn finish_questions(tab: BrowserTab, has_trees: Bool = false) {
+  skip_to_buildings(tab, has_trees: has_trees)
+  tab.click("No buildings")
+}
+
+fn type_heights(tab: BrowserTab, one: Int, other: Int) {
+  tab.type("One estimate", "{one}")
+  tab.type("Other estimate", "{other}")
+}
+
+pub fn save_heights(tab: BrowserTab, one: Int, other: Int) {
+  type_heights(tab, one, other)
+  tab.click("Save")
+}
+
 pub fn fill_in(tab: BrowserTab, distance: Int, shortest: Int, tallest: Int) {
   tab.type("Distance", "{distance}")
-  tab.type("One estimate", "{shortest}")
-  tab.type("Other estimate", "{tallest}")
+  type_heights(tab, shortest, tallest)
   tab.press("tab")
 }
 
@@ -100,14 +122,16 @@ pub fn form_figures(tab: BrowserTab) -> List<Text> {
   ["Distance", "Other edge", "One estimate", "Other estimate"].map(it => tab.value(it))
 }
 
-// Saves the trees that are in the form, and says that there's nothing more.
-pub fn finish(tab: BrowserTab) {
-  click_each(tab, ["Save", "No more trees", "No ridges", "No buildings"])
-}
-
 // The sheet's answers, and then its mast.
 pub fn sheet(tab: BrowserTab) -> Text {
   "{text_of(tab, "#obstacles span")} | {text_of(tab, "#mast > strong")}"
+}
+
+// The name of each suggestion, and then its details.
+pub fn suggested(tab: BrowserTab) -> Text { text_of(tab, "#hints strong, #hints small") }
+
+pub fn saved_notebook(tab: BrowserTab) -> Notebook {
+  json.try_decode<Notebook>(tab.stored(:local, "notebook") else "") else panic("nothing is saved")
 }
 
 // How many pixels from a slider's left end the middle of its thumb is, or would be at `value`.
@@ -133,7 +157,7 @@ pub fn go_to(tab: BrowserTab, screen: Screen) {
       tab.type("Distance", "30,5")
       tab.type("Other estimate", "12.5")
     }
-    :sheet => click_each(tab, ["No more trees", "No ridges", "No buildings"])
+    :sheet => finish_questions(tab, has_trees: true)
   }
 
   // Whatever comes next is a separate press.

@@ -1,5 +1,8 @@
 import test_tabs { css }
-import ./helpers { add, click_each, corners, form_figures, fill_in, heading, start_at, text_of }
+import ./helpers {
+  add, click_each, corners, fill_in, finish_questions, form_figures, heading, save_heights,
+  skip_to_buildings, start_at, suggested, text_of,
+}
 
 with test_tabs
 
@@ -19,7 +22,7 @@ test "a hint fills in the form, and counts only once it's saved" {
 
 test "a recommendation warns of what the plan shows and she left out" {
   tab = start_at("Cal Forner")
-  click_each(tab, ["No trees", "No ridges", "No buildings"])
+  finish_questions(tab)
   expect text_of(tab, "#hints strong") == "The old town"
   click_each(tab, ["Count The old town", "Save"])
   expect text_of(tab, "#mast > strong") == "4.5 m mast" and tab.count(css("#hints")) == 0
@@ -31,23 +34,21 @@ test "one low tree doesn't silence the warning about a whole wood" {
   expect text_of(tab, "#obstacles span") == "Trees at 121 m, 5–8 m tall"
   expect heading(tab) == "Any trees toward Dipòsit?"
   expect text_of(tab, "#hints strong") == "The Pujol pines"
-  click_each(tab, ["No more trees", "No ridges", "No buildings"])
+  finish_questions(tab, has_trees: true)
   expect heading(tab) == "Yes! Join through Dipòsit"
   expect text_of(tab, "#mast > strong") == "1.5 m mast"
-  expect text_of(tab, "#hints strong, #hints small")
-    == "The Pujol pines | On the plan: from 92 to 261 m, 14–20 m tall"
+  expect suggested(tab) == "The Pujol pines | On the plan: from 92 to 261 m, 14–20 m tall"
 }
 
 // The old town calls for 3 sections. Her building calls for none at 250 m, and for 3 at 100 m.
 test "something else in the same place removes a warning only if it needs as tall a mast" {
   tab = start_at("Cal Forner")
-  click_each(tab, ["No trees", "No ridges"])
+  skip_to_buildings(tab)
   add(tab, "a building", 250, 8, 12)
   tab.click("No more buildings")
   expect heading(tab) == "Yes! Join through Ajuntament"
   expect text_of(tab, "#mast > strong") == "No mast"
-  expect text_of(tab, "#hints strong, #hints small")
-    == "The old town | On the plan: from 57 to 285 m, 8–12 m tall"
+  expect suggested(tab) == "The old town | On the plan: from 57 to 285 m, 8–12 m tall"
   tab.click("Change Building at 250 m")
   tab.type("Distance", "100")
   tab.click("Save")
@@ -57,14 +58,12 @@ test "something else in the same place removes a warning only if it needs as tal
 test "a hint that she has corrected goes, for as long as the correction stands" {
   tab = start_at("Can Pujol")
   tab.click("Count The Pujol pines")
-  tab.type("One estimate", "8")
-  tab.type("Other estimate", "10")
-  click_each(tab, ["Save", "No more trees", "No ridges", "No buildings"])
+  save_heights(tab, 8, 10)
+  finish_questions(tab, has_trees: true)
   expect heading(tab) == "Yes! Join through Dipòsit"
   expect tab.count(css("#hints")) == 0
   tab.click("Remove Trees from 92 to 261 m")
-  expect text_of(tab, "#hints strong, #hints small")
-    == "The Pujol pines | On the plan: from 92 to 261 m, 14–20 m tall"
+  expect suggested(tab) == "The Pujol pines | On the plan: from 92 to 261 m, 14–20 m tall"
 }
 
 test "a low tree doesn't silence what she saw toward another relay" {
@@ -72,11 +71,10 @@ test "a low tree doesn't silence what she saw toward another relay" {
   add(tab, "trees", 20, 30, 30)
   add(tab, "trees", 20, 30, 30)
   add(tab, "trees", 25, 2, 3)
-  click_each(tab, ["No more trees", "No ridges", "No buildings"])
+  finish_questions(tab, has_trees: true)
   expect heading(tab) == "Yes! Join through Escola"
   expect text_of(tab, "#mast > strong") == "7.5 m mast"
-  expect text_of(tab, "#hints strong, #hints small")
-    == "The trees toward Ajuntament | From your answers: at 15 m, 30 m tall"
+  expect suggested(tab) == "The trees toward Ajuntament | From your answers: at 15 m, 30 m tall"
   tab.click("Count The trees toward Ajuntament")
   expect tab.value("Distance") == "15" and tab.value("Other edge") == "15"
 }

@@ -2,7 +2,7 @@
 import json
 import random
 import test_tabs { BrowserTab, css, open_tab }
-import ./helpers { add, start_at }
+import ./helpers { add, skip_to_buildings, start_at }
 import ./rules/houses { House }
 import ./rules/network { Relay }
 import ./rules/notebook { Notebook }
@@ -31,8 +31,7 @@ test "two obstacles that stand close together both have a label that can be read
   tab = start_at("Can Pujol")
   tab.resize(each(1280, 390), 800)
   add(tab, "trees", 40, 8, 11)
-  tab.click("No more trees")
-  tab.click("No ridges")
+  skip_to_buildings(tab, has_trees: true)
   add(tab, "a building", 48, 6, 9)
   expect_readable(tab)
   expect tab.texts(css(".obstacle text")) == ["8–11 m", "6–9 m"]

@@ -1,5 +1,5 @@
 import test_tabs { css }
-import ./helpers { click_each, start_at }
+import ./helpers { finish_questions, start_at }
 
 with test_tabs
 
@@ -22,7 +22,7 @@ test "every step fits a small phone" {
 
 test "the printout has the figures and any warning, but no switches" {
   tab = start_at("Cal Forner")
-  click_each(tab, ["No trees", "No ridges", "No buildings"])
+  finish_questions(tab)
   expect tab.is_visible("The network today") and tab.is_visible("Print")
   tab.set_printing(true)
   expect tab.is_visible("Aim at 84°") and tab.is_visible("The old town")

@@ -1,9 +1,7 @@
 import test_tabs { css }
-import ./helpers { add, click_each, heading, start_at, text_of }
+import ./helpers { add, finish_questions, heading, start_at, text_of }
 
 with test_tabs
-
-const nothing_in_the_way = ["No trees", "No ridges", "No buildings"]
 
 // The pines call for 22.68 sections.
 test "she's told why the page moved on, and can go back and put it right" {
@@ -39,10 +37,10 @@ test "an offline relay can be looked at, but isn't asked about" {
 
 test "a farther relay is recommended if its mast turns out shorter" {
   tab = start_at("Can Pujol")
-  click_each(tab, nothing_in_the_way)
+  finish_questions(tab)
   add(tab, "trees", 40, 8, 11)
   tab.click("Try Ajuntament for a shorter mast")
-  click_each(tab, nothing_in_the_way)
+  finish_questions(tab)
   expect heading(tab) == "Yes! Join through Ajuntament"
   add(tab, "a building", 219, 9, 12)
   expect heading(tab) == "Ajuntament would work too"

@@ -1,6 +1,6 @@
 // The figures here were worked out apart from the page, with the textbook's formula in floats.
 import test_tabs { css }
-import ./helpers { add, altitude_at, click_each, fill_in, heading, number, start_at, text_of }
+import ./helpers { add, altitude_at, fill_in, finish_questions, heading, number, start_at, text_of }
 
 with test_tabs
 
@@ -107,7 +107,7 @@ test "the taller figure is kept though it was typed first" {
   expect text_of(tab, "#effect") == "So far, clear with a 6 m mast."
   if each(true, false) { tab.click("Save") } else { tab.press("enter") }
   expect text_of(tab, "#obstacles span") == "Trees at 40 m, 8–12 m tall"
-  click_each(tab, ["No more trees", "No ridges", "No buildings"])
+  finish_questions(tab, has_trees: true)
   expect text_of(tab, "#mast > strong, #mast > span")
     == "6 m mast | 4 sections of 1.5 m | Dish 13 m above ground"
 }

@@ -1,10 +1,10 @@
 // An obstacle counts on every line that passes within 2 m of it.
-import json
 import random
 import test_tabs { BrowserTab, css, open_tab }
-import ./helpers { add, add_stretch, click_each, heading, start_at, text_of }
-import ./rules/notebook { Notebook }
-import ./rules/survey { Sighting }
+import ./helpers {
+  add, add_stretch, click_each, finish_questions, heading, saved_notebook, skip_to_buildings,
+  start_at, suggested, text_of,
+}
 
 with test_tabs
 
@@ -24,12 +24,11 @@ test "trees that she stated toward one relay count toward another behind it" {
   expect text_of(tab, "#obstacles .origin") == "Stated toward Ajuntament, at 100 m"
   expect text_of(tab, ".obstacle text") == "10–12 m" and tab.count(css(".sighting")) == 1
   expect not tab.has_text(css(".guide"), "From your answers")
-  click_each(tab, ["No more trees", "No ridges", "No buildings"])
+  finish_questions(tab, has_trees: true)
   expect heading(tab) == "Yes! Join through Molí"
   expect text_of(tab, "#mast > strong") == "7.5 m mast"
   expect text_of(tab, "#obstacles small") == "Clear by 0.7 m"
-  expect text_of(tab, "#hints strong, #hints small")
-    == "The old town | On the plan: from 57 to 285 m, 8–12 m tall"
+  expect suggested(tab) == "The old town | On the plan: from 57 to 285 m, 8–12 m tall"
 }
 
 // Those of Ajuntament and Molí, which are the nearest relay and the seventh.
@@ -57,7 +56,8 @@ test "trees count up to 2 m from a line, and are only suggested once they're mov
   tab = start_at("Can Pujol")
   tab.click("Look at Ajuntament")
   add(tab, "trees", 3, 12, 15)
-  click_each(tab, ["Look at Escola", "No more trees", "No ridges", "No buildings"])
+  tab.click("Look at Escola")
+  finish_questions(tab, has_trees: true)
   expect heading(tab) == "Yes! Join through Escola"
   expect text_of(tab, "#mast > strong") == "9 m mast"
   expect text_of(tab, "#obstacles span") == "Trees at 2 m, 12–15 m tall"
@@ -65,15 +65,15 @@ test "trees count up to 2 m from a line, and are only suggested once they're mov
   tab.type("Distance", "4")
   click_each(tab, ["Save", "Look at Escola"])
   expect text_of(tab, "#mast > strong") == "7.5 m mast" and tab.count(css("#obstacles")) == 0
-  expect text_of(tab, "#hints strong, #hints small")
-    == "The trees toward Ajuntament | From your answers: at 3 m, 12–15 m tall"
+  expect suggested(tab) == "The trees toward Ajuntament | From your answers: at 3 m, 12–15 m tall"
 }
 
 test "an obstacle still counts, and can be removed, while its own relay is off" {
   tab = start_at("Cal Forner")
   click_each(tab, ["Power at Molí", "Look at Molí"])
   add(tab, "trees", 100, 10, 12)
-  click_each(tab, ["Power at Molí", "No more trees", "No ridges", "No buildings"])
+  tab.click("Power at Molí")
+  finish_questions(tab, has_trees: true)
   expect heading(tab) == "Yes! Join through Ajuntament"
   expect text_of(tab, "#mast > strong, #obstacles .origin")
     == "4.5 m mast | Stated toward Molí, at 100 m"
@@ -128,10 +128,11 @@ test "a stretch counts on another line as far as it's within 2 m, and the rest i
 
 test "a house next door counts toward a relay 50° away, and not toward one 106° away" {
   tab = start_at("Can Pujol")
-  click_each(tab, ["No trees", "No ridges"])
+  skip_to_buildings(tab)
   add_stretch(tab, "a building", (1, 10), 10, 12)
   expect text_of(tab, "#caption") == "So far, clear with a 6 m mast"
-  click_each(tab, ["Look at Ajuntament", "No trees", "No ridges"])
+  tab.click("Look at Ajuntament")
+  skip_to_buildings(tab)
   expect tab.count(css("#obstacles")) == 0 and text_of(tab, "#hints strong") == "The grain store"
   expect text_of(tab, "#caption") == "So far, clear with no mast"
   click_each(tab, ["Ermita – Castell", "Look at Castell"])
@@ -145,7 +146,7 @@ test "a row on another relay's list says all that removing it takes away" {
   set_time_limit(120s)
   tab = start_at("Cal Forner")
   add_stretch(tab, "trees", (1, 50), 10, 12)
-  click_each(tab, ["No more trees", "No ridges", "No buildings"])
+  finish_questions(tab, has_trees: true)
   expect text_of(tab, "#mast > strong") == "6 m mast"
   expect text_of(tab, "#obstacles span") == "Trees from 1 to 50 m, 10–12 m tall"
   expect not tab.has_text(css("#obstacles"), "Stated toward") and not tab.is_visible(removes_all)
@@ -194,12 +195,12 @@ test "whichever row she removes, on whichever list, she could read there all tha
     add_stretch(tab, "trees", (near, near + 20 * rng.below(3)), 1, 1 + rng.below(5))
   }
 
-  given = saved_answers(tab)
+  given = saved_notebook(tab).survey.sightings
   for relay in relays {
     tab.click("Look at {relay}")
     for i, row in tab.texts(css("#obstacles li")) {
       tab.click(css("#obstacles li:nth-child({i + 1}) button:last-of-type"))
-      left = saved_answers(tab)
+      left = saved_notebook(tab).survey.sightings
       [gone] = given.filter(it => not left.has(it)) else panic("just one answer should go")
       (near, far) = (gone.obstacle.distance, gone.obstacle.far_edge())
       place: Text = if near == far { "at {near} m" } else { "from {near} to {far} m" }
@@ -215,10 +216,4 @@ test "whichever row she removes, on whichever list, she could read there all tha
   }
 
   expect cut_short > 0
-}
-
-fn saved_answers(tab: BrowserTab) -> List<Sighting> {
-  saved =
-    json.try_decode<Notebook>(tab.stored(:local, "notebook") else "") else panic("nothing is saved")
-  saved.survey.sightings
 }

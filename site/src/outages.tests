@@ -1,5 +1,5 @@
 import test_tabs { css, open_tab }
-import ./helpers { click_each, fill_in, heading, start_at, text_of }
+import ./helpers { click_each, fill_in, finish_questions, heading, start_at, text_of }
 import ./rules/network { Relay }
 
 with test_tabs
@@ -22,7 +22,8 @@ test "the table lists every relay, nearest first" {
 
 test "an outage takes a recommendation away, and a detour brings it back" {
   tab = start_at("Can Pujol")
-  click_each(tab, ["No trees", "No ridges", "No buildings", "Ajuntament – Dipòsit"])
+  finish_questions(tab)
+  tab.click("Ajuntament – Dipòsit")
   expect heading(tab) == "Any trees toward Ajuntament?"
   click_each(tab, ["Power at Molí", "Ermita – Castell"])
   expect heading(tab) == "Yes! Join through Dipòsit"

@@ -1,5 +1,5 @@
 import test_tabs { css }
-import ./helpers { click_each, heading, point_on_plan, start_at, text_of }
+import ./helpers { click_each, heading, point_on_plan, skip_to_buildings, start_at, text_of }
 
 with test_tabs
 
@@ -22,7 +22,8 @@ test "a double click answers only one question" {
 
 test "Back asks the last question again" {
   tab = start_at("Can Pujol")
-  click_each(tab, ["No trees", "No ridges", "Back"])
+  skip_to_buildings(tab)
+  tab.click("Back")
   expect heading(tab) == "Any ridges toward Dipòsit?"
 }
 

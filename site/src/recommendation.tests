@@ -1,6 +1,8 @@
 // The figures here were worked out apart from the page, with the textbook's formula in floats.
 import test_tabs { BrowserTab, css }
-import ./helpers { add, click_each, heading, start_at, text_of }
+import ./helpers {
+  add, finish_questions, heading, save_heights, skip_to_buildings, start_at, text_of,
+}
 
 with test_tabs
 
@@ -9,7 +11,7 @@ with test_tabs
 fn past_the_pines() -> BrowserTab {
   tab = start_at("Can Pujol")
   add(tab, "trees", 261, 14, 20)
-  click_each(tab, ["No trees", "No ridges"])
+  skip_to_buildings(tab)
   add(tab, "a building", 219, 9, 12)
   tab.click("No more buildings")
   tab
@@ -46,7 +48,7 @@ test "measuring a doubtful obstacle gives the mast that was promised" {
 
 test "a clear line needs only a bracket, until she remembers a tree" {
   tab = start_at("Can Pujol")
-  click_each(tab, ["No trees", "No ridges", "No buildings"])
+  finish_questions(tab)
   expect text_of(tab, "#mast > strong") == "No mast" and tab.count(css("#mast .section")) == 0
   expect tab.is_visible("Tilt 3.4° up")
   expect text_of(tab, "#path")
@@ -59,9 +61,8 @@ test "a clear line needs only a bracket, until she remembers a tree" {
 test "a fresh page leads to a sheet, with a tip on what to measure" {
   tab = start_at("Can Pujol")
   tab.click("Count The Pujol pines")
-  tab.type("One estimate", "8")
-  tab.type("Other estimate", "10")
-  click_each(tab, ["Save", "No more trees", "No ridges", "No buildings"])
+  save_heights(tab, 8, 10)
+  finish_questions(tab, has_trees: true)
   expect heading(tab) == "Yes! Join through Dipòsit"
   expect text_of(tab, "#mast > strong, #mast > span")
     == "4.5 m mast | 3 sections of 1.5 m | Dish 11.5 m above ground"

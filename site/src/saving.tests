@@ -1,5 +1,5 @@
 import test_tabs { css, open_tab }
-import ./helpers { add, click_each, heading, start_at, text_of }
+import ./helpers { add, click_each, heading, start_at, suggested, text_of }
 
 with test_tabs
 
@@ -149,6 +149,5 @@ test "an answer that was saved before there were stretches loads as a point" {
   )
   tab.reload()
   expect text_of(tab, "#mast > strong, #obstacles span") == "No mast | Trees at 261 m, 8–10 m tall"
-  expect text_of(tab, "#hints strong, #hints small")
-    == "The Pujol pines | On the plan: from 92 to 261 m, 14–20 m tall"
+  expect suggested(tab) == "The Pujol pines | On the plan: from 92 to 261 m, 14–20 m tall"
 }

@@ -2,8 +2,8 @@
 import random
 import test_tabs { BrowserTab, css, wait }
 import ./helpers {
-  Screen, all_she_gave, bring_to_middle, click_each, finish, form_figures, go_to, open_phone, sheet,
-  text_of, thumb_x,
+  Screen, all_she_gave, bring_to_middle, click_each, finish_questions, form_figures, go_to,
+  open_phone, sheet, text_of, thumb_x,
 }
 
 with test_tabs
@@ -34,7 +34,8 @@ test "a swipe up from any of the form's sliders scrolls, and leaves the figures 
     expect form_figures(tab) == ["40", "", "5", "12"]
   }
 
-  finish(tab)
+  tab.click("Save")
+  finish_questions(tab, has_trees: true)
   expect sheet(tab) == "Trees at 40 m, 5–12 m tall | 6 m mast"
 }
 

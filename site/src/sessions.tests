@@ -1,8 +1,7 @@
 // Long sessions of random steps, against a plain list of what she has said.
-import json
 import random
 import test_tabs { BrowserTab, css }
-import ./helpers { fill_in, heading, start_at, text_of }
+import ./helpers { fill_in, heading, saved_notebook, start_at, text_of }
 import ./rules/hints { hints_toward }
 import ./rules/houses { House }
 import ./rules/mast { Line }
@@ -48,13 +47,13 @@ test "whatever she does, the page keeps just what she said, and each sheet clear
   var rng = random.new(seed)
   var said = Said { house }, earlier = List<(Said, Notebook)>(), sheets = 0
   for _ in 0..60 {
-    (before, saved_before) = (copy said, saved(tab))
+    (before, saved_before) = (copy said, saved_notebook(tab))
     step = steps[rng.below(steps.size)]
     match step {
       :undo => if earlier.pop() is some((was, notebook)) {
         tab.click("Undo")
         said = was
-        expect saved(tab) == notebook
+        expect saved_notebook(tab) == notebook
       }
       :reload => {
         tab.reload()
@@ -62,7 +61,7 @@ test "whatever she does, the page keeps just what she said, and each sheet clear
       }
       else => {
         take_step(tab, step, edit said, edit rng)
-        if saved(tab) != saved_before { earlier.push((before, saved_before)) }
+        if saved_notebook(tab) != saved_before { earlier.push((before, saved_before)) }
       }
     }
 
@@ -146,10 +145,6 @@ fn describe(tab: BrowserTab, toward: Relay, kind: Kind, edit rng: random.Rng) ->
   }
 }
 
-fn saved(tab: BrowserTab) -> Notebook {
-  json.try_decode<Notebook>(tab.stored(:local, "notebook") else "") else panic("nothing is saved")
-}
-
 fn relay_shown(tab: BrowserTab) -> Relay? {
   title = heading(tab)
   Relay.all.first_where(it => title.contains(it.label))
@@ -175,7 +170,7 @@ fn name(it: Seen) -> Text {
 }
 
 fn expect_saved(tab: BrowserTab, said: Said) {
-  survey = saved(tab).survey
+  survey = saved_notebook(tab).survey
   seen = survey.sightings.map(it => Seen {
     toward: it.toward,
     kind: it.obstacle.kind,
@@ -204,7 +199,7 @@ fn expect_listed(tab: BrowserTab, said: Said, relay: Relay) {
     expect heading(tab) == "Any {kind.plural} toward {relay.label}?"
   }
 
-  survey = saved(tab).survey
+  survey = saved_notebook(tab).survey
   likely = hints_toward(relay, survey, survey.roof.line_to(relay))
     .filter(it => asked is none or it.obstacle.kind == asked)
   shown = tab.texts(css("#hints small"))
@@ -217,7 +212,7 @@ fn expect_listed(tab: BrowserTab, said: Said, relay: Relay) {
 // The textbook's formula in floats, which shares nothing with the rules but the line's altitudes.
 fn expect_sheet(tab: BrowserTab, said: Said, relay: Relay) {
   expect Kind.all.all(kind => said.answered.has((relay, kind)))
-  line = saved(tab).survey.roof.line_to(relay)
+  line = saved_notebook(tab).survey.roof.line_to(relay)
   seen = seen_toward(said, relay)
   sections = fewest_sections(line, seen) else panic("no mast will do")
 
@@ -233,7 +228,7 @@ fn expect_sheet(tab: BrowserTab, said: Said, relay: Relay) {
 
 // No relay here has its path through another, but for the gateway and Molí's through Dipòsit.
 fn expect_standby(tab: BrowserTab, said: Said, down: Relay) {
-  notebook = saved(tab)
+  notebook = saved_notebook(tab)
   off = notebook.outages.relays + [down]
   best = Relay.all
     .filter(it => Kind.all.all(kind => said.answered.has((it, kind))))

@@ -1,10 +1,10 @@
 // The relay to turn to when the sheet's own goes down.
 import test_tabs { BrowserTab, css, open_tab }
-import ./helpers { click_each, heading, start_at, text_of }
+import ./helpers {
+  click_each, finish_questions, heading, save_heights, skip_to_buildings, start_at, text_of,
+}
 
 with test_tabs
-
-const finish = ["No trees", "No ridges", "No buildings"]
 
 const no_standby = "No standby if Dipòsit goes down."
 
@@ -12,12 +12,6 @@ const town_hall =
   "If Dipòsit goes down: join through Ajuntament, with a 7.5 m mast, aiming at 323°."
 
 const school = "If Dipòsit goes down: join through Escola, with a 7.5 m mast, aiming at 282°."
-
-fn set_heights(tab: BrowserTab, one: Int, other: Int) {
-  tab.type("One estimate", "{one}")
-  tab.type("Other estimate", "{other}")
-  tab.click("Save")
-}
 
 // The line that follows her way to the internet, and any button that offers a standby.
 fn standby(tab: BrowserTab) -> List<Text> {
@@ -35,8 +29,8 @@ fn expect_sheet(tab: BrowserTab, expected: [Str]) {
 fn with_one_relay() -> BrowserTab {
   tab = start_at("Can Pujol")
   tab.click("Count The Pujol pines")
-  set_heights(tab, 2, 3)
-  click_each(tab, ["No more trees", "No ridges", "No buildings"])
+  save_heights(tab, 2, 3)
+  finish_questions(tab, has_trees: true)
   expect_sheet(tab, [no_standby, "Try Ajuntament as a standby"])
   tab
 }
@@ -45,7 +39,8 @@ fn with_two_relays() -> BrowserTab {
   tab = with_one_relay()
   tab.click("Try Ajuntament as a standby")
   expect heading(tab) == "Any trees toward Ajuntament?" and tab.is_focused(css(".guide h2"))
-  click_each(tab, ["Count The almond trees", "Save", "No more trees", "No ridges"])
+  click_each(tab, ["Count The almond trees", "Save"])
+  skip_to_buildings(tab, has_trees: true)
   tab.click("Back to Dipòsit")
   expect_sheet(tab, [no_standby, "Try Ajuntament as a standby"])
   tab.click("Try Ajuntament as a standby")
@@ -57,7 +52,7 @@ fn with_two_relays() -> BrowserTab {
 
 fn set_grain_store(tab: BrowserTab, tallest: Int) {
   click_each(tab, ["Look at Ajuntament", "Change Building from 206 to 259 m"])
-  set_heights(tab, 9, tallest)
+  save_heights(tab, 9, tallest)
 }
 
 test "with one relay there's no standby, and the button that offers one isn't printed" {
@@ -80,7 +75,8 @@ test "a second relay is the standby once it's finished, on a wide screen, a phon
 test "the shortest mast and then the nearer relay wins, as her answers and the switches change" {
   set_time_limit(120s)
   tab = with_two_relays()
-  click_each(tab, ["Look at Escola"] + finish)
+  tab.click("Look at Escola")
+  finish_questions(tab)
   expect text_of(tab, "#mast > strong, #aim > strong") == "7.5 m mast | Aim at 282°"
   expect standby(tab) == ["If Escola goes down: join through Dipòsit, with no mast, aiming at 69°."]
   tab.click("Back to Dipòsit")
@@ -115,7 +111,10 @@ test "the gateway has no standby, and offers none, though another relay works" {
 // Once Molí is back on, it and the two other relays near Mas Nou all hang off Dipòsit.
 test "a relay whose only path is through the sheet's is neither named nor offered" {
   tab = start_at("Mas Nou")
-  click_each(tab, ["Power at Molí", "Look at Molí"] + finish + ["Look at Dipòsit"] + finish)
+  click_each(tab, ["Power at Molí", "Look at Molí"])
+  finish_questions(tab)
+  tab.click("Look at Dipòsit")
+  finish_questions(tab)
   expect tab.texts(css("#relays .badge")).count(it => it.starts_with("Works")) == 2
   expect standby(tab) == [no_standby, "Try Ajuntament as a standby"]
   tab.click("Ermita – Castell")
@@ -125,14 +124,18 @@ test "a relay whose only path is through the sheet's is neither named nor offere
 
 test "the standby follows what she says in another tab" {
   tab = with_one_relay()
-  click_each(open_tab("/"), ["Look at Escola"] + finish)
+  other = open_tab("/")
+  other.click("Look at Escola")
+  finish_questions(other)
   expect_sheet(tab, [school])
 }
 
 // With no mast, the link to Ajuntament would run into the grain store.
 test "the standby comes with the warnings of its own sheet, on paper too, until they're counted" {
   tab = with_one_relay()
-  click_each(tab, ["Try Ajuntament as a standby"] + finish + ["Look at Dipòsit"])
+  tab.click("Try Ajuntament as a standby")
+  finish_questions(tab)
+  tab.click("Look at Dipòsit")
   expect_sheet(tab, [town_hall.replace("a 7.5 m mast", "no mast")])
   for is_printing in [true, false] {
     tab.set_printing(is_printing)
@@ -152,9 +155,13 @@ test "the standby comes with the warnings of its own sheet, on paper too, until 
 
 test "the standby's warnings have the heights that she gave toward a third relay" {
   tab = start_at("Cal Forner")
-  click_each(tab, ["No trees", "No ridges", "Count The old town"])
-  set_heights(tab, 13, 15)
-  click_each(tab, ["No more buildings", "Look at Escola"] + finish + ["Look at Dipòsit"] + finish)
+  skip_to_buildings(tab)
+  tab.click("Count The old town")
+  save_heights(tab, 13, 15)
+  click_each(tab, ["No more buildings", "Look at Escola"])
+  finish_questions(tab)
+  tab.click("Look at Dipòsit")
+  finish_questions(tab)
   tab.click("Look at Escola")
   expect standby(tab)
     == ["If Escola goes down: join through Dipòsit, with no mast, aiming at 103°."]

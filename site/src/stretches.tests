@@ -1,6 +1,6 @@
 // An obstacle that has two edges.
 import test_tabs { css }
-import ./helpers { add_stretch, click_each, fill_in, heading, start_at, text_of }
+import ./helpers { add_stretch, fill_in, finish_questions, heading, start_at, text_of }
 
 with test_tabs
 
@@ -8,7 +8,7 @@ test "a wood calls for the mast of its worst meter, and is one answer to change 
   tab = start_at("Mas Nou")
   tab.click("Look at Ermita")
   add_stretch(tab, "trees", (900, 560), 12, 14)
-  click_each(tab, ["No more trees", "No ridges", "No buildings"])
+  finish_questions(tab, has_trees: true)
   expect text_of(tab, "#mast > strong") == "9 m mast"
   expect text_of(tab, "#obstacles span, #obstacles small")
     == "Trees from 560 to 900 m, 12–14 m tall | Clear by 0.4 m"

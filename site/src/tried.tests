@@ -1,18 +1,16 @@
 // No sheet depends on a switch that she flipped without saying so.
 import random
 import test_tabs { css }
-import ./helpers { click_each, heading, start_at, text_of }
+import ./helpers { finish_questions, heading, start_at, text_of }
 import ./rules/network { Link, Relay }
 
 with test_tabs
-
-const finish = ["No trees", "No ridges", "No buildings"]
 
 test "a sheet names the repair that it depends on, after a reload and on paper" {
   sentence = "Worked out with changes that you tried: Ermita – Castell on."
   tab = start_at("L’Obaga")
   tab.click("Ermita – Castell")
-  click_each(tab, finish)
+  finish_questions(tab)
   tab.reload()
   expect heading(tab) == "Yes! Join through Mas Roig"
     and text_of(tab, "#mast > strong") == "No mast"
@@ -45,7 +43,9 @@ test "whichever switches she flips, each sheet names just those that differ from
   set_time_limit(120s)
   var rng = random.new(each(0..4))
   tab = start_at("Can Pujol")
-  click_each(tab, finish + ["Look at Ajuntament"] + finish)
+  finish_questions(tab)
+  tab.click("Look at Ajuntament")
+  finish_questions(tab)
   all = switches()
   fresh = all.map(it => tab.is_checked(it.0))
 

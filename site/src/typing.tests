@@ -1,6 +1,6 @@
 // A figure is saved as the number that she typed, or refused.
 import test_tabs { BrowserTab, open_blank_tab }
-import ./helpers { click_each, finish, sheet, start_at, text_of }
+import ./helpers { click_each, finish_questions, sheet, start_at, text_of }
 
 with test_tabs
 
@@ -14,7 +14,8 @@ test "a decimal comma is refused in Other edge" {
   expect text_of(tab, "#effect")
     == "Give the other edge in whole meters, from 1 to 363 m, or leave it empty."
   tab.type("Other edge", "31")
-  finish(tab)
+  tab.click("Save")
+  finish_questions(tab, has_trees: true)
   expect sheet(tab) == "Trees from 31 to 250 m, 5–10 m tall | 4.5 m mast"
 }
 
@@ -69,7 +70,8 @@ test "Other edge is empty, or is refused, for as long as she leaves it so" {
   tab.click("Power at Celler")
   expect tab.is_disabled("Save")
   tab.type("Other edge", "")
-  finish(tab)
+  tab.click("Save")
+  finish_questions(tab, has_trees: true)
   expect sheet(tab) == "Trees at 40 m, 5–8 m tall | 1.5 m mast"
 }
 
