@@ -4,48 +4,45 @@ import ./plan { Spot }
 import ./roof { Roof, is_free }
 import ./survey { Sighting }
 
-fn found(survey: Survey, relay: Relay) -> List<(Source, Int)> {
-  hints_toward(relay, survey, survey.roof.line_to(relay))
-    .map(it => (it.source, Int(it.obstacle.distance)))
+// Each suggestion's source, its two edges and its tallest estimate.
+fn suggested(survey: Survey, relay: Relay) -> List<(Source, Int, Int, Int)> {
+  hints_toward(relay, survey, survey.roof.line_to(relay)).map(it => {
+    (it.source, Int(it.obstacle.distance), it.obstacle.far_edge(), Int(it.obstacle.tallest))
+  })
 }
 
 fn pines(toward: Relay, distance: Int) -> Sighting {
   Sighting { toward, obstacle: Obstacle { kind: :trees, distance, shortest: 9, tallest: 14 } }
 }
 
-fn edges(survey: Survey, relay: Relay) -> List<(Source, Int, Int)> {
-  hints_toward(relay, survey, survey.roof.line_to(relay))
-    .map(it => (it.source, Int(it.obstacle.distance), it.obstacle.far_edge()))
-}
-
 // The distances come from trying every meter of each landmark in floats, apart from this code.
 test "each landmark on the line is offered from its first meter to its last, nearest first" {
   survey = Survey(House.pujol.roof())
-  expect edges(survey, :water_tower) == [(:plan(:pujol_pines), 92, 261)]
-  expect edges(survey, :town_hall)
-    == [(:plan(:almond_trees), 60, 160), (:plan(:grain_store), 206, 259)]
-  expect edges(survey, :school).is_empty()
+  expect suggested(survey, :water_tower) == [(:plan(:pujol_pines), 92, 261, 20)]
+  expect suggested(survey, :town_hall)
+    == [(:plan(:almond_trees), 60, 160, 7), (:plan(:grain_store), 206, 259, 12)]
+  expect suggested(survey, :school).is_empty()
 }
 
 test "a landmark that her house stands in starts beyond her yard" {
   survey = Survey(Roof { spot: Spot { x: 1850, y: 1230 }, height: 700 })
-  expect edges(survey, :water_tower) == [(:plan(:pujol_pines), 10, 54)]
+  expect suggested(survey, :water_tower) == [(:plan(:pujol_pines), 10, 54, 20)]
 }
 
 test "a hint goes once she has put the same kind of thing there, needing as tall a mast" {
   var survey = Survey(House.pujol.roof())
   survey.add(pines(:town_hall, 206))
-  expect found(survey, :town_hall).size == 2
+  expect suggested(survey, :town_hall).size == 2
   survey.add(pines(:town_hall, 100))
-  expect found(survey, :town_hall) == [(:plan(:grain_store), 206)]
+  expect suggested(survey, :town_hall) == [(:plan(:grain_store), 206, 259, 12)]
 }
 
 // From here, the town hall and the school are 2° apart, and the winery is 20° from the school.
 test "what she saw toward one relay is offered toward another that lies the same way" {
   var survey = Survey(Roof { spot: Spot { x: 1750, y: 900 }, height: 700 })
   survey.add(pines(:town_hall, 100))
-  expect found(survey, :school).first() == (:seen_toward(:town_hall), 100)
-  expect not found(survey, each(Relay.winery, Relay.mill)).any(it => it.0 is :seen_toward(_))
+  expect suggested(survey, :school).first() == (:seen_toward(:town_hall), 100, 100, 14)
+  expect not suggested(survey, each(Relay.winery, Relay.mill)).any(it => it.0 is :seen_toward(_))
 }
 
 // From here, the mill is 2° from the town hall, and the old town is on the way. So from 50 m on,
@@ -56,10 +53,10 @@ test "a hint that only repeats another is held back, until that one goes" {
   var survey = Survey(north_of_forner)
   house = Obstacle { kind: :building, distance: 100, shortest: 8, tallest: 12 }
   survey.add(Sighting { toward: :mill, obstacle: house })
-  expect found(survey, :town_hall) == [(:plan(:old_town), 69)]
+  expect suggested(survey, :town_hall) == [(:plan(:old_town), 69, 279, 12)]
   shed = Obstacle { kind: :building, distance: 69, depth: 210, shortest: 3, tallest: 3 }
   survey.add(Sighting { toward: :town_hall, obstacle: shed })
-  expect found(survey, :town_hall) == [(:seen_toward(:mill), 100)]
+  expect suggested(survey, :town_hall) == [(:seen_toward(:mill), 100, 100, 12)]
 }
 
 // Toward the town hall, these call for 4 sections at 115 m, and for 5 at 100 m.
@@ -67,11 +64,11 @@ test "a hint isn't held back by one as tall that needs a shorter mast" {
   var survey = Survey(north_of_forner)
   survey.add(pines(:mill, 115))
   survey.add(pines(:mill, 100))
-  expect found(survey, :town_hall).map(it => it.1) == [69, 100, 115]
+  expect suggested(survey, :town_hall).map(it => it.1) == [69, 100, 115]
 }
 
 fn is_suggested(survey: Survey, relay: Relay, source: Source) -> Bool {
-  found(survey, relay).any(it => it.0 == source)
+  suggested(survey, relay).any(it => it.0 == source)
 }
 
 // The line is in the Pujol pines from 92 m to 261 m.
@@ -104,7 +101,7 @@ test "an answer that counts on a line isn't suggested there, and can match what 
   var survey = Survey(House.forner.roof())
   house = Obstacle { kind: :building, distance: 100, shortest: 8, tallest: 12 }
   survey.add(Sighting { toward: :mill, obstacle: house })
-  expect found(survey, :town_hall).is_empty()
+  expect suggested(survey, :town_hall).is_empty()
 }
 
 // From a 25 m roof, neither the old town nor a shed in it calls for a mast.
@@ -124,7 +121,8 @@ test "of a marked thing and an answer with the same edges, the taller is listed"
   house = Obstacle { kind: :building, distance: 69, depth: 210, shortest: 9, tallest }
   survey.add(Sighting { toward: :mill, obstacle: house })
   survey.add(Sighting { toward: :mill, obstacle: Obstacle { ..house, kind: :trees } })
-  expect edges(survey, :town_hall) == [(source, 69, 279), (:seen_toward(:mill), 69, 279)]
+  expect suggested(survey, :town_hall)
+    == [(source, 69, 279, max(tallest, 12)), (:seen_toward(:mill), 69, 279, tallest)]
 }
 
 // The building at 100 m matches the old town, but is too far from her low one to match that.
@@ -137,7 +135,7 @@ test "a lower hint is listed once the taller one in its place has been matched" 
     obstacle: Obstacle { ..house, distance: 100, tallest: 14 },
   })
 
-  expect found(survey, :town_hall) == [(:seen_toward(:mill), 69)]
+  expect suggested(survey, :town_hall) == [(:seen_toward(:mill), 69, 69, 10)]
 }
 
 // The building at 60 m is near enough to match her own, but is outside the old town.
@@ -150,7 +148,7 @@ test "of two hints with the same edges, the lower is listed once the taller has 
     obstacle: Obstacle { ..street, distance: 60, depth: 0, tallest: 20 },
   })
 
-  expect edges(survey, :town_hall) == [(:plan(:old_town), 69, 279)]
+  expect suggested(survey, :town_hall) == [(:plan(:old_town), 69, 279, 12)]
 }
 
 fn correct_pines(edit survey: Survey, toward: Relay, tallest: Int) {
@@ -159,23 +157,18 @@ fn correct_pines(edit survey: Survey, toward: Relay, tallest: Int) {
   survey.add(Sighting { toward, obstacle: Obstacle { ..marked.obstacle, shortest: 2, tallest } })
 }
 
-fn heights(survey: Survey, relay: Relay) -> List<(Source, Int)> {
-  hints_toward(relay, survey, survey.roof.line_to(relay))
-    .map(it => (it.source, Int(it.obstacle.tallest)))
-}
-
 test "a correction toward one relay never lowers a warning toward another" {
   var survey = Survey(House.pujol.roof())
   correct_pines(edit survey, :mill, each(10, 20))
-  expect heights(survey, :water_tower) == [(:plan(:pujol_pines), 20)]
+  expect suggested(survey, :water_tower) == [(:plan(:pujol_pines), 92, 261, 20)]
 }
 
 test "a taller correction toward another relay is no warning on a line that she has corrected" {
   var survey = Survey(House.pujol.roof())
   correct_pines(edit survey, :mill, 25)
-  expect heights(survey, :water_tower) == [(:corrected(:pujol_pines), 25)]
+  expect suggested(survey, :water_tower) == [(:corrected(:pujol_pines), 92, 261, 25)]
   survey.add(trees(:water_tower, 92, 261, 10))
-  expect heights(survey, :water_tower).is_empty()
+  expect suggested(survey, :water_tower).is_empty()
 }
 
 // The meters of the line that are in the landmark, beyond her yard.
@@ -221,21 +214,21 @@ fn trees(toward: Relay, near: Int, far: Int, tallest: Int) -> Sighting {
   Sighting { toward, obstacle }
 }
 
-// The edges and the tallest estimate of each hint that comes from her answers.
-fn from_answers(roof: Roof, answers: [Sighting], relay: Relay) -> List<(Int, Int, Int)> {
+// What's suggested once she has given these answers, leaving out what's marked.
+fn from_answers(roof: Roof, answers: [Sighting], relay: Relay) -> List<(Source, Int, Int, Int)> {
   var survey = Survey(roof)
   for it in answers { survey.add(it) }
-  hints_toward(relay, survey, roof.line_to(relay))
-    .filter(it => it.source is :seen_toward(_))
-    .map(it => (Int(it.obstacle.distance), it.obstacle.far_edge(), Int(it.obstacle.tallest)))
+  suggested(survey, relay).filter(it => it.0 is :seen_toward(_))
 }
 
 // From Cal Forner, the water tower is 19° from the town hall. So the line to it is within 2 m of
 // the other's first 6 m, and within 15 m of its first 46.
 test "the meters of a stretch that are within 15 m of a line, and don't count there, are one hint" {
   roof = House.forner.roof()
-  expect from_answers(roof, [trees(:town_hall, 3, 40, 12)], :water_tower) == [(7, 38, 12)]
-  expect from_answers(roof, [trees(:town_hall, 20, 300, 12)], :water_tower) == [(19, 44, 12)]
+  expect from_answers(roof, [trees(:town_hall, 3, 40, 12)], :water_tower)
+    == [(:seen_toward(:town_hall), 7, 38, 12)]
+  expect from_answers(roof, [trees(:town_hall, 20, 300, 12)], :water_tower)
+    == [(:seen_toward(:town_hall), 19, 44, 12)]
   expect from_answers(roof, [trees(:town_hall, 47, 300, 12)], :water_tower).is_empty()
   expect from_answers(roof, [trees(:town_hall, 3, 40, 12)], :mill).is_empty()
 }
@@ -244,7 +237,8 @@ test "the meters of a stretch that are within 15 m of a line, and don't count th
 test "a stretch may match its own suggestion" {
   roof = House.forner.roof()
   expect from_answers(roof, [trees(:town_hall, 3, 40, 2)], :water_tower).is_empty()
-  expect from_answers(roof, [trees(:town_hall, 7, 40, 2)], :water_tower) == [(7, 38, 2)]
+  expect from_answers(roof, [trees(:town_hall, 7, 40, 2)], :water_tower)
+    == [(:seen_toward(:town_hall), 7, 38, 2)]
 }
 
 test "a stretch from her answers is matched by anything with one meter within 15 m of it" {
@@ -266,7 +260,7 @@ test "only the tallest is listed of hints with the same two edges, but not of th
   (far, expected) = each((120, 1), (121, 2))
   answers = [trees(:mill, 100, 120, 10), trees(:mill, 100, far, 14)]
   listed = from_answers(north_of_forner, answers, :town_hall)
-  expect listed.size == expected and listed.last() == (100, far, 14)
+  expect listed.size == expected and listed.last() == (:seen_toward(:mill), 100, far, 14)
 }
 
 // The roof is in or near something marked. She picks what's suggested toward any relay, and saves
