@@ -1,5 +1,5 @@
 import test_tabs { css, open_tab }
-import ./helpers { click_each, fill_in, finish_questions, heading, start_at, text_of }
+import ./helpers { click_each, finish_questions, heading, start_at, text_of }
 import ./rules/network { Relay }
 
 with test_tabs
@@ -42,33 +42,6 @@ test "with the gateway off, nothing is offered" {
   tab = start_at("Can Pujol")
   click_each(tab, ["Look at Escola", "Power at Ajuntament"])
   expect heading(tab) == "Not from this roof, for now" and tab.count(css(".relay.offline")) == 8
-}
-
-test "a half-filled form outlasts an outage elsewhere, but not its own relay's" {
-  tab = start_at("Mas Nou")
-  tab.click("Add trees")
-  tab.type("Distance", "77")
-  tab.click("Power at Molí")
-  expect heading(tab) == "Trees toward Dipòsit" and tab.value("Distance") == "77"
-  tab.click("Power at Dipòsit")
-  expect heading(tab) == "Any trees toward Ajuntament?"
-}
-
-test "looking at another relay closes the form, so nothing is saved on the wrong line" {
-  tab = start_at("Can Pujol")
-  click_each(tab, ["Add trees", "Look at Escola"])
-  expect heading(tab) == "Any trees toward Escola?" and tab.count(css(".obstacle")) == 0
-}
-
-test "an obstacle counts toward the relay that she was asked about, though the advice has moved on" {
-  tab = start_at("Mas Nou")
-  tab.click("Add trees")
-  fill_in(tab, 77, 3, 4)
-  click_each(tab, ["Power at Molí", "Save"])
-  expect heading(tab) == "Any trees toward Dipòsit?"
-  expect text_of(tab, "#obstacles span") == "Trees at 77 m, 3–4 m tall"
-  tab.click("Back to Mas Roig")
-  expect heading(tab) == "Any trees toward Mas Roig?" and tab.count(css("#obstacles")) == 0
 }
 
 test "with the gateway off, she isn't sent to try a higher roof" {

@@ -1,6 +1,6 @@
 // An obstacle that has two edges.
 import test_tabs { css }
-import ./helpers { add_stretch, fill_in, finish_questions, heading, start_at, text_of }
+import ./helpers { add_stretch, finish_questions, start_at, text_of }
 
 with test_tabs
 
@@ -26,53 +26,6 @@ test "a wood calls for the mast of its worst meter, and is one answer to change 
   tab.reload()
   tab.click("Remove Trees from 560 to 900 m")
   expect text_of(tab, "#mast > strong") == "No mast" and tab.count(css("#obstacles")) == 0
-}
-
-test "an other edge that's off the line, or no whole number, can't be saved" {
-  tab = start_at("Can Pujol")
-  tab.click("Add trees")
-  fill_in(tab, 1, 1, 2)
-  tab.type("Other edge", each("364", "0", "200.5", "-3", "2e"))
-  tab.press("enter")
-  if each(false, true) { tab.click("Power at Celler") }
-  expect heading(tab) == "Trees toward Dipòsit" and tab.is_disabled("Save")
-  expect text_of(tab, "#effect")
-    == "Give the other edge in whole meters, from 1 to 363 m, or leave it empty."
-  expect tab.count(css(".obstacle")) == 0
-  (control, edge) = each(("Other edge", 363), ("Other edge along the line", 300))
-  tab.type(control, "{edge}")
-  tab.click("Save")
-  expect text_of(tab, "#obstacles span") == "Trees from 1 to {edge} m, 1–2 m tall"
-}
-
-test "the same figure in both fields makes a point" {
-  tab = start_at("Can Pujol")
-  add_stretch(tab, "trees", (40, 40), 1, 2)
-  expect text_of(tab, "#obstacles span") == "Trees at 40 m, 1–2 m tall"
-  tab.click("Change Trees at 40 m")
-  expect tab.value("Other edge") == ""
-}
-
-test "both edges can be typed or slid past each other, and neither changes the other" {
-  tab = start_at("Can Pujol")
-  tab.click("Add trees")
-  how = each("", " along the line")
-  tab.type("Distance{how}", "100")
-  expect tab.value("Other edge") == ""
-  for (field, figure, expected) in [
-    ("Other edge", 150, ["100", "150"]),
-    ("Distance", 200, ["200", "150"]),
-    ("Other edge", 40, ["200", "40"]),
-  ] {
-    tab.type("{field}{how}", "{figure}")
-    tab.press("tab")
-    for control in ["", " along the line"] {
-      expect [tab.value("Distance{control}"), tab.value("Other edge{control}")] == expected
-    }
-  }
-
-  tab.click("Save")
-  expect text_of(tab, "#obstacles span") == "Trees from 40 to 200 m, 5–8 m tall"
 }
 
 test "both edges of a far-off stretch have their commas, but not in its buttons' names" {

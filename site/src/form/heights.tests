@@ -1,11 +1,59 @@
 // Whatever she does to the height fields, what she sees is what's saved.
 import test_tabs { BrowserTab, css, wait }
-import ./helpers {
+import ../helpers {
   click_each, finish_questions, form_figures, heading, open_phone, sheet, start_at, text_of,
   thumb_x,
 }
 
 with test_tabs
+
+test "the taller figure is kept though it was typed first" {
+  tab = start_at("Can Pujol")
+  tab.click("Add trees")
+  tab.type("Distance", "40")
+  tab.type("One estimate", "12")
+  tab.press("tab")
+  tab.type("Other estimate", "8")
+  expect text_of(tab, "#effect") == "So far, clear with a 6 m mast."
+  if each(true, false) { tab.click("Save") } else { tab.press("enter") }
+  expect text_of(tab, "#obstacles span") == "Trees at 40 m, 8–12 m tall"
+  finish_questions(tab, has_trees: true)
+  expect text_of(tab, "#mast > strong, #mast > span")
+    == "6 m mast | 4 sections of 1.5 m | Dish 13 m above ground"
+}
+
+test "a figure that's typed below the other leaves that one alone" {
+  tab = start_at("Can Pujol")
+  tab.click("Add trees")
+  tab.type("Distance", "40")
+  tab.type("Other estimate", "3")
+  tab.press("tab")
+  expect tab.value("One estimate") == "5" and tab.value("Other estimate") == "3"
+  tab.click("Save")
+  expect text_of(tab, "#obstacles span") == "Trees at 40 m, 3–5 m tall"
+  expect text_of(tab, "#caption") == "So far, clear with no mast"
+}
+
+test "a height that's out of bounds is never saved as some other height" {
+  tab = start_at("Can Pujol")
+  tab.click("Add trees")
+  tab.type("Other estimate", each("250", "0", "", "12.5"))
+  if each(true, false) { tab.press("enter") } else if tab.is_enabled("Save") { tab.click("Save") }
+  expect heading(tab) == "Trees toward Dipòsit"
+}
+
+test "the slider spans the two figures, in either order and however tall" {
+  tab = start_at("Can Pujol")
+  tab.click("Add trees")
+  tab.type("One estimate", "60")
+  tab.press("tab")
+  expect tab.value("Other estimate") == "8"
+  expect tab.value("Minimum") == "8" and tab.value("Maximum") == "60"
+  tab.type("Other estimate", "3")
+  tab.press("tab")
+  expect tab.value("One estimate") == "60"
+  expect tab.value("Minimum") == "3" and tab.value("Maximum") == "60"
+}
 
 test "the low thumb leaves a tallest estimate that she has only just typed" {
   set_time_limit(120s)

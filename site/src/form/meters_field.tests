@@ -1,6 +1,7 @@
-// A figure is saved as the number that she typed, or refused.
+// Commas and other marks, which all four fields take alike. A figure is saved as the number that
+// she typed, or refused.
 import test_tabs { BrowserTab, open_blank_tab }
-import ./helpers { click_each, finish_questions, sheet, start_at, text_of }
+import ../helpers { click_each, finish_questions, sheet, start_at, text_of }
 
 with test_tabs
 
@@ -62,19 +63,6 @@ fn taken(tab: BrowserTab, field: Str, slider: Str, typed: Str) -> Int? {
   figure
 }
 
-test "Other edge is empty, or is refused, for as long as she leaves it so" {
-  tab = start_at("Can Pujol")
-  tab.click("Add trees")
-  tab.type("Other edge", each("30,5", "30.5", "-"))
-  tab.type("Distance", "40")
-  tab.click("Power at Celler")
-  expect tab.is_disabled("Save")
-  tab.type("Other edge", "")
-  tab.click("Save")
-  finish_questions(tab, has_trees: true)
-  expect sheet(tab) == "Trees at 40 m, 5–8 m tall | 1.5 m mast"
-}
-
 test "a decimal comma is refused though it comes first, or she corrects the digit after it" {
   field = each("Distance", "Other edge", "One estimate", "Other estimate")
   tab = start_at("Can Pujol")
@@ -89,16 +77,4 @@ test "a decimal comma is refused though it comes first, or she corrects the digi
   tab.type(field, "15")
   tab.press("up")
   expect tab.is_enabled("Save") and tab.value(field) == "16"
-}
-
-// Stet says what it has cleared, and the form waits for her to go back to the field.
-test "a refused edge that a click elsewhere has cleared can be left empty" {
-  tab = start_at("Can Pujol")
-  tab.click("Add trees")
-  tab.type("Other edge", "30,5")
-  tab.click("Zoom in")
-  expect tab.value("Other edge") == "" and tab.is_disabled("Save")
-  tab.focus("Other edge")
-  tab.click("Save")
-  expect text_of(tab, "#obstacles span") == "Trees at 121 m, 5–8 m tall"
 }
