@@ -106,6 +106,12 @@ test "quick presses on one field's arrow all count" {
   expect form_figures(tab) == ["42", "", "5", "12"]
 }
 
+test "a double click answers only one question" {
+  tab = start_at("Can Pujol")
+  tab.double_click("No trees")
+  expect heading(tab) == "Any ridges toward Dipòsit?"
+}
+
 test "a double click on Remove takes one answer, and one Undo brings it back" {
   tab = start_at("Can Pujol")
   add(tab, "trees", 40, 8, 11)

@@ -1,3 +1,4 @@
+// What's suggested, and what picking a suggestion does.
 import test_tabs { css }
 import ./helpers {
   add, click_each, corners, fill_in, finish_questions, form_figures, heading, save_heights,

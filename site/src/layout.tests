@@ -1,3 +1,4 @@
+// How the page fits a small phone, and paper.
 import test_tabs { css }
 import ./helpers { finish_questions, start_at }
 

@@ -1,7 +1,16 @@
+// Passing over a relay that won't do, and looking at another.
 import test_tabs { css }
 import ./helpers { add, finish_questions, heading, start_at, text_of }
 
 with test_tabs
+
+test "an obstacle that no mast clears moves the questions to the next relay" {
+  tab = start_at("Can Pujol")
+  tab.click("No trees")
+  add(tab, "a ridge", 40, 10, 15)
+  expect heading(tab) == "Any trees toward Ajuntament?"
+  expect tab.count(css(".obstacle")) == 0
+}
 
 // The pines call for 22.68 sections.
 test "she's told why the page moved on, and can go back and put it right" {
@@ -55,6 +64,14 @@ test "blocking a relay that she chose returns her to the advice" {
   expect heading(tab) == "Any trees toward Ermita?"
   add(tab, "trees", 20, 30, 30)
   expect heading(tab) == "Any trees toward Dipòsit?"
+}
+
+test "a roof that reaches nothing is told so" {
+  tab = start_at("L’Obaga")
+  expect heading(tab) == "Not from this roof, for now"
+  reasons = tab.texts(css("#passed-over span"))
+  expect reasons[1] == "Dipòsit. The ground itself is in the way."
+  expect reasons[5] == "Ermita. It’s beyond the 2,000 m that a dish reaches."
 }
 
 test "walled in on every side, she's asked about each relay and then told no" {

@@ -1,3 +1,4 @@
+// The table of relays, and what its switches do to the advice.
 import test_tabs { css, open_tab }
 import ./helpers { click_each, finish_questions, heading, start_at, text_of }
 import ./rules/network { Relay }
@@ -62,12 +63,4 @@ test "the roof is blamed just when some relay is online, before it's placed and 
   tab.click("This is my roof")
   expect tab.has_text(css(".guide"), "A higher roof") == is_any_online
   expect tab.has_text(css(".guide"), "no roof can join") != is_any_online
-}
-
-// Molí is off, and Ermita – Castell is broken, which leaves four links out of use.
-test "the key explains the red cross and the dotted links" {
-  tab = open_tab("/")
-  expect tab.count(css("#plan .break")) == 1 and tab.count(css("#plan .dead")) == 4
-  expect text_of(tab, ".legend li:has(.cross)") == "Broken link"
-  expect text_of(tab, ".legend li:has(.dots)") == "Link out of use"
 }

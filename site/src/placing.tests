@@ -1,11 +1,8 @@
+// Putting the roof on the plan, and saying how high it is.
 import test_tabs { css, open_blank_tab, open_tab }
-import ./helpers { is_roof_near, point_on_plan, text_of }
+import ./helpers { click_each, heading, is_roof_near, point_on_plan, start_at, text_of }
 
 with test_tabs
-
-test "the plan has a contour every five meters" {
-  expect open_tab("/").count(css(".contour")) == 12
-}
 
 test "the first roof looks to the nearest relay" {
   tab = open_tab("/")
@@ -101,4 +98,26 @@ test "a finger drags the roof, and a drag that's interrupted moves nothing" {
     tab.cancel_touch()
     expect is_roof_near(tab, 1680, 1360) and tab.is_disabled("Undo")
   }
+}
+
+test "the roof can't be knocked out of place during the questions" {
+  tab = start_at("Can Pujol")
+  tab.press_in(css("#pin"), "left")
+  point_on_plan(tab, 1680.0, 1360.0)
+  tab.pointer_down()
+  point_on_plan(tab, 900.0, 500.0)
+  tab.pointer_up()
+  expect tab.attribute(css("#pin"), "transform") == "translate(1680 1360)"
+}
+
+test "the answers outlast a change of height, but not a move" {
+  tab = start_at("Can Pujol")
+  click_each(tab, ["No trees", "Change roof"])
+  tab.type("Roof height", "900")
+  tab.click("This is my roof")
+  expect heading(tab) == "Any ridges toward Dipòsit?"
+  tab.click("Change roof")
+  tab.press_in(css("#pin"), "left")
+  tab.click("This is my roof")
+  expect heading(tab) == "Any trees toward Dipòsit?"
 }

@@ -1,3 +1,4 @@
+// The sheet for a link that works.
 // The figures here were worked out apart from the page, with the textbook's formula in floats.
 import test_tabs { BrowserTab, css }
 import ./helpers {

@@ -1,4 +1,4 @@
-// Long sessions of random steps, against a plain list of what she has said.
+// Long sessions of random steps. Most are compared with a plain list of what she has said.
 import random
 import test_tabs { BrowserTab, css }
 import ./helpers { fill_in, heading, saved_notebook, start_at, text_of }
@@ -32,6 +32,12 @@ fn relays_from(house: House) -> List<Relay> {
 // within 2 m of each other.
 fn are_in_line(house: House, one: Relay, other: Relay) -> Bool {
   one == other or (house == :forner and [one, other].all(it => it is :mill | :town_hall))
+}
+
+test "nothing that's clicked or typed at random makes it panic" {
+  set_time_limit(120s)
+  tab = start_at(each("Can Pujol", "Mas Nou"))
+  tab.run_random_steps(60)
 }
 
 test "whatever she does, the page keeps just what she said, and each sheet clears it" {

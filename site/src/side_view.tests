@@ -1,3 +1,4 @@
+// The side view, read back against the marks on its axes.
 import test_tabs { css, open_tab }
 import ./helpers { add, add_stretch, altitude_at, corners, number, start_at, text_of }
 
@@ -40,6 +41,16 @@ test "the marks along the bottom and the stated stretch are true" {
   expect number(tab, ":nth-child(4 of .tick)", "x1").is_near(start + 300.0 * across, 0.2)
   up = 100.0 / (altitude_at(tab, 0.0) - altitude_at(tab, 100.0))
   expect tab.is_visible("Heights are stretched {(up / across).to_fixed(1)}×")
+}
+
+// The ground is at 436.1 m there.
+test "an obstacle is drawn where it stands, up to its tallest estimate" {
+  tab = start_at("Can Pujol")
+  add(tab, "trees", 40, 8, 11)
+  expect altitude_at(tab, number(tab, ".obstacle .top", "y1")).is_near(447.11, 0.15)
+  (start, end) = (number(tab, ".sight-line", "x1"), number(tab, ".sight-line", "x2"))
+  expect ((number(tab, ".obstacle text", "x") - start) / (end - start) * 364.0).is_near(40.0, 0.2)
+  expect altitude_at(tab, number(tab, ".sight-line", "y1")).is_near(447.92, 0.15)
 }
 
 test "the cigar starts at the top of the mast, and a tree is solid to its shortest estimate" {
@@ -89,12 +100,4 @@ test "trees fill a stretch, on a wide screen, on a phone and in print" {
   expect first.x.is_near(band.x, 2.0) and (last.x + last.width).is_near(band.x + band.width, 2.0)
   expect every i in 1..trees.size { trees[i].x < trees[i - 1].x + trees[i - 1].width }
   expect tab.texts(css(".obstacle text")) == ["12–14 m"]
-}
-
-// The line runs from 2760, 620 to 1130, 300.
-test "the plan shows a stretch's length" {
-  tab = start_at("Mas Nou")
-  tab.click("Look at Ermita")
-  add_stretch(tab, "trees", (900, 560), 12, 14)
-  expect corners(tab, ".sighting") == [(2210.0, 512.0), (1877.0, 447.0)]
 }

@@ -26,6 +26,28 @@ fn asked_about_ridges() -> BrowserTab {
   tab
 }
 
+test "answers given in two tabs by turns are all kept" {
+  (one, other) = (start_at("Can Pujol"), open_tab("/"))
+  add(one, "trees", 40, 8, 11)
+  add(other, "trees", 200, 9, 9)
+  one.click("No more trees")
+  for tab in [one, other] {
+    expect heading(tab) == "Any ridges toward Dipòsit?"
+    expect text_of(tab, "#obstacles span")
+      == "Trees at 40 m, 8–11 m tall | Trees at 200 m, 9 m tall"
+  }
+}
+
+test "a tab that slept through another's answers doesn't save over them" {
+  (tab, other) = (start_at("Can Pujol"), open_tab("/", browser: "other"))
+  other.click("This is my roof")
+  add(other, "trees", 40, 8, 11)
+  tab.store(:local, "notebook", other.stored(:local, "notebook"), is_heard: false)
+  tab.click("No trees")
+  tab.reload()
+  expect text_of(tab, "#obstacles span") == "Trees at 40 m, 8–11 m tall"
+}
+
 test "a press on a page that's out of date saves nothing, and brings it up to date" {
   set_time_limit(120s)
   press = each(Press.all)
@@ -48,6 +70,13 @@ test "a switch that's flipped in another tab leaves a half-filled form alone" {
   fill_in(tab, 40, 8, 11)
   open_tab("/").click("Power at Celler")
   expect heading(tab) == "Trees toward Dipòsit" and tab.value("Other estimate") == "11"
+}
+
+test "moving the roof in another tab closes this one's form" {
+  tab = start_at("Can Pujol")
+  tab.click("Add trees")
+  click_each(open_tab("/"), ["Change roof", "Cal Forner", "This is my roof"])
+  expect heading(tab) == "Any trees toward Ajuntament?" and tab.is_disabled("Undo")
 }
 
 // What's done in another tab while she's changing the trees at 40 m toward Dipòsit.

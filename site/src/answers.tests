@@ -1,8 +1,32 @@
-// An obstacle that has two edges.
+// Her answers, as they're listed, changed and removed.
+// The figures here were worked out apart from the page, with the textbook's formula in floats.
 import test_tabs { css }
-import ./helpers { add_stretch, finish_questions, start_at, text_of }
+import ./helpers { add, add_stretch, finish_questions, start_at, text_of }
 
 with test_tabs
+
+// At 11 m, the near trees call for 3.18 sections, and at 8 m for 0.93. The far ones call for 0.69.
+test "the mast clears the tallest estimate, and each obstacle shows its clearance" {
+  tab = start_at("Can Pujol")
+  add(tab, "trees", 200, 9, 9)
+  expect text_of(tab, "#caption") == "So far, clear with a 1.5 m mast"
+  add(tab, "trees", 40, 8, 11)
+  expect text_of(tab, "#caption") == "So far, clear with a 6 m mast"
+  expect text_of(tab, "#obstacles span") == "Trees at 40 m, 8–11 m tall | Trees at 200 m, 9 m tall"
+  expect text_of(tab, "#obstacles small") == "Clear by 1 m | Clear by 2.2 m"
+}
+
+test "changing an obstacle replaces it, and removing it lowers the mast" {
+  tab = start_at("Can Pujol")
+  add(tab, "trees", 40, 8, 11)
+  tab.click("Change Trees at 40 m")
+  tab.type("Other estimate", "8")
+  tab.press("enter")
+  expect text_of(tab, "#obstacles span") == "Trees at 40 m, 8 m tall"
+  expect text_of(tab, "#caption") == "So far, clear with a 1.5 m mast"
+  tab.click("Remove Trees at 40 m")
+  expect text_of(tab, "#caption") == "So far, clear with no mast"
+}
 
 test "a wood calls for the mast of its worst meter, and is one answer to change or undo" {
   tab = start_at("Mas Nou")
