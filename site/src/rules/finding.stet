@@ -1,10 +1,10 @@
 // Finding what the plan and her other answers put on a line. hints.stet chooses which to list.
-import ./hints { Hint }
 import ./landmarks { Landmark }
 import ./mast { Line, passes_over }
 import ./network { Relay }
 import ./obstacle { Obstacle }
 import ./plan { Course }
+import ./suggestion { Hint }
 import ./survey { Sighting, Survey, counted_at }
 
 // In meters. A house in a wood is taken to have this much open yard round it.

@@ -1,18 +1,12 @@
-// What may be on a line that she hasn't mentioned. A hint never counts until she saves it.
+// Choosing which of the hints that finding.stet has found to list.
 import ./finding { corrects, is_found, possible_hints, runs_into, spans }
 import ./landmarks { Landmark }
 import ./mast { Line, clears, is_as_hard, lower_is_passed, taller_is_as_hard, will_do }
 import ./network { Relay }
 import ./obstacle { Obstacle }
 import ./plan { Course }
+import ./suggestion { Hint, is_in_place }
 import ./survey { Survey }
-
-// A landmark has the plan's heights, or the taller ones that she corrected it to on another line.
-pub type Source = plan(Landmark) | corrected(Landmark) | seen_toward(Relay)
-
-// Something of its kind is in the same place if any meter of that is from `near` to `far`.
-pub data Hint { source: Source, near: Int, far: Int, obstacle: Obstacle }
-  where near <= obstacle.distance and obstacle.distance + obstacle.depth <= far
 
 // Nearest first, and without those that she has corrected or matched.
 pub fn hints_toward(relay: Relay, survey: Survey, line: Line) -> List<Hint> {
@@ -208,28 +202,6 @@ spec fn is_matched(hint: Hint, stated: [Obstacle], line: Line) -> Bool {
   any it in stated {
     it.kind == hint.obstacle.kind and is_in_place(it, hint) and is_as_hard(line, it, hint.obstacle)
   }
-}
-
-// One meter in the right place is enough.
-spec fn is_in_place(it: Obstacle, hint: Hint) -> Bool {
-  any meter in it.distance..=it.far_edge() { hint.near <= meter <= hint.far }
-}
-
-fn Hint.shares_edges(self, other: Hint) -> Bool { @obstacle.coincides_with(other.obstacle) }
-
-fn Hint.meets(self, other: Obstacle) -> Bool {
-  claim result == (other.kind == @obstacle.kind and is_in_place(other, self))
-
-  other.kind == @obstacle.kind and other.distance <= @far and @near <= other.far_edge()
-}
-
-// With the hint's own edges she's correcting it. Otherwise she may mean some other, lower thing.
-fn Hint.is_answered_by(self, stated: Obstacle, line: Line) -> Bool {
-  stated.coincides_with(@obstacle) or (@meets(stated) and line.needs_as_many(stated, @obstacle))
-}
-
-fn Hint.says_as_much(self, other: Obstacle, line: Line) -> Bool {
-  @meets(other) and @obstacle.tallest >= other.tallest and line.needs_as_many(@obstacle, other)
 }
 
 proof fn plan_is_warned_of(

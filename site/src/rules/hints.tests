@@ -2,6 +2,7 @@ import random
 import ./houses { House }
 import ./plan { Spot }
 import ./roof { Roof, is_free }
+import ./suggestion { Source }
 import ./survey { Sighting }
 
 // Each suggestion's source, its two edges and its tallest estimate.

@@ -1,8 +1,8 @@
 // Things that may be on the line. Picking one fills in the form, for her to check.
 import icons { Icon }
 import ../form/form
-import ../rules/hints { Hint, Source }
 import ../rules/network { Relay }
+import ../rules/suggestion { Hint, Source }
 import ../visit
 import ../words
 import ./obstacle_list { icon }
