@@ -229,7 +229,7 @@ The files are in site/src/rules. All of them share three limits.
   such a path and isn't ruled out, if there is any.
 - Working it out can't change the recommendation.
 
-**The suggestions** (hints.stet, finding.stet)
+**The suggestions** (finding.stet, suggesting.stet)
 
 - Each marked wood, ridge or group of buildings that the sight line crosses is found, from its first
   meter on the line to its last. It has the plan's heights, or your tallest correction's if that's

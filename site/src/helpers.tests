@@ -128,7 +128,9 @@ pub fn sheet(tab: BrowserTab) -> Text {
 }
 
 // The name of each suggestion, and then its details.
-pub fn suggested(tab: BrowserTab) -> Text { text_of(tab, "#hints strong, #hints small") }
+pub fn suggested(tab: BrowserTab) -> Text {
+  text_of(tab, "#suggestions strong, #suggestions small")
+}
 
 pub fn saved_notebook(tab: BrowserTab) -> Notebook {
   json.try_decode<Notebook>(tab.stored(:local, "notebook") else "") else panic("nothing is saved")

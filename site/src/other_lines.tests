@@ -104,7 +104,8 @@ test "a tree by the roof costs nothing toward a relay that lies the other way" {
   expect text_of(tab, "#caption") == "So far, clear with a 6 m mast"
   tab.click("Look at Ajuntament")
   expect text_of(tab, "#caption") == "So far, clear with no mast"
-  expect tab.count(css("#obstacles")) == 0 and text_of(tab, "#hints strong") == "The almond trees"
+  expect tab.count(css("#obstacles")) == 0
+    and text_of(tab, "#suggestions strong") == "The almond trees"
 }
 
 test "a stretch counts on another line as far as it's within 2 m, and the rest is suggested" {
@@ -118,12 +119,12 @@ test "a stretch counts on another line as far as it's within 2 m, and the rest i
   tab.click("Look at Dipòsit")
   expect text_of(tab, "#obstacles span") == "Trees from 3 to 6 m, 10–12 m tall"
   expect text_of(tab, "#caption") == "So far, clear with a 4.5 m mast"
-  expect text_of(tab, "#hints small") == "From your answers: from 7 to 38 m, 10–12 m tall"
+  expect text_of(tab, "#suggestions small") == "From your answers: from 7 to 38 m, 10–12 m tall"
   tab.click("Count The trees toward Ajuntament")
   expect tab.value("Distance") == "7" and tab.value("Other edge") == "38"
   tab.click("Save")
   expect text_of(tab, "#caption") == "So far, clear with a 6 m mast"
-    and tab.count(css("#hints")) == 0
+    and tab.count(css("#suggestions")) == 0
 }
 
 test "a house next door counts toward a relay 50° away, and not toward one 106° away" {
@@ -133,7 +134,8 @@ test "a house next door counts toward a relay 50° away, and not toward one 106�
   expect text_of(tab, "#caption") == "So far, clear with a 6 m mast"
   tab.click("Look at Ajuntament")
   skip_to_buildings(tab)
-  expect tab.count(css("#obstacles")) == 0 and text_of(tab, "#hints strong") == "The grain store"
+  expect tab.count(css("#obstacles")) == 0
+    and text_of(tab, "#suggestions strong") == "The grain store"
   expect text_of(tab, "#caption") == "So far, clear with no mast"
   click_each(tab, ["Ermita – Castell", "Look at Castell"])
   expect text_of(tab, "#obstacles span") == "Building at 1 m, 10–12 m tall"

@@ -2,12 +2,12 @@
 import random
 import test_tabs { BrowserTab, css }
 import ./helpers { fill_in, heading, saved_notebook, start_at, text_of }
-import ./rules/hints { hints_toward }
 import ./rules/houses { House }
 import ./rules/mast { Line }
 import ./rules/network { Relay }
 import ./rules/notebook { Notebook }
 import ./rules/obstacle { Kind }
+import ./rules/suggesting { suggestions_toward }
 
 with test_tabs
 
@@ -206,12 +206,14 @@ fn expect_listed(tab: BrowserTab, said: Said, relay: Relay) {
   }
 
   survey = saved_notebook(tab).survey
-  likely = hints_toward(relay, survey, survey.roof.line_to(relay))
+  likely = suggestions_toward(relay, survey, survey.roof.line_to(relay))
     .filter(it => asked is none or it.obstacle.kind == asked)
-  shown = tab.texts(css("#hints small"))
+  shown = tab.texts(css("#suggestions small"))
   expect shown.size == likely.size
-  for i, hint in likely {
-    expect shown[i].contains(": {position(hint.obstacle.distance, hint.obstacle.far_edge())},")
+  for i, suggestion in likely {
+    expect shown[i].contains(
+      ": {position(suggestion.obstacle.distance, suggestion.obstacle.far_edge())},"
+    )
   }
 }
 

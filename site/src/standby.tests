@@ -139,18 +139,18 @@ test "the standby comes with the warnings of its own sheet, on paper too, until 
   expect_sheet(tab, [town_hall.replace("a 7.5 m mast", "no mast")])
   for is_printing in [true, false] {
     tab.set_printing(is_printing)
-    expect tab.texts(css("#standby-hints > *")) == [
+    expect tab.texts(css("#standby-suggestions > *")) == [
       "Check before you turn to Ajuntament. That leaves out:",
       "The almond trees On the plan: from 60 to 160 m, 5–7 m tall",
       "The grain store On the plan: from 206 to 259 m, 9–12 m tall",
     ]
-    expect tab.count(css("#hints")) == 0
+    expect tab.count(css("#suggestions")) == 0
   }
 
   click_each(tab, ["Look at Ajuntament", "Count The almond trees", "Save"])
   click_each(tab, ["Count The grain store", "Save", "Back to Dipòsit"])
   expect_sheet(tab, [town_hall])
-  expect tab.count(css("#standby-hints")) == 0
+  expect tab.count(css("#standby-suggestions")) == 0
 }
 
 test "the standby's warnings have the heights that she gave toward a third relay" {
@@ -165,6 +165,6 @@ test "the standby's warnings have the heights that she gave toward a third relay
   tab.click("Look at Escola")
   expect standby(tab)
     == ["If Escola goes down: join through Dipòsit, with no mast, aiming at 103°."]
-  expect text_of(tab, "#standby-hints > span")
+  expect text_of(tab, "#standby-suggestions > span")
     == "The old town With your heights: from 52 to 296 m, 13–15 m tall"
 }

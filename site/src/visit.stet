@@ -5,12 +5,12 @@ import extra/undo
 import ./focus
 import ./form/form
 import ./rules/advice { advise }
-import ./rules/hints { hints_toward }
 import ./rules/network { Link, Relay, gateway }
 import ./rules/notebook { Notebook }
 import ./rules/plan { Spot }
 import ./rules/prospect { assess }
 import ./rules/roof { Roof }
+import ./rules/suggesting { suggestions_toward }
 import ./rules/survey { Question, Sighting }
 
 live saved = storage.slot("notebook", Notebook {}, on.outside_change: follow_other_tab())
@@ -41,7 +41,7 @@ pub live shown = if (@opened else @advice.relay()) is some(relay) {
   @advice.prospects.first_where(it => not it.path.is_empty()) else @advice.prospects[0]
 }
 
-pub live hints = hints_toward(@shown.relay, @survey, @shown.line)
+pub live suggestions = suggestions_toward(@shown.relay, @survey, @shown.line)
 pub live standby = @advice.standby(@shown.relay, @outages)
 pub live is_following_advice = @opened is none or @opened == @advice.relay()
 

@@ -1,10 +1,10 @@
-// Finding what the plan and her other answers put on a line. hints.stet chooses which to list.
+// Finding what the plan and her other answers put on a line. suggesting.stet chooses which to list.
 import ./landmarks { Landmark }
 import ./mast { Line, passes_over }
 import ./network { Relay }
 import ./obstacle { Obstacle }
 import ./plan { Course }
-import ./suggestion { Hint }
+import ./suggestion { Suggestion }
 import ./survey { Sighting, Survey, counted_at }
 
 // In meters. A house in a wood is taken to have this much open yard round it.
@@ -14,7 +14,7 @@ const yard = 10
 const spread = 15
 
 // All that the plan, and then her answers toward other relays, put on the line.
-pub fn possible_hints(relay: Relay, survey: Survey) -> List<Hint> {
+pub fn possible_suggestions(relay: Relay, survey: Survey) -> List<Suggestion> {
   spec way = Course(survey.roof.spot, relay.spot())
   claim every landmark: Landmark { is_found(result, landmark, landmark.tallest, way) }
   claim every landmark: Landmark, it: Obstacle {
@@ -22,12 +22,16 @@ pub fn possible_hints(relay: Relay, survey: Survey) -> List<Hint> {
   }
 
   claim every seen in survey.sightings {
-    if seen.toward != relay and from_sighting(seen, way) is some(hint) { result.has(hint) }
+    if seen.toward != relay and from_sighting(seen, way) is some(suggestion) {
+      result.has(suggestion)
+    }
   }
 
-  claim every hint in result {
-    (any landmark: Landmark { stands_for(hint, landmark, way, survey) })
-      or any seen in survey.sightings { seen.toward != relay and from_sighting(seen, way) == hint }
+  claim every suggestion in result {
+    (any landmark: Landmark { stands_for(suggestion, landmark, way, survey) })
+      or any seen in survey.sightings {
+        seen.toward != relay and from_sighting(seen, way) == suggestion
+      }
   }
 
   course = Course(survey.roof.spot, relay.spot())
@@ -35,14 +39,14 @@ pub fn possible_hints(relay: Relay, survey: Survey) -> List<Hint> {
     + survey.sightings.filter(it => it.toward != relay).filter_map(it => from_sighting(it, course))
 }
 
-fn from_plan(course: Course, survey: Survey) -> List<Hint> {
+fn from_plan(course: Course, survey: Survey) -> List<Suggestion> {
   claim every landmark: Landmark { is_found(result, landmark, landmark.tallest, course) }
   claim every landmark: Landmark, it: Obstacle {
     if corrects(it, landmark, survey) { is_found(result, landmark, it.tallest, course) }
   }
 
-  claim every hint in result {
-    any landmark: Landmark { stands_for(hint, landmark, course, survey) }
+  claim every suggestion in result {
+    any landmark: Landmark { stands_for(suggestion, landmark, course, survey) }
   }
 
   found = Landmark.all.filter_map(landmark => from_landmark(landmark, course, survey))
@@ -50,37 +54,37 @@ fn from_plan(course: Course, survey: Survey) -> List<Hint> {
     if corrects(it, landmark, survey) { is_found(found, landmark, it.tallest, course) }
   } by {
     prove Landmark.all.has(landmark)
-    if from_landmark(landmark, course, survey) is some(hint) {
-      prove found.has(hint) and spans(hint.obstacle, landmark, course)
-      prove is_tall_enough(hint.obstacle.tallest, landmark, survey)
+    if from_landmark(landmark, course, survey) is some(suggestion) {
+      prove found.has(suggestion) and spans(suggestion.obstacle, landmark, course)
+      prove is_tall_enough(suggestion.obstacle.tallest, landmark, survey)
     }
   }
 
   prove every landmark: Landmark { is_found(found, landmark, landmark.tallest, course) } by {
     prove Landmark.all.has(landmark)
-    if from_landmark(landmark, course, survey) is some(hint) {
-      prove found.has(hint) and spans(hint.obstacle, landmark, course)
+    if from_landmark(landmark, course, survey) is some(suggestion) {
+      prove found.has(suggestion) and spans(suggestion.obstacle, landmark, course)
     }
   }
 
   found
 }
 
-fn from_landmark(landmark: Landmark, course: Course, survey: Survey) -> Hint? {
+fn from_landmark(landmark: Landmark, course: Course, survey: Survey) -> Suggestion? {
   claim (result is not none) == crosses(landmark, course)
-  claim if result is some(hint) { stands_for(hint, landmark, course, survey) }
+  claim if result is some(suggestion) { stands_for(suggestion, landmark, course, survey) }
 
   marked = try crossing(landmark, course)
-  hint = Hint {
+  suggestion = Suggestion {
     source: :plan(landmark),
-    near: marked.distance,
-    far: marked.far_edge(),
+    place_start: marked.distance,
+    place_end: marked.far_edge(),
     obstacle: marked,
   }
 
-  hers = taller_correction(landmark, survey) else return hint
+  hers = taller_correction(landmark, survey) else return suggestion
   obstacle = Obstacle { ..marked, shortest: hers.shortest, tallest: hers.tallest }
-  Hint { ..hint, source: :corrected(landmark), obstacle }
+  Suggestion { ..suggestion, source: :corrected(landmark), obstacle }
 }
 
 // The landmark as the plan has it, from its first meter on the line to its last.
@@ -148,35 +152,38 @@ fn corrections_toward(relay: Relay, landmark: Landmark, survey: Survey) -> List<
   survey.obstacles_toward(relay).filter(it => it.coincides_with(marked))
 }
 
-// The meters of an answer that are alongside the line make one hint, from the first to the last.
-fn from_sighting(sighting: Sighting, course: Course) -> Hint? {
+// The meters of an answer that are alongside the line make one suggestion, from the first to the
+// last.
+fn from_sighting(sighting: Sighting, course: Course) -> Suggestion? {
   spec way = Course(course.from, sighting.toward.spot())
   spec seen = sighting.obstacle
   claim every meter in seen.distance..=seen.far_edge() {
     if alongside_at(meter, way, course) is some(at) {
-      result is some(hint) and hint.obstacle.distance <= at <= hint.obstacle.far_edge()
+      result is some(suggestion)
+        and suggestion.obstacle.distance <= at <= suggestion.obstacle.far_edge()
     }
   }
 
-  claim if result is some(hint) {
-    hint.source == :seen_toward(sighting.toward)
-      and hint.obstacle.is_like(seen)
-      and (hint.near, hint.far) == (hint.obstacle.distance - 15, hint.obstacle.far_edge() + 15)
+  claim if result is some(suggestion) {
+    suggestion.source == :seen_toward(sighting.toward)
+      and suggestion.obstacle.is_like(seen)
+      and (suggestion.place_start, suggestion.place_end)
+        == (suggestion.obstacle.distance - 15, suggestion.obstacle.far_edge() + 15)
       and (any meter in seen.distance..=seen.far_edge() {
-        alongside_at(meter, way, course) == hint.obstacle.distance
+        alongside_at(meter, way, course) == suggestion.obstacle.distance
       })
       and (any meter in seen.distance..=seen.far_edge() {
-        alongside_at(meter, way, course) == hint.obstacle.far_edge()
+        alongside_at(meter, way, course) == suggestion.obstacle.far_edge()
       })
   }
 
   own = Course(course.from, sighting.toward.spot())
   placed = sighting.obstacle.meters().filter_map(meter => alongside_at(meter, own, course))
   obstacle = try sighting.obstacle.moved_to(placed)
-  Hint {
+  Suggestion {
     source: :seen_toward(sighting.toward),
-    near: obstacle.distance - spread,
-    far: obstacle.far_edge() + spread,
+    place_start: obstacle.distance - spread,
+    place_end: obstacle.far_edge() + spread,
     obstacle,
   }
 }
@@ -199,27 +206,32 @@ fn alongside_at(meter: Int, own: Course, other: Course) -> Int? {
 }
 
 // If the line crosses the landmark, that's found from edge to edge, and at least this tall.
-pub spec fn is_found(found: [Hint], landmark: Landmark, height: Int, course: Course) -> Bool {
-  not crosses(landmark, course) or any hint in found {
-    hint.obstacle.tallest >= height and spans(hint.obstacle, landmark, course)
+pub spec fn is_found(found: [Suggestion], landmark: Landmark, height: Int, course: Course) -> Bool {
+  not crosses(landmark, course) or any suggestion in found {
+    suggestion.obstacle.tallest >= height and spans(suggestion.obstacle, landmark, course)
   }
 }
 
-// The hint is all of the landmark that's on the line. It's as tall as the plan and all her
+// The suggestion is all of the landmark that's on the line. It's as tall as the plan and all her
 // corrections make it, and says truly whose heights it has.
-spec fn stands_for(hint: Hint, landmark: Landmark, course: Course, survey: Survey) -> Bool {
+spec fn stands_for(
+  suggestion: Suggestion,
+  landmark: Landmark,
+  course: Course,
+  survey: Survey,
+) -> Bool {
   opaque
-  it = hint.obstacle
-  is_the_plans = hint.source == :plan(landmark)
+  it = suggestion.obstacle
+  is_the_plans = suggestion.source == :plan(landmark)
     and (it.shortest, it.tallest) == (landmark.shortest, landmark.tallest)
-  is_hers = hint.source == :corrected(landmark)
+  is_hers = suggestion.source == :corrected(landmark)
     and it.tallest > landmark.tallest
     and any hers: Obstacle { corrects(hers, landmark, survey) and hers.is_like(it) }
 
   (is_the_plans or is_hers)
     and is_tall_enough(it.tallest, landmark, survey)
     and spans(it, landmark, course)
-    and (hint.near, hint.far) == (it.distance, it.far_edge())
+    and (suggestion.place_start, suggestion.place_end) == (it.distance, it.far_edge())
 }
 
 // None of her corrections of the landmark is taller than this.

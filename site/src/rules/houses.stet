@@ -2,7 +2,7 @@
 import ./plan { Spot }
 import ./roof { Roof, RoofHeight }
 
-pub table House | label: Str   | hint: Str             | x: Int | y: Int | height: RoofHeight {
+pub table House | label: Str   | setting: Str          | x: Int | y: Int | height: RoofHeight {
   pujol         | "Can Pujol"  | "Beside the pines"    | 1680   | 1360   | 700
   forner        | "Cal Forner" | "By the old town"     | 1010   | 1000   | 800
   nou           | "Mas Nou"    | "Where the storm hit" | 2760   | 620    | 600

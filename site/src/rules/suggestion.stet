@@ -8,28 +8,34 @@ import ./obstacle { Obstacle }
 // A landmark has the plan's heights, or the taller ones that she corrected it to on another line.
 pub type Source = plan(Landmark) | corrected(Landmark) | seen_toward(Relay)
 
-// Something of its kind is in the same place if any meter of that is from `near` to `far`.
-pub data Hint { source: Source, near: Int, far: Int, obstacle: Obstacle }
-  where near <= obstacle.distance and obstacle.distance + obstacle.depth <= far
+// `obstacle` has its edges and heights. Its place is the meters in which something of its kind may
+// be the same thing. That's from edge to edge for a landmark, and wider for one of her answers.
+pub data Suggestion { source: Source, place_start: Int, place_end: Int, obstacle: Obstacle }
+  where place_start <= obstacle.distance and obstacle.distance + obstacle.depth <= place_end
 
 // One meter in the right place is enough.
-pub spec fn is_in_place(it: Obstacle, hint: Hint) -> Bool {
-  any meter in it.distance..=it.far_edge() { hint.near <= meter <= hint.far }
+pub spec fn is_in_place(it: Obstacle, suggestion: Suggestion) -> Bool {
+  any meter in it.distance..=it.far_edge() {
+    suggestion.place_start <= meter <= suggestion.place_end
+  }
 }
 
-pub fn Hint.shares_edges(self, other: Hint) -> Bool { @obstacle.coincides_with(other.obstacle) }
+pub fn Suggestion.shares_edges(self, other: Suggestion) -> Bool {
+  @obstacle.coincides_with(other.obstacle)
+}
 
-fn Hint.meets(self, other: Obstacle) -> Bool {
+fn Suggestion.meets(self, other: Obstacle) -> Bool {
   claim result == (other.kind == @obstacle.kind and is_in_place(other, self))
 
-  other.kind == @obstacle.kind and other.distance <= @far and @near <= other.far_edge()
+  other.kind == @obstacle.kind and other.distance <= @place_end and @place_start <= other.far_edge()
 }
 
-// With the hint's own edges she's correcting it. Otherwise she may mean some other, lower thing.
-pub fn Hint.is_answered_by(self, stated: Obstacle, line: Line) -> Bool {
+// With the suggestion's own edges she's correcting it. Otherwise she may mean some other, lower
+// thing.
+pub fn Suggestion.is_settled_by(self, stated: Obstacle, line: Line) -> Bool {
   stated.coincides_with(@obstacle) or (@meets(stated) and line.needs_as_many(stated, @obstacle))
 }
 
-pub fn Hint.says_as_much(self, other: Obstacle, line: Line) -> Bool {
+pub fn Suggestion.says_as_much(self, other: Obstacle, line: Line) -> Bool {
   @meets(other) and @obstacle.tallest >= other.tallest and line.needs_as_many(@obstacle, other)
 }

@@ -20,7 +20,7 @@ pub view Placing() {
         on.click={visit.set_roof(house.roof())}
       >
         <strong>{house.label}</strong>
-        <small>{house.hint}</small>
+        <small>{house.setting}</small>
       </button>
     }
   </div>

@@ -6,8 +6,8 @@ import ../rules/prospect { Prospect }
 import ../rules/survey { Question }
 import ../visit
 import ../words
-import ./hint_list { HintList }
 import ./obstacle_list { AddButton, ObstacleList }
+import ./suggestion_list { SuggestionList }
 
 table advice_on(kind: Kind) -> Str {
   :trees    => "Leaves soak up the signal. Count any tree near the line, and allow for its growth."
@@ -18,7 +18,7 @@ table advice_on(kind: Kind) -> Str {
 pub view Questions(prospect: Prospect, kind: Kind) {
   relay = prospect.relay
   bearing = aim.bearing(visit.survey.roof.spot, relay.spot())
-  likely = visit.hints.filter(it => it.obstacle.kind == kind)
+  likely = visit.suggestions.filter(it => it.obstacle.kind == kind)
   has_some = visit.survey.obstacles_toward(relay).any(it => it.kind == kind)
 
   <ol class="progress" aria-label="Questions">
@@ -38,7 +38,7 @@ pub view Questions(prospect: Prospect, kind: Kind) {
   </p>
   <p class="muted">{advice_on(kind)}</p>
   <ObstacleList prospect={prospect}/>
-  <HintList title="Can you see this from your roof?" found={likely}/>
+  <SuggestionList title="Can you see this from your roof?" found={likely}/>
   <div class="row">
     if Int(kind) > 0 {
       <button

@@ -1,15 +1,15 @@
 // A link that works: the mast to put up, and where to aim.
 import icons { Icon }
 import ../rules/aim
-import ../rules/hints { hints_toward }
 import ../rules/mast { section_length }
 import ../rules/prospect { Prospect }
+import ../rules/suggesting { suggestions_toward }
 import ../visit
 import ../words
 import ./answers { Answers }
-import ./hint_list { HintList, StandbyHints }
 import ./instruments { Compass, MastPicture }
 import ./network_board { TriedChanges }
+import ./suggestion_list { StandbySuggestions, SuggestionList }
 
 pub view Recommendation(prospect: Prospect) {
   label = prospect.relay.label
@@ -19,7 +19,7 @@ pub view Recommendation(prospect: Prospect) {
   </h2>
   <TriedChanges/>
   <Fitting prospect={prospect}/>
-  <HintList title="Check before you build. This leaves out:" found={visit.hints}/>
+  <SuggestionList title="Check before you build. This leaves out:" found={visit.suggestions}/>
   <p id="path">
     <span class="muted">"Your way to the internet: "</span>
     "your roof → {words.path(prospect.path)}, the gateway"
@@ -47,7 +47,10 @@ view Standby(label: Str) {
         "If {label} goes down: join through {it.relay.label}, "
         "with {words.mast(it.sections)}, aiming at {bearing}°."
       </p>
-      <StandbyHints relay={it.relay} found={hints_toward(it.relay, visit.survey, it.line)}/>
+      <StandbySuggestions
+        relay={it.relay}
+        found={suggestions_toward(it.relay, visit.survey, it.line)}
+      />
     }
     else => <div class="row">
       <p id="standby">"No standby if {label} goes down."</p>

@@ -7,7 +7,7 @@ import ./survey { Sighting }
 
 // Each suggestion's source, its two edges and its tallest estimate.
 fn suggested(survey: Survey, relay: Relay) -> List<(Source, Int, Int, Int)> {
-  hints_toward(relay, survey, survey.roof.line_to(relay)).map(it => {
+  suggestions_toward(relay, survey, survey.roof.line_to(relay)).map(it => {
     (it.source, Int(it.obstacle.distance), it.obstacle.far_edge(), Int(it.obstacle.tallest))
   })
 }
@@ -30,7 +30,7 @@ test "a landmark that her house stands in starts beyond her yard" {
   expect suggested(survey, :water_tower) == [(:plan(:pujol_pines), 10, 54, 20)]
 }
 
-test "a hint goes once she has put the same kind of thing there, needing as tall a mast" {
+test "a suggestion goes once she has put the same kind of thing there, needing as tall a mast" {
   var survey = Survey(House.pujol.roof())
   survey.add(pines(:town_hall, 206))
   expect suggested(survey, :town_hall).size == 2
@@ -50,7 +50,7 @@ test "what she saw toward one relay is offered toward another that lies the same
 // what's stated toward one is suggested toward the other, and doesn't count there.
 const north_of_forner = Roof { spot: Spot { x: 1010, y: 980 }, height: 800 }
 
-test "a hint that only repeats another is held back, until that one goes" {
+test "a suggestion that only repeats another is held back, until that one goes" {
   var survey = Survey(north_of_forner)
   house = Obstacle { kind: :building, distance: 100, shortest: 8, tallest: 12 }
   survey.add(Sighting { toward: :mill, obstacle: house })
@@ -61,7 +61,7 @@ test "a hint that only repeats another is held back, until that one goes" {
 }
 
 // Toward the town hall, these call for 4 sections at 115 m, and for 5 at 100 m.
-test "a hint isn't held back by one as tall that needs a shorter mast" {
+test "a suggestion isn't held back by one as tall that needs a shorter mast" {
   var survey = Survey(north_of_forner)
   survey.add(pines(:mill, 115))
   survey.add(pines(:mill, 100))
@@ -90,7 +90,7 @@ test "what she saw toward another relay is answered from at most 15 m away" {
   expect is_suggested(survey, :town_hall, :seen_toward(:mill)) == not is_near
 }
 
-test "a correction toward one relay leaves the hint toward another" {
+test "a correction toward one relay leaves the suggestion toward another" {
   var survey = Survey(north_of_forner)
   shed = Obstacle { kind: :building, distance: 69, depth: 210, shortest: 3, tallest: 3 }
   survey.add(Sighting { toward: :mill, obstacle: shed })
@@ -106,7 +106,7 @@ test "an answer that counts on a line isn't suggested there, and can match what 
 }
 
 // From a 25 m roof, neither the old town nor a shed in it calls for a mast.
-test "a hint comes back if a lower roof makes it the worse of the two" {
+test "a suggestion comes back if a lower roof makes it the worse of the two" {
   var survey = Survey(Roof { ..House.forner.roof(), height: 2500 })
   shed = Obstacle { kind: :building, distance: 250, shortest: 3, tallest: 3 }
   survey.add(Sighting { toward: :town_hall, obstacle: shed })
@@ -127,7 +127,7 @@ test "of a marked thing and an answer with the same edges, the taller is listed"
 }
 
 // The building at 100 m matches the old town, but is too far from her low one to match that.
-test "a lower hint is listed once the taller one in its place has been matched" {
+test "a lower suggestion is listed once the taller one in its place has been matched" {
   var survey = Survey(north_of_forner)
   house = Obstacle { kind: :building, distance: 69, shortest: 9, tallest: 10 }
   survey.add(Sighting { toward: :mill, obstacle: house })
@@ -140,7 +140,7 @@ test "a lower hint is listed once the taller one in its place has been matched" 
 }
 
 // The building at 60 m is near enough to match her own, but is outside the old town.
-test "of two hints with the same edges, the lower is listed once the taller has been matched" {
+test "of two suggestions with the same edges, the lower is listed once the taller has been matched" {
   var survey = Survey(north_of_forner)
   street = Obstacle { kind: :building, distance: 69, depth: 210, shortest: 9, tallest: 14 }
   survey.add(Sighting { toward: :mill, obstacle: street })
@@ -153,7 +153,7 @@ test "of two hints with the same edges, the lower is listed once the taller has 
 }
 
 fn correct_pines(edit survey: Survey, toward: Relay, tallest: Int) {
-  marked = hints_toward(toward, Survey(survey.roof), survey.roof.line_to(toward))[0]
+  marked = suggestions_toward(toward, Survey(survey.roof), survey.roof.line_to(toward))[0]
   expect marked.source == :plan(:pujol_pines)
   survey.add(Sighting { toward, obstacle: Obstacle { ..marked.obstacle, shortest: 2, tallest } })
 }
@@ -191,18 +191,22 @@ test "however she corrects something marked, every line warns of a part that its
   (house, toward) = (each(House.all), each(Relay.all))
   roof = Roof { ..house.roof(), height: each(house.height, 1500) }
   lines = Relay.all.map(it => roof.line_to(it))
-  for hint in hints_toward(toward, Survey(roof), lines[Int(toward)]) {
-    :plan(landmark) = hint.source else panic("she has said nothing")
+  for suggestion in suggestions_toward(toward, Survey(roof), lines[Int(toward)]) {
+    :plan(landmark) = suggestion.source else panic("she has said nothing")
     for tallest in [4, 9, landmark.tallest + 3] {
       var survey = Survey(roof)
-      survey.add(Sighting { toward, obstacle: Obstacle { ..hint.obstacle, shortest: 2, tallest } })
+      survey.add(Sighting {
+        toward,
+        obstacle: Obstacle { ..suggestion.obstacle, shortest: 2, tallest },
+      })
+
       for i, relay in Relay.all {
         needed = sections_through(landmark, tallest, roof, relay, lines[i])
         if needed == 0 or needed <= lines[i].sections_needed(survey.obstacles_toward(relay)) {
           continue
         }
 
-        expect hints_toward(relay, survey, lines[i]).any(it => {
+        expect suggestions_toward(relay, survey, lines[i]).any(it => {
           it.obstacle.kind == landmark.kind and lines[i].sections_for(it.obstacle) >= needed
         })
       }
@@ -224,7 +228,7 @@ fn from_answers(roof: Roof, answers: [Sighting], relay: Relay) -> List<(Source, 
 
 // From Cal Forner, the water tower is 19° from the town hall. So the line to it is within 2 m of
 // the other's first 6 m, and within 15 m of its first 46.
-test "the meters of a stretch that are within 15 m of a line, and don't count there, are one hint" {
+test "the meters of a stretch that are within 15 m of a line, and don't count there, are one suggestion" {
   roof = House.forner.roof()
   expect from_answers(roof, [trees(:town_hall, 3, 40, 12)], :water_tower)
     == [(:seen_toward(:town_hall), 7, 38, 12)]
@@ -257,7 +261,7 @@ test "a lower answer corrects a stretch only with exactly its two edges" {
     == ((near, far) == (100, 120))
 }
 
-test "only the tallest is listed of hints with the same two edges, but not of those that share one" {
+test "only the tallest is listed of suggestions with the same two edges, but not of those that share one" {
   (far, expected) = each((120, 1), (121, 2))
   answers = [trees(:mill, 100, 120, 10), trees(:mill, 100, far, 14)]
   listed = from_answers(north_of_forner, answers, :town_hall)
@@ -274,7 +278,7 @@ fn survey_of_picks(seed: Int) -> Survey? {
   var survey = Survey(Roof { spot, height: 200 + rng.below(1500) })
   for _ in 0..10 {
     toward = Relay.all[rng.below(8)]
-    listed = hints_toward(toward, survey, survey.roof.line_to(toward))
+    listed = suggestions_toward(toward, survey, survey.roof.line_to(toward))
     if listed.is_empty() { continue }
     var obstacle = listed[rng.below(listed.size)].obstacle
     if rng.below(4) > 0 {
@@ -304,7 +308,7 @@ test "whatever she picks and changes, a mast that's too short for something mark
   set_time_limit(120s)
   survey = survey_of_picks(each(0..40)) else return
   lines = Relay.all.map(it => survey.roof.line_to(it))
-  listed = Relay.all.map(it => hints_toward(it, survey, lines[Int(it)]))
+  listed = Relay.all.map(it => suggestions_toward(it, survey, lines[Int(it)]))
   for landmark in Landmark.all {
     corrections = Relay.all.map(it => corrected_heights(landmark, survey, it))
     height = max(landmark.tallest, corrections.filter_map(it => try it.max()).max() else 0)

@@ -7,9 +7,9 @@ import ./helpers {
 
 with test_tabs
 
-test "a hint fills in the form, and counts only once it's saved" {
+test "a suggestion fills in the form, and counts only once it's saved" {
   tab = start_at("Can Pujol")
-  expect text_of(tab, "#hints small") == "On the plan: from 92 to 261 m, 14–20 m tall"
+  expect text_of(tab, "#suggestions small") == "On the plan: from 92 to 261 m, 14–20 m tall"
   expect text_of(tab, "#caption") == "So far, clear with no mast"
   tab.click("Count The Pujol pines")
   expect tab.value("Distance") == "92" and tab.value("Other edge") == "261"
@@ -18,15 +18,15 @@ test "a hint fills in the form, and counts only once it's saved" {
   expect corners(tab, ".sighting") == [(1766.0, 1327.0), (1924.0, 1267.0)]
   tab.click("Save")
   expect heading(tab) == "Any trees toward Ajuntament?"
-  expect text_of(tab, "#hints strong") == "The almond trees"
+  expect text_of(tab, "#suggestions strong") == "The almond trees"
 }
 
 test "a recommendation warns of what the plan shows and she left out" {
   tab = start_at("Cal Forner")
   finish_questions(tab)
-  expect text_of(tab, "#hints strong") == "The old town"
+  expect text_of(tab, "#suggestions strong") == "The old town"
   click_each(tab, ["Count The old town", "Save"])
-  expect text_of(tab, "#mast > strong") == "4.5 m mast" and tab.count(css("#hints")) == 0
+  expect text_of(tab, "#mast > strong") == "4.5 m mast" and tab.count(css("#suggestions")) == 0
 }
 
 test "one low tree doesn't silence the warning about a whole wood" {
@@ -34,7 +34,7 @@ test "one low tree doesn't silence the warning about a whole wood" {
   click_each(tab, ["Add trees", "Save"])
   expect text_of(tab, "#obstacles span") == "Trees at 121 m, 5–8 m tall"
   expect heading(tab) == "Any trees toward Dipòsit?"
-  expect text_of(tab, "#hints strong") == "The Pujol pines"
+  expect text_of(tab, "#suggestions strong") == "The Pujol pines"
   finish_questions(tab, has_trees: true)
   expect heading(tab) == "Yes! Join through Dipòsit"
   expect text_of(tab, "#mast > strong") == "1.5 m mast"
@@ -53,16 +53,16 @@ test "something else in the same place removes a warning only if it needs as tal
   tab.click("Change Building at 250 m")
   tab.type("Distance", "100")
   tab.click("Save")
-  expect text_of(tab, "#mast > strong") == "4.5 m mast" and tab.count(css("#hints")) == 0
+  expect text_of(tab, "#mast > strong") == "4.5 m mast" and tab.count(css("#suggestions")) == 0
 }
 
-test "a hint that she has corrected goes, for as long as the correction stands" {
+test "a suggestion that she has corrected goes, for as long as the correction stands" {
   tab = start_at("Can Pujol")
   tab.click("Count The Pujol pines")
   save_heights(tab, 8, 10)
   finish_questions(tab, has_trees: true)
   expect heading(tab) == "Yes! Join through Dipòsit"
-  expect tab.count(css("#hints")) == 0
+  expect tab.count(css("#suggestions")) == 0
   tab.click("Remove Trees from 92 to 261 m")
   expect suggested(tab) == "The Pujol pines | On the plan: from 92 to 261 m, 14–20 m tall"
 }
@@ -88,7 +88,7 @@ test "of two lots of trees at one distance, only the taller is suggested" {
   }
 
   tab.click("Look at Escola")
-  expect text_of(tab, "#hints small") == "From your answers: at 15 m, 25–30 m tall"
+  expect text_of(tab, "#suggestions small") == "From your answers: at 15 m, 25–30 m tall"
 }
 
 test "a suggested point opens with both edges, so a new distance makes it a stretch" {
@@ -100,5 +100,5 @@ test "a suggested point opens with both edges, so a new distance makes it a stre
   fill_in(tab, 10, 2, 3)
   tab.click("Save")
   expect text_of(tab, "#obstacles span") == "Trees from 10 to 15 m, 2–3 m tall"
-  expect text_of(tab, "#hints small") == "From your answers: at 15 m, 25–30 m tall"
+  expect text_of(tab, "#suggestions small") == "From your answers: at 15 m, 25–30 m tall"
 }

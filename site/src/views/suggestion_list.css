@@ -14,5 +14,5 @@ span { display: grid; flex: 1 }
 small { color: var(--muted-foreground); font-weight: 400 }
 
 @media print {
-  #hints button { display: flex }
+  #suggestions button { display: flex }
 }

@@ -2,29 +2,29 @@
 import icons { Icon }
 import ../form/form
 import ../rules/network { Relay }
-import ../rules/suggestion { Hint, Source }
+import ../rules/suggestion { Source, Suggestion }
 import ../visit
 import ../words
 import ./obstacle_list { icon }
 
-pub view HintList(title: Str, found: [Hint]) {
+pub view SuggestionList(title: Str, found: [Suggestion]) {
   if found.is_empty() { return }
 
-  <div id="hints">
+  <div id="suggestions">
     <p>{title}</p>
-    for i, hint in found key i {
+    for i, suggestion in found key i {
       <button
-        aria-label="Count {name(hint)}"
+        aria-label="Count {name(suggestion)}"
         on.click={
           if event.click_count <= 1 {
-            form.open_suggested(visit.survey.roof, visit.shown.relay, hint.obstacle)
+            form.open_suggested(visit.survey.roof, visit.shown.relay, suggestion.obstacle)
           }
         }
       >
-        <Icon name={icon(hint.obstacle.kind)}/>
+        <Icon name={icon(suggestion.obstacle.kind)}/>
         <span>
-          <strong>{name(hint)}</strong>
-          <small>{details(hint)}</small>
+          <strong>{name(suggestion)}</strong>
+          <small>{details(suggestion)}</small>
         </span>
         <Icon name={icons.plus}/>
       </button>
@@ -34,28 +34,28 @@ pub view HintList(title: Str, found: [Hint]) {
 
 // The standby's own sheet may not have been printed, so its warnings go with its mast. They can't
 // be picked here, since a form is about the line on show.
-pub view StandbyHints(relay: Relay, found: [Hint]) {
+pub view StandbySuggestions(relay: Relay, found: [Suggestion]) {
   if found.is_empty() { return }
 
-  <div id="standby-hints" class="alert warning">
+  <div id="standby-suggestions" class="alert warning">
     <p>"Check before you turn to {relay.label}. That leaves out:"</p>
-    for i, hint in found key i {
+    for i, suggestion in found key i {
       <span>
-        {name(hint)}
-        <small>{details(hint)}</small>
+        {name(suggestion)}
+        <small>{details(suggestion)}</small>
       </span>
     }
   </div>
 }
 
-fn details(hint: Hint) -> Text {
-  "{origin(hint.source)}: {words.position(hint.obstacle)}, {words.how_tall(hint.obstacle)}"
+fn details(suggestion: Suggestion) -> Text {
+  "{origin(suggestion.source)}: {words.position(suggestion.obstacle)}, {words.how_tall(suggestion.obstacle)}"
 }
 
-fn name(hint: Hint) -> Text {
-  match hint.source {
+fn name(suggestion: Suggestion) -> Text {
+  match suggestion.source {
     :plan(landmark) | :corrected(landmark) => landmark.label
-    :seen_toward(relay) => "The {hint.obstacle.kind.name} toward {relay.label}"
+    :seen_toward(relay) => "The {suggestion.obstacle.kind.name} toward {relay.label}"
   }
 }
 
