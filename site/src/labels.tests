@@ -9,7 +9,7 @@ import ./rules/notebook { Notebook }
 import ./rules/obstacle { Kind, Obstacle }
 import ./rules/plan { Spot }
 import ./rules/roof { Roof }
-import ./rules/survey { Sighting, Survey }
+import ./rules/survey { Answer, Survey }
 import ./words
 
 with test_tabs
@@ -42,7 +42,7 @@ test "on a steep hillside, a label keeps clear of the house" {
   tab.resize(390, 800)
   var survey = Survey(Roof { spot: Spot { x: 2900, y: 1300 }, height: 200 })
   obstacle = Obstacle { kind: :trees, distance: each(20, 110), shortest: 10, tallest: 12 }
-  survey.add(Sighting { toward: :town_hall, obstacle })
+  survey.add(Answer { toward: :town_hall, obstacle })
   look_along(tab, survey, :town_hall)
   expect_readable(tab)
 }
@@ -81,7 +81,7 @@ test "in any crowd the labels can be read, and the worst obstacle keeps its own"
     var survey = Survey(house.roof())
     line = survey.roof.line_to(relay)
     obstacles = crowd(seed, [2, 5, 12][seed % 3], line.length(), has_depth)
-    for obstacle in obstacles { survey.add(Sighting { toward: relay, obstacle }) }
+    for obstacle in obstacles { survey.add(Answer { toward: relay, obstacle }) }
     look_along(tab, survey, relay)
 
     expect_readable(tab)

@@ -22,7 +22,7 @@ test "trees that she stated toward one relay count toward another behind it" {
   expect heading(tab) == "Any trees toward Molí?"
   expect text_of(tab, "#obstacles span") == "Trees at 100 m, 10–12 m tall"
   expect text_of(tab, "#obstacles .origin") == "Stated toward Ajuntament, at 100 m"
-  expect text_of(tab, ".obstacle text") == "10–12 m" and tab.count(css(".sighting")) == 1
+  expect text_of(tab, ".obstacle text") == "10–12 m" and tab.count(css(".footprint")) == 1
   expect not tab.has_text(css(".guide"), "From your answers")
   finish_questions(tab, has_trees: true)
   expect heading(tab) == "Yes! Join through Molí"
@@ -197,12 +197,12 @@ test "whichever row she removes, on whichever list, she could read there all tha
     add_stretch(tab, "trees", (near, near + 20 * rng.below(3)), 1, 1 + rng.below(5))
   }
 
-  given = saved_notebook(tab).survey.sightings
+  given = saved_notebook(tab).survey.answers
   for relay in relays {
     tab.click("Look at {relay}")
     for i, row in tab.texts(css("#obstacles li")) {
       tab.click(css("#obstacles li:nth-child({i + 1}) button:last-of-type"))
-      left = saved_notebook(tab).survey.sightings
+      left = saved_notebook(tab).survey.answers
       [gone] = given.filter(it => not left.has(it)) else panic("just one answer should go")
       (near, far) = (gone.obstacle.distance, gone.obstacle.far_edge())
       place: Text = if near == far { "at {near} m" } else { "from {near} to {far} m" }

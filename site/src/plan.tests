@@ -21,5 +21,5 @@ test "the plan shows a stretch's length" {
   tab = start_at("Mas Nou")
   tab.click("Look at Ermita")
   add_stretch(tab, "trees", (900, 560), 12, 14)
-  expect corners(tab, ".sighting") == [(2210.0, 512.0), (1877.0, 447.0)]
+  expect corners(tab, ".footprint") == [(2210.0, 512.0), (1877.0, 447.0)]
 }

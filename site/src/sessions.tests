@@ -11,8 +11,8 @@ import ./rules/suggesting { suggestions_toward }
 
 with test_tabs
 
-data Seen { toward: Relay, kind: Kind, near: Int, far: Int, low: Int, high: Int }
-data Said { house: House, seen: Set<Seen> = Set(), answered: Set<(Relay, Kind)> = Set() }
+data Stated { toward: Relay, kind: Kind, near: Int, far: Int, low: Int, high: Int }
+data Said { house: House, answers: Set<Stated> = Set(), finished: Set<(Relay, Kind)> = Set() }
 
 type Step = look | add | change | remove | answer | back | outage | undo | reload
 
@@ -100,7 +100,7 @@ fn take_step(tab: BrowserTab, step: Step, edit said: Said, edit rng: random.Rng)
       kind = asked else Kind.all[rng.below(3)]
       if not tab.is_visible("Add {kind.one}") { return }
       tab.click("Add {kind.one}")
-      said.seen.add(describe(tab, toward, kind, edit rng))
+      said.answers.add(describe(tab, toward, kind, edit rng))
     }
     :change | :remove => {
       rows = tab.texts(css("#obstacles span"))
@@ -108,29 +108,31 @@ fn take_step(tab: BrowserTab, step: Step, edit said: Said, edit rng: random.Rng)
       row = rng.below(rows.size)
       is_own = tab.count(css("#obstacles li:nth-child({row + 1}) .origin")) == 0
       if step == :change and not is_own { return }
-      chosen = seen_toward(said, toward)
+      chosen = answers_toward(said, toward)
           .first_where(it => name(it) == rows[row] and (it.toward == toward) == is_own)
         else panic("she never said that")
-      said.seen.swap_remove(chosen)
+      said.answers.swap_remove(chosen)
       button = if step == :change { "first" } else { "last" }
       tab.click(css("#obstacles li:nth-child({row + 1}) button:{button}-of-type"))
-      if step == :change { said.seen.add(describe(tab, toward, chosen.kind, edit rng)) }
+      if step == :change {
+        said.answers.add(describe(tab, toward, chosen.kind, edit rng))
+      }
     }
     :answer => if asked is some(kind) {
-      has_some = seen_toward(said, toward).any(it => it.kind == kind)
+      has_some = answers_toward(said, toward).any(it => it.kind == kind)
       tab.click(if has_some { "No more {kind.plural}" } else { "No {kind.plural}" })
-      said.answered.add((toward, kind))
+      said.finished.add((toward, kind))
     }
     :back => if asked is some(kind) and kind != :trees {
       tab.click("Back")
-      said.answered.swap_remove((toward, if kind == :ridge { Kind.trees } else { Kind.ridge }))
+      said.finished.swap_remove((toward, if kind == :ridge { Kind.trees } else { Kind.ridge }))
     }
     else => {}
   }
 }
 
 // Fills in the open form, with the edges and the heights in either order, and saves it.
-fn describe(tab: BrowserTab, toward: Relay, kind: Kind, edit rng: random.Rng) -> Seen {
+fn describe(tab: BrowserTab, toward: Relay, kind: Kind, edit rng: random.Rng) -> Stated {
   edge = distances[rng.below(distances.size)]
   (first, second) = (heights[rng.below(heights.size)], heights[rng.below(heights.size)])
   expect heading(tab) == "{kind.label} toward {toward.label}"
@@ -141,7 +143,7 @@ fn describe(tab: BrowserTab, toward: Relay, kind: Kind, edit rng: random.Rng) ->
   tab.type("Other edge", if typed is none { "" } else { "{other_edge}" })
   fill_in(tab, edge, first, second)
   tab.click("Save")
-  Seen {
+  Stated {
     toward,
     kind,
     near: min(edge, other_edge),
@@ -156,9 +158,9 @@ fn relay_shown(tab: BrowserTab) -> Relay? {
   Relay.all.first_where(it => title.contains(it.label))
 }
 
-fn seen_toward(said: Said, relay: Relay) -> List<Seen> {
-  var found = List<Seen>()
-  for it in said.seen {
+fn answers_toward(said: Said, relay: Relay) -> List<Stated> {
+  var found = List<Stated>()
+  for it in said.answers {
     if are_in_line(said.house, it.toward, relay) { found.push(it) }
   }
 
@@ -170,14 +172,14 @@ fn position(near: Int, far: Int) -> Text {
   "from {near.with_commas()} to {far.with_commas()} m"
 }
 
-fn name(it: Seen) -> Text {
+fn name(it: Stated) -> Text {
   range = if it.low == it.high { "{it.low}" } else { "{it.low}–{it.high}" }
   "{it.kind.label} {position(it.near, it.far)}, {range} m tall"
 }
 
 fn expect_saved(tab: BrowserTab, said: Said) {
   survey = saved_notebook(tab).survey
-  seen = survey.sightings.map(it => Seen {
+  answers = survey.answers.map(it => Stated {
     toward: it.toward,
     kind: it.obstacle.kind,
     near: it.obstacle.distance,
@@ -186,21 +188,22 @@ fn expect_saved(tab: BrowserTab, said: Said) {
     high: it.obstacle.tallest,
   })
 
-  expect seen.size == said.seen.size and Set.of(seen) == said.seen
-  expect Set.of(survey.answered.map(it => (it.toward, it.kind))) == said.answered
+  expect answers.size == said.answers.size and Set.of(answers) == said.answers
+  expect Set.of(survey.finished.map(it => (it.toward, it.kind))) == said.finished
 }
 
 // The questions and the sheet list her obstacles on that line, and the suggestions for it.
 fn expect_listed(tab: BrowserTab, said: Said, relay: Relay) {
   if heading(tab).ends_with("won’t do") { return }
-  expect tab.texts(css("#obstacles span")).sorted() == seen_toward(said, relay).map(name).sorted()
+  expect tab.texts(css("#obstacles span")).sorted()
+    == answers_toward(said, relay).map(name).sorted()
   expect tab.texts(css("#obstacles .origin")).sorted()
-    == seen_toward(said, relay)
+    == answers_toward(said, relay)
       .filter(it => it.toward != relay)
       .map(it => "Stated toward {it.toward.label}, {position(it.near, it.far)}")
       .sorted()
 
-  asked = Kind.all.first_where(kind => not said.answered.has((relay, kind)))
+  asked = Kind.all.first_where(kind => not said.finished.has((relay, kind)))
   if asked is some(kind) {
     expect heading(tab) == "Any {kind.plural} toward {relay.label}?"
   }
@@ -219,15 +222,15 @@ fn expect_listed(tab: BrowserTab, said: Said, relay: Relay) {
 
 // The textbook's formula in floats, which shares nothing with the rules but the line's altitudes.
 fn expect_sheet(tab: BrowserTab, said: Said, relay: Relay) {
-  expect Kind.all.all(kind => said.answered.has((relay, kind)))
+  expect Kind.all.all(kind => said.finished.has((relay, kind)))
   line = saved_notebook(tab).survey.roof.line_to(relay)
-  seen = seen_toward(said, relay)
-  sections = fewest_sections(line, seen) else panic("no mast will do")
+  answers = answers_toward(said, relay)
+  sections = fewest_sections(line, answers) else panic("no mast will do")
 
   mast = if sections == 0 { "No mast" } else { "{1.5 * F64(sections)} m mast" }
   expect text_of(tab, "#mast > strong") == mast
   (rows, rooms) = (tab.texts(css("#obstacles span")), tab.texts(css("#obstacles small")))
-  for it in seen {
+  for it in answers {
     tenths = (least_room(line, sections, it) * 10.0).floor()
     expected = if tenths == 0.0 { "Only just clear" } else { "Clear by {tenths / 10.0} m" }
     expect rooms[rows.find(name(it)) else panic("it isn't listed")] == expected
@@ -239,13 +242,13 @@ fn expect_standby(tab: BrowserTab, said: Said, down: Relay) {
   notebook = saved_notebook(tab)
   off = notebook.outages.relays + [down]
   best = Relay.all
-    .filter(it => Kind.all.all(kind => said.answered.has((it, kind))))
+    .filter(it => Kind.all.all(kind => said.finished.has((it, kind))))
     .filter(
       it => not (off.has(it) or down == :town_hall or (it == :mill and off.has(:water_tower)))
     )
     .filter_map(it => {
       line = notebook.survey.roof.line_to(it)
-      (try fewest_sections(line, seen_toward(said, it)), line.length(), it)
+      (try fewest_sections(line, answers_toward(said, it)), line.length(), it)
     })
     .min_by(it => (it.0, it.1))
 
@@ -258,14 +261,14 @@ fn expect_standby(tab: BrowserTab, said: Said, down: Relay) {
   }
 }
 
-fn fewest_sections(line: Line, seen: [Seen]) -> Int? {
+fn fewest_sections(line: Line, answers: [Stated]) -> Int? {
   [0, 1, 2, 3, 4, 5, 6].first_where(count => {
-    seen.all(it => least_room(line, count, it) >= 0.0)
+    answers.all(it => least_room(line, count, it) >= 0.0)
       and every meter in 1..line.length() { room(line, count, meter, 0) >= 0.0 }
   })
 }
 
-fn least_room(line: Line, sections: Int, it: Seen) -> F64 {
+fn least_room(line: Line, sections: Int, it: Stated) -> F64 {
   var least = F64.infinity()
   for meter in it.near..=it.far { least = min(least, room(line, sections, meter, it.high)) }
   least

@@ -34,7 +34,7 @@ test "a line through a hill is drawn failing, with the tallest mast" {
   expect (altitude_at(tab, number(tab, ".mast", "y2")) - foot).is_near(9.0, 0.15)
 }
 
-test "the marks along the bottom and the stated stretch are true" {
+test "the marks along the bottom and the stated exaggeration are true" {
   tab = open_tab("/")
   (start, end) = (number(tab, ".sight-line", "x1"), number(tab, ".sight-line", "x2"))
   across = (end - start) / 364.0

@@ -15,7 +15,7 @@ test "a suggestion fills in the form, and counts only once it's saved" {
   expect tab.value("Distance") == "92" and tab.value("Other edge") == "261"
   expect tab.value("Other estimate") == "20"
   expect text_of(tab, "#effect") == "Not clear, even with a 9 m mast."
-  expect corners(tab, ".sighting") == [(1766.0, 1327.0), (1924.0, 1267.0)]
+  expect corners(tab, ".footprint") == [(1766.0, 1327.0), (1924.0, 1267.0)]
   tab.click("Save")
   expect heading(tab) == "Any trees toward Ajuntament?"
   expect text_of(tab, "#suggestions strong") == "The almond trees"

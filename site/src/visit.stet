@@ -11,7 +11,7 @@ import ./rules/plan { Spot }
 import ./rules/prospect { assess }
 import ./rules/roof { Roof }
 import ./rules/suggesting { suggestions_toward }
-import ./rules/survey { Question, Sighting }
+import ./rules/survey { Answer, Question }
 
 live saved = storage.slot("notebook", Notebook {}, on.outside_change: follow_other_tab())
 live notebook = @saved.value
@@ -55,7 +55,7 @@ tested claim if form.draft is some(it) {
   it.from == @survey.roof.spot
     and it.toward == @shown.relay
     and if it.replaces is some(obstacle) {
-      @survey.sightings.has(Sighting { toward: it.toward, obstacle })
+      @survey.answers.has(Answer { toward: it.toward, obstacle })
     }
 }
 
@@ -166,8 +166,8 @@ pub fn reopen(question: Question) {
   focus.on_step()
 }
 
-pub fn remove(sighting: Sighting) {
-  change(it => it.survey.remove(sighting))
+pub fn remove(answer: Answer) {
+  change(it => it.survey.remove(answer))
   focus.on_step()
 }
 

@@ -45,7 +45,7 @@ fn Scale.point(self, distance: Int, altitude: Int) -> Point {
 }
 
 // How many times taller things look than they are.
-pub fn Scale.stretch(self) -> F64 {
+pub fn Scale.exaggeration(self) -> F64 {
   ((baseline - ceiling) * 100.0 / F64(@highest - @lowest)) / ((@x(@length) - @x(0)) / F64(@length))
 }
 

@@ -9,7 +9,7 @@ import ../rules/notebook { Notebook }
 import ../rules/obstacle { Kind, Obstacle, max_height }
 import ../rules/prospect { Prospect }
 import ../rules/roof { Roof }
-import ../rules/survey { Sighting, Survey }
+import ../rules/survey { Answer, Survey }
 import ../words
 import ./fields { EdgeFields, HeightFields }
 import ./meters_field { Entry }
@@ -50,7 +50,7 @@ pub fn open_suggested(roof: Roof, toward: Relay, suggested: Obstacle) {
 }
 
 // A saved point's other edge is left empty, so that a new distance moves it.
-pub fn open_saved(roof: Roof, answer: Sighting) {
+pub fn open_saved(roof: Roof, answer: Answer) {
   saved = answer.obstacle
   about = Draft { from: roof.spot, toward: answer.toward, kind: saved.kind, replaces: saved }
   open(about, saved, if saved.depth > 0 { saved.far_edge() } else { none })
@@ -72,7 +72,7 @@ pub fn keep_if_usable(notebook: Notebook, advice: Advice) {
 
   // If the one that she's changing has gone, she's now describing a new one.
   if it.replaces is some(saved)
-      and not notebook.survey.sightings.has(Sighting { toward: it.toward, obstacle: saved }) {
+      and not notebook.survey.answers.has(Answer { toward: it.toward, obstacle: saved }) {
     @draft = Draft { ..it, replaces: none }
   }
 }

@@ -3,17 +3,17 @@ import ./network { Link }
 import ./obstacle { Height, Kind, Obstacle }
 import ./plan { Spot }
 import ./roof { Roof, is_free }
-import ./survey { Question, Sighting }
+import ./survey { Answer, Question }
 
 // The water tower is 364 m from here, and the town hall is 500 m.
 fn survey_at(x: Int = 1680, y: Int = 1360) -> Survey {
   Survey(Roof { spot: Spot { x, y }, height: 700 })
 }
 
-fn answer(edit survey: Survey, toward: Relay, pines: Height? = none) {
+fn finish_questions(edit survey: Survey, toward: Relay, pines: Height? = none) {
   if pines is some(tallest) {
     obstacle = Obstacle { kind: :trees, distance: 40, shortest: 1, tallest }
-    survey.add(Sighting { toward, obstacle })
+    survey.add(Answer { toward, obstacle })
   }
 
   for kind in Kind.all { survey.finish(Question { toward, kind }) }
@@ -48,25 +48,25 @@ test "it asks about the nearest relay, and recommends it only after the last ans
 // Worked out apart from this code, 14 m pines call for 5.42 sections, and 15 m ones for 6.17.
 test "six sections are allowed, and a seventh moves on to the next relay" {
   var survey = survey_at()
-  answer(edit survey, :water_tower, pines: 14)
+  finish_questions(edit survey, :water_tower, pines: 14)
   expect outcome(survey) == "water_tower with 6"
-  answer(edit survey, :water_tower, pines: 15)
+  finish_questions(edit survey, :water_tower, pines: 15)
   expect outcome(survey) == "ask about town_hall"
   expect advise(survey, Outages {}).prospect(:water_tower).status == :blocked
 }
 
 test "of two links that work, the shorter mast wins, and then the nearer relay" {
   var survey = survey_at()
-  answer(edit survey, :town_hall)
-  answer(edit survey, :water_tower)
+  finish_questions(edit survey, :town_hall)
+  finish_questions(edit survey, :water_tower)
   expect outcome(survey) == "water_tower with 0"
-  answer(edit survey, :water_tower, pines: 14)
+  finish_questions(edit survey, :water_tower, pines: 14)
   expect outcome(survey) == "town_hall with 0"
 }
 
 test "beside a recommendation, another relay works only after its own last answer" {
   var survey = survey_at()
-  answer(edit survey, :water_tower)
+  finish_questions(edit survey, :water_tower)
   for kind in [Kind.building, Kind.trees] { survey.finish(Question { toward: :school, kind }) }
   expect advise(survey, Outages {}).prospect(:school).status == :open(:ridge)
   survey.finish(Question { toward: :school, kind: :ridge })
@@ -75,7 +75,7 @@ test "beside a recommendation, another relay works only after its own last answe
 
 test "a relay that loses its path loses its recommendation" {
   var survey = survey_at()
-  answer(edit survey, :water_tower)
+  finish_questions(edit survey, :water_tower)
   outages = Outages { links: [:town_hall_water_tower, :mill_farm] }
   expect outcome(survey, outages) == "ask about town_hall"
   expect advise(survey, outages).prospect(:water_tower).status == :cut_off
@@ -94,14 +94,14 @@ test "behind the eastern hill, each relay is ruled out for its own reason" {
 
 test "a relay that's still open might take a shorter mast" {
   var survey = survey_at()
-  answer(edit survey, :water_tower, pines: 14)
+  finish_questions(edit survey, :water_tower, pines: 14)
   advice = advise(survey, Outages {})
   expect advice.might_beat(6) == Relay.town_hall and advice.might_beat(0) is none
 }
 
 test "another relay is the standby only after its last answer" {
   var survey = survey_at()
-  answer(edit survey, :water_tower)
+  finish_questions(edit survey, :water_tower)
   for kind in Kind.all {
     expect standby(survey, :water_tower) == "ask about town_hall"
     survey.finish(Question { toward: :town_hall, kind })
@@ -113,7 +113,7 @@ test "another relay is the standby only after its last answer" {
 // From Cal Forner, the town hall is the nearest relay.
 test "a standby can't reach the gateway through the relay that's down, but can go round it" {
   var survey = survey_at(x: 1010, y: 1000)
-  for relay in [Relay.water_tower, Relay.mill] { answer(edit survey, relay) }
+  for relay in [Relay.water_tower, Relay.mill] { finish_questions(edit survey, relay) }
   expect advise(survey, Outages {}).prospect(:mill).path == [:mill, :water_tower, :town_hall]
   expect standby(survey, :water_tower).starts_with("mill with")
   expect standby(survey, :water_tower, Outages { links: [:farm_castle] }) == "ask about town_hall"
@@ -121,7 +121,7 @@ test "a standby can't reach the gateway through the relay that's down, but can g
 
 test "nothing stands by for the gateway" {
   var survey = survey_at()
-  for relay in Relay.all { answer(edit survey, relay) }
+  for relay in Relay.all { finish_questions(edit survey, relay) }
   expect standby(survey, :town_hall) == "give up"
 }
 
@@ -149,7 +149,9 @@ test "whatever the roof, the answers and the outages, the standby is the best th
   var survey = survey_at()
   survey.move_roof(Spot { x: rng.below(3000), y: rng.below(1500) })
   for relay in Relay.all {
-    if rng.below(2) == 0 { answer(edit survey, relay, pines: 1 + rng.below(16)) }
+    if rng.below(2) == 0 {
+      finish_questions(edit survey, relay, pines: 1 + rng.below(16))
+    }
   }
 
   outages = Outages {
@@ -163,7 +165,7 @@ test "whatever the roof, the answers and the outages, the standby is the best th
     usable = Relay.all
       .map(it => advice.prospect(it))
       .filter(it => online.has(it.relay) and it.sections <= 6 and it.line.length() <= 2000)
-    finished = usable.filter(it => survey.answered.count(said => said.toward == it.relay) == 3)
+    finished = usable.filter(it => survey.finished.count(said => said.toward == it.relay) == 3)
     expected: Step = if finished.min_by(it => (it.sections, it.line.length())) is some(best) {
       :recommend(best)
     } else if usable.min_by(it => it.line.length()) is some(nearest) {
@@ -206,7 +208,7 @@ test "from any roof, each mast is just enough" (
   var survey = survey_at()
   survey.move_roof(spot)
   for (toward, distance, depth, tallest) in pines {
-    survey.add(Sighting {
+    survey.add(Answer {
       toward,
       obstacle: Obstacle { kind: :trees, distance, depth, shortest: 1, tallest },
     })
@@ -222,11 +224,11 @@ test "from any roof, each mast is just enough" (
 // Where one meter of an answer stands on the line to a relay, if it's within 2 m of any part of
 // that line and isn't behind the roof. It's worked out in whole numbers, scaled by `own_length`,
 // and shares no geometry with the rules.
-fn meter_on(relay: Relay, from: Spot, seen: Sighting, meter: Int) -> Int? {
-  if seen.toward == relay { return meter }
-  (own_length, length) = (from.distance_to(seen.toward.spot()), from.distance_to(relay.spot()))
-  x = (seen.toward.x - from.x) * meter
-  y = (seen.toward.y - from.y) * meter
+fn meter_on(relay: Relay, from: Spot, answer: Answer, meter: Int) -> Int? {
+  if answer.toward == relay { return meter }
+  (own_length, length) = (from.distance_to(answer.toward.spot()), from.distance_to(relay.spot()))
+  x = (answer.toward.x - from.x) * meter
+  y = (answer.toward.y - from.y) * meter
   (east, south) = (relay.x - from.x, relay.y - from.y)
   (along, squared) = (x * east + y * south, east * east + south * south)
   if along < 0 { return none }
@@ -239,12 +241,12 @@ fn meter_on(relay: Relay, from: Spot, seen: Sighting, meter: Int) -> Int? {
   nearest_meter.clamp(1, length - 1)
 }
 
-fn standing_on(relay: Relay, from: Spot, seen: Sighting) -> Obstacle? {
+fn standing_on(relay: Relay, from: Spot, answer: Answer) -> Obstacle? {
   placed = List
-    .filled_by(seen.obstacle.depth + 1, step => seen.obstacle.distance + step)
-    .filter_map(meter => meter_on(relay, from, seen, meter))
+    .filled_by(answer.obstacle.depth + 1, step => answer.obstacle.distance + step)
+    .filter_map(meter => meter_on(relay, from, answer, meter))
   (first, last) = (try placed.first(), try placed.last())
-  Obstacle { ..seen.obstacle, distance: first, depth: last - first }
+  Obstacle { ..answer.obstacle, distance: first, depth: last - first }
 }
 
 // The roof is about in line with two relays, and there are obstacles beside it, beside the nearer
@@ -269,7 +271,7 @@ fn survey_in_line(seed: Int) -> Survey? {
       tallest: 5 + rng.below(25),
     }
 
-    for obstacle in [point, stretch] { survey.add(Sighting { toward, obstacle }) }
+    for obstacle in [point, stretch] { survey.add(Answer { toward, obstacle }) }
   }
 
   survey
@@ -279,7 +281,7 @@ test "each mast is just enough for all that she stated within 2 m of its line" {
   set_time_limit(120s)
   survey = survey_in_line(each(0..300)) else return
   for it in advise(survey, Outages { relays: [:mill] }).prospects {
-    obstacles = survey.sightings.filter_map(seen => standing_on(it.relay, survey.roof.spot, seen))
+    obstacles = survey.answers.filter_map(answer => standing_on(it.relay, survey.roof.spot, answer))
     expect Set.of(survey.obstacles_toward(it.relay)) == Set.of(obstacles)
     expect least_room(it, obstacles, it.sections) > -0.000001
     expect it.sections == 0 or least_room(it, obstacles, it.sections - 1) < 0.000001
@@ -291,14 +293,14 @@ test "lengthening an obstacle never shortens the mast toward any relay" {
   seed = each(0..60)
   before = survey_in_line(seed) else return
   var rng = random.new(seed), after = copy before
-  seen = before.sightings[rng.below(before.sightings.size)]
-  near = 1 + rng.below(seen.obstacle.distance)
-  far = seen.obstacle.far_edge()
-    + rng.below(before.roof.distance_to(seen.toward) - seen.obstacle.far_edge())
-  after.remove(seen)
-  after.add(Sighting {
-    ..seen,
-    obstacle: Obstacle { ..seen.obstacle, distance: near, depth: far - near },
+  answer = before.answers[rng.below(before.answers.size)]
+  near = 1 + rng.below(answer.obstacle.distance)
+  far = answer.obstacle.far_edge()
+    + rng.below(before.roof.distance_to(answer.toward) - answer.obstacle.far_edge())
+  after.remove(answer)
+  after.add(Answer {
+    ..answer,
+    obstacle: Obstacle { ..answer.obstacle, distance: near, depth: far - near },
   })
 
   (old_advice, new_advice) = (advise(before, Outages {}), advise(after, Outages {}))

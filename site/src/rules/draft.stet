@@ -4,7 +4,7 @@ import ./mast { passes_over }
 import ./network { Outages, Relay }
 import ./obstacle { Height, Kind, Obstacle }
 import ./plan { Spot }
-import ./survey { Sighting, Survey }
+import ./survey { Answer, Survey }
 
 // What an open form is about: one kind of obstacle, on the line from her roof's spot to a relay.
 // `replaces` is the saved one that she's changing, if any.
@@ -91,30 +91,30 @@ pub fn with_thumb(first: Int?, second: Int?, thumb: Thumb, meters: Int) -> (Int?
 // The survey once the form is saved. `stated` is none if a figure is refused, which changes
 // nothing.
 pub fn with_draft(take survey: Survey, draft: Draft, stated: Obstacle?) -> Survey {
-  claim result.roof == old survey.roof and result.answered == old survey.answered
+  claim result.roof == old survey.roof and result.finished == old survey.finished
 
   // It counts toward the draft's relay, and only the one that she was changing makes way for it.
   claim if stated is some(new) and new.far_edge() < result.roof.distance_to(draft.toward) {
-    every it: Sighting {
-      result.sightings.has(it)
-        == (it == Sighting { toward: draft.toward, obstacle: new }
-          or ((old survey.sightings).has(it) and not is_replaced(it, draft)))
+    every it: Answer {
+      result.answers.has(it)
+        == (it == Answer { toward: draft.toward, obstacle: new }
+          or ((old survey.answers).has(it) and not is_replaced(it, draft)))
     }
   } else {
-    result.sightings == old survey.sightings
+    result.answers == old survey.answers
   }
 
   obstacle = stated else return survey
   if obstacle.far_edge() >= survey.roof.distance_to(draft.toward) { return survey }
   if draft.replaces is some(saved) {
-    survey.remove(Sighting { toward: draft.toward, obstacle: saved })
+    survey.remove(Answer { toward: draft.toward, obstacle: saved })
   }
 
-  survey.add(Sighting { toward: draft.toward, obstacle })
+  survey.add(Answer { toward: draft.toward, obstacle })
   survey
 }
 
-spec fn is_replaced(it: Sighting, draft: Draft) -> Bool {
+spec fn is_replaced(it: Answer, draft: Draft) -> Bool {
   it.toward == draft.toward and draft.replaces == it.obstacle
 }
 

@@ -8,7 +8,7 @@ const changing_pines = Draft { from: home.spot, toward: :town_hall, kind: :trees
 
 fn surveyed() -> Survey {
   var survey = Survey(home)
-  for toward in [Relay.school, Relay.town_hall] { survey.add(Sighting { toward, obstacle: pines }) }
+  for toward in [Relay.school, Relay.town_hall] { survey.add(Answer { toward, obstacle: pines }) }
   survey
 }
 

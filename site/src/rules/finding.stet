@@ -5,7 +5,7 @@ import ./network { Relay }
 import ./obstacle { Obstacle }
 import ./plan { Course }
 import ./suggestion { Suggestion }
-import ./survey { Sighting, Survey, counted_at }
+import ./survey { Answer, Survey, counted_at }
 
 // In meters. A house in a wood is taken to have this much open yard round it.
 const yard = 10
@@ -21,22 +21,22 @@ pub fn possible_suggestions(relay: Relay, survey: Survey) -> List<Suggestion> {
     if corrects(it, landmark, survey) { is_found(result, landmark, it.tallest, way) }
   }
 
-  claim every seen in survey.sightings {
-    if seen.toward != relay and from_sighting(seen, way) is some(suggestion) {
+  claim every answer in survey.answers {
+    if answer.toward != relay and from_answer(answer, way) is some(suggestion) {
       result.has(suggestion)
     }
   }
 
   claim every suggestion in result {
     (any landmark: Landmark { stands_for(suggestion, landmark, way, survey) })
-      or any seen in survey.sightings {
-        seen.toward != relay and from_sighting(seen, way) == suggestion
+      or any answer in survey.answers {
+        answer.toward != relay and from_answer(answer, way) == suggestion
       }
   }
 
   course = Course(survey.roof.spot, relay.spot())
   from_plan(course, survey)
-    + survey.sightings.filter(it => it.toward != relay).filter_map(it => from_sighting(it, course))
+    + survey.answers.filter(it => it.toward != relay).filter_map(it => from_answer(it, course))
 }
 
 fn from_plan(course: Course, survey: Survey) -> List<Suggestion> {
@@ -124,7 +124,7 @@ fn taller_correction(landmark: Landmark, survey: Survey) -> Obstacle? {
   }
 
   // Going along every line is slow, and most of the time she has said nothing taller.
-  if not survey.sightings.any(
+  if not survey.answers.any(
     it => it.obstacle.kind == landmark.kind and it.obstacle.tallest > landmark.tallest
   ) {
     return none
@@ -154,10 +154,10 @@ fn corrections_toward(relay: Relay, landmark: Landmark, survey: Survey) -> List<
 
 // The meters of an answer that are alongside the line make one suggestion, from the first to the
 // last.
-fn from_sighting(sighting: Sighting, course: Course) -> Suggestion? {
-  spec way = Course(course.from, sighting.toward.spot())
-  spec seen = sighting.obstacle
-  claim every meter in seen.distance..=seen.far_edge() {
+fn from_answer(answer: Answer, course: Course) -> Suggestion? {
+  spec way = Course(course.from, answer.toward.spot())
+  spec stated = answer.obstacle
+  claim every meter in stated.distance..=stated.far_edge() {
     if alongside_at(meter, way, course) is some(at) {
       result is some(suggestion)
         and suggestion.obstacle.distance <= at <= suggestion.obstacle.far_edge()
@@ -165,23 +165,23 @@ fn from_sighting(sighting: Sighting, course: Course) -> Suggestion? {
   }
 
   claim if result is some(suggestion) {
-    suggestion.source == :seen_toward(sighting.toward)
-      and suggestion.obstacle.is_like(seen)
+    suggestion.source == :stated_toward(answer.toward)
+      and suggestion.obstacle.is_like(stated)
       and (suggestion.place_start, suggestion.place_end)
         == (suggestion.obstacle.distance - 15, suggestion.obstacle.far_edge() + 15)
-      and (any meter in seen.distance..=seen.far_edge() {
+      and (any meter in stated.distance..=stated.far_edge() {
         alongside_at(meter, way, course) == suggestion.obstacle.distance
       })
-      and (any meter in seen.distance..=seen.far_edge() {
+      and (any meter in stated.distance..=stated.far_edge() {
         alongside_at(meter, way, course) == suggestion.obstacle.far_edge()
       })
   }
 
-  own = Course(course.from, sighting.toward.spot())
-  placed = sighting.obstacle.meters().filter_map(meter => alongside_at(meter, own, course))
-  obstacle = try sighting.obstacle.moved_to(placed)
+  own = Course(course.from, answer.toward.spot())
+  placed = answer.obstacle.meters().filter_map(meter => alongside_at(meter, own, course))
+  obstacle = try answer.obstacle.moved_to(placed)
   Suggestion {
-    source: :seen_toward(sighting.toward),
+    source: :stated_toward(answer.toward),
     place_start: obstacle.distance - spread,
     place_end: obstacle.far_edge() + spread,
     obstacle,

@@ -1,4 +1,4 @@
-// What the villager says stands between her roof and a relay.
+// Something that stands on a line from the roof. An answer has one, and so does a suggestion.
 import json { Json }
 
 // The page asks about them in this order.

@@ -52,7 +52,7 @@ pub fn Course.locate(self, x: F64, y: F64) -> (Int, F64) {
 }
 
 // The meters from a point to the nearest part of it, which may be either end. Unlike `locate`, this
-// isn't stretched by the rounding of its length.
+// isn't inflated by the rounding of its length.
 pub fn Course.gap_to(self, x: F64, y: F64) -> F64 {
   (east, south) = (F64(@to.x - @from.x), F64(@to.y - @from.y))
   (dx, dy) = (x - F64(@from.x), y - F64(@from.y))
@@ -85,9 +85,9 @@ test "a point beside a course is located by how far along and how far aside it i
   x = F64(from.x) + F64(along) * angle.cos() - F64(aside) * angle.sin()
   y = F64(from.y) + F64(along) * angle.sin() + F64(aside) * angle.cos()
 
-  // The length is rounded down, which stretches both figures by up to a meter in that length.
-  stretch = F64(to.x - from.x).hypot(F64(to.y - from.y)) / F64(course.length)
+  // The length is rounded down, which inflates both figures by up to a meter in that length.
+  factor = F64(to.x - from.x).hypot(F64(to.y - from.y)) / F64(course.length)
   (found_along, found_aside) = course.locate(x, y)
-  expect F64(found_along).is_near(F64(along) * stretch, 0.501)
-  expect found_aside.is_near(F64(aside).abs() * stretch, 0.001)
+  expect F64(found_along).is_near(F64(along) * factor, 0.501)
+  expect found_aside.is_near(F64(aside).abs() * factor, 0.001)
 }

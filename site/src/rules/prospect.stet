@@ -41,12 +41,12 @@ pub spec fn is_sound(it: Prospect, survey: Survey, outages: Outages) -> Bool {
 // The mast clears the tallest estimate at every meter of all that she stated toward the relay, and
 // at every meter that counts on its line of all that she stated toward any other.
 pub spec fn clears_all_stated(it: Prospect, survey: Survey) -> Bool {
-  every seen in survey.sightings {
-    if seen.toward == it.relay {
-      clears(it.line, it.sections, seen.obstacle)
-    } else if seen.on_line_to(it.relay, survey.roof) is some(here) {
+  every answer in survey.answers {
+    if answer.toward == it.relay {
+      clears(it.line, it.sections, answer.obstacle)
+    } else if answer.obstacle_toward(it.relay, survey.roof) is some(here) {
       every meter in here.distance..=here.distance + here.depth {
-        passes_over(it.line, it.sections, meter, seen.obstacle.tallest)
+        passes_over(it.line, it.sections, meter, answer.obstacle.tallest)
       }
     }
   }
@@ -68,7 +68,7 @@ spec fn no_mast_will_do(line: Line, obstacles: [Obstacle]) -> Bool {
 }
 
 pub spec fn is_fully_surveyed(relay: Relay, survey: Survey) -> Bool {
-  every kind: Kind { survey.answered.has(Question { toward: relay, kind }) }
+  every kind: Kind { survey.finished.has(Question { toward: relay, kind }) }
 }
 
 // What the page says about a relay is so, whether it's advised or she has only chosen to look at
@@ -112,8 +112,8 @@ pub fn assess(relay: Relay, survey: Survey, outages: Outages) -> Prospect {
   line = survey.roof.line_to(relay)
   path = path_to_gateway(relay, outages)
   sections = line.sections_needed(survey.obstacles_toward(relay))
-  prove every seen in survey.sightings {
-    if seen.on_line_to(relay, survey.roof) is some(here) { clears(line, sections, here) }
+  prove every answer in survey.answers {
+    if answer.obstacle_toward(relay, survey.roof) is some(here) { clears(line, sections, here) }
   }
 
   status: Status = if path is none {
@@ -139,8 +139,8 @@ pub proof fn lengthening_never_shortens_a_mast(
   outages: Outages,
 ) {
   require after.roof == before.roof
-  require every seen in before.sightings {
-    any longer in after.sightings { longer.takes_in(seen) }
+  require every answer in before.answers {
+    any longer in after.answers { longer.takes_in(answer) }
   }
 
   claim if assess(relay, before, outages) returns was
@@ -152,10 +152,10 @@ pub proof fn lengthening_never_shortens_a_mast(
   (parts, wholes) = (before.obstacles_toward(relay), after.obstacles_toward(relay))
 
   // What counted on this line before is part of something that counts there now.
-  prove every seen in before.sightings {
-    every longer in after.sightings {
-      if longer.takes_in(seen) and seen.on_line_to(relay, before.roof) is some(part) {
-        longer.on_line_to(relay, after.roof) is some(whole) and whole.takes_in(part)
+  prove every answer in before.answers {
+    every longer in after.answers {
+      if longer.takes_in(answer) and answer.obstacle_toward(relay, before.roof) is some(part) {
+        longer.obstacle_toward(relay, after.roof) is some(whole) and whole.takes_in(part)
       }
     }
   }

@@ -3,7 +3,7 @@ import ./houses { House }
 import ./plan { Spot }
 import ./roof { Roof, is_free }
 import ./suggestion { Source }
-import ./survey { Sighting }
+import ./survey { Answer }
 
 // Each suggestion's source, its two edges and its tallest estimate.
 fn suggested(survey: Survey, relay: Relay) -> List<(Source, Int, Int, Int)> {
@@ -12,8 +12,8 @@ fn suggested(survey: Survey, relay: Relay) -> List<(Source, Int, Int, Int)> {
   })
 }
 
-fn pines(toward: Relay, distance: Int) -> Sighting {
-  Sighting { toward, obstacle: Obstacle { kind: :trees, distance, shortest: 9, tallest: 14 } }
+fn pines(toward: Relay, distance: Int) -> Answer {
+  Answer { toward, obstacle: Obstacle { kind: :trees, distance, shortest: 9, tallest: 14 } }
 }
 
 // The distances come from trying every meter of each landmark in floats, apart from this code.
@@ -42,8 +42,8 @@ test "a suggestion goes once she has put the same kind of thing there, needing a
 test "what she saw toward one relay is offered toward another that lies the same way" {
   var survey = Survey(Roof { spot: Spot { x: 1750, y: 900 }, height: 700 })
   survey.add(pines(:town_hall, 100))
-  expect suggested(survey, :school).first() == (:seen_toward(:town_hall), 100, 100, 14)
-  expect not suggested(survey, each(Relay.winery, Relay.mill)).any(it => it.0 is :seen_toward(_))
+  expect suggested(survey, :school).first() == (:stated_toward(:town_hall), 100, 100, 14)
+  expect not suggested(survey, each(Relay.winery, Relay.mill)).any(it => it.0 is :stated_toward(_))
 }
 
 // From here, the mill is 2° from the town hall, and the old town is on the way. So from 50 m on,
@@ -53,11 +53,11 @@ const north_of_forner = Roof { spot: Spot { x: 1010, y: 980 }, height: 800 }
 test "a suggestion that only repeats another is held back, until that one goes" {
   var survey = Survey(north_of_forner)
   house = Obstacle { kind: :building, distance: 100, shortest: 8, tallest: 12 }
-  survey.add(Sighting { toward: :mill, obstacle: house })
+  survey.add(Answer { toward: :mill, obstacle: house })
   expect suggested(survey, :town_hall) == [(:plan(:old_town), 69, 279, 12)]
   shed = Obstacle { kind: :building, distance: 69, depth: 210, shortest: 3, tallest: 3 }
-  survey.add(Sighting { toward: :town_hall, obstacle: shed })
-  expect suggested(survey, :town_hall) == [(:seen_toward(:mill), 100, 100, 12)]
+  survey.add(Answer { toward: :town_hall, obstacle: shed })
+  expect suggested(survey, :town_hall) == [(:stated_toward(:mill), 100, 100, 12)]
 }
 
 // Toward the town hall, these call for 4 sections at 115 m, and for 5 at 100 m.
@@ -73,27 +73,27 @@ fn is_suggested(survey: Survey, relay: Relay, source: Source) -> Bool {
 }
 
 // The line is in the Pujol pines from 92 m to 261 m.
-test "however tall they are, trees outside a wood don't answer for it" {
+test "however tall they are, trees outside a wood don't match it" {
   (distance, is_inside) = each((91, false), (92, true), (261, true), (262, false))
   var survey = Survey(House.pujol.roof())
   giants = Obstacle { kind: :trees, distance, shortest: 90, tallest: 90 }
-  survey.add(Sighting { toward: :water_tower, obstacle: giants })
+  survey.add(Answer { toward: :water_tower, obstacle: giants })
   expect is_suggested(survey, :water_tower, :plan(:pujol_pines)) == not is_inside
 }
 
-test "what she saw toward another relay is answered from at most 15 m away" {
+test "what she saw toward another relay is matched from at most 15 m away" {
   (distance, is_near) = each((84, false), (85, true), (115, true), (116, false))
   var survey = Survey(north_of_forner)
   survey.add(pines(:mill, 100))
   giants = Obstacle { kind: :trees, distance, shortest: 90, tallest: 90 }
-  survey.add(Sighting { toward: :town_hall, obstacle: giants })
-  expect is_suggested(survey, :town_hall, :seen_toward(:mill)) == not is_near
+  survey.add(Answer { toward: :town_hall, obstacle: giants })
+  expect is_suggested(survey, :town_hall, :stated_toward(:mill)) == not is_near
 }
 
 test "a correction toward one relay leaves the suggestion toward another" {
   var survey = Survey(north_of_forner)
   shed = Obstacle { kind: :building, distance: 69, depth: 210, shortest: 3, tallest: 3 }
-  survey.add(Sighting { toward: :mill, obstacle: shed })
+  survey.add(Answer { toward: :mill, obstacle: shed })
   expect is_suggested(survey, :town_hall, :plan(:old_town))
 }
 
@@ -101,7 +101,7 @@ test "a correction toward one relay leaves the suggestion toward another" {
 test "an answer that counts on a line isn't suggested there, and can match what is" {
   var survey = Survey(House.forner.roof())
   house = Obstacle { kind: :building, distance: 100, shortest: 8, tallest: 12 }
-  survey.add(Sighting { toward: :mill, obstacle: house })
+  survey.add(Answer { toward: :mill, obstacle: house })
   expect suggested(survey, :town_hall).is_empty()
 }
 
@@ -109,7 +109,7 @@ test "an answer that counts on a line isn't suggested there, and can match what 
 test "a suggestion comes back if a lower roof makes it the worse of the two" {
   var survey = Survey(Roof { ..House.forner.roof(), height: 2500 })
   shed = Obstacle { kind: :building, distance: 250, shortest: 3, tallest: 3 }
-  survey.add(Sighting { toward: :town_hall, obstacle: shed })
+  survey.add(Answer { toward: :town_hall, obstacle: shed })
   expect not is_suggested(survey, :town_hall, :plan(:old_town))
   survey.set_roof_height(800)
   expect is_suggested(survey, :town_hall, :plan(:old_town))
@@ -117,34 +117,34 @@ test "a suggestion comes back if a lower roof makes it the worse of the two" {
 
 // Her 10 m building is lower than the old town, and her 14 m one is taller.
 test "of a marked thing and an answer with the same edges, the taller is listed" {
-  (tallest, source) = each((10, Source.plan(:old_town)), (14, Source.seen_toward(:mill)))
+  (tallest, source) = each((10, Source.plan(:old_town)), (14, Source.stated_toward(:mill)))
   var survey = Survey(north_of_forner)
   house = Obstacle { kind: :building, distance: 69, depth: 210, shortest: 9, tallest }
-  survey.add(Sighting { toward: :mill, obstacle: house })
-  survey.add(Sighting { toward: :mill, obstacle: Obstacle { ..house, kind: :trees } })
+  survey.add(Answer { toward: :mill, obstacle: house })
+  survey.add(Answer { toward: :mill, obstacle: Obstacle { ..house, kind: :trees } })
   expect suggested(survey, :town_hall)
-    == [(source, 69, 279, max(tallest, 12)), (:seen_toward(:mill), 69, 279, tallest)]
+    == [(source, 69, 279, max(tallest, 12)), (:stated_toward(:mill), 69, 279, tallest)]
 }
 
 // The building at 100 m matches the old town, but is too far from her low one to match that.
 test "a lower suggestion is listed once the taller one in its place has been matched" {
   var survey = Survey(north_of_forner)
   house = Obstacle { kind: :building, distance: 69, shortest: 9, tallest: 10 }
-  survey.add(Sighting { toward: :mill, obstacle: house })
-  survey.add(Sighting {
+  survey.add(Answer { toward: :mill, obstacle: house })
+  survey.add(Answer {
     toward: :town_hall,
     obstacle: Obstacle { ..house, distance: 100, tallest: 14 },
   })
 
-  expect suggested(survey, :town_hall) == [(:seen_toward(:mill), 69, 69, 10)]
+  expect suggested(survey, :town_hall) == [(:stated_toward(:mill), 69, 69, 10)]
 }
 
 // The building at 60 m is near enough to match her own, but is outside the old town.
 test "of two suggestions with the same edges, the lower is listed once the taller has been matched" {
   var survey = Survey(north_of_forner)
   street = Obstacle { kind: :building, distance: 69, depth: 210, shortest: 9, tallest: 14 }
-  survey.add(Sighting { toward: :mill, obstacle: street })
-  survey.add(Sighting {
+  survey.add(Answer { toward: :mill, obstacle: street })
+  survey.add(Answer {
     toward: :town_hall,
     obstacle: Obstacle { ..street, distance: 60, depth: 0, tallest: 20 },
   })
@@ -155,7 +155,7 @@ test "of two suggestions with the same edges, the lower is listed once the talle
 fn correct_pines(edit survey: Survey, toward: Relay, tallest: Int) {
   marked = suggestions_toward(toward, Survey(survey.roof), survey.roof.line_to(toward))[0]
   expect marked.source == :plan(:pujol_pines)
-  survey.add(Sighting { toward, obstacle: Obstacle { ..marked.obstacle, shortest: 2, tallest } })
+  survey.add(Answer { toward, obstacle: Obstacle { ..marked.obstacle, shortest: 2, tallest } })
 }
 
 test "a correction toward one relay never lowers a warning toward another" {
@@ -195,7 +195,7 @@ test "however she corrects something marked, every line warns of a part that its
     :plan(landmark) = suggestion.source else panic("she has said nothing")
     for tallest in [4, 9, landmark.tallest + 3] {
       var survey = Survey(roof)
-      survey.add(Sighting {
+      survey.add(Answer {
         toward,
         obstacle: Obstacle { ..suggestion.obstacle, shortest: 2, tallest },
       })
@@ -214,16 +214,16 @@ test "however she corrects something marked, every line warns of a part that its
   }
 }
 
-fn trees(toward: Relay, near: Int, far: Int, tallest: Int) -> Sighting {
+fn trees(toward: Relay, near: Int, far: Int, tallest: Int) -> Answer {
   obstacle = Obstacle { kind: :trees, distance: near, depth: far - near, shortest: 1, tallest }
-  Sighting { toward, obstacle }
+  Answer { toward, obstacle }
 }
 
 // What's suggested once she has given these answers, leaving out what's marked.
-fn from_answers(roof: Roof, answers: [Sighting], relay: Relay) -> List<(Source, Int, Int, Int)> {
+fn from_answers(roof: Roof, answers: [Answer], relay: Relay) -> List<(Source, Int, Int, Int)> {
   var survey = Survey(roof)
   for it in answers { survey.add(it) }
-  suggested(survey, relay).filter(it => it.0 is :seen_toward(_))
+  suggested(survey, relay).filter(it => it.0 is :stated_toward(_))
 }
 
 // From Cal Forner, the water tower is 19° from the town hall. So the line to it is within 2 m of
@@ -231,9 +231,9 @@ fn from_answers(roof: Roof, answers: [Sighting], relay: Relay) -> List<(Source, 
 test "the meters of a stretch that are within 15 m of a line, and don't count there, are one suggestion" {
   roof = House.forner.roof()
   expect from_answers(roof, [trees(:town_hall, 3, 40, 12)], :water_tower)
-    == [(:seen_toward(:town_hall), 7, 38, 12)]
+    == [(:stated_toward(:town_hall), 7, 38, 12)]
   expect from_answers(roof, [trees(:town_hall, 20, 300, 12)], :water_tower)
-    == [(:seen_toward(:town_hall), 19, 44, 12)]
+    == [(:stated_toward(:town_hall), 19, 44, 12)]
   expect from_answers(roof, [trees(:town_hall, 47, 300, 12)], :water_tower).is_empty()
   expect from_answers(roof, [trees(:town_hall, 3, 40, 12)], :mill).is_empty()
 }
@@ -243,7 +243,7 @@ test "a stretch may match its own suggestion" {
   roof = House.forner.roof()
   expect from_answers(roof, [trees(:town_hall, 3, 40, 2)], :water_tower).is_empty()
   expect from_answers(roof, [trees(:town_hall, 7, 40, 2)], :water_tower)
-    == [(:seen_toward(:town_hall), 7, 38, 2)]
+    == [(:stated_toward(:town_hall), 7, 38, 2)]
 }
 
 test "a stretch from her answers is matched by anything with one meter within 15 m of it" {
@@ -265,7 +265,7 @@ test "only the tallest is listed of suggestions with the same two edges, but not
   (far, expected) = each((120, 1), (121, 2))
   answers = [trees(:mill, 100, 120, 10), trees(:mill, 100, far, 14)]
   listed = from_answers(north_of_forner, answers, :town_hall)
-  expect listed.size == expected and listed.last() == (:seen_toward(:mill), 100, far, 14)
+  expect listed.size == expected and listed.last() == (:stated_toward(:mill), 100, far, 14)
 }
 
 // The roof is in or near something marked. She picks what's suggested toward any relay, and saves
@@ -286,7 +286,7 @@ fn survey_of_picks(seed: Int) -> Survey? {
     }
 
     if rng.below(3) == 0 { obstacle.depth = rng.below(obstacle.depth + 20) }
-    survey.add(Sighting { toward, obstacle })
+    survey.add(Answer { toward, obstacle })
   }
 
   survey

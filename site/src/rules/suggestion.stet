@@ -6,7 +6,7 @@ import ./network { Relay }
 import ./obstacle { Obstacle }
 
 // A landmark has the plan's heights, or the taller ones that she corrected it to on another line.
-pub type Source = plan(Landmark) | corrected(Landmark) | seen_toward(Relay)
+pub type Source = plan(Landmark) | corrected(Landmark) | stated_toward(Relay)
 
 // `obstacle` has its edges and heights. Its place is the meters in which something of its kind may
 // be the same thing. That's from edge to edge for a landmark, and wider for one of her answers.

@@ -5,14 +5,17 @@ import ./obstacle { Kind, Obstacle }
 import ./plan { Course, Spot }
 import ./roof { Roof, RoofHeight, is_free }
 
-pub data Sighting is Json { toward: Relay, obstacle: Obstacle }
+// An obstacle that she has saved, as it stands on the line to the relay that she stated it toward.
+// On another relay's line it may count as an obstacle with other edges.
+pub data Answer is Json { toward: Relay, obstacle: Obstacle }
+
 pub data Question is Json { toward: Relay, kind: Kind }
 
 // In meters. An obstacle counts on every line that comes this near to it.
 const reach = 2
 
 // The obstacle as it stands on the line from the roof to a relay, if any of it counts there.
-pub fn Sighting.on_line_to(self, relay: Relay, roof: Roof) -> Obstacle? {
+pub fn Answer.obstacle_toward(self, relay: Relay, roof: Roof) -> Obstacle? {
   spec own_way = Course(roof.spot, @toward.spot())
   spec way = Course(roof.spot, relay.spot())
   claim if @toward == relay { result == @obstacle }
@@ -62,54 +65,59 @@ pub fn counted_at(meter: Int, own: Course, other: Course) -> Int? {
 }
 
 // It's the same answer as `other`, or that answer lengthened at either edge.
-pub spec fn Sighting.takes_in(self, other: Sighting) -> Bool {
+pub spec fn Answer.takes_in(self, other: Answer) -> Bool {
   @toward == other.toward and @obstacle.takes_in(other.obstacle)
 }
 
 pub type Survey {
   pub readonly roof: Roof,
-  pub readonly sightings: List<Sighting>,
+  pub readonly answers: List<Answer>,
   // The questions to which she has said "that's all". Silence never counts as a clear line.
-  pub readonly answered: List<Question>,
+  pub readonly finished: List<Question>,
 }
   // Every obstacle is between the roof and its relay.
-  claim every it in @sightings {
+  claim every it in @answers {
     it.obstacle.distance + it.obstacle.depth < @roof.distance_to(it.toward)
   }
   // What was seen from one roof is never used for another, whichever method moves it.
   claim every method {
-    @roof.spot == old @roof.spot or (@sightings.is_empty() and @answered.is_empty())
+    @roof.spot == old @roof.spot or (@answers.is_empty() and @finished.is_empty())
   }
 
-pub Survey is Json
-
-pub fn Survey.new(roof: Roof) -> Survey {
-  claim result.roof == roof and not result.has_answers()
-
-  Survey { roof, sightings: [], answered: [] }
+// Saved notebooks have these fields under their first names.
+pub Survey is Json {
+  answers as "sightings"
+  finished as "answered"
 }
 
-pub fn Survey.has_answers(self) -> Bool {
-  claim result == (@sightings.size + @answered.size > 0)
+pub fn Survey.new(roof: Roof) -> Survey {
+  claim result.roof == roof and not result.has_begun()
 
-  not @sightings.is_empty() or not @answered.is_empty()
+  Survey { roof, answers: [], finished: [] }
+}
+
+// Whether she has said anything that moving the roof would clear.
+pub fn Survey.has_begun(self) -> Bool {
+  claim result == (@answers.size + @finished.size > 0)
+
+  not @answers.is_empty() or not @finished.is_empty()
 }
 
 // All that counts on the line to a relay, whichever relay it was stated toward. If two answers come
 // to the same thing there, it's given once.
 pub fn Survey.obstacles_toward(self, relay: Relay) -> List<Obstacle> {
-  claim every seen in @sightings { seen.on_line_to(relay, @roof) returns _ }
-  claim every seen in @sightings {
-    if seen.on_line_to(relay, @roof) is some(it) { result.has(it) }
+  claim every answer in @answers { answer.obstacle_toward(relay, @roof) returns _ }
+  claim every answer in @answers {
+    if answer.obstacle_toward(relay, @roof) is some(it) { result.has(it) }
   }
 
   claim every it in result {
-    any seen in @sightings { seen.on_line_to(relay, @roof) == it }
+    any answer in @answers { answer.obstacle_toward(relay, @roof) == it }
   }
 
   var found = List<Obstacle>()
-  for seen in @sightings {
-    if seen.on_line_to(relay, @roof) is some(it) { found.push_unique(it) }
+  for answer in @answers {
+    if answer.obstacle_toward(relay, @roof) is some(it) { found.push_unique(it) }
   }
 
   found
@@ -117,20 +125,20 @@ pub fn Survey.obstacles_toward(self, relay: Relay) -> List<Obstacle> {
 
 // The first kind of obstacle that she hasn't finished telling about.
 pub fn Survey.next_question(self, relay: Relay) -> Kind? {
-  claim (result is none) == every kind: Kind { @answered.has(Question { toward: relay, kind }) }
+  claim (result is none) == every kind: Kind { @finished.has(Question { toward: relay, kind }) }
   claim if result is some(next) {
-    not @answered.has(Question { toward: relay, kind: next }) and every kind: Kind {
-      if Int(kind) < Int(next) { @answered.has(Question { toward: relay, kind }) }
+    not @finished.has(Question { toward: relay, kind: next }) and every kind: Kind {
+      if Int(kind) < Int(next) { @finished.has(Question { toward: relay, kind }) }
     }
   }
 
-  Kind.all.first_where(kind => not @answered.has(Question { toward: relay, kind }))
+  Kind.all.first_where(kind => not @finished.has(Question { toward: relay, kind }))
 }
 
 // A relay's own site is refused.
 pub fn Survey.move_roof(edit self, spot: Spot) {
   // What was seen from one roof is never used for another.
-  claim identical(self, old self) or (@roof.spot == spot and not @has_answers())
+  claim identical(self, old self) or (@roof.spot == spot and not @has_begun())
   claim if is_free(spot) { @roof.spot == spot }
   claim if spot == old @roof.spot or not is_free(spot) { identical(self, old self) }
   claim @roof.height == old @roof.height
@@ -143,7 +151,7 @@ pub fn Survey.move_roof(edit self, spot: Spot) {
 
 // Obstacles are measured from their own ground, so the answers still hold.
 pub fn Survey.set_roof_height(edit self, height: RoofHeight) {
-  claim @sightings == old @sightings and @answered == old @answered
+  claim @answers == old @answers and @finished == old @finished
   claim @roof.height == height and @roof.spot == old @roof.spot
 
   @roof.height = height  // allow(slow-guard): There are only eight relays.
@@ -153,9 +161,9 @@ pub fn Survey.set_roof_height(edit self, height: RoofHeight) {
 pub fn Survey.with_roof(take self, to: Roof) -> Survey {
   claim result.roof == to
   claim if to.spot == old @roof.spot {
-    result.sightings == old @sightings and result.answered == old @answered
+    result.answers == old @answers and result.finished == old @finished
   } else {
-    not result.has_answers()
+    not result.has_begun()
   }
 
   @move_roof(to.spot)
@@ -165,43 +173,43 @@ pub fn Survey.with_roof(take self, to: Roof) -> Survey {
 
 // An obstacle that reaches the relay is refused, and one that's there already isn't
 // repeated.
-pub fn Survey.add(edit self, sighting: Sighting) {
-  spec fits = sighting.obstacle.far_edge() < (old @roof).distance_to(sighting.toward)
-  claim if fits and not (old @sightings).has(sighting) {
-    @sightings == old @sightings + [sighting]
+pub fn Survey.add(edit self, answer: Answer) {
+  spec fits = answer.obstacle.far_edge() < (old @roof).distance_to(answer.toward)
+  claim if fits and not (old @answers).has(answer) {
+    @answers == old @answers + [answer]
   } else {
-    @sightings == old @sightings
+    @answers == old @answers
   }
 
-  claim @roof == old @roof and @answered == old @answered
+  claim @roof == old @roof and @finished == old @finished
 
-  if sighting.obstacle.far_edge() >= @roof.distance_to(sighting.toward) { return }
-  if not @sightings.has(sighting) { @sightings.push(sighting) }
+  if answer.obstacle.far_edge() >= @roof.distance_to(answer.toward) { return }
+  if not @answers.has(answer) { @answers.push(answer) }
 }
 
-pub fn Survey.remove(edit self, sighting: Sighting) {
-  claim @sightings == (old @sightings).filter(it => it != sighting)
-  claim @roof == old @roof and @answered == old @answered
+pub fn Survey.remove(edit self, answer: Answer) {
+  claim @answers == (old @answers).filter(it => it != answer)
+  claim @roof == old @roof and @finished == old @finished
 
-  @sightings.retain(it => it != sighting)
+  @answers.retain(it => it != answer)
 }
 
 pub fn Survey.finish(edit self, question: Question) {
   claim every it: Question {
-    @answered.has(it) == (it == question or (old @answered).has(it))
+    @finished.has(it) == (it == question or (old @finished).has(it))
   }
 
-  claim @roof == old @roof and @sightings == old @sightings
+  claim @roof == old @roof and @answers == old @answers
 
-  if not @answered.has(question) { @answered.push(question) }
+  if not @finished.has(question) { @finished.push(question) }
 }
 
 pub fn Survey.reopen(edit self, question: Question) {
   claim every it: Question {
-    @answered.has(it) == (it != question and (old @answered).has(it))
+    @finished.has(it) == (it != question and (old @finished).has(it))
   }
 
-  claim @roof == old @roof and @sightings == old @sightings
+  claim @roof == old @roof and @answers == old @answers
 
-  @answered.retain(it => it != question)
+  @finished.retain(it => it != question)
 }

@@ -3,12 +3,12 @@ fn fresh() -> Survey {
   Survey(Roof { spot: Spot { x: 1680, y: 1360 }, height: 700 })
 }
 
-fn pines(toward: Relay, distance: Int) -> Sighting {
-  Sighting { toward, obstacle: Obstacle { kind: :trees, distance, shortest: 9, tallest: 14 } }
+fn pines(toward: Relay, distance: Int) -> Answer {
+  Answer { toward, obstacle: Obstacle { kind: :trees, distance, shortest: 9, tallest: 14 } }
 }
 
-fn stretched(seen: Sighting, depth: Int) -> Sighting {
-  Sighting { ..seen, obstacle: Obstacle { ..seen.obstacle, depth } }
+fn stretched(answer: Answer, depth: Int) -> Answer {
+  Answer { ..answer, obstacle: Obstacle { ..answer.obstacle, depth } }
 }
 
 test "each relay has its own obstacles, and adding one twice keeps one" {
@@ -16,20 +16,20 @@ test "each relay has its own obstacles, and adding one twice keeps one" {
   for it in [pines(:town_hall, 80), pines(:school, 90), pines(:town_hall, 80)] { survey.add(it) }
   expect survey.obstacles_toward(:town_hall).map(it => it.distance) == [80]
   survey.remove(pines(:town_hall, 80))
-  expect survey.sightings == [pines(:school, 90)]
+  expect survey.answers == [pines(:school, 90)]
 }
 
 test "an obstacle has to come before the relay" {
   var survey = fresh()
   survey.add(pines(:town_hall, 500))
   survey.add(pines(:town_hall, 499))
-  expect survey.sightings == [pines(:town_hall, 499)]
+  expect survey.answers == [pines(:town_hall, 499)]
 }
 
 test "so does a stretch's far edge" {
   var survey = fresh()
   for depth in [420, 419] { survey.add(stretched(pines(:town_hall, 80), depth)) }
-  expect survey.sightings.map(it => it.obstacle.far_edge()) == [499]
+  expect survey.answers.map(it => it.obstacle.far_edge()) == [499]
 }
 
 test "the questions come in order, for each relay" {
@@ -49,7 +49,7 @@ test "only a real move clears the answers" {
   survey.move_roof(Spot { x: 1680, y: 1360 })
   survey.move_roof(Relay.school.spot())
   survey.set_roof_height(900)
-  expect survey.has_answers()
+  expect survey.has_begun()
   survey.move_roof(Spot { x: 1681, y: 1360 })
   expect survey == Survey(Roof { spot: Spot { x: 1681, y: 1360 }, height: 900 })
 }

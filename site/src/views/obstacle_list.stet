@@ -13,17 +13,17 @@ pub table icon(kind: Kind) -> icons.Drawing {
 }
 
 pub view ObstacleList(prospect: Prospect) {
-  stated = visit.survey.sightings
-    .filter_map(seen => (seen, try seen.on_line_to(prospect.relay, visit.survey.roof)))
+  stated = visit.survey.answers
+    .filter_map(answer => (answer, try answer.obstacle_toward(prospect.relay, visit.survey.roof)))
     .sorted_by(((_, it)) => it.distance)
 
   if stated.is_empty() { return }
 
   <ul class="list" id="obstacles" aria-label="Obstacles">
-    for i, (seen, it) in stated key seen {
+    for i, (answer, it) in stated key answer {
       room = prospect.line.room_over(it, prospect.buildable_sections())
       name = spoken_name(it)
-      is_own = seen.toward == prospect.relay
+      is_own = answer.toward == prospect.relay
       <li>
         <Icon name={icon(it.kind)} class={it.kind.name}/>
         <div>
@@ -31,7 +31,7 @@ pub view ObstacleList(prospect: Prospect) {
           // Only a part of it may count here, and Remove takes the whole answer.
           if not is_own {
             <div id="origin-{i}" class="origin muted">
-              "Stated toward {seen.toward.label}, {words.position(seen.obstacle)}"
+              "Stated toward {answer.toward.label}, {words.position(answer.obstacle)}"
             </div>
             <div id="removal-{i}" class="removal muted screen-only">
               "Removing it here removes all of it there too."
@@ -44,7 +44,7 @@ pub view ObstacleList(prospect: Prospect) {
           <button
             class="ghost icon small"
             aria-label="Change {name}"
-            on.click={form.open_saved(visit.survey.roof, seen)}
+            on.click={form.open_saved(visit.survey.roof, answer)}
           >
             <Icon name={icons.pencil}/>
           </button>
@@ -53,7 +53,7 @@ pub view ObstacleList(prospect: Prospect) {
           class="ghost icon small"
           aria-label="Remove {name}"
           aria-describedby={if is_own { none } else { "origin-{i} removal-{i}" }}
-          on.click={if event.click_count <= 1 { visit.remove(seen) }}
+          on.click={if event.click_count <= 1 { visit.remove(answer) }}
         >
           <Icon name={icons.trash_2}/>
         </button>

@@ -52,7 +52,7 @@ pub view Placing() {
     }
   </p>
   if visit.shown.is_offered() { <PassedOver/> }
-  if visit.survey.has_answers() {
+  if visit.survey.has_begun() {
     <p class="muted">"Your answers are about this spot, so moving the roof clears them."</p>
   }
   <button class="primary" on.click={visit.set_placed(true)}>"This is my roof"</button>

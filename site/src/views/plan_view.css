@@ -4,10 +4,10 @@
 
 .sight { stroke: var(--roof); stroke-width: 11; stroke-dasharray: 24 14 }
 .sight.ruled-out { stroke: var(--ink); stroke-width: 7; opacity: 0.6 }
-.sighting { fill: var(--paper); stroke: var(--ink); stroke-width: 8 }
+.footprint { fill: var(--paper); stroke: var(--ink); stroke-width: 8 }
 
 /* A stretch is a point's ring, drawn out from one edge to the other. */
-path.sighting { stroke-width: 42; stroke-linecap: round }
+path.footprint { stroke-width: 42; stroke-linecap: round }
 .inside { stroke: var(--paper); stroke-width: 26; stroke-linecap: round }
 
 /* Once it's placed, it lets clicks through to any relay that's under it. */

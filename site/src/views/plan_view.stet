@@ -91,10 +91,10 @@ view SightLine() {
     course = Course(from, to.spot())
     (x, y) = course.point_at(it.distance)
     if it.depth == 0 {
-      <circle class="sighting" cx={x.round()} cy={y.round()} r="17"/>
+      <circle class="footprint" cx={x.round()} cy={y.round()} r="17"/>
     } else {
       (far_x, far_y) = course.point_at(it.far_edge())
-      <path class="sighting" d="M{x.round()} {y.round()}L{far_x.round()} {far_y.round()}"/>
+      <path class="footprint" d="M{x.round()} {y.round()}L{far_x.round()} {far_y.round()}"/>
       <path class="inside" d="M{x.round()} {y.round()}L{far_x.round()} {far_y.round()}"/>
     }
   }

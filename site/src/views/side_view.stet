@@ -54,7 +54,7 @@ pub view SideView(prospect: Prospect, obstacles: [Obstacle]) {
     </svg>
     <figcaption>
       <strong id="caption">{words.caption(prospect)}</strong>
-      <span class="muted">"Heights are stretched {@scale.stretch().to_fixed(1)}×"</span>
+      <span class="muted">"Heights are stretched {@scale.exaggeration().to_fixed(1)}×"</span>
     </figcaption>
   </figure>
 }

@@ -55,12 +55,12 @@ fn details(suggestion: Suggestion) -> Text {
 fn name(suggestion: Suggestion) -> Text {
   match suggestion.source {
     :plan(landmark) | :corrected(landmark) => landmark.label
-    :seen_toward(relay) => "The {suggestion.obstacle.kind.name} toward {relay.label}"
+    :stated_toward(relay) => "The {suggestion.obstacle.kind.name} toward {relay.label}"
   }
 }
 
 table origin(source: Source) -> Str {
-  :plan(_)        => "On the plan"
-  :corrected(_)   => "With your heights"
-  :seen_toward(_) => "From your answers"
+  :plan(_)          => "On the plan"
+  :corrected(_)     => "With your heights"
+  :stated_toward(_) => "From your answers"
 }
