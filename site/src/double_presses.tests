@@ -1,8 +1,8 @@
 // The second half of a double tap or click does nothing to a control that the first half brought.
 import test_tabs { BrowserTab, css, wait }
 import ./helpers {
-  Screen, add, all_she_gave, bring_to_middle, form_figures, go_to, heading, open_phone, roof_spot,
-  sheet, start_at, text_of, thumb_x,
+  Screen, add, all_she_gave, bring_to_middle, click_each, form_figures, go_to, heading, open_phone,
+  roof_spot, sheet, start_at, text_of, thumb_x,
 }
 
 with test_tabs
@@ -110,6 +110,15 @@ test "a double click answers only one question" {
   tab = start_at("Can Pujol")
   tab.double_click("No trees")
   expect heading(tab) == "Any ridges toward Dipòsit?"
+}
+
+// Nothing is suggested toward Escola, so the button stays put, and Stet lets both clicks through.
+test "a double click answers only one question, though the next one's button is the same" {
+  tab = start_at("Can Pujol")
+  click_each(tab, ["Look at Escola", "No trees"])
+  wait(1s)
+  tab.double_click("No ridges")
+  expect heading(tab) == "Any buildings toward Escola?"
 }
 
 test "a double click on Remove takes one answer, and one Undo brings it back" {

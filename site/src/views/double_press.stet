@@ -1,6 +1,13 @@
 // The second half of a double tap or click does nothing to a control that the first half brought
-// under the pointer. Stet drops its click, which covers buttons and switches. But a slider, a
-// field's arrows and the red house act as soon as they're pressed, so this drops the press too.
+// under the pointer. What a new control needs for that depends on its kind.
+//
+// - Most buttons and switches need nothing. For half a second, Stet drops a click on a control that
+//   has taken another's place.
+// - Nor does a slider, a field or the red house. They act as soon as they're pressed, with no click
+//   to drop, so `guard` drops the press for the whole page.
+// - A button needs `is_first_click` if pressing it unread would finish a question, or pick or
+//   remove a row of a list. Stet lets a click through if the button has stayed and only its meaning
+//   has changed, as with "No ridges", or if the clicks go on for over half a second.
 import browser
 
 // It's as long as Stet drops the click for.
@@ -12,8 +19,12 @@ const mouse_reach = 5.0
 
 var first_half: MouseEvent? = none
 
-// Whether the latest press is one to drop.
+// Whether the latest press is one to drop. It's set at `pointerdown`, which a browser sends before
+// the same press's `touchstart` and `mousedown`, so a handler of either can rely on it.
 pub var is_dropped = false
+
+// It goes by the browser's own count of clicks in a row, which is 0 for a key.
+pub fn is_first_click(click: PointerEvent) -> Bool { click.click_count <= 1 }
 
 // Covers every control inside `page`.
 pub fn guard(page: HTMLElement) {

@@ -5,6 +5,7 @@ import ../rules/obstacle { Kind, Obstacle }
 import ../rules/prospect { Prospect }
 import ../visit
 import ../words
+import ./double_press { is_first_click }
 
 pub table icon(kind: Kind) -> icons.Drawing {
   :trees    => icons.tree_pine
@@ -53,7 +54,7 @@ pub view ObstacleList(prospect: Prospect) {
           class="ghost icon small"
           aria-label="Remove {name}"
           aria-describedby={if is_own { none } else { "origin-{i} removal-{i}" }}
-          on.click={if event.click_count <= 1 { visit.remove(answer) }}
+          on.click={if is_first_click(event) { visit.remove(answer) }}
         >
           <Icon name={icons.trash_2}/>
         </button>

@@ -38,6 +38,8 @@ pub view PlanView() {
             event.stop_propagation()
             @is_dragging = event.button == 0
           }
+          // With this handler, Stet keeps the pointer on the house until it's let go, even off the
+          // plan. The moves bubble up to the plan, which knows where they are in meters.
           on.pointermove={}
           on.pointerup={
             @is_dragging = false

@@ -6,6 +6,7 @@ import ../rules/prospect { Prospect }
 import ../rules/survey { Question }
 import ../visit
 import ../words
+import ./double_press { is_first_click }
 import ./obstacle_list { AddButton, ObstacleList }
 import ./suggestion_list { SuggestionList }
 
@@ -50,11 +51,10 @@ pub view Questions(prospect: Prospect, kind: Kind) {
       </button>
     }
     <AddButton kind={kind}/>
-    // The second half of a double click would answer the next question unread.
     <button
       class="end"
       class.primary={likely.is_empty()}
-      on.click={if event.click_count <= 1 { visit.finish(Question { toward: relay, kind }) }}
+      on.click={if is_first_click(event) { visit.finish(Question { toward: relay, kind }) }}
     >
       if has_some { "No more {kind.plural}" } else { "No {kind.plural}" }
     </button>

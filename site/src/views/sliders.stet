@@ -33,6 +33,8 @@ pub fn guard(page: HTMLElement) {
 }
 
 fn land(event: TouchEvent) {
+  // Dropping a press doesn't stop its touch from moving a slider. double_press has judged this one
+  // already, at its `pointerdown`, whichever guard was set up first.
   intent: Intent = if double_press.is_dropped {
     :neither
   } else if event.cancelable {

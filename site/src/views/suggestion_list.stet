@@ -5,6 +5,7 @@ import ../rules/network { Relay }
 import ../rules/suggestion { Source, Suggestion }
 import ../visit
 import ../words
+import ./double_press { is_first_click }
 import ./obstacle_list { icon }
 
 pub view SuggestionList(title: Str, found: [Suggestion]) {
@@ -16,7 +17,7 @@ pub view SuggestionList(title: Str, found: [Suggestion]) {
       <button
         aria-label="Count {name(suggestion)}"
         on.click={
-          if event.click_count <= 1 {
+          if is_first_click(event) {
             form.open_suggested(visit.survey.roof, visit.shown.relay, suggestion.obstacle)
           }
         }
