@@ -88,7 +88,7 @@ test "in any crowd the labels can be read, and the worst obstacle keeps its own"
     labels = tab.texts(css(".obstacle text"))
     most = obstacles.map(it => line.sections_for(it)).max()
     expect obstacles.any(it => {
-      line.sections_for(it) == most and labels.has(words.estimates(it))
+      line.sections_for(it) == most and labels.has(words.height_label(it))
     })
 
     expect tab.count(css(".obstacle")) == obstacles.size and labels.size >= 2

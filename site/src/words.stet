@@ -15,10 +15,11 @@ pub const arrow_keys =
 pub const gateway_off =
   "The gateway at the town hall is switched off, so no roof can join until it’s back on."
 
-// A height in centimeters, shown in meters with no more digits than it has.
-pub fn meters(centimeters: Int) -> Text { "{F64(centimeters) / 100.0}{unit}" }
+// A distance or a height.
+pub fn meters(figure: Int) -> Text { "{figure.with_commas()}{unit}" }
 
-pub fn distance(length: Int) -> Text { "{length.with_commas()}{unit}" }
+// It's shown in meters, with no more digits than it has.
+pub fn from_centimeters(figure: Int) -> Text { "{F64(figure) / 100.0}{unit}" }
 
 pub fn path(relays: [Relay]) -> Text { relays.map(it => "{it.label}").join(" → ") }
 
@@ -49,31 +50,39 @@ pub fn verdict(prospect: Prospect) -> Text {
 
 pub fn mast(sections: Int) -> Text {
   if sections == 0 { return "no mast" }
-  "a {meters(sections * section_length)} mast"
+  "a {from_centimeters(sections * section_length)} mast"
 }
 
 pub fn obstacle_name(it: Obstacle) -> Text { "{it.kind.label} {position(it)}" }
 
-pub fn position(it: Obstacle) -> Text {
-  if it.depth == 0 { return "at {distance(it.distance)}" }
-  "from {it.distance.with_commas()} to {distance(it.far_edge())}"
+// The same, for a button's label. That's heard and never laid out, so it does without the commas
+// and the unbreakable space, which are for the eye.
+pub fn spoken_name(it: Obstacle) -> Text { "{it.kind.label} {edges(it, edge => "{edge}")} m" }
+
+pub fn position(it: Obstacle) -> Text { "{edges(it, edge => edge.with_commas())}{unit}" }
+
+fn edges(it: Obstacle, write: fn(Int) -> Text) -> Text {
+  if it.depth == 0 { return "at {write(it.distance)}" }
+  "from {write(it.distance)} to {write(it.far_edge())}"
 }
 
-pub fn estimates(it: Obstacle) -> Text {
-  if it.shortest == it.tallest { "{it.tallest} m" } else { "{it.shortest}–{it.tallest} m" }
-}
+// A label in the side view, where no line breaks.
+pub fn height_label(it: Obstacle) -> Text { "{estimates(it)} m" }
 
-// Beside a stretch's two edges, this often comes at the end of a line.
-pub fn how_tall(it: Obstacle) -> Text { "{estimates(it).replace(" m", unit)} tall" }
+pub fn how_tall(it: Obstacle) -> Text { "{estimates(it)}{unit} tall" }
+
+fn estimates(it: Obstacle) -> Text {
+  if it.shortest == it.tallest { "{it.tallest}" } else { "{it.shortest}–{it.tallest}" }
+}
 
 // It's rounded to a tenth of a meter, and never in the link's favor.
 pub fn room(centimeters: Int) -> Text {
   rounded = centimeters.round_down(10)
   if rounded < 0 {
-    return "{meters(-rounded)} too tall, even with {mast(max_sections)}"
+    return "{from_centimeters(-rounded)} too tall, even with {mast(max_sections)}"
   }
 
-  if rounded == 0 { "Only just clear" } else { "Clear by {meters(rounded)}" }
+  if rounded == 0 { "Only just clear" } else { "Clear by {from_centimeters(rounded)}" }
 }
 
 pub fn tilt(degrees: F64) -> Text {
@@ -83,7 +92,7 @@ pub fn tilt(degrees: F64) -> Text {
 }
 
 pub fn whereabouts(prospect: Prospect) -> Text {
-  "The relay is {distance(prospect.line.length())} away, on {prospect.relay.site}."
+  "The relay is {meters(prospect.line.length())} away, on {prospect.relay.site}."
 }
 
 // Why a relay isn't offered.
@@ -91,7 +100,7 @@ pub fn reason(prospect: Prospect, obstacles: [Obstacle]) -> Text {
   match prospect.status {
     :switched_off => "It’s switched off."
     :cut_off => "It’s on, but has no working path to the gateway."
-    :too_far => "It’s beyond the {distance(radio_range)} that a dish reaches."
+    :too_far => "It’s beyond the {meters(radio_range)} that a dish reaches."
     :behind_ground => "The ground itself is in the way."
     :blocked => {
       worst = prospect.line.worst_of(obstacles) else panic("only an obstacle blocks a link")
@@ -112,7 +121,9 @@ pub fn caption(prospect: Prospect) -> Text {
   }
 }
 
-expect [meters(700), meters(450), meters(29)] == ["7{unit}", "4.5{unit}", "0.29{unit}"]
+expect [from_centimeters(700), from_centimeters(450), from_centimeters(29)]
+  == ["7{unit}", "4.5{unit}", "0.29{unit}"]
+
 expect [room(19), room(9), room(0)] == ["Clear by 0.1{unit}", "Only just clear", "Only just clear"]
 expect room(-1) == "0.1{unit} too tall, even with a 9{unit} mast"
 expect [tilt(-0.04), tilt(-1.26)] == ["Keep it level", "Tilt 1.3° down"]

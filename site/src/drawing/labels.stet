@@ -33,7 +33,7 @@ pub fn place_labels(scale: Scale, line: Line, obstacles: [Obstacle]) -> Map<Obst
 
 // Beside the house, it keeps right of the altitude marks, and below the house and its name.
 fn under_foot(scale: Scale, line: Line, it: Obstacle) -> Label {
-  text = words.estimates(it)
+  text = words.height_label(it)
   x = max(scale.x(it.middle()), marks_width + half_width(text))
   is_at_house = x - half_width(text) < scale.x(0) + house_reach
   foot = line.ground[it.distance..=it.far_edge()].min() else panic("an obstacle stands somewhere")

@@ -106,8 +106,8 @@ pub view ObstacleForm(outcome: Prospect, on.save) {
       role="status"
     >
       match @reading {
-        :bad_distance => "Give a distance from 1 to {words.distance(farthest)}, which is just short of the relay."
-        :bad_other_edge => "Give the other edge in whole meters, from 1 to {words.distance(farthest)}, or leave it empty."
+        :bad_distance => "Give a distance from 1 to {words.meters(farthest)}, which is just short of the relay."
+        :bad_other_edge => "Give the other edge in whole meters, from 1 to {words.meters(farthest)}, or leave it empty."
         :bad_heights => "Give both heights in whole meters, from 1 to {max_height}. If in doubt, round up."
         :accepted(_) => "{words.caption(outcome)}."
         none => {}

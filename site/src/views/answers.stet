@@ -11,7 +11,7 @@ pub view Answers(prospect: Prospect) {
   if worth_measuring(prospect.line, visit.survey.obstacles_toward(prospect.relay)) is some(doubt) {
     <p id="doubt" class="alert">
       "Worth measuring: if the top of the {words.obstacle_name(doubt.obstacle).lower_ascii()} "
-      "is only {words.distance(doubt.obstacle.shortest)} up, you would need {words.mast(doubt.sections)}."
+      "is only {words.meters(doubt.obstacle.shortest)} up, you would need {words.mast(doubt.sections)}."
     </p>
   }
 

@@ -37,7 +37,7 @@ view TopRow() {
   <div class="row your-roof">
     if visit.is_following_advice {
       <Icon name={icons.house}/>
-      <span>"Your roof, {words.meters(visit.survey.roof.height)} high"</span>
+      <span>"Your roof, {words.from_centimeters(visit.survey.roof.height)} high"</span>
     } else {
       <button class="small" on.click={visit.follow_advice()}>
         <Icon name={icons.arrow_left}/>

@@ -82,7 +82,7 @@ view RelayCell(row: RelayRow, field: Str) {
     } else {
       <strong>{row.name}</strong>
     }
-    "distance" => "{words.distance(row.distance)}"
+    "distance" => "{words.meters(row.distance)}"
     "path" => "{row.path}"
     "verdict" => <span
       class="badge"

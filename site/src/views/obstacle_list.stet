@@ -23,7 +23,7 @@ pub view ObstacleList(prospect: Prospect) {
   <ul class="list" id="obstacles" aria-label="Obstacles">
     for i, (answer, it) in stated key answer {
       room = prospect.line.room_over(it, prospect.buildable_sections())
-      name = spoken_name(it)
+      name = words.spoken_name(it)
       is_own = answer.toward == prospect.relay
       <li>
         <Icon name={icon(it.kind)} class={it.kind.name}/>
@@ -61,11 +61,6 @@ pub view ObstacleList(prospect: Prospect) {
       </li>
     }
   </ul>
-}
-
-fn spoken_name(it: Obstacle) -> Text {
-  if it.depth == 0 { return "{it.kind.label} at {it.distance} m" }
-  "{it.kind.label} from {it.distance} to {it.far_edge()} m"
 }
 
 pub view AddButton(kind: Kind, ...button) {

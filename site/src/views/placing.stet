@@ -27,7 +27,7 @@ pub view Placing() {
   <label>
     <span class="row">
       "How high is it above the ground?"
-      <strong class="end" id="roof-height">{words.meters(here.height)}</strong>
+      <strong class="end" id="roof-height">{words.from_centimeters(here.height)}</strong>
     </span>
     <input
       type="range"
@@ -35,7 +35,7 @@ pub view Placing() {
       max="2500"
       step="50"
       aria-label="Roof height"
-      aria-valuetext={words.meters(here.height)}
+      aria-valuetext={words.from_centimeters(here.height)}
       value={here.height}
       on.input={visit.try_roof(Roof { spot: here.spot, height: value })}
       on.change={visit.set_roof(Roof { spot: here.spot, height: value })}
@@ -44,7 +44,7 @@ pub view Placing() {
   </label>
   <p id="outlook" class="alert">
     if visit.shown.is_offered() {
-      "The most promising relay is {visit.shown.relay.label}, {words.distance(visit.shown.line.length())} away."
+      "The most promising relay is {visit.shown.relay.label}, {words.meters(visit.shown.line.length())} away."
     } else if visit.is_gateway_off {
       {words.gateway_off}
     } else {

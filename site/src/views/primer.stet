@@ -32,7 +32,7 @@ pub view Primer() {
       <h3>"Your tallest guess counts"</h3>
       <p>
         "You give each height as a range, and the link has to clear the top of it. "
-        "The mast is the fewest {words.meters(section_length)} sections that do so. "
+        "The mast is the fewest {words.from_centimeters(section_length)} sections that do so. "
         "If it would take more than {max_sections}, the guide tries the next nearest relay."
       </p>
     </div>

@@ -75,11 +75,13 @@ view Fitting(prospect: Prospect) {
         <strong>"No mast"</strong>
         <span>"A bracket at roof height"</span>
       } else {
-        <strong>"{words.meters(prospect.sections * section_length)} mast"</strong>
-        <span>"{prospect.sections.with_noun("section")} of {words.meters(section_length)}"</span>
+        <strong>"{words.from_centimeters(prospect.sections * section_length)} mast"</strong>
+        <span>
+          "{prospect.sections.with_noun("section")} of {words.from_centimeters(section_length)}"
+        </span>
       }
       <span>
-        "Dish {words.meters(prospect.line.antenna(prospect.sections) - prospect.line.ground[0])} above ground"
+        "Dish {words.from_centimeters(prospect.line.antenna(prospect.sections) - prospect.line.ground[0])} above ground"
       </span>
     </div>
     <div id="aim">

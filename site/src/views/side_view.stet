@@ -69,7 +69,7 @@ view Axes(scale: Scale) {
   for distance in scale.distance_marks() {
     x = scale.x(distance)
     <line class="tick" x1={x} x2={x} y1={axis + 2.0} y2={axis + 8.0}/>
-    <text class="mark distance" x={x} y={axis + 20.0}>{words.distance(distance)}</text>
+    <text class="mark distance" x={x} y={axis + 20.0}>{words.meters(distance)}</text>
   }
 }
 
