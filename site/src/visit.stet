@@ -5,6 +5,7 @@ import extra/undo
 import ./focus
 import ./form/form
 import ./rules/advice { advise }
+import ./rules/aim { Bearing, bearing }
 import ./rules/network { Link, Relay, gateway }
 import ./rules/notebook { Notebook }
 import ./rules/plan { Spot }
@@ -44,6 +45,8 @@ pub live shown = if (@opened else @advice.relay()) is some(relay) {
 pub live suggestions = suggestions_toward(@shown.relay, @survey, @shown.line)
 pub live standby = @advice.standby(@shown.relay, @outages)
 pub live is_following_advice = @opened is none or @opened == @advice.relay()
+
+pub fn bearing_to(relay: Relay) -> Bearing { bearing(@survey.roof.spot, relay.spot()) }
 
 // The side view shows how things would stand if the form were saved.
 live pictured_survey = form.applied_to(@survey)

@@ -18,7 +18,7 @@ table advice_on(kind: Kind) -> Str {
 
 pub view Questions(prospect: Prospect, kind: Kind) {
   relay = prospect.relay
-  bearing = aim.bearing(visit.survey.roof.spot, relay.spot())
+  bearing = visit.bearing_to(relay)
   likely = visit.suggestions.filter(it => it.obstacle.kind == kind)
   has_some = visit.survey.obstacles_toward(relay).any(it => it.kind == kind)
 

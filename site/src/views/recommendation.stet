@@ -8,8 +8,8 @@ import ../visit
 import ../words
 import ./answers { Answers }
 import ./instruments { Compass, MastPicture }
-import ./network_board { TriedChanges }
 import ./suggestion_list { StandbySuggestions, SuggestionList }
+import ./tried_changes { TriedChanges }
 
 pub view Recommendation(prospect: Prospect) {
   label = prospect.relay.label
@@ -42,7 +42,7 @@ pub view Recommendation(prospect: Prospect) {
 view Standby(label: Str) {
   match visit.standby {
     :recommend(it) => {
-      bearing = aim.bearing(visit.survey.roof.spot, it.relay.spot())
+      bearing = visit.bearing_to(it.relay)
       <p id="standby">
         "If {label} goes down: join through {it.relay.label}, "
         "with {words.mast(it.sections)}, aiming at {bearing}°."
@@ -64,7 +64,7 @@ view Standby(label: Str) {
 }
 
 view Fitting(prospect: Prospect) {
-  bearing = aim.bearing(visit.survey.roof.spot, prospect.relay.spot())
+  bearing = visit.bearing_to(prospect.relay)
   wind = aim.nearest_wind(bearing)
   tilt = aim.tilt(prospect.line, prospect.sections)
 

@@ -5,7 +5,7 @@ import ../rules/prospect { Prospect }
 import ../visit
 import ../words
 import ./answers { Answers }
-import ./network_board { TriedChanges }
+import ./tried_changes { TriedChanges }
 
 fn reason(prospect: Prospect) -> Text {
   words.reason(prospect, visit.survey.obstacles_toward(prospect.relay))
