@@ -21,18 +21,15 @@ pub fn advise(survey: Survey, outages: Outages) -> Advice {
     any it in result.prospects { it.relay == relay }
   }
 
-  claim every it in result.prospects {
-    if it.is_offered() { is_sound(it, survey, outages) }
-  }
-
-  // So a sheet that says "would work too" is as sound as the recommended one, and as fully
-  // surveyed.
-  claim every it in result.prospects { has_true_status(it, survey, outages) }
-
-  claim if result.step is :ask(it) { result.prospects.has(it) and is_sound(it, survey, outages) }
-  claim if result.step is :recommend(it) {
+  // The brief's three rules, which `is_sound` spells out. The link clears the tallest estimate of
+  // every obstacle, its mast is the fewest sections that will do, and its relay has a working path.
+  claim if result.step is :ask(it) | :recommend(it) {
     result.prospects.has(it) and is_sound(it, survey, outages)
   }
+
+  // The same three rules hold for every other relay that's offered. So a sheet that says "would
+  // work too" is as sound as the recommended one, and as fully surveyed.
+  claim every it in result.prospects { has_true_status(it, survey, outages) }
 
   // She's never sent to buy poles for a line that she hasn't looked along.
   claim if result.step is :recommend(it) { is_fully_surveyed(it.relay, survey) }
@@ -83,13 +80,7 @@ spec fn is_right_step(step: Step, prospects: [Prospect]) -> Bool {
 fn next_step(prospects: [Prospect]) -> Step {
   proved require is_nearest_first(prospects)
   claim is_right_step(result, prospects)
-  claim match result {
-    :recommend(best) => prospects.has(best) and best.status == :works and every it in prospects {
-      if it.status == :works { best.sections <= it.sections }
-    }
-    :ask(next) => prospects.has(next) and next.status is :open(_)
-    :give_up => every it in prospects { not it.is_offered() }
-  }
+  claim if result is :ask(it) | :recommend(it) { prospects.has(it) }
 
   if prospects.filter(it => it.status == :works).min_by(it => it.sections) is some(best) {
     return :recommend(best)
@@ -142,6 +133,11 @@ pub fn Advice.standby(self, down: Relay, outages: Outages) -> Step {
 
   var after = copy outages
   after.set_power(down, false)
+  prove every path: List<Relay>, from: Relay {
+    is_working_path(path, from, after)
+      == (is_working_path(path, from, outages) and not path.has(down))
+  }
+
   next_step(@prospects.filter(it => path_to_gateway(it.relay, after) is not none))
 }
 

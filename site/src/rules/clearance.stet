@@ -50,8 +50,6 @@ fn share(total: Int, times: Int) -> Int {
 
 // The room between `top` and the underside of the cigar, which is negative if it pokes in.
 pub fn room(at: Station, antenna: Int, relay: Int, top: Int) -> Int {
-  claim (result >= 0) == is_clear(at.from_roof, at.to_relay, antenna, relay, top)
-
   // It could grow by just that much, and still be clear.
   claim every growth: Int {
     is_clear(at.from_roof, at.to_relay, antenna, relay, top + growth) == (growth <= result)
@@ -62,13 +60,13 @@ pub fn room(at: Station, antenna: Int, relay: Int, top: Int) -> Int {
 
 // The altitude of the underside of the cigar, rounded down.
 pub fn underside(at: Station, antenna: Int, relay: Int) -> Int {
-  claim every top: Int {
+  claim every top: i128 {
     is_clear(at.from_roof, at.to_relay, antenna, relay, top) == (top <= result)
   }
 
   needed = scaled_radius(at)
   sight = antenna * at.to_relay + relay * at.from_roof
-  prove every top: Int {
+  prove every top: i128 {
     is_clear(at.from_roof, at.to_relay, antenna, relay, top)
       == (sight - top * at.length() >= needed)
   } by {

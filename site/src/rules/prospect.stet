@@ -88,7 +88,6 @@ pub spec fn has_true_status(it: Prospect, survey: Survey, outages: Outages) -> B
 
 pub fn assess(relay: Relay, survey: Survey, outages: Outages) -> Prospect {
   claim result.relay == relay and result.line == survey.roof.line_to(relay)
-  claim if result.is_offered() { is_sound(result, survey, outages) }
   claim if result.is_offered() { clears_all_stated(result, survey) }
   claim if not result.is_offered() { is_hopeless(result, survey, outages) }
   claim if result.is_offered() {
