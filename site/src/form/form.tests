@@ -1,6 +1,6 @@
 // The form as a whole: what it says, and what opens and closes it.
 import test_tabs { css }
-import ../helpers { click_each, fill_in, heading, start_at, text_of }
+import ../helpers { click_each, fill_in, form_figures, heading, start_at, text_of }
 
 with test_tabs
 
@@ -12,6 +12,18 @@ test "the side view follows the form, and Cancel or Escape leaves nothing behind
   expect tab.count(css(".obstacle")) == 1
   if each(true, false) { tab.click("Cancel") } else { tab.press("escape") }
   expect tab.count(css(".obstacle")) == 0 and tab.is_visible("No trees")
+}
+
+test "a form opens afresh, whatever was left in the last one" {
+  tab = start_at("Can Pujol")
+  tab.click("Add trees")
+  for field in ["Distance", "Other edge", "One estimate"] { tab.type(field, "30,5") }
+  tab.type("Other estimate", "60")
+  click_each(tab, each(["Cancel", "Look at Dipòsit"], ["Look at Escola", "Look at Dipòsit"]))
+  tab.click("Add trees")
+  expect form_figures(tab) == ["121", "", "5", "8"] and tab.attribute("Maximum", "max") == "40"
+  tab.click("Save")
+  expect text_of(tab, "#obstacles span") == "Trees at 121 m, 5–8 m tall"
 }
 
 test "the sliders and the fields keep in step" {
